@@ -1,0 +1,18 @@
+# Notes
+
+## Open questions
+- **When are two readings the same?** SPEC.md doesn't say. Here a reading is its words, the change
+  of sound at each join, and its tree. Two rules that make the same change count once. Two different
+  changes that happen to give the same letters (drop the `a` on the left, or the one on the right)
+  count twice.
+- **Can one letter be changed by two joins?** Here it can't. Every rule looks at the words as they
+  are listed, and not at what another rule made of them.
+
+## Rules that must always hold
+1. The count is exact: every reading of my line is counted once, however many there are.
+2. I get the same count and the same samples on any number of threads.
+3. Each pair of compatible entries is combined exactly once, even if both are added at one instant.
+4. A word boundary is proposed only where one of my rules allows it.
+5. Parsing ends only when no thread holds or awaits work, and then it does end.
+6. Each sample is a real reading of my line, and none is shown twice.
+7. A mistake in my files is reported with its line, and never quietly changes a count.
