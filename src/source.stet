@@ -1,0 +1,20 @@
+// What the scholar's three files have in common: lines of fields, with comments.
+import unicode
+
+pub data Mistake { line_number: Int, message: Text }
+
+// Calls `handle` with the number and the fields of each line that has any. A comment runs from `#`
+// to the end of its line. Fields are in NFC, so that it doesn't matter how an accent was typed.
+pub fn each_line(text: Str, handle: fn(Int, [Str]) fails Mistake) {
+  for index, line in text.lines() {
+    content = unicode.nfc(line.cut('#').0)
+    fields = unicode.words(content)
+    if not fields.is_empty() { handle(index + 1, fields) }
+  }
+}
+
+// Whether this can name a category or a class of sounds. The characters that it rules out have a
+// meaning in a rule or in a printed tree.
+pub fn is_name(field: Str) -> Bool { not field.is_empty() and field.find_in(punctuation) is none }
+
+const punctuation = ascii_set("[]<>|")

@@ -1,0 +1,18 @@
+fn numbered(text: Str) -> List<Text> {
+  var lines = List<Text>()
+  each_line(text, (number, fields) => lines.push("{number}:{fields.join(",")}"))
+  lines
+}
+
+test "comments and blank lines are skipped, and still counted" {
+  expect numbered("# title\n\n a\tb # c\r\nd") == ["3:a,b", "4:d"]
+}
+
+test "an accent is the same however it was typed" { expect numbered("ra\u{304}ma") == ["1:rāma"] }
+
+test is_name {
+  "N.nom" => true
+  ""      => false
+  "A|B"   => false
+  "->"    => false
+}
