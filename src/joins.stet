@@ -1,0 +1,153 @@
+// The joining rules. `a + i -> e` lets a word that ends in `a` stand before one that begins with
+// `i`, and has `e` written for the two. `_` is no letters, so `_ + _ -> _` joins any words as they
+// are. `<voiced> = g d b` names a class of sounds, and `aḥ + <voiced> -> o<voiced>` is short for a
+// rule for each of them.
+import ./source { Mistake }
+
+data Rule { ending: Text, beginning: Text, written: Text }
+
+// What a join does to the letters: one word loses its end, the next loses its start, and `written`
+// stands in their place. Letters that a rule names and leaves alone are no part of its change.
+pub data Change { lost_end: Text, lost_start: Text, written: Text }
+
+// A word with this ending may stand before a word with any of these beginnings.
+pub data Context { ending: Text, beginnings: List<Text> }
+
+// All the rules that make one change. They're kept together so that a boundary which several of
+// them allow is proposed only once.
+pub data Join { change: Change, contexts: List<Context> }
+
+pub fn read(text: Str) -> List<Join> {
+  var classes = Classes(), rules = List<Rule>()
+  source.each_line(text, (line_number, fields) => {
+    match fields {
+      [left, "+", right, "->", written] => rules.append(classes.expand(left, right, written))
+      [name, "=", _, ..] => classes.define(name, fields[2..])
+      else => fail Problem {
+        message: "expected `ENDING + BEGINNING -> RESULT` or `<CLASS> = SOUNDS`",
+      }
+    } catch problem {
+      fail Mistake { line_number, message: problem.message }
+    }
+  })
+
+  group_by_change(rules)
+}
+
+pub fn Context.follows(self, form: Str) -> Bool { form.ends_with(@ending) }
+
+pub fn Context.leads_to(self, form: Str) -> Bool {
+  @beginnings.any(beginning => form.starts_with(beginning))
+}
+
+pub fn Change.is_plain(self) -> Bool {
+  @lost_end.is_empty() and @lost_start.is_empty() and @written.is_empty()
+}
+
+// Leaves out the letters that the rule keeps. If a letter could be either word's, as in
+// `a + a -> a`, it's the first word's.
+fn Rule.change(self) -> Change {
+  var lost_end = @ending[..], lost_start = @beginning[..], written = @written[..]
+  for letter in @ending.chars {
+    written = written.strip_prefix("{letter}") else break
+    lost_end = lost_end[letter.utf8_size()..]
+  }
+
+  for letter in reverse @beginning.char_list() {
+    written = written.strip_suffix("{letter}") else break
+    lost_start = lost_start[..lost_start.size - letter.utf8_size()]
+  }
+
+  Change { lost_end, lost_start, written }
+}
+
+fn group_by_change(rules: [Rule]) -> List<Join> {
+  var groups = Map<Change, Map<Text, Set<Text>>>()
+  for rule in rules {
+    edit contexts = groups.get_or_insert(rule.change(), Map())
+    _ = contexts.get_or_insert(rule.ending, Set()).add(rule.beginning)
+  }
+
+  groups.map((change, contexts) => Join {
+    change,
+    contexts: contexts.map((ending, beginnings) => Context {
+      ending,
+      beginnings: beginnings.keys(),
+    }),
+  })
+}
+
+// A mistake whose line isn't known yet.
+data Problem { message: Text }
+
+// The sounds of each class, by its name with the angle brackets.
+type Classes { sounds: Map<Text, List<Text>> }
+
+fn Classes.new() -> Classes { Classes { sounds: Map() } }
+
+fn Classes.define(edit self, name: Str, members: [Str]) {
+  if not (name.strip_prefix("<")?.strip_suffix(">") is some(inner) and source.is_name(inner)) {
+    fail Problem { message: "expected a class's name in angle brackets, but found `{name}`" }
+  }
+
+  if @sounds.has(name) { fail Problem { message: "{name} is already defined" } }
+
+  var sounds = List<Text>()
+  for member in members {
+    if member.starts_with("<") {
+      sounds.append(@sounds_of(member))
+    } else {
+      sounds.push(letters(member))
+    }
+  }
+
+  @sounds[name] = sounds
+}
+
+// A side that has no class has the name "", which stands for one sound of no letters.
+fn Classes.sounds_of(self, name: Str) -> List<Text> {
+  if name.is_empty() { return [""] }
+  @sounds.get(name) else fail Problem { message: "{name} isn't defined above this line" }
+}
+
+// Writes out a rule for each choice of sounds from its classes.
+fn Classes.expand(self, left: Str, right: Str, result: Str) -> List<Rule> {
+  left_class = if left.starts_with("<") and left.find('>') is some(at) {
+    left[..at + 1]
+  } else {
+    ""
+  }
+
+  right_class = if right.ends_with(">") and right.find_last('<') is some(at) {
+    right[at..]
+  } else {
+    ""
+  }
+
+  ending = letters(left[left_class.size..])
+  beginning = letters(right[..right.size - right_class.size])
+  middle = result.strip_prefix(left_class)?.strip_suffix(right_class) else fail Problem {
+    message: "the result has to repeat each class, as in `{left_class}…{right_class}`",
+  }
+
+  written = letters(middle)
+  (firsts, lasts) = (@sounds_of(left_class), @sounds_of(right_class))
+  firsts.flat_map(first => lasts.map(last => Rule {
+    ending: first + ending,
+    beginning: beginning + last,
+    written: first + written + last,
+  }))
+}
+
+fn letters(field: Str) -> Text {
+  if field == "_" { return "" }
+  if field.has('_') {
+    fail Problem { message: "`_` stands for no letters, so it has to be alone" }
+  }
+
+  if field.has('<') or field.has('>') {
+    fail Problem { message: "a class can only begin the ending or end the beginning" }
+  }
+
+  field
+}

@@ -1,0 +1,68 @@
+fn change_of(rule: Str) -> Text {
+  change = read(rule)[0].change
+  "{change.lost_end}|{change.lost_start}|{change.written}"
+}
+
+test change_of {
+  "a + i -> e"    => "a|i|e"
+  "_ + _ -> _"    => "||"
+  "m + k -> mk"   => "||"
+  "aḥ + t -> ast" => "ḥ||s"
+  "a + a -> a"    => "|a|"
+  "a + ā -> ā"    => "a||"
+  "ḥ + ṭ -> ṣṭ"   => "ḥ||ṣ"  // ḥ and ṣ begin with the same byte.
+}
+
+test "rules that make the same change are one join" {
+  expect read("m + k -> mk\nt + k -> tk\nm + p -> mp\nm + k -> mk") == [
+    Join {
+      change: Change { lost_end: "", lost_start: "", written: "" },
+      contexts: [
+        Context { ending: "m", beginnings: ["k", "p"] },
+        Context { ending: "t", beginnings: ["k"] },
+      ],
+    },
+  ]
+}
+
+test "a rule with classes is short for a rule for each choice of sounds" {
+  expect read("<V> = i u\n<W> = <V> g\n<V>ḥ + <W> -> <V>r<W>") == read("""
+    iḥ + i -> iri
+    iḥ + u -> iru
+    iḥ + g -> irg
+    uḥ + i -> uri
+    uḥ + u -> uru
+    uḥ + g -> urg
+    """)
+}
+
+test "a mistake is reported with its line" {
+  mistake = each(
+    "a+i->e",
+    "a + i ->",
+    "a_ + i -> e",
+    "V = a",
+    "<V> = e",
+    "<W> =",
+    "<W> = <X>",
+    "a + <X> -> a<X>",
+    "a + <V> -> e",
+    "a + <V>k -> a<V>k",
+    "a + i -> <V>",
+    "<V> + <V> -> <V>",
+  )
+  expect read("<V> = a i\n{mistake}") fails Mistake { line_number: 2, .. }
+}
+
+test "a change rewrites the letters as its rule does" (
+  ending: Text,
+  beginning: Text,
+  middle: Text,
+  keeps: (Bool, Bool),
+) {
+  written = (if keeps.0 { ending } else { "" }) + middle + (if keeps.1 { beginning } else { "" })
+  change = Rule { ending, beginning, written }.change()
+  expect ending.strip_suffix(change.lost_end) is some(kept_end)
+    and beginning.strip_prefix(change.lost_start) is some(kept_start)
+    and kept_end + change.written + kept_start == written
+}
