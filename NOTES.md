@@ -7,6 +7,8 @@
   count twice.
 - **Can one letter be changed by two joins?** Here it can't. Every rule looks at the words as they
   are listed, and not at what another rule made of them.
+- **Can a word vanish?** With `ā + ā -> ā`, any number of the word `ā` could hide behind one letter.
+  So a word isn't proposed if it keeps none of its letters and neither of its joins writes a new one.
 
 ## Rules that must always hold
 1. The count is exact: every reading of my line is counted once, however many there are.

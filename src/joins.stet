@@ -34,14 +34,27 @@ pub fn read(text: Str) -> List<Join> {
   group_by_change(rules)
 }
 
-pub fn Context.follows(self, form: Str) -> Bool { form.ends_with(@ending) }
+// Returns the indexes of the contexts in which this word may come first.
+pub fn Join.contexts_after(self, form: Str) -> List<Int> {
+  var fitting = List<Int>()
+  for index, context in @contexts {
+    if form.ends_with(context.ending) { fitting.push(index) }
+  }
+
+  fitting
+}
 
 pub fn Context.leads_to(self, form: Str) -> Bool {
   @beginnings.any(beginning => form.starts_with(beginning))
 }
 
-pub fn Change.is_plain(self) -> Bool {
-  @lost_end.is_empty() and @lost_start.is_empty() and @written.is_empty()
+// Spells the change like a rule, as in `a+i>e`.
+pub fn Change.spelling(self) -> Text {
+  "{or_blank(@lost_end)}+{or_blank(@lost_start)}>{or_blank(@written)}"
+}
+
+fn or_blank(letters: Str) -> Str {
+  if letters.is_empty() { "_" } else { letters }
 }
 
 // Leaves out the letters that the rule keeps. If a letter could be either word's, as in

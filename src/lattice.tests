@@ -1,0 +1,71 @@
+import random
+import ./model { Division }
+
+// Lists every path through the line's lattice.
+fn divisions(word_list: Str, joining_rules: Str, line: Str) -> List<Division> {
+  words = lexicon.read(word_list)
+  rules = joins.read(joining_rules)
+  lattice = divide(line, words, rules) catch Undividable(_) { return [] }
+  var paths = List.filled(lattice.arcs.size, List<Division>())
+  paths[0].push(Division { words: [], joins: [] })
+  for vertex, leaving in lattice.arcs {
+    expect not paths[vertex].is_empty() and leaving.is_empty() == (vertex == lattice.last_vertex())
+    for arc in leaving {
+      expect arc.to > vertex
+      for path in copy paths[vertex] {
+        var longer = path
+        longer.words.push(words.words[arc.word].form)
+        if arc.join is some(join) { longer.joins.push(rules[join].change.spelling()) }
+        paths[arc.to].push(longer)
+      }
+    }
+  }
+
+  paths[lattice.last_vertex()]
+}
+
+fn spaced(joining_rules: Str, line: Str) -> List<Text> {
+  divisions("ca X\niti X\ni X\nti X\nā X", joining_rules, line)
+    .map(each => each.words.join(" "))
+    .sorted()
+}
+
+test "a boundary needs a rule, even where no sound changes" {
+  expect spaced("", "iti") == ["iti"]
+  expect spaced("i + c -> ic", "iti") == ["iti"]
+  expect spaced("a + t -> at", "iti") == ["iti"]
+  expect spaced("i + t -> it", "iti") == ["i ti", "iti"]
+}
+
+test "a join is undone to find the words" {
+  expect spaced("a + i -> e", "ceti") == ["ca iti"]
+  expect spaced("a + i -> e", "caiti") == []
+  expect spaced("a + i -> e\ni + t -> it", "ceti") == ["ca i ti", "ca iti"]
+}
+
+test "a boundary that several rules allow is proposed once" {
+  expect spaced("_ + _ -> _\na + t -> at\nca + _ -> ca", "cati") == ["ca ti"]
+}
+
+test "two joins can't change the same letter" {
+  expect spaced("a + i -> e\ni + ā -> yā", "ceyā") == []
+}
+
+test "a word that would leave no trace isn't proposed" { expect spaced("ā + ā -> ā", "ā") == ["ā"] }
+
+test "a line that can't be divided says how far the words reach" {
+  words = lexicon.read("ca X\niti X")
+  expect divide("cetx", words, joins.read("a + i -> e")) fails Undividable { reached: 2 }
+  expect divide("x", words, joins.read("a + i -> e")) fails Undividable { reached: 0 }
+}
+
+test "the paths are just the model's divisions, each once" (seed: u32) {
+  var rng = random.new(seed)
+  for _ in 0..10 {
+    language = model.random_language(edit rng)
+    line = model.random_line(edit rng)
+    found = divisions(language.word_list(), language.joining_rules(), line)
+    expected = language.divisions(line)
+    expect found.size == expected.size and Set.of(found) == expected
+  }
+}
