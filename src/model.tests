@@ -3,7 +3,8 @@
 import random { Rng }
 
 pub data Rule { ending: Text, beginning: Text, written: Text }
-pub data Language { words: List<(Text, Text)>, rules: List<Rule> }
+pub data Production { category: Text, parts: List<Text> }
+pub data Language { words: List<(Text, Text)>, rules: List<Rule>, productions: List<Production> }
 
 // `joins` has the change between each word and the next, as in `a+i>e`.
 pub data Division { words: List<Text>, joins: List<Text> }
@@ -27,7 +28,22 @@ pub fn random_language(edit rng: Rng) -> Language {
     rules.push(Rule { ending, beginning, written })
   }
 
-  Language { words, rules }
+  productions = List.filled_by(rng.between(2, 7), index => {
+    random_production(edit rng, if index < 2 { 0 } else { rng.below(3) })
+  })
+
+  Language { words, rules, productions }
+}
+
+// A rule with one part only leads to a later category, so that none goes in a circle.
+fn random_production(edit rng: Rng, category: Int) -> Production {
+  parts = if category < 2 and rng.chance(0.3) {
+    [rng.between(category + 1, 2)][..].map(part => copy categories[part])
+  } else {
+    List.filled_by([2, 2, 3][rng.below(3)], _ => copy categories[rng.below(3)])
+  }
+
+  Production { category: categories[category], parts }
 }
 
 pub fn random_line(edit rng: Rng) -> Text { random_letters(edit rng, 1, 5) }
@@ -42,6 +58,10 @@ pub fn Language.word_list(self) -> Text {
 
 pub fn Language.joining_rules(self) -> Text {
   @rules.map(r => "{shown(r.ending)} + {shown(r.beginning)} -> {shown(r.written)}").join("\n")
+}
+
+pub fn Language.grammar_rules(self) -> Text {
+  @productions.map(each => "{each.category} -> {each.parts.join(" ")}").join("\n")
 }
 
 // The rule without the letters that it leaves alone.
@@ -109,5 +129,54 @@ fn Language.go_on(
         edit found,
       )
     }
+  }
+}
+
+// Lists every tree of this category over the words, as in `[S [A a] [B ā]]`.
+pub fn Language.trees(self, category: Str, words: [Text]) -> Set<Text> {
+  var found = Set<Text>()
+  if words is [word] and @words.has((word, category)) { _ = found.add("[{category} {word}]") }
+  for production in @productions {
+    if production.category != category { continue }
+    for children in @rows_of_trees(production.parts, words) {
+      _ = found.add("[{category} {children}]")
+    }
+  }
+
+  found
+}
+
+fn Language.rows_of_trees(self, parts: [Text], words: [Text]) -> List<Text> {
+  if parts is [only] { return @trees(only, words).keys() }
+
+  var rows = List<Text>()
+  for cut in 1..words.size {
+    firsts = @trees(parts[0], words[..cut])
+    if firsts.is_empty() { continue }
+    for rest in @rows_of_trees(parts[1..], words[cut..]) {
+      for first in firsts { rows.push("{first} {rest}") }
+    }
+  }
+
+  rows
+}
+
+// Lists every division of the line with each of its trees.
+pub fn Language.readings(self, line: Str) -> List<(Division, Text)> {
+  @divisions(line).keys().flat_map(division => {
+    @trees("S", division.words).map(tree => (copy division, copy tree))
+  })
+}
+
+// Returns a language and a line that has a reading. The model takes exponential time, so the line
+// has only a few divisions, of a few words each.
+pub fn random_case(seed: u32) -> (Language, Text) {
+  var rng = random.new(seed)
+  loop {
+    language = random_language(edit rng)
+    line = random_line(edit rng)
+    divisions = language.divisions(line)
+    is_small = 2 <= divisions.size <= 40 and divisions.all(each => each.words.size <= 5)
+    if is_small and not language.readings(line).is_empty() { return (language, line) }
   }
 }
