@@ -103,8 +103,8 @@ fn compact(boundaries: [Boundary], arcs: [List<Arc>]) -> Lattice {
   }
 
   if vertex_of[line_start] is none {
-    furthest = boundaries.filter(boundary => boundary.join is not none).max_by(each => each.end)
-    fail Undividable { reached: furthest?.end else 0 }
+    joined = boundaries.filter(boundary => boundary.join is not none)
+    fail Undividable { reached: joined.map(boundary => boundary.end).max() else 0 }
   }
 
   last = vertices.size - 1

@@ -1,0 +1,3 @@
+śvetodhāvati
+rāmaḥsītācavanaṃgacchati
+sītāgacchati
