@@ -6,6 +6,8 @@
 // The stretch from vertex `start` to vertex `start + width`.
 pub data Stretch { start: Int, width: Int }
 
+pub fn Stretch.end(self) -> Int { @start + @width }
+
 pub data Batch { width: Int, starts: List<Int> }
 
 // After `:wait`, another thread's work may still add to the agenda.

@@ -87,7 +87,7 @@ pub fn Chart.ending_at(self, vertex: Int, label: Label) -> Frozen<Counts>? {
 }
 
 pub fn Chart.count(self, label: Label, stretch: Stretch) -> Nat {
-  @ending_at(stretch.start + stretch.width, label)?.get(stretch.width) else Nat.zero()
+  @ending_at(stretch.end(), label)?.get(stretch.width) else Nat.zero()
 }
 
 pub fn Chart.entry_count(self) -> Int {

@@ -48,6 +48,10 @@ pub fn Context.leads_to(self, form: Str) -> Bool {
   @beginnings.any(beginning => form.starts_with(beginning))
 }
 
+pub fn Change.is_plain(self) -> Bool {
+  self == Change { lost_end: "", lost_start: "", written: "" }
+}
+
 // Spells the change like a rule, as in `a+i>e`.
 pub fn Change.spelling(self) -> Text {
   "{or_blank(@lost_end)}+{or_blank(@lost_start)}>{or_blank(@written)}"

@@ -1,5 +1,6 @@
 // Finds every way to divide a line into listed words. The answer is a graph whose vertices are word
 // boundaries and whose arcs are words, and each path through it is one division.
+import ./agenda { Stretch }
 import ./joins { Join }
 import ./lexicon { Lexicon }
 
@@ -41,6 +42,8 @@ pub fn divide(line: Str, lexicon: Lexicon, joins: [Join]) -> Lattice {
 }
 
 pub fn Lattice.last_vertex(self) -> Int { @arcs.size - 1 }
+
+pub fn Lattice.whole_line(self) -> Stretch { Stretch { start: 0, width: @last_vertex() } }
 
 // Calls `found` with each word that can begin at `from`, once for each boundary that can end it.
 fn each_word(

@@ -12,7 +12,8 @@ data Options {
   words: cli.File,    // the word list
   joins: cli.File,    // the joining rules
   grammar: cli.File,  // the grammar
-  threads: Threads?,  // how many threads to use (default: one for each core)
+  samples: Size = 3,  // how many readings of each line to show
+  threads: Threads?,  // how many threads to use, in place of one for each core
   stats: Bool,        // also print the size of each line's chart
   text: cli.File?,    // the lines to parse (default: standard input)
 }
@@ -21,6 +22,7 @@ Options is cli.Cli {
   words as "-w --words"
   joins as "-j --joins"
   grammar as "-g --grammar"
+  samples as "-s --samples"
   threads as "-t --threads"
   text as "TEXT"
 }
@@ -44,6 +46,7 @@ fn run(options: Options) -> Bool {
   )
   settings = report.Settings {
     pace: Pace { threads: options.threads else cores.count() },
+    samples: options.samples,
     shows_stats: options.stats,
   }
 
@@ -54,9 +57,11 @@ fn run(options: Options) -> Bool {
     letters = report.letters(line.utf8() else fail NotText { line_number })
     if letters.is_empty() { return }
 
-    answer = report.describe(letters, supplied, settings)
-    io.with_stdout(add => add("line {line_number}: {letters}\n{answer.text}"))
-    if not answer.has_reading { all_have_readings = false }
+    io.with_stdout(add => {
+      add("line {line_number}: {letters}\n")
+      has_reading = report.describe(letters, supplied, settings, text => add("{text}\n"))
+      if not has_reading { all_have_readings = false }
+    })
   })
 
   all_have_readings

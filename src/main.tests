@@ -7,6 +7,7 @@ const sample_grammar: [u8] = embed "../examples/sanskrit/grammar.txt"
 const sample_text: [u8] = embed "../examples/sanskrit/text.txt"
 
 const files = "-w words -j joins -g grammar"
+const counts_only = "{files} --samples 0"
 
 fn with_samples(scene: fn()) {
   scenarios.run(
@@ -28,7 +29,7 @@ fn refusal(message: Str) -> CommandResult {
 
 test "the sample text has the same counts on any number of threads" with scenarios {
   with_samples(() => {
-    expect run_command("{files} text -t {each(1, 4)}").stdout == """
+    expect run_command("{counts_only} text -t {each(1, 4)}").stdout == """
       line 1: śvetodhāvati
         2 readings
       line 2: rāmaḥsītācavanaṃgacchati
@@ -40,9 +41,30 @@ test "the sample text has the same counts on any number of threads" with scenari
   })
 }
 
+test "a sample shows its words, their changes of sound and its tree" with scenarios {
+  with_samples(() => {
+    expect run_command("{files} -t {each(1, 4)}", input: "śvetodhāvati").stdout == """
+      line 1: śvetodhāvati
+        2 readings
+        1. śvā (ā+i>e) itaḥ (aḥ+_>o) dhāvati
+           [Text [Clause [Subject [Nom śvā]] [Predicate [Adverb itaḥ] [Predicate [Verb dhāvati]]]]]
+        2. śvetaḥ (aḥ+_>o) dhāvati
+           [Text [Clause [Subject [Nom śvetaḥ]] [Predicate [Verb dhāvati]]]]
+
+      """
+    expect run_command("{files} -s 1", input: "sītāgacchati").stdout == """
+      line 1: sītāgacchati
+        2 readings
+        1. sītā gacchati
+           [Text [Clause [Subject [Nom sītā]] [Predicate [Verb gacchati]]]]
+
+      """
+  })
+}
+
 test "spaces, blank lines and the way that an accent is typed don't matter" with scenarios {
   with_samples(() => {
-    expect run_command(files, input: "\n \nra\u{304}mo gac chati\r\n")
+    expect run_command(counts_only, input: "\n \nra\u{304}mo gac chati\r\n")
       == CommandResult { stdout: "line 3: rāmogacchati\n  1 reading\n" }
     expect run_command(files, input: "") == CommandResult {}
   })
@@ -50,7 +72,7 @@ test "spaces, blank lines and the way that an accent is typed don't matter" with
 
 test "a line with no reading says why, and the rest are still parsed" with scenarios {
   with_samples(() => {
-    expect run_command(files, input: "rāmaḥgacchati\nrāmoxyz\nrāmaḥ\nrāmogacchati")
+    expect run_command(counts_only, input: "rāmaḥgacchati\nrāmoxyz\nrāmaḥ\nrāmogacchati")
       == CommandResult {
         exit_code: 1,
         stdout: """
@@ -95,7 +117,7 @@ test "input that can't be read, or a wrong option, exits with 2" with scenarios 
     expect run_command("{files} missing") == refusal("missing: no such file or folder")
     write_file("binary", [u8('\n'), 0xff])
     expect run_command("{files} binary") == refusal("line 2 of the text isn't UTF-8")
-    for arguments in ["text", "{files} -t 0", "{files} -t 257"] {
+    for arguments in ["text", "{files} -t 0", "{files} -t 257", "{files} -s -1"] {
       expect run_command(arguments).exit_code == 2
     }
   })

@@ -104,7 +104,7 @@ fn work_on(
   language: Language,
   edit found: List<Stretch>,
 ) -> Int {
-  (start, width, end) = (stretch.start, stretch.width, stretch.start + stretch.width)
+  (start, width, end) = (stretch.start, stretch.width, stretch.end())
   symbols = language.grammar.symbols[..]
   var at_start = Stripes.lend_sums(start, :start), at_end = Stripes.lend_sums(end, :end)
 

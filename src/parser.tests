@@ -6,10 +6,9 @@ data Outcome { readings: Nat, entries: Int, pairs: Int }
 fn outcome(language: Language, line: Str, threads: agenda.Threads) -> Outcome {
   lattice = language.divide(line)
   filled = parse(lattice, language, Pace { threads, min_batch: 1 })
-  whole = Stretch { start: 0, width: lattice.last_vertex() }
   expect filled.pairs == compatible_pairs(filled, language)
   Outcome {
-    readings: filled.count(language.grammar.start, whole),
+    readings: filled.count(language.grammar.start, lattice.whole_line()),
     entries: filled.entry_count(),
     pairs: filled.pairs,
   }

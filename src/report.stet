@@ -1,38 +1,66 @@
 // Parses one line, and words the answer.
+import big { Nat }
 import unicode
-import ./agenda { Pace, Stretch }
+import ./agenda { Pace }
 import ./language { Language }
-import ./lattice { Undividable }
+import ./lattice { Arc, Undividable }
 import ./parser
+import ./samples
 
-pub data Settings { pace: Pace, shows_stats: Bool }
-pub data Report { text: Text, has_reading: Bool }
+pub data Settings { pace: Pace, samples: Size, shows_stats: Bool }
 
 // Returns the line's letters, spelled as in the scholar's other files. A space isn't a letter, and
 // says nothing about where words end.
 pub fn letters(line: Str) -> Text { unicode.nfc(unicode.words(line).join("")) }
 
-pub fn describe(letters: Str, language: Language, settings: Settings) -> Report {
+// Passes each line of the answer to `print`, and returns whether there's any reading.
+pub fn describe<E>(
+  letters: Str,
+  language: Language,
+  settings: Settings,
+  print: fn(Str) fails E,
+) -> Bool {
   lattice = language.divide(letters) catch Undividable { reached } {
-    count = letters[..reached].char_count()
-    return Report {
-      text: "  0 readings: the line can't be divided, as no word fits at letter {count + 1}\n",
-      has_reading: false,
-    }
+    stuck_at = letters[..reached].char_count() + 1
+    print("  0 readings: the line can't be divided, as no word fits at letter {stuck_at}")
+    return false
   }
 
   chart = parser.parse(lattice, language, settings.pace)
-  count = chart.count(language.grammar.start, Stretch { start: 0, width: lattice.last_vertex() })
-  var text = match count.to_u64() {
-    0 => "  0 readings: the line can be divided into words, but not as the grammar requires\n"
-    1 => "  1 reading\n"
-    else => "  {count.decimal()} readings\n"
-  }
+  count = chart.count(language.grammar.start, lattice.whole_line())
+  print("  {count_text(count)}")
+  samples.each_spread(count, settings.samples, (index, number) => {
+    reading = samples.reading(chart, lattice, language, number)
+    bullet = "  {index + 1}. "
+    print(bullet + division_text(reading.words, language))
+    print(" ".repeat(bullet.size) + reading.tree)
+  })
 
   if settings.shows_stats {
-    text.add("  chart: {lattice.arcs.size} boundaries, {chart.entry_count()} entries, ")
-    text.add("{chart.pairs} pairs combined\n")
+    size = "{lattice.arcs.size} boundaries, {chart.entry_count()} entries"
+    print("  chart: {size}, {chart.pairs} pairs combined")
   }
 
-  Report { text, has_reading: not count.is_zero() }
+  not count.is_zero()
+}
+
+fn count_text(count: Nat) -> Text {
+  match count.to_u64() {
+    0 => "0 readings: the line can be divided into words, but not as the grammar requires"
+    1 => "1 reading"
+    else => "{count.decimal()} readings"
+  }
+}
+
+// Spells the words with each change of sound between them, as in `ca (a+i>e) iti`.
+fn division_text(words: [Arc], language: Language) -> Text {
+  var text = ""
+  for arc in words {
+    text.add(language.lexicon.words[arc.word].form)
+    join = arc.join else continue
+    change = language.joins[join].change
+    text.add(if change.is_plain() { " " } else { " ({change.spelling()}) " })
+  }
+
+  text
 }
