@@ -13,6 +13,18 @@ pub data Entry { label: Label, count: Nat }
 // Which end of an entry, or of a stretch, is at a junction.
 pub type Side = start | end
 
+pub fn Side.opposite(self) -> Side {
+  if self is :start { :end } else { :start }
+}
+
+// The partners that an entry with this symbol can have on this side.
+pub fn Side.pairings(self, symbol: Symbol) -> [Pairing] {
+  match self {
+    :start => symbol.partners_before
+    :end => symbol.partners_after
+  }
+}
+
 // The new entry with this index has to be combined with each of `partners`, to make `result`.
 pub data Meeting { entry: Int, result: Label, partners: Frozen<Counts> }
 
@@ -62,20 +74,13 @@ fn meetings(
 ) -> List<Meeting> {
   var found = List<Meeting>()
   for index, entry in entries {
-    for pairing in pairings(symbols[entry.label], side) {
+    for pairing in side.pairings(symbols[entry.label]) {
       partners = across.get(pairing.partner) else continue
       found.push(Meeting { entry: index, result: pairing.result, partners })
     }
   }
 
   found
-}
-
-fn pairings(symbol: Symbol, side: Side) -> [Pairing] {
-  match side {
-    :start => symbol.partners_before
-    :end => symbol.partners_after
-  }
 }
 
 // A finished chart. `pairs` is how many pairs of entries were combined to make it.

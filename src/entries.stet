@@ -42,11 +42,16 @@ pub fn Entries.take_from(edit self, edit sums: Sums, width: Int, symbols: [Symbo
   sums.by_label.retain((_, counts) => counts.size() > 0)
 }
 
-// Adds every category that the entries complete, and returns them all. A category ranks above its
-// bodies, so its count is whole by the time that it's reached.
-pub fn Entries.complete(take self, symbols: [Symbol]) -> List<Entry> {
+// Adds every category that the entries complete, and returns those whose labels pass `can_stand`.
+// A category ranks above its bodies, so its count is whole by the time that it's reached.
+pub fn Entries.complete(take self, symbols: [Symbol], can_stand: fn(Label) -> Bool) -> List<Entry> {
   var entries = self, at = 0
   while at < entries.list.size {
+    if not can_stand(entries.list[at].label) {
+      _ = entries.list.remove(at)
+      continue
+    }
+
     for label in symbols[entries.list[at].label].completes {
       entries.add(Entry { label, count: entries.list[at].count }, symbols)
     }

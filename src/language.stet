@@ -3,12 +3,14 @@ import ./grammar { Grammar }
 import ./joins { Join }
 import ./lattice { Lattice }
 import ./lexicon { Lexicon }
+import ./neighbors { Neighbors }
 import ./source { Mistake }
 
 pub type Language {
   pub readonly lexicon: Lexicon,
   pub readonly joins: List<Join>,
   pub readonly grammar: Grammar,
+  pub readonly neighbors: Neighbors,
 }
 
 pub type Part = words | joins | grammar
@@ -21,7 +23,8 @@ pub fn read(word_list: Str, joining_rules: Str, grammar_rules: Str) -> Language 
     fail Rejected { part: :grammar, mistake }
   }
 
-  Language { lexicon: words, joins: changes, grammar: rules }
+  neighbors = Neighbors(rules, words.category_names.size)
+  Language { lexicon: words, joins: changes, grammar: rules, neighbors }
 }
 
 pub fn Language.divide(self, line: Str) -> Lattice { lattice.divide(line, @lexicon, @joins) }

@@ -10,6 +10,7 @@ import ./entries { Entries, Sums }
 import ./grammar { Symbol }
 import ./language { Language }
 import ./lattice { Lattice }
+import ./neighbors { Surroundings }
 
 // The vertex picks the stripe.
 port Stripes {
@@ -63,7 +64,11 @@ SharedAgenda is Work {
   }
 }
 
+// What every thread reads, and none changes.
+type Job { lattice: read Lattice, language: read Language, surroundings: Surroundings }
+
 pub fn parse(lattice: Lattice, language: Language, pace: Pace) -> Chart {
+  job = Job { lattice, language, surroundings: Surroundings(lattice, language.lexicon) }
   changed = tasks.Notify.new()
   var shared = SharedAgenda { agenda: Agenda(pace), changed }
   for start, leaving in lattice.arcs {
@@ -74,7 +79,7 @@ pub fn parse(lattice: Lattice, language: Language, pace: Pace) -> Chart {
   with Work = edit shared, Stripes = edit stripes {
     cores.each(pace.threads, _ => {
       while changed.wait_for_item(() => Work.next()) is :ok(:work(batch)) {
-        work_on_batch(batch, lattice, language)
+        job.work_on_batch(batch)
       }
     })
   }
@@ -87,10 +92,10 @@ pub fn parse(lattice: Lattice, language: Language, pace: Pace) -> Chart {
   Chart { junctions, pairs: shared.pairs }
 }
 
-fn work_on_batch(batch: Batch, lattice: Lattice, language: Language) {
+fn Job.work_on_batch(self, batch: Batch) {
   var found = List<Stretch>(), pairs = 0
   for start in batch.starts {
-    pairs += work_on(Stretch { start, width: batch.width }, lattice, language, edit found)
+    pairs += @work_on(Stretch { start, width: batch.width }, edit found)
   }
 
   Work.finish(found, pairs)
@@ -98,45 +103,45 @@ fn work_on_batch(batch: Batch, lattice: Lattice, language: Language) {
 
 // Makes a stretch's entries, and combines them with their partners. Adds the stretches that this
 // leads to to `found`, and returns the number of pairs.
-fn work_on(
-  stretch: Stretch,
-  lattice: Lattice,
-  language: Language,
-  edit found: List<Stretch>,
-) -> Int {
+fn Job.work_on(self, stretch: Stretch, edit found: List<Stretch>) -> Int {
   (start, width, end) = (stretch.start, stretch.width, stretch.end())
-  symbols = language.grammar.symbols[..]
+  symbols = @language.grammar.symbols[..]
   var at_start = Stripes.lend_sums(start, :start), at_end = Stripes.lend_sums(end, :end)
+  entries = @entries_of(stretch, edit at_start, edit at_end)
 
-  var gathered = Entries()
-  gathered.take_from(edit at_start, width, symbols)
-  gathered.take_from(edit at_end, width, symbols)
-  for arc in lattice.arcs[start] {
-    if arc.to != end { continue }
-    for label in language.lexicon.words[arc.word].categories {
-      gathered.add(Entry { label, count: Nat.from_u64(1) }, symbols)
-    }
-  }
-
-  entries = gathered.complete(symbols)
   var pairs = 0
   for meeting in Stripes.file(end, :end, width, entries, symbols) {
     pairs += meeting.partners.size()
-    at_start.combine(width, entries[meeting.entry], meeting, wider => found.push(Stretch {
-      start,
-      width: wider,
-    }))
+    at_start.combine(width, entries[meeting.entry], meeting, wider => {
+      found.push(Stretch { start, width: wider })
+    })
   }
 
   for meeting in Stripes.file(start, :start, width, entries, symbols) {
     pairs += meeting.partners.size()
-    at_end.combine(width, entries[meeting.entry], meeting, wider => found.push(Stretch {
-      start: end - wider,
-      width: wider,
-    }))
+    at_end.combine(width, entries[meeting.entry], meeting, wider => {
+      found.push(Stretch { start: end - wider, width: wider })
+    })
   }
 
   Stripes.return_sums(start, :start, at_start)
   Stripes.return_sums(end, :end, at_end)
   pairs
+}
+
+fn Job.entries_of(self, stretch: Stretch, edit at_start: Sums, edit at_end: Sums) -> List<Entry> {
+  symbols = @language.grammar.symbols[..]
+  var gathered = Entries()
+  gathered.take_from(edit at_start, stretch.width, symbols)
+  gathered.take_from(edit at_end, stretch.width, symbols)
+  for arc in @lattice.arcs[stretch.start] {
+    if arc.to != stretch.end() { continue }
+    for label in @language.lexicon.words[arc.word].categories {
+      gathered.add(Entry { label, count: Nat.from_u64(1) }, symbols)
+    }
+  }
+
+  gathered.complete(symbols, label => {
+    @language.neighbors.allow(label, @surroundings, stretch.start, stretch.end())
+  })
 }

@@ -40,6 +40,13 @@ test "the bracketings of 40 words are a Catalan number, which needs more than 64
   expect found.pairs == 41 * 40 * 39 / 6
 }
 
+test "a line of many clauses has only a few entries for each" {
+  rule = each("Text -> Text Clause | Clause", "Text -> Clause Text | Clause")
+  clauses = language.read("n N\nv V", "_ + _ -> _", "{rule}\nClause -> N V")
+  found = outcome(clauses, "nv".repeat(50), 2)
+  expect found.readings.to_u64() == 1 and found.entries == 6 * 50 - 1
+}
+
 test "the count is the number of the model's readings" (seed: u32) {
   (plain, line) = model.random_case(seed)
   supplied = language.read(plain.word_list(), plain.joining_rules(), plain.grammar_rules())
