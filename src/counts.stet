@@ -1,14 +1,21 @@
 // The counts of the entries that have one label and share one end, in order of their width.
 //
 // Nearly all of a long line's time is spent in `add_products`. The numbers lie end to end in one
-// list, so that it reads and writes memory in order, and doesn't allocate or hash for each pair.
+// list and are added to in place, so that it doesn't allocate or hash for each pair.
 import big { Nat }
 
-// A count's digits in base 2^64 are `limbs[start..end]`, with the lowest first and no zero on top.
+// A count's digits in base 2^64 are `limbs[start..end]`, lowest first. Zeros on top are its room to
+// grow.
 data Slot { width: Int, start: Size, end: Size }
 
-// The slots before `first` have been taken out.
-pub type Counts { slots: List<Slot> = [], limbs: List<u64> = [], first: Size = 0 }
+fn Slot.size(self) -> Int { @end - @start }
+
+pub type Counts {
+  slots: List<Slot> = [],
+  limbs: List<u64> = [],
+  first: Size = 0,      // the slots before this one have been taken out
+  abandoned: Size = 0,  // how many limbs belong to no slot any more
+}
 
 pub fn Counts.new() -> Counts { Counts {} }
 
@@ -34,9 +41,7 @@ pub fn Counts.get(self, width: Int) -> Nat? {
 pub fn Counts.push(edit self, width: Int, count: Nat) {
   require @slots.is_empty() or @slots[@slots.size - 1].width < width
 
-  start = @limbs.size
-  @limbs.extend(count.limbs)
-  @slots.push(Slot { width, start, end: @limbs.size })
+  @push_limbs(width, count.limbs)
 }
 
 // Removes and returns the count for `width`. Those for narrower widths have to be gone already.
@@ -45,6 +50,7 @@ pub fn Counts.take_narrowest(edit self, width: Int) -> Nat? {
 
   if @size() == 0 or @width_at(0) != width { return none }
   count = @count_at(0)
+  @abandoned += @slots[@first].size()
   @first += 1
   count
 }
@@ -52,65 +58,74 @@ pub fn Counts.take_narrowest(edit self, width: Int) -> Nat? {
 // Combines an entry of this width and count with each of `partners`: adds the product of their
 // counts at the sum of their widths. Calls `added` with each width that had no count before.
 pub fn Counts.add_products(edit self, width: Int, count: Nat, partners: Counts, added: fn(Int)) {
-  // A product has at most as many limbs as its factors, and a sum at most one more than its parts.
-  room = @limbs.size + partners.limbs.size + partners.size() * (count.limbs.size + 1)
-  var limbs = List<u64>.filled(room, 0), slots = List<Slot>(), used: Size = 0, next = @first
-  slots.reserve(@size() + partners.size())
+  if 2 * @abandoned > @limbs.size { @compact() }
+
+  // Both lists are in order of width, so one pass finds each slot. New ones wait at the end.
+  known = @slots.size
+  var next = @first, is_in_order = true
   for partner in partners.slots[partners.first..] {
     target = width + partner.width
-    while next < @slots.size and @slots[next].width < target {
-      slots.push(@copy_slot(next, edit limbs, edit used))
-      next += 1
-    }
-
-    var sum_size = 0
-    if next < @slots.size and @slots[next].width == target {
-      sum = @limbs_of(@slots[next])
-      limbs[used..used + sum.size].copy_from(sum)
-      sum_size = sum.size
-      next += 1
-    } else {
+    while next < known and @slots[next].width < target { next += 1 }
+    var index = next
+    if next == known or @slots[next].width != target {
+      if next < known { is_in_order = false }
+      index = @slots.size
+      @slots.push(Slot { width: target, start: 0, end: 0 })
       added(target)
     }
 
-    end = used + add_product(edit limbs[used..], sum_size, count.limbs, partners.limbs_of(partner))
-    slots.push(Slot { width: target, start: used, end })
-    used = end
+    // With a zero on top of both the sum and the product, nothing is carried out of the slot.
+    needed = count.limbs.size + partner.size() + 1
+    if @slots[index].size() < needed or @limbs[@slots[index].end - 1] != 0 { @grow(index, needed) }
+    slot = @slots[index]
+    add_product(edit @limbs[slot.start..slot.end], count.limbs, partners.limbs_of(partner))
   }
 
-  for rest in next..@slots.size { slots.push(@copy_slot(rest, edit limbs, edit used)) }
-
-  limbs.truncate(used)
-  self = Counts { slots, limbs }
+  if not is_in_order { @slots[@first..].sort_by(slot => slot.width) }
 }
 
 fn Counts.limbs_of(self, slot: Slot) -> [u64] { @limbs[slot.start..slot.end] }
 
-// Copies a slot's count to `limbs[used..]`, and returns its slot there.
-fn Counts.copy_slot(self, index: Int, edit limbs: [u64], edit used: Size) -> Slot {
-  count = @limbs_of(@slots[index])
-  start = used
-  used += count.size
-  limbs[start..used].copy_from(count)
-  Slot { width: @slots[index].width, start, end: used }
+// Moves a count to the end of the limbs, where it gets at least one more, and `needed` in all.
+fn Counts.grow(edit self, index: Int, needed: Int) {
+  slot = @slots[index]
+  start = @limbs.size
+  @limbs.grow_by(max(needed, slot.size() + 1), 0)
+  @limbs.copy_items(slot.start, start, slot.size())
+  @slots[index] = Slot { width: slot.width, start, end: @limbs.size }
+  @abandoned += slot.size()
 }
 
-// Adds `a * b` to the number in `sum[..size]`, which is followed by enough zeros to hold the
-// result. Returns its new size.
-inline fn add_product(edit sum: [u64], size: Int, a: [u64], b: [u64]) -> Int {
+fn Counts.compact(edit self) {
+  var packed = Counts {}
+  packed.limbs.reserve(@limbs.size - @abandoned)
+  for slot in @slots[@first..] { packed.push_limbs(slot.width, @limbs_of(slot)) }
+  self = packed
+}
+
+fn Counts.push_limbs(edit self, width: Int, limbs: [u64]) {
+  start = @limbs.size
+  @limbs.extend(limbs)
+  @slots.push(Slot { width, start, end: @limbs.size })
+}
+
+// Adds `a * b` to `sum`, which has room for the result.
+inline fn add_product(edit sum: [u64], a: [u64], b: [u64]) {
   (short, long) = if a.size <= b.size { (a, b) } else { (b, a) }
+  var overflow: u64 = 0  // 1 if the last row has one more to carry
   for at, limb in short {
-    var carry = add_multiple(edit sum[at..at + long.size], long, limb), place = at + long.size
-    while carry != 0 {
-      sum[place] = sum[place] +% carry
-      carry = u64(sum[place] < carry)
-      place += 1
-    }
+    carry = add_multiple(edit sum[at..at + long.size], long, limb)
+    partial = sum[at + long.size] +% carry
+    sum[at + long.size] = partial +% overflow
+    overflow = u64(partial < carry) + u64(sum[at + long.size] < partial)
   }
 
-  var new_size = max(size, a.size + b.size) + 1
-  while new_size > 0 and sum[new_size - 1] == 0 { new_size -= 1 }
-  new_size
+  var place = a.size + b.size
+  while overflow != 0 {
+    sum[place] = sum[place] +% 1
+    overflow = u64(sum[place] == 0)
+    place += 1
+  }
 }
 
 // Adds `limbs * factor` to `sum`, and returns the limb that's carried out of it.
