@@ -26,6 +26,18 @@ pub type Agenda {
   pub readonly later: Map<Int, Set<Int>> = Map(),  // the starts of each wider one
   pub readonly held: Size = 0,  // how many batches have been taken and not finished
 }
+  claim every width, starts in @later { width > @width and not starts.is_empty() }
+  claim every i in 0..@ready.size, j in 0..i { @ready[i] != @ready[j] }
+
+// Whether a stretch has been added, and not yet handed out.
+spec fn Agenda.awaits(self, width: Int, start: Int) -> Bool {
+  (width == @width and @ready.has(start))
+    or (@later.get(width) is some(starts) and starts.has(start))
+}
+
+spec fn Turn.has(self, width: Int, start: Int) -> Bool {
+  self is :work(batch) and batch.width == width and batch.starts.has(start)
+}
 
 pub fn Agenda.new(pace: Pace) -> Agenda { Agenda { pace } }
 
@@ -34,13 +46,48 @@ pub fn Agenda.is_finished(self) -> Bool { @held == 0 and @ready.is_empty() and @
 // Adds a stretch, unless it's already waiting.
 pub fn Agenda.add(edit self, stretch: Stretch) {
   require stretch.width > @width
+  claim every width: Int, start: Int {
+    @awaits(width, start)
+      == ((old self).awaits(width, start) or (width == stretch.width and start == stretch.start))
+  }
+
+  claim @held == old @held and @width == old @width
 
   _ = @later.get_or_insert(stretch.width, Set()).add(stretch.start)
 }
 
 // Whoever gets a batch has to pass what it leads to to `finish`, and then ask again.
 pub fn Agenda.next(edit self) -> Turn {
+  // Parsing ends just when no thread holds work and none is waiting.
+  claim (result is :finished) == (old self).is_finished()
+  claim if result is :finished {
+    old @held == 0 and every width: Int, start: Int { not (old self).awaits(width, start) }
+  }
+
+  // A thread only waits for another that holds work.
+  claim if result is :wait { @held > 0 }
+  claim @held == old @held + Int(result is :work(_))
+
+  // No stretch is lost or made up.
+  claim every width: Int, start: Int {
+    (old self).awaits(width, start) == (@awaits(width, start) or result.has(width, start))
+  }
+
+  // A stretch that's handed out is off the agenda, and its width can't be added again.
+  claim every width: Int, start: Int { not (result.has(width, start) and @awaits(width, start)) }
+  claim @width >= old @width
+
+  // No stretch is handed out while a narrower one is held or waiting.
+  claim if old @held > 0 { @width == old @width }
+  claim if result is :work(batch) {
+    batch.width == @width
+      and not batch.starts.is_empty()
+      and every width: Int, start: Int { not @awaits(width, start) or width >= batch.width }
+  }
+
   while @ready.is_empty() {
+    invariant @is_finished() == (old self).is_finished()
+
     if @held > 0 { return :wait }
     if @later.is_empty() { return :finished }
     @width += 1
@@ -56,6 +103,11 @@ pub fn Agenda.next(edit self) -> Turn {
 // Ends a batch. What it found is added in the same step, so the agenda never looks empty too soon.
 pub fn Agenda.finish(edit self, found: [Stretch]) {
   require @held > 0
+  claim @held == old @held - 1 and @width == old @width
+  claim every stretch in found { @awaits(stretch.width, stretch.start) }
+  claim every width: Int, start: Int {
+    @awaits(width, start) or not (old self).awaits(width, start)
+  }
 
   for stretch in found { @add(stretch) }
   @held -= 1

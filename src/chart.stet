@@ -36,6 +36,10 @@ pub type Junction {
 
 pub fn Junction.new() -> Junction { Junction {} }
 
+spec fn Junction.filed(self, side: Side) -> Map<Label, Frozen<Counts>> {
+  if side is :start { @starting } else { @ending }
+}
+
 // Files the entries of one stretch, and returns the partners that were here before them. These are
 // one step, so of any two partners just the second to arrive is told of the other.
 pub fn Junction.file(
@@ -45,6 +49,15 @@ pub fn Junction.file(
   entries: [Entry],
   symbols: [Symbol],
 ) -> List<Meeting> {
+  // Each new entry meets all that had been filed here under each label that it can combine with.
+  claim every index, entry in entries {
+    every pairing in side.pairings(symbols[entry.label]) {
+      if (old self).filed(side.opposite()).get(pairing.partner) is some(partners) {
+        result.has(Meeting { entry: index, result: pairing.result, partners })
+      }
+    }
+  }
+
   match side {
     :start => {
       for entry in entries {

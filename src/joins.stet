@@ -36,6 +36,10 @@ pub fn read(text: Str) -> List<Join> {
 
 // Returns the indexes of the contexts in which this word may come first.
 pub fn Join.contexts_after(self, form: Str) -> List<Int> {
+  claim every index: Int {
+    result.has(index) == (0 <= index < @contexts.size and form.ends_with(@contexts[index].ending))
+  }
+
   var fitting = List<Int>()
   for index, context in @contexts {
     if form.ends_with(context.ending) { fitting.push(index) }

@@ -30,14 +30,18 @@ fn Table.new(grammar: Grammar, word_category_count: Size, side: Side) -> Table {
   var labels = List.filled_by(word_category_count, category => {
     // The word is at the near corner of some entry, whose partner has the label at its own.
     var partners = List<Label>()
+
+    // allow(slow-guard): the search takes longer than checking where it starts
     for label, has_word_at_corner in from_word.reached([category]) {
       if not has_word_at_corner { continue }
       for pairing in side.opposite().pairings(symbols[label]) { partners.push(pairing.partner) }
     }
 
+    // allow(slow-guard): as above
     to_set(inward.reached(partners))
   })
 
+  // allow(slow-guard): as above
   labels.push(to_set(inward.reached([grammar.start])))
   Table { labels }
 }
