@@ -56,6 +56,20 @@ pub fn read(text: Str, word_categories: [Text]) -> Grammar {
   Grammar { start: builder.rule_lines.key_at(0).0, symbols: builder.symbols }
 }
 
+// Lists the categories that no rule uses. They may be misspelled, or a word list may just have more
+// than this grammar needs.
+pub fn Grammar.unused_categories(self) -> List<Text> {
+  var unused = List<Text>()
+  for label, symbol in @symbols {
+    has_partners = not symbol.partners_before.is_empty() or not symbol.partners_after.is_empty()
+    if label != @start and not has_partners and symbol.completes.is_empty() {
+      unused.push(@name(label))
+    }
+  }
+
+  unused
+}
+
 // Spells a label as its categories, with spaces between them.
 pub fn Grammar.name(self, label: Label) -> Text { name(@symbols, label) }
 

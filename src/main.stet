@@ -44,6 +44,11 @@ fn run(options: Options) -> Bool {
     io.read_text(options.joins.path()),
     io.read_text(options.grammar.path()),
   )
+  unused = supplied.grammar.unused_categories().join(", ")
+  if not unused.is_empty() {
+    Log.line("chart: warning: no rule of the grammar uses {system.unquoted_line(unused)}")
+  }
+
   settings = report.Settings {
     pace: Pace { threads: options.threads else cores.count() },
     samples: options.samples,

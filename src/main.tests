@@ -112,6 +112,17 @@ test "a mistake is reported with its file and line" with scenarios {
   })
 }
 
+test "a category that no rule uses may be misspelled, so it gets a warning" with scenarios {
+  with_samples(() => {
+    write_file("words", "rāmaḥ Nom\nsītā Nmo")
+    write_file("grammar", "Subject -> Nom\nSubjcet -> Nom Nom")
+    expect run_command(counts_only, input: "rāmaḥ") == CommandResult {
+      stdout: "line 1: rāmaḥ\n  1 reading\n",
+      stderr: "chart: warning: no rule of the grammar uses Nmo, Subjcet\n",
+    }
+  })
+}
+
 test "input that can't be read, or a wrong option, exits with 2" with scenarios {
   with_samples(() => {
     expect run_command("{files} missing") == refusal("missing: no such file or folder")
