@@ -76,8 +76,11 @@ pub fn parse(lattice: Lattice, language: Language, pace: Pace) -> Chart {
   }
 
   var stripes = List.filled_by(lattice.arcs.size, _ => Stripe {})
+
+  // A width has at most one stretch for each vertex, so more threads than this would get no batch.
+  threads = min(pace.threads, stripes.size.ceil_div(pace.min_batch))
   with Work = edit shared, Stripes = edit stripes {
-    cores.each(pace.threads, _ => {
+    cores.each(threads, _ => {
       while changed.wait_for_item(() => Work.next()) is :ok(:work(batch)) {
         job.work_on_batch(batch)
       }
