@@ -3,16 +3,15 @@
 // An entry that can't stand where it is belongs to no reading, so it's left out of the chart. With
 // `Text -> Text Clause`, for one, a Text can only start the line, and a line of n clauses then has
 // n entries for Text, and not n² / 2.
-import bitset { BitSet }
 import graph { Graph }
 import ./chart { Side }
 import ./grammar { Grammar, Label, Symbol }
 import ./lattice { Lattice }
 import ./lexicon { Lexicon }
 
-// For one side of an entry, the labels that can have a word of each category on that side, and last
-// those that can have the edge of the line there.
-type Table { labels: List<BitSet> }
+// What each label can have on one of its sides. A neighbor is a category of words, or, after the
+// last of those, the edge of the line. Neighbor n is bit `n % 64` of `blocks[n / 64][label]`.
+type Table { blocks: List<List<u64>> }
 
 pub type Neighbors { start: Table, end: Table }
 
@@ -24,46 +23,47 @@ pub fn Neighbors.new(grammar: Grammar, word_category_count: Size) -> Neighbors {
 }
 
 fn Table.new(grammar: Grammar, word_category_count: Size, side: Side) -> Table {
-  symbols = grammar.symbols[..]
-  inward = corners(symbols, side)
-  from_word = corners(symbols, side.opposite()).reversed()
-  var labels = List.filled_by(word_category_count, category => {
-    // The word is at the near corner of some entry, whose partner has the label at its own.
-    var partners = List<Label>()
-
-    // allow(slow-guard): the search takes longer than checking where it starts
-    for label, has_word_at_corner in from_word.reached([category]) {
-      if not has_word_at_corner { continue }
-      for pairing in side.opposite().pairings(symbols[label]) { partners.push(pairing.partner) }
+  label_count = grammar.symbols.size
+  sources = neighbor_sources(grammar.symbols, side)
+  components = sources.strongly_connected_components()
+  blocks = List.filled_by(word_category_count / 64 + 1, block => {
+    var bits = List<u64>.filled(2 * label_count, 0)
+    for neighbor in 64 * block..min(64 * block + 64, word_category_count + 1) {
+      node = if neighbor == word_category_count { grammar.start } else { label_count + neighbor }
+      bits[node] |= u64(1 << (neighbor % 64))
     }
 
-    // allow(slow-guard): as above
-    to_set(inward.reached(partners))
+    copy sources.gather_bits(components, bits)[..label_count]
   })
 
-  // allow(slow-guard): as above
-  labels.push(to_set(inward.reached([grammar.start])))
-  Table { labels }
+  Table { blocks }
 }
 
-// Leads from each label to the parts that it can have at this side.
-fn corners(symbols: [Symbol], side: Side) -> Graph {
-  Graph.of(symbols, (edges, symbol) => match symbol.shape {
-    :category(_) => edges.add_all(symbol.bodies)
-    :sequence(first, last) => edges.add(if side is :start { first } else { last })
-  })
-}
-
-fn to_set(flags: [Bool]) -> BitSet {
-  var set = BitSet()
-  for label, is_set in flags {
-    if is_set { set.add(label) }
+// Makes a graph with two nodes for each label. The first stands for its neighbors on this side, and
+// the second for the words that it can have at its opposite end. Each includes all that it leads
+// to.
+fn neighbor_sources(symbols: [Symbol], side: Side) -> Graph {
+  var edges = List<(Int, Int)>()
+  for label, symbol in symbols {
+    for part in parts_at(symbol, side) { edges.push((part, label)) }
+    for pairing in side.pairings(symbol) { edges.push((label, symbols.size + pairing.partner)) }
+    for part in parts_at(symbol, side.opposite()) {
+      edges.push((symbols.size + label, symbols.size + part))
+    }
   }
 
-  set
+  Graph.from_edges(2 * symbols.size, edges) else panic("a grammar has fewer than 2^28 labels")
 }
 
-// What's before and after each vertex of one line, as indexes into a Table.
+// The labels that an entry with this symbol can have as its part at this side.
+fn parts_at(symbol: Symbol, side: Side) -> List<Label> {
+  match symbol.shape {
+    :category(_) => symbol.bodies
+    :sequence(first, last) => [if side is :start { first } else { last }]
+  }
+}
+
+// What's before and after each vertex of one line, as a Table numbers them.
 pub type Surroundings { before: List<List<Int>>, after: List<List<Int>> }
 
 pub fn Surroundings.new(lattice: Lattice, lexicon: Lexicon) -> Surroundings {
@@ -89,5 +89,5 @@ pub fn Neighbors.allow(self, label: Label, line: Surroundings, start: Int, end: 
 }
 
 fn Table.allows(self, label: Label, neighbors: [Int]) -> Bool {
-  neighbors.any(neighbor => @labels[neighbor].has(label))
+  neighbors.any(neighbor => ((@blocks[neighbor / 64][label] >> (neighbor % 64)) & 1) == 1)
 }

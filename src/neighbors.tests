@@ -1,8 +1,14 @@
-// Lists the labels that can have each of N, V and the line's edge on this side.
+// Lists the labels that can have each of N, V and the line's edge on this side. Other categories
+// come first, which puts these three at each place around the end of a block.
 fn allowed(rules: Str, side: Side) -> List<Text> {
-  parsed = grammar.read(rules, ["N", "V"])
-  Table.new(parsed, 2, side).labels
-    .map(set => set.list().map(label => parsed.name(label)).sorted().join(", "))
+  others = each(0, 61, 62, 63, 64)
+  parsed = grammar.read(rules, List.filled_by(others, n => "X{n}") + ["N", "V"])
+  neighbors = Table.new(parsed, others + 2, side)
+  labels = List.filled_by(parsed.symbols.size, label => label)
+  List.filled_by(3, n => {
+    fitting = labels.filter(label => neighbors.allows(label, [others + n]))
+    fitting.map(label => parsed.name(label)).sorted().join(", ")
+  })
 }
 
 test "a category that recurs on the left can only start the line" {
