@@ -77,9 +77,9 @@ test "a line with no reading says why, and the rest are still parsed" with scena
         exit_code: 1,
         stdout: """
           line 1: rāmaḥgacchati
-            0 readings: the line can't be divided, as no word fits at letter 6
+            0 readings: the line can't be divided into words from letter 6 on
           line 2: rāmoxyz
-            0 readings: the line can't be divided, as no word fits at letter 5
+            0 readings: the line can't be divided into words from letter 5 on
           line 3: rāmaḥ
             0 readings: the line can be divided into words, but not as the grammar requires
           line 4: rāmogacchati

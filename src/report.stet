@@ -22,7 +22,7 @@ pub fn describe<E>(
 ) -> Bool {
   lattice = language.divide(letters) catch Undividable { reached } {
     stuck_at = letters[..reached].char_count() + 1
-    print("  0 readings: the line can't be divided, as no word fits at letter {stuck_at}")
+    print("  0 readings: the line can't be divided into words from letter {stuck_at} on")
     return false
   }
 
