@@ -27,4 +27,8 @@ pub fn read(word_list: Str, joining_rules: Str, grammar_rules: Str) -> Language 
   Language { lexicon: words, joins: changes, grammar: rules, neighbors }
 }
 
-pub fn Language.divide(self, line: Str) -> Lattice { lattice.divide(line, @lexicon, @joins) }
+pub fn Language.divide(self, line: Str) -> Lattice {
+  require not line.is_empty()
+
+  lattice.divide(line, @lexicon, @joins)
+}
