@@ -17,4 +17,15 @@
 4. A word boundary is proposed only where one of my rules allows it.
 5. Parsing ends only when no thread holds or awaits work, and then it does end.
 6. Each sample is a real reading of my line, and none is shown twice.
-7. A mistake in my files is reported with its line, and never quietly changes a count.
+7. A line of my files that makes no sense is reported, and never quietly changes a count.
+
+## Other rules
+- A line's first word keeps its start, and its last word keeps its end: rules only act between words.
+- If a rule keeps a letter that could be either word's, as in `a + a -> a`, it's the first word's.
+- A letter is a Unicode character after NFC, and case matters. A rule about `a` also fits a word that
+  begins with `ai`.
+- A word, a category of a word or a rule that's given twice counts once.
+- A category on a rule's right side that no word or rule makes is a mistake. One that no rule uses
+  only gets a warning, since a word list may serve several grammars.
+- A blank line of the text is skipped, but has a number. A line that isn't UTF-8 ends the run.
+- A short line uses fewer threads than `--threads` allows. Lines are parsed one after another.
