@@ -1,0 +1,7 @@
+jṛmaraparasūpavesūkayāhīnādupivasyacihasāyayuṣṛnatvājūcamitīniyīsaśārodāṃpaṭāmasyehugīnutematu
+miṭasyakuḍīpapūgitāpaḍayakadayaṃsīsehivoyāmaṃbepānāṃmosodājayapaminakanānāttūlavanti
+tahidāpucāyāludāyāṃripīkāḥkimīkitvāsuṣatvaśaḍānpuṭīnāṃṣavusāyāṃmūtovatūditīvavārayitamātuvyarahati
+eyūcamitṛsasyamaratasyavībiśisadatīnāmovipāsanonavotecānnṛrūtimīyocakṛkaṭautadaipayenasebujanti
+majavādiśāvaseyisūyuvājopiyakenubasyavābāgāsvanopaṃnapāsisādādāṣūṭilṛrāyanisāganti
+ūṣatasyadatāmagadivopiḍānūpūvarbavānmācomānāṃporiśivītasacadityṛresāamātatu
+rījūrīnāṃṭosugayaijamasyaibasahuramaśanṛdāyaporaṃrayiṭayuyākīṃściheraṣutasyarapapaśecātasyayavījātīhṛṭāyāṃpāsisaṃvuvantiḍārakāyāḥkatakaśipanāremāpuṭāyāyāmīvaṃdakṛjarakūsavilṛnemisatvotojikusahuyarervāpavaṃcānuhyesavyerībyāvaḍeṣūhādyaṣūnadāṣoḍenayāmanatyośisāyītisapāyaomāsānāṃnācāpāgīnānāṃrāsamamuvitadaśāyāyānṛvitvāhāpaṣalāśebadatṛmādasāmāmyṛvūradavajānāṃjapabamukaśapiṭarolāyāstamṛmivavīrāsānacāstātūṭati
