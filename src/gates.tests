@@ -1,0 +1,34 @@
+import random
+import ./model
+
+test "two words can meet at a join just if one of its rules fits both" (seed: u32) {
+  var rng = random.new(seed)
+  rules = joins.read(model.random_language(edit rng).joining_rules())
+  gates = Gates(rules)
+  for _ in 0..20 {
+    (first, second) = (model.random_line(edit rng), model.random_line(edit rng))
+    found = gates.after[gates.ending_of(first)]
+      .filter(gate => gates.admits(gate, gates.beginning_of(second)))
+      .map(gate => gates.list[gate].join)
+
+    var expected = List<Int>()
+    for index, join in rules {
+      fits = join.contexts.any(context => {
+        first.ends_with(context.ending) and context.beginnings.any(each => second.starts_with(each))
+      })
+
+      if fits { expected.push(index) }
+    }
+
+    expect found == expected + [rules.size]
+  }
+}
+
+test "a rule about a beginning fits every longer one, on any page of the set" {
+  text = List.filled_by(150, n => "m + a{n} -> ma{n}").join("\n")
+  gates = Gates(joins.read("{text}\nt + a1 -> da1"))
+  gate = gates.after[gates.ending_of("tat")][0]
+  for n in 0..150 {
+    expect gates.admits(gate, gates.beginning_of("a{n}x")) == "{n}".starts_with("1")
+  }
+}
