@@ -1,4 +1,5 @@
 // The word list. Each line has a word and then its categories, as in `vanam Nom Acc`.
+import ./automaton { Listed }
 import ./source { Mistake }
 
 // `categories` are indexes into the lexicon's `category_names`, and none is there twice.
@@ -74,4 +75,20 @@ pub fn Lexicon.extend(self, prefix: Prefix, bytes: [u8]) -> Prefix? {
 pub fn Lexicon.whole_word(self, prefix: Prefix) -> Int? {
   is_word = prefix.first < prefix.end and @words[prefix.first].form.size == prefix.size
   if is_word { prefix.first } else { none }
+}
+
+// Some of the words, sorted and with each form once. A word's value is an index into
+// `category_sets`.
+pub data Listing { words: List<Listed>, category_sets: List<List<Int>> }
+
+pub fn Lexicon.starting_with(self, byte: u8) -> Listing {
+  var words = List<Listed>(), sets = Map<List<Int>, ()>()
+  if @extend(@empty_prefix(), [byte]) is some(prefix) {
+    for word in @words[prefix.first..prefix.end] {
+      value = u32(sets.position_or_insert(word.categories, ()))
+      words.push(Listed { form: word.form.bytes, value })
+    }
+  }
+
+  Listing { words, category_sets: sets.keys() }
 }

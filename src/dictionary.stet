@@ -1,0 +1,173 @@
+// The word list and the joining rules, compiled for dividing lines.
+//
+// Walking the automaton spells the letters that a word keeps. Each state then lists its exits: the
+// joins at which the word can stop there, once the end that the join takes away is put back.
+import parallel
+import ./automaton { Automaton, Edge, Listed, State }
+import ./bits
+import ./gates { Gates }
+import ./joins { Change, Join }
+import ./lexicon { Lexicon }
+
+// A word that has the categories `category_sets[categories]`, and the gate after it.
+pub data Exit { categories: u32, beginning: u32, gate: u32 }
+
+// A page of a state's set of joins. Their exits are in order from `first` on.
+pub data Exits { joins: u64, first: u32 }
+
+// What a walk from a gate needs to know. `state` spells the start that the join takes away, and is
+// none if no word begins so.
+pub data Entrance { join: u32, written_size: u32, state: State? }
+
+pub type Dictionary {
+  pub readonly changes: List<Change>,  // for each join, and then a plain one for the line's edge
+  pub readonly category_sets: List<List<Int>>,
+  pub readonly gates: Gates,
+  pub readonly entrances: List<Entrance>,  // for each gate
+  pub readonly automaton: Automaton,
+  pub readonly pages: Int,               // in a set of joins
+  pub readonly exit_pages: List<Exits>,  // for each tag, that many
+  pub readonly exits: List<Exit>,
+}
+
+// All that the program needs to know of a word, besides its letters.
+data Kind { categories: u32, beginning: u32, ending: u32 }
+
+// Adding the letters of `tail` to a state makes a word of this kind.
+data Completion { tail: Int, kind: Kind }
+
+// Numbers the suffixes of the ends that joins take away. 0 is the empty one.
+type Tails { longer: Map<(u8, Int), ()> = Map(), of_join: List<Int> = [] }
+
+fn Tails.new(changes: [Change]) -> Tails {
+  var tails = Tails {}
+  for change in changes {
+    var tail = 0
+    for byte in reverse change.lost_end.bytes {
+      tail = tails.longer.position_or_insert((byte, tail), ()) + 1
+    }
+
+    tails.of_join.push(tail)
+  }
+
+  tails
+}
+
+// Gives each distinct list of completions a tag. The empty list has 0.
+type Tags { lists: Map<List<Completion>, ()> = Map.of_pairs([(List<Completion>(), ())]) }
+
+fn Tags.of(edit self, completions: List<Completion>) -> u32 {
+  if completions.is_empty() { 0 } else { u32(@lists.position_or_insert(completions, ())) }
+}
+
+// Returns the tag of a state that has these edges, and is a word of this kind if it has one.
+fn Tags.of_state(edit self, kind: Kind?, edges: [Edge], tails: Tails) -> u32 {
+  var completions = List<Completion>()
+  if kind is some(whole) { completions.push(Completion { tail: 0, kind: whole }) }
+  for edge in edges {
+    for later in @lists.key_at(edge.to.tag) {
+      index = tails.longer.position((edge.byte, later.tail)) else continue
+      completions.push(Completion { tail: index + 1, kind: later.kind })
+    }
+  }
+
+  @of(completions)
+}
+
+// The words that begin with one byte. Its tags and sets are numbered for it alone.
+data Part { automaton: Automaton, tags: Tags, category_sets: List<List<Int>> }
+
+fn part(lexicon: Lexicon, byte: u8, gates: Gates, tails: Tails) -> Part? {
+  var listing = lexicon.starting_with(byte), kinds = Map<Kind, ()>(), tags = Tags {}
+  if listing.words.is_empty() { return none }
+
+  for edit word in listing.words {
+    kind = Kind {
+      categories: word.value,
+      beginning: gates.beginning_of(word.form),
+      ending: gates.ending_of(word.form),
+    }
+
+    word.value = u32(kinds.position_or_insert(kind, ()))
+  }
+
+  built = automaton.build(listing.words, (value, edges) => {
+    tags.of_state(value.map(index => kinds.key_at(index)), edges, tails)
+  })
+
+  Part { automaton: built, tags, category_sets: listing.category_sets }
+}
+
+pub fn Dictionary.new(lexicon: Lexicon, joins: [Join]) -> Dictionary {
+  gates = Gates(joins)
+  var changes = joins.map(join => copy join.change)
+  changes.push(Change { lost_end: "", lost_start: "", written: "" })
+  tails = Tails(changes)
+
+  var sets = Map<List<Int>, ()>(), tags = Tags {}
+  var automata = List<Automaton>(), new_tags = List<List<u32>>()
+  for found in take parallel.filled_by(256, byte => part(lexicon, u8(byte), gates, tails)) {
+    some(each) = take found else continue
+    new_sets = each.category_sets.map(set => u32(sets.position_or_insert(set, ())))
+    new_tags.push(each.tags.lists.map((completions, _) => tags.of(completions.map(old_one => {
+      Completion {
+        ..old_one,
+        kind: Kind { ..old_one.kind, categories: new_sets[old_one.kind.categories] },
+      }
+    }))))
+
+    automata.push(take each.automaton)
+  }
+
+  united = automaton.unite(automata, (index, tag) => new_tags[index][tag])
+  root = State { ..united.root, tag: tags.of_state(none, united.edges_from(united.root), tails) }
+  entrances = gates.list.map(gate => Entrance {
+    join: u32(gate.join),
+    written_size: u32(changes[gate.join].written.size),
+    state: united.follow(root, changes[gate.join].lost_start),
+  })
+
+  var dictionary = Dictionary {
+    pages: bits.pages_for(changes.size),
+    changes,
+    category_sets: sets.keys(),
+    gates,
+    entrances,
+    automaton: united,
+    exit_pages: [],
+    exits: [],
+  }
+
+  for completions, _ in tags.lists { dictionary.add_exits(completions, tails) }
+  dictionary
+}
+
+// Adds the exits of the next tag.
+fn Dictionary.add_exits(edit self, completions: [Completion], tails: Tails) {
+  var found = List<Exit>(), joins = List<u64>.filled(@pages, 0)
+  for completion in completions {
+    kind = completion.kind
+    for gate in @gates.after[kind.ending] {
+      join = @gates.list[gate].join
+      if tails.of_join[join] != completion.tail { continue }
+      found.push(Exit { categories: kind.categories, beginning: kind.beginning, gate: u32(gate) })
+      bits.add(edit joins, join)
+    }
+  }
+
+  var first = @exits.size
+  for page in joins {
+    @exit_pages.push(Exits { joins: page, first: u32(first) })
+    first += page.count_ones()
+  }
+
+  found.sort_by(exit => @entrances[exit.gate].join)
+  @exits.append(found)
+}
+
+// Returns the state's exits in order of join.
+pub fn Dictionary.exits_from(self, state: State) -> [Exit] {
+  pages = @exit_pages.chunk(state.tag, @pages)
+  last = pages[@pages - 1]
+  @exits[pages[0].first..last.first + last.joins.count_ones()]
+}
