@@ -1,14 +1,18 @@
 // All that the scholar supplies.
+import ./dictionary { Dictionary }
 import ./grammar { Grammar }
-import ./joins { Join }
-import ./lattice { Lattice }
-import ./lexicon { Lexicon }
+import ./joins
+import ./lattice { Divider, Lattice }
+import ./lexicon
 import ./neighbors { Neighbors }
+import ./sites { Sites }
 import ./source { Mistake }
 
 pub type Language {
-  pub readonly lexicon: Lexicon,
-  pub readonly joins: List<Join>,
+  pub readonly dictionary: Dictionary,
+  promising_sites: Sites,
+  written_sites: Sites,
+  pub readonly word_category_count: Int,
   pub readonly grammar: Grammar,
   pub readonly neighbors: Neighbors,
 }
@@ -24,11 +28,19 @@ pub fn read(word_list: Str, joining_rules: Str, grammar_rules: Str) -> Language 
   }
 
   neighbors = Neighbors(rules, words.category_names.size)
-  Language { lexicon: words, joins: changes, grammar: rules, neighbors }
+  dictionary = Dictionary(words, changes)
+  Language {
+    promising_sites: Sites.promising(dictionary, changes),
+    written_sites: Sites.written(dictionary),
+    dictionary,
+    word_category_count: words.category_names.size,
+    grammar: rules,
+    neighbors,
+  }
 }
 
-pub fn Language.divide(self, line: Str) -> Lattice {
+pub fn Language.divide(self, line: Str, edit divider: Divider) -> Lattice {
   require not line.is_empty()
 
-  lattice.divide(line, @lexicon, @joins)
+  divider.divide(line, @dictionary, @promising_sites, @written_sites)
 }

@@ -1,21 +1,37 @@
 import random
+import ./joins
+import ./lexicon
 import ./model { Division }
+
+fn divide(word_list: Str, joining_rules: Str, line: Str) -> (Lattice, Dictionary) {
+  require not line.is_empty()
+
+  rules = joins.read(joining_rules)
+  compiled = Dictionary(lexicon.read(word_list), rules)
+  (promising, written) = (Sites.promising(compiled, rules), Sites.written(compiled))
+  var divider = Divider()
+  lattice = divider.divide(line, compiled, promising, written)
+  expect divider.divide(line, compiled, written, written) == lattice
+  (lattice, compiled)
+}
 
 // Lists every path through the line's lattice.
 fn divisions(word_list: Str, joining_rules: Str, line: Str) -> List<Division> {
-  words = lexicon.read(word_list)
-  rules = joins.read(joining_rules)
-  lattice = divide(line, words, rules) catch Undividable(_) { return [] }
-  var paths = List.filled(lattice.arcs.size, List<Division>())
+  (lattice, compiled) = divide(word_list, joining_rules, line) catch Undividable(_) { return [] }
+  var paths = List.filled(lattice.vertices.size, List<Division>())
   paths[0].push(Division { words: [], joins: [] })
-  for vertex, leaving in lattice.arcs {
+  for vertex, from in lattice.vertices {
+    leaving = lattice.leaving(vertex)
     expect not paths[vertex].is_empty() and leaving.is_empty() == (vertex == lattice.last_vertex())
     for arc in leaving {
       expect arc.to > vertex
       for path in copy paths[vertex] {
         var longer = path
-        longer.words.push(words.words[arc.word].form)
-        if arc.join is some(join) { longer.joins.push(rules[join].change.spelling()) }
+        longer.words.push(lattice.form(from, arc, compiled).utf8_lossy())
+        if arc.to != lattice.last_vertex() {
+          longer.joins.push(compiled.changes[arc.join].spelling())
+        }
+
         paths[arc.to].push(longer)
       }
     }
@@ -54,9 +70,19 @@ test "two joins can't change the same letter" {
 test "a word that would leave no trace isn't proposed" { expect spaced("ā + ā -> ā", "ā") == ["ā"] }
 
 test "a line that can't be divided says how far the words reach" {
-  words = lexicon.read("ca X\niti X")
-  expect divide("cetx", words, joins.read("a + i -> e")) fails Undividable { reached: 2 }
-  expect divide("x", words, joins.read("a + i -> e")) fails Undividable { reached: 0 }
+  expect divide("ca X\niti X", "a + i -> e", "cetx") fails Undividable { reached: 2 }
+  expect divide("ca X\niti X", "a + i -> e", "cex") fails Undividable { reached: 2 }
+  expect divide("ca X\niti X", "a + i -> e", "x") fails Undividable { reached: 0 }
+}
+
+test "all that a join writes has to be there, however long it is" {
+  expect spaced("a + i -> 123456", "c123456ti") == ["ca iti"]
+  expect spaced("a + i -> 123456", "c123457ti") == []
+  expect spaced("a + i -> 123456789012345678901234567890", "c1234") == []
+}
+
+test "a join's next word can lose its beginning to the join after it" {
+  expect spaced("i + ā -> yā\nā + i -> e", "tyeti") == ["ti ā iti"]
 }
 
 test "the paths are just the model's divisions, each once" (seed: u32) {

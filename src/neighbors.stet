@@ -7,7 +7,6 @@ import graph { Graph }
 import ./chart { Side }
 import ./grammar { Grammar, Label, Symbol }
 import ./lattice { Lattice }
-import ./lexicon { Lexicon }
 
 // What each label can have on one of its sides. A neighbor is a category of words, or, after the
 // last of those, the edge of the line. Neighbor n is bit `n % 64` of `blocks[n / 64][label]`.
@@ -66,18 +65,17 @@ fn parts_at(symbol: Symbol, side: Side) -> List<Label> {
 // What's before and after each vertex of one line, as a Table numbers them.
 pub type Surroundings { before: List<List<Int>>, after: List<List<Int>> }
 
-pub fn Surroundings.new(lattice: Lattice, lexicon: Lexicon) -> Surroundings {
-  var before = List.filled(lattice.arcs.size, List<Int>()), after = copy before
-  for vertex, leaving in lattice.arcs {
-    for arc in leaving {
-      for category in lexicon.words[arc.word].categories {
+pub fn Surroundings.new(lattice: Lattice, category_sets: [List<Int>], edge: Int) -> Surroundings {
+  var before = List.filled(lattice.vertices.size, List<Int>()), after = copy before
+  for vertex in 0..lattice.vertices.size {
+    for arc in lattice.leaving(vertex) {
+      for category in category_sets[arc.categories] {
         _ = after[vertex].push_unique(category)
         _ = before[arc.to].push_unique(category)
       }
     }
   }
 
-  edge = lexicon.category_names.size
   before[0].push(edge)
   after[lattice.last_vertex()].push(edge)
   Surroundings { before, after }

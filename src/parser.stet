@@ -68,14 +68,18 @@ SharedAgenda is Work {
 type Job { lattice: read Lattice, language: read Language, surroundings: Surroundings }
 
 pub fn parse(lattice: Lattice, language: Language, pace: Pace) -> Chart {
-  job = Job { lattice, language, surroundings: Surroundings(lattice, language.lexicon) }
+  surroundings =
+    Surroundings(lattice, language.dictionary.category_sets, language.word_category_count)
+  job = Job { lattice, language, surroundings }
   changed = tasks.Notify.new()
   var shared = SharedAgenda { agenda: Agenda(pace), changed }
-  for start, leaving in lattice.arcs {
-    for arc in leaving { shared.agenda.add(Stretch { start, width: arc.to - start }) }
+  for start in 0..lattice.vertices.size {
+    for arc in lattice.leaving(start) {
+      shared.agenda.add(Stretch { start, width: arc.to - start })
+    }
   }
 
-  var stripes = List.filled_by(lattice.arcs.size, _ => Stripe {})
+  var stripes = List.filled_by(lattice.vertices.size, _ => Stripe {})
 
   // A width has at most one stretch for each vertex, so more threads than this would get no batch.
   threads = min(pace.threads, stripes.size.ceil_div(pace.min_batch))
@@ -137,9 +141,9 @@ fn Job.entries_of(self, stretch: Stretch, edit at_start: Sums, edit at_end: Sums
   var gathered = Entries()
   gathered.take_from(edit at_start, stretch.width, symbols)
   gathered.take_from(edit at_end, stretch.width, symbols)
-  for arc in @lattice.arcs[stretch.start] {
+  for arc in @lattice.leaving(stretch.start) {
     if arc.to != stretch.end() { continue }
-    for label in @language.lexicon.words[arc.word].categories {
+    for label in @language.dictionary.category_sets[arc.categories] {
       gathered.add(Entry { label, count: Nat.from_u64(1) }, symbols)
     }
   }

@@ -1,14 +1,19 @@
+import ./lattice { Divider }
 import ./model
 
 data Outcome { readings: Nat, entries: Int, pairs: Int }
 
 // Batches of one give the threads the most chances to cross.
 fn outcome(language: Language, line: Str, threads: agenda.Threads) -> Outcome {
-  lattice = language.divide(line)
+  var divider = Divider()
+  lattice = language.divide(line, edit divider)
   filled = parse(lattice, language, Pace { threads, min_batch: 1 })
   expect filled.pairs == compatible_pairs(filled, language)
   Outcome {
-    readings: filled.count(language.grammar.start, lattice.whole_line()),
+    readings: filled.count(language.grammar.start, Stretch {
+      start: 0,
+      width: lattice.last_vertex(),
+    }),
     entries: filled.entry_count(),
     pairs: filled.pairs,
   }

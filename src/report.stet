@@ -1,9 +1,9 @@
 // Parses one line, and words the answer.
 import big { Nat }
 import unicode
-import ./agenda { Pace }
+import ./agenda { Pace, Stretch }
 import ./language { Language }
-import ./lattice { Arc, Undividable }
+import ./lattice { Divider, Undividable }
 import ./parser
 import ./samples
 
@@ -20,14 +20,15 @@ pub fn describe<E>(
   settings: Settings,
   print: fn(Str) fails E,
 ) -> Bool {
-  lattice = language.divide(letters) catch Undividable { reached } {
+  var divider = Divider()
+  lattice = language.divide(letters, edit divider) catch Undividable { reached } {
     stuck_at = letters[..reached].char_count() + 1
     print("  0 readings: the line can't be divided into words from letter {stuck_at} on")
     return false
   }
 
   chart = parser.parse(lattice, language, settings.pace)
-  count = chart.count(language.grammar.start, lattice.whole_line())
+  count = chart.count(language.grammar.start, Stretch { start: 0, width: lattice.last_vertex() })
   print("  {count_text(count)}")
   samples.each_spread(count, settings.samples, (index, number) => {
     reading = samples.reading(chart, lattice, language, number)
@@ -37,7 +38,7 @@ pub fn describe<E>(
   })
 
   if settings.shows_stats {
-    size = "{lattice.arcs.size} boundaries, {chart.entry_count()} entries"
+    size = "{lattice.vertices.size} boundaries, {chart.entry_count()} entries"
     print("  chart: {size}, {chart.pairs} pairs combined")
   }
 
@@ -53,12 +54,12 @@ fn count_text(count: Nat) -> Text {
 }
 
 // Spells the words with each change of sound between them, as in `ca (a+i>e) iti`.
-fn division_text(words: [Arc], language: Language) -> Text {
+fn division_text(words: [(Text, Int)], language: Language) -> Text {
   var text = ""
-  for arc in words {
-    text.add(language.lexicon.words[arc.word].form)
-    join = arc.join else continue
-    change = language.joins[join].change
+  for index, (form, join) in words {
+    text.add(form)
+    if index == words.size - 1 { break }
+    change = language.dictionary.changes[join]
     text.add(if change.is_plain() { " " } else { " ({change.spelling()}) " })
   }
 

@@ -9,8 +9,9 @@ import ./grammar { Label }
 import ./language { Language }
 import ./lattice { Arc, Lattice }
 
-// `words` is the division, and `tree` is bracketed, as in `[S [N rāmaḥ] [V gacchati]]`.
-pub data Reading { words: List<Arc>, tree: Text }
+// `words` has each word and the join after it, and `tree` is bracketed, as in
+// `[S [N rāmaḥ] [V gacchati]]`.
+pub data Reading { words: List<(Text, Int)>, tree: Text }
 
 // One of the ways to read a stretch as a label. `number` is below that entry's count.
 data Goal { label: Label, stretch: Stretch, number: Nat }
@@ -31,10 +32,14 @@ pub fn each_spread<E>(count: Nat, wanted: Size, visit: fn(Int, Nat) fails E) {
 
 // Returns the reading of the whole line that has this number, which is below their count.
 pub fn reading(chart: Chart, lattice: Lattice, language: Language, number: Nat) -> Reading {
-  whole = Goal { label: language.grammar.start, stretch: lattice.whole_line(), number }
+  whole = Goal {
+    label: language.grammar.start,
+    stretch: Stretch { start: 0, width: lattice.last_vertex() },
+    number,
+  }
 
   // A tree can be as deep as its line is long, which is too deep for recursion.
-  var steps: List<Step> = [:explain(whole)], words = List<Arc>(), tree = ""
+  var steps: List<Step> = [:explain(whole)], words = List<(Text, Int)>(), tree = ""
   while steps.pop() is some(step) {
     :explain(goal) = step else {
       tree.add("]")
@@ -47,8 +52,10 @@ pub fn reading(chart: Chart, lattice: Lattice, language: Language, number: Nat) 
         steps.push(:close_bracket)
         match choose(chart, lattice, language, goal) {
           :word(arc) => {
-            words.push(arc)
-            tree.add(" {language.lexicon.words[arc.word].form}")
+            from = lattice.vertices[goal.stretch.start]
+            form = lattice.form(from, arc, language.dictionary).utf8_lossy()
+            tree.add(" {form}")
+            words.push((form, arc.join))
           }
           :body(body) => steps.push(:explain(body))
         }
@@ -67,9 +74,9 @@ pub fn reading(chart: Chart, lattice: Lattice, language: Language, number: Nat) 
 // A category's readings are its words, and then those of each of its rules.
 fn choose(chart: Chart, lattice: Lattice, language: Language, goal: Goal) -> Choice {
   var number = goal.number
-  for arc in lattice.arcs[goal.stretch.start] {
+  for arc in lattice.leaving(goal.stretch.start) {
     if arc.to == goal.stretch.end()
-        and language.lexicon.words[arc.word].categories.has(goal.label) {
+        and language.dictionary.category_sets[arc.categories].has(goal.label) {
       number = number.checked_sub(Nat.from_u64(1)) else return :word(arc)
     }
   }

@@ -1,4 +1,5 @@
 import ./agenda { Pace }
+import ./lattice { Divider }
 import ./model { Division }
 import ./parser
 
@@ -20,15 +21,21 @@ test "no number is picked twice" (count: u8, wanted: u8) {
 }
 
 fn all_readings(supplied: Language, line: Str) -> List<(Division, Text)> {
-  lattice = supplied.divide(line)
+  var divider = Divider()
+  lattice = supplied.divide(line, edit divider)
   filled = parser.parse(lattice, supplied, Pace { threads: 2, min_batch: 1 })
   var found = List<(Division, Text)>()
-  each_spread(filled.count(supplied.grammar.start, lattice.whole_line()), 1 << 40, (_, number) => {
-    sample = reading(filled, lattice, supplied, number)
-    words = sample.words.map(arc => copy supplied.lexicon.words[arc.word].form)
-    joins = sample.words.filter_map(arc => supplied.joins[try arc.join].change.spelling())
-    found.push((Division { words, joins }, sample.tree))
-  })
+  each_spread(
+    filled.count(supplied.grammar.start, Stretch { start: 0, width: lattice.last_vertex() }),
+    1 << 40,
+    (_, number) => {
+      sample = reading(filled, lattice, supplied, number)
+      words = sample.words.map(word => copy word.0)
+      joins =
+        sample.words[..words.size - 1].map(word => supplied.dictionary.changes[word.1].spelling())
+      found.push((Division { words, joins }, sample.tree))
+    },
+  )
 
   found
 }
