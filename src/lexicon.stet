@@ -1,80 +1,101 @@
 // The word list. Each line has a word and then its categories, as in `vanam Nom Acc`.
+//
+// It's read in pieces on several threads. What follows a word is much the same from line to line,
+// so each different remainder is only split into its categories once.
+import parallel
+import unicode
 import ./automaton { Listed }
 import ./source { Mistake }
 
-// `categories` are indexes into the lexicon's `category_names`, and none is there twice.
-pub data Word { form: Text, categories: List<Int> }
-
 pub type Lexicon {
-  pub readonly words: List<Word>,  // sorted by form, with each form once
   pub readonly category_names: List<Text>,
+  category_sets: List<List<Int>>,  // sorted indexes into `category_names`, with none twice
+  pieces: List<Piece>,
 }
 
-// The words that begin with the same `size` bytes, which are `words[first..end]`. It does the job
-// of a node in a trie.
-pub data Prefix { first: Int, end: Int, size: Int }
+// The words of a piece that begin with one byte. Their forms lie end to end.
+data Group { forms: List<u8> = [], words: List<Word> = [] }
 
-pub fn read(text: Str) -> Lexicon {
-  var category_names = Map<Text, ()>(), listed = List<Word>()
-  source.each_line(text, (line_number, fields) => {
-    if fields.size < 2 {
-      fail Mistake { line_number, message: "expected a word and then its categories" }
+data Word { end: u32, remainder: u32 }
+
+data Piece {
+  groups: List<Group>,             // for each byte
+  remainders: Map<List<u8>, Int>,  // with the index of the first line that has each
+  line_count: Int = 0,
+  category_sets: List<u32> = [],  // of each remainder
+}
+
+pub fn read(text: Str, piece_size: Size = 128 << 10) -> Lexicon {
+  var pieces = parallel.map(cut_up(text.trim_prefix("\u{feff}"), piece_size), read_piece)
+  var names = Map<Text, ()>(), sets = Map<List<Int>, ()>(), lines_before = 0
+  for edit piece in pieces {
+    for remainder, index in piece.remainders {
+      set = categories(remainder.utf8_lossy(), lines_before + index + 1, edit names)
+      piece.category_sets.push(u32(sets.position_or_insert(set, ())))
     }
 
-    for name in fields[1..] {
-      if not source.is_name(name) {
-        fail Mistake { line_number, message: "`{name}` can't be the name of a category" }
-      }
+    lines_before += piece.line_count
+  }
+
+  Lexicon { category_names: names.keys(), category_sets: sets.keys(), pieces }
+}
+
+// Cuts the text at the first end of a line after each `size` bytes.
+fn cut_up(text: Str, size: Size) -> List<Str> {
+  var pieces = List<Str>(), rest = text
+  while rest.size > size and rest.bytes[size..].find('\n') is some(at) {
+    pieces.push(rest[..size + at + 1])
+    rest = rest[size + at + 1..]
+  }
+
+  pieces.push(rest)
+  pieces
+}
+
+const blanks = ascii_set(" \t\r\u{b}\u{c}")
+const form_ends = ascii_set(" \t\r\u{b}\u{c}\n#")
+const remainder_ends = ascii_set("\n#")
+
+fn read_piece(lines: Str) -> Piece {
+  normal = source.with_ascii_spaces(unicode.nfc(lines))
+  text = normal.bytes
+  var piece = Piece { groups: List.filled(256, Group {}), remainders: Map() }, at = 0
+  while at < text.size {
+    start = text.skip(at, blanks)
+    form_end = start + text[start..].find_in_or_end(form_ends)
+    at = form_end + text[form_end..].find_in_or_end(remainder_ends)
+    if start < form_end {
+      remainder = piece.remainders.position_or_insert(text[form_end..at], piece.line_count)
+      edit group = piece.groups[text[start]]
+      group.forms.extend(text[start..form_end])
+      group.words.push(Word { end: u32(group.forms.size), remainder: u32(remainder) })
     }
 
-    categories = fields[1..].map(name => category_names.position_or_insert(name, ()))
-    listed.push(Word { form: fields[0], categories })
-  })
+    if text.get(at) == '#' { at += text[at..].find_or_end('\n') }
+    at += 1
+    piece.line_count += 1
+  }
 
-  Lexicon { words: merge_repeats(listed), category_names: category_names.keys() }
+  piece
 }
 
-// Sorts the words, and makes one of those that are spelled alike.
-fn merge_repeats(take listed: List<Word>) -> List<Word> {
-  listed.sort_by(word => word.form[..])
-  var words = List<Word>()
-  for word in take listed {
-    if edit words.last() is some(last) and last.form == word.form {
-      last.categories.extend(word.categories)
-    } else {
-      words.push(word)
+fn categories(remainder: Str, line_number: Int, edit names: Map<Text, ()>) -> List<Int> {
+  var found = List<Int>()
+  for name in unicode.words(remainder) {
+    if not source.is_name(name) {
+      fail Mistake { line_number, message: "`{name}` can't be the name of a category" }
     }
+
+    found.push(names.position_or_insert(name, ()))
   }
 
-  for edit word in words {
-    word.categories.sort()
-    word.categories.dedup()
+  if found.is_empty() {
+    fail Mistake { line_number, message: "expected a word and then its categories" }
   }
 
-  words
-}
-
-pub fn Lexicon.empty_prefix(self) -> Prefix { Prefix { first: 0, end: @words.size, size: 0 } }
-
-// Returns `prefix` with `bytes` added to it, or none if no word begins that way.
-pub fn Lexicon.extend(self, prefix: Prefix, bytes: [u8]) -> Prefix? {
-  var first = prefix.first, end = prefix.end, size = prefix.size
-  for byte in bytes {
-    // A word that ends here has no next byte, and sorts before those that go on.
-    first += @words[first..end].partition_point(
-      word => word.form.size == size or word.form[size] < byte
-    )
-    end = first + @words[first..end].partition_point(word => word.form[size] == byte)
-    size += 1
-  }
-
-  if first < end { Prefix { first, end, size } } else { none }
-}
-
-// Returns the index of the word that is just this prefix, if there is one.
-pub fn Lexicon.whole_word(self, prefix: Prefix) -> Int? {
-  is_word = prefix.first < prefix.end and @words[prefix.first].form.size == prefix.size
-  if is_word { prefix.first } else { none }
+  found.sort()
+  found.dedup()
+  found
 }
 
 // Some of the words, sorted and with each form once. A word's value is an index into
@@ -82,13 +103,36 @@ pub fn Lexicon.whole_word(self, prefix: Prefix) -> Int? {
 pub data Listing { words: List<Listed>, category_sets: List<List<Int>> }
 
 pub fn Lexicon.starting_with(self, byte: u8) -> Listing {
-  var words = List<Listed>(), sets = Map<List<Int>, ()>()
-  if @extend(@empty_prefix(), [byte]) is some(prefix) {
-    for word in @words[prefix.first..prefix.end] {
-      value = u32(sets.position_or_insert(word.categories, ()))
-      words.push(Listed { form: word.form.bytes, value })
+  var words = List<Listed>()
+  words.reserve_exact(@pieces.sum(piece => piece.groups[byte].words.size))
+  for piece in @pieces {
+    var start: u32 = 0
+    for word in piece.groups[byte].words {
+      form = piece.groups[byte].forms[start..word.end]
+      words.push(Listed { form, value: piece.category_sets[word.remainder] })
+      start = word.end
     }
   }
 
+  if words.is_empty() { return Listing { words, category_sets: [] } }
+  words.sort_by(word => word.form)
+
+  // Words that are spelled alike become one, with the categories of them all.
+  var sets = Map.of(@category_sets, set => (copy set, ())), kept = 0, first = 0
+  while first < words.size {
+    var word = words[first], end = first + 1
+    while end < words.size and words[end].form == word.form { end += 1 }
+    if end > first + 1 {
+      var all = words[first..end].flat_map(each => copy @category_sets[each.value])
+      all.sort()
+      all.dedup()
+      word.value = u32(sets.position_or_insert(all, ()))
+    }
+
+    words[kept] = word
+    (kept, first) = (kept + 1, end)
+  }
+
+  words.truncate(kept)
   Listing { words, category_sets: sets.keys() }
 }

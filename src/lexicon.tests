@@ -1,32 +1,70 @@
-fn Lexicon.find(self, form: Str) -> Int? { @whole_word(try @extend(@empty_prefix(), form)) }
+import sim
+
+// Lists each form with the names of its categories.
+fn Lexicon.entries(self) -> List<(Text, List<Text>)> {
+  var entries = List<(Text, List<Text>)>()
+  for byte in 0..256 {
+    listing = @starting_with(u8(byte))
+    for word in listing.words {
+      names = listing.category_sets[word.value].map(index => copy @category_names[index])
+      entries.push((word.form.utf8_lossy(), names))
+    }
+  }
+
+  entries
+}
 
 test "a word that's listed twice has each of its categories once" {
-  lexicon = read("vanam Nom\nca Conj\nvanam Acc Nom Acc")
+  lexicon = read("vanam Nom\nca Conj\nvanam Acc Nom Acc", each(0, 1000))
   expect lexicon.category_names == ["Nom", "Conj", "Acc"]
-  expect lexicon.words
-    == [Word { form: "ca", categories: [1] }, Word { form: "vanam", categories: [0, 2] }]
+  expect lexicon.entries() == [("ca", ["Conj"]), ("vanam", ["Nom", "Acc"])]
 }
 
 test "a mistake is reported with its line" {
-  expect read("ca Conj\n\nvanam") fails Mistake { line_number: 3, .. }
+  expect read("ca Conj\n\nvanam", each(0, 1000)) fails Mistake { line_number: 3, .. }
   expect read("vanam Nom|Acc") fails Mistake { line_number: 1, .. }
 }
 
-table Letter | text: Str {
-  a          | "a"
-  b          | "b"
-  long_a     | "ā"
+// Reads the list a line at a time, as the other two files are read.
+fn plain_entries(text: Str) -> List<(Text, List<Text>)> {
+  var names = Map<Text, ()>(), words = Map<Text, Set<Int>>()
+  source.each_line(text, (line_number, fields) => {
+    if fields.size < 2 or not fields[1..].all(name => source.is_name(name)) {
+      fail Mistake { line_number, message: "" }
+    }
+
+    for name in fields[1..] {
+      _ = words.get_or_insert(fields[0], Set()).add(names.position_or_insert(name, ()))
+    }
+  })
+
+  words.keys().sorted().map(form => {
+    (copy form, words[form].keys().sorted().map(index => copy names.key_at(index)))
+  })
 }
 
-type Spelling = List<Letter> where 1 <= it.size <= 3
+test "just the listed words are found, however the lines are typed and cut up" (size: u8) {
+  var text = sim.one_of(["", "\u{feff}"])[..].repeat(1)
+  for _ in 0..size % 8 {
+    text.add(sim.one_of(["", "", " ", "\u{a0}", "#", "\u{feff}"]))
+    for _ in 0..=Sim.below(3) { text.add(sim.one_of(["a", "b", "ā", "a\u{304}", "あ"])) }
+    for _ in 0..sim.one_of([0, 1, 1, 1, 1, 1, 2, 3]) {
+      text.add(sim.one_of([" ", "\t ", "\u{b}", "\u{2003}", "\r"]))
+      text.add(sim.one_of(["N", "N", "V", "V", "Ā", "A\u{304}", "X", "Y", "<\u{338}", "N|V"]))
+    }
 
-fn spell(spelling: Spelling) -> Text { spelling.map(letter => letter.text).join("") }
-
-test "just the listed words are found" (listed: List<Spelling>, other: Spelling) {
-  lexicon = read(listed.map(spelling => "{spell(spelling)} N").join("\n"))
-  for spelling in listed {
-    expect lexicon.find(spell(spelling)) is some(at) and lexicon.words[at].form == spell(spelling)
+    text.add(sim.one_of(["\n", "\r\n", " \n\n", "# a N\n"]))
   }
 
-  expect (lexicon.find(spell(other)) is not none) == listed.has(other)
+  if size % 3 == 0 { text.add("last N") }
+  expected = plain_entries(text) catch mistake {
+    _ = read(text, size / 8) catch found {
+      expect found.line_number == mistake.line_number
+      return
+    }
+
+    panic("the mistake wasn't found")
+  }
+
+  expect read(text, size / 8).entries() == expected
 }

@@ -39,6 +39,8 @@ fn Options.file_of(self, part: Part) -> Path {
 
 // Returns whether every line has a reading.
 fn run(options: Options) -> Bool {
+  threads = options.threads else cores.count()
+  cores.at_most(threads)
   supplied = language.read(
     io.read_text(options.words.path()),
     io.read_text(options.joins.path()),
@@ -50,7 +52,7 @@ fn run(options: Options) -> Bool {
   }
 
   settings = report.Settings {
-    pace: Pace { threads: options.threads else cores.count() },
+    pace: Pace { threads },
     samples: options.samples,
     shows_stats: options.stats,
   }

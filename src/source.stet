@@ -18,3 +18,19 @@ pub fn each_line(text: Str, handle: fn(Int, [Str]) fails Mistake) {
 pub fn is_name(field: Str) -> Bool { not field.is_empty() and field.find_in(punctuation) is none }
 
 const punctuation = ascii_set("[]<>|")
+
+// Whether the text may have a space that isn't ASCII. Each of those begins with one of these.
+pub fn may_have_wide_spaces(text: [u8]) -> Bool {
+  text.has(0xc2) or text.has(0xe2) or text.has(0xe3) or text.contains("\u{1680}")
+}
+
+pub fn with_ascii_spaces(take text: Text) -> Text {
+  if not may_have_wide_spaces(text) { return text }
+
+  var plain = ""
+  for letter in text.chars {
+    plain.push_char(if letter.utf8_size() > 1 and letter.is_space() { ' ' } else { letter })
+  }
+
+  plain
+}

@@ -16,3 +16,10 @@ test is_name {
   "A|B"   => false
   "->"    => false
 }
+
+test "every space that isn't ASCII is noticed" {
+  for code in 0x80..0x11000 {
+    letter = Char.of(u32(code)) else continue
+    if letter.is_space() { expect with_ascii_spaces("ā{letter}\n") == "ā \n" }
+  }
+}
