@@ -89,3 +89,12 @@ pub fn Neighbors.allow(self, label: Label, line: Surroundings, start: Int, end: 
 fn Table.allows(self, label: Label, neighbors: [Int]) -> Bool {
   neighbors.any(neighbor => ((@blocks[neighbor / 64][label] >> (neighbor % 64)) & 1) == 1)
 }
+
+// Whether an entry with this label can stand after a word of one of these categories.
+pub fn Neighbors.can_follow(self, label: Label, categories: [Int]) -> Bool {
+  @start.allows(label, categories)
+}
+
+pub fn Neighbors.can_precede(self, label: Label, categories: [Int]) -> Bool {
+  @end.allows(label, categories)
+}
