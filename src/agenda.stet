@@ -8,6 +8,8 @@ pub data Stretch { start: Int, width: Int }
 
 pub fn Stretch.end(self) -> Int { @start + @width }
 
+pub fn Stretch.last(self) -> Int { @end() - 1 }
+
 pub data Batch { width: Int, starts: List<Int> }
 
 // After `:wait`, another thread's work may still add to the agenda.

@@ -1,0 +1,46 @@
+// A divided line, ready to be parsed. Its vertices are taken in blocks.
+import ./lattice { Lattice }
+import ./plan { Plan }
+
+// A set of a block's vertices fits in a u64. Tests use smaller blocks.
+pub type BlockSize = Int where 1 <= it <= 64
+
+// `may_start` and `may_end` have a set of labels for each vertex. An entry with any other label
+// can't stand beside the words there, so it's part of no reading.
+pub type Line {
+  pub readonly lattice: Lattice,
+  pub readonly block_size: BlockSize,
+  pub readonly may_start: List<u64>,
+  pub readonly may_end: List<u64>,
+}
+
+pub fn Line.new(take lattice: Lattice, plan: Plan, block_size: BlockSize) -> Line {
+  pages = plan.pages
+  var may_start = List<u64>.filled(lattice.vertices.size * pages, 0), may_end = copy may_start
+  for page in 0..pages {
+    for vertex in 0..lattice.vertices.size {
+      var before_words: u64 = 0
+      for arc in lattice.leaving(vertex) {
+        before_words |= plan.may_precede[arc.categories * pages + page]
+        may_start[arc.to * pages + page] |= plan.may_follow[arc.categories * pages + page]
+      }
+
+      may_end[vertex * pages + page] = before_words
+    }
+  }
+
+  may_start[..pages].copy_from(plan.may_follow.last_items(pages))
+  may_end.last_items(pages).copy_from(plan.may_precede.last_items(pages))
+  Line { lattice, block_size, may_start, may_end }
+}
+
+pub fn Line.block_count(self) -> Int { @lattice.vertices.size.ceil_div(@block_size) }
+
+pub fn Line.block_of(self, vertex: Int) -> Int { vertex / @block_size }
+
+pub fn Line.first_vertex(self, block: Int) -> Int { block * @block_size }
+
+// The vertex after the block's last.
+pub fn Line.end_vertex(self, block: Int) -> Int {
+  min(@first_vertex(block + 1), @lattice.vertices.size)
+}

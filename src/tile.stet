@@ -1,0 +1,72 @@
+// A tile of the chart: the entries that start in one block of vertices, and end in that block or
+// in one later block. A row is a vertex of the first block, and a column is a vertex of the last.
+//
+// An entry is stored as just its count. Sets of labels and of rows say which entries there are, and
+// counting their bits finds one.
+import ./agenda { Stretch }
+import ./bits
+
+// A count below this is the number itself. Any other is this plus an index into its tile's `limbs`,
+// which has the number's size and then its limbs.
+pub const large: u64 = 1 << 63
+
+// The entries with one label in one column. Their counts are in order of row from `first` on.
+pub data Run { rows: u64, first: u32 }
+
+// A page of a column's set of labels. Their runs are in order from `first` on, and have no row
+// before `first_row`.
+pub data Page { labels: u64, first: u32, first_row: u32 }
+
+pub data Tile {
+  blocks: Stretch = Stretch { start: 0, width: 1 },
+  pages: List<Page> = [],  // as many for each column as the plan has in a set
+  runs: List<Run> = [],
+  counts: List<u64> = [],
+  limbs: List<u64> = [],
+  awaited: List<u64> = [],  // the set of labels that could follow one of the entries
+  open_rows: u64 = 0,       // where an entry starts that could have a partner before it
+  open_columns: u64 = 0,    // where one ends that could have a partner after it
+  pairs: Int = 0,           // how many were combined to make the entries
+}
+
+// Returns the run of a label that's on this page.
+pub inline fn Tile.run(self, page: Page, label_bit: u64) -> Run {
+  @runs[page.first + bits.rank(page.labels, label_bit)]
+}
+
+// Returns the run with this label in this column, which may have no rows.
+pub inline fn Tile.find_run(self, label: Int, column: Int, pages: Int) -> Run {
+  page = @pages[column * pages + bits.page_of(label)]
+  if (page.labels & bits.bit_of(label)) == 0 { return Run { rows: 0, first: 0 } }
+  @run(page, bits.bit_of(label))
+}
+
+// Returns the index in `counts` of the entry with this label, row and column.
+pub inline fn Tile.find(self, label: Int, row: Int, column: Int, pages: Int) -> Int? {
+  run = @find_run(label, column, pages)
+  if (run.rows & bits.bit_of(row)) == 0 { return none }
+  run.first + bits.rank(run.rows, bits.bit_of(row))
+}
+
+// Returns the limbs of the entry that has this index.
+pub inline fn Tile.number(self, index: Int) -> [u64] {
+  count = @counts[index]
+  if count < large { @counts[index..index + 1] } else { @large_number(count) }
+}
+
+pub inline fn Tile.large_number(self, count: u64) -> [u64] {
+  at = Int(count - large)
+  @limbs[at + 1..][..Int(@limbs[at])]
+}
+
+// Stores a large number, and returns its count.
+pub fn Tile.add_number(edit self, number: [u64]) -> u64 {
+  count = large + u64(@limbs.size)
+  @limbs.push(u64(number.size))
+  @limbs.extend(number)
+  count
+}
+
+// Whether an entry of this tile may end where a partner in `next` starts. `next` has to start in
+// the block where this one ends.
+pub fn Tile.may_meet(self, next: Tile) -> Bool { (@open_columns & next.open_rows) != 0 }
