@@ -1,113 +1,155 @@
-// The chart: what has been recognized over each stretch of the line.
+// The chart: what has been recognized over each stretch of the line, in tiles.
 //
-// Two entries can combine if one ends at the vertex where the other starts. So the chart has a
-// junction for each vertex, and an entry is filed at the junctions of both its ends.
+// Entries of two tiles can combine if one tile ends in the block where the other starts. So the
+// chart has a junction for each block, and a tile is filed at the junctions of both its ends.
 import big { Nat }
 import ./agenda { Stretch }
-import ./counts { Counts }
-import ./grammar { Label, Pairing, Symbol }
+import ./filler { Filler, Meeting, Sources }
+import ./grammar { Side }
+import ./line { Line }
+import ./plan { Plan }
+import ./tile { Tile }
 
-// A label, and the number of ways in which some stretch can be read as it.
-pub data Entry { label: Label, count: Nat }
-
-// Which end of an entry, or of a stretch, is at a junction.
-pub type Side = start | end
-
-pub fn Side.opposite(self) -> Side {
-  if self is :start { :end } else { :start }
-}
-
-// The partners that an entry with this symbol can have on this side.
-pub fn Side.pairings(self, symbol: Symbol) -> [Pairing] {
-  match self {
-    :start => symbol.partners_before
-    :end => symbol.partners_after
-  }
-}
-
-// The new entry with this index has to be combined with each of `partners`, to make `result`.
-pub data Meeting { entry: Int, result: Label, partners: Frozen<Counts> }
-
-// Filing an entry copies a Frozen that a meeting still holds, so a meeting's partners never change.
+// The lists have the tiles that span several blocks, narrowest first.
 pub type Junction {
-  starting: Map<Label, Frozen<Counts>> = Map(),
-  ending: Map<Label, Frozen<Counts>> = Map(),
+  pub readonly within: Frozen<Tile>? = none,
+  starting: List<Frozen<Tile>> = [],
+  ending: List<Frozen<Tile>> = [],
 }
 
 pub fn Junction.new() -> Junction { Junction {} }
 
-spec fn Junction.filed(self, side: Side) -> Map<Label, Frozen<Counts>> {
-  if side is :start { @starting } else { @ending }
-}
+// Files the tile that lies within this junction's block.
+pub fn Junction.file_within(edit self, take tile: Frozen<Tile>) { @within = tile }
 
-// Files the entries of one stretch, and returns the partners that were here before them. These are
-// one step, so of any two partners just the second to arrive is told of the other.
-pub fn Junction.file(
-  edit self,
-  side: Side,
-  width: Int,
-  entries: [Entry],
-  symbols: [Symbol],
-) -> List<Meeting> {
-  // Each new entry meets all that had been filed here under each label that it can combine with.
-  claim every index, entry in entries {
-    every pairing in side.pairings(symbols[entry.label]) {
-      if (old self).filed(side.opposite()).get(pairing.partner) is some(partners) {
-        result.has(Meeting { entry: index, result: pairing.result, partners })
-      }
+// Files a tile that starts or ends here, and returns its meetings with those that were here before
+// it. These are one step, so of any two partners just the second to arrive is told of the other.
+pub fn Junction.file(edit self, side: Side, tile: Frozen<Tile>) -> List<Meeting> {
+  // The new tile meets all that had been filed on the other side and may have partners for it.
+  tested claim if side is :start {
+    every left in old @ending {
+      not left.may_meet(tile.value) or result.has(Meeting { left, right: tile })
+    }
+  } else {
+    every right in old @starting {
+      not tile.may_meet(right.value) or result.has(Meeting { left: tile, right })
     }
   }
 
+  var meetings = List<Meeting>()
   match side {
     :start => {
-      for entry in entries {
-        // Samples and totals are looked up by their ends, so here only a partner is ever needed.
-        if not symbols[entry.label].partners_before.is_empty() { add(edit @starting, width, entry) }
+      for left in @ending {
+        if left.may_meet(tile.value) { meetings.push(Meeting { left, right: tile }) }
       }
 
-      meetings(@ending, entries, symbols, side)
+      @starting.push(tile)
     }
     :end => {
-      for entry in entries { add(edit @ending, width, entry) }
-      meetings(@starting, entries, symbols, side)
-    }
-  }
-}
+      for right in @starting {
+        if tile.may_meet(right.value) { meetings.push(Meeting { left: tile, right }) }
+      }
 
-fn add(edit filed: Map<Label, Frozen<Counts>>, width: Int, entry: Entry) {
-  edit same_label = filed.get_or_insert_by(entry.label, () => Frozen.of(Counts()))
-  same_label.edit_value(counts => counts.push(width, entry.count))
-}
-
-fn meetings(
-  across: Map<Label, Frozen<Counts>>,
-  entries: [Entry],
-  symbols: [Symbol],
-  side: Side,
-) -> List<Meeting> {
-  var found = List<Meeting>()
-  for index, entry in entries {
-    for pairing in side.pairings(symbols[entry.label]) {
-      partners = across.get(pairing.partner) else continue
-      found.push(Meeting { entry: index, result: pairing.result, partners })
+      @ending.push(tile)
     }
   }
 
-  found
+  meetings
 }
 
-// A finished chart. `pairs` is how many pairs of entries were combined to make it.
-pub data Chart { junctions: List<Junction>, pairs: Int }
+pub data Chart { junctions: List<Junction> }
 
-// The entries with this label that end at this vertex.
-pub fn Chart.ending_at(self, vertex: Int, label: Label) -> Frozen<Counts>? {
-  @junctions[vertex].ending.get(label)
+// Fills the chart of a line that's too short to be worth sharing out.
+pub fn Chart.filled_alone(line: Line, plan: Plan, edit filler: Filler) -> Chart {
+  var chart = Chart { junctions: [] }
+  for start in 0..line.block_count() {
+    within = Frozen.of(filler.fill(line, plan, Stretch { start, width: 1 }, none))
+    chart.junctions.push(Junction { within })
+  }
+
+  for width in 2..=line.block_count() {
+    for start in 0..=line.block_count() - width {
+      blocks = Stretch { start, width }
+      var meetings = List<Meeting>()
+      _ = chart.any_meeting(blocks, (left, right) => {
+        meetings.push(Meeting { left, right })
+        false
+      })
+
+      sources = Sources { first: chart.within(start), last: chart.within(blocks.last()), meetings }
+      tile = Frozen.of(filler.fill(line, plan, blocks, sources))
+      chart.junctions[start].starting.push(tile)
+      chart.junctions[blocks.last()].ending.push(tile)
+    }
+  }
+
+  chart
 }
 
-pub fn Chart.count(self, label: Label, stretch: Stretch) -> Nat {
-  @ending_at(stretch.end(), label)?.get(stretch.width) else Nat.zero()
+pub fn Chart.within(self, block: Int) -> read Frozen<Tile> {
+  @junctions[block].within else panic("every block has a tile within it")
 }
 
-pub fn Chart.entry_count(self) -> Int {
-  @junctions.sum(junction => junction.ending.map((_, counts) => counts.size()).sum())
+pub fn Chart.tile(self, blocks: Stretch) -> read Frozen<Tile>? {
+  if blocks.width == 1 { return @within(blocks.start) }
+  with_width(@junctions[blocks.last()].ending, blocks.width)
+}
+
+fn with_width(tiles: [Frozen<Tile>], width: Int) -> read Frozen<Tile>? {
+  found = try tiles.get(narrower(tiles, width))
+  if found.blocks.width == width { found } else { none }
+}
+
+fn narrower(tiles: [Frozen<Tile>], width: Int) -> Int {
+  tiles.partition_point(tile => tile.blocks.width < width)
+}
+
+// Tries each two tiles that together span these blocks and may meet inside them, in order of where
+// they meet, until `found` returns true.
+pub fn Chart.any_meeting(
+  self,
+  blocks: Stretch,
+  found: fn(Frozen<Tile>, Frozen<Tile>) -> Bool,
+) -> Bool {
+  (starting, ending) = (@junctions[blocks.start].starting[..], @junctions[blocks.last()].ending[..])
+  lefts = starting[..narrower(starting, blocks.width)]
+  rights = ending[..narrower(ending, blocks.width)]
+
+  // A text's first or last block can have a tile for each other block, so this goes through the
+  // shorter list.
+  if lefts.size <= rights.size {
+    for left in lefts {
+      right = with_width(rights, blocks.width + 1 - left.blocks.width) else continue
+      if left.may_meet(right.value) and found(left, right) { return true }
+    }
+  } else {
+    for right in reverse rights {
+      left = with_width(lefts, blocks.width + 1 - right.blocks.width) else continue
+      if left.may_meet(right.value) and found(left, right) { return true }
+    }
+  }
+
+  false
+}
+
+// Returns how many readings the whole line has.
+pub fn Chart.readings(self, line: Line, plan: Plan) -> Nat {
+  whole = @tile(Stretch { start: 0, width: line.block_count() }) else return Nat.zero()
+  column = line.lattice.last_vertex() % line.block_size
+  index = whole.find(plan.start, 0, column, plan.pages) else return Nat.zero()
+  Nat.from_limbs(whole.number(index))
+}
+
+pub fn Chart.entry_count(self) -> Int { @total(tile => tile.counts.size) }
+
+// How many pairs of entries were combined to make the chart.
+pub fn Chart.pair_count(self) -> Int { @total(tile => tile.pairs) }
+
+fn Chart.total(self, of: fn(Tile) -> Int) -> Int {
+  var total = 0
+  for block, junction in @junctions {
+    total += of(@within(block).value) + junction.ending.sum(tile => of(tile.value))
+  }
+
+  total
 }

@@ -1,40 +1,26 @@
-type Arrival { side: Side, label: Label, width: Int }
-type Category = n | v
+type Rows = Int where 0 <= it <= 3
 
-test "each compatible pair meets once, in whatever order its entries arrive" (
-  arrivals: List<(Side, Category)>,
+test "each two tiles that may have partners meet once, in whatever order they arrive" (
+  arrivals: List<(Side, Rows)>,
 ) {
-  rules = grammar.read("S -> N V | V V", ["N", "V"])
-  var junction = Junction(), filed = List<Arrival>(), held = List<(Arrival, Meeting)>()
-  for index, (side, category) in arrivals {
-    arrival = Arrival { side, label: Int(category), width: index + 1 }
-    entry = Entry { label: arrival.label, count: Nat.from_u64(1) }
-    for meeting in junction.file(side, arrival.width, [entry], rules.symbols) {
-      held.push((arrival, meeting))
+  var junction = Junction(), filed = List<(Side, Frozen<Tile>)>(), met = List<(Int, Int)>()
+  for index, (side, open) in arrivals {
+    // A width stands for its tile.
+    blocks = Stretch { start: 0, width: index + 2 }
+    tile = Frozen.of(Tile { blocks, open_rows: u64(open), open_columns: u64(open) })
+    for meeting in junction.file(side, tile) {
+      met.push((meeting.left.blocks.width, meeting.right.blocks.width))
     }
 
-    filed.push(arrival)
+    filed.push((side, tile))
   }
 
-  // The meetings are only read now, as by a thread that was slow. A width stands for its entry.
-  var met = List<(Int, Int, Text)>()
-  for (arrival, meeting) in held {
-    for index in 0..meeting.partners.size() {
-      other = meeting.partners.width_at(index)
-      (left, right) = if arrival.side is :end {
-        (arrival.width, other)
-      } else {
-        (other, arrival.width)
+  var expected = List<(Int, Int)>()
+  for (_, left) in filed.filter(each => each.0 is :end) {
+    for (_, right) in filed.filter(each => each.0 is :start) {
+      if (left.open_columns & right.open_rows) != 0 {
+        expected.push((left.blocks.width, right.blocks.width))
       }
-
-      met.push((left, right, rules.name(meeting.result)))
-    }
-  }
-
-  var expected = List<(Int, Int, Text)>()
-  for left in filed.filter(each => each.side is :end) {
-    for right in filed.filter(each => each.side is :start and rules.name(each.label) == "V") {
-      expected.push((left.width, right.width, "{rules.name(left.label)} V"))
     }
   }
 

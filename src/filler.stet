@@ -14,6 +14,11 @@ import ./tile { Page, Run, Tile }
 // Two tiles, of which `left` ends in the block where `right` starts. Both span several blocks.
 pub data Meeting { left: Frozen<Tile>, right: Frozen<Tile> }
 
+// The blocks of the tile whose entries this meeting adds to.
+pub fn Meeting.blocks(self) -> Stretch {
+  Stretch { start: @left.blocks.start, width: @left.blocks.width + @right.blocks.width - 1 }
+}
+
 // What a tile that spans several blocks is made from. `first` and `last` are the tiles that lie
 // within its first block and within its last.
 pub data Sources { first: Frozen<Tile>, last: Frozen<Tile>, meetings: List<Meeting> }

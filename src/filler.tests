@@ -1,44 +1,19 @@
 import big { Nat }
+import ./chart { Chart }
 import ./language
 import ./lattice { Divider }
 import ./line { BlockSize }
 import ./model
 
-// Fills every tile in order of width, and returns the count of the whole line and of the pairs.
+// Returns the count of the whole line and of the pairs.
 fn count(words: Str, joins: Str, rules: Str, letters: Str, block_size: BlockSize) -> (Nat, Int) {
   require not letters.is_empty()
 
-  supplied = language.read(words, joins, rules)
-  sets = supplied.dictionary.category_sets
-  plan = Plan(supplied.grammar, supplied.word_category_count, sets, each(false, true))
-  var divider = Divider(), filler = Filler(plan), tiles = Map<(Int, Int), Frozen<Tile>>()
-  line = Line(supplied.divide(letters, edit divider), plan, block_size)
-  for width in 1..=line.block_count() {
-    for start in 0..=line.block_count() - width {
-      last = start + width - 1
-      sources: Sources? = if width == 1 {
-        none
-      } else {
-        Sources {
-          first: tiles[(start, start)],
-          last: tiles[(last, last)],
-          meetings: List
-            .filled_by(width - 2, n => Meeting {
-              left: tiles[(start, start + 1 + n)],
-              right: tiles[(start + 1 + n, last)],
-            })
-            .filter(meeting => meeting.left.may_meet(meeting.right.value)),
-        }
-      }
-
-      tiles[(start, last)] = Frozen.of(filler.fill(line, plan, Stretch { start, width }, sources))
-    }
-  }
-
-  whole = tiles[(0, line.block_count() - 1)]
-  found = whole.find(plan.start, 0, line.lattice.last_vertex() % block_size, plan.pages)
-  number = if found is some(index) { Nat.from_limbs(whole.number(index)) } else { Nat.zero() }
-  (number, tiles.map((_, tile) => tile.pairs).sum())
+  supplied = language.read(words, joins, rules, keeps_sequences: each(false, true))
+  var divider = Divider(), filler = Filler(supplied.plan)
+  line = Line(supplied.divide(letters, edit divider), supplied.plan, block_size)
+  chart = Chart.filled_alone(line, supplied.plan, edit filler)
+  (chart.readings(line, supplied.plan), chart.pair_count())
 }
 
 test "the bracketings of 70 words are a Catalan number, in blocks of any size" {

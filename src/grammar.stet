@@ -24,6 +24,9 @@ pub data Symbol {
   rank: Int = 0,                // lower than that of all it completes
 }
 
+// One end of an entry, or of a tile.
+pub type Side = start | end
+
 pub type Grammar { pub readonly symbols: List<Symbol>, pub readonly start: Label }
 
 type Builder {

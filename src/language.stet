@@ -4,7 +4,8 @@ import ./grammar { Grammar }
 import ./joins
 import ./lattice { Divider, Lattice }
 import ./lexicon
-import ./neighbors { Neighbors }
+import ./phrases { Phrases }
+import ./plan { Plan }
 import ./sites { Sites }
 import ./source { Mistake }
 
@@ -12,30 +13,37 @@ pub type Language {
   pub readonly dictionary: Dictionary,
   promising_sites: Sites,
   written_sites: Sites,
-  pub readonly word_category_count: Int,
   pub readonly grammar: Grammar,
-  pub readonly neighbors: Neighbors,
+  pub readonly plan: Plan,
+  pub readonly phrases: Phrases,
 }
 
 pub type Part = words | joins | grammar
 pub data Rejected { part: Part, mistake: Mistake }
 
-pub fn read(word_list: Str, joining_rules: Str, grammar_rules: Str) -> Language {
+// With `keeps_sequences`, a chart has an entry for every sequence, which makes it larger and
+// slower.
+pub fn read(
+  word_list: Str,
+  joining_rules: Str,
+  grammar_rules: Str,
+  keeps_sequences: Bool = false,
+) -> Language {
   words = lexicon.read(word_list) catch mistake { fail Rejected { part: :words, mistake } }
   changes = joins.read(joining_rules) catch mistake { fail Rejected { part: :joins, mistake } }
   rules = grammar.read(grammar_rules, words.category_names) catch mistake {
     fail Rejected { part: :grammar, mistake }
   }
 
-  neighbors = Neighbors(rules, words.category_names.size)
   dictionary = Dictionary(words, changes)
+  plan = Plan(rules, words.category_names.size, dictionary.category_sets, keeps_sequences)
   Language {
+    phrases: Phrases(plan, dictionary.changes),
     promising_sites: Sites.promising(dictionary, changes),
     written_sites: Sites.written(dictionary),
     dictionary,
-    word_category_count: words.category_names.size,
     grammar: rules,
-    neighbors,
+    plan,
   }
 }
 

@@ -92,3 +92,15 @@ pub fn divide(edit number: List<u64>, divisor: [u64]) -> List<u64> {
   trim(edit number)
   if remainder == 0 { [] } else { [remainder] }
 }
+
+// Subtracts `a * b` and returns true, unless the number is less than that. `product` is scratch.
+pub fn subtract_product(
+  edit number: List<u64>,
+  a: [u64],
+  b: [u64],
+  edit product: List<u64>,
+) -> Bool {
+  product.clear()
+  add_product(edit product, a, b)
+  subtract(edit number, product)
+}

@@ -1,4 +1,5 @@
 // A divided line, ready to be parsed. Its vertices are taken in blocks.
+import ./agenda { Stretch }
 import ./lattice { Lattice }
 import ./plan { Plan }
 
@@ -43,4 +44,22 @@ pub fn Line.first_vertex(self, block: Int) -> Int { block * @block_size }
 // The vertex after the block's last.
 pub fn Line.end_vertex(self, block: Int) -> Int {
   min(@first_vertex(block + 1), @lattice.vertices.size)
+}
+
+// Lists the blocks of each tile that may have a word. Every block's own tile is among them.
+pub fn Line.tiles_with_words(self) -> List<Stretch> {
+  var found = List<Stretch>()
+  for start in 0..@block_count() {
+    var widths: List<Int> = [1]
+    end = @end_vertex(start)
+    for vertex in @first_vertex(start)..end {
+      for arc in @lattice.leaving(vertex) {
+        if arc.to >= end { _ = widths.push_unique(@block_of(arc.to) - start + 1) }
+      }
+    }
+
+    for width in widths { found.push(Stretch { start, width }) }
+  }
+
+  found
 }

@@ -45,6 +45,7 @@ fn run(options: Options) -> Bool {
     io.read_text(options.words.path()),
     io.read_text(options.joins.path()),
     io.read_text(options.grammar.path()),
+    keeps_sequences: options.stats,
   )
   unused = supplied.grammar.unused_categories().join(", ")
   if not unused.is_empty() {
@@ -52,13 +53,13 @@ fn run(options: Options) -> Bool {
   }
 
   settings = report.Settings {
-    pace: Pace { threads },
+    pace: Pace { threads, min_batch: 1 },
     samples: options.samples,
     shows_stats: options.stats,
   }
 
   input = io.reader_or_stdin(options.text?.path())
-  var line_number = 0, all_have_readings = true
+  var desk = report.Desk(supplied), line_number = 0, all_have_readings = true
   input.each_line(line => {
     line_number += 1
     letters = report.letters(line.utf8() else fail NotText { line_number })
@@ -66,7 +67,7 @@ fn run(options: Options) -> Bool {
 
     io.with_stdout(add => {
       add("line {line_number}: {letters}\n")
-      has_reading = report.describe(letters, supplied, settings, text => add("{text}\n"))
+      has_reading = desk.describe(letters, supplied, settings, add)
       if not has_reading { all_have_readings = false }
     })
   })

@@ -4,9 +4,7 @@
 // `Text -> Text Clause`, for one, a Text can only start the line, and a line of n clauses then has
 // n entries for Text, and not n² / 2.
 import graph { Graph }
-import ./chart { Side }
-import ./grammar { Grammar, Label, Symbol }
-import ./lattice { Lattice }
+import ./grammar { Grammar, Label, Side, Symbol }
 
 // What each label can have on one of its sides. A neighbor is a category of words, or, after the
 // last of those, the edge of the line. Neighbor n is bit `n % 64` of `blocks[n / 64][label]`.
@@ -45,8 +43,9 @@ fn neighbor_sources(symbols: [Symbol], side: Side) -> Graph {
   var edges = List<(Int, Int)>()
   for label, symbol in symbols {
     for part in parts_at(symbol, side) { edges.push((part, label)) }
-    for pairing in side.pairings(symbol) { edges.push((label, symbols.size + pairing.partner)) }
-    for part in parts_at(symbol, side.opposite()) {
+    pairings = if side is :start { symbol.partners_before[..] } else { symbol.partners_after[..] }
+    for pairing in pairings { edges.push((label, symbols.size + pairing.partner)) }
+    for part in parts_at(symbol, if side is :start { :end } else { :start }) {
       edges.push((symbols.size + label, symbols.size + part))
     }
   }
@@ -60,30 +59,6 @@ fn parts_at(symbol: Symbol, side: Side) -> List<Label> {
     :category(_) => symbol.bodies
     :sequence(first, last) => [if side is :start { first } else { last }]
   }
-}
-
-// What's before and after each vertex of one line, as a Table numbers them.
-pub type Surroundings { before: List<List<Int>>, after: List<List<Int>> }
-
-pub fn Surroundings.new(lattice: Lattice, category_sets: [List<Int>], edge: Int) -> Surroundings {
-  var before = List.filled(lattice.vertices.size, List<Int>()), after = copy before
-  for vertex in 0..lattice.vertices.size {
-    for arc in lattice.leaving(vertex) {
-      for category in category_sets[arc.categories] {
-        _ = after[vertex].push_unique(category)
-        _ = before[arc.to].push_unique(category)
-      }
-    }
-  }
-
-  before[0].push(edge)
-  after[lattice.last_vertex()].push(edge)
-  Surroundings { before, after }
-}
-
-// Whether an entry with this label could be part of a reading, between these two vertices.
-pub fn Neighbors.allow(self, label: Label, line: Surroundings, start: Int, end: Int) -> Bool {
-  @start.allows(label, line.before[start]) and @end.allows(label, line.after[end])
 }
 
 fn Table.allows(self, label: Label, neighbors: [Int]) -> Bool {

@@ -8,14 +8,19 @@ const verse_grammar: [u8] = embed "../examples/verses/grammar.txt"
 const verse_text: [u8] = embed "../examples/verses/text.txt"
 
 fn expect_plain_answers(words: Str, joins: Str, rules: Str, lines: [Str], samples: Size) {
-  supplied = language.read(words, joins, rules)
   expected = plain.read(words, joins, rules)
   for shows_stats in [false, true] {
-    settings = Settings { pace: Pace { threads: 2 }, samples, shows_stats }
+    supplied = language.read(words, joins, rules, keeps_sequences: shows_stats)
+    var desk = Desk(supplied)
     for line in lines {
-      var answer = ""
-      _ = describe(line, supplied, settings, text => answer.add("{text}\n"))
-      expect answer == expected.answer(line, samples, shows_stats)
+      answer = expected.answer(line, samples, shows_stats)
+      for block_size in [2, 7, 64] {
+        pace = Pace { threads: 2, min_batch: 1 }
+        settings = Settings { pace, samples, shows_stats, block_size }
+        var found = List<u8>()
+        _ = desk.describe(line, supplied, settings, text => found.extend(text))
+        expect found.utf8_lossy() == answer
+      }
     }
   }
 }

@@ -2,110 +2,271 @@
 //
 // The readings of a line are numbered in an order that depends only on the chart's counts, and not
 // on which thread made an entry. Any one can be found from its number without listing the others.
+// A category's readings are its words, and then those of each of its rules. Those of two parts are
+// in order of where the second starts, then of the first's number, and then of the second's.
+//
+// A tree can be as deep as its line is long, which is too deep for recursion.
 import big { Nat }
 import ./agenda { Stretch }
+import ./bits
 import ./chart { Chart }
-import ./grammar { Label }
 import ./language { Language }
-import ./lattice { Arc, Lattice }
+import ./lattice { Arc, Vertex }
+import ./limbs
+import ./line { Line }
+import ./phrases
+import ./plan { Body }
+import ./tile { Tile }
 
-// `words` has each word and the join after it, and `tree` is bracketed, as in
-// `[S [N rāmaḥ] [V gacchati]]`.
-pub data Reading { words: List<(Text, Int)>, tree: Text }
+// How many samples a line gets.
+pub fn how_many(count: Nat, wanted: Size) -> Int {
+  if count.to_u64() is some(few) and few < wanted { Int(few) } else { wanted }
+}
 
-// One of the ways to read a stretch as a label. `number` is below that entry's count.
-data Goal { label: Label, stretch: Stretch, number: Nat }
+// Returns one of `parts` numbers that are spread evenly below `count`. Readings with close numbers
+// differ in little, so the first few would be dull.
+pub fn spread(count: Nat, index: Int, parts: Int) -> List<u64> {
+  require 0 <= index < parts
 
-type Step = explain(Goal) | close_bracket
-type Choice = word(Arc) | body(Goal)
+  var number = List<u64>()
+  limbs.add_product(edit number, count.limbs, [u64(index)])
+  _ = limbs.divide(edit number, [u64(parts)])
+  number
+}
 
-// Calls `visit` with `wanted` numbers that are spread evenly below `count`, or with all of them if
-// there are fewer. Readings with close numbers differ in little, so the first few would be dull.
-pub fn each_spread<E>(count: Nat, wanted: Size, visit: fn(Int, Nat) fails E) {
-  parts = if count.to_u64() is some(few) and few < wanted { Int(few) } else { wanted }
-  for index in 0..parts {
-    scaled = count.mul(Nat.from_u64(u64(index)))
-    share = scaled.div_rem(Nat.from_u64(u64(parts))) else panic("the loop only runs if parts > 0")
-    visit(index, share.quotient)
+// One of the ways to read a stretch as a label. `number` is below that entry's count, and
+// `brackets` are to be closed after the last word.
+data Goal { label: Int, start: Int, end: Int, number: List<u64>, brackets: Int }
+
+// A goal within one block, whose number is small. Nearly all are.
+data SmallGoal { label: Int, row: Int, column: Int, number: u64, brackets: Int }
+
+// Holds the lists that sampling needs, so that many samples can use the same ones.
+pub type Sampler {
+  tree: List<u8> = [],
+  goals: List<Goal> = [],
+  small_goals: List<SmallGoal> = [],
+  product: List<u64> = [],
+}
+
+pub fn Sampler.new() -> Sampler { Sampler {} }
+
+// What a sample is read from.
+pub data Source { chart: read Chart, line: read Line, language: read Language }
+
+// Adds two lines for the reading of the whole line that has this number: its words, and then its
+// tree, as in `[S [N rāmaḥ] [V gacchati]]`, after `indent` spaces.
+pub fn Sampler.add(
+  edit self,
+  edit out: List<u8>,
+  source: Source,
+  take number: List<u64>,
+  indent: Int,
+) {
+  require indent > 0
+
+  @tree.clear()
+  (label, end) = (source.language.plan.start, source.line.lattice.last_vertex())
+  @goals.push(Goal { label, start: 0, end, number, brackets: 0 })
+  while @goals.pop() is some(goal) {
+    block = source.line.block_of(goal.start)
+    first = source.line.first_vertex(block)
+    small = goal.number.first() else 0
+    if goal.end < source.line.end_vertex(block) and goal.number.size <= 1 and small < tile.large {
+      (row, column) = (goal.start - first, goal.end - first)
+      whole = SmallGoal { label: goal.label, row, column, number: small, brackets: goal.brackets }
+      @explain_within(edit out, whole, source.chart.within(block).value, first, source)
+    } else {
+      @explain(edit out, goal, source)
+    }
+  }
+
+  // The tree begins with a space of its own.
+  out.grow_by(indent - 1, ' ')
+  out.extend(@tree)
+  out.push('\n')
+}
+
+// Takes one step: writes the goal's label, and then its word, or else adds its parts to the goals.
+simd fn Sampler.explain(edit self, edit out: List<u8>, take goal: Goal, source: Source) {
+  (line, plan) = (source.line, source.language.plan)
+  Goal { label, start, end, .. } = goal
+  var number = take goal.number
+  node = plan.nodes[label]
+  source.language.phrases.openings[label].add_to(edit @tree)
+  brackets = goal.brackets + Int(node.name is not none)
+  if node.has_words {
+    for arc in line.lattice.leaving(start) {
+      if arc.to == end
+          and plan.word_has(arc.categories, label)
+          and not limbs.subtract(edit number, [1]) {
+        @add_word(edit out, line.lattice.vertices[start], arc, brackets, source)
+        return
+      }
+    }
+  }
+
+  blocks = Stretch {
+    start: line.block_of(start),
+    width: line.block_of(end) - line.block_of(start) + 1,
+  }
+
+  (row, column) = (start - line.first_vertex(blocks.start), end - line.first_vertex(blocks.last()))
+  own = source.chart.tile(blocks) else panic("a goal's entry is in the chart")
+  for body in node.bodies {
+    first = body.first else {
+      index = own.find(body.last, row, column, plan.pages) else continue
+      if limbs.subtract(edit number, own.number(index)) { continue }
+      @goals.push(Goal { label: body.last, start, end, number, brackets })
+      return
+    }
+
+    is_split = any_halves(source.chart, blocks, own.value, (left, right) => {
+      run = right.find_run(body.last, column, plan.pages)
+      var middles = run.rows & left.open_columns
+      while middles != 0 {
+        (middle, bit) = (middles.trailing_zeros(), bits.lowest(middles))
+        middles ^= bit
+        index = left.find(first, row, middle, plan.pages) else continue
+        right_count = right.number(run.first + bits.rank(run.rows, bit))
+        if limbs.subtract_product(edit number, left.number(index), right_count, edit @product) {
+          continue
+        }
+
+        vertex = line.first_vertex(right.blocks.start) + middle
+        remainder = limbs.divide(edit number, right_count)
+        @goals.push(Goal { label: body.last, start: vertex, end, number: remainder, brackets })
+        @goals.push(Goal { label: first, start, end: vertex, number: number.take(), brackets: 0 })
+        return true
+      }
+
+      false
+    })
+
+    if is_split { return }
+  }
+
+  panic("a count is the sum of its words' and its rules'")
+}
+
+// Tries each two tiles that can hold the halves of an entry of `own`, in order of where they meet.
+inline fn any_halves(
+  chart: Chart,
+  blocks: Stretch,
+  own: Tile,
+  found: fn(Tile, Tile) -> Bool,
+) -> Bool {
+  if blocks.width == 1 { return found(own, own) }
+  found(chart.within(blocks.start).value, own)
+    or chart.any_meeting(blocks, (left, right) => found(left.value, right.value))
+    or found(own, chart.within(blocks.last()).value)
+}
+
+// Writes all of a small goal's tree. The tile's block begins at vertex `first_vertex`.
+simd fn Sampler.explain_within(
+  edit self,
+  edit out: List<u8>,
+  whole: SmallGoal,
+  own: Tile,
+  first_vertex: Int,
+  source: Source,
+) {
+  (lattice, plan) = (source.line.lattice, source.language.plan)
+  var goal = whole
+  loop {
+    node = plan.nodes[goal.label]
+    source.language.phrases.openings[goal.label].add_to(edit @tree)
+    goal.brackets += Int(node.name is not none)
+    if node.has_words and goal.take_word(first_vertex, source) is some(arc) {
+      @add_word(edit out, lattice.vertices[first_vertex + goal.row], arc, goal.brackets, source)
+      goal = @small_goals.pop() else return
+    } else {
+      goal.take_body(node.bodies, own, plan.pages, edit @small_goals)
+    }
   }
 }
 
-// Returns the reading of the whole line that has this number, which is below their count.
-pub fn reading(chart: Chart, lattice: Lattice, language: Language, number: Nat) -> Reading {
-  whole = Goal {
-    label: language.grammar.start,
-    stretch: Stretch { start: 0, width: lattice.last_vertex() },
-    number,
+// Returns the word that has the goal's number, or else takes the words' readings off it.
+inline fn SmallGoal.take_word(edit self, first_vertex: Int, source: Source) -> Arc? {
+  for arc in source.line.lattice.leaving(first_vertex + @row) {
+    if (arc.to == first_vertex + @column) & source.language.plan.word_has(arc.categories, @label) {
+      if @number == 0 { return arc }
+      @number -= 1
+    }
   }
 
-  // A tree can be as deep as its line is long, which is too deep for recursion.
-  var steps: List<Step> = [:explain(whole)], words = List<(Text, Int)>(), tree = ""
-  while steps.pop() is some(step) {
-    :explain(goal) = step else {
-      tree.add("]")
+  none
+}
+
+// Becomes the first part of the body that has this number, and adds any second part to `later`.
+// A large count is above any small number, so it needn't be looked up.
+inline fn SmallGoal.take_body(
+  edit self,
+  bodies: [Body],
+  own: Tile,
+  pages: Int,
+  edit later: List<SmallGoal>,
+) {
+  for body in bodies {
+    first = body.first else {
+      count = own.counts[own.find(body.last, @row, @column, pages) else continue]
+      if @number < count {
+        @label = body.last
+        return
+      }
+
+      @number -= count
       continue
     }
 
-    match language.grammar.symbols[goal.label].shape {
-      :category(name) => {
-        tree.add(if tree.is_empty() { "[{name}" } else { " [{name}" })
-        steps.push(:close_bracket)
-        match choose(chart, lattice, language, goal) {
-          :word(arc) => {
-            from = lattice.vertices[goal.stretch.start]
-            form = lattice.form(from, arc, language.dictionary).utf8_lossy()
-            tree.add(" {form}")
-            words.push((form, arc.join))
-          }
-          :body(body) => steps.push(:explain(body))
-        }
+    run = own.find_run(body.last, @column, pages)
+    var middles = run.rows & (~u64(1) <<% @row)
+    while middles != 0 {
+      (middle, bit) = (middles.trailing_zeros(), bits.lowest(middles))
+      middles ^= bit
+      left = own.counts[own.find(first, @row, middle, pages) else continue]
+      right = own.counts[run.first + bits.rank(run.rows, bit)]
+      if left.checked_mul(right) is some(count) and count <= @number {
+        @number -= count
+        continue
       }
-      :sequence(first, last) => {
-        (left, right) = split(chart, goal, first, last)
-        steps.push(:explain(right))
-        steps.push(:explain(left))
+
+      later.push(SmallGoal { ..self, label: body.last, row: middle, number: @number % right })
+      self = SmallGoal {
+        label: first,
+        row: @row,
+        column: middle,
+        number: @number / right,
+        brackets: 0,
       }
+
+      return
     }
   }
 
-  Reading { words, tree }
+  panic("a count is the sum of its words' and its rules'")
 }
 
-// A category's readings are its words, and then those of each of its rules.
-fn choose(chart: Chart, lattice: Lattice, language: Language, goal: Goal) -> Choice {
-  var number = goal.number
-  for arc in lattice.leaving(goal.stretch.start) {
-    if arc.to == goal.stretch.end()
-        and language.dictionary.category_sets[arc.categories].has(goal.label) {
-      number = number.checked_sub(Nat.from_u64(1)) else return :word(arc)
-    }
-  }
+// Adds a word to the tree, and to the line of words with the change that follows it.
+inline fn Sampler.add_word(
+  edit self,
+  edit out: List<u8>,
+  from: Vertex,
+  arc: Arc,
+  brackets: Int,
+  source: Source,
+) {
+  (before, after) =
+    (source.language.phrases.joins[from.join], source.language.phrases.joins[arc.join])
+  (kept, kept_size) = (source.line.lattice.line[from.kept_start..], arc.kept_end - from.kept_start)
+  before.lost_start.add_to(edit out)
+  phrases.add_start(edit out, kept, kept_size)
+  after.lost_end.add_to(edit out)
+  after.between.add_to(edit out)
 
-  for label in language.grammar.symbols[goal.label].bodies {
-    number = number.checked_sub(chart.count(label, goal.stretch))
-      else return :body(Goal { label, stretch: goal.stretch, number })
-  }
-
-  panic("a category's count is the sum of its words' and its rules'")
-}
-
-// A sequence's readings are in order of where its last category starts, earliest first.
-fn split(chart: Chart, goal: Goal, first: Label, last: Label) -> (Goal, Goal) {
-  whole = goal.stretch
-  rights = chart.ending_at(whole.end(), last) else panic("a sequence ends with its last category")
-  var number = goal.number
-  for index in reverse 0..rights.narrower_than(whole.width) {
-    left = Stretch { start: whole.start, width: whole.width - rights.width_at(index) }
-    right = Stretch { start: left.end(), width: rights.width_at(index) }
-    right_count = rights.count_at(index)
-    number = number.checked_sub(chart.count(first, left).mul(right_count)) else {
-      parts = number.div_rem(right_count) else panic("an entry has at least one reading")
-      return (
-        Goal { label: first, stretch: left, number: parts.quotient },
-        Goal { label: last, stretch: right, number: parts.remainder },
-      )
-    }
-  }
-
-  panic("a sequence's count is the sum of its pairs'")
+  @tree.push(' ')
+  before.lost_start.add_to(edit @tree)
+  phrases.add_start(edit @tree, kept, kept_size)
+  after.lost_end.add_to(edit @tree)
+  phrases.add_brackets(edit @tree, brackets)
 }

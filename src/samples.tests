@@ -1,15 +1,17 @@
-import ./agenda { Pace }
+import ./filler { Filler }
 import ./lattice { Divider }
+import ./line { BlockSize }
 import ./model { Division }
-import ./parser
 
-fn spread(count: u64, wanted: Size) -> List<Text> {
-  var numbers = List<Text>()
-  each_spread(Nat.from_u64(count), wanted, (_, number) => numbers.push(number.decimal()))
-  numbers
+fn spread_out(count: u64, wanted: Size) -> List<Text> {
+  parts = how_many(Nat.from_u64(count), wanted)
+  List.filled_by(
+    parts,
+    index => Nat.from_limbs(spread(Nat.from_u64(count), index, parts)).decimal(),
+  )
 }
 
-test spread {
+test spread_out {
   100, 4 => ["0", "25", "50", "75"]
   3, 4   => ["0", "1", "2"]
   0, 4   => []
@@ -17,25 +19,45 @@ test spread {
 }
 
 test "no number is picked twice" (count: u8, wanted: u8) {
-  expect Set.of(spread(count, wanted)).size == min(count, wanted)
+  expect Set.of(spread_out(count, wanted)).size == min(count, wanted)
 }
 
-fn all_readings(supplied: Language, line: Str) -> List<(Division, Text)> {
-  var divider = Divider()
-  lattice = supplied.divide(line, edit divider)
-  filled = parser.parse(lattice, supplied, Pace { threads: 2, min_batch: 1 })
+// Reads a line of words, such as `ca (a+i>e) iti`.
+fn division(text: Str) -> Division {
+  var found = Division { words: [], joins: [] }
+  for field in text.words() {
+    if field.strip_prefix("(")?.strip_suffix(")") is some(change) {
+      found.joins.push(change)
+    } else {
+      found.joins.grow_to(found.words.size, "_+_>_")
+      found.words.push(field)
+    }
+  }
+
+  found
+}
+
+fn all_readings(supplied: Language, letters: Str, block_size: BlockSize) -> List<(Division, Text)> {
+  require not letters.is_empty()
+
+  var divider = Divider(), filler = Filler(supplied.plan), sampler = Sampler()
+  line = Line(supplied.divide(letters, edit divider), supplied.plan, block_size)
+  chart = Chart.filled_alone(line, supplied.plan, edit filler)
+  count = chart.readings(line, supplied.plan)
+  parts = how_many(count, 1 << 40)
   var found = List<(Division, Text)>()
-  each_spread(
-    filled.count(supplied.grammar.start, Stretch { start: 0, width: lattice.last_vertex() }),
-    1 << 40,
-    (_, number) => {
-      sample = reading(filled, lattice, supplied, number)
-      words = sample.words.map(word => copy word.0)
-      joins =
-        sample.words[..words.size - 1].map(word => supplied.dictionary.changes[word.1].spelling())
-      found.push((Division { words, joins }, sample.tree))
-    },
-  )
+  for index in 0..parts {
+    var out = List<u8>()
+    sampler.add(
+      edit out,
+      Source { chart, line, language: supplied },
+      spread(count, index, parts),
+      1,
+    )
+    text = out.utf8_lossy()
+    [words, tree] = text.lines() else panic("a sample has two lines")
+    found.push((division(words), tree[1..]))
+  }
 
   found
 }
@@ -43,7 +65,7 @@ fn all_readings(supplied: Language, line: Str) -> List<(Division, Text)> {
 test "the numbers give just the model's readings, each once" (seed: u32) {
   (plain, line) = model.random_case(seed)
   supplied = language.read(plain.word_list(), plain.joining_rules(), plain.grammar_rules())
-  found = all_readings(supplied, line)
+  found = all_readings(supplied, line, each(2, 64))
   expected = plain.readings(line)
   expect found.size == expected.size and Set.of(found) == Set.of(expected)
 }
