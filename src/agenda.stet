@@ -19,7 +19,7 @@ pub type Threads = Int where 1 <= it <= 256
 
 // A batch has at least `min_batch` stretches if that many are ready, since waking a thread takes
 // longer than working on a few.
-pub data Pace { threads: Threads, min_batch: Size = 16 } where min_batch >= 1
+pub data Pace { threads: Threads, min_batch: Size = 1 } where min_batch >= 1
 
 pub type Agenda {
   pace: Pace,
@@ -45,6 +45,9 @@ pub fn Agenda.new(pace: Pace) -> Agenda { Agenda { pace } }
 
 pub fn Agenda.is_finished(self) -> Bool { @held == 0 and @ready.is_empty() and @later.is_empty() }
 
+// Whether `next` would return `:wait`.
+pub fn Agenda.must_wait(self) -> Bool { @held > 0 and @ready.is_empty() }
+
 // Adds a stretch, unless it's already waiting.
 pub fn Agenda.add(edit self, stretch: Stretch) {
   require stretch.width > @width
@@ -68,6 +71,7 @@ pub fn Agenda.next(edit self) -> Turn {
 
   // A thread only waits for another that holds work.
   claim if result is :wait { @held > 0 }
+  tested claim (result is :wait) == (old self).must_wait()
   claim @held == old @held + Int(result is :work(_))
 
   // No stretch is lost or made up.

@@ -10,17 +10,15 @@ import ./line { Line }
 import ./plan { Plan }
 import ./tile { Tile }
 
-// The lists have the tiles that span several blocks, narrowest first.
+// `within` lies within the junction's block. The lists have the tiles that span several blocks,
+// narrowest first.
 pub type Junction {
-  pub readonly within: Frozen<Tile>? = none,
+  pub readonly within: Frozen<Tile>,
   starting: List<Frozen<Tile>> = [],
   ending: List<Frozen<Tile>> = [],
 }
 
-pub fn Junction.new() -> Junction { Junction {} }
-
-// Files the tile that lies within this junction's block.
-pub fn Junction.file_within(edit self, take tile: Frozen<Tile>) { @within = tile }
+pub fn Junction.new(take within: Frozen<Tile>) -> Junction { Junction { within } }
 
 // Files a tile that starts or ends here, and returns its meetings with those that were here before
 // it. These are one step, so of any two partners just the second to arrive is told of the other.
@@ -86,9 +84,7 @@ pub fn Chart.filled_alone(line: Line, plan: Plan, edit filler: Filler) -> Chart 
   chart
 }
 
-pub fn Chart.within(self, block: Int) -> read Frozen<Tile> {
-  @junctions[block].within else panic("every block has a tile within it")
-}
+pub fn Chart.within(self, block: Int) -> read Frozen<Tile> { @junctions[block].within }
 
 pub fn Chart.tile(self, blocks: Stretch) -> read Frozen<Tile>? {
   if blocks.width == 1 { return @within(blocks.start) }

@@ -3,7 +3,9 @@ type Rows = Int where 0 <= it <= 3
 test "each two tiles that may have partners meet once, in whatever order they arrive" (
   arrivals: List<(Side, Rows)>,
 ) {
-  var junction = Junction(), filed = List<(Side, Frozen<Tile>)>(), met = List<(Int, Int)>()
+  var junction = Junction(Frozen.of(Tile {}))
+  var filed = List<(Side, Frozen<Tile>)>()
+  var met = List<(Int, Int)>()
   for index, (side, open) in arrivals {
     // A width stands for its tile.
     blocks = Stretch { start: 0, width: index + 2 }

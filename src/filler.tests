@@ -13,7 +13,35 @@ fn count(words: Str, joins: Str, rules: Str, letters: Str, block_size: BlockSize
   var divider = Divider(), filler = Filler(supplied.plan)
   line = Line(supplied.divide(letters, edit divider), supplied.plan, block_size)
   chart = Chart.filled_alone(line, supplied.plan, edit filler)
+  expect chart.pair_count() == compatible_pairs(chart, line, supplied.plan)
   (chart.readings(line, supplied.plan), chart.pair_count())
+}
+
+// Counts the pairs that a finished chart has, by trying every two stretches that touch.
+fn compatible_pairs(filled: Chart, line: Line, plan: Plan) -> Int {
+  var pairs = 0
+  for node in plan.nodes {
+    for body in node.bodies {
+      first = body.first else continue
+      for middle in 0..line.lattice.vertices.size {
+        var lefts = 0, rights = 0
+        for start in 0..middle { lefts += Int(has(filled, line, plan, first, start, middle)) }
+        for end in middle + 1..line.lattice.vertices.size {
+          rights += Int(has(filled, line, plan, body.last, middle, end))
+        }
+
+        pairs += lefts * rights
+      }
+    }
+  }
+
+  pairs
+}
+
+fn has(filled: Chart, line: Line, plan: Plan, label: Int, start: Int, end: Int) -> Bool {
+  (first, last) = (line.block_of(start), line.block_of(end))
+  tile = filled.tile(Stretch { start: first, width: last - first + 1 }) else return false
+  tile.find(label, start % line.block_size, end % line.block_size, plan.pages) is not none
 }
 
 test "the bracketings of 70 words are a Catalan number, in blocks of any size" {

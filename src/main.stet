@@ -3,9 +3,10 @@ import cli
 import cores
 import io
 import system
-import ./agenda { Pace, Threads }
+import ./agenda { Threads }
 import ./language { Language, Part, Rejected }
-import ./report
+import ./parser { Progress, Settings }
+import ./window
 
 // Counts the ways in which each line of a text can be divided into words and understood.
 data Options {
@@ -26,6 +27,10 @@ Options is cli.Cli {
   threads as "-t --threads"
   text as "TEXT"
 }
+
+// How many bytes of a file are read ahead. The threads wait for each other at the end of each
+// window.
+const window_size = 4 << 20
 
 data NotText { line_number: Int }
 
@@ -52,27 +57,21 @@ fn run(options: Options) -> Bool {
     Log.line("chart: warning: no rule of the grammar uses {system.unquoted_line(unused)}")
   }
 
-  settings = report.Settings {
-    pace: Pace { threads, min_batch: 1 },
-    samples: options.samples,
-    shows_stats: options.stats,
+  settings = Settings { threads, samples: options.samples, shows_stats: options.stats }
+  var input = window.Reader(io.reader_or_stdin(options.text?.path())), progress = Progress {}
+  while input.next(window_size) is some(bytes) {
+    text = bytes.utf8() else {
+      // The lines before the one that isn't text still get their answers.
+      valid = bytes[..bytes.find_invalid_utf8() else 0]
+      whole_lines = valid[..valid.find_last('\n').map(at => at + 1) else 0]
+      parser.answer(whole_lines.utf8_lossy(), supplied, settings, edit progress, io.write_stdout)
+      fail NotText { line_number: progress.next_line_number }
+    }
+
+    parser.answer(text, supplied, settings, edit progress, io.write_stdout)
   }
 
-  input = io.reader_or_stdin(options.text?.path())
-  var desk = report.Desk(supplied), line_number = 0, all_have_readings = true
-  input.each_line(line => {
-    line_number += 1
-    letters = report.letters(line.utf8() else fail NotText { line_number })
-    if letters.is_empty() { return }
-
-    io.with_stdout(add => {
-      add("line {line_number}: {letters}\n")
-      has_reading = desk.describe(letters, supplied, settings, add)
-      if not has_reading { all_have_readings = false }
-    })
-  })
-
-  all_have_readings
+  progress.all_have_readings
 }
 
 fn main() -> u8 {
@@ -82,6 +81,7 @@ fn main() -> u8 {
       Rejected { part, mistake } =>
         "{options.file_of(part)}:{mistake.line_number}: {mistake.message}"
       NotText { line_number } => "line {line_number} of the text isn't UTF-8"
+      io.Error { reason: :closed, .. } => return 141
       io.Error(error) => "{error.unquoted()}"
     }
 

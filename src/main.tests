@@ -66,6 +66,8 @@ test "spaces, blank lines and the way that an accent is typed don't matter" with
   with_samples(() => {
     expect run_command(counts_only, input: "\n \nra\u{304}mo gac chati\r\n")
       == CommandResult { stdout: "line 3: rāmogacchati\n  1 reading\n" }
+    expect run_command(counts_only, input: "\u{feff}rāmogacchati")
+      == CommandResult { stdout: "line 1: rāmogacchati\n  1 reading\n" }
     expect run_command(files, input: "") == CommandResult {}
   })
 }
@@ -128,6 +130,12 @@ test "input that can't be read, or a wrong option, exits with 2" with scenarios 
     expect run_command("{files} missing") == refusal("missing: no such file or folder")
     write_file("binary", [u8('\n'), 0xff])
     expect run_command("{files} binary") == refusal("line 2 of the text isn't UTF-8")
+    write_file("late", concat(["rāmogacchati\nrāmo", [u8(0xff)], "\nrāmogacchati\n"]))
+    expect run_command("{counts_only} late") == CommandResult {
+      ..refusal("line 2 of the text isn't UTF-8"),
+      stdout: "line 1: rāmogacchati\n  1 reading\n",
+    }
+
     for arguments in ["text", "{files} -t 0", "{files} -t 257", "{files} -s -1"] {
       expect run_command(arguments).exit_code == 2
     }

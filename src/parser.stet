@@ -1,115 +1,292 @@
-// Fills the chart on several threads. All that they share and change is here: one agenda behind a
-// lock, and a stripe of the chart for each block, each behind its own. No thread holds two locks,
-// or multiplies counts while it holds one.
+// Answers a window of the text on several threads. All that they share and change is here: the
+// schedule and its agendas behind one lock, and the stripes of the charts, each behind its own. No
+// thread holds two locks, or multiplies counts while it holds one.
 import cores
+import io
 import tasks
-import ./agenda { Agenda, Pace, Stretch }
+import ./agenda { Pace, Threads }
 import ./chart { Chart, Junction }
 import ./filler { Filler, Meeting, Sources }
 import ./grammar { Side }
-import ./line { Line }
-import ./plan { Plan }
+import ./language { Language }
+import ./lattice { Divider, Undividable }
+import ./line { BlockSize, Line }
+import ./report { Parsed }
+import ./samples { Sampler }
+import ./schedule { Job, Limits, LongLine, Order, Outcome, Piece, Place, Schedule, Turn, Writing }
 import ./tile { Tile }
+import ./window { Lines }
 
-// The block picks the stripe.
+// The fields that have defaults change no answer, and tests make them small.
+pub data Settings {
+  threads: Threads,
+  samples: Size,
+  shows_stats: Bool,
+  block_size: BlockSize = 64,
+  most_blocks_alone: Int = 4,    // a longer line is shared among the threads
+  job_size: Int = 24 << 10,      // in bytes of text, times the samples that they get
+  bytes_per_thread: Size = 128,  // a shorter window starts fewer threads
+  backlog_per_thread: Int = 1 << 20,
+  most_ahead: Int = 16 << 20,
+} where bytes_per_thread > 0
+
+// A block of the line that starts at byte `at` of the window.
+data Block { at: Int, index: Int }
+
+fn Block.stripe(self) -> Int { @at + @index }
+
+const stripe_count = 64
+
 port Stripes {
-  file_within(block: Int, take tile: Frozen<Tile>)
-  within(block: Int) -> Frozen<Tile>
-  file(block: Int, side: Side, tile: Frozen<Tile>) -> List<Meeting>
+  file_within(stripe: Int, block: Block, take tile: Frozen<Tile>)
+  within(stripe: Int, block: Block) -> Frozen<Tile>
+  file(stripe: Int, block: Block, side: Side, tile: Frozen<Tile>) -> List<Meeting>
+  remove(stripe: Int, block: Block) -> Junction
 }
 
-locked type Stripe { junction: Junction = Junction() }
+locked type Stripe { junctions: Map<Block, Junction> = Map() }
 
 Stripe is Stripes {
-  fn file_within(edit self, _block: Int, take tile: Frozen<Tile>) { @junction.file_within(tile) }
-
-  fn within(self, _block: Int) -> Frozen<Tile> {
-    @junction.within else panic("the narrowest tiles are filled first")
+  fn file_within(edit self, _stripe: Int, block: Block, take tile: Frozen<Tile>) {
+    @junctions[block] = Junction(tile)
   }
 
-  fn file(edit self, _block: Int, side: Side, tile: Frozen<Tile>) -> List<Meeting> {
-    @junction.file(side, tile)
+  fn within(self, _stripe: Int, block: Block) -> Frozen<Tile> { @junctions[block].within }
+
+  fn file(edit self, _stripe: Int, block: Block, side: Side, tile: Frozen<Tile>) -> List<Meeting> {
+    @junctions[block].file(side, tile)
+  }
+
+  fn remove(edit self, _stripe: Int, block: Block) -> Junction {
+    @junctions.swap_remove(block) else panic("each block's own tile is filled first")
   }
 }
-
-// A tile to fill, and the meetings of narrower tiles that make some of its entries.
-data Order { blocks: Stretch, meetings: List<Meeting> }
 
 port Work {
-  next() -> List<Order>?  // none if the caller has to wait, and empty at the end
-  finish(take found: List<Meeting>)
+  // Ends the caller's last job, if it has one. Returns none if the caller has to wait.
+  next(take outcome: Outcome?) -> Turn?
+  note_no_reading()
 }
 
-locked type SharedAgenda {
-  agenda: Agenda,
-  meetings: Map<Stretch, List<Meeting>> = Map(),
+locked type SharedSchedule {
+  schedule: Schedule,
   changed: tasks.Notify,
+  all_have_readings: Bool = true,
 }
 
-SharedAgenda is Work {
-  // A thread only waits while another holds work. The last to finish always asks again, so it's
-  // the one that opens the next width or finds the end, and it wakes the others.
-  fn next(edit self) -> List<Order>? {
-    was_empty = @agenda.ready.is_empty()
-    turn = @agenda.next()
-    if turn is :finished or (was_empty and not @agenda.ready.is_empty()) { @changed.wake_all() }
-    match turn {
-      :wait => none
-      :finished => []
-      :work(batch) => batch.starts.map(start => {
-        blocks = Stretch { start, width: batch.width }
-        Order { blocks, meetings: @meetings.swap_remove(blocks) else [] }
-      })
-    }
+SharedSchedule is Work {
+  // Only the end of a job can give a waiting thread something to do. Whoever ends one asks again in
+  // the same step, and wakes the others if there's still work left, or if the window is done.
+  fn next(edit self, take outcome: Outcome?) -> Turn? {
+    if take outcome is some(ended) { @schedule.finish(ended) }
+    turn = @schedule.next()
+    if not @schedule.must_wait() { @changed.wake_all() }
+    if turn is :wait { none } else { turn }
   }
 
-  fn finish(edit self, take found: List<Meeting>) {
-    @agenda.finish(found.map(meeting => meeting.blocks()))
-    for meeting in take found { @meetings.get_or_insert(meeting.blocks(), []).push(meeting) }
-  }
+  fn note_no_reading(edit self) { @all_have_readings = false }
 }
 
-pub fn parse(line: Line, plan: Plan, pace: Pace) -> Chart {
+pub data Progress { next_line_number: Int = 1, all_have_readings: Bool = true }
+
+// What every thread reads, and none changes.
+type Context { text: Str, language: read Language, settings: Settings }
+
+// Passes the answers for some whole lines to `print`, in order and from one thread at a time.
+pub fn answer(
+  text: Str,
+  language: Language,
+  settings: Settings,
+  edit progress: Progress,
+  print: concurrent fn([u8]) fails io.Error,
+) {
+  batch_size = settings.job_size / max(settings.samples, 1)
+  batches = window.batches(text, progress.next_line_number, batch_size)
+  threads = text.size.ceil_div(settings.bytes_per_thread).clamp(1, settings.threads)
+  limits = Limits { backlog: threads * settings.backlog_per_thread, ahead: settings.most_ahead }
   changed = tasks.Notify.new()
-  var shared = SharedAgenda { agenda: Agenda(pace), changed }
-  for blocks in line.tiles_with_words() { shared.agenda.add(blocks) }
+  var shared = SharedSchedule {
+    schedule: Schedule(batches.list, batches.longest, Pace { threads }, limits),
+    changed,
+  }
 
-  var stripes = List.filled_by(line.block_count(), _ => Stripe {})
+  var stripes = List.filled_by(stripe_count, _ => Stripe {})
+  context = Context { text, language, settings }
   with Work = edit shared, Stripes = edit stripes {
-    cores.each(min(pace.threads, line.block_count()), _ => {
-      var filler = Filler(plan)
-      while changed.wait_for_item(() => Work.next()) is :ok(orders) and not orders.is_empty() {
-        var found = List<Meeting>()
-        for order in orders { fill(order, line, plan, edit filler, edit found) }
-        Work.finish(found)
+    cores.each(threads, _ => {
+      var desk = Desk { divider: Divider(), filler: Filler(language.plan), sampler: Sampler() }
+      var outcome: Outcome? = none
+      loop {
+        turn = Work.next(outcome.take()) else {
+          :ok(later) = changed.wait_for_item(() => Work.next(none)) else return
+          later
+        }
+
+        :work(job) = take turn else return
+        outcome = desk.work_on(job, context, print)
       }
     })
   }
 
-  // A canceled thread stops asking for work, and a partial chart would give a wrong count.
-  if not shared.agenda.is_finished() { panic("nothing cancels a parse") }
+  // A canceled thread stops asking for work, and some lines would then have no answer.
+  if shared.schedule.printed.at != text.size { panic("nothing cancels a parse") }
+  progress.next_line_number = batches.next_number
+  if not shared.all_have_readings { progress.all_have_readings = false }
+}
 
-  var junctions = List<Junction>()
-  for stripe in take stripes { junctions.push(take stripe.junction) }
-  Chart { junctions }
+// One thread's scratch space.
+type Desk { divider: Divider, filler: Filler, sampler: Sampler }
+
+fn Desk.work_on(
+  edit self,
+  take job: Job,
+  context: Context,
+  print: fn([u8]) fails io.Error,
+) -> Outcome {
+  match take job {
+    :print(pieces) => {
+      for piece in pieces { print(piece.text) }
+      :printed(pieces.sum(piece => piece.text.size))
+    }
+    :write(:lines(lines)) => @answer_lines(lines, context)
+    :write(:samples(parsed, first, end)) => {
+      var text = List<u8>()
+      text.reserve(output_per_byte * parsed.span.size() * (end - first))
+      @add_answer(edit text, parsed.value, first, end, context)
+      at = parsed.span.start
+      to = if end == parsed.samples {
+        Place { at: parsed.span.end }
+      } else {
+        Place { at, sample: end }
+      }
+
+      :wrote(Piece { from: Place { at, sample: first }, to, text }, [], none)
+    }
+    :fill(long_line, orders) => {
+      var found = List<Meeting>()
+      for order in take orders { @fill(order, long_line.value, context, edit found) }
+      :filled(long_line.span.start, found)
+    }
+    :collect(long_line) => {
+      LongLine { span, line, .. } = long_line.into_owned()
+      junctions = List.filled_by(line.block_count(), index => {
+        block = Block { at: span.start, index }
+        Stripes.remove(block.stripe(), block)
+      })
+
+      :wrote(none, [all_samples(context.parsed(span, line, Chart { junctions }))], none)
+    }
+  }
+}
+
+// About how many bytes a sample has for each byte of its line.
+const output_per_byte = 10
+
+fn all_samples(take parsed: Parsed) -> Writing {
+  end = parsed.samples
+  :samples(Frozen.of(parsed), 0, end)
+}
+
+fn Context.parsed(self, span: Lines, take line: Line, take chart: Chart) -> Parsed {
+  readings = chart.readings(line, @language.plan)
+  if readings.is_zero() { Work.note_no_reading() }
+  samples = samples.how_many(readings, @settings.samples)
+  samples_per_job = max(@settings.job_size / span.size(), 1)
+  Parsed { span, line, chart, readings, samples, samples_per_job }
+}
+
+fn Desk.add_answer(
+  edit self,
+  edit out: List<u8>,
+  parsed: Parsed,
+  first: Int,
+  end: Int,
+  context: Context,
+) {
+  parsed.add_answer(
+    edit out,
+    first,
+    end,
+    context.language,
+    context.settings.shows_stats,
+    edit @sampler,
+  )
+}
+
+// Answers lines until one turns out to be worth sharing, and hands back that one and the rest.
+fn Desk.answer_lines(edit self, lines: Lines, context: Context) -> Outcome {
+  (language, settings) = (context.language, context.settings)
+  var text = List<u8>(), rest = lines, done = lines.start
+  var later = List<Writing>(), long_line: Frozen<LongLine>? = none
+  while rest.size() > 0 {
+    (span, after) = rest.split_first(context.text)
+    rest = after
+    if @divide(edit text, span, context) is some(line) {
+      if line.block_count() > settings.most_blocks_alone {
+        long_line = Frozen.of(LongLine { span, tiles_with_words: line.tiles_with_words(), line })
+        break
+      }
+
+      chart = Chart.filled_alone(line, language.plan, edit @filler)
+      parsed = context.parsed(span, line, chart)
+      if parsed.samples > parsed.samples_per_job {
+        later.push(all_samples(parsed))
+        break
+      }
+
+      if text.is_empty() {
+        text.reserve(output_per_byte * lines.size() * parsed.samples)
+      }
+
+      @add_answer(edit text, parsed, 0, parsed.samples, context)
+    }
+
+    done = span.end
+  }
+
+  if rest.size() > 0 { later.push(:lines(rest)) }
+  piece = Piece { from: Place { at: lines.start }, to: Place { at: done }, text }
+  :wrote(if done > lines.start { piece } else { none }, later, long_line)
+}
+
+// Returns none if the line is blank, or if it can't be divided and `out` now says so.
+fn Desk.divide(edit self, edit out: List<u8>, span: Lines, context: Context) -> Line? {
+  letters = report.letters(context.text[span.start..span.end])
+  if letters.is_empty() { return none }
+
+  lattice = context.language.divide(letters, edit @divider) catch Undividable { reached } {
+    report.add_undividable(edit out, span.number, letters, reached)
+    Work.note_no_reading()
+    return none
+  }
+
+  Line(lattice, context.language.plan, context.settings.block_size)
 }
 
 // Fills a tile and files it. Adds its meetings with the tiles that were there before to `found`.
-fn fill(order: Order, line: Line, plan: Plan, edit filler: Filler, edit found: List<Meeting>) {
-  (blocks, first, last) = (order.blocks, order.blocks.start, order.blocks.last())
+fn Desk.fill(
+  edit self,
+  take order: Order,
+  long_line: LongLine,
+  context: Context,
+  edit found: List<Meeting>,
+) {
+  (blocks, at) = (order.blocks, long_line.span.start)
+  (first, last) = (Block { at, index: blocks.start }, Block { at, index: blocks.last() })
   if blocks.width == 1 {
-    Stripes.file_within(first, Frozen.of(filler.fill(line, plan, blocks, none)))
+    tile = Frozen.of(@filler.fill(long_line.line, context.language.plan, blocks, none))
+    Stripes.file_within(first.stripe(), first, tile)
     return
   }
 
   sources = Sources {
-    first: Stripes.within(first),
-    last: Stripes.within(last),
-    meetings: order.meetings,
+    first: Stripes.within(first.stripe(), first),
+    last: Stripes.within(last.stripe(), last),
+    meetings: take order.meetings,
   }
 
-  tile = Frozen.of(filler.fill(line, plan, blocks, sources))
+  tile = Frozen.of(@filler.fill(long_line.line, context.language.plan, blocks, sources))
   if tile.counts.is_empty() and tile.pairs == 0 { return }
-  found.append(Stripes.file(last, :end, tile))
-  found.append(Stripes.file(first, :start, tile))
+  found.append(Stripes.file(last.stripe(), last, :end, tile))
+  found.append(Stripes.file(first.stripe(), first, :start, tile))
 }

@@ -1,56 +1,46 @@
-import big { Nat }
-import ./language { Language }
-import ./lattice { Divider }
-import ./line { BlockSize }
+import random
 import ./model
+import ./plain
 
-data Outcome { readings: Nat, entries: Int, pairs: Int }
+const verse_words: [u8] = embed "../examples/verses/words.txt"
+const verse_joins: [u8] = embed "../examples/verses/joins.txt"
+const verse_grammar: [u8] = embed "../examples/verses/grammar.txt"
+const verse_text: [u8] = embed "../examples/verses/text.txt"
 
-// Blocks and batches of one give the threads the most chances to cross.
-fn outcome(
-  language: Language,
-  letters: Str,
-  threads: agenda.Threads,
-  block_size: BlockSize = 1,
-) -> Outcome {
-  require not letters.is_empty()
-
-  var divider = Divider()
-  line = Line(language.divide(letters, edit divider), language.plan, block_size)
-  filled = parse(line, language.plan, Pace { threads, min_batch: 1 })
-  expect filled.pair_count() == compatible_pairs(filled, line, language.plan)
-  Outcome {
-    readings: filled.readings(line, language.plan),
-    entries: filled.entry_count(),
-    pairs: filled.pair_count(),
-  }
+port Paper {
+  add(text: [u8])
 }
 
-// Counts the pairs that a finished chart has, by trying every two stretches that touch.
-fn compatible_pairs(filled: Chart, line: Line, plan: Plan) -> Int {
-  var pairs = 0
-  for node in plan.nodes {
-    for body in node.bodies {
-      first = body.first else continue
-      for middle in 0..line.lattice.vertices.size {
-        var lefts = 0, rights = 0
-        for start in 0..middle { lefts += Int(has(filled, line, plan, first, start, middle)) }
-        for end in middle + 1..line.lattice.vertices.size {
-          rights += Int(has(filled, line, plan, body.last, middle, end))
-        }
+locked type Sheet { text: List<u8> = [] }
 
-        pairs += lefts * rights
-      }
-    }
-  }
-
-  pairs
+Sheet is Paper {
+  fn add(edit self, text: [u8]) { @text.extend(text) }
 }
 
-fn has(filled: Chart, line: Line, plan: Plan, label: Int, start: Int, end: Int) -> Bool {
-  (first, last) = (line.block_of(start), line.block_of(end))
-  tile = filled.tile(Stretch { start: first, width: last - first + 1 }) else return false
-  tile.find(label, start % line.block_size, end % line.block_size, plan.pages) is not none
+fn answers(supplied: Language, text: Str, settings: Settings) -> Text {
+  var sheet = Sheet {}, progress = Progress {}
+  with Paper = edit sheet {
+    answer(text, supplied, settings, edit progress, piece => Paper.add(piece))
+  }
+
+  printed = sheet.text.utf8_lossy()
+  expect progress.all_have_readings == not printed.contains("\n  0 readings")
+  printed
+}
+
+// Tiny blocks and jobs give the threads the most chances to cross.
+fn crowded(threads: Threads, block_size: BlockSize = 1, samples: Size = 0) -> Settings {
+  Settings {
+    threads,
+    samples,
+    shows_stats: true,
+    block_size,
+    most_blocks_alone: 0,
+    job_size: 1,
+    bytes_per_thread: 1,
+    backlog_per_thread: 0,
+    most_ahead: 1,
+  }
 }
 
 fn bracketings() -> Language {
@@ -58,32 +48,109 @@ fn bracketings() -> Language {
 }
 
 test "the bracketings of 40 words are a Catalan number, which needs more than 64 bits" {
-  found = outcome(bracketings(), "a".repeat(40), each(1, 4), each(1, 6))
-  expect found.readings.decimal() == "680425371729975800390"
-  expect found.pairs == 41 * 40 * 39 / 6
+  found = answers(bracketings(), "a".repeat(40), crowded(each(1, 4), each(1, 6)))
+  expect found.contains("\n  680425371729975800390 readings\n")
+  expect found.ends_with(" {41 * 40 * 39 / 6} pairs combined\n")
 }
 
 test "a line of many clauses has only a few entries for each" {
   rule = each("Text -> Text Clause | Clause", "Text -> Clause Text | Clause")
   clauses = language.read("n N\nv V", "_ + _ -> _", "{rule}\nClause -> N V", keeps_sequences: true)
-  found = outcome(clauses, "nv".repeat(50), 2, 3)
-  expect found.readings.to_u64() == 1 and found.entries == 6 * 50 - 1
+  found = answers(clauses, "nv".repeat(50), crowded(2, 3))
+  expect found.contains("\n  1 reading\n") and found.contains(" {6 * 50 - 1} entries")
+}
+
+fn supplied_by(drawn: model.Language) -> Language {
+  language.read(drawn.word_list(), drawn.joining_rules(), drawn.grammar_rules(), true)
 }
 
 test "the count is the number of the model's readings" (seed: u32) {
-  (plain, line) = model.random_case(seed)
-  supplied = language.read(plain.word_list(), plain.joining_rules(), plain.grammar_rules())
-  expect outcome(supplied, line, 2).readings.to_u64() == u64(plain.readings(line).size)
+  (drawn, letters) = model.random_case(seed)
+  expect answers(supplied_by(drawn), letters, crowded(2))
+    .contains("\n  {drawn.readings(letters).size} reading")
 }
 
 test "partners that are filed at the same time are combined once, in any order of threads" {
-  found = simulate(only: [], () => outcome(bracketings(), "aaaaaa", each(2, 3, 8)))
-  expect found == Outcome { readings: Nat.from_u64(42), entries: 36, pairs: 35 }
+  supplied = bracketings()
+  found = simulate(only: [], () => answers(supplied, "aaaaaa", crowded(each(2, 3, 8))))
+  expect found
+    == "line 1: aaaaaa\n  42 readings\n  chart: 7 boundaries, 36 entries, 35 pairs combined\n"
 }
 
 test "any order of threads fills the chart as one thread does" (seed: u32) {
-  (plain, line) = model.random_case(seed)
-  supplied = language.read(plain.word_list(), plain.joining_rules(), plain.grammar_rules())
-  alone = outcome(supplied, line, 1)
-  expect simulate(only: [], () => outcome(supplied, line, 3)) == alone
+  (drawn, letters) = model.random_case(seed)
+  supplied = supplied_by(drawn)
+  alone = answers(supplied, letters, crowded(1))
+  expect simulate(only: [], () => answers(supplied, letters, crowded(3))) == alone
+}
+
+test "lines of every kind are answered in order, in any order of threads" {
+  set_time_limit(120s)
+  (supplied, text) = (bracketings(), "aaaa\n\nb\naa\naaaaaa\naaa\na\naaaaa")
+  settings = Settings { ..crowded(3, 2, 2), most_blocks_alone: 2, job_size: each(1, 12) }
+  alone = answers(supplied, text, Settings { threads: 1, samples: 2, shows_stats: true })
+  expect simulate(only: [], () => answers(supplied, text, settings)) == alone
+}
+
+test "a failure to print stops every thread" {
+  supplied = bracketings()
+  simulate(only: [], () => {
+    var progress = Progress {}
+    expect answer("aaa\naaaa\naa\na", supplied, crowded(3), edit progress, _ => {
+      fail io.error("output", :full)
+    }) fails io.Error { reason: :full, .. }
+  })
+}
+
+fn expect_plain_answers(words: Str, joins: Str, rules: Str, text: Str, samples: Size) {
+  reference = plain.read(words, joins, rules)
+  for shows_stats in [false, true] {
+    var expected = ""
+    for index, letters in text.lines() {
+      expected.add("line {index + 1}: {letters}\n{reference.answer(letters, samples, shows_stats)}")
+    }
+
+    supplied = language.read(words, joins, rules, keeps_sequences: shows_stats)
+    for block_size in [2, 7, 64] {
+      settings = Settings { threads: 2, samples, shows_stats, block_size }
+      expect answers(supplied, text, settings) == expected
+    }
+  }
+}
+
+test "verses and a paragraph get the plain version's answers" {
+  set_time_limit(120s)
+  expect_plain_answers(
+    verse_words.utf8_lossy(),
+    verse_joins.utf8_lossy(),
+    verse_grammar.utf8_lossy(),
+    verse_text.utf8_lossy(),
+    7,
+  )
+}
+
+test "random languages get the plain version's answers" (seed: u32) {
+  var rng = random.new(seed)
+  (drawn, letters) = model.random_case(seed)
+  others = List.filled_by(3, _ => letters + model.random_line(edit rng))
+  text = "{letters}\n{others.join("\n")}"
+  expect_plain_answers(drawn.word_list(), drawn.joining_rules(), drawn.grammar_rules(), text, 5)
+}
+
+test "counts of several limbs get the plain version's answers" {
+  set_time_limit(120s)
+  rules = each("S -> S S | A", "S -> A S | S A | A", "S -> T T\nT -> T A | A")
+  words = List.filled_by(40, n => "a A{n}").join("\n")
+  choices = List.filled_by(40, n => "A{n}").join(" | ")
+  expect_plain_answers(words, "_ + _ -> _", "{rules}\nA -> {choices}", "a".repeat(30), 7)
+}
+
+test "grammars and joins that need several pages get the plain version's answers" (seed: u32) {
+  set_time_limit(120s)
+  (drawn, letters) = model.random_case(seed)
+  names = List.filled_by(70, n => "X{n}")
+  words = "{names.map(name => "a {name}").join("\n")}\n{drawn.word_list()}\na Y"
+  rules = "{drawn.grammar_rules()}\nB -> {names.join(" | ")}\nA -> X3 B | Y B | X69 A | B X0 | Y"
+  unused = names.map(name => "a + a -> {name}").join("\n")
+  expect_plain_answers(words, "ā + a -> a\n{unused}\n{drawn.joining_rules()}", rules, letters, 5)
 }

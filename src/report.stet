@@ -1,84 +1,93 @@
-// Parses one line, and words the answer.
+// Words the answer for one line.
 import big { Nat }
 import unicode
-import ./agenda { Pace }
 import ./chart { Chart }
-import ./filler { Filler }
 import ./language { Language }
-import ./lattice { Divider, Undividable }
-import ./line { BlockSize, Line }
-import ./parser
+import ./lattice { margin }
+import ./line { Line }
 import ./samples { Sampler, Source }
+import ./source
+import ./window { Lines }
 
-// A line of up to `most_blocks_alone` blocks is parsed by one thread.
-pub data Settings {
-  pace: Pace,
-  samples: Size,
-  shows_stats: Bool,
-  block_size: BlockSize = 64,
-  most_blocks_alone: Int = 4,
-}
+const blanks = ascii_set(" \t\n\r\u{b}\u{c}")
 
 // Returns the line's letters, spelled as in the scholar's other files. A space isn't a letter, and
 // says nothing about where words end.
-pub fn letters(line: Str) -> Text { unicode.nfc(unicode.words(line).join("")) }
-
-// One thread's scratch space.
-pub type Desk { divider: Divider, filler: Filler, sampler: Sampler }
-
-pub fn Desk.new(language: Language) -> Desk {
-  Desk { divider: Divider(), filler: Filler(language.plan), sampler: Sampler() }
-}
-
-// Passes the answer to `print` in pieces, and returns whether there's any reading.
-pub fn Desk.describe<E>(
-  edit self,
-  letters: Str,
-  language: Language,
-  settings: Settings,
-  print: fn([u8]) fails E,
-) -> Bool {
-  lattice = language.divide(letters, edit @divider) catch Undividable { reached } {
-    stuck_at = letters[..reached].char_count() + 1
-    print("  0 readings: the line can't be divided into words from letter {stuck_at} on\n")
-    return false
-  }
-
-  line = Line(lattice, language.plan, settings.block_size)
-  chart = if line.block_count() <= settings.most_blocks_alone {
-    Chart.filled_alone(line, language.plan, edit @filler)
+pub fn letters(line: Str) -> Text {
+  trimmed = line.trim_end()
+  if trimmed.find_in(blanks) is none and not source.may_have_wide_spaces(trimmed) {
+    unicode.nfc(trimmed)
   } else {
-    parser.parse(line, language.plan, settings.pace)
+    unicode.nfc(unicode.words(line).join(""))
   }
-
-  count = chart.readings(line, language.plan)
-  print("  {count_text(count)}\n")
-  parts = samples.how_many(count, settings.samples)
-  var out = List<u8>()
-  for index in 0..parts {
-    out.clear()
-    out.extend("  {index + 1}. ")
-    @sampler.add(
-      edit out,
-      Source { chart, line, language },
-      samples.spread(count, index, parts),
-      out.size,
-    )
-    print(out)
-  }
-
-  if settings.shows_stats {
-    size = "{line.lattice.vertices.size} boundaries, {chart.entry_count()} entries"
-    print("  chart: {size}, {chart.pair_count()} pairs combined\n")
-  }
-
-  not count.is_zero()
 }
 
-fn count_text(count: Nat) -> Text {
+// A line whose chart is full. It gets `samples` samples.
+pub data Parsed {
+  span: Lines,
+  line: Line,
+  chart: Chart,
+  readings: Nat,
+  samples: Int,
+  samples_per_job: Int,
+}
+
+fn add_heading(edit out: List<u8>, line_number: Int, letters: [u8]) {
+  out.extend("line ")
+  out.extend_number(line_number, 10)
+  out.extend(": ")
+  out.extend(letters)
+  out.extend("\n  ")
+}
+
+// No division gets further into the letters than `reached` bytes.
+pub fn add_undividable(edit out: List<u8>, line_number: Int, letters: Str, reached: Int) {
+  add_heading(edit out, line_number, letters)
+  stuck_at = letters[..reached].char_count() + 1
+  out.extend("0 readings: the line can't be divided into words from letter {stuck_at} on\n")
+}
+
+// Adds the samples from `first` up to `end`, with the count if they're the first, and any size of
+// the chart if they're the last.
+pub fn Parsed.add_answer(
+  self,
+  edit out: List<u8>,
+  first: Int,
+  end: Int,
+  language: Language,
+  shows_stats: Bool,
+  edit sampler: Sampler,
+) {
+  if first == 0 {
+    add_heading(edit out, @span.number, @line.lattice.line[..@line.lattice.line.size - margin])
+    add_count(edit out, @readings)
+  }
+
+  for index in first..end {
+    start = out.size
+    out.extend("  ")
+    out.extend_number(index + 1, 10)
+    out.extend(". ")
+    indent = out.size - start
+    number = samples.spread(@readings, index, @samples)
+    sampler.add(edit out, Source { chart: @chart, line: @line, language }, number, indent)
+  }
+
+  if shows_stats and end == @samples {
+    size = "{@line.lattice.vertices.size} boundaries, {@chart.entry_count()} entries"
+    out.extend("  chart: {size}, {@chart.pair_count()} pairs combined\n")
+  }
+}
+
+fn add_count(edit out: List<u8>, count: Nat) {
   match count.to_u64() {
-    0 => "0 readings: the line can be divided into words, but not as the grammar requires"
-    1 => "1 reading"
-    else => "{count.decimal()} readings"
+    0 => out.extend(
+      "0 readings: the line can be divided into words, but not as the grammar requires\n"
+    )
+    1 => out.extend("1 reading\n")
+    else => {
+      out.extend(count.decimal())
+      out.extend(" readings\n")
+    }
   }
 }

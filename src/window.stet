@@ -1,0 +1,66 @@
+// Reads the text a window of whole lines at a time, and cuts a window into batches for the threads.
+import io
+
+// The lines from byte `start` to byte `end` of a window. `number` is the first one's.
+pub data Lines { start: Int, end: Int, number: Int }
+
+pub type Reader { input: io.Reader, unfinished: List<u8> = [], is_at_start: Bool = true }
+
+pub fn Reader.new(take input: io.Reader) -> Reader { Reader { input } }
+
+// Returns about `size` bytes of whole lines, or none at the end. From a pipe or a terminal it
+// returns the lines that have come, since whoever writes them may be waiting for their answers.
+pub fn Reader.next(edit self, size: Size) -> List<u8>? {
+  var text = @unfinished.take(), whole_lines = 0
+  wanted = if @input.size() is some(total) { min(size, total) } else { 0 }
+  text.reserve(wanted)
+  loop {
+    read = @input.next() catch error {
+      // The lines that were read still get their answers. The next read fails in the same way.
+      if whole_lines == 0 { fail error }
+      @unfinished = text.split_off(whole_lines)
+      none
+    }
+
+    chunk = read else break
+    if chunk.find_last('\n') is some(at) { whole_lines = text.size + at + 1 }
+    text.extend(chunk)
+    if whole_lines > 0 and text.size >= wanted {
+      @unfinished = text.split_off(whole_lines)
+      break
+    }
+  }
+
+  if replace(edit @is_at_start, false) and text.starts_with("\u{feff}") { text.remove_range(0, 3) }
+  if text.is_empty() { none } else { text }
+}
+
+// Returns the first of some lines, and the rest.
+pub fn Lines.split_first(self, text: [u8]) -> (Lines, Lines) {
+  end = min(@start + text[@start..@end].find_or_end('\n') + 1, @end)
+  (Lines { ..self, end }, Lines { start: end, end: @end, number: @number + 1 })
+}
+
+pub fn Lines.size(self) -> Int { @end - @start }
+
+// `longest` is where the longest line starts, if it's too long to share a batch.
+pub data Batches { list: List<Lines>, longest: Int?, next_number: Int }
+
+// Cuts the text into batches of at most `size` bytes, or else of one line.
+pub fn batches(text: [u8], first_number: Int, size: Int) -> Batches {
+  var list = List<Lines>(), longest: Int? = none, longest_size = size
+  var rest = Lines { start: 0, end: text.size, number: first_number }
+  while rest.size() > 0 {
+    (first, later) = rest.split_first(text)
+    if edit list.last() is some(last) and first.end - last.start <= size {
+      last.end = first.end
+    } else {
+      list.push(first)
+    }
+
+    if first.size() > longest_size { (longest, longest_size) = (first.start, first.size()) }
+    rest = later
+  }
+
+  Batches { list, longest, next_number: rest.number }
+}
