@@ -2,12 +2,13 @@
 //
 // It goes a column at a time. A pair that makes an entry there meets at some vertex between the
 // entry's ends. If that's after the tile's first block, the right partner is in a finished tile. If
-// it's in the first block, the right partner is in this column, at a later row. So the rows are
-// finished from the last to the first, and each is whole by the time that it's reached.
+// it's in the first block, the right partner is in this column. So the labels are finished in the
+// plan's order, in which each comes after those that it can end with. Labels that can end with
+// themselves or each other are first settled from the last row to the first.
 import ./agenda { Stretch }
 import ./bits
 import ./line { Line }
-import ./plan { Plan, Role }
+import ./plan { Pairing, Plan, Role }
 import ./sums { Factor, Sums }
 import ./tile { Page, Run, Tile }
 
@@ -26,43 +27,18 @@ pub data Sources { first: Frozen<Tile>, last: Frozen<Tile>, meetings: List<Meeti
 // A word that starts at this row, linked to the one before it that ends at the same column.
 data Word { row: u32, categories: u32, next: u32 }
 
-data Found { count: u64, label: u32, row: u32 }
-
 const no_word = u32.max_value()
 
 // Holds the lists that filling needs, so that many tiles can use the same ones.
 pub type Filler {
   sums: Sums,
-  tile: Tile = Tile {},
+  tile: Tile = Tile {},  // its counts have room to spare, after the first `entry_count`
+  entry_count: Int = 0,
   words: List<Word> = [],
   last_words: [u32; 64] = [no_word; 64],  // by column
-  found: List<Found> = [],                // the entries of this column
-  rows_of: List<u64>,                     // the same, by label
-  labels: List<u64>,                      // the set of labels in this column
-  earlier_labels: List<u64>,              // and in those before it
-  left_labels: List<u64>,                 // the set of those that can have a partner after them
-  right_labels: List<u64>,
-  places: List<u32>,  // where in the tile each label's next count goes
 }
 
-pub fn Filler.new(plan: Plan) -> Filler {
-  empty = List<u64>.filled(plan.pages, 0)
-  var left_labels = copy empty, right_labels = copy empty
-  for label, role in plan.roles {
-    if not role.followers.is_empty() { bits.add(edit left_labels, label) }
-    if role.partners.labels != 0 { bits.add(edit right_labels, label) }
-  }
-
-  Filler {
-    sums: Sums(plan),
-    rows_of: List.filled(64 * plan.pages, u64(0)),
-    labels: empty,
-    earlier_labels: empty,
-    left_labels,
-    right_labels,
-    places: List.filled(64 * plan.pages, u32(0)),
-  }
-}
+pub fn Filler.new(plan: Plan) -> Filler { Filler { sums: Sums(plan.roles.size) } }
 
 // `sources` is none just if the tile lies within one block.
 pub fn Filler.fill(edit self, line: Line, plan: Plan, blocks: Stretch, sources: Sources?) -> Tile {
@@ -70,23 +46,43 @@ pub fn Filler.fill(edit self, line: Line, plan: Plan, blocks: Stretch, sources: 
 
   @begin(line, plan, blocks)
   @fill_columns(line, plan, sources)
-  copy @tile
+  Tile {
+    blocks,
+    pages: @tile.pages,
+    runs: @tile.runs,
+    counts: copy @tile.counts[..@entry_count],
+    limbs: @tile.limbs,
+    columns: @tile.columns,
+    open_rows: @tile.open_rows,
+    open_columns: @tile.open_columns,
+    pairs: @tile.pairs,
+  }
 }
 
-fn Filler.begin(edit self, line: Line, plan: Plan, blocks: Stretch) {
+simd fn Filler.begin(edit self, line: Line, plan: Plan, blocks: Stretch) {
   @tile.pages.clear()
   @tile.runs.clear()
-  @tile.counts.clear()
   @tile.limbs.clear()
-  @tile.awaited.clear()
-  @tile.awaited.grow_by(plan.pages, 0)
+  @tile.columns.clear()
+  @tile.columns.grow_by(plan.roles.size, 0)
   (@tile.blocks, @tile.open_rows, @tile.open_columns, @tile.pairs) = (blocks, 0, 0, 0)
-  @earlier_labels.fill(0)
+  @entry_count = 0
+
+  (first_row, end_row) = (line.first_vertex(blocks.start), line.end_vertex(blocks.start))
+  for page in 0..plan.pages {
+    var allowed = [u64(0); 64]
+    for vertex in first_row..end_row {
+      allowed[vertex - first_row] = line.may_start[vertex * plan.pages + page]
+    }
+
+    bits.transpose(edit allowed)
+    @sums.allow(page, allowed)
+  }
 
   @words.clear()
   @last_words.fill(no_word)
-  (first_row, first_column) = (line.first_vertex(blocks.start), line.first_vertex(blocks.last()))
-  for vertex in first_row..line.end_vertex(blocks.start) {
+  first_column = line.first_vertex(blocks.last())
+  for vertex in first_row..end_row {
     for arc in line.lattice.leaving(vertex) {
       column = arc.to - first_column
       if not (0 <= column < line.block_size) { continue }
@@ -96,182 +92,256 @@ fn Filler.begin(edit self, line: Line, plan: Plan, blocks: Stretch) {
   }
 }
 
-// Most grammars have one page of labels, and this makes a copy of the code for them.
 simd fn Filler.fill_columns(edit self, line: Line, plan: Plan, sources: Sources?) {
-  if plan.pages == 1 {
-    @fill_paged(line, plan, sources, 1)
-  } else {
-    @fill_paged(line, plan, sources, plan.pages)
-  }
-}
-
-inline fn Filler.fill_paged(edit self, line: Line, plan: Plan, sources: Sources?, pages: Int) {
   blocks = @tile.blocks
-  may_start = line.may_start[line.first_vertex(blocks.start) * pages..]
+  may_start = line.may_start[line.first_vertex(blocks.start) * plan.pages..]
   first_column = line.first_vertex(blocks.last())
   for column in 0..line.end_vertex(blocks.last()) - first_column {
-    may_end = line.may_end.chunk(first_column + column, pages)
-    var next = @last_words[column]
-    while next != no_word {
-      word = @words[next]
-      for page in 0..pages {
-        allowed = may_start[word.row * pages + page] & may_end[page]
-        @sums.add_word(
-          word.row,
-          page,
-          plan.word_labels[word.categories * pages + page] & allowed,
-          pages,
-        )
+    may_end = line.may_end.chunk(first_column + column, plan.pages)
+    for page, allowed in may_end {
+      var next = @last_words[column]
+      while next != no_word {
+        word = @words[next]
+        labels = plan.word_labels[word.categories * plan.pages + page]
+        @sums.add_word(word.row, page, labels & allowed & may_start[word.row * plan.pages + page])
+        next = word.next
       }
 
-      next = word.next
+      @tile.pages.push(Page { labels: 0, first: 0 })
     }
 
     if sources is some(known) {
-      for meeting in known.meetings {
-        combine_tiles(edit @sums, meeting.left.value, meeting.right.value, column, plan)
-      }
-
-      combine_tiles(edit @sums, @tile, known.last.value, column, plan)
+      @combine_finished(known, column, may_end, plan)
+      @finish_column(column, known.first.value, may_end, plan)
+    } else {
+      @finish_column(column, none, may_end, plan)
     }
-
-    while @sums.rows != 0 {
-      row = @sums.take_row()
-      first_found = @found.size
-      for page in 0..pages {
-        @finish_page(row, page, may_start[row * pages + page] & may_end[page], plan, pages)
-      }
-
-      left = if sources is some(known) { known.first.value } else { @tile }
-      for found in @found[first_found..] {
-        entry = Factor { count: found.count, tile: @tile }
-        meet(edit @sums, entry, plan.roles[found.label], left, row, plan, pages)
-      }
-    }
-
-    @end_column(plan, pages)
   }
 }
 
-// Makes the entries of a row that have this page's labels, and adds each to the categories that it
-// completes. A category ranks above its bodies, so its count is whole by the time that it's
-// reached.
-inline fn Filler.finish_page(edit self, row: Int, page: Int, allowed: u64, plan: Plan, pages: Int) {
-  var labels = @sums.take_labels(row, page, pages)
-  while labels != 0 {
-    bit = bits.lowest(labels)
-    label = 64 * page + labels.trailing_zeros()
-    labels ^= bit
-    if (bit & allowed) == 0 {
-      @sums.drop_counts(row, page, bit, pages)
+// Combines the pairs whose right partners are in finished tiles.
+simd fn Filler.combine_finished(
+  edit self,
+  sources: Sources,
+  column: Int,
+  may_end: [u64],
+  plan: Plan,
+) {
+  for meeting in sources.meetings {
+    @tile.pairs += combine_tiles(
+      edit @sums,
+      meeting.left.value,
+      meeting.right.value,
+      column,
+      may_end,
+      plan,
+    )
+  }
+
+  @tile.pairs += combine_tiles(edit @sums, @tile, sources.last.value, column, may_end, plan)
+}
+
+// Combines each entry in one column of `right` with all its partners in `left`, and returns how
+// many pairs that was.
+inline fn combine_tiles(
+  edit sums: Sums,
+  left: Tile,
+  right: Tile,
+  column: Int,
+  may_end: [u64],
+  plan: Plan,
+) -> Int {
+  var pairs = 0
+  for index, page in right.pages.chunk(column, plan.pages) {
+    var labels = page.labels & plan.right_labels[index]
+    while labels != 0 {
+      run = right.run(page, bits.lowest(labels))
+      if (run.rows & left.open_columns) != 0 {
+        pairings = plan.roles[64 * index + labels.trailing_zeros()].pairings[..]
+        pairs += combine_run(edit sums, run, right, pairings, left, may_end)
+      }
+
+      labels = bits.without_lowest(labels)
+    }
+  }
+
+  pairs
+}
+
+// Combines each entry in a run of `right` with its partners in `left`, and returns how many pairs
+// that was.
+inline fn combine_run(
+  edit sums: Sums,
+  run: Run,
+  right: Tile,
+  pairings: [Pairing],
+  left: Tile,
+  may_end: [u64],
+) -> Int {
+  var pairs = 0
+  for pairing in pairings {
+    var middles = run.rows & left.columns[pairing.partner]
+    while middles != 0 {
+      count = right.counts[run.first + bits.rank(run.rows, bits.lowest(middles))]
+      pairs += combine(
+        edit sums,
+        Factor { count, tile: right },
+        pairing,
+        left,
+        middles.trailing_zeros(),
+        may_end,
+      )
+      middles = bits.without_lowest(middles)
+    }
+  }
+
+  pairs
+}
+
+// Combines an entry with the partners that end at this column of `left`, and returns how many there
+// are. What they make is left out if it can't stand there.
+inline fn combine(
+  edit sums: Sums,
+  entry: Factor,
+  pairing: Pairing,
+  left: Tile,
+  column: Int,
+  may_end: [u64],
+) -> Int {
+  page = left.pages[column * may_end.size + bits.page_of(pairing.partner)]
+  partners = left.run(page, bits.bit_of(pairing.partner))
+  if bits.has(may_end, pairing.result) { sums.add_run(pairing.result, partners, left, entry) }
+  partners.rows.count_ones()
+}
+
+// Moves each label's counts to the tile, and adds them to the later labels that they help to make.
+// `first` is the tile within the first block, or none if that's this one.
+inline fn Filler.finish_column(
+  edit self,
+  column: Int,
+  first: read Tile?,
+  may_end: [u64],
+  plan: Plan,
+) {
+  var page = 0, settled = 0
+  while page < plan.pages {
+    waiting = @sums.labels[page]
+    if waiting == 0 {
+      page += 1
       continue
     }
 
-    count = @sums.take_count(row, label, edit @tile, pages)
-    @found.push(Found { count, label: u32(label), row: u32(row) })
-    @rows_of[label] |= bits.bit_of(row)
-    @labels[page] |= bit
-
+    label = 64 * page + waiting.trailing_zeros()
     role = plan.roles[label]
-    parent_bit = role.parent_bit & allowed
-    labels |= parent_bit
-    passed_on = count & (0 -% u64(parent_bit != 0))
-    @sums.add(row, role.parent, Factor { count: passed_on, tile: @tile }, pages)
-    if role.has_more {
-      for parent in role.more_parents {
-        @sums.add(row, parent, Factor { count, tile: @tile }, pages)
-        @sums.list(row, parent, pages)
-      }
-
-      labels |= @sums.take_labels(row, page, pages)
+    if role.circle_end > settled {
+      @settle_circle(role.circle_start, role.circle_end, first, may_end, plan)
+      (page, settled) = (bits.page_of(role.circle_start), role.circle_end)
+      continue
     }
+
+    if role.ends_with_itself { @settle_label(label, role, first, may_end) }
+    if @tile.counts.size < @entry_count + 64 { @tile.counts.grow_by(1024, 0) }
+    run = @sums.take_run(label, edit @tile, @entry_count)
+    if run.rows == 0 { continue }
+
+    @entry_count += run.rows.count_ones()
+    @tile.add_run(label, column, run, role.is_left, not role.pairings.is_empty(), plan.pages)
+    for parent in role.parents[role.circular_parents..] {
+      if bits.has(may_end, parent) {
+        @sums.add_run(parent, run, @tile, Factor { count: 1, tile: @tile })
+      }
+    }
+
+    pairings = role.pairings[role.circular_pairings..]
+    @tile.pairs += combine_run(edit @sums, run, @tile, pairings, first else @tile, may_end)
+  }
+
+  @sums.end_column()
+}
+
+// Applies the rules by which a label ends with itself.
+inline fn Filler.settle_label(
+  edit self,
+  label: Int,
+  role: Role,
+  first: read Tile?,
+  may_end: [u64],
+) {
+  pairings = role.pairings[..role.circular_pairings]
+  var middles: u64 = 0
+  for pairing in pairings { middles |= (first else @tile).columns[pairing.partner] }
+  while (@sums.rows(label) & middles) != 0 {
+    row = 63 - (@sums.rows(label) & middles).leading_zeros()
+    middles &= bits.bit_of(row) - 1
+    count = @sums.finish(label, row, edit @tile)
+    @tile.pairs += combine_entry(
+      edit @sums,
+      Factor { count, tile: @tile },
+      row,
+      pairings,
+      first else @tile,
+      may_end,
+    )
   }
 }
 
-// Combines an entry with all its partners in one column of `left`.
-inline fn meet(
+inline fn combine_entry(
   edit sums: Sums,
   entry: Factor,
-  role: Role,
+  row: Int,
+  pairings: [Pairing],
   left: Tile,
-  column: Int,
+  may_end: [u64],
+) -> Int {
+  var pairs = 0
+  for pairing in pairings {
+    if (left.columns[pairing.partner] & bits.bit_of(row)) != 0 {
+      pairs += combine(edit sums, entry, pairing, left, row, may_end)
+    }
+  }
+
+  pairs
+}
+
+// Applies the rules by which the labels from `start` up to `end` end with each other. They're in
+// order of rank, so in each row a category's count is whole by the time that it's reached.
+simd fn Filler.settle_circle(
+  edit self,
+  start: Int,
+  end: Int,
+  first: read Tile?,
+  may_end: [u64],
   plan: Plan,
-  pages: Int,
 ) {
-  first_page = column * pages
-  sums.combine(entry, role.partners, left, left.pages[first_page + role.partners.page], plan, pages)
-  if pages > 1 and role.has_more {
-    for partners in role.more_partners {
-      sums.combine(entry, partners, left, left.pages[first_page + partners.page], plan, pages)
-    }
-  }
-}
-
-// Combines each entry in one column of `right` with all its partners in `left`.
-simd fn combine_tiles(edit sums: Sums, left: Tile, right: Tile, column: Int, plan: Plan) {
-  for index, page in right.pages.chunk(column, plan.pages) {
-    if (left.open_columns >> page.first_row) == 0 { continue }
-    var labels = page.labels & left.awaited[index]
-    while labels != 0 {
-      role = plan.roles[64 * index + labels.trailing_zeros()]
-      run = right.run(page, bits.lowest(labels))
-      labels = bits.without_lowest(labels)
-      var rows = run.rows & left.open_columns
-      while rows != 0 {
-        count = right.counts[run.first + bits.rank(run.rows, bits.lowest(rows))]
-        meet(
-          edit sums,
-          Factor { count, tile: right },
-          role,
-          left,
-          rows.trailing_zeros(),
-          plan,
-          plan.pages,
-        )
-        rows = bits.without_lowest(rows)
-      }
-    }
-  }
-}
-
-// Moves the column's entries into the tile, in order of label and then of row.
-inline fn Filler.end_column(edit self, plan: Plan, pages: Int) {
-  column = @tile.pages.size / pages
-  var place = @tile.counts.size
-  for page in 0..pages {
-    labels = replace(edit @labels[page], 0)
-    first = u32(@tile.runs.size)
-    var rest = labels, right_rows: u64 = 0
-    while rest != 0 {
-      label = 64 * page + rest.trailing_zeros()
-      rows = replace(edit @rows_of[label], 0)
-      @tile.runs.push(Run { rows, first: u32(place) })
-      place += rows.count_ones()
-      @places[label] = u32(place)
-      right_rows |= if (@right_labels[page] & bits.lowest(rest)) != 0 { rows } else { 0 }
-      rest = bits.without_lowest(rest)
+  var unsettled = u64.max_value()
+  loop {
+    var rows: u64 = 0, next = start
+    while bits.first_from(@sums.labels, next) is some(label) and label < end {
+      (rows, next) = (rows | @sums.rows(label), label + 1)
     }
 
-    @tile.pages.push(Page { labels, first, first_row: u32(min(right_rows.trailing_zeros(), 63)) })
-    @tile.open_rows |= right_rows
-    @tile.open_columns |= u64((labels & @left_labels[page]) != 0) << column
-    var fresh = labels & @left_labels[page] & ~@earlier_labels[page]
-    @earlier_labels[page] |= labels
-    while fresh != 0 {
-      for follower in plan.roles[64 * page + fresh.trailing_zeros()].followers {
-        bits.add(edit @tile.awaited, follower)
+    if (rows & unsettled) == 0 { return }
+    row = 63 - (rows & unsettled).leading_zeros()
+    (unsettled, next) = (bits.bit_of(row) - 1, start)
+    while bits.first_from(@sums.labels, next) is some(label) and label < end {
+      next = label + 1
+      if (@sums.rows(label) & bits.bit_of(row)) == 0 { continue }
+
+      role = plan.roles[label]
+      count = @sums.finish(label, row, edit @tile)
+      for parent in role.parents[..role.circular_parents] {
+        if bits.has(may_end, parent) { @sums.add_one(parent, row, Factor { count, tile: @tile }) }
       }
 
-      fresh = bits.without_lowest(fresh)
+      pairings = role.pairings[..role.circular_pairings]
+      @tile.pairs += combine_entry(
+        edit @sums,
+        Factor { count, tile: @tile },
+        row,
+        pairings,
+        first else @tile,
+        may_end,
+      )
     }
   }
-
-  @tile.counts.grow_to(place, 0)
-  for found in @found {
-    @places[found.label] -= 1
-    @tile.counts[@places[found.label]] = found.count
-  }
-
-  @found.clear()
-  @tile.pairs += @sums.end_column()
 }

@@ -1,25 +1,29 @@
 // The grammar, laid out for filling a chart and for reading samples out of it.
 //
-// A plan numbers its own labels, in order of rank. Most sequences only serve to make one category,
-// so a plan can leave them out, and add the product of their parts straight to that category.
+// A plan numbers its own labels, so that each comes after those that it can end with. Labels that
+// can end with each other are a circle, and are in order of rank.
+//
+// Most sequences only serve to make one category, so a plan can leave them out, and add the product
+// of their parts straight to that category.
+import graph { Graph }
 import ./bits
 import ./grammar { Grammar, Label }
 import ./neighbors { Neighbors }
 
-// A page of the labels that can stand before some label. What each of them makes with it is in the
-// plan's `results`, in order from `first` on.
-pub data Partners { page: u32 = 0, labels: u64 = 0, first: u32 = 0 }
+// An entry that has one labeled `partner` before it makes one labeled `result`.
+pub data Pairing { partner: u32, result: u32 }
 
-// What to do with a new entry. Most labels complete at most one category and have one page of
-// partners, so the first of each is kept apart, where it needs no loop.
+// What to do with a new entry. `parents` are the categories that it completes. Both lists begin
+// with those that lead to its own label, or to one in its circle.
 pub data Role {
-  parent: u32,          // a category on the same page that this label completes
-  parent_bit: u64 = 0,  // 0 if there's none
-  partners: Partners = Partners {},
-  has_more: Bool = false,
-  more_parents: List<u32> = [],
-  more_partners: List<Partners> = [],
-  followers: List<u32> = [],  // the labels that can stand after this one
+  parents: List<u32>,
+  circular_parents: Size,
+  pairings: List<Pairing>,
+  circular_pairings: Size,
+  is_left: Bool,           // whether it can have a partner after it
+  ends_with_itself: Bool,  // and is in no circle with others
+  circle_start: Size,
+  circle_end: Size,  // 0 if it's in no circle with others
 }
 
 // The right side of a rule, or the two parts of a sequence.
@@ -33,8 +37,8 @@ pub data Node { name: Text?, has_words: Bool, bodies: List<Body> }
 pub type Plan {
   pub readonly start: Int,
   pub readonly pages: Int,  // in a set of labels
-  pub readonly roles: List<Role>,
-  pub readonly results: List<u32> = [],
+  pub readonly roles: List<Role> = [],
+  pub readonly right_labels: List<u64>,  // the set of those that can have a partner before them
   pub readonly nodes: List<Node> = [],
   pub readonly word_labels: List<u64> = [],
   pub readonly may_follow: List<u64> = [],  // the labels that can stand after such a word
@@ -48,22 +52,27 @@ pub fn Plan.new(
   keeps_sequences: Bool,
 ) -> Plan {
   symbols = grammar.symbols[..]
-  kept = List
-    .filled_by(symbols.size, label => label)
-    .filter(label => keeps_sequences or not is_shortcut(symbols[label]))
-    .sorted_by(label => symbols[label].rank)
-
+  is_kept = symbols.map(symbol => keeps_sequences or not is_shortcut(symbol))
+  circles = circles_of(symbols, is_kept)
+  kept = circles.flatten()
   var numbers = List<u32?>.filled(symbols.size, none)
   for number, label in kept { numbers[label] = u32(number) }
 
+  pages = bits.pages_for(kept.size)
   var plan = Plan {
     start: number_of(numbers, grammar.start),
-    pages: bits.pages_for(kept.size),
-    roles: List.filled_by(kept.size, number => Role { parent: u32(number) }),
+    pages,
+    right_labels: List.filled(pages, u64(0)),
   }
 
-  for label in kept {
-    plan.add_label(symbols, label, numbers, label < word_category_count)
+  for circle in circles {
+    start = plan.roles.size
+    for label in circle {
+      role = role_of(symbols, label, numbers, start, start + circle.size)
+      if not role.pairings.is_empty() { bits.add(edit plan.right_labels, plan.roles.size) }
+      plan.roles.push(role)
+      plan.nodes.push(node_of(symbols, label, numbers, label < word_category_count))
+    }
   }
 
   neighbors = Neighbors(grammar, word_category_count)
@@ -89,44 +98,54 @@ fn number_of(numbers: [u32?], label: Label) -> u32 {
   numbers[label] else panic("only a sequence that's no part of another is left out")
 }
 
-fn Plan.add_label(
-  edit self,
+// Lists the kept labels in the plan's order, with each circle together.
+fn circles_of(symbols: [grammar.Symbol], is_kept: [Bool]) -> List<List<Label>> {
+  var edges = List<(Int, Int)>()
+  for label, symbol in symbols {
+    for body in symbol.bodies { edges.push((label, body)) }
+    if symbol.shape is :sequence(_, last) { edges.push((label, last)) }
+  }
+
+  ends_with =
+    Graph.from_edges(symbols.size, edges) else panic("a grammar has fewer than 2^28 labels")
+  ends_with.strongly_connected_components().to_lists().map(circle => {
+    circle.filter(label => is_kept[label]).sorted_by(label => symbols[label].rank)
+  })
+}
+
+// The label's circle has the numbers from `start` up to `end`.
+fn role_of(
   symbols: [grammar.Symbol],
   label: Label,
   numbers: [u32?],
-  has_words: Bool,
-) {
-  (symbol, number) = (symbols[label], number_of(numbers, label))
-  edit role = @roles[number]
-  for parent in symbol.completes.map(category => number_of(numbers, category)) {
-    if role.parent_bit == 0 and bits.page_of(parent) == bits.page_of(number) {
-      (role.parent, role.parent_bit) = (parent, bits.bit_of(parent))
-    } else {
-      role.more_parents.push(parent)
-    }
+  start: Size,
+  end: Size,
+) -> Role {
+  parents = symbols[label].completes.map(category => number_of(numbers, category)).sorted()
+  pairings = symbols[label].partners_before
+    .map(pairing => Pairing {
+      partner: number_of(numbers, pairing.partner),
+      result: numbers[pairing.result] else number_of(numbers, symbols[pairing.result].completes[0]),
+    })
+    .sorted_by(pairing => pairing.result)
+
+  circular_pairings = pairings.count(pairing => pairing.result < end)
+  is_alone = end == start + 1
+  Role {
+    circular_parents: parents.count(parent => parent < end),
+    parents,
+    circular_pairings,
+    pairings,
+    is_left: not symbols[label].partners_after.is_empty(),
+    ends_with_itself: is_alone and circular_pairings > 0,
+    circle_start: start,
+    circle_end: if is_alone { 0 } else { end },
   }
+}
 
-  before = symbol.partners_before.sorted_by(pairing => number_of(numbers, pairing.partner))
-  for same_page in before.chunks_by(pairing => bits.page_of(number_of(numbers, pairing.partner))) {
-    var partners = Partners { first: u32(@results.size) }
-    for pairing in same_page {
-      partner = number_of(numbers, pairing.partner)
-      partners.page = u32(bits.page_of(partner))
-      partners.labels |= bits.bit_of(partner)
-      result = numbers[pairing.result] else number_of(numbers, symbols[pairing.result].completes[0])
-      @results.push(result)
-    }
-
-    if role.partners.labels == 0 {
-      role.partners = partners
-    } else {
-      role.more_partners.push(partners)
-    }
-  }
-
-  role.has_more = not role.more_parents.is_empty() or not role.more_partners.is_empty()
-  role.followers = symbol.partners_after.map(pairing => number_of(numbers, pairing.partner))
-  @nodes.push(match symbol.shape {
+fn node_of(symbols: [grammar.Symbol], label: Label, numbers: [u32?], has_words: Bool) -> Node {
+  symbol = symbols[label]
+  match symbol.shape {
     :category(name) => Node {
       name,
       has_words,
@@ -139,7 +158,7 @@ fn Plan.add_label(
       }),
     }
     :sequence(_, _) => Node { name: none, has_words, bodies: [parts(symbol, numbers)] }
-  })
+  }
 }
 
 fn parts(symbol: grammar.Symbol, numbers: [u32?]) -> Body {

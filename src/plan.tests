@@ -24,19 +24,16 @@ fn Plan.rules_by_node(self) -> List<Text> {
 fn Plan.rules_by_role(self) -> List<Text> {
   var rules = List<Text>()
   for label, role in @roles {
-    for parent in role.more_parents + if role.parent_bit == 0 { [] } else { [role.parent] } {
+    for parent in role.parents {
       expect parent > label
       rules.push("{@name(parent)} -> {@name(label)}")
     }
 
-    for partners in role.more_partners + [role.partners] {
-      for at in 0..64 {
-        if (partners.labels & bits.bit_of(at)) == 0 { continue }
-        first = 64 * partners.page + at
-        result = @results[partners.first + bits.rank(partners.labels, bits.bit_of(at))]
-        expect @roles[first].followers.has(u32(label))
-        rules.push("{@name(result)} -> {@name(first)} {@name(label)}")
-      }
+    for index, pairing in role.pairings {
+      is_circular = pairing.result == label or role.circle_start <= pairing.result < role.circle_end
+      expect is_circular == (index < role.circular_pairings)
+      expect (is_circular or pairing.result > label) and @roles[pairing.partner].is_left
+      rules.push("{@name(pairing.result)} -> {@name(pairing.partner)} {@name(label)}")
     }
   }
 
@@ -56,7 +53,9 @@ test "a sequence is kept only if it's part of another, or makes several categori
 }
 
 test "filling and sampling see the same rules, on any number of pages" {
-  rules = List.filled_by(each(1, 70), n => "S -> X{n} V | X{n}\nX{n} -> N | N X{n} N").join("\n")
+  rules = List
+    .filled_by(each(1, 70), n => "S -> X{n} V | X{n}\nX{n} -> N | N X{n} N | V X{n / 2} | N S")
+    .join("\n")
   plan = plan_of(rules, each(false, true))
   expect plan.rules_by_role() == plan.rules_by_node()
 }

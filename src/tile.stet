@@ -13,9 +13,8 @@ pub const large: u64 = 1 << 63
 // The entries with one label in one column. Their counts are in order of row from `first` on.
 pub data Run { rows: u64, first: u32 }
 
-// A page of a column's set of labels. Their runs are in order from `first` on, and have no row
-// before `first_row`.
-pub data Page { labels: u64, first: u32, first_row: u32 }
+// A page of a column's set of labels. Their runs are in order from `first` on.
+pub data Page { labels: u64, first: u32 }
 
 pub data Tile {
   blocks: Stretch = Stretch { start: 0, width: 1 },
@@ -23,7 +22,7 @@ pub data Tile {
   runs: List<Run> = [],
   counts: List<u64> = [],
   limbs: List<u64> = [],
-  awaited: List<u64> = [],  // the set of labels that could follow one of the entries
+  columns: List<u64> = [],  // for each label, those that have it
   open_rows: u64 = 0,       // where an entry starts that could have a partner before it
   open_columns: u64 = 0,    // where one ends that could have a partner after it
   pairs: Int = 0,           // how many were combined to make the entries
@@ -57,6 +56,25 @@ pub inline fn Tile.number(self, index: Int) -> [u64] {
 pub inline fn Tile.large_number(self, count: u64) -> [u64] {
   at = Int(count - large)
   @limbs[at + 1..][..Int(@limbs[at])]
+}
+
+// Adds a run to the last column, after those of lower labels. Its counts are here already.
+pub inline fn Tile.add_run(
+  edit self,
+  label: Int,
+  column: Int,
+  run: Run,
+  is_left: Bool,
+  is_right: Bool,
+  pages: Int,
+) {
+  edit page = @pages[column * pages + bits.page_of(label)]
+  page.first = u32(@runs.size - page.labels.count_ones())
+  page.labels |= bits.bit_of(label)
+  @runs.push(run)
+  @columns[label] |= bits.bit_of(column)
+  @open_columns |= u64(is_left) << column
+  @open_rows |= run.rows & (0 -% u64(is_right))
 }
 
 // Stores a large number, and returns its count.
