@@ -19,49 +19,19 @@ pub data Listed { form: [u8], value: u32 }
 // No UTF-8 has this byte.
 const vacant = Edge { to: State { base: 0, tag: 0 }, byte: 0xfe }
 
-// The words have to be sorted, with none twice. `tag_of` is given a state's value, if a word ends
-// there, and its edges.
-pub fn build(words: [Listed], tag_of: fn(u32?, [Edge]) -> u32) -> Automaton {
-  var builder = Builder {}, previous: [u8] = ""
-  for word in words {
-    builder.close_to(previous.common_prefix(word.form).size, previous, tag_of)
-    builder.open.grow_to(word.form.size + 1, Open { first_edge: builder.loose.size })
-    builder.open[word.form.size].value = word.value
-    previous = word.form
-  }
-
-  builder.close_to(0, previous, tag_of)
-  root = builder.state(builder.open[0].value, 0, tag_of)
-  Automaton { edges: builder.table.edges, root }
-}
-
-// Makes one automaton of several, whose words aren't empty and begin with different bytes.
-// `new_tag` is given a part's index and one of its tags.
-pub fn unite(take parts: List<Automaton>, new_tag: fn(Int, u32) -> u32) -> Automaton {
-  var edges = List<Edge>()
-  edges.reserve_exact(256 + parts.sum(part => part.edges.size))
-  edges.grow_by(256, vacant)
-  for index, part in take parts {
-    offset = u32(edges.size)
-    for edge in part.edges {
-      edges.push(
-        if edge.byte == vacant.byte {
-          edge
-        } else {
-          Edge {
-            ..edge,
-            to: State { base: offset + edge.to.base, tag: new_tag(index, edge.to.tag) },
-          }
-        }
-      )
+// Lays out a draft. `tag_of` is given a state's value, if a word ends there, and its edges.
+pub fn Automaton.new(draft: Draft, tag_of: fn(u32?, [Edge]) -> u32) -> Automaton {
+  var table = Table {}, states = List<State>(), edges = List<Edge>()
+  for node in draft.nodes {
+    edges.clear()
+    for link in draft.links_of(node) {
+      edges.push(Edge { to: states[target(link)], byte: u8.wrap(link) })
     }
 
-    for edge in part.edges_from(part.root) {
-      edges[edge.byte] = edges[offset + part.root.base + edge.byte]
-    }
+    states.push(State { base: table.place(edges), tag: tag_of(node.word(), edges) })
   }
 
-  Automaton { edges, root: State { base: 0, tag: 0 } }
+  Automaton { edges: table.edges, root: states[draft.root] }
 }
 
 pub inline fn Automaton.step(self, from: State, byte: u8) -> State? {
@@ -75,83 +45,107 @@ pub fn Automaton.follow(self, from: State, bytes: [u8]) -> State? {
   state
 }
 
-pub fn Automaton.edges_from(self, from: State) -> List<Edge> {
-  var found = List<Edge>()
-  for byte in 0..vacant.byte {
-    if @step(from, u8(byte)) is some(to) { found.push(Edge { to, byte: u8(byte) }) }
-  }
+pub fn State.has_edges(self) -> Bool { @base != 0 }
 
-  found
+// An automaton that hasn't been laid out. Its nodes come after those that they lead to.
+pub type Draft {
+  nodes: List<Node> = [],
+  links: List<Link> = [],
+  slots: List<u32> = List.filled(64, u32(0)),  // a hash table of indexes into `nodes`, plus 1
+  root: Int = 0,
 }
 
-// A state on the path of the latest word, which may still get more edges.
-data Open { first_edge: Int, value: u32? = none }
+// A node's index, and below that the byte that leads to it.
+type Link = u64
 
-// A finished state, whose edges are `closed_edges[first_edge..]`.
-data Closed { hash: u64, value: u32?, first_edge: u32, edge_count: u32, state: State }
+fn link(node: Int, byte: u8) -> Link { (u64(node) << 8) | u64(byte) }
 
-type Builder {
-  open: List<Open> = [Open { first_edge: 0 }],
-  loose: List<Edge> = [],  // the edges of the open states
-  closed: List<Closed> = [],
-  closed_edges: List<Edge> = [],
-  slots: List<u32> = List.filled(64, u32(0)),  // a hash table of indexes into `closed`, plus 1
-  table: Table = Table {},
+fn target(link: Link) -> Int { Int(link >> 8) }
+
+// `mark` is 0 if no word ends here, or else its value plus 1.
+data Node { hash: u64, mark: u32, first_link: u32, end_link: u32 }
+
+fn Node.word(self) -> u32? {
+  if @mark == 0 { none } else { @mark - 1 }
 }
 
-// Finishes the states on the path of `form` that are deeper than `depth`.
-fn Builder.close_to(edit self, depth: Int, form: [u8], tag_of: fn(u32?, [Edge]) -> u32) {
-  for at in reverse depth..form.size {
-    open = @open[at + 1]
-    to = @state(open.value, open.first_edge, tag_of)
-    @loose.truncate(open.first_edge)
-    @loose.push(Edge { to, byte: form[at] })
+fn Draft.links_of(self, node: Node) -> [Link] { @links[node.first_link..node.end_link] }
+
+// A node on the path of the latest word, which may still get more links.
+data Open { first_link: u32 = 0, mark: u32 = 0 }
+
+// The words have to be sorted, with none twice.
+pub fn Draft.new(words: [Listed]) -> Draft {
+  var draft = Draft {}, previous: [u8] = ""
+  var open = List.filled((words.map(word => word.form.size).max() else 0) + 1, Open {})
+  var loose = List<Link>()  // the links of the open nodes
+  for word in words {
+    shared = previous.common_prefix(word.form).size
+    draft.close(open[shared + 1..previous.size + 1], previous[shared..], edit loose)
+    open[shared + 1..word.form.size + 1].fill(Open { first_link: u32(loose.size) })
+    open[word.form.size].mark = word.value + 1
+    previous = word.form
   }
 
-  @open.truncate(depth + 1)
+  draft.close(open[1..previous.size + 1], previous, edit loose)
+  draft.root = draft.node(open[0].mark, loose)
+  draft
 }
 
-// Returns the state that has this value and the loose edges from `first_edge` on, making it if
-// it's new.
-inline fn Builder.state(
-  edit self,
-  value: u32?,
-  first_edge: Int,
-  tag_of: fn(u32?, [Edge]) -> u32,
-) -> State {
-  var hash = mix(1, u64(value else 0))
-  for edge in @loose[first_edge..] {
-    hash = mix(hash, (u64(edge.to.tag) << 32) ^ (u64(edge.to.base) << 8) ^ u64(edge.byte))
+// Finishes the last open nodes, which these bytes lead to.
+inline fn Draft.close(edit self, open: [Open], bytes: [u8], edit loose: List<Link>) {
+  for at, each in reverse open {
+    node = @node(each.mark, loose[each.first_link..])
+    loose.truncate(each.first_link)
+    loose.push(link(node, bytes[at]))
   }
+}
+
+// Makes one draft of several, whose words aren't empty and begin with different bytes. `new_value`
+// is given a part's index and one of its values.
+pub fn unite(parts: [Draft], new_value: fn(Int, u32) -> u32) -> Draft {
+  var draft = Draft {}, root_links = List<Link>(), links = List<Link>()
+  for index, part in parts {
+    var new_nodes = List<Int>()
+    for number, node in part.nodes {
+      links.clear()
+      for each in part.links_of(node) { links.push(link(new_nodes[target(each)], u8.wrap(each))) }
+      if number == part.root { root_links.extend(links) }
+      mark = if node.word() is some(value) { new_value(index, value) + 1 } else { 0 }
+      new_nodes.push(draft.node(mark, links))
+    }
+  }
+
+  draft.root = draft.node(0, root_links)
+  draft
+}
+
+// Returns the index of the node that has this mark and these links, adding it if it's new.
+inline fn Draft.node(edit self, mark: u32, links: [Link]) -> Int {
+  var hash = mix(1, mark)
+  for each in links { hash = mix(hash, each) }
 
   var slot = slot_of(hash, @slots.size)
   while @slots[slot] != 0 {
-    known = @closed[@slots[slot] - 1]
-    if known.hash == hash
-        and known.value == value
-        and @closed_edges[known.first_edge..][..known.edge_count] == @loose[first_edge..] {
-      return known.state
+    known = @nodes[@slots[slot] - 1]
+    if known.hash == hash and known.mark == mark and @links_of(known) == links {
+      return @slots[slot] - 1
     }
 
     slot = (slot + 1) & (@slots.size - 1)
   }
 
-  state = State {
-    base: @table.place(@loose[first_edge..]),
-    tag: tag_of(value, @loose[first_edge..]),
-  }
-
-  edge_count = u32(@loose.size - first_edge)
-  @closed.push(Closed { hash, value, first_edge: u32(@closed_edges.size), edge_count, state })
-  @closed_edges.extend(@loose[first_edge..])
-  @slots[slot] = u32(@closed.size)
-  if 4 * @closed.size > @slots.size { @add_slots() }
-  state
+  first_link = u32(@links.size)
+  @links.extend(links)
+  @nodes.push(Node { hash, mark, first_link, end_link: u32(@links.size) })
+  @slots[slot] = u32(@nodes.size)
+  if 4 * @nodes.size > @slots.size { @add_slots() }
+  @nodes.size - 1
 }
 
-fn Builder.add_slots(edit self) {
+fn Draft.add_slots(edit self) {
   @slots = List.filled(4 * @slots.size, u32(0))
-  for index, known in @closed {
+  for index, known in @nodes {
     var slot = slot_of(known.hash, @slots.size)
     while @slots[slot] != 0 { slot = (slot + 1) & (@slots.size - 1) }
     @slots[slot] = u32(index + 1)

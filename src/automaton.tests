@@ -1,11 +1,16 @@
 import random
 
-// A state's tag is its word's value plus 1, or 0 if no word ends there.
-fn of(words: Map<Text, u8>) -> Automaton {
+fn draft_of(words: Map<Text, u8>) -> Draft {
   forms = words.keys().sorted()
-  listed = forms.map(form => Listed { form: form.bytes, value: words[form] })
-  build(listed, (value, _) => value.map(found => found + 1) else 0)
+  Draft(forms.map(form => Listed { form: form.bytes, value: words[form] }))
 }
+
+// A state's tag is its word's value plus 1, or 0 if no word ends there.
+fn laid_out(draft: Draft) -> Automaton {
+  Automaton(draft, (value, _) => value.map(found => found + 1) else 0)
+}
+
+fn of(words: Map<Text, u8>) -> Automaton { laid_out(draft_of(words)) }
 
 fn Automaton.find(self, form: Str) -> u8? {
   state = try @follow(@root, form)
@@ -24,7 +29,7 @@ test "words that end alike share their states" {
 }
 
 test "the union of crowded automata has just their words" (seed: u32) {
-  var rng = random.new(seed), all = Map<Text, u8>(), parts = List<Automaton>()
+  var rng = random.new(seed), all = Map<Text, u8>(), parts = List<Draft>()
   letters = ["a", "b", "z", "ā", "ṭ", "\u{0}", "\u{10ffff}"]
   for first in ["a", "ā", "\u{0}"] {
     var words = Map<Text, u8>()
@@ -34,10 +39,10 @@ test "the union of crowded automata has just their words" (seed: u32) {
     }
 
     for form, value in words { all[form] = value }
-    parts.push(of(words))
+    parts.push(draft_of(words))
   }
 
-  united = unite(parts, (_, tag) => tag)
+  united = laid_out(unite(parts, (_, value) => value))
   for form, value in all {
     expect united.find(form) == value
     for letter in letters {

@@ -3,21 +3,21 @@
 // Walking the automaton spells the letters that a word keeps. Each state then lists its exits: the
 // joins at which the word can stop there, once the end that the join takes away is put back.
 import parallel
-import ./automaton { Automaton, Edge, Listed, State }
+import ./automaton { Automaton, Draft, Edge, State }
 import ./bits
-import ./gates { Gates }
+import ./gates { Gates, Opening }
 import ./joins { Change, Join }
 import ./lexicon { Lexicon }
 
 // A word that has the categories `category_sets[categories]`, and the gate after it.
-pub data Exit { categories: u32, beginning: u32, gate: u32 }
+pub data Exit { categories: u32, gate: u32 }
 
 // A page of a state's set of joins. Their exits are in order from `first` on.
 pub data Exits { joins: u64, first: u32 }
 
 // What a walk from a gate needs to know. `state` spells the start that the join takes away, and is
 // none if no word begins so.
-pub data Entrance { join: u32, written_size: u32, state: State? }
+pub data Entrance { join: u32, written_size: u32, state: State?, opening: Opening }
 
 pub type Dictionary {
   pub readonly changes: List<Change>,  // for each join, and then a plain one for the line's edge
@@ -28,10 +28,11 @@ pub type Dictionary {
   pub readonly pages: Int,               // in a set of joins
   pub readonly exit_pages: List<Exits>,  // for each tag, that many
   pub readonly exits: List<Exit>,
+  pub readonly exit_joins: List<u64>,  // for each tag, its joins with all pages in one
 }
 
 // All that the program needs to know of a word, besides its letters.
-data Kind { categories: u32, beginning: u32, ending: u32 }
+data Kind { categories: u32, ending: u32 }
 
 // Adding the letters of `tail` to a state makes a word of this kind.
 data Completion { tail: Int, kind: Kind }
@@ -56,10 +57,6 @@ fn Tails.new(changes: [Change]) -> Tails {
 // Gives each distinct list of completions a tag. The empty list has 0.
 type Tags { lists: Map<List<Completion>, ()> = Map.of_pairs([(List<Completion>(), ())]) }
 
-fn Tags.of(edit self, completions: List<Completion>) -> u32 {
-  if completions.is_empty() { 0 } else { u32(@lists.position_or_insert(completions, ())) }
-}
-
 // Returns the tag of a state that has these edges, and is a word of this kind if it has one.
 fn Tags.of_state(edit self, kind: Kind?, edges: [Edge], tails: Tails) -> u32 {
   var completions = List<Completion>()
@@ -71,31 +68,22 @@ fn Tags.of_state(edit self, kind: Kind?, edges: [Edge], tails: Tails) -> u32 {
     }
   }
 
-  @of(completions)
+  if completions.is_empty() { 0 } else { u32(@lists.position_or_insert(completions, ())) }
 }
 
-// The words that begin with one byte. Its tags and sets are numbered for it alone.
-data Part { automaton: Automaton, tags: Tags, category_sets: List<List<Int>> }
+// The words that begin with one byte. Its kinds and sets are numbered for it alone.
+data Part { draft: Draft, kinds: List<Kind>, category_sets: List<List<Int>> }
 
-fn part(lexicon: Lexicon, byte: u8, gates: Gates, tails: Tails) -> Part? {
-  var listing = lexicon.starting_with(byte), kinds = Map<Kind, ()>(), tags = Tags {}
+fn part(lexicon: Lexicon, byte: u8, gates: Gates) -> Part? {
+  var listing = lexicon.starting_with(byte), kinds = Map<Kind, ()>()
   if listing.words.is_empty() { return none }
 
   for edit word in listing.words {
-    kind = Kind {
-      categories: word.value,
-      beginning: gates.beginning_of(word.form),
-      ending: gates.ending_of(word.form),
-    }
-
+    kind = Kind { categories: word.value, ending: gates.ending_of(word.form) }
     word.value = u32(kinds.position_or_insert(kind, ()))
   }
 
-  built = automaton.build(listing.words, (value, edges) => {
-    tags.of_state(value.map(index => kinds.key_at(index)), edges, tails)
-  })
-
-  Part { automaton: built, tags, category_sets: listing.category_sets }
+  Part { draft: Draft(listing.words), kinds: kinds.keys(), category_sets: listing.category_sets }
 }
 
 pub fn Dictionary.new(lexicon: Lexicon, joins: [Join]) -> Dictionary {
@@ -104,27 +92,29 @@ pub fn Dictionary.new(lexicon: Lexicon, joins: [Join]) -> Dictionary {
   changes.push(Change { lost_end: "", lost_start: "", written: "" })
   tails = Tails(changes)
 
-  var sets = Map<List<Int>, ()>(), tags = Tags {}
-  var automata = List<Automaton>(), new_tags = List<List<u32>>()
-  for found in take parallel.filled_by(256, byte => part(lexicon, u8(byte), gates, tails)) {
+  var sets = Map<List<Int>, ()>(), kinds = Map<Kind, ()>()
+  var drafts = List<Draft>(), new_kinds = List<List<u32>>()
+  for found in take parallel.filled_by(256, byte => part(lexicon, u8(byte), gates)) {
     some(each) = take found else continue
-    new_sets = each.category_sets.map(set => u32(sets.position_or_insert(set, ())))
-    new_tags.push(each.tags.lists.map((completions, _) => tags.of(completions.map(old_one => {
-      Completion {
-        ..old_one,
-        kind: Kind { ..old_one.kind, categories: new_sets[old_one.kind.categories] },
-      }
-    }))))
+    new_kinds.push(each.kinds.map(kind => {
+      categories = u32(sets.position_or_insert(each.category_sets[kind.categories], ()))
+      u32(kinds.position_or_insert(Kind { ..kind, categories }, ()))
+    }))
 
-    automata.push(take each.automaton)
+    drafts.push(take each.draft)
   }
 
-  united = automaton.unite(automata, (index, tag) => new_tags[index][tag])
-  root = State { ..united.root, tag: tags.of_state(none, united.edges_from(united.root), tails) }
+  var tags = Tags {}
+  draft = automaton.unite(drafts, (index, kind) => new_kinds[index][kind])
+  united = Automaton(draft, (kind, edges) => {
+    tags.of_state(kind.map(index => kinds.key_at(index)), edges, tails)
+  })
+
   entrances = gates.list.map(gate => Entrance {
     join: u32(gate.join),
     written_size: u32(changes[gate.join].written.size),
-    state: united.follow(root, changes[gate.join].lost_start),
+    state: united.follow(united.root, changes[gate.join].lost_start),
+    opening: gates.opening(changes[gate.join].lost_start),
   })
 
   var dictionary = Dictionary {
@@ -136,6 +126,7 @@ pub fn Dictionary.new(lexicon: Lexicon, joins: [Join]) -> Dictionary {
     automaton: united,
     exit_pages: [],
     exits: [],
+    exit_joins: [],
   }
 
   for completions, _ in tags.lists { dictionary.add_exits(completions, tails) }
@@ -150,17 +141,19 @@ fn Dictionary.add_exits(edit self, completions: [Completion], tails: Tails) {
     for gate in @gates.after[kind.ending] {
       join = @gates.list[gate].join
       if tails.of_join[join] != completion.tail { continue }
-      found.push(Exit { categories: kind.categories, beginning: kind.beginning, gate: u32(gate) })
+      found.push(Exit { categories: kind.categories, gate: u32(gate) })
       bits.add(edit joins, join)
     }
   }
 
-  var first = @exits.size
+  var first = @exits.size, all: u64 = 0
   for page in joins {
+    all |= page
     @exit_pages.push(Exits { joins: page, first: u32(first) })
     first += page.count_ones()
   }
 
+  @exit_joins.push(all)
   found.sort_by(exit => @entrances[exit.gate].join)
   @exits.append(found)
 }

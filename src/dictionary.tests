@@ -3,8 +3,7 @@ import ./model
 
 // Lists each join at which a word can stop after these letters, with the word's categories.
 fn Dictionary.stops(self, kept: Str) -> List<(Int, List<Int>)> {
-  root = @entrances[gates.edge].state else panic("the line's edge takes no letters")
-  state = @automaton.follow(root, kept) else return []
+  state = @automaton.follow(@automaton.root, kept) else return []
   @exits_from(state).map(exit => {
     (Int(@entrances[exit.gate].join), copy @category_sets[exit.categories])
   })

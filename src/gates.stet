@@ -3,7 +3,7 @@
 //
 // A word's ending is the longest of the rules' endings that it has, and likewise its beginning.
 // Those two numbers are all that any rule can tell about it.
-import ./automaton { Automaton, Listed }
+import ./automaton { Automaton, Draft, Listed, State }
 import ./bits
 import ./joins { Join }
 
@@ -16,7 +16,6 @@ pub const edge = 0
 pub type Gates {
   pub readonly list: List<Gate>,
   pub readonly after: List<List<Int>>,  // the gates that can follow each ending, in order of join
-  pub readonly beginnings: List<Text>,  // sorted
   by_beginning: Automaton,
   by_reversed_ending: Automaton,
   admitted: List<u64>,  // for each gate, the set of beginnings that can follow it
@@ -64,7 +63,6 @@ pub fn Gates.new(joins: [Join]) -> Gates {
     by_reversed_ending: numbering(reversed_endings.map(reversed => reversed[..])),
     list,
     after,
-    beginnings,
     pages,
   }
 }
@@ -90,18 +88,32 @@ fn admitted_by(gate: Gate, joins: [Join], beginnings: [Text]) -> List<u64> {
 // the states where none ends.
 fn numbering(keys: [[u8]]) -> Automaton {
   listed = List.filled_by(keys.size, index => Listed { form: keys[index], value: u32(index) })
-  automaton.build(listed, (value, _) => value else 0)
+  Automaton(Draft(listed), (value, _) => value else 0)
 }
 
-pub fn Gates.beginning_of(self, form: [u8]) -> u32 {
-  var state = @by_beginning.root, longest: u32 = 0
-  for byte in form {
-    state = @by_beginning.step(state, byte) else break
-    longest = max(longest, state.tag)  // a key sorts after its prefixes
+// What the first bytes of a word tell. `beginning` is the longest so far, and `state` has no edges
+// once more bytes can't change it.
+pub data Opening { state: State, beginning: u32 }
+
+pub fn Gates.opening(self, bytes: [u8]) -> Opening {
+  var opening = Opening { state: @by_beginning.root, beginning: 0 }
+  _ = @read_on(edit opening, bytes)
+  opening
+}
+
+// Reads bytes until the beginning is known, and returns how many that took.
+pub inline fn Gates.read_on(self, edit opening: Opening, bytes: [u8]) -> Int {
+  var size = 0
+  while opening.state.has_edges() and size < bytes.size {
+    opening.state = @by_beginning.step(opening.state, bytes[size]) else State { base: 0, tag: 0 }
+    opening.beginning = max(opening.beginning, opening.state.tag)  // a key sorts after its prefixes
+    size += 1
   }
 
-  longest
+  size
 }
+
+pub fn Gates.beginning_of(self, form: [u8]) -> u32 { @opening(form).beginning }
 
 pub fn Gates.ending_of(self, form: [u8]) -> u32 {
   var state = @by_reversed_ending.root, longest: u32 = 0

@@ -1,5 +1,7 @@
 // Finds every way to divide a line into listed words. The answer is a graph whose vertices are word
 // boundaries and whose arcs are words, and each path through it is one division.
+import hint
+import ./automaton { State }
 import ./bits
 import ./dictionary { Dictionary }
 import ./gates
@@ -41,8 +43,11 @@ pub fn Lattice.form(self, from: Vertex, arc: Arc, dictionary: Dictionary) -> Lis
 }
 
 // A place where a word may begin: its gate's join writes the line's letters from `start` to `end`.
-// Its arcs end where the next boundary's begin.
-data Boundary { start: u32, end: u32, gate: u32, next_here: u32, first_arc: u32 = 0 }
+// Its arcs end where the next boundary's begin, and `next_in_slot` links it into a hash table.
+data Boundary { start: u32, end: u32, gate: u32, next_in_slot: u32, first_arc: u32 = 0 }
+
+// A walk has spelled the line up to `at`, and may stop there at some of these joins.
+data Stop { joins: u64, tag: u32, at: u32 }
 
 // The numbers of the line's own two boundaries.
 const line_start: u32 = 0
@@ -55,10 +60,16 @@ const nothing = u32.max_value()
 data Made { hash: u32, next_alike: u32, latest_before: u32 = nothing }
 
 // Holds the lists that dividing needs, so that many lines can use the same ones.
+//
+// The processor can't guess where words end, so the hot loops avoid branches. They write each item
+// to a list that has room to spare, and only count the ones that they keep.
 pub type Divider {
   boundaries: List<Boundary> = [],  // in the order that a breadth-first search finds them
-  arcs: List<Arc> = [],             // these lead to boundaries
-  latest_at: List<u32> = [],        // the last boundary that was found at each byte
+  boundary_count: Int = 0,
+  arcs: List<Arc> = [],  // these lead to boundaries
+  arc_count: Int = 0,
+  slots: List<u32> = [],
+  joins_at: List<u64> = [],  // those worth trying at each byte, with all pages in one
   order: List<u32> = [],
   tallies: List<u32> = [],
   vertex_of: List<u32> = [],
@@ -87,62 +98,156 @@ pub fn Divider.divide(
   if @vertex_of[line_start] != nothing { return lattice }
 
   @explore(lattice.line, dictionary, written)
-  fail Undividable { reached: @boundaries[2..].map(boundary => Int(boundary.end)).max() else 0 }
+  joined = @boundaries[2..@boundary_count]
+  fail Undividable { reached: joined.map(boundary => Int(boundary.end)).max() else 0 }
 }
 
 // Finds each boundary that some division reaches, and the words that leave it.
 simd fn Divider.explore(edit self, line: [u8], dictionary: Dictionary, allowed: Sites) {
-  size = u32(line.size - margin)
-  @arcs.clear()
-  @boundaries.clear()
-  @boundaries.push(Boundary { start: 0, end: 0, gate: gates.edge, next_here: nothing })
-  @boundaries.push(Boundary { start: size, end: size, gate: gates.edge, next_here: nothing })
-  @latest_at.clear()
-  @latest_at.grow_by(size, nothing)
-  @latest_at.push(line_end)
+  size = line.size - margin
+  @joins_at.clear()
+  @joins_at.grow_by(size + 1, 0)
+  for page in 0..dictionary.pages {
+    for at, edit joins in @joins_at { joins |= allowed.before(line.load_le32(at), page) }
+  }
 
-  var index = 0
-  while index < @boundaries.size {
-    @boundaries[index].first_arc = u32(@arcs.size)
-    @add_words(copy @boundaries[index], line, dictionary, allowed)
+  @slots.clear()
+  @slots.grow_by(slot_of(size + 1, 0) + gate_slots, line_start)
+  @make_room(2)
+  @boundaries[line_start] = Boundary { start: 0, end: 0, gate: gates.edge, next_in_slot: 0 }
+  @boundaries[line_end] = Boundary {
+    start: u32(size),
+    end: u32(size),
+    gate: gates.edge,
+    next_in_slot: 0,
+  }
+
+  @slots[slot_of(size, gates.edge)] = line_end
+  (@boundary_count, @arc_count) = (2, 0)
+
+  var stops = [Stop { joins: 0, tag: 0, at: 0 }; 32], index = 0
+  while index < @boundary_count {
+    @boundaries[index].first_arc = u32(@arc_count)
+    from = copy @boundaries[index]
     index += 1
+
+    entrance = dictionary.entrances[from.gate]
+    var state = entrance.state, at: Int = from.end, opening = entrance.opening
+    opened_at = at + dictionary.gates.read_on(edit opening, line[at..])
+    is_admitted = dictionary.gates.admits(from.gate, opening.beginning)
+    while state is some(start) {
+      walked = walk(start, at, line, @joins_at, dictionary, edit stops)
+      for stop in stops[..walked.stop_count] {
+        if stop.at < opened_at or not leaves_a_trace(from, stop.at) {
+          @add_short_words(from, stop, line, dictionary, allowed)
+        } else if is_admitted {
+          @add_words(stop, line, dictionary, allowed, (_, _) => true)
+        }
+      }
+
+      (state, at) = (walked.state, walked.at)
+    }
   }
 }
 
-// Adds an arc for each word that can begin at `from`, once for each boundary that can end it.
-inline fn Divider.add_words(
+// Adds the words that keep so few letters that the join after them decides whether they can stand.
+simd fn Divider.add_short_words(
   edit self,
   from: Boundary,
+  stop: Stop,
   line: [u8],
   dictionary: Dictionary,
   allowed: Sites,
 ) {
-  var state = dictionary.entrances[from.gate].state else return
-  var at: Int = from.end
-  loop {
-    next = line.load_le32(at)
-    for page in 0..dictionary.pages {
-      exits = dictionary.exit_pages[state.tag * dictionary.pages + page]
-      var joins = exits.joins & allowed.before(next, page)
-      while joins != 0 {
-        exit = dictionary.exits[exits.first + bits.rank(exits.joins, bits.lowest(joins))]
-        joins = bits.without_lowest(joins)
-        entrance = dictionary.entrances[exit.gate]
-        end = at + entrance.written_size
-        if not leaves_a_trace(from, end) { continue }
-        if not dictionary.gates.admits(from.gate, exit.beginning) { continue }
-        if entrance.written_size > sites.depth
-            and not line[at..].starts_with(dictionary.changes[entrance.join].written) {
-          continue
-        }
+  hint.no_inline()
+  var kept = dictionary.entrances[from.gate].opening
+  _ = dictionary.gates.read_on(edit kept, line[from.end..stop.at])
+  @add_words(stop, line, dictionary, allowed, (join, end) => {
+    var whole = copy kept
+    _ = dictionary.gates.read_on(edit whole, dictionary.changes[join].lost_end)
+    leaves_a_trace(from, end) and dictionary.gates.admits(from.gate, whole.beginning)
+  })
+}
 
-        to = @boundary(u32(at), u32(end), exit.gate)
-        @arcs.push(Arc { to, join: entrance.join, categories: exit.categories, kept_end: u32(at) })
-      }
+// A walk that has a `state` left isn't over, and only paused because `stops` was full.
+data Walked { stop_count: Int, state: State?, at: Int }
+
+// Spells the line from `start` on for as long as some word does.
+inline fn walk(
+  first: State,
+  start: Int,
+  line: [u8],
+  joins_at: [u64],
+  dictionary: Dictionary,
+  edit stops: [Stop; 32],
+) -> Walked {
+  var state = first, at = start, stop_count = 0
+  while stop_count < stops.size {
+    joins = dictionary.exit_joins[state.tag] & joins_at[at]
+    stops[stop_count] = Stop { joins, tag: state.tag, at: u32.wrap(at) }
+    stop_count += Int(joins != 0)
+    state = dictionary.automaton.step(state, line[at])
+      else return Walked { stop_count, state: none, at }
+    at += 1
+  }
+
+  Walked { stop_count, state, at }
+}
+
+// Adds an arc for each word that can stop here, once for each boundary that can end it. `can_stand`
+// is given the boundary's join and its end.
+inline fn Divider.add_words(
+  edit self,
+  stop: Stop,
+  line: [u8],
+  dictionary: Dictionary,
+  allowed: Sites,
+  can_stand: fn(Int, Int) -> Bool,
+) {
+  var page = 0
+  loop {
+    @make_room(64)
+    exits = dictionary.exit_pages[stop.tag * dictionary.pages + page]
+    var joins = stop.joins
+    if dictionary.pages > 1 {
+      joins = exits.joins & allowed.before(line.load_le32(stop.at), page)
     }
 
-    state = dictionary.automaton.step(state, u8.wrap(next)) else return
-    at += 1
+    while joins != 0 {
+      exit = dictionary.exits[exits.first + bits.rank(exits.joins, bits.lowest(joins))]
+      joins = bits.without_lowest(joins)
+      entrance = dictionary.entrances[exit.gate]
+      if entrance.written_size > sites.depth
+          and not line[stop.at..].starts_with(dictionary.changes[entrance.join].written) {
+        continue
+      }
+
+      end = stop.at + entrance.written_size
+      if not can_stand(entrance.join, end) { continue }
+      to = @boundary(stop.at, end, exit.gate)
+      @arcs[@arc_count] = Arc {
+        to,
+        join: entrance.join,
+        categories: exit.categories,
+        kept_end: stop.at,
+      }
+
+      @arc_count += 1
+    }
+
+    page += 1
+    if page == dictionary.pages { return }
+  }
+}
+
+// Makes room for this many more arcs, and as many boundaries.
+inline fn Divider.make_room(edit self, arcs: Int) {
+  if @arcs.size < @arc_count + arcs {
+    @arcs.grow_by(1024, Arc { to: 0, join: 0, categories: 0, kept_end: 0 })
+  }
+
+  if @boundaries.size < @boundary_count + arcs {
+    @boundaries.grow_by(1024, Boundary { start: 0, end: 0, gate: 0, next_in_slot: 0 })
   }
 }
 
@@ -150,18 +255,27 @@ inline fn Divider.add_words(
 // `end`. A word that writes none could be repeated without limit.
 fn leaves_a_trace(from: Boundary, end: Int) -> Bool { from.start < end }
 
-// Returns the number of this boundary, adding it if it's new.
+const gate_slots = 256
+
+// Nearby boundaries get nearby slots, which keeps a long line's table in the cache.
+fn slot_of(start: Int, gate: Int) -> Int { 4 * start + (gate * 29) % gate_slots }
+
+// Returns the number of this boundary, adding it if it's new. No arc leads to the line's start,
+// so that number marks an empty slot.
 inline fn Divider.boundary(edit self, start: u32, end: u32, gate: u32) -> u32 {
-  var known = @latest_at[start]
-  while known != nothing {
-    if @boundaries[known].gate == gate { return known }
-    known = @boundaries[known].next_here
+  edit slot = @slots[slot_of(start, gate)]
+  var known = slot
+  while (known != line_start)
+      & ((@boundaries[known].start != start) | (@boundaries[known].gate != gate)) {
+    known = @boundaries[known].next_in_slot
   }
 
-  added = u32(@boundaries.size)
-  @boundaries.push(Boundary { start, end, gate, next_here: @latest_at[start] })
-  @latest_at[start] = added
-  added
+  (next, is_added) = (u32(@boundary_count), known == line_start)
+  @boundaries[next] = Boundary { start, end, gate, next_in_slot: slot }
+  @boundary_count += Int(is_added)
+  added = next & (0 -% u32(is_added))
+  slot = max(slot, added)
+  known | added
 }
 
 // Sorts the boundaries by the sum of their start and end, keeping the order of those that tie.
@@ -169,14 +283,16 @@ inline fn Divider.boundary(edit self, start: u32, end: u32, gate: u32) -> u32 {
 fn Divider.put_in_order(edit self, size: Int) {
   @tallies.clear()
   @tallies.grow_by(2 * size + 1, 0)
-  for boundary in @boundaries { @tallies[Int(boundary.start) + boundary.end] += 1 }
+  for boundary in @boundaries[..@boundary_count] {
+    @tallies[Int(boundary.start) + boundary.end] += 1
+  }
 
   var total: u32 = 0
   for edit tally in @tallies { (tally, total) = (total, total + tally) }
 
   @order.clear()
-  @order.grow_by(@boundaries.size, 0)
-  for index, boundary in @boundaries {
+  @order.grow_by(@boundary_count, 0)
+  for index, boundary in @boundaries[..@boundary_count] {
     edit place = @tallies[Int(boundary.start) + boundary.end]
     @order[place] = u32(index)
     place += 1
@@ -187,43 +303,48 @@ fn Divider.put_in_order(edit self, size: Int) {
 // ways, and numbers the rest in order. Parsing can take the cube of their number.
 fn Divider.compact(edit self, take line: List<u8>, dictionary: Dictionary) -> Lattice {
   var lattice = Lattice { line, vertices: [], arcs: [] }
-  lattice.vertices.reserve_exact(@boundaries.size)
-  lattice.arcs.reserve_exact(@arcs.size)
+  lattice.vertices.reserve_exact(@boundary_count)
+  lattice.arcs.grow_by(@arc_count, Arc { to: 0, join: 0, categories: 0, kept_end: 0 })
+  @make_room(1)
+  @boundaries[@boundary_count].first_arc = u32(@arc_count)
   @vertex_of.clear()
-  @vertex_of.grow_by(@boundaries.size, nothing)
+  @vertex_of.grow_by(@boundary_count, nothing)
   @made.clear()
 
   // Vertices are first numbered from the end of the line.
   @vertex_of[line_end] = 0
   lattice.vertices.push(Vertex { first_arc: 0, end_arc: 0, join: 0, kept_start: 0 })
   @made.push(Made { hash: 0, next_alike: nothing })
+  var kept = 0
   for index in reverse @order {
     boundary = @boundaries[index]
-    end_arc = @boundaries.get(index + 1)?.first_arc else u32(@arcs.size)
-    first_arc = u32(lattice.arcs.size)
-    for arc in @arcs[boundary.first_arc..end_arc] {
+    var end_arc = kept
+    for arc in @arcs[boundary.first_arc..@boundaries[index + 1].first_arc] {
       to = @vertex_of[arc.to]
-      if to != nothing { lattice.arcs.push(Arc { ..arc, to }) }
+      lattice.arcs[end_arc] = Arc { ..arc, to }
+      end_arc += Int(to != nothing)
     }
 
-    if lattice.arcs.size == first_arc { continue }
+    if end_arc == kept { continue }
     vertex = Vertex {
-      first_arc,
-      end_arc: u32(lattice.arcs.size),
+      first_arc: u32(kept),
+      end_arc: u32(end_arc),
       join: dictionary.entrances[boundary.gate].join,
       kept_start: boundary.end,
     }
 
     @vertex_of[index] = lattice.add_or_merge(vertex, edit @made, dictionary)
+    kept = lattice.vertices[lattice.last_vertex()].end_arc
   }
 
+  lattice.arcs.truncate(kept)
   last = u32(lattice.last_vertex())
   lattice.vertices.reverse()
   for edit arc in lattice.arcs { arc.to = last - arc.to }
   lattice
 }
 
-// Returns the number of the vertex that has the same words as this one, whose arcs are the last.
+// Returns the number of the vertex that has the same words as this one, adding it if it's new.
 inline fn Lattice.add_or_merge(
   edit self,
   vertex: Vertex,
@@ -236,7 +357,6 @@ inline fn Lattice.add_or_merge(
   var other = made[first.to].latest_before
   while other != nothing {
     if made[other].hash == hash and @have_same_words(@vertices[other], vertex, dictionary) {
-      @arcs.truncate(vertex.first_arc)
       return other
     }
 

@@ -2,7 +2,6 @@
 // one that it shouldn't, but may let others through.
 import ./bits
 import ./dictionary { Dictionary }
-import ./gates
 import ./joins { Join }
 
 pub const depth = 4
@@ -41,14 +40,14 @@ pub fn Sites.written(dictionary: Dictionary) -> Sites {
 
 // Allows a join only where a word could follow it, too.
 pub fn Sites.promising(dictionary: Dictionary, joins: [Join]) -> Sites {
-  root = dictionary.entrances[gates.edge].state else panic("the line's edge takes no letters")
   var sites = Sites.none(dictionary)
   for index, join in joins {
     (lost_start, written) = (join.change.lost_start.bytes, join.change.written.bytes)
     beginnings = Set.of(join.contexts.flat_map(context => copy context.beginnings))
     for beginning in beginnings {
       for size in lost_start.size..=beginning.size {
-        state = dictionary.automaton.follow(root, beginning.bytes[..size]) else break
+        state =
+          dictionary.automaton.follow(dictionary.automaton.root, beginning.bytes[..size]) else break
         shown = concat([written, beginning.bytes[lost_start.size..size]])
         if size == beginning.size {
           sites.allow(index, shown)
@@ -57,8 +56,8 @@ pub fn Sites.promising(dictionary: Dictionary, joins: [Join]) -> Sites {
 
         // A short word can lose the rest of its beginning to the join after it.
         for exit in dictionary.exits_from(state) {
-          if dictionary.gates.beginnings[exit.beginning].starts_with(beginning) {
-            next = dictionary.changes[dictionary.entrances[exit.gate].join]
+          next = dictionary.changes[dictionary.entrances[exit.gate].join]
+          if next.lost_end.bytes.starts_with(beginning.bytes[size..]) {
             sites.allow(index, concat([shown, next.written]))
           }
         }
