@@ -63,6 +63,8 @@ test "a boundary that several rules allow is proposed once" {
   expect spaced("_ + _ -> _\na + t -> at\nca + _ -> ca", "cati") == ["ca ti"]
 }
 
+test "a line can't end with a join" { expect spaced("a + _ -> e", "ce") == [] }
+
 test "two joins can't change the same letter" {
   expect spaced("a + i -> e\ni + ā -> yā", "ceyā") == []
 }
