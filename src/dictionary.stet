@@ -9,15 +9,16 @@ import ./gates { Gates, Opening }
 import ./joins { Change, Join }
 import ./lexicon { Lexicon }
 
-// A word that has the categories `category_sets[categories]`, and the gate after it.
-pub data Exit { categories: u32, gate: u32 }
+// A word that has the categories `category_sets[categories]`, the gate after it, and that gate's
+// join and how many bytes it writes.
+pub data Exit { categories: u32, join: u32, gate: u32, written_size: u32 }
 
 // A page of a state's set of joins. Their exits are in order from `first` on.
 pub data Exits { joins: u64, first: u32 }
 
 // What a walk from a gate needs to know. `state` spells the start that the join takes away, and is
 // none if no word begins so.
-pub data Entrance { join: u32, written_size: u32, state: State?, opening: Opening }
+pub data Entrance { join: u32, state: State?, opening: Opening }
 
 pub type Dictionary {
   pub readonly changes: List<Change>,  // for each join, and then a plain one for the line's edge
@@ -25,6 +26,7 @@ pub type Dictionary {
   pub readonly gates: Gates,
   pub readonly entrances: List<Entrance>,  // for each gate
   pub readonly automaton: Automaton,
+  pub readonly longest_word: Int,
   pub readonly pages: Int,               // in a set of joins
   pub readonly exit_pages: List<Exits>,  // for each tag, that many
   pub readonly exits: List<Exit>,
@@ -72,7 +74,7 @@ fn Tags.of_state(edit self, kind: Kind?, edges: [Edge], tails: Tails) -> u32 {
 }
 
 // The words that begin with one byte. Its kinds and sets are numbered for it alone.
-data Part { draft: Draft, kinds: List<Kind>, category_sets: List<List<Int>> }
+data Part { draft: Draft, longest_word: Int, kinds: List<Kind>, category_sets: List<List<Int>> }
 
 fn part(lexicon: Lexicon, byte: u8, gates: Gates) -> Part? {
   var listing = lexicon.starting_with(byte), kinds = Map<Kind, ()>()
@@ -83,7 +85,13 @@ fn part(lexicon: Lexicon, byte: u8, gates: Gates) -> Part? {
     word.value = u32(kinds.position_or_insert(kind, ()))
   }
 
-  Part { draft: Draft(listing.words), kinds: kinds.keys(), category_sets: listing.category_sets }
+  longest_word = listing.words.map(word => word.form.size).max() else 0
+  Part {
+    draft: Draft(listing.words),
+    longest_word,
+    kinds: kinds.keys(),
+    category_sets: listing.category_sets,
+  }
 }
 
 pub fn Dictionary.new(lexicon: Lexicon, joins: [Join]) -> Dictionary {
@@ -93,7 +101,7 @@ pub fn Dictionary.new(lexicon: Lexicon, joins: [Join]) -> Dictionary {
   tails = Tails(changes)
 
   var sets = Map<List<Int>, ()>(), kinds = Map<Kind, ()>()
-  var drafts = List<Draft>(), new_kinds = List<List<u32>>()
+  var drafts = List<Draft>(), new_kinds = List<List<u32>>(), longest_word = 0
   for found in take parallel.filled_by(256, byte => part(lexicon, u8(byte), gates)) {
     some(each) = take found else continue
     new_kinds.push(each.kinds.map(kind => {
@@ -101,6 +109,7 @@ pub fn Dictionary.new(lexicon: Lexicon, joins: [Join]) -> Dictionary {
       u32(kinds.position_or_insert(Kind { ..kind, categories }, ()))
     }))
 
+    longest_word = max(longest_word, each.longest_word)
     drafts.push(take each.draft)
   }
 
@@ -112,7 +121,6 @@ pub fn Dictionary.new(lexicon: Lexicon, joins: [Join]) -> Dictionary {
 
   entrances = gates.list.map(gate => Entrance {
     join: u32(gate.join),
-    written_size: u32(changes[gate.join].written.size),
     state: united.follow(united.root, changes[gate.join].lost_start),
     opening: gates.opening(changes[gate.join].lost_start),
   })
@@ -124,6 +132,7 @@ pub fn Dictionary.new(lexicon: Lexicon, joins: [Join]) -> Dictionary {
     gates,
     entrances,
     automaton: united,
+    longest_word,
     exit_pages: [],
     exits: [],
     exit_joins: [],
@@ -141,7 +150,13 @@ fn Dictionary.add_exits(edit self, completions: [Completion], tails: Tails) {
     for gate in @gates.after[kind.ending] {
       join = @gates.list[gate].join
       if tails.of_join[join] != completion.tail { continue }
-      found.push(Exit { categories: kind.categories, gate: u32(gate) })
+      found.push(Exit {
+        categories: kind.categories,
+        join: u32(join),
+        gate: u32(gate),
+        written_size: u32(@changes[join].written.size),
+      })
+
       bits.add(edit joins, join)
     }
   }
@@ -154,7 +169,7 @@ fn Dictionary.add_exits(edit self, completions: [Completion], tails: Tails) {
   }
 
   @exit_joins.push(all)
-  found.sort_by(exit => @entrances[exit.gate].join)
+  found.sort_by(exit => exit.join)
   @exits.append(found)
 }
 

@@ -4,9 +4,7 @@ import ./model
 // Lists each join at which a word can stop after these letters, with the word's categories.
 fn Dictionary.stops(self, kept: Str) -> List<(Int, List<Int>)> {
   state = @automaton.follow(@automaton.root, kept) else return []
-  @exits_from(state).map(exit => {
-    (Int(@entrances[exit.gate].join), copy @category_sets[exit.categories])
-  })
+  @exits_from(state).map(exit => { (Int(exit.join), copy @category_sets[exit.categories]) })
 }
 
 test "a state's exits are the joins that restore a word there" (seed: u32) {

@@ -46,6 +46,7 @@ pub fn Filler.fill(edit self, line: Line, plan: Plan, blocks: Stretch, sources: 
 
   @begin(line, plan, blocks)
   @fill_columns(line, plan, sources)
+  @tile.runs.push(Run { rows: 0, first: 0 })
   Tile {
     blocks,
     pages: @tile.pages,

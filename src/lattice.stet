@@ -1,10 +1,10 @@
 // Finds every way to divide a line into listed words. The answer is a graph whose vertices are word
 // boundaries and whose arcs are words, and each path through it is one division.
 import hint
-import ./automaton { State }
 import ./bits
-import ./dictionary { Dictionary }
+import ./dictionary { Dictionary, Exit, Exits }
 import ./gates
+import ./joins { Change }
 import ./sites { Sites }
 
 // A word that keeps the line's letters up to `kept_end`, and the join that follows it.
@@ -43,11 +43,12 @@ pub fn Lattice.form(self, from: Vertex, arc: Arc, dictionary: Dictionary) -> Lis
 }
 
 // A place where a word may begin: its gate's join writes the line's letters from `start` to `end`.
-// Its arcs end where the next boundary's begin, and `next_in_slot` links it into a hash table.
-data Boundary { start: u32, end: u32, gate: u32, next_in_slot: u32, first_arc: u32 = 0 }
+// Its arcs follow those of the boundary before it, and `next_in_slot` links it into a hash table.
+data Boundary { start: u32, end: u32, gate: u32, next_in_slot: u32 = 0, end_arc: u32 = 0 }
 
-// A walk has spelled the line up to `at`, and may stop there at some of these joins.
-data Stop { joins: u64, tag: u32, at: u32 }
+// A walk from a boundary has spelled the line up to `at`, and may stop there at some of these
+// joins. If it's short, the join decides whether the word can follow that boundary.
+data Stop { joins: u64, tag: u32, at: u32, from: u32, is_short: Bool }
 
 // The numbers of the line's own two boundaries.
 const line_start: u32 = 0
@@ -69,6 +70,7 @@ pub type Divider {
   arcs: List<Arc> = [],  // these lead to boundaries
   arc_count: Int = 0,
   slots: List<u32> = [],
+  stops: List<Stop> = [],
   joins_at: List<u64> = [],  // those worth trying at each byte, with all pages in one
   order: List<u32> = [],
   tallies: List<u32> = [],
@@ -114,129 +116,140 @@ simd fn Divider.explore(edit self, line: [u8], dictionary: Dictionary, allowed: 
   @slots.clear()
   @slots.grow_by(slot_of(size + 1, 0) + gate_slots, line_start)
   @make_room(2)
-  @boundaries[line_start] = Boundary { start: 0, end: 0, gate: gates.edge, next_in_slot: 0 }
-  @boundaries[line_end] = Boundary {
-    start: u32(size),
-    end: u32(size),
-    gate: gates.edge,
-    next_in_slot: 0,
-  }
-
+  @boundaries[line_start] = Boundary { start: 0, end: 0, gate: gates.edge }
+  @boundaries[line_end] = Boundary { start: u32(size), end: u32(size), gate: gates.edge }
   @slots[slot_of(size, gates.edge)] = line_end
   (@boundary_count, @arc_count) = (2, 0)
 
-  var stops = [Stop { joins: 0, tag: 0, at: 0 }; 32], index = 0
-  while index < @boundary_count {
-    @boundaries[index].first_arc = u32(@arc_count)
-    from = copy @boundaries[index]
-    index += 1
-
-    entrance = dictionary.entrances[from.gate]
-    var state = entrance.state, at: Int = from.end, opening = entrance.opening
-    opened_at = at + dictionary.gates.read_on(edit opening, line[at..])
-    is_admitted = dictionary.gates.admits(from.gate, opening.beginning)
-    while state is some(start) {
-      walked = walk(start, at, line, @joins_at, dictionary, edit stops)
-      for stop in stops[..walked.stop_count] {
-        if stop.at < opened_at or not leaves_a_trace(from, stop.at) {
-          @add_short_words(from, stop, line, dictionary, allowed)
-        } else if is_admitted {
-          @add_words(stop, line, dictionary, allowed, (_, _) => true)
-        }
-      }
-
-      (state, at) = (walked.state, walked.at)
-    }
+  var walked = 0
+  while walked < @boundary_count {
+    known = @boundaries[..@boundary_count]
+    stop_count = walk_from(known, walked, line, @joins_at, dictionary, edit @stops)
+    walked = @boundary_count
+    @add_stops(stop_count, line, dictionary, allowed)
   }
 }
 
-// Adds the words that keep so few letters that the join after them decides whether they can stand.
-simd fn Divider.add_short_words(
+// Spells the line from each boundary from `first` on, for as long as some word does. Returns how
+// many stops that finds.
+simd fn walk_from(
+  boundaries: [Boundary],
+  first: Int,
+  line: [u8],
+  joins_at: [u64],
+  dictionary: Dictionary,
+  edit stops: List<Stop>,
+) -> Int {
+  hint.no_inline()
+  var stop_count = 0
+  for index in first..boundaries.size {
+    from = boundaries[index]
+    entrance = dictionary.entrances[from.gate]
+    var state = entrance.state else continue
+    var opening = entrance.opening, at: Int = from.end
+    short_end = at + max(dictionary.gates.read_on(edit opening, line[at..]), 1)
+    end = if dictionary.gates.admits(from.gate, opening.beginning) {
+      joins_at.size
+    } else {
+      min(short_end, joins_at.size)
+    }
+
+    if stops.size <= stop_count + dictionary.longest_word {
+      stops.grow_by(dictionary.longest_word + 1, Stop {
+        joins: 0,
+        tag: 0,
+        at: 0,
+        from: 0,
+        is_short: false,
+      })
+    }
+
+    while at < end {
+      joins = dictionary.exit_joins[state.tag] & joins_at[at]
+      stops[stop_count] = Stop {
+        joins,
+        tag: state.tag,
+        at: u32.wrap(at),
+        from: u32.wrap(index),
+        is_short: at < short_end,
+      }
+
+      stop_count += Int(joins != 0)
+      state = dictionary.automaton.step(state, line[at]) else break
+      at += 1
+    }
+  }
+
+  stop_count
+}
+
+// Adds an arc for each word that can end at one of the stops, once for each boundary that can end
+// it.
+simd fn Divider.add_stops(
   edit self,
-  from: Boundary,
+  stop_count: Int,
+  line: [u8],
+  dictionary: Dictionary,
+  allowed: Sites,
+) {
+  hint.no_inline()
+  for index in 0..stop_count {
+    stop = copy @stops[index]
+    if stop.is_short or dictionary.pages > 1 or (stop.joins & allowed.unsure[0]) != 0 {
+      @add_with_care(stop, line, dictionary, allowed)
+    } else {
+      @add_words(stop.at, stop.joins, dictionary.exit_pages[stop.tag], dictionary.exits)
+    }
+
+    @boundaries[stop.from].end_arc = u32(@arc_count)
+  }
+}
+
+// Adds the words of a stop whose joins may not all be right.
+simd fn Divider.add_with_care(
+  edit self,
   stop: Stop,
   line: [u8],
   dictionary: Dictionary,
   allowed: Sites,
 ) {
   hint.no_inline()
-  var kept = dictionary.entrances[from.gate].opening
-  _ = dictionary.gates.read_on(edit kept, line[from.end..stop.at])
-  @add_words(stop, line, dictionary, allowed, (join, end) => {
-    var whole = copy kept
-    _ = dictionary.gates.read_on(edit whole, dictionary.changes[join].lost_end)
-    leaves_a_trace(from, end) and dictionary.gates.admits(from.gate, whole.beginning)
-  })
-}
+  for page, exits in dictionary.exit_pages.chunk(stop.tag, dictionary.pages) {
+    var joins = exits.joins & allowed.before(line.load_le32(stop.at), page)
+    var doubtful = if stop.is_short { joins } else { joins & allowed.unsure[page] }
+    while doubtful != 0 {
+      change = dictionary.changes[64 * page + doubtful.trailing_zeros()]
+      if not can_stand(@boundaries[stop.from], stop.at, change, line, dictionary) {
+        joins ^= bits.lowest(doubtful)
+      }
 
-// A walk that has a `state` left isn't over, and only paused because `stops` was full.
-data Walked { stop_count: Int, state: State?, at: Int }
+      doubtful = bits.without_lowest(doubtful)
+    }
 
-// Spells the line from `start` on for as long as some word does.
-inline fn walk(
-  first: State,
-  start: Int,
-  line: [u8],
-  joins_at: [u64],
-  dictionary: Dictionary,
-  edit stops: [Stop; 32],
-) -> Walked {
-  var state = first, at = start, stop_count = 0
-  while stop_count < stops.size {
-    joins = dictionary.exit_joins[state.tag] & joins_at[at]
-    stops[stop_count] = Stop { joins, tag: state.tag, at: u32.wrap(at) }
-    stop_count += Int(joins != 0)
-    state = dictionary.automaton.step(state, line[at])
-      else return Walked { stop_count, state: none, at }
-    at += 1
+    @add_words(stop.at, joins, exits, dictionary.exits)
   }
-
-  Walked { stop_count, state, at }
 }
 
-// Adds an arc for each word that can stop here, once for each boundary that can end it. `can_stand`
-// is given the boundary's join and its end.
-inline fn Divider.add_words(
-  edit self,
-  stop: Stop,
-  line: [u8],
-  dictionary: Dictionary,
-  allowed: Sites,
-  can_stand: fn(Int, Int) -> Bool,
-) {
-  var page = 0
-  loop {
-    @make_room(64)
-    exits = dictionary.exit_pages[stop.tag * dictionary.pages + page]
-    var joins = stop.joins
-    if dictionary.pages > 1 {
-      joins = exits.joins & allowed.before(line.load_le32(stop.at), page)
-    }
+// Whether a word can follow `from`, if it keeps the letters up to `at` and then has this change.
+fn can_stand(from: Boundary, at: Int, change: Change, line: [u8], dictionary: Dictionary) -> Bool {
+  var opening = copy dictionary.entrances[from.gate].opening
+  _ = dictionary.gates.read_on(edit opening, line[from.end..at])
+  _ = dictionary.gates.read_on(edit opening, change.lost_end)
+  line[at..].starts_with(change.written)
+    and leaves_a_trace(from, at + change.written.size)
+    and dictionary.gates.admits(from.gate, opening.beginning)
+}
 
-    while joins != 0 {
-      exit = dictionary.exits[exits.first + bits.rank(exits.joins, bits.lowest(joins))]
-      joins = bits.without_lowest(joins)
-      entrance = dictionary.entrances[exit.gate]
-      if entrance.written_size > sites.depth
-          and not line[stop.at..].starts_with(dictionary.changes[entrance.join].written) {
-        continue
-      }
-
-      end = stop.at + entrance.written_size
-      if not can_stand(entrance.join, end) { continue }
-      to = @boundary(stop.at, end, exit.gate)
-      @arcs[@arc_count] = Arc {
-        to,
-        join: entrance.join,
-        categories: exit.categories,
-        kept_end: stop.at,
-      }
-
-      @arc_count += 1
-    }
-
-    page += 1
-    if page == dictionary.pages { return }
+// Adds an arc for each of these joins, which are among those on the page.
+inline fn Divider.add_words(edit self, at: u32, joins: u64, page: Exits, exits: [Exit]) {
+  @make_room(64)
+  var rest = joins
+  while rest != 0 {
+    exit = exits[page.first + bits.rank(page.joins, bits.lowest(rest))]
+    to = @boundary(at, at + exit.written_size, exit.gate)
+    @arcs[@arc_count] = Arc { to, join: exit.join, categories: exit.categories, kept_end: at }
+    @arc_count += 1
+    rest = bits.without_lowest(rest)
   }
 }
 
@@ -247,7 +260,7 @@ inline fn Divider.make_room(edit self, arcs: Int) {
   }
 
   if @boundaries.size < @boundary_count + arcs {
-    @boundaries.grow_by(1024, Boundary { start: 0, end: 0, gate: 0, next_in_slot: 0 })
+    @boundaries.grow_by(1024, Boundary { start: 0, end: 0, gate: 0 })
   }
 }
 
@@ -258,7 +271,7 @@ fn leaves_a_trace(from: Boundary, end: Int) -> Bool { from.start < end }
 const gate_slots = 256
 
 // Nearby boundaries get nearby slots, which keeps a long line's table in the cache.
-fn slot_of(start: Int, gate: Int) -> Int { 4 * start + (gate * 29) % gate_slots }
+fn slot_of(start: Int, gate: Int) -> Int { 4 * start + ((gate * 29) & (gate_slots - 1)) }
 
 // Returns the number of this boundary, adding it if it's new. No arc leads to the line's start,
 // so that number marks an empty slot.
@@ -305,8 +318,14 @@ fn Divider.compact(edit self, take line: List<u8>, dictionary: Dictionary) -> La
   var lattice = Lattice { line, vertices: [], arcs: [] }
   lattice.vertices.reserve_exact(@boundary_count)
   lattice.arcs.grow_by(@arc_count, Arc { to: 0, join: 0, categories: 0, kept_end: 0 })
-  @make_room(1)
-  @boundaries[@boundary_count].first_arc = u32(@arc_count)
+
+  // A boundary that had no stops hasn't been told where its arcs end.
+  var arcs_so_far: u32 = 0
+  for edit boundary in @boundaries[..@boundary_count] {
+    arcs_so_far = max(arcs_so_far, boundary.end_arc)
+    boundary.end_arc = arcs_so_far
+  }
+
   @vertex_of.clear()
   @vertex_of.grow_by(@boundary_count, nothing)
   @made.clear()
@@ -319,7 +338,8 @@ fn Divider.compact(edit self, take line: List<u8>, dictionary: Dictionary) -> La
   for index in reverse @order {
     boundary = @boundaries[index]
     var end_arc = kept
-    for arc in @arcs[boundary.first_arc..@boundaries[index + 1].first_arc] {
+    first_arc = if index == line_start { 0 } else { @boundaries[index - 1].end_arc }
+    for arc in @arcs[first_arc..boundary.end_arc] {
       to = @vertex_of[arc.to]
       lattice.arcs[end_arc] = Arc { ..arc, to }
       end_arc += Int(to != nothing)

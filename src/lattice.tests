@@ -1,5 +1,4 @@
 import random
-import ./joins
 import ./lexicon
 import ./model { Division }
 

@@ -84,6 +84,7 @@ pub fn divide(edit number: List<u64>, divisor: [u64]) -> List<u64> {
     return parts.remainder.limbs
   }
 
+  if single == 1 { return [] }
   var remainder: u64 = 0
   for at in reverse 0..number.size {
     (number[at], remainder) = remainder.div_wide(number[at], single)

@@ -123,7 +123,7 @@ simd fn Sampler.explain(edit self, edit out: List<u8>, take goal: Goal, source: 
 
     is_split = any_halves(source.chart, blocks, own.value, (left, right) => {
       run = right.find_run(body.last, column, plan.pages)
-      var middles = run.rows & left.open_columns
+      var middles = run.rows & left.columns[first]
       while middles != 0 {
         (middle, bit) = (middles.trailing_zeros(), bits.lowest(middles))
         middles ^= bit
@@ -220,7 +220,7 @@ inline fn SmallGoal.take_body(
     }
 
     run = own.find_run(body.last, @column, pages)
-    var middles = run.rows & (~u64(1) <<% @row)
+    var middles = run.rows & own.columns[first] & (~u64(1) <<% @row)
     while middles != 0 {
       (middle, bit) = (middles.trailing_zeros(), bits.lowest(middles))
       middles ^= bit

@@ -10,10 +10,19 @@ pub const depth = 4
 pub const padding: u8 = 0xff
 
 // For each page of joins, each offset and each byte, the joins that can have that byte there.
-pub type Sites { joins: List<[[u64; 256]; depth]> }
+// `unsure` is the set of those that write more bytes than that.
+pub type Sites { joins: List<[[u64; 256]; depth]>, pub readonly unsure: List<u64> }
 
 fn Sites.none(dictionary: Dictionary) -> Sites {
-  var sites = Sites { joins: List.filled(dictionary.pages, [[u64(0); 256]; depth]) }
+  var sites = Sites {
+    joins: List.filled(dictionary.pages, [[u64(0); 256]; depth]),
+    unsure: List.filled(dictionary.pages, u64(0)),
+  }
+
+  for join, change in dictionary.changes {
+    if change.written.size > depth { bits.add(edit sites.unsure, join) }
+  }
+
   sites.allow(dictionary.changes.size - 1, [padding])
   sites
 }
@@ -56,7 +65,7 @@ pub fn Sites.promising(dictionary: Dictionary, joins: [Join]) -> Sites {
 
         // A short word can lose the rest of its beginning to the join after it.
         for exit in dictionary.exits_from(state) {
-          next = dictionary.changes[dictionary.entrances[exit.gate].join]
+          next = dictionary.changes[exit.join]
           if next.lost_end.bytes.starts_with(beginning.bytes[size..]) {
             sites.allow(index, concat([shown, next.written]))
           }

@@ -19,7 +19,7 @@ pub data Page { labels: u64, first: u32 }
 pub data Tile {
   blocks: Stretch = Stretch { start: 0, width: 1 },
   pages: List<Page> = [],  // as many for each column as the plan has in a set
-  runs: List<Run> = [],
+  runs: List<Run> = [],    // with a spare at the end, so that a lookup needs no branch
   counts: List<u64> = [],
   limbs: List<u64> = [],
   columns: List<u64> = [],  // for each label, those that have it
@@ -36,8 +36,9 @@ pub inline fn Tile.run(self, page: Page, label_bit: u64) -> Run {
 // Returns the run with this label in this column, which may have no rows.
 pub inline fn Tile.find_run(self, label: Int, column: Int, pages: Int) -> Run {
   page = @pages[column * pages + bits.page_of(label)]
-  if (page.labels & bits.bit_of(label)) == 0 { return Run { rows: 0, first: 0 } }
-  @run(page, bits.bit_of(label))
+  bit = bits.bit_of(label)
+  run = @run(page, bit)
+  Run { ..run, rows: run.rows & (0 -% u64((page.labels & bit) != 0)) }
 }
 
 // Returns the index in `counts` of the entry with this label, row and column.
