@@ -78,6 +78,9 @@ pub type Divider {
   made: List<Made> = [],
 }
 
+// The lists for a line of more bytes than this are freed as soon as they can be, for its chart.
+const most_kept = 16 << 10
+
 pub fn Divider.new() -> Divider { Divider {} }
 
 // `promising` finds the same lattice as `written`, with fewer dead ends on the way.
@@ -95,13 +98,25 @@ pub fn Divider.divide(
   line.extend(letters)
   line.grow_by(margin, sites.padding)
   @explore(line, dictionary, promising)
+  is_long = letters.size > most_kept
+  if is_long { (@slots, @joins_at) = ([], []) }
   @put_in_order(letters.size)
-  lattice = @compact(line, dictionary)
-  if @vertex_of[line_start] != nothing { return lattice }
+  if is_long { @tallies = [] }
+  var lattice = @compact(line, dictionary)
+  var reached: Int? = none
+  if @vertex_of[line_start] == nothing {
+    @explore(lattice.line, dictionary, written)
+    reached = @boundaries[2..@boundary_count].map(boundary => Int(boundary.end)).max() else 0
+  }
 
-  @explore(lattice.line, dictionary, written)
-  joined = @boundaries[2..@boundary_count]
-  fail Undividable { reached: joined.map(boundary => Int(boundary.end)).max() else 0 }
+  if is_long {
+    self = Divider()
+    lattice.vertices.shrink_to_fit()
+    lattice.arcs.shrink_to_fit()
+  }
+
+  if reached is some(bytes) { fail Undividable { reached: bytes } }
+  lattice
 }
 
 // Finds each boundary that some division reaches, and the words that leave it.
@@ -317,7 +332,7 @@ fn Divider.put_in_order(edit self, size: Int) {
 fn Divider.compact(edit self, take line: List<u8>, dictionary: Dictionary) -> Lattice {
   var lattice = Lattice { line, vertices: [], arcs: [] }
   lattice.vertices.reserve_exact(@boundary_count)
-  lattice.arcs.grow_by(@arc_count, Arc { to: 0, join: 0, categories: 0, kept_end: 0 })
+  lattice.arcs.reserve_exact(@arc_count)
 
   // A boundary that had no stops hasn't been told where its arcs end.
   var arcs_so_far: u32 = 0
@@ -339,6 +354,15 @@ fn Divider.compact(edit self, take line: List<u8>, dictionary: Dictionary) -> La
     boundary = @boundaries[index]
     var end_arc = kept
     first_arc = if index == line_start { 0 } else { @boundaries[index - 1].end_arc }
+    if lattice.arcs.size < kept + boundary.end_arc - first_arc {
+      lattice.arcs.grow_to(min(kept + boundary.end_arc - first_arc + 256, @arc_count), Arc {
+        to: 0,
+        join: 0,
+        categories: 0,
+        kept_end: 0,
+      })
+    }
+
     for arc in @arcs[first_arc..boundary.end_arc] {
       to = @vertex_of[arc.to]
       lattice.arcs[end_arc] = Arc { ..arc, to }

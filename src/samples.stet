@@ -43,7 +43,7 @@ data SmallGoal { label: Int, row: Int, column: Int, number: u64, brackets: Int }
 
 // Holds the lists that sampling needs, so that many samples can use the same ones.
 pub type Sampler {
-  tree: List<u8> = [],
+  words: List<u8> = [],
   goals: List<Goal> = [],
   small_goals: List<SmallGoal> = [],
   product: List<u64> = [],
@@ -65,7 +65,11 @@ pub fn Sampler.add(
 ) {
   require indent > 0
 
-  @tree.clear()
+  // The tree is far longer than the words, so it's the one that's written in place. It begins with
+  // a space of its own.
+  start = out.size
+  @words.clear()
+  out.grow_by(indent - 1, ' ')
   (label, end) = (source.language.plan.start, source.line.lattice.last_vertex())
   @goals.push(Goal { label, start: 0, end, number, brackets: 0 })
   while @goals.pop() is some(goal) {
@@ -81,10 +85,11 @@ pub fn Sampler.add(
     }
   }
 
-  // The tree begins with a space of its own.
-  out.grow_by(indent - 1, ' ')
-  out.extend(@tree)
   out.push('\n')
+  tree_size = out.size - start
+  out.extend(@words)
+  out.copy_items(start, start + @words.size, tree_size)
+  out[start..start + @words.size].copy_from(@words)
 }
 
 // Takes one step: writes the goal's label, and then its word, or else adds its parts to the goals.
@@ -93,7 +98,7 @@ simd fn Sampler.explain(edit self, edit out: List<u8>, take goal: Goal, source: 
   Goal { label, start, end, .. } = goal
   var number = take goal.number
   node = plan.nodes[label]
-  source.language.phrases.openings[label].add_to(edit @tree)
+  source.language.phrases.openings[label].add_to(edit out)
   brackets = goal.brackets + Int(node.name is not none)
   if node.has_words {
     for arc in line.lattice.leaving(start) {
@@ -175,7 +180,7 @@ simd fn Sampler.explain_within(
   var goal = whole
   loop {
     node = plan.nodes[goal.label]
-    source.language.phrases.openings[goal.label].add_to(edit @tree)
+    source.language.phrases.openings[goal.label].add_to(edit out)
     goal.brackets += Int(node.name is not none)
     if node.has_words and goal.take_word(first_vertex, source) is some(arc) {
       @add_word(edit out, lattice.vertices[first_vertex + goal.row], arc, goal.brackets, source)
@@ -259,14 +264,14 @@ inline fn Sampler.add_word(
   (before, after) =
     (source.language.phrases.joins[from.join], source.language.phrases.joins[arc.join])
   (kept, kept_size) = (source.line.lattice.line[from.kept_start..], arc.kept_end - from.kept_start)
+  before.lost_start.add_to(edit @words)
+  phrases.add_start(edit @words, kept, kept_size)
+  after.lost_end.add_to(edit @words)
+  after.between.add_to(edit @words)
+
+  out.push(' ')
   before.lost_start.add_to(edit out)
   phrases.add_start(edit out, kept, kept_size)
   after.lost_end.add_to(edit out)
-  after.between.add_to(edit out)
-
-  @tree.push(' ')
-  before.lost_start.add_to(edit @tree)
-  phrases.add_start(edit @tree, kept, kept_size)
-  after.lost_end.add_to(edit @tree)
-  phrases.add_brackets(edit @tree, brackets)
+  phrases.add_brackets(edit out, brackets)
 }
