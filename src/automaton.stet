@@ -51,7 +51,8 @@ pub fn State.has_edges(self) -> Bool { @base != 0 }
 pub type Draft {
   nodes: List<Node> = [],
   links: List<Link> = [],
-  slots: List<u32> = List.filled(64, u32(0)),  // a hash table of indexes into `nodes`, plus 1
+  // a hash table of indexes into `nodes` plus 1, until it's done
+  slots: List<u32> = List.filled(1024, u32(0)),
   root: Int = 0,
 }
 
@@ -63,7 +64,7 @@ fn link(node: Int, byte: u8) -> Link { (u64(node) << 8) | u64(byte) }
 fn target(link: Link) -> Int { Int(link >> 8) }
 
 // `mark` is 0 if no word ends here, or else its value plus 1.
-data Node { hash: u64, mark: u32, first_link: u32, end_link: u32 }
+data Node { hash: u32, mark: u32, first_link: u32, end_link: u32 }
 
 fn Node.word(self) -> u32? {
   if @mark == 0 { none } else { @mark - 1 }
@@ -89,6 +90,7 @@ pub fn Draft.new(words: [Listed]) -> Draft {
 
   draft.close(open[1..previous.size + 1], previous, edit loose)
   draft.root = draft.node(open[0].mark, loose)
+  draft.slots = []
   draft
 }
 
@@ -103,28 +105,40 @@ inline fn Draft.close(edit self, open: [Open], bytes: [u8], edit loose: List<Lin
 
 // Makes one draft of several, whose words aren't empty and begin with different bytes. `new_value`
 // is given a part's index and one of its values.
-pub fn unite(parts: [Draft], new_value: fn(Int, u32) -> u32) -> Draft {
+pub fn unite(take parts: List<Draft>, new_value: fn(Int, u32) -> u32) -> Draft {
+  // In many scripts, all letters begin with the same byte.
+  if parts.size == 1 {
+    var only = parts.remove(0)
+    for edit node in only.nodes {
+      if node.word() is some(value) { node.mark = new_value(0, value) + 1 }
+    }
+
+    return only
+  }
+
   var draft = Draft {}, root_links = List<Link>(), links = List<Link>()
-  for index, part in parts {
-    var new_nodes = List<Int>()
+  for index, part in take parts {
+    var new_nodes = List<u32>()
     for number, node in part.nodes {
       links.clear()
       for each in part.links_of(node) { links.push(link(new_nodes[target(each)], u8.wrap(each))) }
       if number == part.root { root_links.extend(links) }
       mark = if node.word() is some(value) { new_value(index, value) + 1 } else { 0 }
-      new_nodes.push(draft.node(mark, links))
+      new_nodes.push(u32(draft.node(mark, links)))
     }
   }
 
   draft.root = draft.node(0, root_links)
+  draft.slots = []
   draft
 }
 
 // Returns the index of the node that has this mark and these links, adding it if it's new.
 inline fn Draft.node(edit self, mark: u32, links: [Link]) -> Int {
-  var hash = mix(1, mark)
-  for each in links { hash = mix(hash, each) }
+  var mixed = mix(1, mark)
+  for each in links { mixed = mix(mixed, each) }
 
+  hash = u32(mixed >> 32)
   var slot = slot_of(hash, @slots.size)
   while @slots[slot] != 0 {
     known = @nodes[@slots[slot] - 1]
@@ -139,12 +153,12 @@ inline fn Draft.node(edit self, mark: u32, links: [Link]) -> Int {
   @links.extend(links)
   @nodes.push(Node { hash, mark, first_link, end_link: u32(@links.size) })
   @slots[slot] = u32(@nodes.size)
-  if 4 * @nodes.size > @slots.size { @add_slots() }
+  if 2 * @nodes.size > @slots.size { @add_slots() }
   @nodes.size - 1
 }
 
 fn Draft.add_slots(edit self) {
-  @slots = List.filled(4 * @slots.size, u32(0))
+  @slots = List.filled(2 * @slots.size, u32(0))
   for index, known in @nodes {
     var slot = slot_of(known.hash, @slots.size)
     while @slots[slot] != 0 { slot = (slot + 1) & (@slots.size - 1) }
@@ -154,7 +168,7 @@ fn Draft.add_slots(edit self) {
 
 fn mix(hash: u64, more: u64) -> u64 { (hash.rotate_left(29) ^ more) *% 0x9e37_79b9_7f4a_7c15 }
 
-fn slot_of(hash: u64, slots: Int) -> Int { Int(hash.mul_high(u64(slots))) }
+fn slot_of(hash: u32, slots: Int) -> Int { Int((u64(hash) << 32).mul_high(u64(slots))) }
 
 // The states without edges all have base 0.
 type Table {
