@@ -149,12 +149,12 @@ class Author:
         return "".join(done) + text
 
 
-def write(folder, seed=1, verses=20_000, paragraphs=200, chapter_letters=200_000):
+def write(folder, seed=1):
     rng = random.Random(seed)
     words, rules = make_words(rng), joining_rules()
     author = Author(rng, words, rules)
-    lines = [author.line(90) for _ in range(verses)]
-    lines += [author.line(2_000) for _ in range(paragraphs)] + [author.line(chapter_letters)]
+    lines = [author.line(90) for _ in range(20_000)]
+    lines += [author.line(2_000) for _ in range(200)] + [author.line(200_000)]
     files = {
         "words": "".join(f"{form} {' '.join(categories)}\n" for form, categories in words.items()),
         "joins": "".join(f"{ending} + {beginning} -> {written}\n" for ending, beginning, written in rules),

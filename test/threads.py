@@ -32,8 +32,9 @@ def write_language(words, rules):
     Path("grammar").write_text("".join(f"{name} -> {body}\n" for name, body in rules))
 
 
-# Every bracketing is a reading, so there's one pair for every three boundaries.
-n = 200
+# Every bracketing is a reading, so there's one pair for every three boundaries. Threads only share
+# the chart of a line that has over 256 of them.
+n = 400
 write_language([("a", "S")], [("S", "S S")])
 output = check("a" * n, math.comb(2 * n - 2, n - 1) // n)
 assert output[-1].endswith(f" {math.comb(n + 1, 3)} pairs combined"), output[-1]
@@ -55,3 +56,7 @@ def count(names, start, end):
 
 write_language(words, rules)
 check(line, count("S", 0, len(line)))
+
+# This line is long enough to be shared, and too long to count here.
+long_line = "".join(random.Random(2).choices("ab", k=330))
+check(long_line, parse(long_line, 1)[1].split()[0])
