@@ -71,7 +71,7 @@ pub fn Agenda.next(edit self) -> Turn {
 
   // A thread only waits for another that holds work.
   claim if result is :wait { @held > 0 }
-  tested claim (result is :wait) == (old self).must_wait()
+  claim (result is :wait) == (old self).must_wait()
   claim @held == old @held + Int(result is :work(_))
 
   // No stretch is lost or made up.

@@ -24,7 +24,7 @@ pub fn Junction.new(take within: Frozen<Tile>) -> Junction { Junction { within }
 // it. These are one step, so of any two partners just the second to arrive is told of the other.
 pub fn Junction.file(edit self, side: Side, tile: Frozen<Tile>) -> List<Meeting> {
   // The new tile meets all that had been filed on the other side and may have partners for it.
-  tested claim if side is :start {
+  claim if side is :start {
     every left in old @ending {
       not left.may_meet(tile.value) or result.has(Meeting { left, right: tile })
     }

@@ -96,7 +96,7 @@ type Choice = print | chart(Int) | early | write | wait | finished
 // Printing frees memory, and so does finishing a chart. The work that printing waits for is never
 // held back, so the window always gets done.
 fn Schedule.choose(self) -> Choice {
-  tested claim (result is :finished) == (@held == 0 and @awaits_nothing())
+  claim (result is :finished) == (@held == 0 and @awaits_nothing())
 
   if not @is_printing and @parked.has(@printed) { return :print }
   if @charts.find_where(chart => not chart.agenda.must_wait()) is some(index) {
@@ -123,8 +123,8 @@ pub fn Schedule.must_wait(self) -> Bool { @choose() is :wait }
 // Whoever gets a job has to pass its outcome to `finish`, and then ask again.
 pub fn Schedule.next(edit self) -> Turn {
   // Parsing ends just when no thread holds work and none is waiting.
-  tested claim (result is :finished) == (old @held == 0 and (old self).awaits_nothing())
-  tested claim @held == old @held + Int(result is :work(_))
+  claim (result is :finished) == (old @held == 0 and (old self).awaits_nothing())
+  claim @held == old @held + Int(result is :work(_))
 
   job: Job = match @choose() {
     :wait => return :wait
@@ -181,7 +181,7 @@ fn take_writing(edit queue: List<Writing>) -> Writing {
 // soon.
 pub fn Schedule.finish(edit self, take outcome: Outcome) {
   require @held > 0
-  tested claim @held == old @held - 1
+  claim @held == old @held - 1
 
   @held -= 1
   match take outcome {
