@@ -3,12 +3,11 @@
 // A stretch's counts are final once every narrower stretch has been worked on. So the agenda hands
 // out one width at a time, and moves on only when no thread still holds any of it.
 
-// The stretch from vertex `start` to vertex `start + width`.
+// `width` of a line's blocks, from block `start` on. It stands for the tile of the entries that
+// start in its first block and end in its last.
 pub data Stretch { start: Int, width: Int }
 
-pub fn Stretch.end(self) -> Int { @start + @width }
-
-pub fn Stretch.last(self) -> Int { @end() - 1 }
+pub fn Stretch.last(self) -> Int { @start + @width - 1 }
 
 pub data Batch { width: Int, starts: List<Int> }
 
@@ -17,12 +16,8 @@ pub type Turn = work(Batch) | wait | finished
 
 pub type Threads = Int where 1 <= it <= 256
 
-// A batch has at least `min_batch` stretches if that many are ready, since waking a thread takes
-// longer than working on a few.
-pub data Pace { threads: Threads, min_batch: Size = 1 } where min_batch >= 1
-
 pub type Agenda {
-  pace: Pace,
+  threads: Threads,
   pub readonly width: Int = 0,  // the width that's being handed out
   pub readonly ready: List<Int> = [],  // the starts of that width that nobody has taken
   pub readonly later: Map<Int, Set<Int>> = Map(),  // the starts of each wider one
@@ -41,7 +36,7 @@ spec fn Turn.has(self, width: Int, start: Int) -> Bool {
   self is :work(batch) and batch.width == width and batch.starts.has(start)
 }
 
-pub fn Agenda.new(pace: Pace) -> Agenda { Agenda { pace } }
+pub fn Agenda.new(threads: Threads) -> Agenda { Agenda { threads } }
 
 pub fn Agenda.is_finished(self) -> Bool { @held == 0 and @ready.is_empty() and @later.is_empty() }
 
@@ -101,7 +96,7 @@ pub fn Agenda.next(edit self) -> Turn {
   }
 
   // Batches shrink as the width runs out, so that the threads end it together.
-  share = max(@ready.size / (2 * @pace.threads), @pace.min_batch)
+  share = max(@ready.size / (2 * @threads), 1)
   @held += 1
   :work(Batch { width: @width, starts: @ready.split_off(max(@ready.size - share, 0)) })
 }

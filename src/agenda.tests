@@ -1,5 +1,5 @@
 fn one_at_a_time(stretches: [Stretch]) -> Agenda {
-  var agenda = Agenda(Pace { threads: 2, min_batch: 1 })
+  var agenda = Agenda(2)
   for stretch in stretches { agenda.add(stretch) }
   agenda
 }

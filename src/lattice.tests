@@ -1,6 +1,7 @@
 import random
 import ./lexicon
 import ./model { Division }
+import ./joins
 
 fn divide(word_list: Str, joining_rules: Str, line: Str) -> (Lattice, Dictionary) {
   require not line.is_empty()

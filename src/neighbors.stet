@@ -7,8 +7,8 @@ import graph { Graph }
 import ./grammar { Grammar, Label, Side, Symbol }
 
 // What each label can have on one of its sides. A neighbor is a category of words, or, after the
-// last of those, the edge of the line. Neighbor n is bit `n % 64` of `blocks[n / 64][label]`.
-type Table { blocks: List<List<u64>> }
+// last of those, the edge of the line. Neighbor n is bit `n % 64` of `pages[n / 64][label]`.
+type Table { pages: List<List<u64>> }
 
 pub type Neighbors { start: Table, end: Table }
 
@@ -23,9 +23,9 @@ fn Table.new(grammar: Grammar, word_category_count: Size, side: Side) -> Table {
   label_count = grammar.symbols.size
   sources = neighbor_sources(grammar.symbols, side)
   components = sources.strongly_connected_components()
-  blocks = List.filled_by(word_category_count / 64 + 1, block => {
+  pages = List.filled_by(word_category_count / 64 + 1, page => {
     var bits = List<u64>.filled(2 * label_count, 0)
-    for neighbor in 64 * block..min(64 * block + 64, word_category_count + 1) {
+    for neighbor in 64 * page..min(64 * page + 64, word_category_count + 1) {
       node = if neighbor == word_category_count { grammar.start } else { label_count + neighbor }
       bits[node] |= u64(1 << (neighbor % 64))
     }
@@ -33,7 +33,7 @@ fn Table.new(grammar: Grammar, word_category_count: Size, side: Side) -> Table {
     copy sources.gather_bits(components, bits)[..label_count]
   })
 
-  Table { blocks }
+  Table { pages }
 }
 
 // Makes a graph with two nodes for each label. The first stands for its neighbors on this side, and
@@ -62,7 +62,7 @@ fn parts_at(symbol: Symbol, side: Side) -> List<Label> {
 }
 
 fn Table.allows(self, label: Label, neighbors: [Int]) -> Bool {
-  neighbors.any(neighbor => ((@blocks[neighbor / 64][label] >> (neighbor % 64)) & 1) == 1)
+  neighbors.any(neighbor => ((@pages[neighbor / 64][label] >> (neighbor % 64)) & 1) == 1)
 }
 
 // Whether an entry with this label can stand after a word of one of these categories.

@@ -1,5 +1,5 @@
 // Lists the labels that can have each of N, V and the line's edge on this side. Other categories
-// come first, which puts these three at each place around the end of a block.
+// come first, which puts these three at each place around the end of a page.
 fn allowed(rules: Str, side: Side) -> List<Text> {
   others = each(0, 61, 62, 63, 64)
   parsed = grammar.read(rules, List.filled_by(others, n => "X{n}") + ["N", "V"])

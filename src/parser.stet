@@ -4,7 +4,7 @@
 import cores
 import io
 import tasks
-import ./agenda { Pace, Threads }
+import ./agenda { Threads }
 import ./chart { Chart, Junction }
 import ./filler { Filler, Meeting, Sources }
 import ./grammar { Side }
@@ -106,7 +106,7 @@ pub fn answer(
   limits = Limits { backlog: threads * settings.backlog_per_thread, ahead: settings.most_ahead }
   changed = tasks.Notify.new()
   var shared = SharedSchedule {
-    schedule: Schedule(batches.list, batches.longest, Pace { threads }, limits),
+    schedule: Schedule(batches.list, batches.longest, threads, limits),
     changed,
   }
 

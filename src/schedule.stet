@@ -2,7 +2,7 @@
 //
 // Short lines are handed out several at a time. A thread that finds a line to be long hands it
 // back, and all threads then share that line's agenda of tiles, and after that its samples.
-import ./agenda { Agenda, Pace, Stretch }
+import ./agenda { Agenda, Stretch, Threads }
 import ./filler { Meeting }
 import ./line { Line }
 import ./report { Parsed }
@@ -52,7 +52,7 @@ type OpenChart {
 // A window's longest line may take longer than all those after it, so it's begun first. `early` is
 // where it starts, and `early_writing` has its work.
 pub type Schedule {
-  pace: Pace,
+  threads: Threads,
   limits: Limits,
   early: Int?,
   pub readonly held: Size = 0,  // how many jobs have been taken and not finished
@@ -67,7 +67,7 @@ pub type Schedule {
 }
 
 // `batches` have to cover the window in order, and `early` is where one of them starts.
-pub fn Schedule.new(batches: [Lines], early: Int?, pace: Pace, limits: Limits) -> Schedule {
+pub fn Schedule.new(batches: [Lines], early: Int?, threads: Threads, limits: Limits) -> Schedule {
   var writing = List<Writing>(), early_writing = List<Writing>()
   for batch in reverse batches {
     if batch.start == early {
@@ -77,7 +77,7 @@ pub fn Schedule.new(batches: [Lines], early: Int?, pace: Pace, limits: Limits) -
     }
   }
 
-  Schedule { pace, limits, early, writing, early_writing }
+  Schedule { threads, limits, early, writing, early_writing }
 }
 
 fn Writing.place(self) -> Place {
@@ -216,7 +216,7 @@ fn Schedule.queue(edit self, take writing: Writing) {
 }
 
 fn Schedule.open(edit self, take long_line: Frozen<LongLine>) {
-  var agenda = Agenda(@pace)
+  var agenda = Agenda(@threads)
   for blocks in long_line.tiles_with_words { agenda.add(blocks) }
   @charts.push(OpenChart { long_line, agenda, meetings: Map() })
 }

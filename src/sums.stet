@@ -2,7 +2,6 @@
 //
 // Nearly all counts fit in a word, and adding to one takes a multiplication and a test. The rest
 // leave that path, and are added to in place.
-import hint
 import ./bits
 import ./limbs
 import ./tile { Run, Tile, large }
@@ -89,7 +88,6 @@ inline fn add_small(
 }
 
 simd fn Sums.add_large(edit self, label: Int, rows: u64, run: Run, left: Tile, factor: Factor) {
-  hint.no_inline()
   small = [factor.count]
   other = if factor.count < large { small[..] } else { factor.tile.large_number(factor.count) }
   var rest = rows
