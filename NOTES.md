@@ -28,4 +28,8 @@
 - A category on a rule's right side that no word or rule makes is a mistake. One that no rule uses
   only gets a warning, since a word list may serve several grammars.
 - A blank line of the text is skipped, but has a number. A line that isn't UTF-8 ends the run.
-- A short line uses fewer threads than `--threads` allows. Lines are parsed one after another.
+- Several lines are parsed at once, and answered in order. A line of up to 256 boundaries is parsed by
+  one thread, and a short text uses fewer threads than `--threads` allows.
+- A line from a pipe or a terminal is answered without waiting for the next. A file is read ahead.
+- With `--stats` the chart keeps an entry for every rule's right side, which it otherwise skips. The
+  pairs include those that met, but would have made something that can't stand where it is.

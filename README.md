@@ -25,7 +25,7 @@ It reads standard input, or a file that you name, such as `text.txt`. Spaces in 
 |-|-|
 | `-s N`, `--samples N` | Show N readings of each line, spread evenly over all of them (3 by default) |
 | `-t N`, `--threads N` | Use up to N threads, from 1 to 256 (one for each core by default) |
-| `--stats` | Also print how many entries the chart has, and how many pairs were combined |
+| `--stats` | Also print how many entries the chart has, and how many pairs were combined. This is slower |
 
 It exits with 0 if every line has a reading, 1 if some line has none, and 2 for a mistake in a file
 or an option, or if it can't read or write.
@@ -56,36 +56,60 @@ can't be empty, and rules such as `A -> B` and `B -> A` can't go in a circle.
     Predicate -> Verb | Acc Verb
 
 ## How it works
-1. src/lattice.stet undoes the joins, to get a graph in which each path is a division of the line.
-2. Threads take stretches of that graph from a shared agenda (src/agenda.stet), narrowest first, so
-   an entry's count is final before it's combined with anything.
-3. The chart has a locked stripe for each word boundary (src/parser.stet). Filing an entry there and
-   seeing its partners are one step (src/chart.stet), so of any two partners just the second
-   combines them. It multiplies their counts after it has let go of the lock (src/counts.stet).
-4. src/samples.stet finds a reading from its number, without listing the others.
+1. The words and joins are compiled into one small automaton (src/dictionary.stet). Walking it undoes
+   the joins (src/search.stet), and gives a graph in which each path is a division of the line
+   (src/lattice.stet).
+2. The graph's boundaries are taken in blocks of 64. A tile of the chart has the entries that start
+   in one block and end in another, or in the same one (src/tile.stet). One thread fills a tile from
+   the narrower ones (src/filler.stet).
+3. Threads take short lines several at a time, and each fills its own lines' charts. A line of more
+   than 256 boundaries is shared: they take its tiles from one agenda (src/agenda.stet), narrowest
+   first, so an entry's count is final before it's combined with anything.
+4. A shared chart is kept in locked stripes (src/parser.stet). Filing a tile there and seeing its
+   partners are one step (src/chart.stet), so of any two partners just the second puts their meeting
+   on the agenda. No counts are multiplied under a lock.
+5. src/samples.stet finds a reading from its number, without listing the others, and
+   src/schedule.stet puts the answers back in order.
 
-| On a machine with 4 cores | Pairs | 1 thread | 4 threads | Memory |
-|-|-:|-:|-:|-:|
-| The example's language, 480,000 letters in one line | 130,000 | 0.8 s | 0.8 s | 270 MB |
-| 300 words, where every bracketing is a reading | 4.5 million | 0.2 s | 0.1 s | 30 MB |
-| 1,000 such words | 167 million | 17 s | 5.6 s | 340 MB |
-| 1,700 such words | 819 million | | 50 s | 1.3 GB |
+## Speed
+bench/corpus.py writes a corpus with 200,000 forms, 300 joining rules and 50 grammar rules.
+
+    python3 bench/corpus.py tmp/corpus
+    sh bench/time.sh tmp/chart tmp/corpus
+
+| On a machine with 4 cores | 1 thread | 4 threads | Memory |
+|-|-:|-:|-:|
+| That corpus, whose answers come to 82 MB | 1.3 s | 0.35 s | 58 MB |
+| Just its 20,000 verses | | 0.22 s | 19 MB |
+| Just its 200 paragraphs | | 0.09 s | 21 MB |
+| Just its chapter, of 200,000 letters | | 0.15 s | 53 MB |
+| Just reading its language | | 0.02 s | 17 MB |
+| 300 words, where every bracketing is a reading | 0.1 s | 0.1 s | 6 MB |
+| 1,000 such words | 17 s | 6 s | 58 MB |
+
+A word list whose forms share few endings is slower to read: 300,000 random ones take 0.6 s.
 
 ## What's proved, and what isn't
 **Proved**
-- The agenda says that parsing is over just when no work is held and none is waiting, and only tells
-  a thread to wait while some work is held.
-- The agenda loses no stretch, takes each one off as it hands it out, and hands out none while a
+- The threads are told that they're done just when no job is held and none is waiting.
+- A shared line's agenda says that its chart is full just when no tile is held and none is waiting,
+  and only tells a thread to wait while some tile is held.
+- That agenda loses no tile, takes each one off as it hands it out, and hands out none while a
   narrower one is held or waiting.
-- When an entry is filed at a boundary, it's told of all the partners that the boundary holds.
-- The rules that are tried after a word are just those whose ending it has.
+- When a tile is filed at a block, it's told of all the tiles there that are marked as having
+  possible partners for it. Marking them is only tested.
+- Of a join's rules, those that are tried after an ending are just those that fit it. Finding a
+  word's ending, and the joins to ask, is only tested.
 
-**Checked on every run:** that no stretch is added once its width has begun, that no two threads
-hold the same unfinished counts, and that the agenda is finished before a count is reported.
+**Checked on every run:** that no tile is added to an agenda once its width has begun, and that the
+answers that were printed reach the end of the text.
 
 **Only tested**
 - That boundaries stand only where a rule allows, that the count is exact, and that the samples are
   real and distinct. These are compared with a slow model that lists every reading (src/model.tests).
-- That each pair is combined exactly once, that threads wake and stop when they should, and that
-  their number changes nothing. These are tried in simulated orders, and on real threads.
+- Which samples are shown, and the chart's size. These are compared with a plain version of the
+  program (src/plain.tests), and with what it printed for the corpus before it was tuned.
+- That each pair is combined exactly once, that threads wake and stop when they should, that the
+  answers come in order, and that the number of threads changes nothing. These are tried in
+  simulated orders, and on real threads.
 - The arithmetic on large counts, the reading of your files, and the speed on long lines.
