@@ -6,7 +6,7 @@
 // in order of where the second starts, then of the first's number, and then of the second's.
 //
 // A tree can be as deep as its line is long, which is too deep for recursion.
-import big { Nat }
+import big { Nat, limbs_value }
 import ./agenda { Stretch }
 import ./bits
 import ./chart { Chart }
@@ -20,6 +20,8 @@ import ./tile { Tile }
 
 // How many samples a line gets.
 pub fn how_many(count: Nat, wanted: Size) -> Int {
+  claim result == min(count.value(), wanted)
+
   if count.to_u64() is some(few) and few < wanted { Int(few) } else { wanted }
 }
 
@@ -27,11 +29,25 @@ pub fn how_many(count: Nat, wanted: Size) -> Int {
 // differ in little, so the first few would be dull.
 pub fn spread(count: Nat, index: Int, parts: Int) -> List<u64> {
   require 0 <= index < parts
+  claim limbs_value(result) == count.value() * index / parts and limbs.is_trimmed(result)
 
   var number = List<u64>()
   limbs.add_product(edit number, count.limbs, [u64(index)])
   _ = limbs.divide(edit number, [u64(parts)])
   number
+}
+
+// Each of a line's samples has a reading's number, and a later one has a higher number.
+pub proof fn samples_differ(count: Nat, wanted: Size, earlier: Int, later: Int) {
+  require 0 <= earlier <= later < how_many(count, wanted)
+
+  spec parts = how_many(count, wanted)
+  claim limbs_value(spread(count, later, parts)) < count.value()
+  claim if earlier < later {
+    limbs_value(spread(count, earlier, parts)) < limbs_value(spread(count, later, parts))
+  }
+
+  prove if earlier < later { count.value() * earlier + parts <= count.value() * later }
 }
 
 // One of the ways to read a stretch as a label. `number` is below that entry's count, and
