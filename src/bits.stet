@@ -1,5 +1,11 @@
 // Sets of small numbers. Number n is bit `n % 64` of page `n / 64`.
 
+part proofs/bits
+
+pub spec fn contains(pages: [u64], n: Int) -> Bool {
+  0 <= n < 64 * pages.size and has_bit(pages[n / 64], n % 64)
+}
+
 pub inline fn page_of(n: Int) -> Int { n >> 6 }
 
 pub inline fn bit_of(n: Int) -> u64 { u64(1) << (n & 63) }
@@ -7,9 +13,21 @@ pub inline fn bit_of(n: Int) -> u64 { u64(1) << (n & 63) }
 // How many pages it takes to hold the numbers below `count`.
 pub fn pages_for(count: Int) -> Int { count.ceil_div(64) }
 
-pub inline fn has(pages: [u64], n: Int) -> Bool { (pages[page_of(n)] & bit_of(n)) != 0 }
+pub inline fn has(pages: [u64], n: Int) -> Bool {
+  claim result == contains(pages, n)
 
-pub inline fn add(edit pages: [u64], n: Int) { pages[page_of(n)] |= bit_of(n) }
+  proof if 0 <= n < 64 * pages.size { one_bit(pages[page_of(n)], n) }
+  (pages[page_of(n)] & bit_of(n)) != 0
+}
+
+pub inline fn add(edit pages: [u64], n: Int) {
+  claim every other: Int {
+    contains(pages, other) == (other == n or contains(old pages, other))
+  }
+
+  proof if 0 <= n < 64 * pages.size { one_bit(pages[page_of(n)], n) }
+  pages[page_of(n)] |= bit_of(n)
+}
 
 // How many of the page's numbers are below the one that `bit` stands for. It's that number's index
 // in a list that has an item for each of them.

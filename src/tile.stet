@@ -3,6 +3,7 @@
 //
 // An entry is stored as just its count. Sets of labels and of rows say which entries there are, and
 // counting their bits finds one.
+import big { limbs_value }
 import ./agenda { Stretch }
 import ./bits
 
@@ -10,8 +11,38 @@ import ./bits
 // which has the number's size and then its limbs.
 pub const large: u64 = 1 << 63
 
+// Whether this count is small, or has all its limbs among these.
+pub spec fn is_stored(count: u64, limbs: [u64]) -> Bool {
+  count < large or (limbs.get(count - large) is some(size) and count - large + size < limbs.size)
+}
+
+// The number that a count stands for, in a tile that has these limbs.
+pub spec fn value_of(count: u64, limbs: [u64]) -> Int {
+  if count < large { return count }
+  if not is_stored(count, limbs) { return 0 }
+  at = count - large
+  limbs_value(limbs[at + 1..at + 1 + limbs[at]])
+}
+
+// More limbs don't change a count that's already stored.
+pub proof fn stays_stored(limbs: [u64], more: [u64]) {
+  require limbs.is_prefix_of(more)
+  claim every count: u64 {
+    if is_stored(count, limbs) {
+      is_stored(count, more) and value_of(count, more) == value_of(count, limbs)
+    }
+  }
+}
+
 // The entries with one label in one column. Their counts are in order of row from `first` on.
 pub data Run { rows: u64, first: u32 }
+
+// The number that a run has at this row, or 0 if it has no entry there.
+pub spec fn Tile.value_in(self, run: Run, row: Int) -> Int {
+  if not has_bit(run.rows, row) { return 0 }
+  count = @counts.get(run.first + bits.rank(run.rows, bits.bit_of(row))) else return 0
+  value_of(count, @limbs)
+}
 
 // A page of a column's set of labels. Their runs are in order from `first` on.
 pub data Page { labels: u64, first: u32 }
@@ -50,11 +81,15 @@ pub inline fn Tile.find(self, label: Int, row: Int, column: Int, pages: Int) -> 
 
 // Returns the limbs of the entry that has this index.
 pub inline fn Tile.number(self, index: Int) -> [u64] {
+  claim limbs_value(result) == value_of(@counts[index], @limbs)
+
   count = @counts[index]
   if count < large { @counts[index..index + 1] } else { @large_number(count) }
 }
 
 pub inline fn Tile.large_number(self, count: u64) -> [u64] {
+  claim limbs_value(result) == value_of(count, @limbs)
+
   at = Int(count - large)
   @limbs[at + 1..][..Int(@limbs[at])]
 }
@@ -80,6 +115,9 @@ pub inline fn Tile.add_run(
 
 // Stores a large number, and returns its count.
 pub fn Tile.add_number(edit self, number: [u64]) -> u64 {
+  claim is_stored(result, @limbs) and value_of(result, @limbs) == limbs_value(number)
+  claim result == large + old @limbs.size and (old @limbs).is_prefix_of(@limbs)
+
   count = large + u64(@limbs.size)
   @limbs.push(u64(number.size))
   @limbs.extend(number)

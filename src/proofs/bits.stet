@@ -1,0 +1,46 @@
+// What the tricks on a page do to each of its bits.
+part of bits
+
+pub proof fn one_bit(page: u64, n: Int) {
+  require n >= 0
+  claim ((page & bit_of(n)) != 0) == has_bit(page, n % 64)
+  claim every k in 0..64 {
+    has_bit(page | bit_of(n), k) == (has_bit(page, k) or k == n % 64)
+  }
+
+  claim every k in 0..64 {
+    has_bit(page & ~bit_of(n), k) == (has_bit(page, k) and k != n % 64)
+  }
+}
+
+pub proof fn each_bit(a: u64, b: u64) {
+  claim every k in 0..64 { has_bit(a | b, k) == (has_bit(a, k) or has_bit(b, k)) }
+  claim every k in 0..64 { has_bit(a & b, k) == (has_bit(a, k) and has_bit(b, k)) }
+}
+
+// A step of a loop over a page's bits.
+pub proof fn lowest_bit(page: u64) {
+  require page != 0
+
+  spec first = page.trailing_zeros()
+  claim first < 64 and has_bit(page, first) and lowest(page) == bit_of(first)
+  claim page ^ lowest(page) == without_lowest(page)
+  claim every k in 0..64 {
+    has_bit(without_lowest(page), k) == (has_bit(page, k) and k != first)
+  }
+
+  claim every k in 0..first { not has_bit(page, k) }
+}
+
+// Whether `rest` is `page` without some of its lowest bits.
+pub spec fn is_rest(page: u64, rest: u64) -> Bool { rest == page & ~(lowest(rest) -% 1) }
+
+// A loop over a page's bits meets them in order of rank.
+pub proof fn next_rank(page: u64, rest: u64) {
+  require rest != 0, is_rest(page, rest)
+  claim is_rest(page, without_lowest(rest)) and has_bit(page, rest.trailing_zeros())
+  claim rank(page, lowest(rest)) < page.count_ones() by { cases rest.trailing_zeros() }
+  claim rank(page, lowest(without_lowest(rest))) == rank(page, lowest(rest)) + 1 by {
+    cases rest.trailing_zeros()
+  }
+}
