@@ -43,10 +43,13 @@ pub fn Filler.new(plan: Plan) -> Filler { Filler { sums: Sums(plan.roles.size) }
 // `sources` is none just if the tile lies within one block.
 pub fn Filler.fill(edit self, line: Line, plan: Plan, blocks: Stretch, sources: Sources?) -> Tile {
   require (sources is none) == (blocks.width == 1)
+  claim result.is_marked(plan) and result.blocks == blocks
 
   @begin(line, plan, blocks)
   @fill_columns(line, plan, sources)
+  spec filled = @tile
   @tile.runs.push(Run { rows: 0, first: 0 })
+  proof tile.keeps_runs(filled, @tile, plan)
   Tile {
     blocks,
     pages: @tile.pages,
@@ -61,6 +64,8 @@ pub fn Filler.fill(edit self, line: Line, plan: Plan, blocks: Stretch, sources: 
 }
 
 simd fn Filler.begin(edit self, line: Line, plan: Plan, blocks: Stretch) {
+  claim @tile.is_marked(plan) and @tile.blocks == blocks
+
   @tile.pages.clear()
   @tile.runs.clear()
   @tile.limbs.clear()
@@ -94,12 +99,19 @@ simd fn Filler.begin(edit self, line: Line, plan: Plan, blocks: Stretch) {
 }
 
 simd fn Filler.fill_columns(edit self, line: Line, plan: Plan, sources: Sources?) {
+  proved require @tile.is_marked(plan)
+  claim @tile.is_marked(plan) and @tile.blocks == old @tile.blocks
+
   blocks = @tile.blocks
   may_start = line.may_start[line.first_vertex(blocks.start) * plan.pages..]
   first_column = line.first_vertex(blocks.last())
   for column in 0..line.end_vertex(blocks.last()) - first_column {
+    invariant @tile.is_marked(plan) and @tile.blocks == blocks
+
     may_end = line.may_end.chunk(first_column + column, plan.pages)
     for page, allowed in may_end {
+      invariant @tile.is_marked(plan) and @tile.blocks == blocks
+
       var next = @last_words[column]
       while next != no_word {
         word = @words[next]
@@ -108,7 +120,9 @@ simd fn Filler.fill_columns(edit self, line: Line, plan: Plan, sources: Sources?
         next = word.next
       }
 
+      spec before = @tile
       @tile.pages.push(Page { labels: 0, first: 0 })
+      proof tile.keeps_runs(before, @tile, plan)
     }
 
     if sources is some(known) {
@@ -224,8 +238,13 @@ inline fn Filler.finish_column(
   may_end: [u64],
   plan: Plan,
 ) {
+  proved require @tile.is_marked(plan)
+  claim @tile.is_marked(plan) and @tile.blocks == old @tile.blocks
+
   var page = 0, settled = 0
   while page < plan.pages {
+    invariant @tile.is_marked(plan) and @tile.blocks == old @tile.blocks
+
     waiting = @sums.labels[page]
     if waiting == 0 {
       page += 1
@@ -246,7 +265,7 @@ inline fn Filler.finish_column(
     if run.rows == 0 { continue }
 
     @entry_count += run.rows.count_ones()
-    @tile.add_run(label, column, run, role.is_left, not role.pairings.is_empty(), plan.pages)
+    @tile.add_run(label, column, run, plan)
     for parent in role.parents[role.circular_parents..] {
       if bits.has(may_end, parent) {
         @sums.add_run(parent, run, @tile, Factor { count: 1, tile: @tile })

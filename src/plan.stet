@@ -20,7 +20,7 @@ pub data Role {
   circular_parents: Size,
   pairings: List<Pairing>,
   circular_pairings: Size,
-  is_left: Bool,           // whether it can have a partner after it
+  is_left: Bool = false,   // whether it can have a partner after it
   ends_with_itself: Bool,  // and is in no circle with others
   circle_start: Size,
   circle_end: Size,  // 0 if it's in no circle with others
@@ -44,6 +44,23 @@ pub type Plan {
   pub readonly may_follow: List<u64> = [],  // the labels that can stand after such a word
   pub readonly may_precede: List<u64> = [],
 }
+  claim 0 <= @roles.size <= 64 * @pages and @right_labels.size == @pages
+  // Both labels of every pair are known to be such, since only their entries are looked at.
+  claim every role in @roles {
+    every pairing in role.pairings { @is_left(pairing.partner) }
+  }
+  claim every label: Int { bits.contains(@right_labels, label) == @is_right(label) }
+
+// Whether a label can have a partner after it.
+pub spec fn Plan.is_left(self, label: Int) -> Bool {
+  @roles.get(label) is some(role) and role.is_left
+}
+
+pub spec fn Plan.is_right(self, label: Int) -> Bool { not @pairings_of(label).is_empty() }
+
+pub spec fn Plan.pairings_of(self, label: Int) -> [Pairing] {
+  if @roles.get(label) is some(role) { role.pairings } else { [] }
+}
 
 pub fn Plan.new(
   grammar: Grammar,
@@ -58,21 +75,22 @@ pub fn Plan.new(
   var numbers = List<u32?>.filled(symbols.size, none)
   for number, label in kept { numbers[label] = u32(number) }
 
-  pages = bits.pages_for(kept.size)
-  var plan = Plan {
-    start: number_of(numbers, grammar.start),
-    pages,
-    right_labels: List.filled(pages, u64(0)),
+  var roles = List<Role>(), nodes = List<Node>()
+  for circle in circles {
+    start = roles.size
+    for label in circle {
+      roles.push(role_of(symbols, label, numbers, start, start + circle.size))
+      nodes.push(node_of(symbols, label, numbers, label < word_category_count))
+    }
   }
 
-  for circle in circles {
-    start = plan.roles.size
-    for label in circle {
-      role = role_of(symbols, label, numbers, start, start + circle.size)
-      if not role.pairings.is_empty() { bits.add(edit plan.right_labels, plan.roles.size) }
-      plan.roles.push(role)
-      plan.nodes.push(node_of(symbols, label, numbers, label < word_category_count))
-    }
+  mark_left_labels(edit roles)
+  var plan = Plan {
+    start: number_of(numbers, grammar.start),
+    pages: bits.pages_for(roles.size),
+    right_labels: right_labels_of(roles),
+    roles,
+    nodes,
   }
 
   neighbors = Neighbors(grammar, word_category_count)
@@ -85,6 +103,57 @@ pub fn Plan.new(
   }
 
   plan
+}
+
+fn mark_left_labels(edit roles: [Role]) {
+  claim every role in roles {
+    every pairing in role.pairings {
+      pairing.partner < roles.size and roles[pairing.partner].is_left
+    }
+  }
+
+  for label in 0..roles.size {
+    invariant every each in 0..roles.size { roles[each].pairings == (old roles)[each].pairings }
+    invariant every each in 0..label {
+      every pairing in roles[each].pairings {
+        pairing.partner < roles.size and roles[pairing.partner].is_left
+      }
+    }
+
+    for at, pairing in copy roles[label].pairings {
+      invariant every each in 0..roles.size { roles[each].pairings == (old roles)[each].pairings }
+      invariant every each in 0..label {
+        every earlier in roles[each].pairings {
+          earlier.partner < roles.size and roles[earlier.partner].is_left
+        }
+      }
+
+      invariant every earlier in roles[label].pairings[..at] {
+        earlier.partner < roles.size and roles[earlier.partner].is_left
+      }
+
+      roles[pairing.partner].is_left = true
+    }
+  }
+}
+
+fn right_labels_of(roles: [Role]) -> List<u64> {
+  claim result.size == bits.pages_for(roles.size)
+  claim every label: Int {
+    bits.contains(result, label)
+      == (0 <= label < roles.size and not roles[label].pairings.is_empty())
+  }
+
+  var set = List.filled(bits.pages_for(roles.size), u64(0))
+  for label, role in roles {
+    invariant every each: Int {
+      bits.contains(set, each) == (0 <= each < label and not roles[each].pairings.is_empty())
+    }
+
+    if not role.pairings.is_empty() { bits.add(edit set, label) }
+  }
+
+  set
 }
 
 // Whether this is a sequence that a plan can leave out.
@@ -136,7 +205,6 @@ fn role_of(
     parents,
     circular_pairings,
     pairings,
-    is_left: not symbols[label].partners_after.is_empty(),
     ends_with_itself: is_alone and circular_pairings > 0,
     circle_start: start,
     circle_end: if is_alone { 0 } else { end },

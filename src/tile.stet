@@ -6,6 +6,7 @@
 import big { limbs_value }
 import ./agenda { Stretch }
 import ./bits
+import ./plan { Plan }
 
 // A count below this is the number itself. Any other is this plus an index into its tile's `limbs`,
 // which has the number's size and then its limbs.
@@ -59,6 +60,48 @@ pub data Tile {
   pairs: Int = 0,           // how many were combined to make the entries
 }
 
+// The run with this label in this column. `pages` is how many each column has.
+pub spec fn Tile.run_at(self, label: Int, column: Int, pages: Int) -> Run {
+  run_in(@pages, @runs, label, column, pages)
+}
+
+spec fn run_in(all: [Page], runs: [Run], label: Int, column: Int, pages: Int) -> Run {
+  empty = Run { rows: 0, first: 0 }
+  if not (0 <= label < 64 * pages and 0 <= column < 64) { return empty }
+  page = all.get(column * pages + label / 64) else return empty
+  if not has_bit(page.labels, label % 64) { return empty }
+  runs.get(page.first + bits.rank(page.labels, bits.bit_of(label % 64))) else empty
+}
+
+// Whether the sets that sum up a tile's entries leave none out. Partners are found by those alone.
+pub spec fn Tile.is_marked(self, plan: Plan) -> Bool {
+  (every page in @pages {
+    page.labels == 0 or page.first + page.labels.count_ones() <= @runs.size
+  })
+    and every label: Int, column: Int {
+      spec rows = @run_at(label, column, plan.pages).rows
+      (rows != 0) == has_bit(@columns.get(label) else 0, column)
+        and (rows == 0 or not plan.is_left(label) or has_bit(@open_columns, column))
+        and (not plan.is_right(label)
+          or every row in 0..64 { not has_bit(rows, row) or has_bit(@open_rows, row) })
+    }
+}
+
+// Empty pages and spare runs at the end change no entry.
+pub proof fn keeps_runs(before: Tile, after: Tile, plan: Plan) {
+  require before.is_marked(plan),
+    before.runs.is_prefix_of(after.runs),
+    before.pages.is_prefix_of(after.pages)
+  require every at in before.pages.size..after.pages.size { after.pages[at].labels == 0 }
+  claim every label: Int, column: Int {
+    after.run_at(label, column, plan.pages) == before.run_at(label, column, plan.pages)
+  } by {
+    if before.pages.get(column * plan.pages + label / 64) is some(page) and label >= 0 {
+      bits.rank_is_below(page.labels, label % 64)
+    }
+  }
+}
+
 // Returns the run of a label that's on this page.
 pub inline fn Tile.run(self, page: Page, label_bit: u64) -> Run {
   @runs[page.first + bits.rank(page.labels, label_bit)]
@@ -95,22 +138,63 @@ pub inline fn Tile.large_number(self, count: u64) -> [u64] {
 }
 
 // Adds a run to the last column, after those of lower labels. Its counts are here already.
-pub inline fn Tile.add_run(
-  edit self,
-  label: Int,
-  column: Int,
-  run: Run,
-  is_left: Bool,
-  is_right: Bool,
-  pages: Int,
-) {
-  edit page = @pages[column * pages + bits.page_of(label)]
-  page.first = u32(@runs.size - page.labels.count_ones())
+pub inline fn Tile.add_run(edit self, label: Int, column: Int, run: Run, plan: Plan) {
+  require run.rows != 0 and 0 <= column < 64
+  claim if (old self).is_marked(plan) { @is_marked(plan) }
+  claim if (old self).is_marked(plan) {
+    every each: Int, at: Int {
+      @run_at(each, at, plan.pages)
+        == if each == label and at == column {
+          run
+        } else {
+          (old self).run_at(each, at, plan.pages)
+        }
+    }
+  }
+
+  role = plan.roles[label]
+  (is_left, is_right) = (role.is_left, not role.pairings.is_empty())
+  edit page = @pages[column * plan.pages + bits.page_of(label)]
+  first = u32(@runs.size - page.labels.count_ones())
+  if (page.labels >= bits.bit_of(label)) | ((page.labels != 0) & (page.first != first)) {
+    panic("a label is finished once, and after all that are lower")
+  }
+
+  proof bits.new_highest(page.labels, label % 64)
+  proof bits.one_bit(page.labels, label)
+  proof if label < @columns.size { bits.one_bit(@columns[label], column) }
+  proof bits.one_bit(@open_columns, column)
+  page.first = first
   page.labels |= bits.bit_of(label)
   @runs.push(run)
   @columns[label] |= bits.bit_of(column)
   @open_columns |= u64(is_left) << column
+  proof bits.each_bit(@open_rows, run.rows)
+  prove run.rows & (0 -% u64(is_right)) == if is_right { run.rows } else { 0 }
   @open_rows |= run.rows & (0 -% u64(is_right))
+  prove every each: Int, at: Int {
+    if (old self).is_marked(plan) {
+      @run_at(each, at, plan.pages)
+        == if each == label and at == column {
+          run
+        } else {
+          (old self).run_at(each, at, plan.pages)
+        }
+    }
+  } by {
+    places_differ(column, label / 64, at, each / 64, plan.pages)
+    if (old @pages).get(at * plan.pages + each / 64) is some(other) and each >= 0 {
+      bits.rank_is_below(other.labels, each % 64)
+    }
+  }
+}
+
+proof fn places_differ(column: Int, page: Int, other_column: Int, other_page: Int, pages: Int) {
+  claim if 0 <= page < pages
+      and 0 <= other_page < pages
+      and column * pages + page == other_column * pages + other_page {
+    column == other_column
+  }
 }
 
 // Stores a large number, and returns its count.
@@ -127,3 +211,26 @@ pub fn Tile.add_number(edit self, number: [u64]) -> u64 {
 // Whether an entry of this tile may end where a partner in `next` starts. `next` has to start in
 // the block where this one ends.
 pub fn Tile.may_meet(self, next: Tile) -> Bool { (@open_columns & next.open_rows) != 0 }
+
+// Two tiles may meet whenever an entry of one has a partner in the other. Here the right entry has
+// `label`, and goes from `middle` to `column`.
+pub proof fn partners_may_meet(
+  left: Tile,
+  right: Tile,
+  plan: Plan,
+  label: Int,
+  middle: Int,
+  column: Int,
+) {
+  require left.is_marked(plan), right.is_marked(plan)
+  require has_bit(right.run_at(label, column, plan.pages).rows, middle)
+  require any pairing in plan.pairings_of(label) {
+    left.run_at(pairing.partner, middle, plan.pages).rows != 0
+  }
+
+  claim left.may_meet(right)
+
+  prove has_bit(left.open_columns, middle)
+
+  bits.each_bit(left.open_columns, right.open_rows)
+}

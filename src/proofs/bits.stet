@@ -44,3 +44,25 @@ pub proof fn next_rank(page: u64, rest: u64) {
     cases rest.trailing_zeros()
   }
 }
+
+pub proof fn rank_is_below(page: u64, k: Int) {
+  require 0 <= k < 64
+  claim if has_bit(page, k) { rank(page, bit_of(k)) < page.count_ones() } by { cases k }
+}
+
+// A bit that's above all the others comes last, and leaves their ranks alone.
+pub proof fn new_highest(page: u64, k: Int) {
+  require 0 <= k < 64, page < bit_of(k)
+
+  spec more = page | bit_of(k)
+  claim rank(more, bit_of(k)) == page.count_ones() and not has_bit(page, k)
+  claim more.count_ones() == page.count_ones() + 1 by { cases k }
+  claim every j in 0..64 {
+    if has_bit(page, j) { rank(more, bit_of(j)) == rank(page, bit_of(j)) }
+  }
+
+  prove more & (bit_of(k) -% 1) == page
+  prove every j in 0..64 {
+    if has_bit(page, j) { more & (bit_of(j) -% 1) == page & (bit_of(j) -% 1) }
+  }
+}
