@@ -8,7 +8,8 @@
 import ./agenda { Stretch }
 import ./bits
 import ./line { Line }
-import ./plan { Pairing, Plan, Role }
+import ./pairs { combine_entry, combine_run, combine_tiles, from_tiles, has_grown }
+import ./plan { Plan, Role }
 import ./sums { Factor, Sums }
 import ./tile { Page, Run, Tile }
 
@@ -142,91 +143,40 @@ simd fn Filler.combine_finished(
   may_end: [u64],
   plan: Plan,
 ) {
-  for meeting in sources.meetings {
-    @tile.pairs += combine_tiles(
-      edit @sums,
-      meeting.left.value,
-      meeting.right.value,
-      column,
+  spec labels = 64 * plan.pages
+  proved require @tile.is_marked(plan)
+  claim if every meeting in sources.meetings { meeting.left.is_marked(plan) } {
+    has_grown(
+      @sums,
+      old @sums,
       may_end,
-      plan,
+      (label, row) => sources.meetings.sum(
+        meeting => from_tiles(
+          label, row, meeting.left.value, meeting.right.value, column, plan, labels,
+        )
+      ) + from_tiles(label, row, old @tile, sources.last.value, column, plan, labels),
     )
   }
 
-  @tile.pairs += combine_tiles(edit @sums, @tile, sources.last.value, column, may_end, plan)
-}
-
-// Combines each entry in one column of `right` with all its partners in `left`, and returns how
-// many pairs that was.
-inline fn combine_tiles(
-  edit sums: Sums,
-  left: Tile,
-  right: Tile,
-  column: Int,
-  may_end: [u64],
-  plan: Plan,
-) -> Int {
   var pairs = 0
-  for index, page in right.pages.chunk(column, plan.pages) {
-    var labels = page.labels & plan.right_labels[index]
-    while labels != 0 {
-      run = right.run(page, bits.lowest(labels))
-      if (run.rows & left.open_columns) != 0 {
-        pairings = plan.roles[64 * index + labels.trailing_zeros()].pairings[..]
-        pairs += combine_run(edit sums, run, right, pairings, left, may_end)
-      }
-
-      labels = bits.without_lowest(labels)
-    }
-  }
-
-  pairs
-}
-
-// Combines each entry in a run of `right` with its partners in `left`, and returns how many pairs
-// that was.
-inline fn combine_run(
-  edit sums: Sums,
-  run: Run,
-  right: Tile,
-  pairings: [Pairing],
-  left: Tile,
-  may_end: [u64],
-) -> Int {
-  var pairs = 0
-  for pairing in pairings {
-    var middles = run.rows & left.columns[pairing.partner]
-    while middles != 0 {
-      count = right.counts[run.first + bits.rank(run.rows, bits.lowest(middles))]
-      pairs += combine(
-        edit sums,
-        Factor { count, tile: right },
-        pairing,
-        left,
-        middles.trailing_zeros(),
+  for done, meeting in sources.meetings {
+    invariant if every each in sources.meetings { each.left.is_marked(plan) } {
+      has_grown(
+        @sums,
+        old @sums,
         may_end,
+        (label, row) => sources.meetings[..done].sum(
+          each => from_tiles(label, row, each.left.value, each.right.value, column, plan, labels)
+        ),
       )
-      middles = bits.without_lowest(middles)
     }
+
+    (left, right) = (meeting.left.value, meeting.right.value)
+    pairs += combine_tiles(edit @sums, left, right, column, may_end, plan)
   }
 
-  pairs
-}
-
-// Combines an entry with the partners that end at this column of `left`, and returns how many there
-// are. What they make is left out if it can't stand there.
-inline fn combine(
-  edit sums: Sums,
-  entry: Factor,
-  pairing: Pairing,
-  left: Tile,
-  column: Int,
-  may_end: [u64],
-) -> Int {
-  page = left.pages[column * may_end.size + bits.page_of(pairing.partner)]
-  partners = left.run(page, bits.bit_of(pairing.partner))
-  if bits.has(may_end, pairing.result) { sums.add_run(pairing.result, partners, left, entry) }
-  partners.rows.count_ones()
+  pairs += combine_tiles(edit @sums, @tile, sources.last.value, column, may_end, plan)
+  @tile.pairs += pairs
 }
 
 // Moves each label's counts to the tile, and adds them to the later labels that they help to make.
@@ -303,24 +253,6 @@ inline fn Filler.settle_label(
       may_end,
     )
   }
-}
-
-inline fn combine_entry(
-  edit sums: Sums,
-  entry: Factor,
-  row: Int,
-  pairings: [Pairing],
-  left: Tile,
-  may_end: [u64],
-) -> Int {
-  var pairs = 0
-  for pairing in pairings {
-    if (left.columns[pairing.partner] & bits.bit_of(row)) != 0 {
-      pairs += combine(edit sums, entry, pairing, left, row, may_end)
-    }
-  }
-
-  pairs
 }
 
 // Applies the rules by which the labels from `start` up to `end` end with each other. They're in

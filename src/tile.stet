@@ -73,15 +73,26 @@ spec fn run_in(all: [Page], runs: [Run], label: Int, column: Int, pages: Int) ->
   runs.get(page.first + bits.rank(page.labels, bits.bit_of(label % 64))) else empty
 }
 
+// The number of the entry with this label, row and column, or 0 if there's none.
+pub spec fn Tile.value_at(self, label: Int, row: Int, column: Int, pages: Int) -> Int {
+  @value_in(@run_at(label, column, pages), row)
+}
+
+pub spec fn Tile.lists_its_columns(self, pages: Int) -> Bool {
+  every label: Int, column: Int {
+    (@run_at(label, column, pages).rows != 0) == has_bit(@columns.get(label) else 0, column)
+  }
+}
+
 // Whether the sets that sum up a tile's entries leave none out. Partners are found by those alone.
 pub spec fn Tile.is_marked(self, plan: Plan) -> Bool {
   (every page in @pages {
     page.labels == 0 or page.first + page.labels.count_ones() <= @runs.size
   })
+    and @lists_its_columns(plan.pages)
     and every label: Int, column: Int {
       spec rows = @run_at(label, column, plan.pages).rows
-      (rows != 0) == has_bit(@columns.get(label) else 0, column)
-        and (rows == 0 or not plan.is_left(label) or has_bit(@open_columns, column))
+      (rows == 0 or not plan.is_left(label) or has_bit(@open_columns, column))
         and (not plan.is_right(label)
           or every row in 0..64 { not has_bit(rows, row) or has_bit(@open_rows, row) })
     }

@@ -66,3 +66,9 @@ pub proof fn new_highest(page: u64, k: Int) {
     if has_bit(page, j) { more & (bit_of(j) -% 1) == page & (bit_of(j) -% 1) }
   }
 }
+
+pub proof fn first_bit(page: u64) {
+  spec first = page.trailing_zeros()
+  claim if page == 0 { first == 64 } else { has_bit(page, first) }
+  claim every k in 0..first { not has_bit(page, k) }
+}
