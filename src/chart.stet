@@ -11,14 +11,29 @@ import ./plan { Plan }
 import ./tile { Tile }
 
 // `within` lies within the junction's block. The lists have the tiles that span several blocks,
-// narrowest first.
+// narrowest first. `met` has all the meetings that `file` has returned.
 pub type Junction {
   pub readonly within: Frozen<Tile>,
   starting: List<Frozen<Tile>> = [],
   ending: List<Frozen<Tile>> = [],
+  met: ProofOnly<List<Meeting>> = proof_only([]),
 }
+  // Each two tiles here have met exactly once if they may have partners, and otherwise never.
+  // `tile.partners_may_meet` shows that those that do have partners are among them.
+  claim every meeting: Meeting {
+    @met.count_of(meeting)
+      == if meeting.left.may_meet(meeting.right.value) {
+        @ending.count_of(meeting.left) * @starting.count_of(meeting.right)
+      } else {
+        0
+      }
+  }
 
-pub fn Junction.new(take within: Frozen<Tile>) -> Junction { Junction { within } }
+pub fn Junction.new(take within: Frozen<Tile>) -> Junction {
+  claim result.starting.is_empty() and result.ending.is_empty() and result.met.is_empty()
+
+  Junction { within }
+}
 
 // Files a tile that starts or ends here, and returns its meetings with those that were here before
 // it. These are one step, so of any two partners just the second to arrive is told of the other.
@@ -34,17 +49,48 @@ pub fn Junction.file(edit self, side: Side, tile: Frozen<Tile>) -> List<Meeting>
     }
   }
 
+  // It's filed once itself, so later tiles will meet it.
+  claim @starting == old @starting + if side is :start { [tile] } else { [] }
+  claim @ending == old @ending + if side is :end { [tile] } else { [] }
+  claim @met == old @met + result and @within == old @within
+
   var meetings = List<Meeting>()
   match side {
     :start => {
-      for left in @ending {
+      for done, left in @ending {
+        invariant every each in @ending[..done] {
+          not each.may_meet(tile.value) or meetings.has(Meeting { left: each, right: tile })
+        }
+
+        invariant every each: Meeting {
+          meetings.count_of(each)
+            == if each.right == tile and each.left.may_meet(tile.value) {
+              @ending[..done].count_of(each.left)
+            } else {
+              0
+            }
+        }
+
         if left.may_meet(tile.value) { meetings.push(Meeting { left, right: tile }) }
       }
 
       @starting.push(tile)
     }
     :end => {
-      for right in @starting {
+      for done, right in @starting {
+        invariant every each in @starting[..done] {
+          not tile.may_meet(each.value) or meetings.has(Meeting { left: tile, right: each })
+        }
+
+        invariant every each: Meeting {
+          meetings.count_of(each)
+            == if each.left == tile and tile.may_meet(each.right.value) {
+              @starting[..done].count_of(each.right)
+            } else {
+              0
+            }
+        }
+
         if tile.may_meet(right.value) { meetings.push(Meeting { left: tile, right }) }
       }
 
@@ -52,36 +98,66 @@ pub fn Junction.file(edit self, side: Side, tile: Frozen<Tile>) -> List<Meeting>
     }
   }
 
+  @met = proof_only(@met + meetings)
   meetings
 }
 
 pub data Chart { junctions: List<Junction> }
 
-// Fills the chart of a line that's too short to be worth sharing out.
-pub fn Chart.filled_alone(line: Line, plan: Plan, edit filler: Filler) -> Chart {
-  var chart = Chart { junctions: [] }
-  for start in 0..line.block_count() {
-    within = Frozen.of(filler.fill(line, plan, Stretch { start, width: 1 }, none))
-    chart.junctions.push(Junction { within })
+// A chart that one thread is filling. `found` has the meetings at all its junctions.
+type Unshared { junctions: List<Junction>, found: List<Meeting> = [] }
+  claim every meeting: Meeting { @found.count_of(meeting) == times_met(@junctions, meeting) }
+
+spec fn times_met(junctions: [Junction], meeting: Meeting) -> Int {
+  junctions.sum(junction => junction.met.count_of(meeting))
+}
+
+fn Unshared.file(edit self, tile: Frozen<Tile>) {
+  // A tile is filed once at each of its ends, and nowhere else.
+  claim @junctions.size == old @junctions.size
+  claim every block, had in old @junctions {
+    @junctions[block].starting
+        == had.starting + (if block == tile.blocks.start { [tile] } else { [] })
+      and @junctions[block].ending
+        == had.ending + (if block == tile.blocks.last() { [tile] } else { [] })
   }
 
+  @found.append(@junctions[tile.blocks.last()].file(:end, tile))
+  @found.append(@junctions[tile.blocks.start].file(:start, tile))
+}
+
+fn Unshared.sources(self, blocks: Stretch) -> Sources {
+  // A tile is made from just the meetings that span its blocks, each as often as it took place.
+  claim every meeting: Meeting {
+    result.meetings.count_of(meeting)
+      == if meeting.spans(blocks) { times_met(@junctions, meeting) } else { 0 }
+  }
+
+  Sources {
+    first: @junctions[blocks.start].within,
+    last: @junctions[blocks.last()].within,
+    meetings: @found.filter(meeting => meeting.blocks() == blocks),
+  }
+}
+
+// Fills the chart of a line that's too short to be worth sharing out.
+pub fn Chart.filled_alone(line: Line, plan: Plan, edit filler: Filler) -> Chart {
+  var junctions = List<Junction>()
+  for start in 0..line.block_count() {
+    invariant every junction in junctions { junction.met.is_empty() }
+
+    junctions.push(Junction(Frozen.of(filler.fill(line, plan, Stretch { start, width: 1 }, none))))
+  }
+
+  var chart = Unshared { junctions }
   for width in 2..=line.block_count() {
     for start in 0..=line.block_count() - width {
       blocks = Stretch { start, width }
-      var meetings = List<Meeting>()
-      _ = chart.any_meeting(blocks, (left, right) => {
-        meetings.push(Meeting { left, right })
-        false
-      })
-
-      sources = Sources { first: chart.within(start), last: chart.within(blocks.last()), meetings }
-      tile = Frozen.of(filler.fill(line, plan, blocks, sources))
-      chart.junctions[start].starting.push(tile)
-      chart.junctions[blocks.last()].ending.push(tile)
+      chart.file(Frozen.of(filler.fill(line, plan, blocks, chart.sources(blocks))))
     }
   }
 
-  chart
+  Chart { junctions: chart.junctions }
 }
 
 pub fn Chart.within(self, block: Int) -> read Frozen<Tile> { @junctions[block].within }

@@ -18,7 +18,14 @@ pub data Meeting { left: Frozen<Tile>, right: Frozen<Tile> }
 
 // The blocks of the tile whose entries this meeting adds to.
 pub fn Meeting.blocks(self) -> Stretch {
+  claim @spans(result)
+
   Stretch { start: @left.blocks.start, width: @left.blocks.width + @right.blocks.width - 1 }
+}
+
+pub spec fn Meeting.spans(self, blocks: Stretch) -> Bool {
+  blocks.start == @left.blocks.start
+    and blocks.width == @left.blocks.width + @right.blocks.width - 1
 }
 
 // What a tile that spans several blocks is made from. `first` and `last` are the tiles that lie

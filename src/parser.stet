@@ -271,6 +271,25 @@ fn Desk.fill(
   context: Context,
   edit found: List<Meeting>,
 ) {
+  spec wanted = (old order).blocks
+
+  // A tile that spans several blocks and has entries is filed once at each of its ends.
+  claim before Stripes.file(stripe, block, side, tile) {
+    block.at == long_line.span.start
+      and block.index == wanted.start + (if side is :start { 0 } else { wanted.width - 1 })
+      and stripe == block.at + block.index
+      and last Filler.fill returned filled
+      and filled == tile.value
+  }
+
+  claim Stripes.file(side: :start).calls.size <= 1 and Stripes.file(side: :end).calls.size <= 1
+  claim wanted.width == 1
+    or (last Filler.fill returned filled and filled.counts.is_empty())
+    or (Stripes.file(side: :start) called and Stripes.file(side: :end) called)
+
+  // None of its meetings is lost or repeated.
+  claim found == old found + Stripes.file.calls.flat_map(call => call.result else [])
+
   (blocks, at) = (order.blocks, long_line.span.start)
   (first, last) = (Block { at, index: blocks.start }, Block { at, index: blocks.last() })
   if blocks.width == 1 {
