@@ -27,7 +27,7 @@ pub type Agenda {
   claim every i in 0..@ready.size, j in 0..i { @ready[i] != @ready[j] }
 
 // Whether a stretch has been added, and not yet handed out.
-spec fn Agenda.awaits(self, width: Int, start: Int) -> Bool {
+pub spec fn Agenda.awaits(self, width: Int, start: Int) -> Bool {
   (width == @width and @ready.has(start))
     or (@later.get(width) is some(starts) and starts.has(start))
 }
@@ -77,6 +77,9 @@ pub fn Agenda.next(edit self) -> Turn {
   // A stretch that's handed out is off the agenda, and its width can't be added again.
   claim every width: Int, start: Int { not (result.has(width, start) and @awaits(width, start)) }
   claim @width >= old @width
+  claim if result is :work(batch) {
+    every i in 0..batch.starts.size, j in 0..i { batch.starts[i] != batch.starts[j] }
+  }
 
   // No stretch is handed out while a narrower one is held or waiting.
   claim if old @held > 0 { @width == old @width }

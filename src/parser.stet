@@ -11,9 +11,10 @@ import ./grammar { Side }
 import ./language { Language }
 import ./lattice { Divider, Undividable }
 import ./line { BlockSize, Line }
+import ./open_chart { LongLine, Order }
 import ./report { Parsed }
 import ./samples { Sampler }
-import ./schedule { Job, Limits, LongLine, Order, Outcome, Piece, Place, Schedule, Turn, Writing }
+import ./schedule { Job, Limits, Outcome, Piece, Place, Schedule, Turn, Writing }
 import ./tile { Tile }
 import ./window { Lines }
 

@@ -2,9 +2,9 @@
 //
 // Short lines are handed out several at a time. A thread that finds a line to be long hands it
 // back, and all threads then share that line's agenda of tiles, and after that its samples.
-import ./agenda { Agenda, Stretch, Threads }
+import ./agenda { Threads }
 import ./filler { Meeting }
-import ./line { Line }
+import ./open_chart { LongLine, OpenChart, Order }
 import ./report { Parsed }
 import ./window { Lines }
 
@@ -15,12 +15,6 @@ pub data Place { at: Int, sample: Int = 0 }
 Place is Ordered
 
 pub data Piece { from: Place, to: Place, text: List<u8> }
-
-// A line whose chart the threads fill together.
-pub data LongLine { span: Lines, line: Line, tiles_with_words: List<Stretch> }
-
-// A tile to fill, and the meetings of narrower tiles that make some of its entries.
-pub data Order { blocks: Stretch, meetings: List<Meeting> }
 
 // Work that makes output. `end` is 0 if the line has no samples.
 pub type Writing = lines(Lines) | samples(parsed: Frozen<Parsed>, first: Int, end: Int)
@@ -42,12 +36,6 @@ pub type Outcome =
 // Output waits in memory until its turn comes, so work is held back once this much is waiting.
 // `ahead` is for the line that's begun early.
 pub data Limits { backlog: Int, ahead: Int }
-
-type OpenChart {
-  long_line: Frozen<LongLine>,
-  agenda: Agenda,
-  meetings: Map<Stretch, List<Meeting>>,
-}
 
 // A window's longest line may take longer than all those after it, so it's begun first. `early` is
 // where it starts, and `early_writing` has its work.
@@ -152,20 +140,8 @@ fn Schedule.take_printable(edit self) -> List<Piece> {
 }
 
 fn Schedule.take_tiles(edit self, index: Int) -> Job {
-  edit chart = @charts[index]
-  match chart.agenda.next() {
-    :work(batch) => {
-      var orders = List<Order>()
-      for start in batch.starts {
-        blocks = Stretch { start, width: batch.width }
-        orders.push(Order { blocks, meetings: chart.meetings.swap_remove(blocks) else [] })
-      }
-
-      :fill(chart.long_line, orders)
-    }
-    :finished => :collect(@charts.remove(index).long_line)
-    :wait => panic("this agenda was chosen because it has work")
-  }
+  orders = @charts[index].next() else return :collect(@charts.remove(index).long_line)
+  :fill(@charts[index].long_line, orders)
 }
 
 // A line's samples are handed out a few at a time, since there may be millions.
@@ -189,16 +165,13 @@ pub fn Schedule.finish(edit self, take outcome: Outcome) {
     :wrote(piece, rest, long_line) => {
       if take piece is some(written) { @park(written) }
       for writing in take rest { @queue(writing) }
-      if take long_line is some(opened) { @open(opened) }
+      if take long_line is some(opened) { @charts.push(OpenChart(opened, @threads)) }
     }
     :filled(at, found) => {
       edit chart = @charts.first_where(each => each.long_line.span.start == at)
         else panic("a chart stays open while some of its tiles are held")
 
-      chart.agenda.finish(found.map(meeting => meeting.blocks()))
-      for meeting in take found {
-        chart.meetings.get_or_insert(meeting.blocks(), []).push(meeting)
-      }
+      chart.finish(found)
     }
   }
 }
@@ -213,10 +186,4 @@ fn Schedule.queue(edit self, take writing: Writing) {
   place = writing.place()
   edit queue = if place.at == @early { @early_writing } else { @writing }
   queue.insert(queue.partition_point(other => place < other.place()), writing)
-}
-
-fn Schedule.open(edit self, take long_line: Frozen<LongLine>) {
-  var agenda = Agenda(@threads)
-  for blocks in long_line.tiles_with_words { agenda.add(blocks) }
-  @charts.push(OpenChart { long_line, agenda, meetings: Map() })
 }
