@@ -14,7 +14,8 @@ import ./line { BlockSize, Line }
 import ./open_chart { LongLine, Order }
 import ./report { Parsed }
 import ./samples { Sampler }
-import ./schedule { Job, Limits, Outcome, Piece, Place, Schedule, Turn, Writing }
+import ./schedule { Job, Limits, Outcome, Schedule, Turn }
+import ./share { Piece, Share, Writing, span_of }
 import ./tile { Tile }
 import ./window { Lines }
 
@@ -79,14 +80,21 @@ SharedSchedule is Work {
   // Only the end of a job can give a waiting thread something to do. Whoever ends one asks again in
   // the same step, and wakes the others if there's still work left, or if the window is done.
   fn next(edit self, take outcome: Outcome?) -> Turn? {
+    // A thread sleeps only while another holds a job, and nobody is left asleep who could go on.
+    claim if result is none { @schedule.held() > 0 and @schedule.must_wait() }
+    claim @schedule.must_wait() or wake_others called
+
     if take outcome is some(ended) { @schedule.finish(ended) }
     turn = @schedule.next()
-    if not @schedule.must_wait() { @changed.wake_all() }
+    if not @schedule.must_wait() { wake_others(@changed) }
     if turn is :wait { none } else { turn }
   }
 
   fn note_no_reading(edit self) { @all_have_readings = false }
 }
+
+// A claim can name this, and not std's own function.
+fn wake_others(changed: tasks.Notify) { changed.wake_all() }
 
 pub data Progress { next_line_number: Int = 1, all_have_readings: Bool = true }
 
@@ -107,7 +115,7 @@ pub fn answer(
   limits = Limits { backlog: threads * settings.backlog_per_thread, ahead: settings.most_ahead }
   changed = tasks.Notify.new()
   var shared = SharedSchedule {
-    schedule: Schedule(batches.list, batches.longest, threads, limits),
+    schedule: Schedule(batches.list, text.size, batches.longest, threads, limits),
     changed,
   }
 
@@ -154,14 +162,7 @@ fn Desk.work_on(
       var text = List<u8>()
       text.reserve(output_per_byte * parsed.span.size() * (end - first))
       @add_answer(edit text, parsed.value, first, end, context)
-      at = parsed.span.start
-      to = if end == parsed.samples {
-        Place { at: parsed.span.end }
-      } else {
-        Place { at, sample: end }
-      }
-
-      :wrote(Piece { from: Place { at, sample: first }, to, text }, [], none)
+      :wrote([:done(Piece { span: Writing.samples(parsed, first, end).span(), text })])
     }
     :fill(long_line, orders) => {
       var found = List<Meeting>()
@@ -175,7 +176,7 @@ fn Desk.work_on(
         Stripes.remove(block.stripe(), block)
       })
 
-      :wrote(none, [all_samples(context.parsed(span, line, Chart { junctions }))], none)
+      :wrote([:later(all_samples(context.parsed(span, line, Chart { junctions })))])
     }
   }
 }
@@ -218,20 +219,21 @@ fn Desk.add_answer(
 fn Desk.answer_lines(edit self, lines: Lines, context: Context) -> Outcome {
   (language, settings) = (context.language, context.settings)
   var text = List<u8>(), rest = lines, done = lines.start
-  var later = List<Writing>(), long_line: Frozen<LongLine>? = none
+  var shares = List<Share>()
   while rest.size() > 0 {
     (span, after) = rest.split_first(context.text)
     rest = after
     if @divide(edit text, span, context) is some(line) {
       if line.block_count() > settings.most_blocks_alone {
-        long_line = Frozen.of(LongLine { span, tiles_with_words: line.tiles_with_words(), line })
+        long_line = LongLine { span, tiles_with_words: line.tiles_with_words(), line }
+        shares.push(:shared(Frozen.of(long_line)))
         break
       }
 
       chart = Chart.filled_alone(line, language.plan, edit @filler)
       parsed = context.parsed(span, line, chart)
       if parsed.samples > parsed.samples_per_job {
-        later.push(all_samples(parsed))
+        shares.push(:later(all_samples(parsed)))
         break
       }
 
@@ -245,9 +247,12 @@ fn Desk.answer_lines(edit self, lines: Lines, context: Context) -> Outcome {
     done = span.end
   }
 
-  if rest.size() > 0 { later.push(:lines(rest)) }
-  piece = Piece { from: Place { at: lines.start }, to: Place { at: done }, text }
-  :wrote(if done > lines.start { piece } else { none }, later, long_line)
+  if done > lines.start {
+    shares.insert(0, :done(Piece { span: span_of(Lines { ..lines, end: done }), text }))
+  }
+
+  if rest.size() > 0 { shares.push(:later(:lines(rest))) }
+  :wrote(shares)
 }
 
 // Returns none if the line is blank, or if it can't be divided and `out` now says so.

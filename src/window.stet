@@ -46,11 +46,26 @@ pub fn Lines.size(self) -> Int { @end - @start }
 // `longest` is where the longest line starts, if it's too long to share a batch.
 pub data Batches { list: List<Lines>, longest: Int?, next_number: Int }
 
+// Whether the batches make up a text of this size, in order, with none empty.
+pub spec fn cover(batches: [Lines], size: Int) -> Bool {
+  (every i, batch in batches {
+    batch.start < batch.end and batch.start == if i == 0 { 0 } else { batches[i - 1].end }
+  }) and size == if batches.last() is some(last) { last.end } else { 0 }
+}
+
 // Cuts the text into batches of at most `size` bytes, or else of one line.
 pub fn batches(text: [u8], first_number: Int, size: Int) -> Batches {
+  claim cover(result.list, text.size)
+
+  // No line is cut in two.
+  claim every batch in result.list { batch.end == text.size or text.get(batch.end - 1) == '\n' }
+
   var list = List<Lines>(), longest: Int? = none, longest_size = size
   var rest = Lines { start: 0, end: text.size, number: first_number }
   while rest.size() > 0 {
+    invariant cover(list, rest.start) and 0 <= rest.start <= rest.end and rest.end == text.size
+    invariant every batch in list { batch.end == text.size or text.get(batch.end - 1) == '\n' }
+
     (first, later) = rest.split_first(text)
     if edit list.last() is some(last) and first.end - last.start <= size {
       last.end = first.end
