@@ -11,7 +11,7 @@ pub data State { base: u32, tag: u32 }
 
 pub data Edge { to: State, byte: u8 }
 
-pub type Automaton { edges: List<Edge>, pub readonly root: State }
+pub type Automaton { pub readonly edges: List<Edge>, pub readonly root: State }
 
 // A word, and a number that the caller gives it.
 pub data Listed { form: [u8], value: u32 }
@@ -34,14 +34,34 @@ pub fn Automaton.new(draft: Draft, tag_of: fn(u32?, [Edge]) -> u32) -> Automaton
   Automaton { edges: table.edges, root: states[draft.root] }
 }
 
+pub spec fn Automaton.next(self, from: State, byte: u8) -> State? {
+  edge = try @edges.get(from.base + byte)
+  if edge.byte == byte { edge.to } else { none }
+}
+
+// The state that these bytes lead to from the root.
+pub spec fn Automaton.reach(self, bytes: [u8]) -> State? {
+  last = bytes.last() else return @root
+  @next(try @reach(bytes[..bytes.size - 1]), last)
+}
+
 pub inline fn Automaton.step(self, from: State, byte: u8) -> State? {
+  claim result == @next(from, byte)
+
   edge = @edges[Int(from.base) + byte]
   if edge.byte == byte { edge.to } else { none }
 }
 
 pub fn Automaton.follow(self, from: State, bytes: [u8]) -> State? {
+  claim if from == @root and result is not none { result == @reach(bytes) }
+
   var state = from
-  for byte in bytes { state = try @step(state, byte) }
+  for done, byte in bytes {
+    invariant from != @root or @reach(bytes[..done]) == state
+
+    state = try @step(state, byte)
+  }
+
   state
 }
 

@@ -8,6 +8,7 @@ import ./bits
 import ./gates { Gates, Opening }
 import ./joins { Change, Join }
 import ./lexicon { Lexicon }
+import ./promises { Promise }
 
 // A word that has the categories `category_sets[categories]`, the gate after it, and that gate's
 // join and how many bytes it writes.
@@ -31,6 +32,63 @@ pub type Dictionary {
   pub readonly exit_pages: List<Exits>,  // for each tag, that many
   pub readonly exits: List<Exit>,
   pub readonly exit_joins: List<u64>,  // for each tag, its joins with all pages in one
+  pub readonly kept_endings: ProofOnly<List<Promise>>,  // for each tag, what its words end with
+}
+  claim @changes.size == @gates.joins.size + 1 and @changes[@gates.joins.size].written.is_empty()
+  claim every index, join in @gates.joins { @changes[index] == join.change }
+  claim @entrances.size == @gates.list.size
+    and every gate, entrance in @entrances { entrance.is_of(gate, @gates, @changes, @automaton) }
+  // Whatever letters lead to a state, each of its exits has a gate whose rules fit that word's end.
+  claim promises.are_kept(@automaton, @kept_endings)
+  claim @pages >= 1
+    and @exit_pages.size == @kept_endings.size * @pages
+    and @exit_joins.size == @kept_endings.size
+  claim every tag in 0..@kept_endings.size, page in 0..@pages {
+    @exit_pages.get(tag * @pages + page) is some(own)
+      and are_exits(own, page, @exits, @kept_endings[tag].bytes, @gates, @changes)
+  }
+  claim if @pages == 1 {
+    every tag in 0..@kept_endings.size { @exit_joins[tag] == @exit_pages[tag].joins }
+  }
+
+pub spec fn Entrance.is_of(
+  self,
+  gate: Int,
+  gates: Gates,
+  changes: [Change],
+  words: Automaton,
+) -> Bool {
+  gates.list.get(gate) is some(own)
+    and own.join == @join
+    and changes.get(@join) is some(change)
+    and (@state is none or @state == words.reach(change.lost_start.bytes))
+    and gates.has_read(@opening, change.lost_start.bytes)
+}
+
+// Whether a word that has kept these letters can take this exit.
+pub spec fn Exit.follows(self, kept: [u8], gates: Gates, changes: [Change]) -> Bool {
+  gates.list.get(@gate) is some(gate)
+    and gate.join == @join
+    and changes.get(@join) is some(change)
+    and @written_size == change.written.size
+    and gate.fits_previous(kept + change.lost_end.bytes, gates.joins)
+}
+
+// Whether the page with this index has each join's exit at its rank, and they all follow `kept`.
+pub spec fn are_exits(
+  page: Exits,
+  index: Int,
+  exits: [Exit],
+  kept: [u8],
+  gates: Gates,
+  changes: [Change],
+) -> Bool {
+  every k in 0..64 {
+    not has_bit(page.joins, k)
+      or (exits.get(page.first + bits.rank(page.joins, bits.bit_of(k))) is some(exit)
+        and exit.join == 64 * index + k
+        and exit.follows(kept, gates, changes))
+  }
 }
 
 // All that the program needs to know of a word, besides its letters.
@@ -95,6 +153,8 @@ fn part(lexicon: Lexicon, byte: u8, gates: Gates) -> Part? {
 }
 
 pub fn Dictionary.new(lexicon: Lexicon, joins: [Join]) -> Dictionary {
+  claim result.gates.joins == joins
+
   gates = Gates(joins)
   var changes = joins.map(join => copy join.change)
   changes.push(Change { lost_end: "", lost_start: "", written: "" })
@@ -119,42 +179,73 @@ pub fn Dictionary.new(lexicon: Lexicon, joins: [Join]) -> Dictionary {
     tags.of_state(kind.map(index => kinds.key_at(index)), edges, tails)
   })
 
-  entrances = gates.list.map(gate => Entrance {
-    join: u32(gate.join),
-    state: united.follow(united.root, changes[gate.join].lost_start),
-    opening: gates.opening(changes[gate.join].lost_start),
-  })
+  var lists = ExitLists { pages: bits.pages_for(changes.size) }
+  for completions, _ in tags.lists { lists.add(completions, tails, gates, changes) }
 
-  var dictionary = Dictionary {
-    pages: bits.pages_for(changes.size),
+  kept_endings = lists.checked_endings(gates, joins, changes)
+  if not promises.check(united, kept_endings) { panic("a word has the ending that its exits need") }
+  Dictionary {
+    entrances: entrances_of(gates, changes, united),
     changes,
     category_sets: sets.keys(),
     gates,
-    entrances,
     automaton: united,
     longest_word,
-    exit_pages: [],
-    exits: [],
-    exit_joins: [],
+    pages: lists.pages,
+    exit_pages: lists.exit_pages,
+    exits: lists.exits,
+    exit_joins: lists.exit_joins,
+    kept_endings: proof_only(kept_endings),
+  }
+}
+
+fn entrances_of(gates: Gates, changes: [Change], words: Automaton) -> List<Entrance> {
+  claim result.size == gates.list.size
+    and every gate, entrance in result { entrance.is_of(gate, gates, changes, words) }
+
+  var entrances = List<Entrance>()
+  for done, gate in gates.list {
+    invariant entrances.size == done
+      and every earlier, entrance in entrances { entrance.is_of(earlier, gates, changes, words) }
+
+    lost_start = changes[gate.join].lost_start
+    entrances.push(Entrance {
+      join: u32(gate.join),
+      state: words.follow(words.root, lost_start),
+      opening: gates.opening(lost_start),
+    })
   }
 
-  for completions, _ in tags.lists { dictionary.add_exits(completions, tails) }
-  dictionary
+  entrances
+}
+
+// The dictionary's lists of exits, while they're being made.
+type ExitLists {
+  pages: Int,
+  exit_pages: List<Exits> = [],
+  exits: List<Exit> = [],
+  exit_joins: List<u64> = [],
 }
 
 // Adds the exits of the next tag.
-fn Dictionary.add_exits(edit self, completions: [Completion], tails: Tails) {
+fn ExitLists.add(
+  edit self,
+  completions: [Completion],
+  tails: Tails,
+  gates: Gates,
+  changes: [Change],
+) {
   var found = List<Exit>(), joins = List<u64>.filled(@pages, 0)
   for completion in completions {
     kind = completion.kind
-    for gate in @gates.after[kind.ending] {
-      join = @gates.list[gate].join
+    for gate in gates.after[kind.ending] {
+      join = gates.list[gate].join
       if tails.of_join[join] != completion.tail { continue }
       found.push(Exit {
         categories: kind.categories,
         join: u32(join),
         gate: u32(gate),
-        written_size: u32(@changes[join].written.size),
+        written_size: u32(changes[join].written.size),
       })
 
       bits.add(edit joins, join)
@@ -171,6 +262,133 @@ fn Dictionary.add_exits(edit self, completions: [Completion], tails: Tails) {
   @exit_joins.push(all)
   found.sort_by(exit => exit.join)
   @exits.append(found)
+}
+
+// Returns what a word has to end with for each tag's exits to fit it. Panics if an exit isn't where
+// the search will look for it.
+fn ExitLists.checked_endings(
+  self,
+  gates: Gates,
+  joins: [Join],
+  changes: [Change],
+) -> List<Promise> {
+  proved require gates.joins == joins
+  claim @exit_pages.size == result.size * @pages and result.size == @exit_joins.size
+  claim every tag in 0..result.size, page in 0..@pages {
+    are_exits(@exit_pages[tag * @pages + page], page, @exits, result[tag].bytes, gates, changes)
+  }
+
+  claim if @pages == 1 {
+    every tag in 0..result.size { @exit_joins[tag] == @exit_pages[tag].joins }
+  }
+
+  by_gate = kept_endings_of(gates, joins, changes)
+  if @exit_pages.size != @exit_joins.size * @pages { panic("each tag has its pages") }
+  var endings = List<Promise>()
+  for tag, all_joins in @exit_joins {
+    invariant endings.size == tag
+    invariant every earlier in 0..tag, page in 0..@pages {
+      are_exits(
+        @exit_pages[earlier * @pages + page],
+        page,
+        @exits,
+        endings[earlier].bytes,
+        gates,
+        changes,
+      )
+    }
+
+    invariant if @pages == 1 {
+      every earlier in 0..tag { @exit_joins[earlier] == @exit_pages[earlier].joins }
+    }
+
+    pages = @exit_pages.chunk(tag, @pages)
+    last = pages[@pages - 1]
+    own = @exits[pages[0].first..last.first + last.joins.count_ones()]
+    ending = if own.max_by(exit => by_gate[exit.gate].size) is some(exit) {
+      copy by_gate[exit.gate]
+    } else {
+      []
+    }
+
+    if @pages == 1 and all_joins != last.joins { panic("a tag's joins are those on its page") }
+    for page in 0..@pages {
+      invariant every earlier in 0..page {
+        are_exits(@exit_pages[tag * @pages + earlier], earlier, @exits, ending, gates, changes)
+      }
+
+      check_page(@exit_pages[tag * @pages + page], page, @exits, ending, by_gate, gates, changes)
+    }
+
+    endings.push(Promise { bytes: ending })
+  }
+
+  endings
+}
+
+fn check_page(
+  page: Exits,
+  index: Int,
+  exits: [Exit],
+  kept: [u8],
+  by_gate: [List<u8>],
+  gates: Gates,
+  changes: [Change],
+) {
+  proved require are_kept_endings(by_gate, gates, changes)
+  claim are_exits(page, index, exits, kept, gates, changes)
+
+  var rest = page.joins
+  while rest != 0 {
+    invariant every k in 0..64 {
+      not has_bit(page.joins, k)
+        or has_bit(rest, k)
+        or (exits.get(page.first + bits.rank(page.joins, bits.bit_of(k))) is some(exit)
+          and exit.join == 64 * index + k
+          and exit.follows(kept, gates, changes))
+    }
+
+    proof bits.lowest_bit(rest)
+    exit = exits[page.first + bits.rank(page.joins, bits.lowest(rest))]
+    is_right = exit.join == 64 * index + rest.trailing_zeros()
+      and exit.join == gates.list[exit.gate].join
+      and exit.written_size == changes[exit.join].written.size
+      and kept.ends_with(by_gate[exit.gate])
+    if not is_right { panic("an exit is at its join's rank, and fits its tag") }
+    spec lost_end = changes[exit.join].lost_end.bytes
+    proof gates.list[exit.gate].fits_longer(
+      by_gate[exit.gate] + lost_end,
+      kept + lost_end,
+      gates.joins,
+    )
+    rest = bits.without_lowest(rest)
+  }
+}
+
+spec fn are_kept_endings(by_gate: [List<u8>], gates: Gates, changes: [Change]) -> Bool {
+  by_gate.size <= gates.list.size and every index, kept in by_gate {
+    changes.get(gates.list[index].join) is some(change)
+      and gates.list[index].fits_previous(kept + change.lost_end.bytes, gates.joins)
+  }
+}
+
+// Returns the letters that a word has to keep at its end for each gate.
+fn kept_endings_of(gates: Gates, joins: [Join], changes: [Change]) -> List<List<u8>> {
+  proved require gates.joins == joins
+  claim are_kept_endings(result, gates, changes)
+
+  var by_gate = List<List<u8>>()
+  for done, gate in gates.list {
+    invariant by_gate.size == done and are_kept_endings(by_gate, gates, changes)
+
+    ending = gate.longest_ending(joins)
+    kept = ending.strip_suffix(changes[gate.join].lost_end)
+      else panic("a join takes away part of its ending")
+    prove kept + changes[gate.join].lost_end.bytes == ending
+    by_gate.push(kept)
+  }
+
+  by_gate
 }
 
 // Returns the state's exits in order of join.

@@ -8,7 +8,7 @@ test "two words can meet at a join just if one of its rules fits both" (seed: u3
   for _ in 0..20 {
     (first, second) = (model.random_line(edit rng), model.random_line(edit rng))
     found = gates.after[gates.ending_of(first)]
-      .filter(gate => gates.admits(gate, gates.beginning_of(second)))
+      .filter(gate => gates.admits(gate, gates.opening(second)))
       .map(gate => gates.list[gate].join)
 
     var expected = List<Int>()
@@ -29,6 +29,6 @@ test "a rule about a beginning fits every longer one, on any page of the set" {
   gates = Gates(joins.read("{text}\nt + a1 -> da1"))
   gate = gates.after[gates.ending_of("tat")][0]
   for n in 0..150 {
-    expect gates.admits(gate, gates.beginning_of("a{n}x")) == "{n}".starts_with("1")
+    expect gates.admits(gate, gates.opening("a{n}x")) == "{n}".starts_with("1")
   }
 }

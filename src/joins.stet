@@ -48,8 +48,15 @@ pub fn Join.contexts_after(self, form: Str) -> List<Int> {
   fitting
 }
 
-pub fn Context.leads_to(self, form: Str) -> Bool {
-  @beginnings.any(beginning => form.starts_with(beginning))
+// Whether one of the join's rules lets these two words meet.
+pub spec fn Join.allows(self, first: [u8], second: [u8]) -> Bool {
+  any context in @contexts {
+    first.ends_with(context.ending.bytes) and context.leads_to(second)
+  }
+}
+
+pub spec fn Context.leads_to(self, form: [u8]) -> Bool {
+  any beginning in @beginnings { form.starts_with(beginning.bytes) }
 }
 
 pub fn Change.is_plain(self) -> Bool {

@@ -95,7 +95,7 @@ simd fn walk_from(
     var state = entrance.state else continue
     var opening = entrance.opening, at: Int = from.end
     short_end = at + max(dictionary.gates.read_on(edit opening, line[at..]), 1)
-    end = if dictionary.gates.admits(from.gate, opening.beginning) {
+    end = if dictionary.gates.admits(from.gate, opening) {
       joins_at.size
     } else {
       min(short_end, joins_at.size)
@@ -176,7 +176,7 @@ fn can_stand(from: Boundary, at: Int, change: Change, line: [u8], dictionary: Di
   _ = dictionary.gates.read_on(edit opening, change.lost_end)
   line[at..].starts_with(change.written)
     and leaves_a_trace(from, at + change.written.size)
-    and dictionary.gates.admits(from.gate, opening.beginning)
+    and dictionary.gates.admits(from.gate, opening)
 }
 
 // Adds an arc for each of these joins, which are among those on the page.
