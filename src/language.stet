@@ -17,6 +17,8 @@ pub type Language {
   pub readonly plan: Plan,
   pub readonly phrases: Phrases,
 }
+  claim @promising_sites.changes == @dictionary.changes
+    and @written_sites.changes == @dictionary.changes
 
 pub type Part = words | joins | grammar
 pub data Rejected { part: Part, mistake: Mistake }
@@ -29,6 +31,10 @@ pub fn read(
   grammar_rules: Str,
   keeps_sequences: Bool = false,
 ) -> Language {
+  claim if succeeds {
+    joins.read(joining_rules) returns given and result.dictionary.gates.joins == given
+  }
+
   words = lexicon.read(word_list) catch mistake { fail Rejected { part: :words, mistake } }
   changes = joins.read(joining_rules) catch mistake { fail Rejected { part: :joins, mistake } }
   rules = grammar.read(grammar_rules, words.category_names) catch mistake {
@@ -49,6 +55,11 @@ pub fn read(
 
 pub fn Language.divide(self, line: Str, edit divider: Divider) -> Lattice {
   require not line.is_empty()
+
+  // A word boundary is proposed only where a supplied rule allows it.
+  claim if succeeds {
+    result.obeys_rules(@dictionary) and result.line.starts_with(line.bytes)
+  }
 
   divider.divide(line, @dictionary, @promising_sites, @written_sites)
 }

@@ -1,8 +1,10 @@
 // Finds every way to divide a line into listed words. The answer is a graph whose vertices are word
 // boundaries and whose arcs are words, and each path through it is one division.
 import ./dictionary { Dictionary }
-import ./search { Search, line_end, line_start }
-import ./sites { Sites }
+import ./search { Boundary, Search, is_word, line_end, line_start, spelling, stands }
+import ./sites { Sites, is_written }
+
+part proofs/lattice
 
 // A word that keeps the line's letters up to `kept_end`, and the join that follows it.
 pub data Arc { to: u32 = 0, join: u32 = 0, categories: u32 = 0, kept_end: u32 = 0 }
@@ -32,11 +34,52 @@ pub inline fn Lattice.leaving(self, vertex: Int) -> [Arc] {
 
 // Spells the word on an arc that leaves this vertex.
 pub fn Lattice.form(self, from: Vertex, arc: Arc, dictionary: Dictionary) -> List<u8> {
+  claim result == word(@line, dictionary, from, arc)
+
   concat([
     dictionary.changes[from.join].lost_start,
     @line[from.kept_start..arc.kept_end],
     dictionary.changes[arc.join].lost_end,
   ])
+}
+
+// Whether every boundary stands where a rule allows: wherever one word leads to another, one rule
+// fits the end of the first and the beginning of the second, and the line has what it writes.
+pub spec fn Lattice.obeys_rules(self, dictionary: Dictionary) -> Bool {
+  every from in @vertices, first in from.first_arc..from.end_arc {
+    @arcs.get(first) is some(arc)
+      and @vertices.get(arc.to) is some(to)
+      and every second in to.first_arc..to.end_arc {
+        @arcs.get(second) is some(next)
+          and may_join(
+            word(@line, dictionary, from, arc),
+            arc.join,
+            arc.kept_end,
+            word(@line, dictionary, to, next),
+            @line,
+            dictionary,
+          )
+      }
+  }
+}
+
+spec fn word(line: [u8], dictionary: Dictionary, from: Vertex, arc: Arc) -> [u8] {
+  spelling(line, dictionary, from.join, from.kept_start, arc.kept_end, arc.join)
+}
+
+spec fn may_join(
+  first: [u8],
+  join: Int,
+  at: Int,
+  second: [u8],
+  line: [u8],
+  dictionary: Dictionary,
+) -> Bool {
+  opaque
+  dictionary.gates.joins.get(join) is some(rules)
+    and rules.allows(first, second)
+    and 0 <= at <= line.size
+    and line[at..].starts_with(rules.change.written.bytes)
 }
 
 // Ends a linked list, or stands for a boundary that's a dead end.
@@ -68,11 +111,18 @@ pub fn Divider.divide(
   written: Sites,
 ) -> Lattice {
   require not letters.is_empty()
+  proved require promising.changes == dictionary.changes and written.changes == dictionary.changes
+  claim if succeeds {
+    result.obeys_rules(dictionary)
+      and result.line.size == letters.size + margin
+      and result.line.starts_with(letters.bytes)
+  }
 
   var line = List<u8>()
   line.reserve_exact(letters.size + margin)
   line.extend(letters)
   line.grow_by(margin, sites.padding)
+  proof sites.has_no_padding(letters)
   @search.explore(line, dictionary, promising)
   is_long = letters.size > most_kept
   if is_long { @search.free_tables() }
@@ -117,6 +167,9 @@ fn Divider.put_in_order(edit self, size: Int) {
 // Drops the boundaries that don't lead to the end of the line, merges those that go on in the same
 // ways, and numbers the rest in order. Parsing can take the cube of their number.
 fn Divider.compact(edit self, take line: List<u8>, dictionary: Dictionary) -> Lattice {
+  proved require @search.is_complete(line, dictionary)
+  claim result.obeys_rules(dictionary) and result.line == old line
+
   var lattice = Lattice { line, vertices: [], arcs: [] }
   lattice.vertices.reserve_exact(@search.boundaries().size)
   lattice.arcs.reserve_exact(@search.arc_count)
@@ -131,18 +184,19 @@ fn Divider.compact(edit self, take line: List<u8>, dictionary: Dictionary) -> La
   @made.push(Made { hash: 0, next_alike: nothing })
   var kept = 0
   for index in reverse @order {
+    invariant lattice.line == old line
+      and lattice.is_packed(kept)
+      and lattice.obeys_rules(dictionary)
+    invariant lattice.stands_for(@search.boundaries(), @vertex_of, dictionary)
+
     (boundary, leaving) = (@search.boundaries()[index], @search.leaving(index))
+    spec before = lattice
     if lattice.arcs.size < kept + leaving.size {
       lattice.arcs.grow_to(min(kept + leaving.size + 256, @search.arc_count), Arc {})
     }
 
-    var end_arc = kept
-    for arc in leaving {
-      to = @vertex_of[arc.to]
-      lattice.arcs[end_arc] = Arc { ..arc, to }
-      end_arc += Int(to != nothing)
-    }
-
+    end_arc = kept + copy_live(leaving, @vertex_of, edit lattice.arcs[kept..])
+    proof keeps_vertices(before, lattice, kept, @search.boundaries(), @vertex_of, dictionary)
     if end_arc == kept { continue }
     vertex = Vertex {
       first_arc: u32(kept),
@@ -151,15 +205,73 @@ fn Divider.compact(edit self, take line: List<u8>, dictionary: Dictionary) -> La
       kept_start: boundary.end,
     }
 
-    @vertex_of[index] = lattice.add_or_merge(vertex, edit @made, dictionary)
+    prove every at in kept..end_arc {
+      lattice.goes_on(boundary, vertex, lattice.arcs[at], dictionary)
+    } by {
+      live_arc_goes_on(
+        lattice,
+        boundary,
+        vertex,
+        lattice.arcs[at],
+        leaving,
+        @search.boundaries(),
+        @vertex_of,
+        dictionary,
+      )
+    }
+
+    spec unmerged = lattice
+    added = lattice.add_or_merge(vertex, edit @made, dictionary)
+    proof takes_vertex(
+      unmerged,
+      lattice,
+      vertex,
+      added,
+      index,
+      @search.boundaries(),
+      @vertex_of,
+      dictionary,
+    )
+    @vertex_of[index] = added
     kept = lattice.vertices[lattice.last_vertex()].end_arc
   }
 
-  lattice.arcs.truncate(kept)
-  last = u32(lattice.last_vertex())
-  lattice.vertices.reverse()
-  for edit arc in lattice.arcs { arc.to = last - arc.to }
+  lattice.turn_around(kept, dictionary)
   lattice
+}
+
+// Copies the arcs that don't lead to dead ends, and returns how many there are.
+inline fn copy_live(arcs: [Arc], vertex_of: [u32], edit into: [Arc]) -> Int {
+  claim 0 <= result <= into.size and every at in 0..result { is_copy(into[at], arcs, vertex_of) }
+
+  var count = 0
+  for arc in arcs {
+    invariant 0 <= count <= into.size
+      and every at in 0..count { is_copy(into[at], arcs, vertex_of) }
+
+    to = vertex_of[arc.to]
+    into[count] = Arc { ..arc, to }
+    count += Int(to != nothing)
+  }
+
+  count
+}
+
+// Numbers the vertices from the start of the line, and drops the spare arcs.
+inline fn Lattice.turn_around(edit self, arc_count: Int, _dictionary: Dictionary) {
+  proved require @is_packed(arc_count) and @obeys_rules(_dictionary)
+  claim @obeys_rules(_dictionary) and @line == old @line
+
+  @arcs.truncate(arc_count)
+  last = u32(@last_vertex())
+  @vertices.reverse()
+  for edit arc in @arcs { arc.to = last - arc.to }
+  prove every at in 0..arc_count {
+    @arcs[at] == Arc { ..(old @arcs)[at], to: @arcs[at].to }
+      and @arcs[at].to == last - (old @arcs)[at].to
+  }
+
+  prove every at in 0..@vertices.size { @vertices[at] == (old @vertices)[last - at] }
 }
 
 // Returns the number of the vertex that has the same words as this one, adding it if it's new.
@@ -169,6 +281,15 @@ inline fn Lattice.add_or_merge(
   edit made: List<Made>,
   dictionary: Dictionary,
 ) -> u32 {
+  claim @line == old @line and @arcs == old @arcs
+  claim if result == old @vertices.size {
+    @vertices == old @vertices + [vertex]
+  } else {
+    @vertices == old @vertices
+      and @vertices.get(result) is some(same)
+      and @has_words_of(same, vertex, dictionary)
+  }
+
   first = @arcs[vertex.first_arc]
   start_size = dictionary.changes[vertex.join].lost_start.size + first.kept_end - vertex.kept_start
   hash = u32.wrap(start_size) +% ((vertex.end_arc - vertex.first_arc) <<% 10) +% (first.join <<% 20)
@@ -189,6 +310,8 @@ inline fn Lattice.add_or_merge(
 }
 
 fn Lattice.have_same_words(self, a: Vertex, b: Vertex, dictionary: Dictionary) -> Bool {
+  claim if result { @has_words_of(a, b, dictionary) }
+
   (a_arcs, b_arcs) = (@arcs[a.first_arc..a.end_arc], @arcs[b.first_arc..b.end_arc])
   if a_arcs.size != b_arcs.size { return false }
 
@@ -196,6 +319,11 @@ fn Lattice.have_same_words(self, a: Vertex, b: Vertex, dictionary: Dictionary) -
   (a_lost, b_lost) = (dictionary.changes[a.join].lost_start, dictionary.changes[b.join].lost_start)
   start_alike = a.kept_start == b.kept_start and a_lost == b_lost
   for index, a_arc in a_arcs {
+    invariant every at in a.first_arc..a.first_arc + index {
+      word(@line, dictionary, a, @arcs[at])
+        == word(@line, dictionary, b, @arcs[at - a.first_arc + b.first_arc])
+    }
+
     b_arc = b_arcs[index]
     if a_arc.to != b_arc.to or a_arc.join != b_arc.join { return false }
     if start_alike and a_arc.kept_end == b_arc.kept_end { continue }

@@ -3,11 +3,13 @@
 // The processor can't guess where words end, so the hot loops avoid branches. They write each item
 // to a list that has room to spare, and only count the ones that they keep.
 import ./bits
-import ./dictionary { Dictionary, Exit, Exits }
-import ./gates
-import ./joins { Change }
+import ./dictionary { Dictionary, Exit }
+import ./gates { Gate }
 import ./lattice { Arc, margin }
-import ./sites { Sites }
+import ./sites { Sites, is_padded, is_written, shows }
+import ./promises
+
+part proofs/search
 
 // A place where a word may begin: its gate's join writes the line's letters from `start` to `end`.
 // Its arcs follow those of the boundary before it, and `next_in_slot` links it into a hash table.
@@ -29,6 +31,73 @@ pub type Search {
   slots: List<u32> = [],
   stops: List<Stop> = [],
   joins_at: List<u64> = [],  // those worth trying at each byte, with all pages in one
+  owners: ProofOnly<List<Int>> = proof_only([]),  // the boundary that each arc leaves
+}
+
+// Spells the word that keeps the line's letters from `start` to `end`, between two joins.
+pub spec fn spelling(
+  line: [u8],
+  dictionary: Dictionary,
+  before: Int,
+  start: Int,
+  end: Int,
+  after: Int,
+) -> [u8] {
+  kept_letters(line, dictionary, before, start, end)
+    + if dictionary.changes.get(after) is some(change) { change.lost_end.bytes } else { [] }
+}
+
+spec fn kept_letters(
+  line: [u8],
+  dictionary: Dictionary,
+  before: Int,
+  start: Int,
+  end: Int,
+) -> [u8] {
+  (if dictionary.changes.get(before) is some(change) { change.lost_start.bytes } else { [] })
+    + if 0 <= start <= end <= line.size { line[start..end] } else { [] }
+}
+
+// Whether an arc's word fits the gates on both its sides, and its join is on the line.
+pub spec fn is_word(
+  from: Boundary,
+  arc: Arc,
+  to: Boundary,
+  line: [u8],
+  dictionary: Dictionary,
+) -> Bool {
+  dictionary.gates.list.get(from.gate) is some(before)
+    and dictionary.gates.list.get(to.gate) is some(after)
+    and after.join == arc.join
+    and to.start == arc.kept_end
+    and from.start < line.size - margin
+    and stands(before, from.end, arc.kept_end, after, line, dictionary)
+}
+
+pub spec fn stands(
+  before: Gate,
+  start: Int,
+  end: Int,
+  after: Gate,
+  line: [u8],
+  dictionary: Dictionary,
+) -> Bool {
+  opaque
+  form = spelling(line, dictionary, before.join, start, end, after.join)
+  before.fits_next(form, dictionary.gates.joins)
+    and after.fits_previous(form, dictionary.gates.joins)
+    and is_written(line, end, dictionary.changes, after.join)
+}
+
+// Whether each arc that leaves a boundary is such a word.
+pub spec fn Search.is_complete(self, line: [u8], dictionary: Dictionary) -> Bool {
+  2 <= @boundary_count <= @found.size and every index in 0..@boundary_count {
+    spec first = if index == 0 { 0 } else { @found[index - 1].end_arc }
+    @found[index].end_arc <= @arcs.size and every at in first..@found[index].end_arc {
+      @arcs[at].to < @boundary_count
+        and is_word(@found[index], @arcs[at], @found[@arcs[at].to], line, dictionary)
+    }
+  }
 }
 
 pub fn Search.new() -> Search { Search {} }
@@ -47,13 +116,11 @@ pub fn Search.free_tables(edit self) { (@slots, @joins_at) = ([], []) }
 
 // Finds each boundary that some division reaches, and the words that leave it.
 pub simd fn Search.explore(edit self, line: [u8], dictionary: Dictionary, allowed: Sites) {
-  size = line.size - margin
-  @joins_at.clear()
-  @joins_at.grow_by(size + 1, 0)
-  for page in 0..dictionary.pages {
-    for at, edit joins in @joins_at { joins |= allowed.before(line.load_le32(at), page) }
-  }
+  proved require is_padded(line) and allowed.changes == dictionary.changes
+  claim @is_complete(line, dictionary)
 
+  size = line.size - margin
+  find_sites(edit @joins_at, line, dictionary, allowed)
   @slots.clear()
   @slots.grow_by(slot_of(size + 1, 0) + gate_slots, line_start)
   @make_room(2)
@@ -62,19 +129,81 @@ pub simd fn Search.explore(edit self, line: [u8], dictionary: Dictionary, allowe
   @slots[slot_of(size, gates.edge)] = line_end
   (@boundary_count, @arc_count) = (2, 0)
 
+  @owners = proof_only([])
+
   var walked = 0
   while walked < @boundary_count {
+    invariant 0 <= walked <= @boundary_count
+      and @is_sound(line, dictionary)
+      and @has_arcs_before(walked)
+    invariant are_sites(@joins_at, line, dictionary)
+
     known = @found[..@boundary_count]
     stop_count = walk_from(known, walked, line, @joins_at, dictionary, edit @stops)
-    walked = @boundary_count
-    @add_stops(stop_count, line, dictionary, allowed)
+    first = replace(edit walked, @boundary_count)
+    @add_stops(first, stop_count, line, dictionary, allowed)
   }
 
-  // A boundary that had no stops hasn't been told where its arcs end.
+  spec before = self
+  close_gaps(edit @found[..@boundary_count], @owners)
+  prove every index in 0..@boundary_count {
+    @found[index] == Boundary { ..before.found[index], end_arc: @found[index].end_arc }
+  }
+
+  prove every index in 0..@boundary_count, at in 0..@found[index].end_arc {
+    at < @arc_count and ((index > 0 and at < @found[index - 1].end_arc) or @owners[at] == index)
+  }
+}
+
+inline fn find_sites(edit joins_at: List<u64>, line: [u8], dictionary: Dictionary, allowed: Sites) {
+  proved require is_padded(line) and allowed.changes == dictionary.changes
+  claim are_sites(joins_at, line, dictionary)
+
+  joins_at.clear()
+  joins_at.grow_by(line.size - margin + 1, 0)
+  proof zero_has_no_bits()
+  for page in 0..dictionary.pages {
+    invariant are_sites(joins_at, line, dictionary)
+
+    for at in 0..joins_at.size {
+      invariant are_sites(joins_at, line, dictionary)
+
+      joins = allowed.at(line, at, page)
+      proof bits.each_bit(joins_at[at], joins)
+      joins_at[at] |= joins
+    }
+  }
+}
+
+// A boundary that had no stops hasn't been told where its arcs end.
+inline fn close_gaps(edit boundaries: [Boundary], owners: ProofOnly<List<Int>>) {
+  proved require every index, boundary in boundaries {
+    boundary.end_arc <= owners.size and every at in 0..boundary.end_arc { owners[at] <= index }
+  }
+
+  proved require every at, owner in owners {
+    0 <= owner < boundaries.size and at < boundaries[owner].end_arc
+  }
+
+  claim every index, boundary in boundaries {
+    boundary == Boundary { ..(old boundaries)[index], end_arc: boundary.end_arc }
+      and ends_arcs(boundary.end_arc, index, owners)
+  }
+
   var arcs_so_far: u32 = 0
-  for edit boundary in @found[..@boundary_count] {
-    arcs_so_far = max(arcs_so_far, boundary.end_arc)
-    boundary.end_arc = arcs_so_far
+  for index in 0..boundaries.size {
+    invariant ends_arcs(arcs_so_far, index - 1, owners)
+    invariant every each, boundary in boundaries {
+      if each < index {
+        boundary == Boundary { ..(old boundaries)[each], end_arc: boundary.end_arc }
+          and ends_arcs(boundary.end_arc, each, owners)
+      } else {
+        boundary == (old boundaries)[each]
+      }
+    }
+
+    arcs_so_far = max(arcs_so_far, boundaries[index].end_arc)
+    boundaries[index].end_arc = arcs_so_far
   }
 }
 
@@ -88,8 +217,14 @@ simd fn walk_from(
   dictionary: Dictionary,
   edit stops: List<Stop>,
 ) -> Int {
+  proved require first >= 0 and are_sites(joins_at, line, dictionary)
+  claim are_stops(stops, result, first, boundaries, line, dictionary)
+
   var stop_count = 0
   for index in first..boundaries.size {
+    invariant are_stops(stops, stop_count, first, boundaries, line, dictionary)
+    invariant every each in 0..stop_count { stops[each].from < index }
+
     from = boundaries[index]
     entrance = dictionary.entrances[from.gate]
     var state = entrance.state else continue
@@ -105,7 +240,19 @@ simd fn walk_from(
       stops.grow_by(dictionary.longest_word + 1, Stop {})
     }
 
+    spec gate = dictionary.gates.list[from.gate]
     while at < end {
+      invariant are_stops(stops, stop_count, first, boundaries, line, dictionary)
+      invariant every each in 0..stop_count { stops[each].from <= index }
+      invariant from.end <= at <= line.size
+      invariant dictionary.automaton.reach(kept_letters(line, dictionary, gate.join, from.end, at))
+        == state
+
+      spec kept = kept_letters(line, dictionary, gate.join, from.end, at)
+      proof promises.is_kept(dictionary.automaton, dictionary.kept_endings, kept)
+      prove at < short_end or kept.starts_with(opening.read)
+      proof gate.fits_longer(opening.read, kept, dictionary.gates.joins)
+      proof bits.each_bit(dictionary.exit_joins[state.tag], joins_at[at])
       joins = dictionary.exit_joins[state.tag] & joins_at[at]
       stops[stop_count] = Stop {
         joins,
@@ -115,7 +262,13 @@ simd fn walk_from(
         is_short: at < short_end,
       }
 
+      prove is_stop(stops[stop_count], from.gate, from.end, line, dictionary) by {
+        unfold is_stop(stops[stop_count], from.gate, from.end, line, dictionary)
+      }
+
       stop_count += Int(joins != 0)
+      prove kept_letters(line, dictionary, gate.join, from.end, at + 1) == kept + [line[at]]
+      prove (kept + [line[at]])[..kept.size] == kept
       state = dictionary.automaton.step(state, line[at]) else break
       at += 1
     }
@@ -128,17 +281,33 @@ simd fn walk_from(
 // it.
 simd fn Search.add_stops(
   edit self,
+  _first: Int,
   stop_count: Int,
   line: [u8],
   dictionary: Dictionary,
   allowed: Sites,
 ) {
+  proved require is_padded(line) and allowed.changes == dictionary.changes
+  proved require @is_sound(line, dictionary)
+    and @has_arcs_before(_first)
+    and _first <= @boundary_count
+  proved require are_stops(@stops, stop_count, _first, @found[..@boundary_count], line, dictionary)
+  claim @is_sound(line, dictionary)
+    and @has_arcs_before(old @boundary_count)
+    and @goes_on_from(old self)
+
   for index in 0..stop_count {
+    invariant @is_sound(line, dictionary) and @goes_on_from(old self)
+    invariant @has_arcs_before(if index == 0 { _first } else { (old @stops)[index - 1].from + 1 })
+
     stop = copy @stops[index]
+    spec from = @found[stop.from]
+    prove is_stop(stop, from.gate, from.end, line, dictionary)
     if stop.is_short or dictionary.pages > 1 or (stop.joins & allowed.unsure[0]) != 0 {
       @add_with_care(stop, line, dictionary, allowed)
     } else {
-      @add_words(stop.at, stop.joins, dictionary.exit_pages[stop.tag], dictionary.exits)
+      proof plain_stop_can_end(stop, from, line, dictionary, allowed)
+      @add_words(stop, stop.joins, 0, stop.tag, line, dictionary)
     }
 
     @found[stop.from].end_arc = u32(@arc_count)
@@ -153,43 +322,144 @@ simd fn Search.add_with_care(
   dictionary: Dictionary,
   allowed: Sites,
 ) {
-  for page, exits in dictionary.exit_pages.chunk(stop.tag, dictionary.pages) {
-    var joins = exits.joins & allowed.before(line.load_le32(stop.at), page)
-    var doubtful = if stop.is_short { joins } else { joins & allowed.unsure[page] }
-    while doubtful != 0 {
-      change = dictionary.changes[64 * page + doubtful.trailing_zeros()]
-      if not can_stand(@found[stop.from], stop.at, change, line, dictionary) {
-        joins ^= bits.lowest(doubtful)
-      }
+  proved require is_padded(line) and allowed.changes == dictionary.changes
+  proved require @is_adding(stop, line, dictionary)
+  claim @is_adding(stop, line, dictionary) and @goes_on_from(old self)
 
-      doubtful = bits.without_lowest(doubtful)
-    }
+  for page in 0..dictionary.pages {
+    invariant @is_adding(stop, line, dictionary) and @goes_on_from(old self)
 
-    @add_words(stop.at, joins, exits, dictionary.exits)
+    place = stop.tag * dictionary.pages + page
+    joins = right_joins(stop, @found[stop.from], page, place, line, dictionary, allowed)
+    @add_words(stop, joins, page, place, line, dictionary)
   }
 }
 
-// Whether a word can follow `from`, if it keeps the letters up to `at` and then has this change.
-fn can_stand(from: Boundary, at: Int, change: Change, line: [u8], dictionary: Dictionary) -> Bool {
+// Returns those on a page of the stop's joins that can end a word there. Its exits are at `place`.
+inline fn right_joins(
+  stop: Stop,
+  from: Boundary,
+  page: Int,
+  place: Int,
+  line: [u8],
+  dictionary: Dictionary,
+  allowed: Sites,
+) -> u64 {
+  proved require is_padded(line) and allowed.changes == dictionary.changes
+  proved require is_stop(stop, from.gate, from.end, line, dictionary) and from.start <= from.end
+  proved require 0 <= page < dictionary.pages and place == stop.tag * dictionary.pages + page
+  claim can_all_end(result, page, place, from, stop.at, line, dictionary)
+
+  (exits, shown) = (dictionary.exit_pages[place].joins, allowed.at(line, stop.at, page))
+  var joins = exits & shown
+  var doubtful = if stop.is_short { joins } else { joins & allowed.unsure[page] }
+  proof bits.each_bit(exits, shown)
+  proof if page < allowed.unsure.size { bits.each_bit(joins, allowed.unsure[page]) }
+  proof unfold is_stop(stop, from.gate, from.end, line, dictionary)
+  prove every k in 0..64 {
+    not has_bit(joins, k)
+      or has_bit(doubtful, k)
+      or can_end(from.gate, from.start, from.end, stop.at, 64 * page + k, line, dictionary)
+  } by {
+    sure_join_can_end(stop, from, page, k, line, dictionary, allowed)
+  }
+
+  while doubtful != 0 {
+    invariant every k in 0..64 { not has_bit(doubtful, k) or has_bit(joins, k) }
+    invariant every k in 0..64 {
+      not has_bit(joins, k)
+        or (has_bit(exits, k)
+          and has_bit(shown, k)
+          and (has_bit(doubtful, k)
+            or can_end(from.gate, from.start, from.end, stop.at, 64 * page + k, line, dictionary)))
+    }
+
+    proof bits.lowest_bit(doubtful)
+    proof bits.one_bit(joins, doubtful.trailing_zeros())
+    if not can_stand(from, stop.at, 64 * page + doubtful.trailing_zeros(), line, dictionary) {
+      joins &= ~bits.lowest(doubtful)
+    }
+
+    doubtful = bits.without_lowest(doubtful)
+  }
+
+  joins
+}
+
+// Whether a word can follow `from`, if it keeps the letters up to `at` and then has this join.
+fn can_stand(from: Boundary, at: Int, join: Int, line: [u8], dictionary: Dictionary) -> Bool {
+  proved require is_padded(line)
+    and at <= line.size - margin
+    and shows(line, at, dictionary.changes, join)
+  claim if result {
+    can_end(from.gate, from.start, from.end, at, join, line, dictionary)
+  }
+
+  change = dictionary.changes[join]
   var opening = copy dictionary.entrances[from.gate].opening
   _ = dictionary.gates.read_on(edit opening, line[from.end..at])
+  spec gate = dictionary.gates.list[from.gate]
+  prove dictionary.gates.has_read(opening, kept_letters(line, dictionary, gate.join, from.end, at))
   _ = dictionary.gates.read_on(edit opening, change.lost_end)
+  spec form = spelling(line, dictionary, gate.join, from.end, at, join)
+  prove form.starts_with(opening.read)
+  proof gate.fits_longer(opening.read, form, dictionary.gates.joins)
+  proof if line[at..].starts_with(change.written.bytes) {
+    sites.shown_is_written(line, at, dictionary.changes, join)
+  }
+
+  proof unfold can_end(from.gate, from.start, from.end, at, join, line, dictionary)
   line[at..].starts_with(change.written)
     and leaves_a_trace(from, at + change.written.size)
     and dictionary.gates.admits(from.gate, opening)
 }
 
-// Adds an arc for each of these joins, which are among those on the page.
-inline fn Search.add_words(edit self, at: u32, joins: u64, page: Exits, exits: [Exit]) {
+// Adds an arc for each of these joins, which are on one page. Its exits are at `place`.
+inline fn Search.add_words(
+  edit self,
+  stop: Stop,
+  joins: u64,
+  _page: Int,
+  place: Int,
+  _line: [u8],
+  dictionary: Dictionary,
+) {
+  proved require @is_adding(stop, _line, dictionary)
+  proved require 0 <= _page < dictionary.pages and place == stop.tag * dictionary.pages + _page
+  proved require can_all_end(joins, _page, place, @found[stop.from], stop.at, _line, dictionary)
+  claim @is_adding(stop, _line, dictionary) and @goes_on_from(old self)
+
+  spec from = @found[stop.from]
   @make_room(64)
+  (page, exits) = (copy dictionary.exit_pages[place], dictionary.exits[..])
   var rest = joins
   while rest != 0 {
+    invariant @is_adding(stop, _line, dictionary) and @goes_on_from(old self)
+    invariant every k in 0..64 { not has_bit(rest, k) or has_bit(joins, k) }
+
+    proof bits.lowest_bit(rest)
     exit = exits[page.first + bits.rank(page.joins, bits.lowest(rest))]
-    to = @boundary(at, at + exit.written_size, exit.gate)
-    @arcs[@arc_count] = Arc { to, join: exit.join, categories: exit.categories, kept_end: at }
-    @arc_count += 1
+    proof exit_stands(stop, from, _page, rest.trailing_zeros(), exit, _line, dictionary)
+    @add_arc(stop, exit, proof_only(_line), dictionary)
     rest = bits.without_lowest(rest)
   }
+}
+
+inline fn Search.add_arc(
+  edit self,
+  stop: Stop,
+  exit: Exit,
+  line: ProofOnly<List<u8>>,
+  _dictionary: Dictionary,
+) {
+  proved require @is_adding(stop, line, _dictionary)
+  proved require can_take(@found[stop.from], stop.at, exit, line, _dictionary)
+  claim @is_adding(stop, line, _dictionary) and @goes_on_from(old self)
+
+  to = @boundary(stop.at, stop.at + exit.written_size, exit.gate)
+  @arcs[@arc_count] = Arc { to, join: exit.join, categories: exit.categories, kept_end: stop.at }
+  @arc_count += 1
+  @owners = proof_only(@owners + [Int(stop.from)])
 }
 
 // Makes room for this many more arcs, and as many boundaries.
@@ -213,9 +483,25 @@ fn slot_of(start: Int, gate: Int) -> Int { 4 * start + ((gate * 29) & (gate_slot
 // Returns the number of this boundary, adding it if it's new. No arc leads to the line's start,
 // so that number marks an empty slot.
 inline fn Search.boundary(edit self, start: u32, end: u32, gate: u32) -> u32 {
+  proved require @is_linked()
+  claim @is_linked()
+    and result < @boundary_count
+    and @found[result].start == start
+    and @found[result].gate == gate
+  claim @found.size == old @found.size and old @boundary_count <= @boundary_count
+  claim every index in 0..@boundary_count {
+    if index < old @boundary_count {
+      @found[index] == (old @found)[index]
+    } else {
+      @found[index].start == start and @found[index].end == end and @found[index].end_arc == 0
+    }
+  }
+
   edit slot = @slots[slot_of(start, gate)]
   var known = slot
   while (known != line_start) & ((@found[known].start != start) | (@found[known].gate != gate)) {
+    invariant known < @boundary_count
+
     known = @found[known].next_in_slot
   }
 
@@ -223,6 +509,8 @@ inline fn Search.boundary(edit self, start: u32, end: u32, gate: u32) -> u32 {
   @found[next] = Boundary { start, end, gate, next_in_slot: slot }
   @boundary_count += Int(is_added)
   added = next & (0 -% u32(is_added))
+  prove added == (if is_added { next } else { 0 })
+    and known | added == if is_added { next } else { known }
   slot = max(slot, added)
   known | added
 }
