@@ -72,26 +72,66 @@ fn or_blank(letters: Str) -> Str {
   if letters.is_empty() { "_" } else { letters }
 }
 
+// Whether this change turns the rule's ending and beginning into what the rule writes.
+spec fn Rule.makes(self, change: Change) -> Bool {
+  @ending.ends_with(change.lost_end)
+    and @beginning.starts_with(change.lost_start)
+    and @written.bytes
+      == @ending.bytes[..@ending.size - change.lost_end.size]
+        + change.written.bytes
+        + @beginning.bytes[change.lost_start.size..]
+}
+
+spec fn is_given(change: Change, ending: Str, beginning: Str, rules: [Rule]) -> Bool {
+  any rule in rules {
+    rule.ending == ending and rule.beginning == beginning and rule.makes(change)
+  }
+}
+
 // Leaves out the letters that the rule keeps. If a letter could be either word's, as in
 // `a + a -> a`, it's the first word's.
 fn Rule.change(self) -> Change {
+  claim @makes(result)
+
   var lost_end = @ending[..], lost_start = @beginning[..], written = @written[..]
   for letter in @ending.chars {
+    invariant lost_end == _rest and @ending.ends_with(lost_end)
+    invariant @written.bytes == @ending.bytes[..@ending.size - lost_end.size] + written.bytes
+
     written = written.strip_prefix("{letter}") else break
     lost_end = lost_end[letter.utf8_size()..]
   }
 
   for letter in reverse @beginning.char_list() {
+    invariant @beginning.starts_with(lost_start)
+    invariant @written.bytes
+      == @ending.bytes[..@ending.size - lost_end.size]
+        + written.bytes
+        + @beginning.bytes[lost_start.size..]
+
     written = written.strip_suffix("{letter}") else break
-    lost_start = lost_start[..lost_start.size - letter.utf8_size()]
+    lost_start = lost_start.strip_suffix("{letter}") else panic("this is its last letter")
   }
 
   Change { lost_end, lost_start, written }
 }
 
 fn group_by_change(rules: [Rule]) -> List<Join> {
+  // Grouping makes up no rule.
+  claim every join in result, context in join.contexts, beginning in context.beginnings {
+    is_given(join.change, context.ending, beginning, rules)
+  }
+
   var groups = Map<Change, Map<Text, Set<Text>>>()
   for rule in rules {
+    invariant every change: Change, ending: Text, beginning: Text {
+      if groups.get(change) is some(known)
+          and known.get(ending) is some(beginnings)
+          and beginnings.has(beginning) {
+        is_given(change, ending, beginning, rules)
+      }
+    }
+
     edit contexts = groups.get_or_insert(rule.change(), Map())
     _ = contexts.get_or_insert(rule.ending, Set()).add(rule.beginning)
   }

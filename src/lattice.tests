@@ -97,3 +97,35 @@ test "the paths are just the model's divisions, each once" (seed: u32) {
     expect found.size == expected.size and Set.of(found) == expected
   }
 }
+
+// The model can take minutes on an unlucky line, so the seeds are fixed.
+test "the paths are the model's when rules are long, and some joins nearly fit" {
+  set_time_limit(120s)
+  var divided = 0
+  for seed in 0..600 {
+    var rng = random.new(u32(seed))
+    language = model.language_with_long_rules(edit rng)
+    line = language.nearly_joined_line(edit rng)
+    found = divisions(language.word_list(), language.joining_rules(), line)
+    expected = language.divisions(line)
+    expect found.size == expected.size and Set.of(found) == expected
+    divided += Int(found.any(division => division.words.size > 1))
+  }
+
+  expect 300 < divided < 600
+}
+
+test "a divider works as before after a long line, which may have no division" {
+  rules = joins.read("a + i -> e\ni + c -> ic")
+  compiled = Dictionary(lexicon.read("ca X\niti X"), rules)
+  (promising, written) = (Sites.promising(compiled, rules), Sites.written(compiled))
+  (long, pairs) = ("ceti".repeat(most_kept / 4 + 1), most_kept / 4 + 1)
+  var divider = Divider()
+  short = divider.divide("ceti", compiled, promising, written)
+  expect divider.divide(long, compiled, promising, written).arcs.size == 2 * pairs
+  expect divider.divide("{long}x", compiled, promising, written) fails Undividable {
+    reached: long.size,
+  }
+
+  expect divider.divide("ceti", compiled, promising, written) == short
+}

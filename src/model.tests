@@ -48,6 +48,51 @@ fn random_production(edit rng: Rng, category: Int) -> Production {
 
 pub fn random_line(edit rng: Rng) -> Text { random_letters(edit rng, 1, 5) }
 
+// Returns a language whose rules name several letters on each side, and keep some of them. Most
+// are made to fit two of its words.
+pub fn language_with_long_rules(edit rng: Rng) -> Language {
+  words =
+    List.filled_by(rng.between(3, 6), _ => (random_letters(edit rng, 1, 4), copy categories[0]))
+  rules = List.filled_by(rng.between(2, 6), _ => {
+    ending = last_letters(words[rng.below(words.size)].0, rng.below(4))
+    beginning = first_letters(words[rng.below(words.size)].0, rng.below(4))
+    (kept_end, kept_start) =
+      (first_letters(ending, rng.below(4)), last_letters(beginning, rng.below(4)))
+    middle = random_letters(edit rng, 0, [0, 1, 4][rng.below(3)])
+    Rule { ending, beginning, written: kept_end + middle + kept_start }
+  })
+
+  Language { words: Set.of(words).keys(), rules: Set.of(rules).keys(), productions: [] }
+}
+
+fn first_letters(letters: Str, count: Int) -> Text {
+  letters.char_list().first_items(count).map(letter => "{letter}").join("")
+}
+
+fn last_letters(letters: Str, count: Int) -> Text {
+  letters.char_list().last_items(count).map(letter => "{letter}").join("")
+}
+
+// Runs a few words together. Now and then it uses a rule that doesn't quite fit them.
+pub fn Language.nearly_joined_line(self, edit rng: Rng) -> Text {
+  var line = @words[rng.below(@words.size)].0, joins = 0
+  for _ in 0..12 {
+    (next, rule) = (@words[rng.below(@words.size)].0, @rules[rng.below(@rules.size)])
+    if joins == 3 { break }
+    if not (line.ends_with(rule.ending) and next.starts_with(rule.beginning)) and rng.chance(0.9) {
+      continue
+    }
+
+    core = rule.core()
+    before = line.strip_suffix(core.ending) else continue
+    after = next.strip_prefix(core.beginning) else continue
+    longer = before + core.written + after
+    if 1 <= longer.char_count() <= 8 { (line, joins) = (longer, joins + 1) }
+  }
+
+  line
+}
+
 fn shown(letters: Str) -> Str {
   if letters == "" { "_" } else { letters }
 }
