@@ -168,6 +168,8 @@ pub fn Chart.tile(self, blocks: Stretch) -> read Frozen<Tile>? {
 }
 
 fn with_width(tiles: [Frozen<Tile>], width: Int) -> read Frozen<Tile>? {
+  claim if result is some(tile) { tile.blocks.width == width }
+
   found = try tiles.get(narrower(tiles, width))
   if found.blocks.width == width { found } else { none }
 }
@@ -206,6 +208,15 @@ pub fn Chart.any_meeting(
 
 // Returns how many readings the whole line has.
 pub fn Chart.readings(self, line: Line, plan: Plan) -> Nat {
+  // It's the count of the whole line's entry for the start category, however that's stored.
+  claim if @tile(Stretch { start: 0, width: line.block_count() }) is some(own)
+      and own.find(plan.start, 0, line.lattice.last_vertex() % line.block_size, plan.pages)
+        is some(entry) {
+    result.value() == tile.value_of(own.counts[entry], own.limbs)
+  } else {
+    result.value() == 0
+  }
+
   whole = @tile(Stretch { start: 0, width: line.block_count() }) else return Nat.zero()
   column = line.lattice.last_vertex() % line.block_size
   index = whole.find(plan.start, 0, column, plan.pages) else return Nat.zero()

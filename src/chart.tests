@@ -28,3 +28,21 @@ test "each two tiles that may have partners meet once, in whatever order they ar
 
   expect met.sorted() == expected.sorted()
 }
+
+test "only tiles that span the blocks together are tried, when some widths have none" {
+  var chart = Chart { junctions: List.filled_by(6, _ => Junction(Frozen.of(Tile {}))) }
+  for (start, width) in [(0, 2), (0, 3), (3, 3), (2, 4), (0, 5), (0, 6)] {
+    tile = Frozen.of(Tile { blocks: Stretch { start, width }, open_rows: 1, open_columns: 1 })
+    _ = chart.junctions[start].file(:start, tile)
+    _ = chart.junctions[start + width - 1].file(:end, tile)
+  }
+
+  var tried = List<(Int, Int)>()
+  _ = chart.any_meeting(Stretch { start: 0, width: 6 }, (left, right) => {
+    tried.push((left.blocks.width, right.blocks.width))
+    false
+  })
+
+  expect tried == [(3, 4)]
+  expect chart.tile(Stretch { start: 4, width: 2 }) is none
+}

@@ -320,6 +320,11 @@ fn Lattice.have_same_words(self, a: Vertex, b: Vertex, dictionary: Dictionary) -
   start_alike = a.kept_start == b.kept_start and a_lost == b_lost
   for index, a_arc in a_arcs {
     invariant every at in a.first_arc..a.first_arc + index {
+      @arcs[at].to == @arcs[at - a.first_arc + b.first_arc].to
+        and @arcs[at].join == @arcs[at - a.first_arc + b.first_arc].join
+    }
+
+    invariant every at in a.first_arc..a.first_arc + index {
       word(@line, dictionary, a, @arcs[at])
         == word(@line, dictionary, b, @arcs[at - a.first_arc + b.first_arc])
     }

@@ -145,6 +145,12 @@ test "counts of several limbs get the plain version's answers" {
   expect_plain_answers(words, "_ + _ -> _", "{rules}\nA -> {choices}", "a".repeat(30), 7)
 }
 
+test "words and names of more than 16 bytes get the plain version's answers" {
+  (word, name) = ("ā".repeat(9), "N".repeat(20))
+  rules = "S -> {name} | {name} S"
+  expect_plain_answers("{word} {name}\nā {name}", "_ + _ -> _", rules, word.repeat(2), 7)
+}
+
 test "grammars and joins that need several pages get the plain version's answers" (seed: u32) {
   set_time_limit(120s)
   (drawn, letters) = model.random_case(seed)

@@ -10,6 +10,8 @@ const step = lattice.margin
 
 // Adds the first `size` bytes of `padded`, which has at least `step`.
 pub inline fn add_start(edit out: List<u8>, padded: [u8], size: Int) {
+  claim if size >= 0 { out == old out + padded[..size] }
+
   if size > step {
     out.extend(padded[..size])
   } else {

@@ -1,3 +1,10 @@
+import ./chart { Chart }
+import ./filler { Filler }
+import ./language
+import ./lattice { Divider }
+import ./line { Line }
+import ./report { Parsed }
+
 // Each byte of the text is a line, and its answer is that byte.
 fn answer_first(lines: Lines, count: Int) -> Outcome {
   end = min(lines.start + count, lines.end)
@@ -57,4 +64,27 @@ test "work is held back while too much output waits for an earlier line" {
   schedule.finish(:printed(6))
   expect schedule.next() is :work(:write(_))
   expect schedule.next() is :work(:write(_))
+}
+
+test "the line that's begun early is held back by a limit of its own" {
+  supplied = language.read("a S", "_ + _ -> _", "S -> S S")
+  var divider = Divider(), filler = Filler(supplied.plan)
+  line = Line(supplied.divide("aaaa", edit divider), supplied.plan, 64)
+  chart = Chart.filled_alone(line, supplied.plan, edit filler)
+  (first, long) = (Lines { start: 0, end: 1, number: 1 }, Lines { start: 1, end: 5, number: 2 })
+  readings = chart.readings(line, supplied.plan)
+  parsed = Parsed { span: long, line, chart, readings, samples: 5, samples_per_job: 1 }
+
+  var schedule = Schedule([first, long], 5, 1, 2, Limits { backlog: 100, ahead: 1 })
+  expect schedule.next() is :work(:write(:lines(Lines { start: 1, .. })))
+  expect schedule.next() is :work(:write(:lines(Lines { start: 0, .. })))
+  schedule.finish(:wrote([:later(:samples(Frozen.of(parsed), 0, 5))]))
+  :work(:write(sample)) = schedule.next() else panic("no output waits yet")
+  schedule.finish(:wrote([:done(Piece { span: sample.span(), text: ['s'] })]))
+  expect schedule.next() is :wait
+
+  // Once that's printed, it can run ahead again.
+  schedule.finish(answer_first(first, 1))
+  expect schedule.next() is :work(:print([_, _]))
+  expect schedule.next() is :work(:write(:samples(_, 1, 2)))
 }

@@ -60,6 +60,8 @@ spec fn Lattice.has_words_of(self, a: Vertex, b: Vertex, dictionary: Dictionary)
   a.end_arc - a.first_arc == b.end_arc - b.first_arc and every at in a.first_arc..a.end_arc {
     @arcs.get(at) is some(a_arc)
       and @arcs.get(at - a.first_arc + b.first_arc) is some(b_arc)
+      and a_arc.to == b_arc.to
+      and a_arc.join == b_arc.join
       and word(@line, dictionary, a, a_arc) == word(@line, dictionary, b, b_arc)
   }
 }
