@@ -56,11 +56,7 @@ pub fn Automaton.follow(self, from: State, bytes: [u8]) -> State? {
   claim if from == @root and result is not none { result == @reach(bytes) }
 
   var state = from
-  for done, byte in bytes {
-    invariant from != @root or @reach(bytes[..done]) == state
-
-    state = try @step(state, byte)
-  }
+  for byte in bytes { state = try @step(state, byte) }
 
   state
 }

@@ -16,7 +16,6 @@ pub fn pages_for(count: Int) -> Int { count.ceil_div(64) }
 pub inline fn has(pages: [u64], n: Int) -> Bool {
   claim result == contains(pages, n)
 
-  proof if 0 <= n < 64 * pages.size { one_bit(pages[page_of(n)], n) }
   (pages[page_of(n)] & bit_of(n)) != 0
 }
 
@@ -25,7 +24,6 @@ pub inline fn add(edit pages: [u64], n: Int) {
     contains(pages, other) == (other == n or contains(old pages, other))
   }
 
-  proof if 0 <= n < 64 * pages.size { one_bit(pages[page_of(n)], n) }
   pages[page_of(n)] |= bit_of(n)
 }
 

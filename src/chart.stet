@@ -78,10 +78,6 @@ pub fn Junction.file(edit self, side: Side, tile: Frozen<Tile>) -> List<Meeting>
     }
     :end => {
       for done, right in @starting {
-        invariant every each in @starting[..done] {
-          not tile.may_meet(each.value) or meetings.has(Meeting { left: tile, right: each })
-        }
-
         invariant every each: Meeting {
           meetings.count_of(each)
             == if each.left == tile and tile.may_meet(each.right.value) {
@@ -144,8 +140,6 @@ fn Unshared.sources(self, blocks: Stretch) -> Sources {
 pub fn Chart.filled_alone(line: Line, plan: Plan, edit filler: Filler) -> Chart {
   var junctions = List<Junction>()
   for start in 0..line.block_count() {
-    invariant every junction in junctions { junction.met.is_empty() }
-
     junctions.push(Junction(Frozen.of(filler.fill(line, plan, Stretch { start, width: 1 }, none))))
   }
 

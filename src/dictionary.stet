@@ -204,10 +204,7 @@ fn entrances_of(gates: Gates, changes: [Change], words: Automaton) -> List<Entra
     and every gate, entrance in result { entrance.is_of(gate, gates, changes, words) }
 
   var entrances = List<Entrance>()
-  for done, gate in gates.list {
-    invariant entrances.size == done
-      and every earlier, entrance in entrances { entrance.is_of(earlier, gates, changes, words) }
-
+  for gate in gates.list {
     lost_start = changes[gate.join].lost_start
     entrances.push(Entrance {
       join: u32(gate.join),
@@ -298,10 +295,6 @@ fn ExitLists.checked_endings(
       )
     }
 
-    invariant if @pages == 1 {
-      every earlier in 0..tag { @exit_joins[earlier] == @exit_pages[earlier].joins }
-    }
-
     pages = @exit_pages.chunk(tag, @pages)
     last = pages[@pages - 1]
     own = @exits[pages[0].first..last.first + last.joins.count_ones()]
@@ -384,7 +377,6 @@ fn kept_endings_of(gates: Gates, joins: [Join], changes: [Change]) -> List<List<
     ending = gate.longest_ending(joins)
     kept = ending.strip_suffix(changes[gate.join].lost_end)
       else panic("a join takes away part of its ending")
-    prove kept + changes[gate.join].lost_end.bytes == ending
     by_gate.push(kept)
   }
 

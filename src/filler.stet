@@ -118,8 +118,6 @@ simd fn Filler.fill_columns(edit self, line: Line, plan: Plan, sources: Sources?
 
     may_end = line.may_end.chunk(first_column + column, plan.pages)
     for page, allowed in may_end {
-      invariant @tile.is_marked(plan) and @tile.blocks == blocks
-
       var next = @last_words[column]
       while next != no_word {
         word = @words[next]

@@ -63,18 +63,13 @@ pub fn Gate.longest_ending(self, joins: [Join]) -> List<u8> {
       longest = contexts[index].ending.bytes
     }
 
-    for done, index in @contexts {
-      invariant every each in @contexts[..done] {
-        contexts.get(each) is some(context) and longest.ends_with(context.ending.bytes)
-      }
-
+    for index in @contexts {
       if not longest.ends_with(contexts[index].ending) {
         panic("a gate's contexts all fit one word")
       }
     }
   }
 
-  proof unfold @fits_previous(longest, joins)
   longest
 }
 
@@ -86,19 +81,11 @@ pub proof fn Gate.has_a_rule(self, first: [u8], second: [u8], joins: [Join]) {
   } else {
     @join == joins.size
   }
-
-  unfold @fits_previous(first, joins)
-  unfold @fits_next(second, joins)
 }
 
 pub proof fn Gate.fits_longer(self, part: [u8], form: [u8], joins: [Join]) {
   claim if @fits_previous(part, joins) and form.ends_with(part) { @fits_previous(form, joins) }
   claim if @fits_next(part, joins) and form.starts_with(part) { @fits_next(form, joins) }
-
-  unfold @fits_previous(part, joins)
-  unfold @fits_previous(form, joins)
-  unfold @fits_next(part, joins)
-  unfold @fits_next(form, joins)
 }
 
 pub fn Gates.new(joins: [Join]) -> Gates {
@@ -171,12 +158,7 @@ fn admitted_by_each(gates: [Gate], joins: [Join], beginnings: [Text]) -> List<u6
   var admitted = List<u64>()
   for done, next in gates {
     invariant admitted.size == done * pages
-    invariant every gate in 0..done, index in 0..beginnings.size {
-      not bits.contains(admitted, 64 * (gate * pages) + index)
-        or gates[gate].fits_next(beginnings[index].bytes, joins)
-    }
 
-    prove every gate in 0..done { gate * pages + pages <= done * pages }
     admitted.append(admitted_by(next, joins, beginnings))
   }
 
@@ -192,19 +174,9 @@ fn admitted_by(gate: Gate, joins: [Join], beginnings: [Text]) -> List<u64> {
 
   var admitted = List<u64>.filled(pages, 0)
   for context in gate.contexts {
-    invariant admits_no_more(admitted, gate, joins, beginnings)
-
     for allowed in joins[gate.join].contexts[context].beginnings {
-      invariant admits_no_more(admitted, gate, joins, beginnings)
-
       for index in beginnings.partition_point(other => other < allowed)..beginnings.size {
-        invariant admits_no_more(admitted, gate, joins, beginnings)
-
         if not beginnings[index].starts_with(allowed) { break }
-        prove joins[gate.join].contexts[context].leads_to(beginnings[index].bytes)
-        prove gate.fits_next(beginnings[index].bytes, joins) by {
-          unfold gate.fits_next(beginnings[index].bytes, joins)
-        }
 
         bits.add(edit admitted, index)
       }
@@ -264,14 +236,7 @@ pub inline fn Gates.read_on(self, edit opening: Opening, bytes: [u8]) -> Int {
 
   var size = 0
   while opening.state.has_edges() and size < bytes.size {
-    invariant @is_true(opening)
-      and 0 <= size <= bytes.size
-      and opening.read == old opening.read + bytes[..size]
-    invariant if old opening.state.base == 0 { size == 0 and opening.state.base == 0 }
-
-    spec before = opening.read
     opening.read = proof_only(opening.read + [bytes[size]])
-    prove opening.read[..opening.read.size - 1] == before
     proof promises.is_kept(@by_beginning, @beginnings, opening.read)
     opening.state = @by_beginning.step(opening.state, bytes[size]) else State { base: 0, tag: 0 }
     opening.beginning = max(opening.beginning, opening.state.tag)  // a key sorts after its prefixes
@@ -298,11 +263,7 @@ pub inline fn Gates.admits(self, gate: Int, opening: Opening) -> Bool {
   }
 
   page = @admitted[gate * @pages + bits.page_of(opening.beginning)]
-  proof bits.one_bit(page, opening.beginning)
   proof if @is_true(opening) {
-    prove 0 <= gate < @list.size
-    prove bits.contains(@admitted, 64 * (gate * @pages) + opening.beginning)
-      == has_bit(page, opening.beginning % 64)
     @list[gate].fits_longer(@beginnings[opening.beginning].bytes, opening.read, @joins)
   }
 

@@ -96,19 +96,12 @@ fn Rule.change(self) -> Change {
   var lost_end = @ending[..], lost_start = @beginning[..], written = @written[..]
   for letter in @ending.chars {
     invariant lost_end == _rest and @ending.ends_with(lost_end)
-    invariant @written.bytes == @ending.bytes[..@ending.size - lost_end.size] + written.bytes
 
     written = written.strip_prefix("{letter}") else break
     lost_end = lost_end[letter.utf8_size()..]
   }
 
   for letter in reverse @beginning.char_list() {
-    invariant @beginning.starts_with(lost_start)
-    invariant @written.bytes
-      == @ending.bytes[..@ending.size - lost_end.size]
-        + written.bytes
-        + @beginning.bytes[lost_start.size..]
-
     written = written.strip_suffix("{letter}") else break
     lost_start = lost_start.strip_suffix("{letter}") else panic("this is its last letter")
   }

@@ -167,7 +167,7 @@ fn Divider.put_in_order(edit self, size: Int) {
 // Drops the boundaries that don't lead to the end of the line, merges those that go on in the same
 // ways, and numbers the rest in order. Parsing can take the cube of their number.
 fn Divider.compact(edit self, take line: List<u8>, dictionary: Dictionary) -> Lattice {
-  proved require @search.is_complete(line, dictionary)
+  proved require @search.has_only_words(line, dictionary)
   claim result.obeys_rules(dictionary) and result.line == old line
 
   var lattice = Lattice { line, vertices: [], arcs: [] }
@@ -266,12 +266,6 @@ inline fn Lattice.turn_around(edit self, arc_count: Int, _dictionary: Dictionary
   last = u32(@last_vertex())
   @vertices.reverse()
   for edit arc in @arcs { arc.to = last - arc.to }
-  prove every at in 0..arc_count {
-    @arcs[at] == Arc { ..(old @arcs)[at], to: @arcs[at].to }
-      and @arcs[at].to == last - (old @arcs)[at].to
-  }
-
-  prove every at in 0..@vertices.size { @vertices[at] == (old @vertices)[last - at] }
 }
 
 // Returns the number of the vertex that has the same words as this one, adding it if it's new.
@@ -319,16 +313,6 @@ fn Lattice.have_same_words(self, a: Vertex, b: Vertex, dictionary: Dictionary) -
   (a_lost, b_lost) = (dictionary.changes[a.join].lost_start, dictionary.changes[b.join].lost_start)
   start_alike = a.kept_start == b.kept_start and a_lost == b_lost
   for index, a_arc in a_arcs {
-    invariant every at in a.first_arc..a.first_arc + index {
-      @arcs[at].to == @arcs[at - a.first_arc + b.first_arc].to
-        and @arcs[at].join == @arcs[at - a.first_arc + b.first_arc].join
-    }
-
-    invariant every at in a.first_arc..a.first_arc + index {
-      word(@line, dictionary, a, @arcs[at])
-        == word(@line, dictionary, b, @arcs[at - a.first_arc + b.first_arc])
-    }
-
     b_arc = b_arcs[index]
     if a_arc.to != b_arc.to or a_arc.join != b_arc.join { return false }
     if start_alike and a_arc.kept_end == b_arc.kept_end { continue }

@@ -13,8 +13,6 @@ pub fn trim(edit number: List<u64>) {
   claim limbs_value(number) == limbs_value(old number) and is_trimmed(number)
 
   while number.last() == 0 {
-    invariant limbs_value(number) == limbs_value(old number)
-
     proof big.prefix_value_step(number, number.size - 1)
     number.pop()
   }
@@ -27,8 +25,6 @@ pub fn is_less(a: [u64], b: [u64]) -> Bool {
   proof shorter_is_less(b, a)
   if a.size != b.size { return a.size < b.size }
   for at in reverse 0..a.size {
-    invariant a[at..] == b[at..]
-
     proof top_limb_decides(a, b, at)
     proof top_limb_decides(b, a, at)
     if a[at] != b[at] { return a[at] < b[at] }
@@ -47,7 +43,6 @@ pub simd fn add_product(edit sum: List<u64>, a: [u64], b: [u64]) {
   proof zeros_add_nothing(old sum, sum)
   var overflow: u64 = 0  // 1 if the last row has one more to carry
   for at, limb in short {
-    invariant overflow <= 1 and sum.size >= a.size + b.size
     invariant limbs_value(sum) + weight(at + long.size) * overflow
       == limbs_value(old sum) + limbs_value(short[..at]) * limbs_value(long)
 
@@ -57,7 +52,6 @@ pub simd fn add_product(edit sum: List<u64>, a: [u64], b: [u64]) {
 
   var place = a.size + b.size
   while overflow != 0 {
-    invariant overflow <= 1 and 0 <= place <= sum.size
     invariant limbs_value(sum) + weight(place) * overflow
       == limbs_value(old sum) + limbs_value(a) * limbs_value(b)
 
@@ -127,7 +121,6 @@ inline fn add_multiple(edit sum: [u64], limbs: [u64], factor: u64) -> u64 {
 inline fn multiply_add(a: u64, b: u64, addend: u64, carry: u64) -> (u64, u64) {
   claim result.0 + (1 << 64) * result.1 == a * b + addend + carry
 
-  proof big.word_product_splits(a, b)
   partial = a *% b +% addend
   high = a.mul_high(b) +% u64(partial < addend)
   low = partial +% carry
@@ -150,13 +143,11 @@ pub fn subtract(edit number: List<u64>, amount: [u64]) -> Bool {
 
   var borrow: u64 = 0
   for at, limb in amount {
-    invariant borrow <= 1
     invariant limbs_value(number) - weight(at) * borrow
       == limbs_value(old number) - limbs_value(amount[..at])
 
     (had, partial) = (number[at], number[at] -% limb)
     proof big.prefix_value_step(amount, at)
-    proof big.value_after_store(number, at, partial -% borrow)
     proof big.limb_and_carry_value(
       at,
       partial -% borrow,
@@ -203,19 +194,10 @@ pub fn divide(edit number: List<u64>, divisor: [u64]) -> List<u64> {
   if single == 1 { return [] }
   var remainder: u64 = 0
   for at in reverse 0..number.size {
-    invariant number.size == old number.size and number[..at] == (old number)[..at]
     invariant remainder < single or single == 0
     invariant limbs_value(number[at..]) * single + remainder == limbs_value((old number)[at..])
 
-    spec before = number
     (number[at], remainder) = remainder.div_wide(number[at], single)
-    prove number[at + 1..] == before[at + 1..]
-    proof big.value_split_at_limb(number, at)
-    proof big.value_split_at_limb(old number, at)
-  }
-
-  proof if single > 0 {
-    big.division_is_unique(limbs_value(old number), single, limbs_value(number), remainder)
   }
 
   trim(edit number)

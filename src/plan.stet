@@ -113,27 +113,7 @@ fn mark_left_labels(edit roles: [Role]) {
   }
 
   for label in 0..roles.size {
-    invariant every each in 0..roles.size { roles[each].pairings == (old roles)[each].pairings }
-    invariant every each in 0..label {
-      every pairing in roles[each].pairings {
-        pairing.partner < roles.size and roles[pairing.partner].is_left
-      }
-    }
-
-    for at, pairing in copy roles[label].pairings {
-      invariant every each in 0..roles.size { roles[each].pairings == (old roles)[each].pairings }
-      invariant every each in 0..label {
-        every earlier in roles[each].pairings {
-          earlier.partner < roles.size and roles[earlier.partner].is_left
-        }
-      }
-
-      invariant every earlier in roles[label].pairings[..at] {
-        earlier.partner < roles.size and roles[earlier.partner].is_left
-      }
-
-      roles[pairing.partner].is_left = true
-    }
+    for pairing in copy roles[label].pairings { roles[pairing.partner].is_left = true }
   }
 }
 
@@ -146,10 +126,6 @@ fn right_labels_of(roles: [Role]) -> List<u64> {
 
   var set = List.filled(bits.pages_for(roles.size), u64(0))
   for label, role in roles {
-    invariant every each: Int {
-      bits.contains(set, each) == (0 <= each < label and not roles[each].pairings.is_empty())
-    }
-
     if not role.pairings.is_empty() { bits.add(edit set, label) }
   }
 

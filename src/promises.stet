@@ -25,7 +25,6 @@ pub proof fn is_kept(automaton: Automaton, promises: [Promise], word: [u8]) {
     promises.get(state.tag) is some(promise) and promise.is_true_of(word)
   }
 
-  unfold are_kept(automaton, promises)
   prove every known: List<Known> {
     if is_evidence(known, automaton, promises) and automaton.reach(word) is some(state) {
       promises.get(state.tag) is some(promise) and promise.is_true_of(word)
@@ -91,11 +90,6 @@ spec fn passes_on(known: [Known], slot: Int, edge: Edge, promises: [Promise]) ->
       and from.gives(edge.byte, Known { tag: edge.to.tag }, promises))
 }
 
-proof fn one_more(from: Known, byte: u8, wanted: Known, promises: [Promise], word: [u8]) {
-  require from.gives(byte, wanted, promises), from.is_true_of(word, promises)
-  claim wanted.is_true_of(word + [byte], promises)
-}
-
 proof fn is_known(known: [Known], automaton: Automaton, promises: [Promise], word: [u8]) {
   require is_evidence(known, automaton, promises)
   claim if automaton.reach(word) is some(state) {
@@ -109,10 +103,6 @@ proof fn is_known(known: [Known], automaton: Automaton, promises: [Promise], wor
       and automaton.reach(word[..word.size - 1]) is some(from) {
     before = word[..word.size - 1]
     is_known(known, automaton, promises, before)
-    prove passes_on(known, from.base + byte, automaton.edges[from.base + byte], promises)
-    one_more(known[from.base], byte, known[state.base], promises, before)
-    one_more(known[from.base], byte, Known { tag: state.tag }, promises, before)
-    prove before + [byte] == word
   }
 }
 
@@ -134,8 +124,6 @@ pub fn check(automaton: Automaton, promises: [Promise]) -> Bool {
 
   root = automaton.root
   is_sound = known[root.base].size(promises) == 0 and promises[root.tag].bytes.is_empty()
-  prove if is_sound { is_evidence(known, automaton, promises) }
-  proof unfold are_kept(automaton, promises)
   is_sound
 }
 

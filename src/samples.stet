@@ -46,8 +46,6 @@ pub proof fn samples_differ(count: Nat, wanted: Size, earlier: Int, later: Int) 
   claim if earlier < later {
     limbs_value(spread(count, earlier, parts)) < limbs_value(spread(count, later, parts))
   }
-
-  prove if earlier < later { count.value() * earlier + parts <= count.value() * later }
 }
 
 // One of the ways to read a stretch as a label. `number` is below that entry's count, and

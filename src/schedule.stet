@@ -96,15 +96,12 @@ pub fn Schedule.new(
   for done, batch in reverse batches {
     spec from = Place { at: if done < batches.size { batches[done].start } else { size } }
 
-    invariant from.at <= size
     invariant every place: Place {
       queued(writing, place) + queued(early_writing, place)
         == Int(from <= place and place < Place { at: size })
     }
 
     invariant is_queue(writing) and is_queue(early_writing)
-    invariant every each in writing { from <= each.span().from }
-    invariant every each in early_writing { from <= each.span().from }
 
     if batch.start == early {
       early_writing.push(:lines(batch))
@@ -194,13 +191,7 @@ fn Schedule.take_printable(edit self) -> List<Piece> {
   claim not result.is_empty() and lead(result, old @printed, @printed)
 
   var pieces = List<Piece>()
-  while @take_piece() is some(piece) {
-    invariant @held() == (old self).held() and not @is_printing and @end == old @end
-    invariant lead(pieces, old @printed, @printed)
-      and (not pieces.is_empty() or @parked.has(@printed))
-
-    pieces.push(piece)
-  }
+  while @take_piece() is some(piece) { pieces.push(piece) }
 
   @is_printing = true
   pieces
@@ -211,11 +202,9 @@ fn Schedule.take_piece(edit self) -> Piece? {
     and @printed == (result?.span.to else old @printed)
   claim @held() == (old self).held() and @is_printing == old @is_printing
 
-  proof parked_is_kept(self, @printed)
   piece = try @parked.swap_remove(@printed)
   if piece.span.from.at == @early { @early_backlog -= piece.text.size }
   @printed = piece.span.to
-  prove (old self).keepers(@end) == 0
   piece
 }
 
@@ -269,7 +258,6 @@ pub fn Schedule.finish(edit self, take outcome: Outcome) {
       count = shares.size
       for done, share in take shares {
         invariant @held() == (old self).held() - Int(done == count and done > 0)
-        invariant @printed == old @printed and @end == old @end
 
         is_last = @take_back(share)
         if is_last != (done == count - 1) { panic("a job's shares make up its span") }

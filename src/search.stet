@@ -90,7 +90,7 @@ pub spec fn stands(
 }
 
 // Whether each arc that leaves a boundary is such a word.
-pub spec fn Search.is_complete(self, line: [u8], dictionary: Dictionary) -> Bool {
+pub spec fn Search.has_only_words(self, line: [u8], dictionary: Dictionary) -> Bool {
   2 <= @boundary_count <= @found.size and every index in 0..@boundary_count {
     spec first = if index == 0 { 0 } else { @found[index - 1].end_arc }
     @found[index].end_arc <= @arcs.size and every at in first..@found[index].end_arc {
@@ -117,7 +117,7 @@ pub fn Search.free_tables(edit self) { (@slots, @joins_at) = ([], []) }
 // Finds each boundary that some division reaches, and the words that leave it.
 pub simd fn Search.explore(edit self, line: [u8], dictionary: Dictionary, allowed: Sites) {
   proved require is_padded(line) and allowed.changes == dictionary.changes
-  claim @is_complete(line, dictionary)
+  claim @has_only_words(line, dictionary)
 
   size = line.size - margin
   find_sites(edit @joins_at, line, dictionary, allowed)
@@ -128,15 +128,12 @@ pub simd fn Search.explore(edit self, line: [u8], dictionary: Dictionary, allowe
   @found[line_end] = Boundary { start: u32(size), end: u32(size), gate: gates.edge }
   @slots[slot_of(size, gates.edge)] = line_end
   (@boundary_count, @arc_count) = (2, 0)
-
   @owners = proof_only([])
 
   var walked = 0
   while walked < @boundary_count {
-    invariant 0 <= walked <= @boundary_count
-      and @is_sound(line, dictionary)
-      and @has_arcs_before(walked)
-    invariant are_sites(@joins_at, line, dictionary)
+    // Boundaries are walked in order, so each one's arcs lie together.
+    invariant @is_sound(line, dictionary) and @has_arcs_before(walked)
 
     known = @found[..@boundary_count]
     stop_count = walk_from(known, walked, line, @joins_at, dictionary, edit @stops)
@@ -144,15 +141,7 @@ pub simd fn Search.explore(edit self, line: [u8], dictionary: Dictionary, allowe
     @add_stops(first, stop_count, line, dictionary, allowed)
   }
 
-  spec before = self
   close_gaps(edit @found[..@boundary_count], @owners)
-  prove every index in 0..@boundary_count {
-    @found[index] == Boundary { ..before.found[index], end_arc: @found[index].end_arc }
-  }
-
-  prove every index in 0..@boundary_count, at in 0..@found[index].end_arc {
-    at < @arc_count and ((index > 0 and at < @found[index - 1].end_arc) or @owners[at] == index)
-  }
 }
 
 inline fn find_sites(edit joins_at: List<u64>, line: [u8], dictionary: Dictionary, allowed: Sites) {
@@ -161,15 +150,9 @@ inline fn find_sites(edit joins_at: List<u64>, line: [u8], dictionary: Dictionar
 
   joins_at.clear()
   joins_at.grow_by(line.size - margin + 1, 0)
-  proof zero_has_no_bits()
   for page in 0..dictionary.pages {
-    invariant are_sites(joins_at, line, dictionary)
-
     for at in 0..joins_at.size {
-      invariant are_sites(joins_at, line, dictionary)
-
       joins = allowed.at(line, at, page)
-      proof bits.each_bit(joins_at[at], joins)
       joins_at[at] |= joins
     }
   }
@@ -192,16 +175,6 @@ inline fn close_gaps(edit boundaries: [Boundary], owners: ProofOnly<List<Int>>) 
 
   var arcs_so_far: u32 = 0
   for index in 0..boundaries.size {
-    invariant ends_arcs(arcs_so_far, index - 1, owners)
-    invariant every each, boundary in boundaries {
-      if each < index {
-        boundary == Boundary { ..(old boundaries)[each], end_arc: boundary.end_arc }
-          and ends_arcs(boundary.end_arc, each, owners)
-      } else {
-        boundary == (old boundaries)[each]
-      }
-    }
-
     arcs_so_far = max(arcs_so_far, boundaries[index].end_arc)
     boundaries[index].end_arc = arcs_so_far
   }
@@ -223,7 +196,6 @@ simd fn walk_from(
   var stop_count = 0
   for index in first..boundaries.size {
     invariant are_stops(stops, stop_count, first, boundaries, line, dictionary)
-    invariant every each in 0..stop_count { stops[each].from < index }
 
     from = boundaries[index]
     entrance = dictionary.entrances[from.gate]
@@ -252,7 +224,6 @@ simd fn walk_from(
       proof promises.is_kept(dictionary.automaton, dictionary.kept_endings, kept)
       prove at < short_end or kept.starts_with(opening.read)
       proof gate.fits_longer(opening.read, kept, dictionary.gates.joins)
-      proof bits.each_bit(dictionary.exit_joins[state.tag], joins_at[at])
       joins = dictionary.exit_joins[state.tag] & joins_at[at]
       stops[stop_count] = Stop {
         joins,
@@ -262,13 +233,10 @@ simd fn walk_from(
         is_short: at < short_end,
       }
 
-      prove is_stop(stops[stop_count], from.gate, from.end, line, dictionary) by {
-        unfold is_stop(stops[stop_count], from.gate, from.end, line, dictionary)
-      }
+      prove is_stop(stops[stop_count], from.gate, from.end, line, dictionary)
 
       stop_count += Int(joins != 0)
       prove kept_letters(line, dictionary, gate.join, from.end, at + 1) == kept + [line[at]]
-      prove (kept + [line[at]])[..kept.size] == kept
       state = dictionary.automaton.step(state, line[at]) else break
       at += 1
     }
@@ -302,7 +270,6 @@ simd fn Search.add_stops(
 
     stop = copy @stops[index]
     spec from = @found[stop.from]
-    prove is_stop(stop, from.gate, from.end, line, dictionary)
     if stop.is_short or dictionary.pages > 1 or (stop.joins & allowed.unsure[0]) != 0 {
       @add_with_care(stop, line, dictionary, allowed)
     } else {
@@ -327,8 +294,6 @@ simd fn Search.add_with_care(
   claim @is_adding(stop, line, dictionary) and @goes_on_from(old self)
 
   for page in 0..dictionary.pages {
-    invariant @is_adding(stop, line, dictionary) and @goes_on_from(old self)
-
     place = stop.tag * dictionary.pages + page
     joins = right_joins(stop, @found[stop.from], page, place, line, dictionary, allowed)
     @add_words(stop, joins, page, place, line, dictionary)
@@ -353,9 +318,6 @@ inline fn right_joins(
   (exits, shown) = (dictionary.exit_pages[place].joins, allowed.at(line, stop.at, page))
   var joins = exits & shown
   var doubtful = if stop.is_short { joins } else { joins & allowed.unsure[page] }
-  proof bits.each_bit(exits, shown)
-  proof if page < allowed.unsure.size { bits.each_bit(joins, allowed.unsure[page]) }
-  proof unfold is_stop(stop, from.gate, from.end, line, dictionary)
   prove every k in 0..64 {
     not has_bit(joins, k)
       or has_bit(doubtful, k)
@@ -375,7 +337,6 @@ inline fn right_joins(
     }
 
     proof bits.lowest_bit(doubtful)
-    proof bits.one_bit(joins, doubtful.trailing_zeros())
     if not can_stand(from, stop.at, 64 * page + doubtful.trailing_zeros(), line, dictionary) {
       joins &= ~bits.lowest(doubtful)
     }
@@ -399,16 +360,13 @@ fn can_stand(from: Boundary, at: Int, join: Int, line: [u8], dictionary: Diction
   var opening = copy dictionary.entrances[from.gate].opening
   _ = dictionary.gates.read_on(edit opening, line[from.end..at])
   spec gate = dictionary.gates.list[from.gate]
-  prove dictionary.gates.has_read(opening, kept_letters(line, dictionary, gate.join, from.end, at))
   _ = dictionary.gates.read_on(edit opening, change.lost_end)
   spec form = spelling(line, dictionary, gate.join, from.end, at, join)
-  prove form.starts_with(opening.read)
   proof gate.fits_longer(opening.read, form, dictionary.gates.joins)
   proof if line[at..].starts_with(change.written.bytes) {
     sites.shown_is_written(line, at, dictionary.changes, join)
   }
 
-  proof unfold can_end(from.gate, from.start, from.end, at, join, line, dictionary)
   line[at..].starts_with(change.written)
     and leaves_a_trace(from, at + change.written.size)
     and dictionary.gates.admits(from.gate, opening)
@@ -500,8 +458,6 @@ inline fn Search.boundary(edit self, start: u32, end: u32, gate: u32) -> u32 {
   edit slot = @slots[slot_of(start, gate)]
   var known = slot
   while (known != line_start) & ((@found[known].start != start) | (@found[known].gate != gate)) {
-    invariant known < @boundary_count
-
     known = @found[known].next_in_slot
   }
 

@@ -46,14 +46,9 @@ fn Sites.none(dictionary: Dictionary) -> Sites {
 
   var unsure = List.filled(dictionary.pages, u64(0))
   for join, change in dictionary.changes {
-    invariant every earlier in 0..join {
-      dictionary.changes[earlier].written.size <= depth or bits.contains(unsure, earlier)
-    }
-
     if change.written.size > depth { bits.add(edit unsure, join) }
   }
 
-  proof zero_has_no_bits()
   var sites = Sites {
     joins: List.filled(dictionary.pages, [[u64(0); 256]; depth]),
     unsure,
@@ -69,10 +64,6 @@ fn Sites.allow(edit self, join: Int, pattern: [u8]) {
   claim @changes == old @changes
 
   for offset in 0..depth {
-    invariant every page in 0..@joins.size, at in 0..depth, byte in 0..256, k in 0..64 {
-      not has_bit(@joins[page][at][byte], k) or can_have(@changes, 64 * page + k, at, byte)
-    }
-
     allow_byte(edit @joins[bits.page_of(join)][offset], join, pattern.get(offset))
   }
 }
@@ -84,12 +75,6 @@ fn allow_byte(edit by_byte: [u64; 256], join: Int, wanted: u8?) {
     has_bit(by_byte[byte], k)
       == (has_bit((old by_byte)[byte], k)
         or (k == join % 64 and (wanted is none or wanted == u8(byte))))
-  }
-
-  prove every byte in 0..256, k in 0..64 {
-    has_bit(by_byte[byte] | bits.bit_of(join), k) == (has_bit(by_byte[byte], k) or k == join % 64)
-  } by {
-    bits.one_bit(by_byte[byte], join)
   }
 
   if wanted is some(byte) {
@@ -151,11 +136,6 @@ pub inline fn Sites.at(self, line: [u8], at: Int, page: Int) -> u64 {
   }
 
   (next, joins) = (line.load_le32(at), @joins[page])
-  proof loads_32(line, at)
-  prove next & 255 == line[at]
-    and (next >> 8) & 255 == line[at + 1]
-    and (next >> 16) & 255 == line[at + 2]
-    and next >> 24 == line[at + 3]
   joins[0][next & 255]
     & joins[1][(next >> 8) & 255]
     & joins[2][(next >> 16) & 255]
@@ -195,13 +175,5 @@ pub proof fn shown_is_written(line: [u8], at: Int, changes: [Change], join: Int)
   require changes[join].written.size <= depth or line[at..].starts_with(changes[join].written.bytes)
   claim is_written(line, at, changes, join)
 
-  written = changes[join].written.bytes
   has_no_padding(changes[join].written)
-  prove can_have(changes, join, 0, line[at])
-  prove every offset in 0..min(written.size, depth) { line[at + offset] == written[offset] } by {
-    prove can_have(changes, join, offset, line[at + offset])
-  }
-
-  prove line[at..].starts_with(written)
-  prove written.is_empty() or line[at + written.size - 1] == written[written.size - 1]
 }

@@ -88,13 +88,10 @@ pub inline fn Sums.add_word(edit self, row: Int, page: Int, labels: u64) {
       == (old self).value(label, at, own) + Int(at == row and has_bit(labels, label - 64 * page))
   }
 
-  spec had = @labels
   @labels[page] |= labels
-  proof bits.each_bit(had[page], labels)
   var rest = labels
   while rest != 0 {
     invariant every k in 0..64 { not has_bit(rest, k) or has_bit(labels, k) }
-    invariant @by_label.size == old @by_label.size and @by_label.size >= 0
     invariant every k in 0..64 {
       not has_bit(labels, k) or has_bit(rest, k) or 0 <= 64 * page + k < @by_label.size
     }
@@ -140,7 +137,6 @@ pub inline fn Sums.add_run(edit self, label: Int, run: Run, left: Tile, factor: 
   edit sum = @by_label[label]
   rows = run.rows & sum.allowed
   proof bits.each_bit(run.rows, sum.allowed)
-  proof bits.each_bit(sum.rows, rows)
   sum.rows |= rows
   too_large = add_small(edit sum.counts, rows, run.rows, left.counts[run.first..], factor.count)
   bits.add(edit @labels, label)
@@ -251,7 +247,6 @@ simd fn Sums.add_large(edit self, label: Int, rows: u64, run: Run, left: Tile, f
   var rest = rows
   prove limbs_value(other) == factor.value()
   while rest != 0 {
-    invariant @has_sets_of(old self)
     invariant every row in 0..64 { not has_bit(rest, row) or has_bit(rows, row) }
     invariant every each: Int, row: Int, own: List<u64> {
       @value(each, row, own)
@@ -311,8 +306,6 @@ pub fn Sums.add_one(edit self, label: Int, row: Int, amount: Factor) {
   }
 
   edit sum = @by_label[label]
-  proof bits.one_bit(sum.allowed, row)
-  proof bits.one_bit(sum.rows, row)
   if (sum.allowed & bits.bit_of(row)) == 0 { return }
 
   sum.rows |= bits.bit_of(row)
@@ -354,7 +347,6 @@ pub inline fn Sums.take_run(edit self, label: Int, edit into: Tile, first: Int) 
   claim into.counts[..first] == (old into.counts)[..first]
     and (old into.limbs).is_prefix_of(into.limbs)
 
-  proof if 0 <= label < 64 * @labels.size { bits.one_bit(@labels[bits.page_of(label)], label) }
   @labels[bits.page_of(label)] &= ~bits.bit_of(label)
   edit sum = @by_label[label]
   run = Run { rows: replace(edit sum.rows, 0), first: u32(first) }
@@ -363,12 +355,6 @@ pub inline fn Sums.take_run(edit self, label: Int, edit into: Tile, first: Int) 
     run.rows,
     edit into.counts[first..first + run.rows.count_ones()],
   )
-  spec taken = into.counts
-  prove every row in 0..64 {
-    if has_bit(run.rows, row) {
-      taken[first + bits.rank(run.rows, bits.bit_of(row))] == (old self).by_label[label].counts[row]
-    }
-  }
 
   if all >= unfinished { move_numbers(@numbers, edit into, run) }
   run
@@ -426,7 +412,6 @@ fn move_numbers(numbers: [List<u64>], edit into: Tile, run: Run) {
   }
 
   for index in run.first..run.first + run.rows.count_ones() {
-    invariant into.counts.size == old into.counts.size and (old into.limbs).is_prefix_of(into.limbs)
     invariant every at, had in old into.counts {
       if run.first <= at < index and had >= unfinished {
         is_moved(had, numbers, into.counts[at], into.limbs)
@@ -437,9 +422,7 @@ fn move_numbers(numbers: [List<u64>], edit into: Tile, run: Run) {
 
     count = into.counts[index]
     if count >= unfinished {
-      spec before = into.limbs
       into.counts[index] = into.add_number(numbers[Int(count - unfinished)])
-      proof tile.stays_stored(before, into.limbs)
     }
   }
 }

@@ -173,14 +173,11 @@ pub inline fn Tile.add_run(edit self, label: Int, column: Int, run: Run, plan: P
 
   proof bits.new_highest(page.labels, label % 64)
   proof bits.one_bit(page.labels, label)
-  proof if label < @columns.size { bits.one_bit(@columns[label], column) }
-  proof bits.one_bit(@open_columns, column)
   page.first = first
   page.labels |= bits.bit_of(label)
   @runs.push(run)
   @columns[label] |= bits.bit_of(column)
   @open_columns |= u64(is_left) << column
-  proof bits.each_bit(@open_rows, run.rows)
   prove run.rows & (0 -% u64(is_right)) == if is_right { run.rows } else { 0 }
   @open_rows |= run.rows & (0 -% u64(is_right))
   prove every each: Int, at: Int {
@@ -240,8 +237,4 @@ pub proof fn partners_may_meet(
   }
 
   claim left.may_meet(right)
-
-  prove has_bit(left.open_columns, middle)
-
-  bits.each_bit(left.open_columns, right.open_rows)
 }

@@ -64,7 +64,6 @@ pub fn batches(text: [u8], first_number: Int, size: Int) -> Batches {
   var rest = Lines { start: 0, end: text.size, number: first_number }
   while rest.size() > 0 {
     invariant cover(list, rest.start) and 0 <= rest.start <= rest.end and rest.end == text.size
-    invariant every batch in list { batch.end == text.size or text.get(batch.end - 1) == '\n' }
 
     (first, later) = rest.split_first(text)
     if edit list.last() is some(last) and first.end - last.start <= size {

@@ -40,9 +40,7 @@ pub proof fn next_rank(page: u64, rest: u64) {
   require rest != 0, is_rest(page, rest)
   claim is_rest(page, without_lowest(rest)) and has_bit(page, rest.trailing_zeros())
   claim rank(page, lowest(rest)) < page.count_ones() by { cases rest.trailing_zeros() }
-  claim rank(page, lowest(without_lowest(rest))) == rank(page, lowest(rest)) + 1 by {
-    cases rest.trailing_zeros()
-  }
+  claim rank(page, lowest(without_lowest(rest))) == rank(page, lowest(rest)) + 1
 }
 
 pub proof fn rank_is_below(page: u64, k: Int) {

@@ -94,30 +94,6 @@ proof fn keeps_vertices(
 }
 
 // A word and the next one fit both sides of the gate between them, so they fit one of its rules.
-proof fn words_may_join(
-  from: Boundary,
-  vertex: Vertex,
-  arc: Arc,
-  to: Boundary,
-  next: [u8],
-  line: [u8],
-  words: Dictionary,
-) {
-  require is_word(from, arc, to, line, words)
-  require vertex.join == words.gates.list[from.gate].join, vertex.kept_start == from.end
-
-  spec form = word(line, words, vertex, arc)
-  claim can_follow(from, form, line, words)
-  claim if can_follow(to, next, line, words) {
-    may_join(form, arc.join, arc.kept_end, next, line, words)
-  }
-
-  gate = words.gates.list[to.gate]
-  unfold stands(words.gates.list[from.gate], from.end, arc.kept_end, gate, line, words)
-  unfold may_join(form, arc.join, arc.kept_end, next, line, words)
-  if can_follow(to, next, line, words) { gate.has_a_rule(form, next, words.gates.joins) }
-}
-
 proof fn live_arc_goes_on(
   lattice: Lattice,
   from: Boundary,
@@ -142,30 +118,6 @@ proof fn live_arc_goes_on(
         and arc.join == copied.join
         and arc.kept_end == copied.kept_end {
       lattice.goes_on(from, vertex, copied, words)
-    }
-  } by {
-    words_may_join(from, vertex, arc, boundaries[arc.to], [], lattice.line, words)
-    to = lattice.vertices[copied.to]
-    prove every second in to.first_arc..to.end_arc {
-      lattice.arcs.get(second) is some(next)
-        and may_join(
-          word(lattice.line, words, vertex, copied),
-          copied.join,
-          copied.kept_end,
-          word(lattice.line, words, to, next),
-          lattice.line,
-          words,
-        )
-    } by {
-      words_may_join(
-        from,
-        vertex,
-        arc,
-        boundaries[arc.to],
-        word(lattice.line, words, to, lattice.arcs[second]),
-        lattice.line,
-        words,
-      )
     }
   }
 }

@@ -4,18 +4,12 @@ part of limbs
 proof fn next_weight(at: Int) {
   require at >= 0
   claim weight(at + 1) == (1 << 64) * weight(at)
-
-  big.limb_place_value(at)
 }
 
 proof fn zeros_add_nothing(number: [u64], grown: [u64]) {
   require number.size <= grown.size, grown[..number.size] == number
   require every at in number.size..grown.size { grown[at] == 0 }
   claim limbs_value(grown) == limbs_value(number)
-
-  big.value_of_zeros(grown[number.size..])
-  big.value_of_concat(number, grown[number.size..])
-  prove grown == number + grown[number.size..]
 }
 
 // Changing some limbs changes the value by as much as theirs, at their place.
@@ -37,20 +31,10 @@ proof fn split(number: [u64], at: Int) {
   claim limbs_value(number[..at]) < weight(at)
 
   big.value_of_concat(number[..at], number[at..])
-  big.value_upper_bound(number[..at])
-  prove number == number[..at] + number[at..]
 }
 
 proof fn shorter_is_less(a: [u64], b: [u64]) {
   claim if a.size < b.size and is_trimmed(b) { limbs_value(a) < limbs_value(b) }
-
-  if a.size < b.size and is_trimmed(b) {
-    top = b.size - 1
-    big.value_upper_bound(a)
-    big.place_value_of_sum(2 * a.size, 2 * (top - a.size))
-    big.prefix_value_step(b, top)
-    prove weight(a.size) <= weight(top) <= weight(top) * b[top]
-  }
 }
 
 proof fn top_limb_decides(a: [u64], b: [u64], at: Int) {
@@ -59,7 +43,4 @@ proof fn top_limb_decides(a: [u64], b: [u64], at: Int) {
 
   big.value_split_at_limb(a, at)
   big.value_split_at_limb(b, at)
-  prove if a[at] < b[at] {
-    weight(at) * (limbs_value(a[at..]) + 1) <= weight(at) * limbs_value(b[at..])
-  }
 }

@@ -54,12 +54,6 @@ proof fn closed_run(left: Tile, right: Tile, run: Run, plan: Plan, last: Int) {
     prove every pairing in plan.pairings_of(last) {
       from_pairing(label, row, pairing, left, right, run, plan.pages, 64) == 0
     } by {
-      bits.each_bit(run.rows, left.open_columns)
-      prove plan.is_left(pairing.partner)
-      prove every k in 0..64 {
-        not has_bit(run.rows, k) or left.run_at(pairing.partner, k, plan.pages).rows == 0
-      }
-
       skip_middles(pairing, left, right, run, plan.pages, 0, 64)
     }
   }
@@ -151,19 +145,5 @@ proof fn skip_labels(
         )
       }
     }
-
-    skip_zeros(
-      64 * index + from,
-      64 * index + to,
-      last => from_run(
-        label,
-        row,
-        plan.pairings_of(last),
-        left,
-        right,
-        right.run_at(last, column, plan.pages),
-        plan.pages,
-      ),
-    )
   }
 }

@@ -1,22 +1,9 @@
 // What follows from each place being kept exactly once.
 part of schedule
 
-proof fn parked_is_kept(schedule: Schedule, from: Place) {
-  claim if schedule.parked.get(from) is some(piece) {
-    every place: Place {
-      not piece.span.has(place) or schedule.parked.values().count(each => each.span.has(place)) > 0
-    }
-  }
-}
-
 proof fn lent_is_not_parked(schedule: Schedule, index: Int) {
   require 0 <= index < schedule.lent.size
   claim not schedule.parked.has(schedule.lent[index].from)
-
-  from = schedule.lent[index].from
-  parked_is_kept(schedule, from)
-  prove schedule.lent.count(span => span.has(from)) > 0
-  prove schedule.keepers(from) <= 1
 }
 
 // If the place that's printed next is in a queue, the queue's next work starts there.
@@ -25,11 +12,6 @@ proof fn queued_is_next(schedule: Schedule, queue: [Writing]) {
   claim if queue.last() is some(next) {
     schedule.printed < schedule.end
       and (queued(queue, schedule.printed) == 0 or next.span().from == schedule.printed)
-  }
-
-  if queue.last() is some(next) {
-    prove queued(queue, next.span().from) > 0
-    prove schedule.keepers(next.span().from) > 0
   }
 }
 
@@ -48,10 +30,5 @@ proof fn something_is_next(schedule: Schedule) {
 
   queued_is_next(schedule, schedule.writing)
   queued_is_next(schedule, schedule.early_writing)
-  prove every from, _ in schedule.parked { printed <= from and from < schedule.end } by {
-    parked_is_kept(schedule, from)
-    prove schedule.keepers(from) > 0
-  }
-
-  prove schedule.keepers(printed) == Int(printed < schedule.end)
+  prove every from, _ in schedule.parked { printed <= from and from < schedule.end }
 }

@@ -175,12 +175,6 @@ proof fn sure_join_can_end(
 
   unfold is_stop(stop, from.gate, from.end, line, words)
   unfold can_end(from.gate, from.start, from.end, stop.at, join, line, words)
-  gate = words.gates.list[from.gate]
-  gate.fits_longer(
-    kept_letters(line, words, gate.join, from.end, stop.at),
-    spelling(line, words, gate.join, from.end, stop.at, join),
-    words.gates.joins,
-  )
   if join < words.changes.size
       and shows(line, stop.at, words.changes, join)
       and not bits.contains(allowed.unsure, join) {
@@ -200,8 +194,6 @@ proof fn plain_stop_can_end(
   require not stop.is_short, allowed.unsure.size > 0, stop.joins & allowed.unsure[0] == 0
   claim can_all_end(stop.joins, 0, stop.tag, from, stop.at, line, words)
 
-  unfold is_stop(stop, from.gate, from.end, line, words)
-  bits.each_bit(stop.joins, allowed.unsure[0])
   prove every k in 0..64 {
     not has_bit(stop.joins, k) or can_end(from.gate, from.start, from.end, stop.at, k, line, words)
   } by {
@@ -226,8 +218,6 @@ proof fn exit_stands(
   require can_end(from.gate, from.start, from.end, stop.at, 64 * page + k, line, words)
   claim can_take(from, stop.at, exit, line, words)
 
-  unfold is_stop(stop, from.gate, from.end, line, words)
-  unfold can_end(from.gate, from.start, from.end, stop.at, 64 * page + k, line, words)
   ending = words.kept_endings[stop.tag].bytes
   prove exit.join == 64 * page + k and exit.follows(ending, words.gates, words.changes)
   (before, after) = (words.gates.list[from.gate], words.gates.list[exit.gate])
@@ -236,5 +226,4 @@ proof fn exit_stands(
     spelling(line, words, before.join, from.end, stop.at, exit.join),
     words.gates.joins,
   )
-  unfold stands(before, from.end, stop.at, after, line, words)
 }
