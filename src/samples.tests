@@ -69,3 +69,20 @@ test "the numbers give just the model's readings, each once" (seed: u32) {
   expected = plain.readings(line)
   expect found.size == expected.size and Set.of(found) == Set.of(expected)
 }
+
+// In blocks of one vertex, no goal takes the path for small numbers.
+test "a small number finds the same reading where a product of counts overflows a word" {
+  supplied = language.read("a T\nb U\nb V", "_ + _ -> _", "S -> T U\nT -> T T\nU -> V")
+  (letters, number) = ("{"a".repeat(each(37, 38))}b", each(u64(1), 1 << 62, (1 << 63) - 1))
+  var divider = Divider(), filler = Filler(supplied.plan), sampler = Sampler()
+  var found = List<List<u8>>()
+  for block_size in [1, 64] {
+    line = Line(supplied.divide(letters, edit divider), supplied.plan, block_size)
+    chart = Chart.filled_alone(line, supplied.plan, edit filler)
+    var out = List<u8>()
+    sampler.add(edit out, Source { chart, line, language: supplied }, [number], 1)
+    found.push(out)
+  }
+
+  expect found[0] == found[1]
+}
