@@ -67,7 +67,8 @@ can't be empty, and rules such as `A -> B` and `B -> A` can't go in a circle.
    first, so an entry's count is final before it's combined with anything.
 4. A shared chart is kept in locked stripes (src/parser.stet). Filing a tile there and seeing its
    partners are one step (src/chart.stet), so of any two partners just the second puts their meeting
-   on the agenda. No counts are multiplied under a lock.
+   on the agenda. No counts are multiplied under a lock. A short line's tiles are filed in the same
+   way, without locks.
 5. src/samples.stet finds a reading from its number, without listing the others, and
    src/schedule.stet puts the answers back in order.
 
@@ -87,29 +88,80 @@ bench/corpus.py writes a corpus with 200,000 forms, 300 joining rules and 50 gra
 | 300 words, where every bracketing is a reading | 0.1 s | 0.1 s | 6 MB |
 | 1,000 such words | 17 s | 6 s | 58 MB |
 
-A word list whose forms share few endings is slower to read: 300,000 random ones take 0.6 s.
+A word list whose forms share few endings is slower to read: 300,000 random ones take 0.6 s. A
+joining rule that keeps thousands of letters adds seconds to that.
 
 ## What's proved, and what isn't
-**Proved**
-- The threads are told that they're done just when no job is held and none is waiting.
-- A shared line's agenda says that its chart is full just when no tile is held and none is waiting,
-  and only tells a thread to wait while some tile is held.
-- That agenda loses no tile, takes each one off as it hands it out, and hands out none while a
-  narrower one is held or waiting.
-- When a tile is filed at a block, it's told of all the tiles there that are marked as having
-  possible partners for it. Marking them is only tested.
-- Of a join's rules, those that are tried after an ending are just those that fit it. Finding a
-  word's ending, and the joins to ask, is only tested.
+The proofs cover the parts below, for runs that don't panic. No proof joins them up to say that a
+line's count is its number of readings. That's tested.
 
-**Checked on every run:** that no tile is added to an agenda once its width has begun, and that the
-answers that were printed reach the end of the text.
+### Word boundaries
+**Proved:** wherever a division goes from one word to the next, one of your rules fits the end of
+the first and the beginning of the second, and the line has the letters that it puts in for the
+change (`Lattice.obeys_rules`). Grouping your rules by their change makes up none.
+
+**Checked on every run:** that the automata and their tables agree with the rules. The proof rests on
+that check, which is itself proved, and not on how they're built.
+
+**Only tested:** that no division is missed or found twice, and that its words are listed, have the
+right categories and spell the whole line.
+
+### Pairs of entries
+**Proved**
+- If an entry of one filled tile has a partner in another, the two tiles are marked as able to meet.
+- Two such tiles that are filed at a block meet there exactly once, in whichever order they come.
+  Each tile that spans several blocks and has entries is filed once at each end, on short lines too.
+- On a short line, a tile is given just the meetings so far that span it. On a shared line, each
+  meeting that's handed in is kept for its tile, which goes on the agenda and is handed out with it.
+- Combining a column of one tile with another tile adds the product of each pair's counts exactly
+  once, and nothing else. So does combining an entry, or a run of them, with the tile that's being
+  filled. Products that can't stand where they are get left out.
+
+**Checked on every run:** that a column's labels are stored once each and in order, that no count is
+left behind when a column ends, and that no tile is added to an agenda once its width has begun.
 
 **Only tested**
-- That boundaries stand only where a rule allows, that the count is exact, and that the samples are
-  real and distinct. These are compared with a slow model that lists every reading (src/model.tests).
-- Which samples are shown, and the chart's size. These are compared with a plain version of the
-  program (src/plain.tests), and with what it printed for the corpus before it was tuned.
-- That each pair is combined exactly once, that threads wake and stop when they should, that the
-  answers come in order, and that the number of threads changes nothing. These are tried in
-  simulated orders, and on real threads.
-- The arithmetic on large counts, the reading of your files, and the speed on long lines.
+- That filling a tile makes each of those combinations once, and only when its counts are final.
+  This is the order of the work in src/filler.stet, and of a short line's tiles.
+- Which entries can't stand where they are, which tiles have words, and the grammar's layout in a
+  plan.
+- That the stripes keep each block's tiles apart, and the number of pairs that `--stats` prints.
+
+### Counts and samples
+**Proved**
+- Multiplying, adding, subtracting and dividing large numbers is exact, though subtracting is only
+  proved to compare rightly if neither number has a zero on top.
+- Adding to an entry's count is exact and changes no other, whether the counts are small or large.
+  So is moving them to a tile, and reading them from it.
+- A line's samples have different numbers, all below its count.
+
+**Only tested:** that a number leads to a real reading, and different numbers to different ones.
+
+### Threads
+**Proved**
+- Every line and sample of a window that's still to be printed is in exactly one place: a queue, a
+  thread's job, a shared chart or an answer that waits its turn. Answers are handed out for printing
+  in order, with no gap, and to one thread at a time.
+- A thread is only told to wait while some job is held, however much work is held back.
+- The threads are told that they're done just when no job is held and none is waiting, and by then
+  the whole window has been handed out for printing.
+- A shared line's agenda says that its chart is full just when no tile is held and none is waiting.
+  It loses no tile, takes each one off as it hands it out, and hands out none while a narrower one
+  is held or waiting.
+
+**Checked on every run:** that what a thread hands back makes up a job that was held, and that the
+answers that were printed reach the end of the window.
+
+**Only tested:** that an answer's text is that of its lines, that sleeping threads do wake, and that
+each job ends and there are only so many. So a stall for want of work is ruled out, but that a parse
+ends isn't proved. These are tried in simulated orders and on real threads, as is the rule that the
+number of threads changes nothing.
+
+### The whole program
+All of this is only tested.
+- Divisions, counts and samples are compared with a slow model that lists every reading
+  (src/model.tests).
+- Which samples are shown, and the chart's size, are compared with a plain version of the program
+  (src/plain.tests), and with what it printed for the corpus before it was tuned.
+- The reading of your files and the reports of their mistakes have tests of their own. So do texts
+  of several 4 MB windows (test/windows.py), and the speed on long lines.
