@@ -138,6 +138,18 @@ fn Unshared.sources(self, blocks: Stretch) -> Sources {
 
 // Fills the chart of a line that's too short to be worth sharing out.
 pub fn Chart.filled_alone(line: Line, plan: Plan, edit filler: Filler) -> Chart {
+  // A tile that spans several blocks is filled from its meetings, and filed once.
+  claim before Filler.fill(_, _, _, stretch, given) {
+    stretch.width == 1
+      or (last Unshared.sources(_, asked) returned found
+        and asked == stretch
+        and given is some(all)
+        and all.meetings == found.meetings)
+  }
+
+  claim before Unshared.file(_, tile) { last Filler.fill returned filled and filled == tile.value }
+  claim if succeeds { Unshared.file.calls.size == Unshared.sources.calls.size }
+
   var junctions = List<Junction>()
   for start in 0..line.block_count() {
     junctions.push(Junction(Frozen.of(filler.fill(line, plan, Stretch { start, width: 1 }, none))))

@@ -279,6 +279,13 @@ fn Desk.fill(
 ) {
   spec wanted = (old order).blocks
 
+  // The tile is filled once, from the meetings in its order.
+  claim Filler.fill.calls.size == 1
+  claim before Filler.fill(_, _, _, stretch, given) {
+    stretch == wanted
+      and (wanted.width == 1 or (given is some(all) and all.meetings == (old order).meetings))
+  }
+
   // A tile that spans several blocks and has entries is filed once at each of its ends.
   claim before Stripes.file(stripe, block, side, tile) {
     block.at == long_line.span.start
