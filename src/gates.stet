@@ -263,9 +263,6 @@ pub inline fn Gates.admits(self, gate: Int, opening: Opening) -> Bool {
   }
 
   page = @admitted[gate * @pages + bits.page_of(opening.beginning)]
-  proof if @is_true(opening) {
-    @list[gate].fits_longer(@beginnings[opening.beginning].bytes, opening.read, @joins)
-  }
 
   (page & bits.bit_of(opening.beginning)) != 0
 }

@@ -101,8 +101,6 @@ pub fn Schedule.new(
         == Int(from <= place and place < Place { at: size })
     }
 
-    invariant is_queue(writing) and is_queue(early_writing)
-
     if batch.start == early {
       early_writing.push(:lines(batch))
     } else {

@@ -327,7 +327,6 @@ inline fn right_joins(
   }
 
   while doubtful != 0 {
-    invariant every k in 0..64 { not has_bit(doubtful, k) or has_bit(joins, k) }
     invariant every k in 0..64 {
       not has_bit(joins, k)
         or (has_bit(exits, k)

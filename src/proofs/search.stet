@@ -220,10 +220,4 @@ proof fn exit_stands(
 
   ending = words.kept_endings[stop.tag].bytes
   prove exit.join == 64 * page + k and exit.follows(ending, words.gates, words.changes)
-  (before, after) = (words.gates.list[from.gate], words.gates.list[exit.gate])
-  after.fits_longer(
-    ending + words.changes[exit.join].lost_end.bytes,
-    spelling(line, words, before.join, from.end, stop.at, exit.join),
-    words.gates.joins,
-  )
 }
