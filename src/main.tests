@@ -72,6 +72,17 @@ test "spaces, blank lines and the way that an accent is typed don't matter" with
   })
 }
 
+test "a rule can put an accent on each sound of a class" with scenarios {
+  with_samples(() => {
+    write_file("words", "ca A\napi B")
+    write_file("joins", "<V> = a i u\n<V> + a -> <V>\u{304}")
+    write_file("grammar", "S -> A B")
+    expect run_command(files, input: "cāpi") == CommandResult {
+      stdout: "line 1: cāpi\n  1 reading\n  1. ca (a+a>ā) api\n     [S [A ca] [B api]]\n",
+    }
+  })
+}
+
 test "a line with no reading says why, and the rest are still parsed" with scenarios {
   with_samples(() => {
     expect run_command(counts_only, input: "rāmaḥgacchati\nrāmoxyz\nrāmaḥ\nrāmogacchati")
