@@ -1,3 +1,5 @@
+import sim
+
 fn change_of(rule: Str) -> Text {
   change = read(rule)[0].change
   "{change.lost_end}|{change.lost_start}|{change.written}"
@@ -34,6 +36,35 @@ test "a rule with classes is short for a rule for each choice of sounds" {
     uḥ + u -> uru
     uḥ + g -> urg
     """)
+}
+
+// Letters that combine with their neighbors or change places with them, and some that don't.
+fn draw_letters(at_least: Int) -> Text {
+  latin = ["a", "s", "ā", "ṣ", "\u{301}", "\u{304}", "\u{323}"]
+  others = ["न", "\u{93c}", "\u{1100}", "\u{1161}"]
+  var drawn = ""
+  for _ in 0..at_least + Sim.below(2) {
+    drawn.add(if Sim.below(4) == 0 { sim.one_of(others) } else { sim.one_of(latin) })
+  }
+
+  drawn
+}
+
+test "a rule with classes means what it would if it were written out, whatever its letters" (
+  seed: u32,
+) {
+  firsts = List.filled_by(1 + Sim.below(3), _ => draw_letters(1))
+  lasts = List.filled_by(1 + Sim.below(3), _ => draw_letters(1))
+  (ending, beginning, written) = (draw_letters(0), draw_letters(0), draw_letters(0))
+  var written_out = ""
+  for first in firsts {
+    for last in lasts {
+      written_out.add("{first}{ending} + {beginning}{last} -> {first}{written}{last}\n")
+    }
+  }
+
+  classes = "<A> = {firsts.join(" ")}\n<B> = {lasts.join(" ")}"
+  expect read("{classes}\n<A>{ending} + {beginning}<B> -> <A>{written}<B>") == read(written_out)
 }
 
 test "a mistake is reported with its line" {
