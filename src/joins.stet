@@ -2,6 +2,7 @@
 // `i`, and has `e` written for the two. `_` is no letters, so `_ + _ -> _` joins any words as they
 // are. `<voiced> = g d b` names a class of sounds, and `aḥ + <voiced> -> o<voiced>` is short for a
 // rule for each of them.
+import unicode
 import ./source { Mistake }
 
 data Rule { ending: Text, beginning: Text, written: Text }
@@ -171,7 +172,8 @@ fn Classes.sounds_of(self, name: Str) -> List<Text> {
   @sounds.get(name) else fail Problem { message: "{name} isn't defined above this line" }
 }
 
-// Writes out a rule for each choice of sounds from its classes.
+// Writes out a rule for each choice of sounds from its classes. A sound and an accent beside it
+// may make one letter, so each part is put in NFC again.
 fn Classes.expand(self, left: Str, right: Str, result: Str) -> List<Rule> {
   left_class = if left.starts_with("<") and left.find('>') is some(at) {
     left[..at + 1]
@@ -194,9 +196,9 @@ fn Classes.expand(self, left: Str, right: Str, result: Str) -> List<Rule> {
   written = letters(middle)
   (firsts, lasts) = (@sounds_of(left_class), @sounds_of(right_class))
   firsts.flat_map(first => lasts.map(last => Rule {
-    ending: first + ending,
-    beginning: beginning + last,
-    written: first + written + last,
+    ending: unicode.nfc(first + ending),
+    beginning: unicode.nfc(beginning + last),
+    written: unicode.nfc(first + written + last),
   }))
 }
 
