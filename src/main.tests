@@ -72,6 +72,23 @@ test "spaces, blank lines and the way that an accent is typed don't matter" with
   })
 }
 
+test "a byte order mark inside a file loses no word, rule or line" with scenarios {
+  with_samples(() => {
+    marked = each("words", "joins", "text")
+    for (name, first, second) in [
+      ("words", "a A", "b A"),
+      ("joins", "b + b -> bb", "a + b -> ab"),
+      ("text", "ab", "ab"),
+    ] {
+      write_file(name, "{first}\n{if name == marked { "\u{feff}" } else { "" }}{second}")
+    }
+
+    write_file("grammar", "S -> A A")
+    expect run_command("{counts_only} text")
+      == CommandResult { stdout: "line 1: ab\n  1 reading\nline 2: ab\n  1 reading\n" }
+  })
+}
+
 test "a rule can put an accent on each sound of a class" with scenarios {
   with_samples(() => {
     write_file("words", "ca A\napi B")
