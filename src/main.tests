@@ -1,4 +1,5 @@
 // These tests run the real main on a simulated machine.
+import sim
 import server/scenarios { CommandResult, run_command, start_command, write_file }
 
 const sample_words: [u8] = embed "../examples/sanskrit/words.txt"
@@ -86,6 +87,25 @@ test "a byte order mark inside a file loses no word, rule or line" with scenario
     write_file("grammar", "S -> A A")
     expect run_command("{counts_only} text")
       == CommandResult { stdout: "line 1: ab\n  1 reading\nline 2: ab\n  1 reading\n" }
+  })
+}
+
+// Puts some byte order marks between the text's characters.
+fn with_marks(text: [u8]) -> Text {
+  var letters = text.utf8_lossy().char_list()
+  for _ in 0..Sim.below(20) { letters.insert(Sim.below(letters.size + 1), '\u{feff}') }
+  letters.map(letter => "{letter}").join("")
+}
+
+test "no answer depends on the byte order marks in any file, wherever they are" (seed: u32)
+    with scenarios {
+  with_samples(() => {
+    expected = run_command("{files} text")
+    write_file("words", with_marks(sample_words))
+    write_file("joins", with_marks(sample_joins))
+    write_file("grammar", with_marks(sample_grammar))
+    write_file("text", with_marks(sample_text))
+    expect run_command("{files} text") == expected
   })
 }
 
