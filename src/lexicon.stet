@@ -57,7 +57,7 @@ const form_ends = ascii_set(" \t\r\u{b}\u{c}\n#")
 const remainder_ends = ascii_set("\n#")
 
 fn read_piece(lines: Str) -> Piece {
-  normal = source.with_ascii_spaces(unicode.nfc(lines))
+  normal = source.with_ascii_spaces(source.normalized(lines))
   text = normal.bytes
   var piece = Piece { groups: List.filled(256, Group {}), remainders: Map() }, at = 0
   while at < text.size {

@@ -16,9 +16,9 @@ const blanks = ascii_set(" \t\n\r\u{b}\u{c}")
 pub fn letters(line: Str) -> Text {
   trimmed = line.trim_end()
   if trimmed.find_in(blanks) is none and not source.may_have_wide_spaces(trimmed) {
-    unicode.nfc(trimmed)
+    source.normalized(trimmed)
   } else {
-    unicode.nfc(unicode.words(line).join(""))
+    source.normalized(unicode.words(line).join(""))
   }
 }
 

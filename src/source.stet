@@ -4,13 +4,20 @@ import unicode
 pub data Mistake { line_number: Int, message: Text }
 
 // Calls `handle` with the number and the fields of each line that has any. A comment runs from `#`
-// to the end of its line. Fields are in NFC, so that it doesn't matter how an accent was typed.
+// to the end of its line. Fields are `normalized`.
 pub fn each_line(text: Str, handle: fn(Int, [Str]) fails Mistake) {
   for index, line in text.lines() {
-    content = unicode.nfc(line.cut('#').0)
+    content = normalized(line.cut('#').0)
     fields = unicode.words(content)
     if not fields.is_empty() { handle(index + 1, fields) }
   }
+}
+
+// Spells letters in the one way in which they're compared. They're in NFC, so that it doesn't
+// matter how an accent was typed. Byte order marks are dropped wherever they are, since files that
+// are put together keep theirs.
+pub fn normalized(text: Str) -> Text {
+  if text.bytes.has(0xef) { unicode.nfc(text.replace("\u{feff}", "")) } else { unicode.nfc(text) }
 }
 
 // Whether this can name a category or a class of sounds. The characters that it rules out have a
