@@ -24,6 +24,7 @@
 - If a rule keeps a letter that could be either word's, as in `a + a -> a`, it's the first word's.
 - A letter is a Unicode character after NFC, and case matters. A rule about `a` also fits a word that
   begins with `ai`.
+- A byte order mark isn't a letter. It's ignored anywhere in any file.
 - A word, a category of a word or a rule that's given twice counts once.
 - A category on a rule's right side that no word or rule makes is a mistake. One that no rule uses
   only gets a warning, since a word list may serve several grammars.

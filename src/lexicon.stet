@@ -26,7 +26,7 @@ data Piece {
 }
 
 pub fn read(text: Str, piece_size: Size = 128 << 10) -> Lexicon {
-  var pieces = parallel.map(cut_up(text.trim_prefix("\u{feff}"), piece_size), read_piece)
+  var pieces = parallel.map(cut_up(text, piece_size), read_piece)
   var names = Map<Text, ()>(), sets = Map<List<Int>, ()>(), lines_before = 0
   for edit piece in pieces {
     for remainder, index in piece.remainders {

@@ -4,7 +4,7 @@ import io
 // The lines from byte `start` to byte `end` of a window. `number` is the first one's.
 pub data Lines { start: Int, end: Int, number: Int }
 
-pub type Reader { input: io.Reader, unfinished: List<u8> = [], is_at_start: Bool = true }
+pub type Reader { input: io.Reader, unfinished: List<u8> = [] }
 
 pub fn Reader.new(take input: io.Reader) -> Reader { Reader { input } }
 
@@ -31,7 +31,6 @@ pub fn Reader.next(edit self, size: Size) -> List<u8>? {
     }
   }
 
-  if replace(edit @is_at_start, false) and text.starts_with("\u{feff}") { text.remove_range(0, 3) }
   if text.is_empty() { none } else { text }
 }
 

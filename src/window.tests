@@ -41,23 +41,21 @@ type LineSizes = List<LineSize> where it.size <= 12
 test "a file's windows are whole lines, and together they're the file" (
   sizes: LineSizes,
   window_size: u16,
-  has_mark: Bool,
   ends_in_newline: Bool,
 ) with Fs, Disk, FileInfo, FileControl = FakeDisk.new() {
   lines = List.filled_by(sizes.size, n => "{n % 10}".repeat(sizes[n].bytes))
   text = lines.join("\n") + if ends_in_newline { "\n" } else { "" }
-  Fs.files["text"] = concat([if has_mark { "\u{feff}" } else { "" }, text])
+  Fs.files["text"] = text.bytes
   found = windows_of("text", window_size)
   expect found.flatten() == text.bytes
   for window in found.first_items(max(found.size - 1, 0)) { expect window.last() == '\n' }
 }
 
-test "a large file comes in several windows, and only the first loses a byte order mark"
-    with Fs, Disk, FileInfo, FileControl = FakeDisk.new() {
-  Fs.files["text"] = "\u{feff}rāmaḥ\n".repeat(30_000).bytes
+test "a large file comes in several windows" with Fs, Disk, FileInfo, FileControl = FakeDisk.new() {
+  Fs.files["text"] = "rāmaḥ\n".repeat(40_000).bytes
   found = windows_of("text", 70_000)
   expect found.size >= 3 and found.all(window => window.size <= 70_000 + (64 << 10))
-  expect found.flatten() == Fs.files["text"][3..]
+  expect found.flatten() == Fs.files["text"]
 }
 
 test "the lines before a failed read are returned, and a line that it cut off isn't"
