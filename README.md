@@ -112,7 +112,8 @@ right categories and spell the whole line.
 - Two such tiles that are filed at a block meet there exactly once, in whichever order they come.
   Each tile that spans several blocks and has entries is filed once at each end, on short lines too.
 - On a short line, a tile is given just the meetings so far that span it. On a shared line, each
-  meeting that's handed in is kept for its tile, which goes on the agenda and is handed out with it.
+  meeting that a job finds is in its outcome. Each that's handed in is kept for its tile, which goes
+  on the agenda and is handed out with it. A job fills each of its tiles once.
 - Combining a column of one tile with another tile adds the product of each pair's counts exactly
   once, and nothing else. So does combining an entry, or a run of them, with the tile that's being
   filled. Products that can't stand where they are get left out.
@@ -125,6 +126,7 @@ left behind when a column ends, and that no tile is added to an agenda once its 
   This is the order of the work in src/filler.stet, and of a short line's tiles.
 - Which entries can't stand where they are, which tiles have words, and the grammar's layout in a
   plan.
+- That a thread's loop passes each job and its outcome on unchanged.
 - That the stripes keep each block's tiles apart, and the number of pairs that `--stats` prints.
 
 ### Counts and samples

@@ -56,6 +56,13 @@ Stripe is Stripes {
   fn within(self, _stripe: Int, block: Block) -> Frozen<Tile> { @junctions[block].within }
 
   fn file(edit self, _stripe: Int, block: Block, side: Side, tile: Frozen<Tile>) -> List<Meeting> {
+    // The tile is filed once, and all of its meetings are returned.
+    claim Junction.file.calls.size == 1
+    claim last Junction.file(_, filed_side, filed) returned meetings
+      and filed_side == side
+      and filed == tile
+      and meetings == result
+
     @junctions[block].file(side, tile)
   }
 
@@ -164,11 +171,7 @@ fn Desk.work_on(
       @add_answer(edit text, parsed.value, first, end, context)
       :wrote([:done(Piece { span: Writing.samples(parsed, first, end).span(), text })])
     }
-    :fill(long_line, orders) => {
-      var found = List<Meeting>()
-      for order in take orders { @fill(order, long_line.value, context, edit found) }
-      :filled(long_line.span.start, found)
-    }
+    :fill(long_line, orders) => @fill_all(orders, long_line.value, context)
     :collect(long_line) => {
       LongLine { span, line, .. } = long_line.into_owned()
       junctions = List.filled_by(line.block_count(), index => {
@@ -267,6 +270,24 @@ fn Desk.divide(edit self, edit out: List<u8>, span: Lines, context: Context) -> 
   }
 
   Line(lattice, context.language.plan, context.settings.block_size)
+}
+
+fn Desk.fill_all(
+  edit self,
+  take orders: List<Order>,
+  long_line: LongLine,
+  context: Context,
+) -> Outcome {
+  // Each order is filled, and the meetings of them all are handed back for this line.
+  claim Desk.fill.calls.size == (old orders).size
+  claim before Desk.fill(_, order, _, _, _) { order == (old orders)[Desk.fill.calls.size] }
+  claim result is :filled(at, meetings)
+    and at == long_line.span.start
+    and meetings == Stripes.file.calls.flat_map(call => call.result else [])
+
+  var found = List<Meeting>()
+  for order in take orders { @fill(order, long_line, context, edit found) }
+  :filled(long_line.span.start, found)
 }
 
 // Fills a tile and files it. Adds its meetings with the tiles that were there before to `found`.

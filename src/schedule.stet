@@ -210,6 +210,12 @@ fn Schedule.take_tiles(edit self, index: Int) -> Job {
   claim @held() == (old self).held() + 1 and (result is :fill(_, _) | :collect(_))
   claim @printed == old @printed and @is_printing == old @is_printing
 
+  // The orders that leave a chart are the job's.
+  claim OpenChart.next.calls.size == 1
+  claim if last OpenChart.next returned some(taken) {
+    result is :fill(of, given) and of == (old @charts)[index].long_line and given == taken
+  }
+
   if @charts[index].next() is some(orders) { return :fill(@charts[index].long_line, orders) }
   long_line = @charts.remove(index).long_line
   @lent.push(span_of(long_line.span))
@@ -246,6 +252,12 @@ fn enqueue(edit queue: List<Writing>, take writing: Writing) {
 // soon. Panics unless the outcome is that of a job that's held.
 pub fn Schedule.finish(edit self, take outcome: Outcome) {
   claim @held() == (old self).held() - 1 and @printed == old @printed
+
+  // The meetings that a job found are all handed in to their line's chart.
+  claim if old outcome is :filled(_, _) { OpenChart.finish.calls.size == 1 }
+  claim before OpenChart.finish(chart, given) {
+    old outcome is :filled(at, found) and chart.long_line.span.start == at and given == found
+  }
 
   match take outcome {
     :printed(bytes) => {
