@@ -96,21 +96,24 @@ The proofs cover the parts below, for runs that don't panic. No proof joins them
 line's count is its number of readings. That's tested.
 
 ### Word boundaries
-**Proved:** wherever a division goes from one word to the next, one of your rules fits the end of
-the first and the beginning of the second, and the line has the letters that it puts in for the
-change (`Lattice.obeys_rules`). Grouping your rules by their change makes up none.
+**Proved:** wherever a division goes from one word to the next, one of the rules that were read fits
+the end of the first and the beginning of the second, and the line has the letters that it puts in
+for the change (`Lattice.obeys_rules`). Grouping those rules by their change makes up none.
 
-**Checked on every run:** that the automata and their tables agree with the rules. The proof rests on
-that check, which is itself proved, and not on how they're built.
+**Checked on every run:** that the automata and their tables allow no more than the rules do. The
+proof rests on that check, which is itself proved, and not on how they're built.
 
-**Only tested:** that no division is missed or found twice, and that its words are listed, have the
-right categories and spell the whole line.
+**Only tested**
+- That the rules that were read are the ones in your file, with their classes written out.
+- That no division is missed or found twice, and that its words are listed, have the right categories
+  and spell the whole line.
 
 ### Pairs of entries
 **Proved**
 - If an entry of one filled tile has a partner in another, the two tiles are marked as able to meet.
 - Two such tiles that are filed at a block meet there exactly once, in whichever order they come.
-  Each tile that spans several blocks and has entries is filed once at each end, on short lines too.
+  A filled tile that spans several blocks and has entries is filed once at each end, on short lines
+  too.
 - On a short line, a tile is given just the meetings so far that span it. On a shared line, each
   meeting that a job finds is in its outcome. Each that's handed in is kept for its tile, which goes
   on the agenda and is handed out with it. A job fills each of its tiles once.
@@ -123,7 +126,8 @@ left behind when a column ends, and that no tile is added to an agenda once its 
 
 **Only tested**
 - That filling a tile makes each of those combinations once, and only when its counts are final.
-  This is the order of the work in src/filler.stet, and of a short line's tiles.
+  This is the order of the work in src/filler.stet.
+- That each of a short line's tiles is filled, once, and after the narrower ones.
 - Which entries can't stand where they are, which tiles have words, and the grammar's layout in a
   plan.
 - That a thread's loop passes each job and its outcome on unchanged.
@@ -132,12 +136,15 @@ left behind when a column ends, and that no tile is added to an agenda once its 
 ### Counts and samples
 **Proved**
 - Multiplying, adding, subtracting and dividing large numbers is exact, though subtracting is only
-  proved to compare rightly if neither number has a zero on top.
+  proved to tell which number is larger if neither has leading zeros.
 - Adding to an entry's count is exact and changes no other, whether the counts are small or large.
   So is moving them to a tile, and reading them from it.
-- A line's samples have different numbers, all below its count.
+- The formula that spreads a line's samples gives different numbers, all below its count.
 
-**Only tested:** that a number leads to a real reading, and different numbers to different ones.
+**Only tested**
+- That each sample is found from its own number, that a number leads to a real reading, and that
+  different numbers lead to different ones.
+- That the count that's printed is the chart's, in decimal.
 
 ### Threads
 **Proved**
@@ -151,13 +158,14 @@ left behind when a column ends, and that no tile is added to an agenda once its 
   It loses no tile, takes each one off as it hands it out, and hands out none while a narrower one
   is held or waiting.
 
-**Checked on every run:** that what a thread hands back makes up a job that was held, and that the
-answers that were printed reach the end of the window.
+**Checked on every run:** that the lines and samples that a thread hands back make up a job that was
+held, that meetings are only handed in to a chart with tiles held, and that the answers that were
+handed out for printing reach the end of the window.
 
-**Only tested:** that an answer's text is that of its lines, that sleeping threads do wake, and that
-each job ends and there are only so many. So a stall for want of work is ruled out, but that a parse
-ends isn't proved. These are tried in simulated orders and on real threads, as is the rule that the
-number of threads changes nothing.
+**Only tested:** that an answer's text is that of its lines and is written as it was handed out, that
+sleeping threads do wake, and that each job ends and there are only so many. So a stall for want of
+work is ruled out, but that a parse ends isn't proved. These are tried in simulated orders and on
+real threads, as is the rule that the number of threads changes nothing.
 
 ### The whole program
 All of this is only tested.
