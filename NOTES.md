@@ -9,6 +9,15 @@
   are listed, and not at what another rule made of them.
 - **Can a word vanish?** With `ā + ā -> ā`, any number of the word `ā` could hide behind one letter.
   So a word isn't proposed if it keeps none of its letters and neither of its joins writes a new one.
+- **Is an accent a letter of its own?** Here it isn't, if Unicode has one character for it and its
+  letter. So a word or a rule can't add just an accent to the word before: `cāpi` isn't found from
+  `ca api` by `_ + a -> ◌̄`, though it is by `a + a -> ā`. The alternative is to keep all accents
+  apart (NFD), and then a rule about `a` would also fit a word that begins with `ā`.
+- **Does a carriage return alone end a line?** Here it's a space, so a file in the old Mac format is
+  one line, and its first `#` hides the rest. It could end a line, or be refused.
+- **Should a rule that can never apply get a warning?** Here it gets none. Examples are `<V> = a, i`,
+  whose first sound is `a,`, and `X -> X A` with no other way to make an `X`. A warning would catch
+  such slips, but also rules that are kept for another word list.
 
 ## Rules that must always hold
 1. The count is exact: every reading of my line is counted once, however many there are.
@@ -28,6 +37,7 @@
 - A word, a category of a word or a rule that's given twice counts once.
 - A category on a rule's right side that no word or rule makes is a mistake. One that no rule uses
   only gets a warning, since a word list may serve several grammars.
+- A line that ends inside a word "can't be divided" from the letter after its last.
 - A blank line of the text is skipped, but has a number. A line that isn't UTF-8 ends the run.
 - Several lines are parsed at once, and answered in order. A line of up to 256 boundaries is parsed by
   one thread, and a short text uses fewer threads than `--threads` allows.

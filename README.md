@@ -28,7 +28,7 @@ It reads standard input, or a file that you name, such as `text.txt`. Spaces in 
 | `--stats` | Also print how many entries the chart has, and how many pairs were combined. This is slower |
 
 It exits with 0 if every line has a reading, 1 if some line has none, and 2 for a mistake in a file
-or an option, or if it can't read or write.
+or an option, or if it can't read or write. If its output is closed, as by `head`, it exits with 141.
 
 ## Your three files
 They're UTF-8, with spaces between fields, and `#` begins a comment.
@@ -89,7 +89,8 @@ bench/corpus.py writes a corpus with 200,000 forms, 300 joining rules and 50 gra
 | 1,000 such words | 17 s | 6 s | 58 MB |
 
 A word list whose forms share few endings is slower to read: 300,000 random ones take 0.6 s. A
-joining rule that keeps thousands of letters adds seconds to that.
+joining rule that keeps thousands of letters adds seconds to that. A long line's counts grow with it,
+so its memory grows faster than its length: 100,000 clauses with two readings each take 650 MB.
 
 ## What's proved, and what isn't
 The proofs cover the parts below, for runs that don't panic. No proof joins them up to say that a
