@@ -37,7 +37,8 @@
 - A word, a category of a word or a rule that's given twice counts once.
 - A category on a rule's right side that no word or rule makes is a mistake. One that no rule uses
   only gets a warning, since a word list may serve several grammars.
-- A line that ends inside a word "can't be divided" from the letter after its last.
+- A line that stops at a join, as `ce` does for `ca iti`, "can't be divided" from the letter after its
+  last.
 - A blank line of the text is skipped, but has a number. A line that isn't UTF-8 ends the run.
 - Several lines are parsed at once, and answered in order. A line of up to 256 boundaries is parsed by
   one thread, and a short text uses fewer threads than `--threads` allows.
