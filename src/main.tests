@@ -109,6 +109,42 @@ test "no answer depends on the byte order marks in any file, wherever they are" 
   })
 }
 
+fn write_language(words: Str, joins: Str, grammar: Str) {
+  write_file("words", words)
+  write_file("joins", joins)
+  write_file("grammar", grammar)
+}
+
+// The answer for `cāpi`, if its one reading is two words of the category A.
+fn capi_on_line(number: Int) -> Text {
+  "line {number}: cāpi\n  1 reading\n  1. ca (a+a>ā) api\n     [S [A ca] [A api]]\n"
+}
+
+test "a carriage return after a comment hides no rule" with scenarios {
+  with_samples(() => {
+    write_language("ca A\napi A\n", "i + a -> ya # glide\ra + a -> ā\r", "S -> A A\n")
+    expect run_command(files, input: "cāpi\n") == CommandResult { stdout: capi_on_line(1) }
+  })
+}
+
+test "a file may mix line endings, and its lines are numbered by them all" with scenarios {
+  with_samples(() => {
+    write_language("# words\rca A\r\napi A\r", "a + a -> ā\n", "S -> A A # two words\rS -> A\r")
+    ca = "line 3: ca\n  1 reading\n  1. ca\n     [S [A ca]]\n"
+    expect run_command(files, input: "cāpi\r\rca\r\ncāpi\n\rcāpi")
+      == CommandResult { stdout: capi_on_line(1) + ca + capi_on_line(4) + capi_on_line(6) }
+
+    write_language("ca A\napi A\niti A\n", "a + a -> ā\n", "S -> A A\n")
+    write_file("text", "cāpi\r\r\ncāpi\r")
+    expect run_command("{files} text")
+      == CommandResult { stdout: capi_on_line(1) + capi_on_line(3) }
+
+    write_file("grammar", "# grammar\rS -> A A\r\n\rS A\r")
+    expect run_command(files, input: "cāpi\n")
+      == refusal("grammar:4: expected `CATEGORY -> CATEGORIES`")
+  })
+}
+
 test "a rule can put an accent on each sound of a class" with scenarios {
   with_samples(() => {
     write_file("words", "ca A\napi B")
