@@ -1,6 +1,6 @@
 // These tests run the real main on a simulated machine.
 import sim
-import server/scenarios { CommandResult, run_command, start_command, write_file }
+import server/scenarios { CommandResult, becomes_true, run_command, start_command, write_file }
 
 const sample_words: [u8] = embed "../examples/sanskrit/words.txt"
 const sample_joins: [u8] = embed "../examples/sanskrit/joins.txt"
@@ -142,6 +142,80 @@ test "a file may mix line endings, and its lines are numbered by them all" with 
     write_file("grammar", "# grammar\rS -> A A\r\n\rS A\r")
     expect run_command(files, input: "cāpi\n")
       == refusal("grammar:4: expected `CATEGORY -> CATEGORIES`")
+  })
+}
+
+// Gives each line one of the three endings. A line feed can't end an empty line after a carriage
+// return, since the two would be one ending.
+fn with_any_endings(text: [u8]) -> List<u8> {
+  var mixed = List<u8>()
+  for byte in text {
+    if byte != '\n' {
+      mixed.push(byte)
+    } else if mixed.last() == '\r' {
+      mixed.extend(sim.one_of(["\r", "\r\n"]))
+    } else {
+      mixed.extend(sim.one_of(["\r", "\r\n", "\n"]))
+    }
+  }
+
+  mixed
+}
+
+// Puts in a few lines that do nothing, and now and then one that's refused or has no reading.
+fn with_odd_lines(text: [u8]) -> List<u8> {
+  var lines = text.split('\n').map(line => copy line)
+  for _ in 0..Sim.below(6) {
+    lines.insert(Sim.below(lines.size + 1), sim.one_of(["", " ", "\u{feff}", "# a"]).bytes)
+  }
+
+  if Sim.below(6) == 0 {
+    lines.insert(Sim.below(lines.size + 1), [sim.one_of([u8('x'), 0xff])])
+  }
+
+  lines.join("\n")
+}
+
+test "no answer, message or line number depends on how the lines of any file end" (seed: u32)
+    with scenarios {
+  with_samples(() => {
+    (words, joins) = (with_odd_lines(sample_words), with_odd_lines(sample_joins))
+    (grammar, text) = (with_odd_lines(sample_grammar), with_odd_lines(sample_text))
+    all = [("words", words), ("joins", joins), ("grammar", grammar), ("text", text)]
+    for (name, content) in all { write_file(name, content) }
+    expected = run_command("{files} text")
+
+    for (name, content) in all { write_file(name, with_any_endings(content)) }
+    expect run_command("{files} text") == expected
+    expect run_command(files, input: with_any_endings(text)) == expected
+  })
+}
+
+test "a line from a pipe is answered at its ending's first byte, and a pair is one ending" (
+  seed: u32,
+) with scenarios {
+  with_samples(() => {
+    process = start_command(counts_only)
+    var expected = "", late = ""
+    for number in 1..=5 {
+      // The line feed of the last pair comes on its own, or with this line.
+      if not late.is_empty() and Sim.below(2) == 0 {
+        process.type_text(replace(edit late, ""))
+        scenarios.wait(1s)
+      }
+
+      ending = sim.one_of(["\n", "\r", "\r\n"])
+      is_blank = ending != "\n" and Sim.below(3) == 0
+      sent = 1 + Sim.below(ending.size)
+      process.type_text(late + (if is_blank { "" } else { "rāmogacchati" }) + ending[..sent])
+      late = ending[sent..]
+      if not is_blank { expected.add("line {number}: rāmogacchati\n  1 reading\n") }
+      expect becomes_true(1s, () => process.stdout() == expected)
+    }
+
+    process.type_text(late)
+    process.close_input()
+    expect process.wait_for_exit(1m) == 0 and process.stdout() == expected
   })
 }
 
