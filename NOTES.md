@@ -13,8 +13,6 @@
   letter. So a word or a rule can't add just an accent to the word before: `cāpi` isn't found from
   `ca api` by `_ + a -> ◌̄`, though it is by `a + a -> ā`. The alternative is to keep all accents
   apart (NFD), and then a rule about `a` would also fit a word that begins with `ā`.
-- **Does a carriage return alone end a line?** Here it's a space, so a file in the old Mac format is
-  one line, and its first `#` hides the rest. It could end a line, or be refused.
 - **Should a rule that can never apply get a warning?** Here it gets none. Examples are `<V> = a, i`,
   whose first sound is `a,`, and `X -> X A` with no other way to make an `X`. A warning would catch
   such slips, but also rules that are kept for another word list.
@@ -27,13 +25,15 @@
 5. Parsing ends only when no thread holds or awaits work, and then it does end.
 6. Each sample is a real reading of my line, and none is shown twice.
 7. A line of my files that makes no sense is reported, and never quietly changes a count.
+8. No answer or line number depends on which of the three endings my lines have.
 
 ## Other rules
 - A line's first word keeps its start, and its last word keeps its end: rules only act between words.
 - If a rule keeps a letter that could be either word's, as in `a + a -> a`, it's the first word's.
 - A letter is a Unicode character after NFC, and case matters. A rule about `a` also fits a word that
   begins with `ai`.
-- A byte order mark isn't a letter. It's ignored anywhere in any file.
+- A byte order mark isn't a letter. It's ignored anywhere in any file, except that a carriage return
+  and a line feed with one between them are two endings.
 - A word, a category of a word or a rule that's given twice counts once.
 - A category on a rule's right side that no word or rule makes is a mistake. One that no rule uses
   only gets a warning, since a word list may serve several grammars.
@@ -42,6 +42,7 @@
 - A blank line of the text is skipped, but has a number. A line that isn't UTF-8 ends the run.
 - Several lines are parsed at once, and answered in order. A line of up to 256 boundaries is parsed by
   one thread, and a short text uses fewer threads than `--threads` allows.
-- A line from a pipe or a terminal is answered without waiting for the next. A file is read ahead.
+- A line from a pipe or a terminal is answered without waiting for the next, however it ends. A file
+  is read ahead.
 - With `--stats` the chart keeps an entry for every rule's right side, which it otherwise skips. The
   pairs include those that met, but would have made something that can't stand where it is.

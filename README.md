@@ -31,7 +31,8 @@ It exits with 0 if every line has a reading, 1 if some line has none, and 2 for 
 or an option, or if it can't read or write. If its output is closed, as by `head`, it exits with 141.
 
 ## Your three files
-They're UTF-8, with spaces between fields, and `#` begins a comment.
+They're UTF-8, with spaces between fields, and `#` begins a comment. In them and in the text, a line
+ends at a line feed, a carriage return, or the two in that order, and a file may mix these.
 
 **The word list** has a word and its categories on each line.
 

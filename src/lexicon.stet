@@ -5,6 +5,7 @@
 import parallel
 import unicode
 import ./automaton { Listed }
+import ./endings
 import ./source { Mistake }
 
 pub type Lexicon {
@@ -43,21 +44,21 @@ pub fn read(text: Str, piece_size: Size = 128 << 10) -> Lexicon {
 // Cuts the text at the first end of a line after each `size` bytes.
 fn cut_up(text: Str, size: Size) -> List<Str> {
   var pieces = List<Str>(), rest = text
-  while rest.size > size and rest.bytes[size..].find('\n') is some(at) {
-    pieces.push(rest[..size + at + 1])
-    rest = rest[size + at + 1..]
+  while rest.size > size and endings.next_line(rest.bytes[size..]) is some(at) {
+    pieces.push(rest[..size + at])
+    rest = rest[size + at..]
   }
 
   pieces.push(rest)
   pieces
 }
 
-const blanks = ascii_set(" \t\r\u{b}\u{c}")
-const form_ends = ascii_set(" \t\r\u{b}\u{c}\n#")
+const blanks = ascii_set(" \t\u{b}\u{c}")
+const form_ends = ascii_set(" \t\u{b}\u{c}\n#")
 const remainder_ends = ascii_set("\n#")
 
 fn read_piece(lines: Str) -> Piece {
-  normal = source.with_ascii_spaces(source.normalized(lines))
+  normal = source.with_ascii_spaces(source.normalized(endings.with_line_feeds(lines)))
   text = normal.bytes
   var piece = Piece { groups: List.filled(256, Group {}), remainders: Map() }, at = 0
   while at < text.size {

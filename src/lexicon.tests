@@ -49,11 +49,11 @@ test "just the listed words are found, however the lines are typed and cut up" (
     text.add(sim.one_of(["", "", " ", "\u{a0}", "#", "\u{feff}"]))
     for _ in 0..=Sim.below(3) { text.add(sim.one_of(["a", "b", "ā", "a\u{304}", "あ"])) }
     for _ in 0..sim.one_of([0, 1, 1, 1, 1, 1, 2, 3]) {
-      text.add(sim.one_of([" ", "\t ", "\u{b}", "\u{2003}", "\r"]))
+      text.add(sim.one_of([" ", "\t ", "\u{b}", "\u{2003}", "\u{c}"]))
       text.add(sim.one_of(["N", "N", "V", "V", "Ā", "A\u{304}", "X", "Y", "<\u{338}", "N|V"]))
     }
 
-    text.add(sim.one_of(["\n", "\r\n", " \n\n", "# a N\n"]))
+    text.add(sim.one_of(["\n", "\r", "\r\n", " \n\n", "\r\u{feff}\n", "# a N\n", "# a N\r"]))
   }
 
   if size % 3 == 0 { text.add("last N") }

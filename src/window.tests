@@ -38,14 +38,14 @@ table LineSize | bytes: Size {
 
 type LineSizes = List<LineSize> where it.size <= 12
 
-test "a file's windows are whole lines, and together they're the file" (
+test "a file's windows are whole lines, and together they're the file with line feeds" (
   sizes: LineSizes,
   window_size: u16,
   ends_in_newline: Bool,
 ) with Fs, Disk, FileInfo, FileControl = FakeDisk.new() {
   lines = List.filled_by(sizes.size, n => "{n % 10}".repeat(sizes[n].bytes))
   text = lines.join("\n") + if ends_in_newline { "\n" } else { "" }
-  Fs.files["text"] = text.bytes
+  Fs.files["text"] = text.replace("\n", each("\n", "\r", "\r\n")).bytes
   found = windows_of("text", window_size)
   expect found.flatten() == text.bytes
   for window in found.first_items(max(found.size - 1, 0)) { expect window.last() == '\n' }
