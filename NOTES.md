@@ -1,21 +1,7 @@
 # Notes
 
 ## Open questions
-- **When are two readings the same?** SPEC.md doesn't say. Here a reading is its words, the change
-  of sound at each join, and its tree. Two rules that make the same change count once. Two different
-  changes that happen to give the same letters (drop the `a` on the left, or the one on the right)
-  count twice.
-- **Can one letter be changed by two joins?** Here it can't. Every rule looks at the words as they
-  are listed, and not at what another rule made of them.
-- **Can a word vanish?** With `ā + ā -> ā`, any number of the word `ā` could hide behind one letter.
-  So a word isn't proposed if it keeps none of its letters and neither of its joins writes a new one.
-- **Is an accent a letter of its own?** Here it isn't, if Unicode has one character for it and its
-  letter. So a word or a rule can't add just an accent to the word before: `cāpi` isn't found from
-  `ca api` by `_ + a -> ◌̄`, though it is by `a + a -> ā`. The alternative is to keep all accents
-  apart (NFD), and then a rule about `a` would also fit a word that begins with `ā`.
-- **Should a rule that can never apply get a warning?** Here it gets none. Examples are `<V> = a, i`,
-  whose first sound is `a,`, and `X -> X A` with no other way to make an `X`. A warning would catch
-  such slips, but also rules that are kept for another word list.
+None.
 
 ## Rules that must always hold
 1. The count is exact: every reading of my line is counted once, however many there are.
@@ -26,8 +12,18 @@
 6. Each sample is a real reading of my line, and none is shown twice.
 7. A line of my files that makes no sense is reported, and never quietly changes a count.
 8. No answer or line number depends on which of the three endings my lines have.
+9. Each stray mark, category that can never be finished and bare accent is reported at its line, and
+   files without one get no such warning.
+10. A warning never changes an answer or the exit code.
 
 ## Other rules
+- A reading is its words, the change at each join, and its tree. Two rules that make the same change
+  count once. Two changes that give the same letters (drop the `a` on the left, or the one on the
+  right) count twice.
+- No letter is changed by two joins. Every rule looks at the words as they are listed, and not at
+  what another rule made of them.
+- A word can't vanish: it isn't proposed if it keeps none of its letters and neither of its joins
+  writes a new one.
 - A line's first word keeps its start, and its last word keeps its end: rules only act between words.
 - If a rule keeps a letter that could be either word's, as in `a + a -> a`, it's the first word's.
 - A letter is a Unicode character after NFC, and case matters. A rule about `a` also fits a word that
@@ -37,6 +33,15 @@
 - A word, a category of a word or a rule that's given twice counts once.
 - A category on a rule's right side that no word or rule makes is a mistake. One that no rule uses
   only gets a warning, since a word list may serve several grammars.
+- A stray mark is one of the 32 ASCII punctuation marks, in a class's sound or a rule's ending or
+  beginning, that no listed word has. One in a category or a comment of the word list isn't in a word.
+  Each different mark gets one warning for each line that it's written on.
+- A category can never be finished if it has rules but no run of listed words can be it, whatever the
+  joining rules. Each gets a warning, even if it only needs another such category.
+- A bare accent is a character from U+0300 to U+036F that begins a listed word, or a rule's result with
+  its classes written out, after NFC. Each such line gets one warning.
+- Warnings come once, before any answer: the word list's, the joining rules' and then the grammar's,
+  each in the order of their lines. If one of those files has a mistake, only that is reported.
 - A line that stops at a join, as `ce` does for `ca iti`, "can't be divided" from the letter after its
   last.
 - A blank line of the text is skipped, but has a number. A line that isn't UTF-8 ends the run.
