@@ -56,6 +56,19 @@ can't be empty, and rules such as `A -> B` and `B -> A` can't go in a circle.
     Clause -> Nom Predicate
     Predicate -> Verb | Acc Verb
 
+## Warnings
+A line that can't do what you meant gets a warning on standard error, which begins
+`chart: warning: FILE:LINE: `. Warnings come before any answer, and change no answer or exit code.
+
+**A bare accent.** A letter and its accent are one letter wherever Unicode has one character for
+them, so a word or a rule can't add just an accent to the word before. Write the whole letter:
+
+    _ + a -> ◌̄    # with just U+0304 as its result, this doesn't find ca api in cāpi
+    a + a -> ā    # this does
+
+You're warned if a listed word, or a rule's result with its classes written out, begins with a
+character from U+0300 to U+036F. Other marks, such as Devanagari vowel signs, get no warning.
+
 ## How it works
 1. The words and joins are compiled into one small automaton (src/dictionary.stet). Walking it undoes
    the joins (src/search.stet), and gives a graph in which each path is a division of the line

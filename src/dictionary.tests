@@ -11,7 +11,7 @@ test "a state's exits are the joins that restore a word there" (seed: u32) {
   var rng = random.new(seed)
   drawn = model.random_language(edit rng)
   words = lexicon.read(drawn.word_list())
-  rules = joins.read(drawn.joining_rules())
+  rules = joins.read(drawn.joining_rules()).joins
   dictionary = Dictionary(words, rules)
   for kept in ["", "a", "ā", "aa", "aā", "āa", "āā", "aaa", "āaā"] {
     var expected = List<(Int, List<Int>)>()
@@ -31,7 +31,7 @@ test "a state's exits are the joins that restore a word there" (seed: u32) {
 }
 
 test "there can be more joins than a page holds" {
-  rules = joins.read(List.filled_by(150, n => "{["a", "i"][n % 2]} + x -> {n}").join("\n"))
+  rules = joins.read(List.filled_by(150, n => "{["a", "i"][n % 2]} + x -> {n}").join("\n")).joins
   stops = Dictionary(lexicon.read("ka N\nki V"), rules).stops("k")
   expect stops == List.filled_by(150, n => (n, [n % 2][..].list()))
 }

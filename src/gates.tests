@@ -3,7 +3,7 @@ import ./model
 
 test "two words can meet at a join just if one of its rules fits both" (seed: u32) {
   var rng = random.new(seed)
-  rules = joins.read(model.random_language(edit rng).joining_rules())
+  rules = joins.read(model.random_language(edit rng).joining_rules()).joins
   gates = Gates(rules)
   for _ in 0..20 {
     (first, second) = (model.random_line(edit rng), model.random_line(edit rng))
@@ -26,7 +26,7 @@ test "two words can meet at a join just if one of its rules fits both" (seed: u3
 
 test "a rule about a beginning fits every longer one, on any page of the set" {
   text = List.filled_by(150, n => "m + a{n} -> ma{n}").join("\n")
-  gates = Gates(joins.read("{text}\nt + a1 -> da1"))
+  gates = Gates(joins.read("{text}\nt + a1 -> da1").joins)
   gate = gates.after[gates.ending_of("tat")][0]
   for n in 0..150 {
     expect gates.admits(gate, gates.opening("a{n}x")) == "{n}".starts_with("1")

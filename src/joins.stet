@@ -3,7 +3,7 @@
 // are. `<voiced> = g d b` names a class of sounds, and `aḥ + <voiced> -> o<voiced>` is short for a
 // rule for each of them.
 import unicode
-import ./source { Mistake }
+import ./source { Mistake, Warning }
 
 data Rule { ending: Text, beginning: Text, written: Text }
 
@@ -18,11 +18,20 @@ pub data Context { ending: Text, beginnings: List<Text> }
 // them allow is proposed only once.
 pub data Join { change: Change, contexts: List<Context> }
 
-pub fn read(text: Str) -> List<Join> {
-  var classes = Classes(), rules = List<Rule>()
+pub data Joining { joins: List<Join>, warnings: List<Warning> }
+
+pub fn read(text: Str) -> Joining {
+  var classes = Classes(), rules = List<Rule>(), warnings = List<Warning>()
   source.each_line(text, (line_number, fields) => {
     match fields {
-      [left, "+", right, "->", written] => rules.append(classes.expand(left, right, written))
+      [left, "+", right, "->", written] => {
+        written_out = classes.expand(left, right, written)
+        if written_out.filter_map(rule => source.bare_accent(rule.written)) is [accent, ..] {
+          warnings.push(source.accent_warning(line_number, "the result", accent))
+        }
+
+        rules.append(written_out)
+      }
       [name, "=", _, ..] => classes.define(name, fields[2..])
       else => fail Problem {
         message: "expected `ENDING + BEGINNING -> RESULT` or `<CLASS> = SOUNDS`",
@@ -32,7 +41,7 @@ pub fn read(text: Str) -> List<Join> {
     }
   })
 
-  group_by_change(rules)
+  Joining { joins: group_by_change(rules), warnings }
 }
 
 // Returns the indexes of the contexts in which this word may come first.

@@ -1,7 +1,7 @@
 import sim
 
 fn change_of(rule: Str) -> Text {
-  change = read(rule)[0].change
+  change = read(rule).joins[0].change
   "{change.lost_end}|{change.lost_start}|{change.written}"
 }
 
@@ -16,7 +16,7 @@ test change_of {
 }
 
 test "rules that make the same change are one join" {
-  expect read("m + k -> mk\nt + k -> tk\nm + p -> mp\nm + k -> mk") == [
+  expect read("m + k -> mk\nt + k -> tk\nm + p -> mp\nm + k -> mk").joins == [
     Join {
       change: Change { lost_end: "", lost_start: "", written: "" },
       contexts: [
@@ -28,14 +28,15 @@ test "rules that make the same change are one join" {
 }
 
 test "a rule with classes is short for a rule for each choice of sounds" {
-  expect read("<V> = i u\n<W> = <V> g\n<V>ḥ + <W> -> <V>r<W>") == read("""
-    iḥ + i -> iri
-    iḥ + u -> iru
-    iḥ + g -> irg
-    uḥ + i -> uri
-    uḥ + u -> uru
-    uḥ + g -> urg
-    """)
+  expect read("<V> = i u\n<W> = <V> g\n<V>ḥ + <W> -> <V>r<W>").joins
+    == read("""
+      iḥ + i -> iri
+      iḥ + u -> iru
+      iḥ + g -> irg
+      uḥ + i -> uri
+      uḥ + u -> uru
+      uḥ + g -> urg
+      """).joins
 }
 
 // Letters that combine with their neighbors or change places with them, and some that don't.
@@ -64,7 +65,22 @@ test "a rule with classes means what it would if it were written out, whatever i
   }
 
   classes = "<A> = {firsts.join(" ")}\n<B> = {lasts.join(" ")}"
-  expect read("{classes}\n<A>{ending} + {beginning}<B> -> <A>{written}<B>") == read(written_out)
+  expect read("{classes}\n<A>{ending} + {beginning}<B> -> <A>{written}<B>").joins
+    == read(written_out).joins
+}
+
+fn warned_lines(text: Str) -> List<Int> { read(text).warnings.map(warning => warning.line_number) }
+
+test "a result that begins with a bare accent gets one warning, at its rule" {
+  expect warned_lines("a + i -> e\n_ + a -> \u{304}\n_ + a -> \u{304}") == [2, 3]
+  expect warned_lines("<V> = a i u\n_ + <V> -> \u{304}<V>") == [2]
+  expect warned_lines("<V> = a \u{300} \u{36f}\n<V> + a -> <V>y\na + <V> -> <V>") == [2, 3]
+  expect warned_lines("<V> = a _\n<V> + a -> <V>\u{304}") == [2]
+}
+
+test "an accent elsewhere in a rule, or another kind of mark, gets no warning" {
+  expect warned_lines("<V> = a x\n<V> + a -> <V>\u{304}\nx + a -> x\u{304}\n_ + _ -> _") == []
+  expect warned_lines("<V> = \u{301}\n\u{301} + <V> -> y<V>\n_ + अ -> \u{93e}") == []
 }
 
 test "a mistake is reported with its line" {

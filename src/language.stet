@@ -7,7 +7,7 @@ import ./lexicon
 import ./phrases { Phrases }
 import ./plan { Plan }
 import ./sites { Sites }
-import ./source { Mistake }
+import ./source { Mistake, Warning }
 
 pub type Language {
   pub readonly dictionary: Dictionary,
@@ -16,6 +16,7 @@ pub type Language {
   pub readonly grammar: Grammar,
   pub readonly plan: Plan,
   pub readonly phrases: Phrases,
+  pub readonly warnings: List<(Part, Warning)>,
 }
   claim @promising_sites.changes == @dictionary.changes
     and @written_sites.changes == @dictionary.changes
@@ -32,24 +33,29 @@ pub fn read(
   keeps_sequences: Bool = false,
 ) -> Language {
   claim if succeeds {
-    joins.read(joining_rules) returns given and result.dictionary.gates.joins == given
+    joins.read(joining_rules) returns given and result.dictionary.gates.joins == given.joins
   }
 
   words = lexicon.read(word_list) catch mistake { fail Rejected { part: :words, mistake } }
-  changes = joins.read(joining_rules) catch mistake { fail Rejected { part: :joins, mistake } }
+  joining = joins.read(joining_rules) catch mistake { fail Rejected { part: :joins, mistake } }
   rules = grammar.read(grammar_rules, words.category_names) catch mistake {
     fail Rejected { part: :grammar, mistake }
   }
 
-  dictionary = Dictionary(words, changes)
+  dictionary = Dictionary(words, joining.joins)
   plan = Plan(rules, words.category_names.size, dictionary.category_sets, keeps_sequences)
+  var warnings = List<(Part, Warning)>()
+  for warning in words.warnings { warnings.push((:words, warning)) }
+  for warning in joining.warnings { warnings.push((:joins, warning)) }
+
   Language {
     phrases: Phrases(plan, dictionary.changes),
-    promising_sites: Sites.promising(dictionary, changes),
+    promising_sites: Sites.promising(dictionary, joining.joins),
     written_sites: Sites.written(dictionary),
     dictionary,
     grammar: rules,
     plan,
+    warnings,
   }
 }
 

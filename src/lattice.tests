@@ -6,7 +6,7 @@ import ./joins
 fn divide(word_list: Str, joining_rules: Str, line: Str) -> (Lattice, Dictionary) {
   require not line.is_empty()
 
-  rules = joins.read(joining_rules)
+  rules = joins.read(joining_rules).joins
   compiled = Dictionary(lexicon.read(word_list), rules)
   (promising, written) = (Sites.promising(compiled, rules), Sites.written(compiled))
   var divider = Divider()
@@ -116,7 +116,7 @@ test "the paths are the model's when rules are long, and some joins nearly fit" 
 }
 
 test "a divider works as before after a long line, which may have no division" {
-  rules = joins.read("a + i -> e\ni + c -> ic")
+  rules = joins.read("a + i -> e\ni + c -> ic").joins
   compiled = Dictionary(lexicon.read("ca X\niti X"), rules)
   (promising, written) = (Sites.promising(compiled, rules), Sites.written(compiled))
   (long, pairs) = ("ceti".repeat(most_kept / 4 + 1), most_kept / 4 + 1)

@@ -6,10 +6,11 @@ import parallel
 import unicode
 import ./automaton { Listed }
 import ./endings
-import ./source { Mistake }
+import ./source { Mistake, Warning }
 
 pub type Lexicon {
   pub readonly category_names: List<Text>,
+  pub readonly warnings: List<Warning>,
   category_sets: List<List<Int>>,  // sorted indexes into `category_names`, with none twice
   pieces: List<Piece>,
 }
@@ -23,22 +24,28 @@ data Piece {
   groups: List<Group>,             // for each byte
   remainders: Map<List<u8>, Int>,  // with the index of the first line that has each
   line_count: Int = 0,
-  category_sets: List<u32> = [],  // of each remainder
+  bare_accents: List<(Int, Char)> = [],  // with the index of each one's line
+  category_sets: List<u32> = [],         // of each remainder
 }
 
 pub fn read(text: Str, piece_size: Size = 128 << 10) -> Lexicon {
   var pieces = parallel.map(cut_up(text, piece_size), read_piece)
   var names = Map<Text, ()>(), sets = Map<List<Int>, ()>(), lines_before = 0
+  var warnings = List<Warning>()
   for edit piece in pieces {
     for remainder, index in piece.remainders {
       set = categories(remainder.utf8_lossy(), lines_before + index + 1, edit names)
       piece.category_sets.push(u32(sets.position_or_insert(set, ())))
     }
 
+    for (index, accent) in piece.bare_accents {
+      warnings.push(source.accent_warning(lines_before + index + 1, "the word", accent))
+    }
+
     lines_before += piece.line_count
   }
 
-  Lexicon { category_names: names.keys(), category_sets: sets.keys(), pieces }
+  Lexicon { category_names: names.keys(), warnings, category_sets: sets.keys(), pieces }
 }
 
 // Cuts the text at the first end of a line after each `size` bytes.
@@ -70,6 +77,9 @@ fn read_piece(lines: Str) -> Piece {
       edit group = piece.groups[text[start]]
       group.forms.extend(text[start..form_end])
       group.words.push(Word { end: u32(group.forms.size), remainder: u32(remainder) })
+      if source.bare_accent(text[start..form_end]) is some(accent) {
+        piece.bare_accents.push((piece.line_count, accent))
+      }
     }
 
     if text.get(at) == '#' { at += text[at..].find_or_end('\n') }

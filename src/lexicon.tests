@@ -68,3 +68,20 @@ test "just the listed words are found, however the lines are typed and cut up" (
 
   expect read(text, size / 8).entries() == expected
 }
+
+test "each line whose word begins with a bare accent gets one warning, however they're cut up" (
+  size: u8,
+) {
+  var text = "", expected = List<Int>()
+  for number in 1..=size % 16 {
+    is_bare = Sim.below(3) == 0
+    bare = ["\u{300}", "\u{301}pi", "\u{36f}\u{304}", "\u{344}a"]
+    others = ["a\u{304}", "x\u{304}", "\u{2ff}", "\u{370}", "\u{93e}", "#\u{301}"]
+    text.add(sim.one_of(["", " ", "\u{a0}", "\u{feff}"]))
+    text.add(if is_bare { sim.one_of(bare) } else { sim.one_of(others) })
+    text.add(sim.one_of([" N\n", " N V\r", " \u{301}N\r\n", " N # \u{301}\n"]))
+    if is_bare { expected.push(number) }
+  }
+
+  expect read(text, size / 8).warnings.map(warning => warning.line_number) == expected
+}

@@ -42,6 +42,8 @@ fn Options.file_of(self, part: Part) -> Path {
   }
 }
 
+fn warn(message: Str) { Log.line("chart: warning: {system.unquoted_line(message)}") }
+
 // Returns whether every line has a reading.
 fn run(options: Options) -> Bool {
   threads = options.threads else cores.count()
@@ -52,10 +54,12 @@ fn run(options: Options) -> Bool {
     io.read_text(options.grammar.path()),
     keeps_sequences: options.stats,
   )
-  unused = supplied.grammar.unused_categories().join(", ")
-  if not unused.is_empty() {
-    Log.line("chart: warning: no rule of the grammar uses {system.unquoted_line(unused)}")
+  for (part, warning) in supplied.warnings {
+    warn("{options.file_of(part)}:{warning.line_number}: {warning.message}")
   }
+
+  unused = supplied.grammar.unused_categories().join(", ")
+  if not unused.is_empty() { warn("no rule of the grammar uses {unused}") }
 
   settings = Settings { threads, samples: options.samples, shows_stats: options.stats }
   var input = window.Reader(io.reader_or_stdin(options.text?.path())), progress = Progress {}

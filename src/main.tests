@@ -283,6 +283,27 @@ test "a category that no rule uses may be misspelled, so it gets a warning" with
   })
 }
 
+const undivided_capi =
+  "line 1: cāpi\n  0 readings: the line can't be divided into words from letter 1 on\n"
+
+test "a result or a word that begins with a bare accent gets a warning" with scenarios {
+  with_samples(() => {
+    reason = "but an accented letter is one letter"
+    write_language("ca A\napi A\niti A\n", "a + i -> e\n_ + a -> \u{304}\n", "S -> A A\n")
+    expect run_command(files, input: "cāpi\n") == CommandResult {
+      exit_code: 1,
+      stdout: undivided_capi,
+      stderr: "chart: warning: joins:2: the result begins with the bare accent U+0304, {reason}\n",
+    }
+
+    write_language("ca A\napi A\n\u{301}pi A\n", "a + a -> ā\n", "S -> A A\n")
+    expect run_command(files, input: "cāpi\n") == CommandResult {
+      stdout: capi_on_line(1),
+      stderr: "chart: warning: words:3: the word begins with the bare accent U+0301, {reason}\n",
+    }
+  })
+}
+
 test "input that can't be read, or a wrong option, exits with 2" with scenarios {
   with_samples(() => {
     expect run_command("{files} missing") == refusal("missing: no such file or folder")

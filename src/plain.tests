@@ -28,7 +28,7 @@ pub fn read(word_list: Str, joining_rules: Str, grammar_rules: Str) -> Language 
     longest_word: words.map((form, _) => form.size).max() else 0,
     words,
     edge: -1,
-    joins: joins.read(joining_rules),
+    joins: joins.read(joining_rules).joins,
     grammar: grammar.read(grammar_rules, names.keys()),
   }
 }

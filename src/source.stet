@@ -4,6 +4,9 @@ import ./endings
 
 pub data Mistake { line_number: Int, message: Text }
 
+// A line that's read as it's written, but can't do what was meant.
+pub data Warning { line_number: Int, message: Text }
+
 // Calls `handle` with the number and the fields of each line that has any. A comment runs from `#`
 // to the end of its line. Fields are `normalized`.
 pub fn each_line(text: Str, handle: fn(Int, [Str]) fails Mistake) {
@@ -19,6 +22,22 @@ pub fn each_line(text: Str, handle: fn(Int, [Str]) fails Mistake) {
 // are put together keep theirs.
 pub fn normalized(text: Str) -> Text {
   if text.bytes.has(0xef) { unicode.nfc(text.replace("\u{feff}", "")) } else { unicode.nfc(text) }
+}
+
+// Returns the accent, from U+0300 to U+036F, that these letters begin with. In a line it would be
+// part of the letter before it, wherever Unicode has one character for the two.
+pub fn bare_accent(letters: [u8]) -> Char? {
+  (first, _) = try letters.decode_char(0)
+  if first is '\u{300}'..='\u{36f}' { first } else { none }
+}
+
+// `what` is the word or the result that begins with the accent.
+pub fn accent_warning(line_number: Int, what: Str, accent: Char) -> Warning {
+  code = Int(accent).hex(4).upper_ascii()
+  Warning {
+    line_number,
+    message: "{what} begins with the bare accent U+{code}, but an accented letter is one letter",
+  }
 }
 
 // Whether this can name a category or a class of sounds. The characters that it rules out have a
