@@ -60,6 +60,10 @@ can't be empty, and rules such as `A -> B` and `B -> A` can't go in a circle.
 A line that can't do what you meant gets a warning on standard error, which begins
 `chart: warning: FILE:LINE: `. Warnings come before any answer, and change no answer or exit code.
 
+**Stray punctuation.** In `<V> = a, i` the first sound is `a,`. You're warned, at the line where it's
+written, if a class's sound or a rule's ending or beginning has an ASCII punctuation mark that no
+listed word has. A result may have any mark, and a rule that merely fits no word gets no warning.
+
 **A bare accent.** A letter and its accent are one letter wherever Unicode has one character for
 them, so a word or a rule can't add just an accent to the word before. Write the whole letter:
 

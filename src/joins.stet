@@ -20,19 +20,25 @@ pub data Join { change: Change, contexts: List<Context> }
 
 pub data Joining { joins: List<Join>, warnings: List<Warning> }
 
-pub fn read(text: Str) -> Joining {
+// `absent` has the punctuation marks that no listed word has.
+pub fn read(text: Str, absent: AsciiSet = ascii_set("")) -> Joining {
   var classes = Classes(), rules = List<Rule>(), warnings = List<Warning>()
   source.each_line(text, (line_number, fields) => {
     match fields {
       [left, "+", right, "->", written] => {
-        written_out = classes.expand(left, right, written)
+        pattern = Pattern(left, right, written)
+        written_out = classes.expand(pattern)
+        warnings.append(stray_marks(line_number, [pattern.ending, pattern.beginning], absent))
         if written_out.filter_map(rule => source.bare_accent(rule.written)) is [accent, ..] {
           warnings.push(source.accent_warning(line_number, "the result", accent))
         }
 
         rules.append(written_out)
       }
-      [name, "=", _, ..] => classes.define(name, fields[2..])
+      [name, "=", _, ..] => {
+        spelled = classes.define(name, fields[2..])
+        warnings.append(stray_marks(line_number, spelled, absent))
+      }
       else => fail Problem {
         message: "expected `ENDING + BEGINNING -> RESULT` or `<CLASS> = SOUNDS`",
       }
@@ -42,6 +48,21 @@ pub fn read(text: Str) -> Joining {
   })
 
   Joining { joins: group_by_change(rules), warnings }
+}
+
+// Warns once for each absent mark in the letters that a line spells, since they can fit no word.
+fn stray_marks(line_number: Int, spelled: [Text], absent: AsciiSet) -> List<Warning> {
+  var seen = Set<u8>(), warnings = List<Warning>()
+  for field in spelled {
+    for mark in field.bytes {
+      if absent.has(mark) and seen.add(mark) {
+        message = "no listed word has the `{Char(mark)}` in `{field}`"
+        warnings.push(Warning { line_number, message })
+      }
+    }
+  }
+
+  warnings
 }
 
 // Returns the indexes of the contexts in which this word may come first.
@@ -156,23 +177,27 @@ type Classes { sounds: Map<Text, List<Text>> }
 
 fn Classes.new() -> Classes { Classes { sounds: Map() } }
 
-fn Classes.define(edit self, name: Str, members: [Str]) {
+// Returns the sounds that are spelled here, without those from other classes.
+fn Classes.define(edit self, name: Str, members: [Str]) -> List<Text> {
   if not (name.strip_prefix("<")?.strip_suffix(">") is some(inner) and source.is_name(inner)) {
     fail Problem { message: "expected a class's name in angle brackets, but found `{name}`" }
   }
 
   if @sounds.has(name) { fail Problem { message: "{name} is already defined" } }
 
-  var sounds = List<Text>()
+  var sounds = List<Text>(), spelled = List<Text>()
   for member in members {
     if member.starts_with("<") {
       sounds.append(@sounds_of(member))
     } else {
-      sounds.push(letters(member))
+      sound = letters(member)
+      sounds.push(sound)
+      spelled.push(sound)
     }
   }
 
   @sounds[name] = sounds
+  spelled
 }
 
 // A side that has no class has the name "", which stands for one sound of no letters.
@@ -181,9 +206,10 @@ fn Classes.sounds_of(self, name: Str) -> List<Text> {
   @sounds.get(name) else fail Problem { message: "{name} isn't defined above this line" }
 }
 
-// Writes out a rule for each choice of sounds from its classes. A sound and an accent beside it
-// may make one letter, so each part is put in NFC again.
-fn Classes.expand(self, left: Str, right: Str, result: Str) -> List<Rule> {
+// A rule as its line has it. The letters are those beside the classes.
+data Pattern { left_class: Text, ending: Text, beginning: Text, right_class: Text, written: Text }
+
+fn Pattern.new(left: Str, right: Str, result: Str) -> Pattern {
   left_class = if left.starts_with("<") and left.find('>') is some(at) {
     left[..at + 1]
   } else {
@@ -202,12 +228,17 @@ fn Classes.expand(self, left: Str, right: Str, result: Str) -> List<Rule> {
     message: "the result has to repeat each class, as in `{left_class}…{right_class}`",
   }
 
-  written = letters(middle)
-  (firsts, lasts) = (@sounds_of(left_class), @sounds_of(right_class))
+  Pattern { left_class, ending, beginning, right_class, written: letters(middle) }
+}
+
+// Writes out a rule for each choice of sounds from its classes. A sound and an accent beside it
+// may make one letter, so each part is put in NFC again.
+fn Classes.expand(self, pattern: Pattern) -> List<Rule> {
+  (firsts, lasts) = (@sounds_of(pattern.left_class), @sounds_of(pattern.right_class))
   firsts.flat_map(first => lasts.map(last => Rule {
-    ending: unicode.nfc(first + ending),
-    beginning: unicode.nfc(beginning + last),
-    written: unicode.nfc(first + written + last),
+    ending: unicode.nfc(first + pattern.ending),
+    beginning: unicode.nfc(pattern.beginning + last),
+    written: unicode.nfc(first + pattern.written + last),
   }))
 }
 

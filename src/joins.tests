@@ -83,6 +83,23 @@ test "an accent elsewhere in a rule, or another kind of mark, gets no warning" {
   expect warned_lines("<V> = \u{301}\n\u{301} + <V> -> y<V>\n_ + अ -> \u{93e}") == []
 }
 
+fn strays_in(text: Str) -> List<Text> {
+  read(text, absent: ascii_set(",;'_<>+=")).warnings.map(warning => {
+    "{warning.line_number}: {warning.message.trim_prefix("no listed word has ")}"
+  })
+}
+
+test strays_in {
+  "<V> = a, i, u"                             => ["1: the `,` in `a,`"]
+  "<V> = a , i;"                              => ["1: the `,` in `,`", "1: the `;` in `i;`"]
+  "a, + i -> e\na + 'i -> e"                  => ["1: the `,` in `a,`", "2: the `'` in `'i`"]
+  "<V> = a i\n<V>, + ,<V> -> <V><V>"          => ["2: the `,` in `,`"]
+  "<V> = a,\n<W> = <V> g\n<V> + _ -> <V>"     => ["1: the `,` in `a,`"]
+  "<a,b> = _ a\n<a,b>_ + <a,b> -> <a,b><a,b>" => []
+  "aḥ + a -> o' # a, b"                       => []
+  "x- + -y -> z"                              => []
+}
+
 test "a mistake is reported with its line" {
   mistake = each(
     "a+i->e",

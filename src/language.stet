@@ -33,11 +33,16 @@ pub fn read(
   keeps_sequences: Bool = false,
 ) -> Language {
   claim if succeeds {
-    joins.read(joining_rules) returns given and result.dictionary.gates.joins == given.joins
+    lexicon.read(word_list) returns listed
+      and joins.read(joining_rules, listed.absent_marks()) returns given
+      and result.dictionary.gates.joins == given.joins
   }
 
   words = lexicon.read(word_list) catch mistake { fail Rejected { part: :words, mistake } }
-  joining = joins.read(joining_rules) catch mistake { fail Rejected { part: :joins, mistake } }
+  joining = joins.read(joining_rules, words.absent_marks()) catch mistake {
+    fail Rejected { part: :joins, mistake }
+  }
+
   rules = grammar.read(grammar_rules, words.category_names) catch mistake {
     fail Rejected { part: :grammar, mistake }
   }

@@ -109,6 +109,24 @@ fn categories(remainder: Str, line_number: Int, edit names: Map<Text, ()>) -> Li
   found
 }
 
+const ascii_marks = ascii_set_where(c => c is '!'..='/' | ':'..='@' | '['..='`' | '{'..='~')
+
+// Returns the ASCII punctuation marks that no word has.
+pub fn Lexicon.absent_marks(self) -> AsciiSet {
+  var absent = ascii_marks
+  for piece in @pieces {
+    for group in piece.groups {
+      var rest = group.forms[..]
+      while rest.find_in(absent) is some(at) {
+        absent = absent.without([rest[at]])
+        rest = rest[at + 1..]
+      }
+    }
+  }
+
+  absent
+}
+
 // Some of the words, sorted and with each form once. A word's value is an index into
 // `category_sets`.
 pub data Listing { words: List<Listed>, category_sets: List<List<Int>> }

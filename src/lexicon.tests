@@ -85,3 +85,21 @@ test "each line whose word begins with a bare accent gets one warning, however t
 
   expect read(text, size / 8).warnings.map(warning => warning.line_number) == expected
 }
+
+test "the absent marks are the punctuation that's in no word, however the lines are cut up" (
+  size: u8,
+) {
+  marks = "!\"#$%&'()*+,-./:;<=>?@[\\]^_`\{|}~"
+  var text = "", forms = ""
+  for _ in 0..size % 8 {
+    letters = List.filled_by(1 + Sim.below(4), _ => sim.one_of("aZ0ā।{marks}".char_list()))
+    form = letters.map(letter => "{letter}").join("").replace("#", "a")
+    text.add("{form} N.nom # a, b\n")
+    forms.add(form)
+  }
+
+  absent = read(text, size / 8).absent_marks()
+  for code in 0..256 {
+    expect absent.has(u8(code)) == (marks.bytes.has(u8(code)) and not forms.bytes.has(u8(code)))
+  }
+}

@@ -283,6 +283,31 @@ test "a category that no rule uses may be misspelled, so it gets a warning" with
   })
 }
 
+test "a mark that no word has gets a warning where it's written" with scenarios {
+  with_samples(() => {
+    write_language("ca A\napi A\niti A\n", "# glides\n<V> = a, i\n<V> + i -> <V>yi\n", "S -> A A\n")
+    expected = CommandResult {
+      exit_code: 1,
+      stdout: """
+        line 1: cayiti
+          0 readings: the line can't be divided into words from letter 1 on
+        line 2: apiyiti
+          1 reading
+          1. api (_+_>y) iti
+             [S [A api] [A iti]]
+
+        """,
+      stderr: "chart: warning: joins:2: no listed word has the `,` in `a,`\n",
+    }
+
+    expect run_command(files, input: "cayiti\napiyiti\n") == expected
+
+    write_file("words", "ca A\napi A\niti A\nx,y A\n")
+    expect run_command(files, input: "cayiti\napiyiti\n")
+      == CommandResult { ..expected, stderr: "" }
+  })
+}
+
 const undivided_capi =
   "line 1: cāpi\n  0 readings: the line can't be divided into words from letter 1 on\n"
 
