@@ -64,6 +64,9 @@ A line that can't do what you meant gets a warning on standard error, which begi
 written, if a class's sound or a rule's ending or beginning has an ASCII punctuation mark that no
 listed word has. A result may have any mark, and a rule that merely fits no word gets no warning.
 
+**A category that can never be finished.** With `X -> X A` and no other way to make an `X`, no run of
+words is an `X`. Each such category is named at its first rule, whatever the joining rules are.
+
 **A bare accent.** A letter and its accent are one letter wherever Unicode has one character for
 them, so a word or a rule can't add just an accent to the word before. Write the whole letter:
 

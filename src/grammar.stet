@@ -4,7 +4,7 @@
 // A long rule is recognized a category at a time, so that entries always combine in pairs. Rules
 // that begin alike share that work.
 import graph
-import ./source { Mistake }
+import ./source { Mistake, Warning }
 
 // What an entry has recognized. The word list's categories keep their own numbers.
 pub type Label = Int
@@ -27,7 +27,11 @@ pub data Symbol {
 // One end of an entry, or of a tile.
 pub type Side = start | end
 
-pub type Grammar { pub readonly symbols: List<Symbol>, pub readonly start: Label }
+pub type Grammar {
+  pub readonly symbols: List<Symbol>,
+  pub readonly start: Label,
+  pub readonly warnings: List<Warning>,
+}
 
 type Builder {
   symbols: List<Symbol> = [],
@@ -56,7 +60,8 @@ pub fn read(text: Str, word_categories: [Text]) -> Grammar {
 
   builder.check_all_defined(word_categories.size)
   builder.assign_ranks()
-  Grammar { start: builder.rule_lines.key_at(0).0, symbols: builder.symbols }
+  warnings = builder.never_finished(word_categories.size)
+  Grammar { start: builder.rule_lines.key_at(0).0, symbols: builder.symbols, warnings }
 }
 
 // Lists the categories that no rule uses. They may be misspelled, or a word list may just have more
@@ -130,6 +135,38 @@ fn Builder.check_all_defined(self, word_category_count: Int) {
       fail Mistake { line_number, message: "no word or rule makes `{name(@symbols, label)}`" }
     }
   }
+}
+
+// Warns of each category that no run of words can be, at its first rule.
+fn Builder.never_finished(self, word_category_count: Int) -> List<Warning> {
+  can_finish = finishable(@symbols, word_category_count)
+  var seen = Set<Label>(), warnings = List<Warning>()
+  for (category, _), line_number in @rule_lines {
+    if not can_finish[category] and seen.add(category) {
+      message = "`{name(@symbols, category)}` can never be finished: no run of listed words is one"
+      warnings.push(Warning { line_number, message })
+    }
+  }
+
+  warnings
+}
+
+// Returns, for each label, whether some run of words can be it. It works up from the words'
+// categories, so a sequence is reached when the later of its two halves is.
+fn finishable(symbols: [Symbol], word_category_count: Int) -> List<Bool> {
+  var reached = List.filled(symbols.size, false)
+  var waiting = List.filled_by(word_category_count, label => label)
+  while waiting.pop() is some(label) {
+    if reached[label] { continue }
+    reached[label] = true
+    symbol = symbols[label]
+    waiting.extend(symbol.completes)
+    for pairing in symbol.partners_before + symbol.partners_after {
+      if reached[pairing.partner] { waiting.push(pairing.result) }
+    }
+  }
+
+  reached
 }
 
 fn Builder.assign_ranks(edit self) {

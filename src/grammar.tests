@@ -1,3 +1,6 @@
+import sim
+import ./model { Production }
+
 fn read_with_words(text: Str) -> Grammar { read(text, ["N", "V"]) }
 
 fn Grammar.rules(self) -> List<Text> {
@@ -41,4 +44,47 @@ test mistake_in {
   "S -> N\nS -> N Verb"    => "2: no word or rule makes `Verb`"
   "S -> N\nS -> S"         => "2: `S -> S` goes in a circle, which would give endless readings"
   "S -> N\nN -> V\nV -> N" => "2: `N -> V -> N` goes in a circle, which would give endless readings"
+}
+
+// Lists each warning's line and the category that it names.
+fn unfinished_in(text: Str) -> List<Text> {
+  read_with_words(text).warnings.map(warning => {
+    "{warning.line_number}: {warning.message.split('`').get(1) else ""}"
+  })
+}
+
+test unfinished_in {
+  "S -> N | X\nX -> X N"                       => ["2: X"]
+  "S -> X\n\nX -> X N | N X\nX -> N V X"       => ["1: S", "3: X"]
+  "S -> N | X Y\nY -> X N\nX -> N Y"           => ["2: Y", "3: X"]
+  "S -> X X\nX -> X N\nX -> Y\nY -> Y Y | V V" => []
+  "S -> N\nN -> N V"                           => []
+}
+
+test "just the categories that the model can't finish get a warning, at their first rules" (
+  seed: u32,
+) {
+  names = ["A", "B", "C", "D", "N", "V"]
+  var productions = List<Production>()
+  for index in [0, 1, 2, 3][..] + List.filled_by(Sim.below(6), _ => Sim.below(5)) {
+    // A rule with one part only leads to a later category, so that none goes in a circle.
+    size = 1 + Sim.below(3)
+    least = if size == 1 { index + 1 } else { 0 }
+    parts = List.filled_by(size, _ => copy names[least + Sim.below(names.size - least)])
+    productions.insert(Sim.below(productions.size + 1), Production {
+      category: names[index],
+      parts,
+    })
+  }
+
+  drawn = model.Language { words: [("n", "N"), ("v", "V")], rules: [], productions }
+  var expected = List<Text>()
+  for index, rule in productions {
+    is_first = productions[..index].all(earlier => earlier.category != rule.category)
+    if is_first and not drawn.can_finish(rule.category) {
+      expected.push("{index + 1}: {rule.category}")
+    }
+  }
+
+  expect unfinished_in(drawn.grammar_rules()) == expected
 }

@@ -52,6 +52,7 @@ pub fn read(
   var warnings = List<(Part, Warning)>()
   for warning in words.warnings { warnings.push((:words, warning)) }
   for warning in joining.warnings { warnings.push((:joins, warning)) }
+  for warning in rules.warnings { warnings.push((:grammar, warning)) }
 
   Language {
     phrases: Phrases(plan, dictionary.changes),

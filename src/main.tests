@@ -308,6 +308,33 @@ test "a mark that no word has gets a warning where it's written" with scenarios 
   })
 }
 
+fn never_finished(line_number: Int, name: Str) -> Text {
+  reason = "can never be finished: no run of listed words is one"
+  "chart: warning: grammar:{line_number}: `{name}` {reason}\n"
+}
+
+test "a category that can never be finished gets a warning at its first rule" with scenarios {
+  with_samples(() => {
+    grammar = "S -> A A | X A\nX -> Y A\n\nY -> X A\nY -> A Y\n"
+    write_language("ca A\napi A\niti A\n", "a + a -> ā\n", grammar)
+    expect run_command(files, input: "cāpi\n") == CommandResult {
+      stdout: capi_on_line(1),
+      stderr: never_finished(2, "X") + never_finished(4, "Y"),
+    }
+
+    write_file("grammar", "S -> S A")
+    reason = "the line can be divided into words, but not as the grammar requires"
+    expect run_command(files, input: "cāpi\n") == CommandResult {
+      exit_code: 1,
+      stdout: "line 1: cāpi\n  0 readings: {reason}\n",
+      stderr: never_finished(1, "S"),
+    }
+
+    write_file("grammar", "S -> S A\nS -> X")
+    expect run_command(files, input: "cāpi\n") == refusal("grammar:2: no word or rule makes `X`")
+  })
+}
+
 const undivided_capi =
   "line 1: cāpi\n  0 readings: the line can't be divided into words from letter 1 on\n"
 

@@ -206,6 +206,16 @@ fn Language.rows_of_trees(self, parts: [Text], words: [Text]) -> List<Text> {
   rows
 }
 
+// Whether some run of words is of this category. The smallest tree for one has no category twice on
+// its way down, so those `above` needn't be tried.
+pub fn Language.can_finish(self, category: Str, above: [Text] = []) -> Bool {
+  if @words.any(word => word.1 == category) { return true }
+  if above.has(category) { return false }
+  @productions.any(each => {
+    each.category == category and each.parts.all(part => @can_finish(part, above + [category]))
+  })
+}
+
 // Lists every division of the line with each of its trees.
 pub fn Language.readings(self, line: Str) -> List<(Division, Text)> {
   @divisions(line).keys().flat_map(division => {
