@@ -356,6 +356,40 @@ test "a result or a word that begins with a bare accent gets a warning" with sce
   })
 }
 
+// Writes the file with some slips after its line `after`, each with a name of its own for `@`.
+// Returns their places, as warnings give them.
+fn write_with_slips(name: Str, text: [u8], slips: [Str], after: Int = 0) -> List<Text> {
+  var lines = List<Text>(), places = List<Text>()
+  for index, line in text.utf8_lossy().lines() {
+    lines.push(line)
+    if index + 1 >= after and Sim.below(8) == 0 {
+      lines.push(sim.one_of(slips).replace("@", "Q{index}"))
+      places.push("{name}:{lines.size}")
+    }
+  }
+
+  write_file(name, with_any_endings(lines.join("\n")))
+  places
+}
+
+test "each slip is reported once at its line, and changes no answer or exit code" (seed: u32)
+    with scenarios {
+  with_samples(() => {
+    input = concat([sample_text, sim.one_of(["", "rāmaḥ"])])
+    plain = run_command(files, input: input)
+    expect plain.stderr == ""
+
+    rules = ["<@> = a, i, u", "a. + i -> e", "a + -i -> e", "q + q -> \u{304}"]
+    places = write_with_slips("words", sample_words, ["\u{301}q Nom"])
+      + write_with_slips("joins", sample_joins, rules)
+      + write_with_slips("grammar", sample_grammar, ["@ -> @ Nom | Nom @"], after: 3)
+    warned = run_command(files, input: input)
+    expect warned.stdout == plain.stdout and warned.exit_code == plain.exit_code
+    expect warned.stderr.lines().map(line => line.split_text(": ")[..3].join(": "))
+      == places.map(place => "chart: warning: {place}")
+  })
+}
+
 test "input that can't be read, or a wrong option, exits with 2" with scenarios {
   with_samples(() => {
     expect run_command("{files} missing") == refusal("missing: no such file or folder")

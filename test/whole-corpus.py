@@ -23,7 +23,7 @@ def digest(data):
 def run(*arguments, text=b""):
     command = [os.environ["PROGRAM"], "-w", "words", "-j", "joins", "-g", "grammar", *arguments]
     done = subprocess.run(command, input=text, capture_output=True, timeout=30)
-    assert done.returncode == 0, done.stderr
+    assert done.returncode == 0 and not done.stderr, done.stderr
     return done.stdout
 
 
