@@ -189,6 +189,16 @@ sleeping threads do wake, and that each job ends and there are only so many. So 
 work is ruled out, but that a parse ends isn't proved. These are tried in simulated orders and on
 real threads, as is the rule that the number of threads changes nothing.
 
+### Line endings and warnings
+**Proved:** converting a text turns each of the three endings into one line feed and changes nothing
+else, wherever the text is cut into chunks (src/endings.stet).
+
+**Only tested**
+- That every file is converted so, with each chunk told how the last one ended, that lines are
+  numbered from that, and that a line from a pipe is answered at once.
+- Which lines get a warning, and that a warning changes no answer or exit code. The categories that
+  can never be finished are compared with the slow model's.
+
 ### The whole program
 All of this is only tested.
 - Divisions, counts and samples are compared with a slow model that lists every reading
