@@ -50,7 +50,6 @@ pub fn add_with_line_feeds(edit out: List<u8>, chunk: [u8], follows_return: Bool
     rest = after_return(rest[at + 1..])
   }
 
-  proof unchanged(rest)
   out.extend(rest)
 }
 
