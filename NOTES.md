@@ -41,7 +41,8 @@ None.
 - A bare accent is a character from U+0300 to U+036F that begins a listed word, or a rule's result with
   its classes written out, after NFC. Each such line gets one warning.
 - Warnings come once, before any answer: the word list's, the joining rules' and then the grammar's,
-  each in the order of their lines. If one of those files has a mistake, only that is reported.
+  each in the order of their lines. The one about unused categories is last, and has no line. If one
+  of those files has a mistake, only that is reported.
 - A line that stops at a join, as `ce` does for `ca iti`, "can't be divided" from the letter after its
   last.
 - A blank line of the text is skipped, but has a number. A line that isn't UTF-8 ends the run.

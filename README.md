@@ -57,7 +57,7 @@ can't be empty, and rules such as `A -> B` and `B -> A` can't go in a circle.
     Predicate -> Verb | Acc Verb
 
 ## Warnings
-A line that can't do what you meant gets a warning on standard error, which begins
+Three kinds of line can't do what you meant, so each gets a warning on standard error that begins
 `chart: warning: FILE:LINE: `. Warnings come before any answer, and change no answer or exit code.
 
 **Stray punctuation.** In `<V> = a, i` the first sound is `a,`. You're warned, at the line where it's
