@@ -5,7 +5,7 @@ None.
 
 ## Rules that must always hold
 1. The count is exact: every reading of my line is counted once, however many there are.
-2. I get the same count and the same samples on any number of threads.
+2. I get the same count, samples and cheapest divisions on any number of threads.
 3. Each pair of compatible entries is combined exactly once, even if both are added at one instant.
 4. A word boundary is proposed only where one of my rules allows it.
 5. Parsing ends only when no thread holds or awaits work, and then it does end.
@@ -15,6 +15,12 @@ None.
 9. Each stray mark, category that can never be finished and bare accent is reported at its line, and
    files without one get no such warning.
 10. A warning never changes an answer or the exit code.
+11. `--best N` shows the first N divisions that have a reading, none twice: the cheapest first, then
+    the one with fewer words, then the one whose printed words come first by code points.
+12. The tree under a division is a real reading at the printed cost, and none of its readings is
+    cheaper. It's the same tree with or without `--stats`.
+13. Costs never change a count, and the readings of all of a line's divisions add up to the line's.
+14. Without `--best`, costs change nothing that's printed.
 
 ## Other rules
 - A reading is its words, the change at each join, and its tree. Two rules that make the same change
@@ -30,7 +36,11 @@ None.
   begins with `ai`.
 - A byte order mark isn't a letter. It's ignored anywhere in any file, except that a carriage return
   and a line feed with one between them are two endings.
-- A word, a category of a word or a rule that's given twice counts once.
+- A word, a category of a word or a rule that's given twice counts once, at the lower cost. A line
+  without a cost takes part in that with its default, so `ca A` and `ca A [4]` cost 1.
+- A cost's digits are ASCII, and may begin with zeros. A bad cost is a mistake without `--best` too.
+- Among a division's equally cheap trees, each category takes its word, or else its earliest right
+  side, whose last part starts as early as it can. So the tree doesn't depend on N either.
 - A category on a rule's right side that no word or rule makes is a mistake. One that no rule uses
   only gets a warning, since a word list may serve several grammars.
 - A stray mark is one of the 32 ASCII punctuation marks, in a class's sound or a rule's ending or
