@@ -1,10 +1,10 @@
 // The grammar. A line such as `S -> NP VP | VP` gives the ways to make a category, and a whole
-// line of text has to be the first rule's category.
+// line of text has to be the first rule's category. Each right side may end with a cost.
 //
 // A long rule is recognized a category at a time, so that entries always combine in pairs. Rules
 // that begin alike share that work.
 import graph
-import ./source { Mistake, Warning }
+import ./source { Cost, Mistake, Warning }
 
 // What an entry has recognized. The word list's categories keep their own numbers.
 pub type Label = Int
@@ -30,6 +30,7 @@ pub type Side = start | end
 pub type Grammar {
   pub readonly symbols: List<Symbol>,
   pub readonly start: Label,
+  pub readonly costs: Map<(Label, Label), Cost>,  // of each category and body
   pub readonly warnings: List<Warning>,
 }
 
@@ -38,6 +39,7 @@ type Builder {
   labels: Map<Shape, Label> = Map(),
   rule_lines: Map<(Label, Label), Int> = Map(),  // where each category and body is first given
   first_uses: Map<Label, Int> = Map(),           // where each category is first on a right side
+  costs: Map<(Label, Label), Cost> = Map(),
 }
 
 pub fn read(text: Str, word_categories: [Text]) -> Grammar {
@@ -49,8 +51,12 @@ pub fn read(text: Str, word_categories: [Text]) -> Grammar {
       else fail Mistake { line_number, message: "expected `CATEGORY -> CATEGORIES`" }
 
     category = builder.category(name, line_number)
-    for names in fields[2..].split_where(field => field == "|") {
-      builder.add_rule(category, names, line_number)
+    for side in fields[2..].split_where(field => field == "|") {
+      if side.last() is some(last) and source.cost_in(last) is some(cost) {
+        builder.add_rule(category, side[..side.size - 1], cost, line_number)
+      } else {
+        builder.add_rule(category, side, 0, line_number)
+      }
     }
   })
 
@@ -61,7 +67,12 @@ pub fn read(text: Str, word_categories: [Text]) -> Grammar {
   builder.check_all_defined(word_categories.size)
   builder.assign_ranks()
   warnings = builder.never_finished(word_categories.size)
-  Grammar { start: builder.rule_lines.key_at(0).0, symbols: builder.symbols, warnings }
+  Grammar {
+    start: builder.rule_lines.key_at(0).0,
+    symbols: builder.symbols,
+    costs: builder.costs,
+    warnings,
+  }
 }
 
 // Lists the categories that no rule uses. They may be misspelled, or a word list may just have more
@@ -104,14 +115,11 @@ fn Builder.label(edit self, shape: Shape) -> Label {
 }
 
 fn Builder.category(edit self, name: Str, line_number: Int) -> Label {
-  if not source.is_name(name) {
-    fail Mistake { line_number, message: "`{name}` can't be the name of a category" }
-  }
-
+  source.check_category(name, line_number)
   @label(:category(name))
 }
 
-fn Builder.add_rule(edit self, category: Label, names: [Str], line_number: Int) {
+fn Builder.add_rule(edit self, category: Label, names: [Str], cost: Cost, line_number: Int) {
   var so_far: Label? = none
   for name in names {
     next = @category(name, line_number)
@@ -120,6 +128,8 @@ fn Builder.add_rule(edit self, category: Label, names: [Str], line_number: Int) 
   }
 
   body = so_far else fail Mistake { line_number, message: "a rule's right side can't be empty" }
+  edit least = @costs.get_or_insert((category, body), cost)
+  least = min(least, cost)
 
   // A rule that's given twice would double the count of every reading that uses it.
   if @rule_lines.has((category, body)) { return }

@@ -46,6 +46,21 @@ test mistake_in {
   "S -> N\nN -> V\nV -> N" => "2: `N -> V -> N` goes in a circle, which would give endless readings"
 }
 
+test "each right side has its own cost, and one that's given twice has the lower" {
+  grammar = read_with_words("S -> N V [7] | V | N [2]\nS -> N V [1] | V [3] | N [4]\nV -> N V [9]")
+  expect grammar.costs.map(
+    (rule, cost) => "{grammar.name(rule.0)} -> {grammar.name(rule.1)} {cost}"
+  ) == ["S -> N V 1", "S -> V 0", "S -> N 2", "V -> N V 9"]
+}
+
+test "a cost that's malformed, too large, not last or alone is a mistake" {
+  bad = each("[x]", "[3", "[1000001]", "[3]|")
+  expect mistake_in("S -> N\nS -> N {bad} | V")
+    == "2: expected a cost from `[0]` to `[1000000]`, but found `{bad}`"
+  expect mistake_in("S -> N [3] {each("V", "[4]")}") == "1: the cost `[3]` has to come last"
+  expect mistake_in("S -> N | [3]") == "1: a rule's right side can't be empty"
+}
+
 // Lists each warning's line and the category that it names.
 fn unfinished_in(text: Str) -> List<Text> {
   read_with_words(text).warnings.map(warning => {

@@ -31,3 +31,20 @@ test "just U+0300 to U+036F are bare accents, and only at the start" {
     expect (bare_accent("{letter}\u{304}") == letter) == (0x300 <= code < 0x370)
   }
 }
+
+test cost_in {
+  "[0]"                           => 0
+  "[1000000]"                     => 1_000_000
+  "[000000000000000000000000007]" => 7
+  "[1000001]"                     => none
+  "[18446744073709551617]"        => none
+  "[]"                            => none
+  "[-0]"                          => none
+  "[+1]"                          => none
+  "[1_0]"                         => none
+  "[1.5]"                         => none
+  "[३]"                           => none
+  "[3"                            => none
+  "[3]]"                          => none
+  "3"                             => none
+}
