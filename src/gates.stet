@@ -96,7 +96,7 @@ pub fn Gates.new(joins: [Join]) -> Gates {
   for index, join in joins {
     for context in join.contexts {
       joins_by_ending.get_or_insert(context.ending.bytes.reversed(), []).push(index)
-      all_beginnings.extend(context.beginnings)
+      for beginning in context.beginnings { _ = all_beginnings.add(beginning.letters) }
     }
   }
 
@@ -175,8 +175,8 @@ fn admitted_by(gate: Gate, joins: [Join], beginnings: [Text]) -> List<u64> {
   var admitted = List<u64>.filled(pages, 0)
   for context in gate.contexts {
     for allowed in joins[gate.join].contexts[context].beginnings {
-      for index in beginnings.partition_point(other => other < allowed)..beginnings.size {
-        if not beginnings[index].starts_with(allowed) { break }
+      for index in beginnings.partition_point(other => other < allowed.letters)..beginnings.size {
+        if not beginnings[index].starts_with(allowed.letters) { break }
 
         bits.add(edit admitted, index)
       }

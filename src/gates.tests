@@ -14,7 +14,8 @@ test "two words can meet at a join just if one of its rules fits both" (seed: u3
     var expected = List<Int>()
     for index, join in rules {
       fits = join.contexts.any(context => {
-        first.ends_with(context.ending) and context.beginnings.any(each => second.starts_with(each))
+        first.ends_with(context.ending)
+          and context.beginnings.any(each => second.starts_with(each.letters))
       })
 
       if fits { expected.push(index) }

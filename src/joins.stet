@@ -1,18 +1,20 @@
 // The joining rules. `a + i -> e` lets a word that ends in `a` stand before one that begins with
 // `i`, and has `e` written for the two. `_` is no letters, so `_ + _ -> _` joins any words as they
 // are. `<voiced> = g d b` names a class of sounds, and `aḥ + <voiced> -> o<voiced>` is short for a
-// rule for each of them.
+// rule for each of them. A rule may end with a cost.
 import unicode
-import ./source { Mistake, Warning }
+import ./source { Cost, Mistake, Warning }
 
-data Rule { ending: Text, beginning: Text, written: Text }
+data Rule { ending: Text, beginning: Text, written: Text, cost: Cost = 0 }
 
 // What a join does to the letters: one word loses its end, the next loses its start, and `written`
 // stands in their place. Letters that a rule names and leaves alone are no part of its change.
 pub data Change { lost_end: Text, lost_start: Text, written: Text }
 
 // A word with this ending may stand before a word with any of these beginnings.
-pub data Context { ending: Text, beginnings: List<Text> }
+pub data Context { ending: Text, beginnings: List<Beginning> }
+
+pub data Beginning { letters: Text, cost: Cost = 0 }
 
 // All the rules that make one change. They're kept together so that a boundary which several of
 // them allow is proposed only once.
@@ -25,9 +27,10 @@ pub fn read(text: Str, absent: AsciiSet = ascii_set("")) -> Joining {
   var classes = Classes(), rules = List<Rule>(), warnings = List<Warning>()
   source.each_line(text, (line_number, fields) => {
     match fields {
-      [left, "+", right, "->", written] => {
+      [left, "+", right, "->", written, ..] => {
+        cost = rule_cost(fields[5..])
         pattern = Pattern(left, right, written)
-        written_out = classes.expand(pattern)
+        written_out = classes.expand(pattern, cost)
         warnings.append(stray_marks(line_number, [pattern.ending, pattern.beginning], absent))
         if written_out.filter_map(rule => source.bare_accent(rule.written)) is [accent, ..] {
           warnings.push(source.accent_warning(line_number, "the result", accent))
@@ -39,15 +42,23 @@ pub fn read(text: Str, absent: AsciiSet = ascii_set("")) -> Joining {
         spelled = classes.define(name, fields[2..])
         warnings.append(stray_marks(line_number, spelled, absent))
       }
-      else => fail Problem {
-        message: "expected `ENDING + BEGINNING -> RESULT` or `<CLASS> = SOUNDS`",
-      }
+      else => fail Problem { message: expected_forms }
     } catch problem {
       fail Mistake { line_number, message: problem.message }
     }
   })
 
   Joining { joins: group_by_change(rules), warnings }
+}
+
+const expected_forms = "expected `ENDING + BEGINNING -> RESULT` or `<CLASS> = SOUNDS`"
+
+// Reads the fields after a rule's result.
+fn rule_cost(fields: [Str]) -> Cost {
+  first = fields.first() else return 0
+  if fields.size == 1 and source.cost_in(first) is some(cost) { return cost }
+  if first.starts_with("[") { fail Problem { message: source.cost_problem(first) } }
+  fail Problem { message: expected_forms }
 }
 
 // Warns once for each absent mark in the letters that a line spells, since they can fit no word.
@@ -87,7 +98,21 @@ pub spec fn Join.allows(self, first: [u8], second: [u8]) -> Bool {
 }
 
 pub spec fn Context.leads_to(self, form: [u8]) -> Bool {
-  any beginning in @beginnings { form.starts_with(beginning.bytes) }
+  any beginning in @beginnings { form.starts_with(beginning.letters.bytes) }
+}
+
+// Returns the least cost of the join's rules that fit these two words, or none if none does.
+pub fn Join.cost_between(self, first: [u8], second: [u8]) -> Cost? {
+  var least: Cost? = none
+  for context in @contexts {
+    if not first.ends_with(context.ending) { continue }
+    for beginning in context.beginnings {
+      if least is some(known) and known <= beginning.cost { continue }
+      if second.starts_with(beginning.letters) { least = beginning.cost }
+    }
+  }
+
+  least
 }
 
 pub fn Change.is_plain(self) -> Bool {
@@ -143,10 +168,10 @@ fn Rule.change(self) -> Change {
 fn group_by_change(rules: [Rule]) -> List<Join> {
   // Grouping makes up no rule.
   claim every join in result, context in join.contexts, beginning in context.beginnings {
-    is_given(join.change, context.ending, beginning, rules)
+    is_given(join.change, context.ending, beginning.letters, rules)
   }
 
-  var groups = Map<Change, Map<Text, Set<Text>>>()
+  var groups = Map<Change, Map<Text, Map<Text, Cost>>>()
   for rule in rules {
     invariant every change: Change, ending: Text, beginning: Text {
       if groups.get(change) is some(known)
@@ -157,14 +182,15 @@ fn group_by_change(rules: [Rule]) -> List<Join> {
     }
 
     edit contexts = groups.get_or_insert(rule.change(), Map())
-    _ = contexts.get_or_insert(rule.ending, Set()).add(rule.beginning)
+    edit least = contexts.get_or_insert(rule.ending, Map()).get_or_insert(rule.beginning, rule.cost)
+    least = min(least, rule.cost)
   }
 
   groups.map((change, contexts) => Join {
     change,
     contexts: contexts.map((ending, beginnings) => Context {
       ending,
-      beginnings: beginnings.keys(),
+      beginnings: beginnings.map((spelled, cost) => Beginning { letters: spelled, cost }),
     }),
   })
 }
@@ -233,12 +259,13 @@ fn Pattern.new(left: Str, right: Str, result: Str) -> Pattern {
 
 // Writes out a rule for each choice of sounds from its classes. A sound and an accent beside it
 // may make one letter, so each part is put in NFC again.
-fn Classes.expand(self, pattern: Pattern) -> List<Rule> {
+fn Classes.expand(self, pattern: Pattern, cost: Cost) -> List<Rule> {
   (firsts, lasts) = (@sounds_of(pattern.left_class), @sounds_of(pattern.right_class))
   firsts.flat_map(first => lasts.map(last => Rule {
     ending: unicode.nfc(first + pattern.ending),
     beginning: unicode.nfc(pattern.beginning + last),
     written: unicode.nfc(first + pattern.written + last),
+    cost,
   }))
 }
 

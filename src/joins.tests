@@ -20,8 +20,11 @@ test "rules that make the same change are one join" {
     Join {
       change: Change { lost_end: "", lost_start: "", written: "" },
       contexts: [
-        Context { ending: "m", beginnings: ["k", "p"] },
-        Context { ending: "t", beginnings: ["k"] },
+        Context {
+          ending: "m",
+          beginnings: [Beginning { letters: "k" }, Beginning { letters: "p" }],
+        },
+        Context { ending: "t", beginnings: [Beginning { letters: "k" }] },
       ],
     },
   ]
@@ -37,6 +40,20 @@ test "a rule with classes is short for a rule for each choice of sounds" {
       uḥ + u -> uru
       uḥ + g -> urg
       """).joins
+}
+
+// What the first join of these rules costs between `tam` and `atra`.
+fn first_cost(rules: Str) -> Cost? { read(rules).joins[0].cost_between("tam", "atra") }
+
+test first_cost {
+  "m + a -> ma"                                       => 0
+  "m + i -> mi [3]"                                   => none
+  "m + a -> ma [3]\nm + a -> ma [2]\nm + a -> ma [4]" => 2
+  "_ + _ -> _ [9]\nam + at -> amat [3]\nm + i -> mi [1]" => 3
+  "_ + _ -> _ [2]\nm + a -> ma [3]\nm + a -> ṃa [1]"  => 2
+  "<V> = i a\nm + <V> -> m<V> [5]"                    => 5
+  "m + a -> [3]"                                      => 0
+  "m + a -> [3] [4] # [5]"                            => 4
 }
 
 // Letters that combine with their neighbors or change places with them, and some that don't.
@@ -84,7 +101,7 @@ test "an accent elsewhere in a rule, or another kind of mark, gets no warning" {
 }
 
 fn strays_in(text: Str) -> List<Text> {
-  read(text, absent: ascii_set(",;'_<>+=")).warnings.map(warning => {
+  read(text, absent: ascii_set(",;'_<>+=[]")).warnings.map(warning => {
     "{warning.line_number}: {warning.message.trim_prefix("no listed word has ")}"
   })
 }
@@ -97,6 +114,8 @@ test strays_in {
   "<V> = a,\n<W> = <V> g\n<V> + _ -> <V>"     => ["1: the `,` in `a,`"]
   "<a,b> = _ a\n<a,b>_ + <a,b> -> <a,b><a,b>" => []
   "aḥ + a -> o' # a, b"                       => []
+  "a + i -> e [3]"                            => []
+  "<V> = a [3]"                               => ["1: the `[` in `[3]`", "1: the `]` in `[3]`"]
   "x- + -y -> z"                              => []
 }
 
@@ -114,6 +133,13 @@ test "a mistake is reported with its line" {
     "a + <V>k -> a<V>k",
     "a + i -> <V>",
     "<V> + <V> -> <V>",
+    "a + i -> e 3",
+    "a + i -> e [x]",
+    "a + i -> e [ 3 ]",
+    "a + i -> e [1000001]",
+    "a + i -> e [3] [3]",
+    "a + i -> [3] e",
+    "a + i [3] -> e",
   )
   expect read("<V> = a i\n{mistake}") fails Mistake { line_number: 2, .. }
 }

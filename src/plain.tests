@@ -64,7 +64,7 @@ fn Language.words_from(self, line: [u8], from: Boundary) -> List<(Text, Boundary
 fn Language.admits(self, from: Boundary, form: Str) -> Bool {
   join = from.join else return true
   from.contexts.any(context => {
-    @joins[join].contexts[context].beginnings.any(beginning => form.starts_with(beginning))
+    @joins[join].contexts[context].beginnings.any(beginning => form.starts_with(beginning.letters))
   })
 }
 

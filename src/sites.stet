@@ -104,7 +104,8 @@ pub fn Sites.promising(dictionary: Dictionary, joins: [Join]) -> Sites {
   var sites = Sites.none(dictionary)
   for index, join in joins {
     (lost_start, written) = (join.change.lost_start.bytes, join.change.written.bytes)
-    beginnings = Set.of(join.contexts.flat_map(context => copy context.beginnings))
+    beginnings =
+      Set.of(join.contexts.flat_map(context => context.beginnings.map(each => copy each.letters)))
     for beginning in beginnings {
       for size in lost_start.size..=beginning.size {
         state =
