@@ -1,12 +1,13 @@
-// The word list. Each line has a word and then its categories, as in `vanam Nom Acc`.
+// The word list. Each line has a word, its categories and any cost, as in `vanam Nom Acc [4]`.
 //
 // It's read in pieces on several threads. What follows a word is much the same from line to line,
-// so each different remainder is only split into its categories once.
+// so each different remainder is only split into its categories once. Every word may have a
+// cost of its own, so costs are kept out of the remainders, and out of the dictionary.
 import parallel
 import unicode
 import ./automaton { Listed }
 import ./endings
-import ./source { Mistake, Warning }
+import ./source { Cost, Mistake, Warning }
 
 pub type Lexicon {
   pub readonly category_names: List<Text>,
@@ -18,7 +19,9 @@ pub type Lexicon {
 // The words of a piece that begin with one byte. Their forms lie end to end.
 data Group { forms: List<u8> = [], words: List<Word> = [] }
 
-data Word { end: u32, remainder: u32 }
+data Word { end: u32, remainder: u32, cost: u32 }
+
+const default_cost = 1
 
 data Piece {
   groups: List<Group>,             // for each byte
@@ -73,10 +76,16 @@ fn read_piece(lines: Str) -> Piece {
     form_end = start + text[start..].find_in_or_end(form_ends)
     at = form_end + text[form_end..].find_in_or_end(remainder_ends)
     if start < form_end {
-      remainder = piece.remainders.position_or_insert(text[form_end..at], piece.line_count)
+      (names, cost) = cut_cost(text[form_end..at])
+      remainder = piece.remainders.position_or_insert(names, piece.line_count)
       edit group = piece.groups[text[start]]
       group.forms.extend(text[start..form_end])
-      group.words.push(Word { end: u32(group.forms.size), remainder: u32(remainder) })
+      group.words.push(Word {
+        end: u32(group.forms.size),
+        remainder: u32(remainder),
+        cost: u32(cost),
+      })
+
       if source.bare_accent(text[start..form_end]) is some(accent) {
         piece.bare_accents.push((piece.line_count, accent))
       }
@@ -90,13 +99,22 @@ fn read_piece(lines: Str) -> Piece {
   piece
 }
 
+// Takes any cost off the end of what follows a word. A bad one is left for `categories` to report.
+inline fn cut_cost(fields: [u8]) -> ([u8], Cost) {
+  var end = fields.size
+  while end > 0 and blanks.has(fields[end - 1]) { end -= 1 }
+  if fields.get(end - 1) != ']' { return (fields, default_cost) }
+
+  var start = end
+  while start > 0 and not blanks.has(fields[start - 1]) { start -= 1 }
+  cost = source.cost_in(fields[start..end]) else return (fields, default_cost)
+  (fields[..start], cost)
+}
+
 fn categories(remainder: Str, line_number: Int, edit names: Map<Text, ()>) -> List<Int> {
   var found = List<Int>()
   for name in unicode.words(remainder) {
-    if not source.is_name(name) {
-      fail Mistake { line_number, message: "`{name}` can't be the name of a category" }
-    }
-
+    source.check_category(name, line_number)
     found.push(names.position_or_insert(name, ()))
   }
 
@@ -164,4 +182,35 @@ pub fn Lexicon.starting_with(self, byte: u8) -> Listing {
 
   words.truncate(kept)
   Listing { words, category_sets: sets.keys() }
+}
+
+// What a word costs in one of its categories.
+pub data Sense { category: Int, cost: Cost }
+
+// Returns each word's categories, once each and at the lowest cost that any line gives.
+pub fn Lexicon.senses(self) -> Map<List<u8>, List<Sense>> {
+  var by_form = Map<List<u8>, List<Sense>>()
+  for piece in @pieces {
+    for group in piece.groups {
+      var start: u32 = 0
+      for word in group.words {
+        edit senses = by_form.get_or_insert(group.forms[start..word.end], [])
+        for category in @category_sets[piece.category_sets[word.remainder]] {
+          add_sense(edit senses, Sense { category, cost: word.cost })
+        }
+
+        start = word.end
+      }
+    }
+  }
+
+  by_form
+}
+
+fn add_sense(edit senses: List<Sense>, given: Sense) {
+  if edit senses.first_where(sense => sense.category == given.category) is some(known) {
+    known.cost = min(known.cost, given.cost)
+  } else {
+    senses.push(given)
+  }
 }

@@ -25,6 +25,37 @@ test "a mistake is reported with its line" {
   expect read("vanam Nom|Acc") fails Mistake { line_number: 1, .. }
 }
 
+// Lists each word's categories with their costs, or else gives the mistake.
+fn costs_in(text: Str) -> Text {
+  lexicon = read(text, 0) catch mistake { return "{mistake.line_number}: {mistake.message}" }
+  var found = List<Text>()
+  for form, senses in lexicon.senses() {
+    for sense in senses {
+      found.push("{form.utf8_lossy()} {lexicon.category_names[sense.category]} {sense.cost}")
+    }
+  }
+
+  found.join(", ")
+}
+
+test costs_in {
+  "ca A B [4]\napi A"                      => "ca A 4, ca B 4, api A 1"
+  "ca A [4]\nca B [2]\nca A [3]\nca B [5]" => "ca A 3, ca B 2"
+  "ca A [4]\nca B [0]\nca A B"             => "ca A 1, ca B 0"
+  "ca A\u{a0}[7]\t # [8]\napi A #[8]"      => "ca A 7, api A 1"
+  "[3] A\n[4] A [5]"                       => "[3] A 1, [4] A 5"
+  "ca A\nca [3]"                           => "2: expected a word and then its categories"
+  "ca A [3] B"                             => "1: the cost `[3]` has to come last"
+  "ca A [3] [4]"                           => "1: the cost `[3]` has to come last"
+  "ca A[3]"                                => "1: `A[3]` can't be the name of a category"
+  "ca A [1]\nca A [1000001]"               => "2: expected a cost from `[0]` to `[1000000]`, but found `[1000001]`"
+}
+
+test "costs make no more sets of categories, which would slow every run" {
+  lexicon = read(List.filled_by(100, n => "w{n} A B [{n}]").join("\n"))
+  expect lexicon.category_sets.size == 1 and lexicon.pieces[0].remainders.size == 1
+}
+
 // Reads the list a line at a time, as the other two files are read.
 fn plain_entries(text: Str) -> List<(Text, List<Text>)> {
   var names = Map<Text, ()>(), words = Map<Text, Set<Int>>()

@@ -272,6 +272,14 @@ test "a mistake is reported with its file and line" with scenarios {
   })
 }
 
+test "without --best, costs change nothing that's printed" with scenarios {
+  with_samples(() => {
+    joins = "a + a -> ā [5]\nca + a -> cā [1]\n"
+    write_language("ca A [7]\nca A [2]\napi A\n", joins, "S -> A A [3] | A A\n")
+    expect run_command(files, input: "cāpi\n") == CommandResult { stdout: capi_on_line(1) }
+  })
+}
+
 test "a category that no rule uses may be misspelled, so it gets a warning" with scenarios {
   with_samples(() => {
     write_file("words", "rāmaḥ Nom\nsītā Nmo")
