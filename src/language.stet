@@ -1,9 +1,9 @@
 // All that the scholar supplies.
 import ./dictionary { Dictionary }
 import ./grammar { Grammar }
-import ./joins
+import ./joins { Join }
 import ./lattice { Divider, Lattice }
-import ./lexicon
+import ./lexicon { Sense }
 import ./phrases { Phrases }
 import ./plan { Plan }
 import ./sites { Sites }
@@ -13,6 +13,8 @@ pub type Language {
   pub readonly dictionary: Dictionary,
   promising_sites: Sites,
   written_sites: Sites,
+  pub readonly joins: List<Join>,
+  pub readonly senses: Map<List<u8>, List<Sense>>,  // of each word, if it was read with its costs
   pub readonly grammar: Grammar,
   pub readonly plan: Plan,
   pub readonly phrases: Phrases,
@@ -25,12 +27,13 @@ pub type Part = words | joins | grammar
 pub data Rejected { part: Part, mistake: Mistake }
 
 // With `keeps_sequences`, a chart has an entry for every sequence, which makes it larger and
-// slower.
+// slower. The words' costs take time to gather, so that's only done with `keeps_costs`.
 pub fn read(
   word_list: Str,
   joining_rules: Str,
   grammar_rules: Str,
   keeps_sequences: Bool = false,
+  keeps_costs: Bool = false,
 ) -> Language {
   claim if succeeds {
     lexicon.read(word_list) returns listed
@@ -59,6 +62,8 @@ pub fn read(
     promising_sites: Sites.promising(dictionary, joining.joins),
     written_sites: Sites.written(dictionary),
     dictionary,
+    joins: joining.joins,
+    senses: if keeps_costs { words.senses() } else { Map() },
     grammar: rules,
     plan,
     warnings,

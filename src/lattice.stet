@@ -43,6 +43,20 @@ pub fn Lattice.form(self, from: Vertex, arc: Arc, dictionary: Dictionary) -> Lis
   ])
 }
 
+// Returns the same line with no vertices, for copies of some of this lattice's to be added to.
+pub fn Lattice.emptied(self) -> Lattice { Lattice { line: @line, vertices: [], arcs: [] } }
+
+// Adds a copy of a vertex, without its arcs.
+pub fn Lattice.add_vertex(edit self, vertex: Vertex) {
+  @vertices.push(Vertex { ..vertex, first_arc: u32(@arcs.size), end_arc: u32(@arcs.size) })
+}
+
+// Adds an arc that leaves the vertex that was added last.
+pub fn Lattice.add_arc(edit self, arc: Arc) {
+  @arcs.push(arc)
+  @vertices[@vertices.size - 1].end_arc += 1
+}
+
 // Whether every boundary stands where a rule allows: wherever one word leads to another, one rule
 // fits the end of the first and the beginning of the second, and the line has what it writes.
 pub spec fn Lattice.obeys_rules(self, dictionary: Dictionary) -> Bool {

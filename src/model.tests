@@ -235,3 +235,73 @@ pub fn random_case(seed: u32) -> (Language, Text) {
     if is_small and not language.readings(line).is_empty() { return (language, line) }
   }
 }
+
+pub fn Division.printed(self) -> Text {
+  var text = copy @words[0]
+  for index, change in @joins {
+    if change != "_+_>_" { text.add(" ({change})") }
+    text.add(" {@words[index + 1]}")
+  }
+
+  text
+}
+
+// A language, and any cost that's written after each of its words, rules and productions.
+pub data Costed {
+  language: Language,
+  words: List<Int?>,
+  rules: List<Int?>,
+  productions: List<Int?>,
+}
+
+// Some cases have no costs, or only low ones, so that there are many ties.
+pub fn random_costed_case(seed: u32) -> (Costed, Text) {
+  var rng = random.new(~seed)
+  (language, line) = random_case(seed)
+  (share, most) = ([0.0, 0.5, 1.0][rng.below(3)], [0, 1, 2, 9][rng.below(4)])
+  words = random_costs(edit rng, language.words.size, share, most)
+  rules = random_costs(edit rng, language.rules.size, share, most)
+  productions = random_costs(edit rng, language.productions.size, share, most)
+  (Costed { language, words, rules, productions }, line)
+}
+
+fn random_costs(edit rng: Rng, count: Int, share: F64, most: Int) -> List<Int?> {
+  List.filled_by(count, _ => if rng.chance(share) { some(rng.between(0, most)) } else { none })
+}
+
+fn with_costs(file: Str, costs: [Int?]) -> Text {
+  var text = ""
+  for index, line in file.lines() {
+    text.add(if costs[index] is some(cost) { "{line} [{cost}]\n" } else { "{line}\n" })
+  }
+
+  text
+}
+
+pub fn Costed.word_list(self) -> Text { with_costs(@language.word_list(), @words) }
+
+pub fn Costed.joining_rules(self) -> Text { with_costs(@language.joining_rules(), @rules) }
+
+// Each join costs the least of the rules that fit its two words and make its change.
+pub fn Costed.of_joins(self, division: Division) -> Int {
+  var total = 0
+  for at, change in division.joins {
+    var costs = List<Int>()
+    for index, rule in @language.rules {
+      core = rule.core()
+      if change == "{shown(core.ending)}+{shown(core.beginning)}>{shown(core.written)}"
+          and division.words[at].ends_with(rule.ending)
+          and division.words[at + 1].starts_with(rule.beginning) {
+        costs.push(@rules[index] else 0)
+      }
+    }
+
+    total += least(costs)
+  }
+
+  total
+}
+
+fn least(costs: [Int]) -> Int {
+  costs.min() else panic("a reading only uses what's in the files")
+}
