@@ -3,7 +3,7 @@
 // Entries of two tiles can combine if one tile ends in the block where the other starts. So the
 // chart has a junction for each block, and a tile is filed at the junctions of both its ends.
 import big { Nat }
-import ./agenda { Stretch }
+import ./agenda { Agenda, Stretch }
 import ./filler { Filler, Meeting, Sources }
 import ./grammar { Side }
 import ./line { Line }
@@ -164,6 +164,42 @@ pub fn Chart.filled_alone(line: Line, plan: Plan, edit filler: Filler) -> Chart 
   }
 
   Chart { junctions: chart.junctions }
+}
+
+// Fills the chart of a line of any length on one thread. Nearly all of a long line's tiles are
+// empty, so this only fills those that have a word or a meeting.
+pub fn Chart.filled_by_agenda(line: Line, plan: Plan, edit filler: Filler) -> Chart {
+  var junctions = List<Junction>()
+  for start in 0..line.block_count() {
+    junctions.push(Junction(Frozen.of(filler.fill(line, plan, Stretch { start, width: 1 }, none))))
+  }
+
+  var agenda = Agenda(1), waiting = Map<Stretch, List<Meeting>>()
+  for blocks in line.tiles_with_words() {
+    if blocks.width > 1 { agenda.add(blocks) }
+  }
+
+  while agenda.next() is :work(batch) {
+    var found = List<Meeting>()
+    for start in batch.starts {
+      blocks = Stretch { start, width: batch.width }
+      sources = Sources {
+        first: junctions[start].within,
+        last: junctions[blocks.last()].within,
+        meetings: waiting.swap_remove(blocks) else [],
+      }
+
+      tile = Frozen.of(filler.fill(line, plan, blocks, sources))
+      if tile.counts.is_empty() { continue }
+      found.append(junctions[blocks.last()].file(:end, tile))
+      found.append(junctions[start].file(:start, tile))
+    }
+
+    agenda.finish(found.map(meeting => meeting.blocks()))
+    for meeting in take found { waiting.get_or_insert(meeting.blocks(), []).push(meeting) }
+  }
+
+  Chart { junctions }
 }
 
 pub fn Chart.within(self, block: Int) -> read Frozen<Tile> { @junctions[block].within }

@@ -1,3 +1,7 @@
+import ./language
+import ./lattice { Divider }
+import ./model
+
 type Rows = Int where 0 <= it <= 3
 
 test "each two tiles that may have partners meet once, in whatever order they arrive" (
@@ -45,4 +49,14 @@ test "only tiles that span the blocks together are tried, when some widths have 
 
   expect tried == [(3, 4)]
   expect chart.tile(Stretch { start: 4, width: 2 }) is none
+}
+
+test "a chart that's filled by an agenda has the model's count, and every entry" (seed: u32) {
+  (drawn, letters) = model.random_case(seed)
+  supplied = language.read(drawn.word_list(), drawn.joining_rules(), drawn.grammar_rules())
+  var divider = Divider(), filler = Filler(supplied.plan)
+  line = Line(supplied.divide(letters, edit divider), supplied.plan, 1 + seed % 3)
+  chart = Chart.filled_by_agenda(line, supplied.plan, edit filler)
+  expect chart.readings(line, supplied.plan).decimal() == "{drawn.readings(letters).size}"
+  expect chart.entry_count() == Chart.filled_alone(line, supplied.plan, edit filler).entry_count()
 }
