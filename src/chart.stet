@@ -272,9 +272,13 @@ pub fn Chart.pair_count(self) -> Int { @total(tile => tile.pairs) }
 
 fn Chart.total(self, of: fn(Tile) -> Int) -> Int {
   var total = 0
-  for block, junction in @junctions {
-    total += of(@within(block).value) + junction.ending.sum(tile => of(tile.value))
-  }
-
+  @each_tile(tile => { total += of(tile) })
   total
+}
+
+pub fn Chart.each_tile(self, visit: fn(Tile)) {
+  for junction in @junctions {
+    visit(junction.within.value)
+    for tile in junction.ending { visit(tile.value) }
+  }
 }

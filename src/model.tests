@@ -282,6 +282,40 @@ pub fn Costed.word_list(self) -> Text { with_costs(@language.word_list(), @words
 
 pub fn Costed.joining_rules(self) -> Text { with_costs(@language.joining_rules(), @rules) }
 
+pub fn Costed.grammar_rules(self) -> Text { with_costs(@language.grammar_rules(), @productions) }
+
+// Adds up the words and right sides of a printed tree.
+pub fn Costed.of_tree(self, tree: Str) -> Int {
+  var open = List<Production>(), total = 0
+  for field in tree.split(' ') {
+    if field.strip_prefix("[") is some(category) {
+      if edit open.last() is some(parent) { parent.parts.push(category) }
+      open.push(Production { category, parts: [] })
+      continue
+    }
+
+    for _ in 0..field.count("]") {
+      closed = open.pop() else panic("a tree's brackets match")
+      total += if closed.parts.is_empty() {
+        least_given(@language.words, @words, (field.replace("]", ""), copy closed.category), 1)
+      } else {
+        least_given(@language.productions, @productions, closed, 0)
+      }
+    }
+  }
+
+  total
+}
+
+fn least_given<T: Equal>(items: [T], costs: [Int?], wanted: T, unwritten: Int) -> Int {
+  var given = List<Int>()
+  for index, item in items {
+    if item == wanted { given.push(costs[index] else unwritten) }
+  }
+
+  least(given)
+}
+
 // Each join costs the least of the rules that fit its two words and make its change.
 pub fn Costed.of_joins(self, division: Division) -> Int {
   var total = 0

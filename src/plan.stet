@@ -9,6 +9,7 @@ import graph { Graph }
 import ./bits
 import ./grammar { Grammar, Label }
 import ./neighbors { Neighbors }
+import ./source { Cost }
 
 // An entry that has one labeled `partner` before it makes one labeled `result`.
 pub data Pairing { partner: u32, result: u32 }
@@ -27,10 +28,10 @@ pub data Role {
 }
 
 // The right side of a rule, or the two parts of a sequence.
-pub data Body { first: u32?, last: u32 }
+pub data Body { first: u32?, last: u32, cost: Cost = 0 }
 
-// `name` is none for a sequence.
-pub data Node { name: Text?, has_words: Bool, bodies: List<Body> }
+// `label` is the grammar's own for it, and `name` is none for a sequence.
+pub data Node { label: Label, name: Text?, has_words: Bool, bodies: List<Body> }
 
 // The last three lists have a set of labels for each of the words' sets of categories, and then one
 // for the edge of the line.
@@ -80,7 +81,7 @@ pub fn Plan.new(
     start = roles.size
     for label in circle {
       roles.push(role_of(symbols, label, numbers, start, start + circle.size))
-      nodes.push(node_of(symbols, label, numbers, label < word_category_count))
+      nodes.push(node_of(grammar, label, numbers, label < word_category_count))
     }
   }
 
@@ -187,21 +188,23 @@ fn role_of(
   }
 }
 
-fn node_of(symbols: [grammar.Symbol], label: Label, numbers: [u32?], has_words: Bool) -> Node {
-  symbol = symbols[label]
+fn node_of(grammar: Grammar, label: Label, numbers: [u32?], has_words: Bool) -> Node {
+  symbol = grammar.symbols[label]
   match symbol.shape {
     :category(name) => Node {
+      label,
       name,
       has_words,
       bodies: symbol.bodies.map(body => {
+        cost = grammar.costs[(label, body)]
         if numbers[body] is some(last) {
-          Body { first: none, last }
+          Body { first: none, last, cost }
         } else {
-          parts(symbols[body], numbers)
+          Body { ..parts(grammar.symbols[body], numbers), cost }
         }
       }),
     }
-    :sequence(_, _) => Node { name: none, has_words, bodies: [parts(symbol, numbers)] }
+    :sequence(_, _) => Node { label, name: none, has_words, bodies: [parts(symbol, numbers)] }
   }
 }
 

@@ -11,7 +11,7 @@ import ./lattice { Arc, Lattice }
 pub data Word { from: u32, senses: u32, toll: u32, start: Int, form_end: Int, end: Int }
 
 // Arcs are numbered in the order of the vertices that they leave, so those on a path are in order.
-pub type Priced { pub readonly lattice: Lattice, pub readonly words: Words = Words {} }
+pub data Priced { lattice: Lattice, words: Words }
 
 // The word on each arc.
 pub type Words { pub readonly list: List<Word> = [], pub readonly text: List<u8> = [] }

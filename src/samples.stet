@@ -169,7 +169,7 @@ simd fn Sampler.explain(edit self, edit out: List<u8>, take goal: Goal, source: 
 }
 
 // Tries each two tiles that can hold the halves of an entry of `own`, in order of where they meet.
-inline fn any_halves(
+pub inline fn any_halves(
   chart: Chart,
   blocks: Stretch,
   own: Tile,

@@ -1,0 +1,192 @@
+// Reads a finished chart as the ways to make each entry, and finds what each costs at the least.
+//
+// A tree can be as deep as its line is long, which is too deep for recursion.
+import ./agenda { Stretch }
+import ./bits
+import ./phrases
+import ./priced { Words }
+import ./samples { Source }
+
+// What divisions are put in order by, before their letters are looked at.
+pub data Price { cost: Int, words: Int }
+
+Price is Ordered
+
+// `number` is the entry's place among all of the chart's.
+pub data Entry { number: Int, label: Int, start: Int, end: Int }
+
+pub type Parts = word(arc: Int) | one(Entry) | two(Entry, Entry)
+
+// A way to make an entry, and what it adds to the cost of its parts.
+pub data Way { cost: Int, parts: Parts }
+
+// `firsts` has the number of each tile's first entry. `least` has the price of each entry that's
+// part of a reading of the whole line, and the others have no words.
+pub type Forest {
+  source: Source,
+  pub readonly words: read Words,
+  firsts: Map<Stretch, Int>,
+  least: List<Price> = [],
+}
+
+// The line has to have a reading, and `words` are those of its lattice.
+pub fn Forest.new(source: Source, words: Words) -> Forest {
+  var firsts = Map<Stretch, Int>(), count = 0
+  source.chart.each_tile(tile => {
+    firsts[tile.blocks] = count
+    count += tile.counts.size
+  })
+
+  var forest = Forest {
+    source,
+    words,
+    firsts,
+    least: List.filled(count, Price { cost: 0, words: 0 }),
+  }
+
+  forest.price_all()
+  forest
+}
+
+// The entry for the whole line.
+pub fn Forest.root(self) -> Entry {
+  @entry(@source.language.plan.start, 0, @source.line.lattice.last_vertex())
+    else panic("the line has a reading")
+}
+
+fn Forest.blocks_of(self, start: Int, end: Int) -> Stretch {
+  first = @source.line.block_of(start)
+  Stretch { start: first, width: @source.line.block_of(end) - first + 1 }
+}
+
+fn Forest.entry(self, label: Int, start: Int, end: Int) -> Entry? {
+  (blocks, size) = (@blocks_of(start, end), @source.line.block_size)
+  own = try @source.chart.tile(blocks)
+  index = try own.find(label, start % size, end % size, @source.language.plan.pages)
+  Entry { number: @firsts[blocks] + index, label, start, end }
+}
+
+// Visits an entry's words, and then its rules in order, each by where its last part starts. A
+// sequence that the plan keeps doesn't change which of a category's trees comes first.
+pub inline fn Forest.each_way(self, entry: Entry, visit: fn(Way)) {
+  (line, plan) = (@source.line, @source.language.plan)
+  node = plan.nodes[entry.label]
+  if node.has_words {
+    from = line.lattice.vertices[entry.start]
+    for index in from.first_arc..from.end_arc {
+      arc = line.lattice.arcs[index]
+      if arc.to == entry.end and plan.word_has(arc.categories, entry.label) {
+        visit(Way { cost: @words.cost(index, node.label, @source.language), parts: :word(index) })
+      }
+    }
+  }
+
+  if node.bodies.is_empty() { return }
+  blocks = @blocks_of(entry.start, entry.end)
+  row = entry.start - line.first_vertex(blocks.start)
+  column = entry.end - line.first_vertex(blocks.last())
+  own = @source.chart.tile(blocks) else panic("an entry is in the chart")
+  for body in node.bodies {
+    first = body.first else {
+      index = own.find(body.last, row, column, plan.pages) else continue
+      part = Entry { ..entry, number: @firsts[blocks] + index, label: body.last }
+      visit(Way { cost: body.cost, parts: :one(part) })
+      continue
+    }
+
+    _ = samples.any_halves(@source.chart, blocks, own.value, (left, right) => {
+      run = right.find_run(body.last, column, plan.pages)
+      var middles = run.rows & left.columns[first]
+      if middles == 0 { return false }
+
+      (left_first, right_first) = (@firsts[left.blocks], @firsts[right.blocks] + run.first)
+      while middles != 0 {
+        (middle, bit) = (middles.trailing_zeros(), bits.lowest(middles))
+        middles ^= bit
+        index = left.find(first, row, middle, plan.pages) else continue
+        vertex = line.first_vertex(right.blocks.start) + middle
+        before = Entry { ..entry, number: left_first + index, label: first, end: vertex }
+        number = right_first + bits.rank(run.rows, bit)
+        after = Entry { ..entry, number, label: body.last, start: vertex }
+        visit(Way { cost: body.cost, parts: :two(before, after) })
+      }
+
+      false
+    })
+  }
+}
+
+// The least price of the readings that are made in this way.
+pub inline fn Forest.price(self, way: Way) -> Price {
+  match way.parts {
+    :word(_) => Price { cost: way.cost, words: 1 }
+    :one(part) => Price { ..@least[part.number], cost: @least[part.number].cost + way.cost }
+    :two(before, after) => {
+      (left, right) = (@least[before.number], @least[after.number])
+      Price { cost: left.cost + right.cost + way.cost, words: left.words + right.words }
+    }
+  }
+}
+
+fn Forest.is_priced(self, entry: Entry) -> Bool { @least[entry.number].words > 0 }
+
+// An entry stays among the goals until all its parts have their prices.
+simd fn Forest.price_all(edit self) {
+  var goals: List<Entry> = [@root()]
+  while goals.pop() is some(entry) {
+    if @is_priced(entry) { continue }
+    goals.push(entry)
+    waiting = goals.size
+    var least = Price { cost: Int.max_value(), words: 0 }
+    @each_way(entry, way => {
+      match way.parts {
+        :word(_) => {}
+        :one(part) => if not @is_priced(part) { goals.push(part) }
+        :two(before, after) => {
+          if not @is_priced(before) { goals.push(before) }
+          if not @is_priced(after) { goals.push(after) }
+        }
+      }
+
+      if @price(way) < least { least = @price(way) }
+    })
+
+    if goals.size == waiting {
+      @least[entry.number] = least
+      goals.pop()
+    }
+  }
+}
+
+// What the line's cheapest reading costs.
+pub fn Forest.least_cost(self) -> Int { @least[@root().number].cost }
+
+// Adds a space, and then the first of the line's cheapest trees.
+pub fn Forest.add_tree(self, edit out: List<u8>) {
+  language = @source.language
+
+  // Each goal has the number of brackets to close after its last word.
+  var goals: List<(Entry, Int)> = [(@root(), 0)]
+  while goals.pop() is some((entry, outer)) {
+    language.phrases.openings[entry.label].add_to(edit out)
+    brackets = outer + Int(language.plan.nodes[entry.label].name is not none)
+    match @cheapest_way(entry).parts {
+      :word(arc) => {
+        out.push(' ')
+        out.extend(@words.form(arc))
+        phrases.add_brackets(edit out, brackets)
+      }
+      :one(part) => goals.push((part, brackets))
+      :two(before, after) => goals.extend([(after, brackets), (before, 0)])
+    }
+  }
+}
+
+fn Forest.cheapest_way(self, entry: Entry) -> Way {
+  var found: Way? = none
+  @each_way(entry, way => {
+    if found is none and @price(way) == @least[entry.number] { found = way }
+  })
+
+  found else panic("an entry's price is that of one of its ways")
+}
