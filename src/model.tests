@@ -339,3 +339,24 @@ pub fn Costed.of_joins(self, division: Division) -> Int {
 fn least(costs: [Int]) -> Int {
   costs.min() else panic("a reading only uses what's in the files")
 }
+
+// A division's printed words, its number of readings, and those of its trees that cost the least.
+pub data Ranked { cost: Int, word_count: Int, words: Text, readings: Int, trees: List<Text> }
+
+// Lists the divisions that have a reading: the cheapest first, then by their number of words, and
+// then by the code points of their printed words.
+pub fn Costed.ranked(self, line: Str) -> List<Ranked> {
+  all = @language.divisions(line).filter_map(division => {
+    trees = @language.trees("S", division.words).keys()
+    cheapest = try trees.map(tree => @of_tree(tree)).min()
+    Ranked {
+      cost: cheapest + @of_joins(division),
+      word_count: division.words.size,
+      words: division.printed(),
+      readings: trees.size,
+      trees: trees.filter(tree => @of_tree(tree) == cheapest),
+    }
+  })
+
+  all.sorted_by(each => (each.cost, each.word_count, each.words.char_list().map(c => Int(c))))
+}
