@@ -13,17 +13,23 @@ data Options {
   words: cli.File,    // the word list
   joins: cli.File,    // the joining rules
   grammar: cli.File,  // the grammar
-  samples: Size = 3,  // how many readings of each line to show
+  samples: Size?,     // how many readings of each line to show, in place of 3
+  best: BestCount?,   // how many of each line's cheapest divisions to show, in place of samples
   threads: Threads?,  // how many threads to use, in place of one for each core
   stats: Bool,        // also print the size of each line's chart
   text: cli.File?,    // the lines to parse (default: standard input)
-}
+} where samples is none or best is none, "--samples and --best can't both be given"
+
+type BestCount = Int where 1 <= it <= 1000
+
+const default_samples = 3
 
 Options is cli.Cli {
   words as "-w --words"
   joins as "-j --joins"
   grammar as "-g --grammar"
   samples as "-s --samples"
+  best as "-b --best"
   threads as "-t --threads"
   text as "TEXT"
 }
@@ -48,11 +54,13 @@ fn warn(message: Str) { Log.line("chart: warning: {system.unquoted_line(message)
 fn run(options: Options) -> Bool {
   threads = options.threads else cores.count()
   cores.at_most(threads)
+  shows_best = options.best is not none
   supplied = language.read(
     io.read_text(options.words.path()),
     io.read_text(options.joins.path()),
     io.read_text(options.grammar.path()),
     keeps_sequences: options.stats,
+    keeps_costs: shows_best,
   )
   for (part, warning) in supplied.warnings {
     warn("{options.file_of(part)}:{warning.line_number}: {warning.message}")
@@ -61,7 +69,8 @@ fn run(options: Options) -> Bool {
   unused = supplied.grammar.unused_categories().join(", ")
   if not unused.is_empty() { warn("no rule of the grammar uses {unused}") }
 
-  settings = Settings { threads, samples: options.samples, shows_stats: options.stats }
+  samples = options.best else options.samples else default_samples
+  settings = Settings { threads, samples, shows_stats: options.stats, shows_best }
   var input = window.Reader(io.reader_or_stdin(options.text?.path())), progress = Progress {}
   while input.next(window_size) is some(bytes) {
     text = bytes.utf8() else {

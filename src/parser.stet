@@ -5,6 +5,7 @@ import cores
 import io
 import tasks
 import ./agenda { Threads }
+import ./best { Best }
 import ./chart { Chart, Junction }
 import ./filler { Filler, Meeting, Sources }
 import ./grammar { Side }
@@ -13,17 +14,19 @@ import ./lattice { Divider, Undividable }
 import ./line { BlockSize, Line }
 import ./open_chart { LongLine, Order }
 import ./report { Parsed }
-import ./samples { Sampler }
+import ./samples { Sampler, Source }
 import ./schedule { Job, Limits, Outcome, Schedule, Turn }
 import ./share { Piece, Share, Writing, span_of }
 import ./tile { Tile }
 import ./window { Lines }
 
-// The fields that have defaults change no answer, and tests make them small.
+// With `shows_best`, the samples are the cheapest divisions, and the language has to have its
+// costs. The fields after that change no answer, and tests make them small.
 pub data Settings {
   threads: Threads,
   samples: Size,
   shows_stats: Bool,
+  shows_best: Bool = false,
   block_size: BlockSize = 64,
   most_blocks_alone: Int = 4,    // a longer line is shared among the threads
   job_size: Int = 24 << 10,      // in bytes of text, times the samples that they get
@@ -179,7 +182,7 @@ fn Desk.work_on(
         Stripes.remove(block.stripe(), block)
       })
 
-      :wrote([:later(all_samples(context.parsed(span, line, Chart { junctions })))])
+      :wrote([:later(all_samples(context.parsed(span, line, Chart { junctions }, edit @filler)))])
     }
   }
 }
@@ -192,12 +195,23 @@ fn all_samples(take parsed: Parsed) -> Writing {
   :samples(Frozen.of(parsed), 0, end)
 }
 
-fn Context.parsed(self, span: Lines, take line: Line, take chart: Chart) -> Parsed {
+fn Context.parsed(
+  self,
+  span: Lines,
+  take line: Line,
+  take chart: Chart,
+  edit filler: Filler,
+) -> Parsed {
   readings = chart.readings(line, @language.plan)
   if readings.is_zero() { Work.note_no_reading() }
-  samples = samples.how_many(readings, @settings.samples)
+  var best: Best? = none
+  if @settings.shows_best and not readings.is_zero() {
+    best = Best(Source { chart, line, language: @language }, @settings.samples, edit filler)
+  }
+
+  samples = best?.size() else samples.how_many(readings, @settings.samples)
   samples_per_job = max(@settings.job_size / span.size(), 1)
-  Parsed { span, line, chart, readings, samples, samples_per_job }
+  Parsed { span, line, chart, readings, samples, samples_per_job, best }
 }
 
 fn Desk.add_answer(
@@ -215,6 +229,7 @@ fn Desk.add_answer(
     context.language,
     context.settings.shows_stats,
     edit @sampler,
+    edit @filler,
   )
 }
 
@@ -234,7 +249,7 @@ fn Desk.answer_lines(edit self, lines: Lines, context: Context) -> Outcome {
       }
 
       chart = Chart.filled_alone(line, language.plan, edit @filler)
-      parsed = context.parsed(span, line, chart)
+      parsed = context.parsed(span, line, chart, edit @filler)
       if parsed.samples > parsed.samples_per_job {
         shares.push(:later(all_samples(parsed)))
         break

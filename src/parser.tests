@@ -160,3 +160,59 @@ test "grammars and joins that need several pages get the plain version's answers
   unused = names.map(name => "a + a -> {name}").join("\n")
   expect_plain_answers(words, "ā + a -> a\n{unused}\n{drawn.joining_rules()}", rules, letters, 5)
 }
+
+fn counted(readings: Int) -> Text {
+  if readings == 1 { "1 reading" } else { "{readings} readings" }
+}
+
+fn costed_by(drawn: model.Costed, keeps_sequences: Bool) -> Language {
+  language.read(
+    drawn.word_list(),
+    drawn.joining_rules(),
+    drawn.grammar_rules(),
+    keeps_sequences,
+    keeps_costs: true,
+  )
+}
+
+test "each division has the model's place, cost and readings, and one of its cheapest trees" (
+  seed: u32,
+) {
+  (drawn, letters) = model.random_costed_case(seed)
+  settings = Settings { threads: 1, samples: 1000, shows_stats: false, shows_best: true }
+  found = answers(costed_by(drawn, false), letters, settings)
+  (lines, expected) = (found.lines(), drawn.ranked(letters))
+  expect lines.size == 2 + 3 * expected.size
+  expect lines[1] == "  {counted(expected.sum(each => each.readings))}"
+  for index, division in expected {
+    [words, cost, tree] = lines[2..].chunk(index, 3) else panic("a division has three lines")
+    expect words == "  {index + 1}. {division.words}" and division.trees.has(tree.trim())
+    expect cost.trim() == "cost {division.cost}, {counted(division.readings)}"
+  }
+
+  // The trees are the same with --stats, whose own line is what it is without --best or costs.
+  stats = answers(supplied_by(drawn.language), letters, crowded(1)).lines()[2] + "\n"
+  shared = Settings { ..crowded(2, 2, 1000), shows_best: true }
+  expect answers(costed_by(drawn, true), letters, shared) == found + stats
+}
+
+test "costs change no count, sample or size of a chart" (seed: u32) {
+  (drawn, letters) = model.random_costed_case(seed)
+  expect answers(costed_by(drawn, true), letters, crowded(1, 64, 5))
+    == answers(supplied_by(drawn.language), letters, crowded(1, 64, 5))
+}
+
+test "the cheapest divisions are the same in any order of threads" {
+  set_time_limit(120s)
+  joins = "_ + _ -> _ [2]\naa + aa -> aaaa"
+  supplied = language.read("a S\naa S [2]", joins, "S -> S S", true, keeps_costs: true)
+  (text, settings) = ("aaaaa\nb\naa\naaaa", Settings { ..crowded(3, 2, 3), shows_best: true })
+  alone = answers(supplied, text, Settings {
+    threads: 1,
+    samples: 3,
+    shows_stats: true,
+    shows_best: true,
+  })
+
+  expect simulate(only: [], () => answers(supplied, text, settings)) == alone
+}

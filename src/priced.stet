@@ -104,6 +104,24 @@ fn join_costs(lattice: Lattice, index: Int, words: Words, language: Language) ->
   costs
 }
 
+// Returns the lattice that has only this path. Its text is the division's line of words.
+pub fn Priced.along(self, path: [Int]) -> Priced {
+  var alone = Priced { lattice: @lattice.emptied(), words: Words {} }
+  for done, arc in path {
+    (word, start) = (@words.list[arc], alone.words.text.size)
+    alone.words.text.extend(@words.printed(arc))
+    (form_end, end) = (start + @words.form(arc).size, alone.words.text.size)
+    alone.lattice.add_vertex(@lattice.vertices[word.from])
+    alone.add(
+      Arc { ..@lattice.arcs[arc], to: u32(done + 1) },
+      Word { ..word, start, form_end, end },
+    )
+  }
+
+  alone.lattice.add_vertex(@lattice.vertices[@lattice.last_vertex()])
+  alone
+}
+
 // Adds an arc that leaves the latest vertex.
 fn Priced.add(edit self, arc: Arc, word: Word) {
   @lattice.add_arc(arc)

@@ -1,7 +1,9 @@
 // Words the answer for one line.
 import big { Nat }
 import unicode
+import ./best { Analysis, Best }
 import ./chart { Chart }
+import ./filler { Filler }
 import ./language { Language }
 import ./lattice { margin }
 import ./line { Line }
@@ -22,7 +24,7 @@ pub fn letters(line: Str) -> Text {
   }
 }
 
-// A line whose chart is full. It gets `samples` samples.
+// A line whose chart is full. It gets `samples` samples, which are the divisions of any `best`.
 pub data Parsed {
   span: Lines,
   line: Line,
@@ -30,6 +32,7 @@ pub data Parsed {
   readings: Nat,
   samples: Int,
   samples_per_job: Int,
+  best: Best? = none,
 }
 
 fn add_heading(edit out: List<u8>, line_number: Int, letters: [u8]) {
@@ -57,26 +60,42 @@ pub fn Parsed.add_answer(
   language: Language,
   shows_stats: Bool,
   edit sampler: Sampler,
+  edit filler: Filler,
 ) {
   if first == 0 {
     add_heading(edit out, @span.number, @line.lattice.line[..@line.lattice.line.size - margin])
     add_count(edit out, @readings)
   }
 
+  whole = Source { chart: @chart, line: @line, language }
   for index in first..end {
     start = out.size
     out.extend("  ")
     out.extend_number(index + 1, 10)
     out.extend(". ")
     indent = out.size - start
-    number = samples.spread(@readings, index, @samples)
-    sampler.add(edit out, Source { chart: @chart, line: @line, language }, number, indent)
+    if @best is some(ranked) {
+      add_analysis(edit out, ranked.analysis(index, whole, edit filler), indent)
+    } else {
+      sampler.add(edit out, whole, samples.spread(@readings, index, @samples), indent)
+    }
   }
 
   if shows_stats and end == @samples {
     size = "{@line.lattice.vertices.size} boundaries, {@chart.entry_count()} entries"
     out.extend("  chart: {size}, {@chart.pair_count()} pairs combined\n")
   }
+}
+
+fn add_analysis(edit out: List<u8>, analysis: Analysis, indent: Int) {
+  out.extend(analysis.words)
+  out.push('\n')
+  out.grow_by(indent, ' ')
+  out.extend("cost {analysis.cost}, ")
+  add_count(edit out, analysis.readings)
+  out.grow_by(indent - 1, ' ')
+  out.extend(analysis.tree)
+  out.push('\n')
 }
 
 fn add_count(edit out: List<u8>, count: Nat) {
