@@ -182,7 +182,13 @@ pub fn Forest.add_tree(self, edit out: List<u8>) {
   }
 }
 
-fn Forest.cheapest_way(self, entry: Entry) -> Way {
+// Whether just one arc leaves each vertex of the entry's stretch.
+pub fn Forest.is_unbranched(self, entry: Entry) -> Bool {
+  vertices = @source.line.lattice.vertices[..]
+  vertices[entry.end].first_arc - vertices[entry.start].first_arc == entry.end - entry.start
+}
+
+pub fn Forest.cheapest_way(self, entry: Entry) -> Way {
   var found: Way? = none
   @each_way(entry, way => {
     if found is none and @price(way) == @least[entry.number] { found = way }

@@ -65,7 +65,12 @@ fn Ranker.next_size(self, entry: Entry) -> Int {
 
 simd fn Ranker.goal(self, entry: Entry, wanted: Int) -> Goal {
   var ways = List<Way>()
-  @forest.each_way(entry, way => ways.push(way))
+  if @forest.is_unbranched(entry) {
+    ways.push(@forest.cheapest_way(entry))  // the others make the same division
+  } else {
+    @forest.each_way(entry, way => ways.push(way))
+  }
+
   firsts = List.filled_by(ways.size, way => Candidate { price: @forest.price(ways[way]), way })
   Goal { entry, wanted, ways, candidates: Heap.of(firsts, (a, b) => @is_before(a, b)) }
 }
