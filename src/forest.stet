@@ -10,23 +10,32 @@ import ./samples { Source }
 // What divisions are put in order by, before their letters are looked at.
 pub data Price { cost: Int, words: Int }
 
-Price is Ordered
+pub Price is Ordered
+
+pub inline fn Price.plus(self, other: Price) -> Price {
+  Price { cost: @cost + other.cost, words: @words + other.words }
+}
+
+pub inline fn Price.lower_to(edit self, other: Price) {
+  if other < self { self = other }
+}
 
 // `number` is the entry's place among all of the chart's.
 pub data Entry { number: Int, label: Int, start: Int, end: Int }
 
 pub type Parts = word(arc: Int) | one(Entry) | two(Entry, Entry)
 
-// A way to make an entry, and what it adds to the cost of its parts.
-pub data Way { cost: Int, parts: Parts }
+// A way to make an entry, and what it adds to the prices of its parts.
+pub data Way { price: Price, parts: Parts }
 
-// `firsts` has the number of each tile's first entry. `least` has the price of each entry that's
-// part of a reading of the whole line, and the others have no words.
+// `firsts` has the number of each tile's first entry. `entries` has those that are part of a
+// reading of the whole line, each after its parts. `least` has their prices, by their numbers.
 pub type Forest {
-  source: Source,
+  pub readonly source: Source,
   pub readonly words: read Words,
   firsts: Map<Stretch, Int>,
-  least: List<Price> = [],
+  pub readonly entries: List<Entry> = [],
+  pub readonly least: List<Price>,
 }
 
 // The line has to have a reading, and `words` are those of its lattice.
@@ -59,7 +68,7 @@ fn Forest.blocks_of(self, start: Int, end: Int) -> Stretch {
   Stretch { start: first, width: @source.line.block_of(end) - first + 1 }
 }
 
-fn Forest.entry(self, label: Int, start: Int, end: Int) -> Entry? {
+pub inline fn Forest.entry(self, label: Int, start: Int, end: Int) -> Entry? {
   (blocks, size) = (@blocks_of(start, end), @source.line.block_size)
   own = try @source.chart.tile(blocks)
   index = try own.find(label, start % size, end % size, @source.language.plan.pages)
@@ -76,7 +85,8 @@ pub inline fn Forest.each_way(self, entry: Entry, visit: fn(Way)) {
     for index in from.first_arc..from.end_arc {
       arc = line.lattice.arcs[index]
       if arc.to == entry.end and plan.word_has(arc.categories, entry.label) {
-        visit(Way { cost: @words.cost(index, node.label, @source.language), parts: :word(index) })
+        cost = @words.cost(index, node.label, @source.language)
+        visit(Way { price: Price { cost, words: 1 }, parts: :word(index) })
       }
     }
   }
@@ -87,10 +97,11 @@ pub inline fn Forest.each_way(self, entry: Entry, visit: fn(Way)) {
   column = entry.end - line.first_vertex(blocks.last())
   own = @source.chart.tile(blocks) else panic("an entry is in the chart")
   for body in node.bodies {
+    price = Price { cost: body.cost, words: 0 }
     first = body.first else {
       index = own.find(body.last, row, column, plan.pages) else continue
       part = Entry { ..entry, number: @firsts[blocks] + index, label: body.last }
-      visit(Way { cost: body.cost, parts: :one(part) })
+      visit(Way { price, parts: :one(part) })
       continue
     }
 
@@ -108,7 +119,7 @@ pub inline fn Forest.each_way(self, entry: Entry, visit: fn(Way)) {
         before = Entry { ..entry, number: left_first + index, label: first, end: vertex }
         number = right_first + bits.rank(run.rows, bit)
         after = Entry { ..entry, number, label: body.last, start: vertex }
-        visit(Way { cost: body.cost, parts: :two(before, after) })
+        visit(Way { price, parts: :two(before, after) })
       }
 
       false
@@ -119,12 +130,9 @@ pub inline fn Forest.each_way(self, entry: Entry, visit: fn(Way)) {
 // The least price of the readings that are made in this way.
 pub inline fn Forest.price(self, way: Way) -> Price {
   match way.parts {
-    :word(_) => Price { cost: way.cost, words: 1 }
-    :one(part) => Price { ..@least[part.number], cost: @least[part.number].cost + way.cost }
-    :two(before, after) => {
-      (left, right) = (@least[before.number], @least[after.number])
-      Price { cost: left.cost + right.cost + way.cost, words: left.words + right.words }
-    }
+    :word(_) => way.price
+    :one(part) => way.price.plus(@least[part.number])
+    :two(before, after) => way.price.plus(@least[before.number]).plus(@least[after.number])
   }
 }
 
@@ -148,11 +156,12 @@ simd fn Forest.price_all(edit self) {
         }
       }
 
-      if @price(way) < least { least = @price(way) }
+      least.lower_to(@price(way))
     })
 
     if goals.size == waiting {
       @least[entry.number] = least
+      @entries.push(entry)
       goals.pop()
     }
   }

@@ -11,8 +11,9 @@ import ./grammar { Grammar, Label }
 import ./neighbors { Neighbors }
 import ./source { Cost }
 
-// An entry that has one labeled `partner` before it makes one labeled `result`.
-pub data Pairing { partner: u32, result: u32 }
+// An entry that has one labeled `partner` before it makes one labeled `result`. If that's a
+// category, `cost` is its right side's.
+pub data Pairing { partner: u32, result: u32, cost: u32 = 0 }
 
 // What to do with a new entry. `parents` are the categories that it completes. Both lists begin
 // with those that lead to its own label, or to one in its circle.
@@ -80,7 +81,7 @@ pub fn Plan.new(
   for circle in circles {
     start = roles.size
     for label in circle {
-      roles.push(role_of(symbols, label, numbers, start, start + circle.size))
+      roles.push(role_of(grammar, label, numbers, start, start + circle.size))
       nodes.push(node_of(grammar, label, numbers, label < word_category_count))
     }
   }
@@ -160,18 +161,16 @@ fn circles_of(symbols: [grammar.Symbol], is_kept: [Bool]) -> List<List<Label>> {
 }
 
 // The label's circle has the numbers from `start` up to `end`.
-fn role_of(
-  symbols: [grammar.Symbol],
-  label: Label,
-  numbers: [u32?],
-  start: Size,
-  end: Size,
-) -> Role {
+fn role_of(grammar: Grammar, label: Label, numbers: [u32?], start: Size, end: Size) -> Role {
+  symbols = grammar.symbols[..]
   parents = symbols[label].completes.map(category => number_of(numbers, category)).sorted()
   pairings = symbols[label].partners_before
-    .map(pairing => Pairing {
-      partner: number_of(numbers, pairing.partner),
-      result: numbers[pairing.result] else number_of(numbers, symbols[pairing.result].completes[0]),
+    .map(pairing => {
+      partner = number_of(numbers, pairing.partner)
+      if numbers[pairing.result] is some(sequence) { return Pairing { partner, result: sequence } }
+      category = symbols[pairing.result].completes[0]
+      cost = u32(grammar.costs[(category, pairing.result)])
+      Pairing { partner, result: number_of(numbers, category), cost }
     })
     .sorted_by(pairing => pairing.result)
 

@@ -121,13 +121,13 @@ fn Ranker.look_up(edit self, candidate: Candidate, way: Way) -> Division? {
     :word(arc) => Division { price: candidate.price, route: u32(arc) }
     :one(part) => {
       var only = try @division(part, candidate.left)
-      only.price.cost += way.cost
+      only.price.cost += way.price.cost
       only
     }
     :two(before, after) => {
       left = try @division(before, candidate.left)
       right = try @division(after, candidate.right)
-      cost = left.price.cost + right.price.cost + way.cost
+      cost = left.price.cost + right.price.cost + way.price.cost
       price = Price { cost, words: left.price.words + right.price.words }
       Division { price, route: @routes.join(left.route, right.route) }
     }
