@@ -128,7 +128,7 @@ pub inline fn Forest.each_way(self, entry: Entry, visit: fn(Way)) {
 }
 
 // The least price of the readings that are made in this way.
-pub inline fn Forest.price(self, way: Way) -> Price {
+inline fn Forest.price(self, way: Way) -> Price {
   match way.parts {
     :word(_) => way.price
     :one(part) => way.price.plus(@least[part.number])
@@ -191,13 +191,7 @@ pub fn Forest.add_tree(self, edit out: List<u8>) {
   }
 }
 
-// Whether just one arc leaves each vertex of the entry's stretch.
-pub fn Forest.is_unbranched(self, entry: Entry) -> Bool {
-  vertices = @source.line.lattice.vertices[..]
-  vertices[entry.end].first_arc - vertices[entry.start].first_arc == entry.end - entry.start
-}
-
-pub fn Forest.cheapest_way(self, entry: Entry) -> Way {
+fn Forest.cheapest_way(self, entry: Entry) -> Way {
   var found: Way? = none
   @each_way(entry, way => {
     if found is none and @price(way) == @least[entry.number] { found = way }

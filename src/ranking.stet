@@ -1,179 +1,106 @@
 // Puts a line's divisions in order, without listing those that aren't wanted.
 //
-// Each entry of the chart has a list of its own divisions, which is merged from the lists of its
-// parts, and made longer only when a wider entry needs more. A division with many trees is met many
-// times, and is listed the first time, which is at its least cost.
-//
-// Lists can wait on each other as deep as the line is long, which is too deep for recursion.
-import ./forest { Entry, Forest, Price, Way }
+// A candidate is the first words of some divisions, and has the least of their prices. None of them
+// can come before it in the order, since their printed words begin with its own. So if the first
+// candidate is always replaced by those that are a word longer, whole divisions come out in order.
+// The prices are exact, so no work is spent on a candidate that's dearer than the last one shown.
+import ./forest { Forest, Price }
+import ./lattice { Vertex }
+import ./prefix { Prefix }
 import ./priced { Words }
 import ./routes { Route, Routes }
 
 pub data Division { price: Price, route: Route }
 
-pub data Ranking { routes: Routes, divisions: List<Division> }
+pub data Ranking { routes: Routes = Routes(), divisions: List<Division> = [] }
 
-// An entry's first divisions. With `is_all`, it's known to have no more.
-data Ranked { divisions: List<Division>, is_all: Bool }
-
-// The division that a way makes from its parts' divisions of these ranks. Until those have been
-// looked up it has no route, and its price may be too low.
-data Candidate { price: Price, route: Route? = none, way: Int, left: Int = 0, right: Int = 0 }
-
-// An entry whose list is being made.
-type Goal {
-  entry: Entry,
-  wanted: Int,
-  ways: List<Way>,
-  candidates: Heap<Candidate>,
-  found: Map<Route, Price> = Map(),
-}
-
-type Ranker {
-  forest: read Forest,
-  wanted: Int,
-  routes: Routes,
-  lists: Map<Int, Ranked> = Map(),  // by the entry's number
-}
+// The route `before`, and one more arc.
+data Candidate { price: Price, before: Route, arc: u32 }
 
 // Returns the first `wanted` divisions of the line that have a reading, or all if it has fewer.
 pub fn first_divisions(forest: Forest, wanted: Int) -> Ranking {
-  var ranker = Ranker { forest, wanted, routes: Routes(forest.words.list.size) }
-  var goals: List<Goal> = [ranker.goal(forest.root(), wanted)]
-  while edit goals.last() is some(goal) {
-    if ranker.advance(edit goal) is some(part) {
-      goals.push(ranker.goal(part, ranker.next_size(part)))
-    } else {
-      ranker.lists[goal.entry.number] = Ranked {
-        divisions: goal.found.map((route, price) => Division { price, route }),
-        is_all: goal.candidates.is_empty(),
+  (lattice, words) = (forest.source.line.lattice, forest.words)
+  var found = Ranking {}, queue = Queue { wanted }
+  var prefix = Prefix(forest), followed = routes.empty
+  queue.offer_each(lattice.vertices[0], prefix, followed, found.routes, words)
+  while found.divisions.size < wanted and queue.pop(found.routes, words) is some(next) {
+    route = found.routes.add(next.before, next.arc)
+    vertex = lattice.vertices[lattice.arcs[next.arc].to]
+    match vertex.end_arc - vertex.first_arc {
+      0 => found.divisions.push(Division { price: next.price, route })
+      1 => queue.offer(
+        Candidate { ..next, before: route, arc: vertex.first_arc },
+        found.routes,
+        words,
+      )
+      else => {
+        prefix.truncate(found.routes.shared_size(followed, route))
+        for arc in found.routes.arcs(route, prefix.size()) { prefix.push(arc) }
+        followed = route
+        queue.offer_each(vertex, prefix, followed, found.routes, words)
       }
-
-      goals.pop()
     }
   }
 
-  Ranking { divisions: ranker.lists[forest.root().number].divisions, routes: ranker.routes }
+  found
 }
 
-// A list that's too short is made again from its start. Keeping each entry's candidates instead
-// could take memory for every pair in the chart.
-fn Ranker.next_size(self, entry: Entry) -> Int {
-  size = @lists.get(entry.number)?.divisions.size else 0
-  min(size + size / 2 + 1, @wanted)
+// `kept` is how many candidates were left when the dear ones were last dropped.
+type Queue { wanted: Int, candidates: Heap<Candidate> = Heap(), kept: Int = 0 }
+
+fn Queue.pop(edit self, known: Routes, words: Words) -> Candidate? {
+  @candidates.pop((a, b) => a.is_before(b, known, words))
 }
 
-simd fn Ranker.goal(self, entry: Entry, wanted: Int) -> Goal {
-  var ways = List<Way>()
-  if @forest.is_unbranched(entry) {
-    ways.push(@forest.cheapest_way(entry))  // the others make the same division
-  } else {
-    @forest.each_way(entry, way => ways.push(way))
-  }
-
-  firsts = List.filled_by(ways.size, way => Candidate { price: @forest.price(ways[way]), way })
-  Goal { entry, wanted, ways, candidates: Heap.of(firsts, (a, b) => @is_before(a, b)) }
-}
-
-// Adds to the goal's list until it's done, or else returns a part whose own list is too short.
-fn Ranker.advance(edit self, edit goal: Goal) -> Entry? {
-  while goal.found.size < goal.wanted and goal.candidates.peek() is some(first) {
-    next = copy first
-    way = copy goal.ways[next.way]
-    if next.route is some(route) {
-      goal.candidates.pop((a, b) => @is_before(a, b))
-      _ = goal.found.get_or_insert(route, next.price)
-      @offer_successors(edit goal, next, way)
-      continue
-    }
-
-    found = @look_up(next, way) catch TooShort { entry } { return entry }
-    if found is some(Division { price, route }) {
-      goal.candidates.replace_first(Candidate { ..next, price, route }, (a, b) => @is_before(a, b))
-    } else {
-      goal.candidates.pop((a, b) => @is_before(a, b))
-    }
-  }
-
-  none
-}
-
-// Each pair of ranks follows just one other, which comes before it in the order.
-fn Ranker.offer_successors(self, edit goal: Goal, taken: Candidate, way: Way) {
-  if way.parts is :two(_, _) {
-    @offer(edit goal, Candidate { ..taken, route: none, right: taken.right + 1 })
-  }
-
-  if way.parts is not :word(_) and taken.right == 0 {
-    @offer(edit goal, Candidate { ..taken, route: none, left: taken.left + 1 })
-  }
-}
-
-fn Ranker.offer(self, edit goal: Goal, candidate: Candidate) {
-  goal.candidates.push(candidate, (a, b) => @is_before(a, b))
-}
-
-data TooShort { entry: Entry }
-
-// Returns a candidate's division, or none if one of its parts has too few.
-fn Ranker.look_up(edit self, candidate: Candidate, way: Way) -> Division? {
-  match way.parts {
-    :word(arc) => Division { price: candidate.price, route: u32(arc) }
-    :one(part) => {
-      var only = try @division(part, candidate.left)
-      only.price.cost += way.price.cost
-      only
-    }
-    :two(before, after) => {
-      left = try @division(before, candidate.left)
-      right = try @division(after, candidate.right)
-      cost = left.price.cost + right.price.cost + way.price.cost
-      price = Price { cost, words: left.price.words + right.price.words }
-      Division { price, route: @routes.join(left.route, right.route) }
+// Offers each arc that a reading can go on with. The prefix is the route `before`, and ends at the
+// vertex.
+fn Queue.offer_each(
+  edit self,
+  vertex: Vertex,
+  prefix: Prefix,
+  before: Route,
+  known: Routes,
+  words: Words,
+) {
+  for arc in vertex.first_arc..vertex.end_arc {
+    if prefix.price_with(arc) is some(price) {
+      @offer(Candidate { price, before, arc }, known, words)
     }
   }
 }
 
-fn Ranker.division(self, entry: Entry, rank: Int) -> Division? {
-  list = @lists.get(entry.number) else fail TooShort { entry }
-  if rank >= list.divisions.size and not list.is_all { fail TooShort { entry } }
-  list.divisions.get(rank)
+fn Queue.offer(edit self, candidate: Candidate, known: Routes, words: Words) {
+  @candidates.push(candidate, (a, b) => a.is_before(b, known, words))
+  if @candidates.size < 2 * (@kept + @wanted) { return }
+
+  // Each candidate leads to a division at its price, so one that's dearer than enough others will
+  // never be needed.
+  highest = @candidates.unordered().map(each => each.price).sorted()[@wanted - 1]
+  @candidates.retain(each => each.price <= highest, (a, b) => a.is_before(b, known, words))
+  @kept = @candidates.size
 }
 
-// A candidate that hasn't been looked up may come before any other of its price.
-fn Ranker.is_before(self, a: Candidate, b: Candidate) -> Bool {
-  if a.price != b.price { return a.price < b.price }
-  other = b.route else return false
-  one = a.route else return true
-  if one == other { return false }
+// Compares prices, and then printed words. UTF-8 is in the order of code points.
+fn Candidate.is_before(self, other: Candidate, known: Routes, words: Words) -> Bool {
+  if @price != other.price { return @price < other.price }
 
-  // UTF-8 is in the order of code points.
-  (byte, other_byte) = first_difference(one, other, @routes, @forest.words)
-  byte < other_byte
-}
-
-// Stands for a byte after the end of a text.
-const no_byte = -1
-
-// Returns the first bytes in which the printed words of two different routes differ.
-fn first_difference(one: Route, other: Route, routes: Routes, words: Words) -> (Int, Int) {
-  var next = routes.parting(one, other), other_next = next
+  var index = known.shared_size(@before, other.before), other_index = index
   var text: [u8] = "", other_text: [u8] = ""
   loop {
-    if text.is_empty() and routes.arc_from(one, next) is some(arc) {
-      (text, next) = (words.printed(arc), arc + 1)
-    }
-
-    if other_text.is_empty() and routes.arc_from(other, other_next) is some(arc) {
-      (other_text, other_next) = (words.printed(arc), arc + 1)
+    if text.is_empty() { (text, index) = (@printed(index, known, words), index + 1) }
+    if other_text.is_empty() {
+      (other_text, other_index) = (other.printed(other_index, known, words), other_index + 1)
     }
 
     shared = text.common_prefix(other_text).size
-    if shared == 0 { return (first_byte(text), first_byte(other_text)) }
+    if shared == 0 { return text < other_text }
     (text, other_text) = (text[shared..], other_text[shared..])
   }
 }
 
-fn first_byte(text: [u8]) -> Int {
-  if text.is_empty() { no_byte } else { text[0] }
+// Returns one of the candidate's words as it's printed, or no text if it has no such word.
+fn Candidate.printed(self, index: Int, known: Routes, words: Words) -> [u8] {
+  size = known.size_of(@before)
+  if index > size { return "" }
+  words.printed(if index == size { @arc } else { known.arc_at(@before, index) })
 }

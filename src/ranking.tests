@@ -39,3 +39,14 @@ test "a printed change is compared with the next word, which may come before it 
   expect ranked(supplied, "a{letter}", 2)
     == if is_plain_first { [plain, changed] } else { [changed, plain] }
 }
+
+// The first two words of one division are printed as the start of the other's first two, so which
+// comes first depends on the third.
+test "a word that's spelled like a change is still compared as it's printed" {
+  (last, is_plain_first) = each(("a", true), ("z", false))
+  words = "x A\n(_+i>_) A\ni(_+i>_) A\n{last} A"
+  supplied = language.read(words, "_ + _ -> _\n_ + i -> _", "S -> A | S A", keeps_costs: true)
+  plain = (3, "x (_+i>_) {last}")
+  changed = (3, "x (_+i>_) i(_+i>_) {last}")
+  expect ranked(supplied, "x(_+i>_){last}", 1) == [if is_plain_first { plain } else { changed }]
+}
