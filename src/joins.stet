@@ -101,8 +101,24 @@ pub spec fn Context.leads_to(self, form: [u8]) -> Bool {
   any beginning in @beginnings { form.starts_with(beginning.letters.bytes) }
 }
 
+// Whether one of the join's rules lets these two words meet at this cost.
+spec fn Join.offers(self, cost: Int, first: [u8], second: [u8]) -> Bool {
+  any context in @contexts, beginning in context.beginnings {
+    first.ends_with(context.ending.bytes)
+      and second.starts_with(beginning.letters.bytes)
+      and beginning.cost == cost
+  }
+}
+
 // Returns the least cost of the join's rules that fit these two words, or none if none does.
 pub fn Join.cost_between(self, first: [u8], second: [u8]) -> Cost? {
+  claim (result is not none) == @allows(first, second)
+  claim every cost: Int {
+    if @offers(cost, first, second) { result is some(found) and found <= cost }
+  }
+
+  claim if result is some(found) { @offers(found, first, second) }
+
   var least: Cost? = none
   for context in @contexts {
     if not first.ends_with(context.ending) { continue }

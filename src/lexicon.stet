@@ -207,7 +207,18 @@ pub fn Lexicon.senses(self) -> Map<List<u8>, List<Sense>> {
   by_form
 }
 
+spec fn cost_of(senses: [Sense], category: Int) -> Int? {
+  senses[try senses.find_where(sense => sense.category == category)].cost
+}
+
 fn add_sense(edit senses: List<Sense>, given: Sense) {
+  // A category has the lower of its costs, and the word's other categories keep theirs.
+  claim cost_of(senses, given.category)
+    == min(cost_of(old senses, given.category) else given.cost, given.cost)
+  claim every other: Int {
+    if other != given.category { cost_of(senses, other) == cost_of(old senses, other) }
+  }
+
   if edit senses.first_where(sense => sense.category == given.category) is some(known) {
     known.cost = min(known.cost, given.cost)
   } else {
