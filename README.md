@@ -1,8 +1,9 @@
 # chart
 
 Counts every way in which an unspaced line can be divided into words and understood, and shows
-sample analyses. You supply the word list, the rules by which words change where they join, and the
-grammar. Counts are exact at any size, and the output is the same on any number of threads.
+sample analyses or the likeliest divisions. You supply the word list, the rules by which words change
+where they join, and the grammar. Counts are exact at any size, and the output is the same on any
+number of threads.
 
     stet build -o tmp/chart
     cd examples/sanskrit
@@ -24,6 +25,7 @@ It reads standard input, or a file that you name, such as `text.txt`. Spaces in 
 | Option | |
 |-|-|
 | `-s N`, `--samples N` | Show N readings of each line, spread evenly over all of them (3 by default) |
+| `-b N`, `--best N` | Show each line's N cheapest divisions in place of samples, from 1 to 1000. Not with `-s` |
 | `-t N`, `--threads N` | Use up to N threads, from 1 to 256 (one for each core by default) |
 | `--stats` | Also print how many entries the chart has, and how many pairs were combined. This is slower |
 
@@ -55,6 +57,48 @@ can't be empty, and rules such as `A -> B` and `B -> A` can't go in a circle.
 
     Clause -> Nom Predicate
     Predicate -> Verb | Acc Verb
+
+## Costs, and the likeliest divisions
+A cost says how unlikely something is. It's one field, from `[0]` to `[1000000]`, that ends a line of
+the word list, a joining rule or a right side of the grammar. Without one, a word costs 1, and a rule
+or a right side costs 0, which favors the fewest words. These are the files in examples/costs:
+
+    # words.txt           # joins.txt         # grammar.txt
+    śvā      Nom          ā + i -> e [2]      S -> Nom Verb [1] | Nom Adverb Verb
+    śvetaḥ   Nom [5]      aḥ + d -> od
+    itaḥ     Adverb
+    dhāvati  Verb
+
+From the project's top:
+
+    cd examples/costs
+    echo śvetodhāvati | ../../tmp/chart -w words.txt -j joins.txt -g grammar.txt --best 3
+
+```text
+line 1: śvetodhāvati
+  2 readings
+  1. śvā (ā+i>e) itaḥ (aḥ+_>o) dhāvati
+     cost 5, 1 reading
+     [S [Nom śvā] [Adverb itaḥ] [Verb dhāvati]]
+  2. śvetaḥ (aḥ+_>o) dhāvati
+     cost 7, 1 reading
+     [S [Nom śvetaḥ] [Verb dhāvati]]
+```
+
+A reading costs the sum of its words, its joins and each use of a right side. The first here has three
+words at 1 and a join at 2. The second has words at 5 and 1, and a right side at 1.
+
+A division is its words and the change at each join. Each that has a reading is shown once, with the
+cost of its cheapest reading, the number of all its readings, and its cheapest tree. At equal cost
+fewer words come first, and then the printed line of words that's first by Unicode code points.
+
+- A word's cost is for each category on its line, and a rule's is for each sound of its classes.
+- Whatever is given twice counts once, at the lower cost.
+- A join costs the least of the rules that fit its two words and make its change, even if it changes
+  nothing. So a rule for a special case can make a join cheaper, but not dearer.
+- A cost that's malformed, too large, not last or without a category before it is a mistake. A word,
+  a class's sound or a rule's result that's spelled `[3]` is no cost.
+- Costs never change a count, and without `--best` they change nothing that's printed.
 
 ## Warnings
 Three kinds of line can't do what you meant, so each gets a warning on standard error that begins
@@ -92,6 +136,10 @@ character from U+0300 to U+036F. Other marks, such as Devanagari vowel signs, ge
    way, without locks.
 5. src/samples.stet finds a reading from its number, without listing the others, and
    src/schedule.stet puts the answers back in order.
+6. For `--best`, the graph's words and joins are given their costs (src/priced.stet), and each entry
+   its least cost (src/forest.stet). One thread then grows a line's divisions a word at a time
+   (src/ranking.stet), knowing the least that each beginning can lead to (src/prefix.stet). Any
+   thread can parse a division on its own, for its readings and its tree (src/best.stet).
 
 ## Speed
 bench/corpus.py writes a corpus with 200,000 forms, 300 joining rules and 50 grammar rules.
@@ -108,10 +156,15 @@ bench/corpus.py writes a corpus with 200,000 forms, 300 joining rules and 50 gra
 | Just reading its language | | 0.02 s | 17 MB |
 | 300 words, where every bracketing is a reading | 0.1 s | 0.1 s | 6 MB |
 | 1,000 such words | 17 s | 6 s | 58 MB |
+| The 20,000 verses with `--best 3` | 4.7 s | 1.4 s | 55 MB |
+| The chapter with `--best 3` | 1.3 s | 1 s | 280 MB |
 
 A word list whose forms share few endings is slower to read: 300,000 random ones take 0.6 s. A
 joining rule that keeps thousands of letters adds seconds to that. A long line's counts grow with it,
 so its memory grows faster than its length: 100,000 clauses with two readings each take 650 MB.
+
+Each division that `--best` shows can take another pass over its line's chart. `--best 1000` on the
+chapter prints over a gigabyte, in 18 s without costs and 150 s with random ones.
 
 ## What's proved, and what isn't
 The proofs cover the parts below, for runs that don't panic. No proof joins them up to say that a
@@ -167,6 +220,25 @@ left behind when a column ends, and that no tile is added to an agenda once its 
 - That each sample is found from its own number, that a number leads to a real reading, and that
   different numbers lead to different ones.
 - That the count that's printed is the chart's, in decimal.
+
+### Costs and the cheapest divisions
+**Proved**
+- Of the rules that are kept for a change, a join gets the least cost among those that fit its two
+  words.
+- Noting a cost for a word's category leaves it the lower of that and any it had, and changes no other
+  category's.
+- The tree that holds the divisions' beginnings gives each one's words back as they were added, and
+  the words that it says two begin with are the same in both (src/routes.stet).
+
+**Checked on every run:** that the cost by which a division was ranked is that of the cheapest tree
+that's found when it's parsed on its own.
+
+**Only tested,** mostly against the slow model
+- That costs are read from your files as written, and that a rule that's given twice keeps the lower.
+- That the divisions shown are the first N in order, none twice, and that the copies of the graph
+  that they're read from have only the line's own boundaries.
+- That each has its exact number of readings, and a real tree at the printed cost, with none cheaper.
+- That costs change no count or sample, and that `--stats` and the threads change no division or tree.
 
 ### Threads
 **Proved**

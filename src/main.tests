@@ -6,6 +6,9 @@ const sample_words: [u8] = embed "../examples/sanskrit/words.txt"
 const sample_joins: [u8] = embed "../examples/sanskrit/joins.txt"
 const sample_grammar: [u8] = embed "../examples/sanskrit/grammar.txt"
 const sample_text: [u8] = embed "../examples/sanskrit/text.txt"
+const costed_words: [u8] = embed "../examples/costs/words.txt"
+const costed_joins: [u8] = embed "../examples/costs/joins.txt"
+const costed_grammar: [u8] = embed "../examples/costs/grammar.txt"
 
 const files = "-w words -j joins -g grammar"
 const counts_only = "{files} --samples 0"
@@ -609,5 +612,26 @@ test "a cost that's too large, a wrong N, or --samples with --best exits with 2"
     write_language("ca A\napi A\n", "a + i -> e [1000000]\na + a -> ā [1000001]\n", "S -> A A\n")
     expect run_command("{files} {each("--best", "--samples")} 1", input: "cāpi\n")
       == refusal("joins:2: expected a cost from `[0]` to `[1000000]`, but found `[1000001]`")
+  })
+}
+
+test "the README's example of costs prints what it shows" with scenarios {
+  with_samples(() => {
+    write_file("words", costed_words)
+    write_file("joins", costed_joins)
+    write_file("grammar", costed_grammar)
+    expect run_command("{files} --best 3", input: "śvetodhāvati\n") == CommandResult {
+      stdout: """
+        line 1: śvetodhāvati
+          2 readings
+          1. śvā (ā+i>e) itaḥ (aḥ+_>o) dhāvati
+             cost 5, 1 reading
+             [S [Nom śvā] [Adverb itaḥ] [Verb dhāvati]]
+          2. śvetaḥ (aḥ+_>o) dhāvati
+             cost 7, 1 reading
+             [S [Nom śvetaḥ] [Verb dhāvati]]
+
+        """,
+    }
   })
 }

@@ -1,0 +1,1 @@
+S -> Nom Verb [1] | Nom Adverb Verb

@@ -1,0 +1,2 @@
+ā + i -> e [2]
+aḥ + d -> od

@@ -1,0 +1,4 @@
+śvā      Nom
+śvetaḥ   Nom [5]
+itaḥ     Adverb
+dhāvati  Verb
