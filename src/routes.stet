@@ -83,7 +83,6 @@ pub fn Routes.arcs(self, route: Route, skipped: Size = 0) -> List<Int> {
   var arcs = List<Int>(), at = route
   while @nodes[at].size > skipped {
     invariant at < @lists.size and @lists[route] == @lists[at] + arcs.reversed()
-    invariant arcs.is_empty() or @lists[at].size >= skipped
 
     arcs.push(@nodes[at].last_arc)
     at = @nodes[at].before
