@@ -18,7 +18,7 @@ data Options {
   threads: Threads?,  // how many threads to use, in place of one for each core
   stats: Bool,        // also print the size of each line's chart
   text: cli.File?,    // the lines to parse (default: standard input)
-} where samples is none or best is none, "--samples and --best can't both be given"
+}
 
 type BestCount = Int where 1 <= it <= 1000
 
@@ -89,6 +89,10 @@ fn run(options: Options) -> Bool {
 
 fn main() -> u8 {
   options = cli.read<Options>("chart") catch e { return cli.report(e) }
+  if options.samples is not none and options.best is not none {
+    return cli.report(cli.invalid("chart", "--samples and --best can't both be given"))
+  }
+
   all_have_readings = run(options) catch failure {
     message = match failure {
       Rejected { part, mistake } =>
