@@ -1,7 +1,10 @@
 # Notes
 
 ## Open questions
-None.
+- With `--spaces`, may one join account for several spaces, as in `rām o' tra`? It does, since each of
+  them stands just before, among or just after what it writes.
+- For "from letter N on", is a join that fuses two words reached if it stands right at a space? It is,
+  since that space isn't before it. So with only `ā + ā -> ā`, `sītā gacchati` stops at letter 5, not 1.
 
 ## Rules that must always hold
 1. The count is exact: every reading of my line is counted once, however many there are.
@@ -21,6 +24,8 @@ None.
     cheaper. It's the same tree with or without `--stats`.
 13. Costs never change a count, and the readings of all of a line's divisions add up to the line's.
 14. Without `--best`, costs change nothing that's printed.
+15. With `--spaces`, each reading that's counted or shown has a join at every space.
+16. A line with no space between its letters gets the same answer with `--spaces` as without.
 
 ## Other rules
 - A reading is its words, the change at each join, and its tree. Two rules that make the same change
@@ -36,6 +41,10 @@ None.
   begins with `ai`.
 - A byte order mark isn't a letter. It's ignored anywhere in any file, except that a carriage return
   and a line feed with one between them are two endings.
+- With `--spaces`, an accent that follows a space is a letter of its own, and isn't put on the letter
+  before the space. A byte order mark doesn't break a run of spaces.
+- Where a word keeps none of its letters, the joins on its two sides touch, and either may account for
+  a space there, even if the other one fuses its words.
 - A word, a category of a word or a rule that's given twice counts once, at the lower cost. A line
   without a cost takes part in that with its default, so `ca A` and `ca A [4]` cost 1.
 - A cost's digits are ASCII, and may begin with zeros. A bad cost is a mistake without `--best` too.
