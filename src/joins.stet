@@ -135,6 +135,13 @@ pub fn Change.is_plain(self) -> Bool {
   self == Change { lost_end: "", lost_start: "", written: "" }
 }
 
+// Whether a join that writes the line's letters from `start` on accounts for the space that stands
+// before byte `space`.
+pub fn Change.accounts_for(self, space: Int, start: Int) -> Bool {
+  fuses_words = @written.is_empty() and not @lost_start.is_empty()
+  not fuses_words and start <= space <= start + @written.size
+}
+
 // Spells the change like a rule, as in `a+i>e`.
 pub fn Change.spelling(self) -> Text {
   "{or_blank(@lost_end)}+{or_blank(@lost_start)}>{or_blank(@written)}"

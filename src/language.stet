@@ -70,7 +70,7 @@ pub fn read(
   }
 }
 
-pub fn Language.divide(self, line: Str, edit divider: Divider) -> Lattice {
+pub fn Language.divide(self, line: Str, edit divider: Divider, spaces: [Int] = []) -> Lattice {
   require not line.is_empty()
 
   // A word boundary is proposed only where a supplied rule allows it.
@@ -78,5 +78,5 @@ pub fn Language.divide(self, line: Str, edit divider: Divider) -> Lattice {
     result.obeys_rules(@dictionary) and result.line.starts_with(line.bytes)
   }
 
-  divider.divide(line, @dictionary, @promising_sites, @written_sites)
+  divider.divide(line, @dictionary, @promising_sites, @written_sites, spaces)
 }

@@ -15,7 +15,8 @@ pub data Vertex { first_arc: u32, end_arc: u32, join: u32, kept_start: u32 }
 
 // Arcs all lead to higher vertices, and each vertex is on a path from the first to the last.
 pub type Lattice {
-  pub readonly line: List<u8>,  // followed by `margin` bytes of padding
+  pub readonly line: List<u8>,     // followed by `margin` bytes of padding
+  pub readonly spaces: List<Int>,  // the bytes of the line that have a space before them
   pub readonly vertices: List<Vertex>,
   pub readonly arcs: List<Arc>,
 }
@@ -44,7 +45,9 @@ pub fn Lattice.form(self, from: Vertex, arc: Arc, dictionary: Dictionary) -> Lis
 }
 
 // Returns the same line with no vertices, for copies of some of this lattice's to be added to.
-pub fn Lattice.emptied(self) -> Lattice { Lattice { line: @line, vertices: [], arcs: [] } }
+pub fn Lattice.emptied(self) -> Lattice {
+  Lattice { line: @line, spaces: @spaces, vertices: [], arcs: [] }
+}
 
 // Adds a copy of a vertex, without its arcs.
 pub fn Lattice.add_vertex(edit self, vertex: Vertex) {
@@ -116,6 +119,7 @@ const most_kept = 16 << 10
 
 pub fn Divider.new() -> Divider { Divider {} }
 
+// Each division has a join at all the `spaces`, which are places between letters, in order.
 // `promising` finds the same lattice as `written`, with fewer dead ends on the way.
 pub fn Divider.divide(
   edit self,
@@ -123,6 +127,7 @@ pub fn Divider.divide(
   dictionary: Dictionary,
   promising: Sites,
   written: Sites,
+  spaces: [Int] = [],
 ) -> Lattice {
   require not letters.is_empty()
   proved require promising.changes == dictionary.changes and written.changes == dictionary.changes
@@ -137,15 +142,15 @@ pub fn Divider.divide(
   line.extend(letters)
   line.grow_by(margin, sites.padding)
   proof sites.has_no_padding(letters)
-  @search.explore(line, dictionary, promising)
+  @search.explore(line, spaces, dictionary, promising)
   is_long = letters.size > most_kept
   if is_long { @search.free_tables() }
   @put_in_order(letters.size)
   if is_long { @tallies = [] }
-  var lattice = @compact(line, dictionary)
+  var lattice = @compact(line, spaces, dictionary)
   var reached: Int? = none
   if @vertex_of[line_start] == nothing {
-    @search.explore(lattice.line, dictionary, written)
+    @search.explore(lattice.line, spaces, dictionary, written)
     reached = @search.boundaries()[2..].map(boundary => Int(boundary.end)).max() else 0
   }
 
@@ -180,11 +185,16 @@ fn Divider.put_in_order(edit self, size: Int) {
 
 // Drops the boundaries that don't lead to the end of the line, merges those that go on in the same
 // ways, and numbers the rest in order. Parsing can take the cube of their number.
-fn Divider.compact(edit self, take line: List<u8>, dictionary: Dictionary) -> Lattice {
+fn Divider.compact(
+  edit self,
+  take line: List<u8>,
+  spaces: [Int],
+  dictionary: Dictionary,
+) -> Lattice {
   proved require @search.has_only_words(line, dictionary)
   claim result.obeys_rules(dictionary) and result.line == old line
 
-  var lattice = Lattice { line, vertices: [], arcs: [] }
+  var lattice = Lattice { line, spaces, vertices: [], arcs: [] }
   lattice.vertices.reserve_exact(@search.boundaries().size)
   lattice.arcs.reserve_exact(@search.arc_count)
 

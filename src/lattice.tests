@@ -9,9 +9,13 @@ fn divide(word_list: Str, joining_rules: Str, line: Str) -> (Lattice, Dictionary
   rules = joins.read(joining_rules).joins
   compiled = Dictionary(lexicon.read(word_list), rules)
   (promising, written) = (Sites.promising(compiled, rules), Sites.written(compiled))
-  var divider = Divider()
-  lattice = divider.divide(line, compiled, promising, written)
-  expect divider.divide(line, compiled, written, written) == lattice
+  var divider = Divider(), letters = "", spaces = List<Int>()
+  for letter in line.chars {
+    if letter == ' ' { spaces.push(letters.size) } else { letters.push_char(letter) }
+  }
+
+  lattice = divider.divide(letters, compiled, promising, written, spaces)
+  expect divider.divide(letters, compiled, written, written, spaces) == lattice
   (lattice, compiled)
 }
 
@@ -128,4 +132,76 @@ test "a divider works as before after a long line, which may have no division" {
   }
 
   expect divider.divide("ceti", compiled, promising, written) == short
+}
+
+test "a space needs a join, and a join needs a rule but no space" {
+  expect spaced("i + t -> it", "i ti") == ["i ti"]
+  expect spaced("i + t -> it", "iti ti") == ["i ti ti", "iti ti"]
+  expect spaced("i + t -> it", "it i") == []
+  expect spaced("a + t -> at", "i ti") == []
+}
+
+test "a space may stand before, among or after the letters that a join writes, or at them all" {
+  expect spaced("a + i -> ey", each("c eyti", "ce yti", "cey ti", "c e y ti")) == ["ca iti"]
+  expect spaced("a + i -> ey", "ceyt i") == []
+}
+
+test "the letters that a rule leaves alone account for no space" {
+  expect spaced("ca + ti -> cayti", each("c ayti", "cayt i")) == []
+}
+
+test "a join that writes nothing accounts for a space, unless it takes from its second word" {
+  expect spaced("a + i -> i", "c iti") == ["ca iti"]
+  expect spaced("a + i -> a", "cati") == ["ca iti"] and spaced("a + i -> a", "ca ti") == []
+  expect spaced("a + i -> _", "cti") == ["ca iti"] and spaced("a + i -> _", "c ti") == []
+}
+
+test "words may fuse at a space that the join before or after them accounts for" {
+  expect spaced("a + i -> e\n_ + i -> _", "ce ti") == ["ca i iti", "ca iti"]
+  expect spaced("a + ā -> a\n_ + t -> yt", "ca yti") == ["ca ti", "ca ā ti"]
+
+  // `ce` comes to the same join as `ca i`, but with nothing for the space.
+  found = divisions("ca X\nce X\ni X\nāti X", "a + i -> e\n_ + ā -> _", "ce ti")
+  expect found.map(each => each.printed()) == ["ca (a+i>e) i (_+ā>_) āti"]
+}
+
+test "words reach a join only if each space before it has one" {
+  expect divide("ca X\niti X", "_ + _ -> _", "ca i tix") fails Undividable { reached: 2 }
+  expect divide("ca X\niti X", "_ + _ -> _", "c aitix") fails Undividable { reached: 0 }
+  expect divide("ca X\niti X", "_ + i -> _", "ca tix") fails Undividable { reached: 2 }
+}
+
+// Returns whether the line can be divided.
+fn expect_as_modeled(language: model.Language, line: Str) -> Bool {
+  (words, rules) = (language.word_list(), language.joining_rules())
+  (found, expected) = (divisions(words, rules, line), language.divisions(line))
+  expect found.size == expected.size and Set.of(found) == expected
+  _ = divide(words, rules, line) catch Undividable { reached } {
+    expect line.replace(" ", "")[..reached].char_count() == language.reach(line)
+    return false
+  }
+
+  true
+}
+
+test "a line with spaces has the model's divisions, or else its reach" (seed: u32) {
+  var rng = random.new(seed)
+  (language, line) = model.random_case(seed)
+  for _ in 0..5 {
+    _ = expect_as_modeled(language, model.with_spaces(line, edit rng))
+  }
+}
+
+test "a line with spaces has the model's divisions or reach when rules are long" {
+  set_time_limit(120s)
+  var divided = 0
+  for seed in 0..600 {
+    var rng = random.new(u32(seed))
+    language = model.language_with_long_rules(edit rng)
+    letters = language.nearly_joined_line(edit rng)
+    line = model.with_spaces(letters, edit rng)
+    divided += Int(expect_as_modeled(language, line) and line.has(' '))
+  }
+
+  expect 100 < divided < 500
 }

@@ -48,6 +48,17 @@ fn random_production(edit rng: Rng, category: Int) -> Production {
 
 pub fn random_line(edit rng: Rng) -> Text { random_letters(edit rng, 1, 5) }
 
+// Puts a space between some of the letters.
+pub fn with_spaces(line: Str, edit rng: Rng) -> Text {
+  var spaced = ""
+  for letter in line.chars {
+    if not spaced.is_empty() and rng.chance(0.4) { spaced.push(' ') }
+    spaced.push_char(letter)
+  }
+
+  spaced
+}
+
 // Returns a language whose rules name several letters on each side, and keep some of them. Most
 // are made to fit two of its words.
 pub fn language_with_long_rules(edit rng: Rng) -> Language {
@@ -129,14 +140,72 @@ fn Rule.core(self) -> Rule {
 }
 
 // Writes words one after another in every way that the rules allow, and keeps those that give the
-// line.
+// line, with a join at each of its spaces.
 pub fn Language.divisions(self, line: Str) -> Set<Division> {
-  var found = Set<Division>()
+  spaces = spaces_in(line)
+  @attempts(line).whole.filter(division => spaces.all(space => division.has_join_at(space)))
+}
+
+// How many letters there are up to the end of the furthest join that has one at each space before
+// it.
+pub fn Language.reach(self, line: Str) -> Int {
+  var furthest = 0
+  for begun in @attempts(line).begun {
+    last = begun.placed_joins()[begun.joins.size - 1]
+    if spaces_in(line).all(space => space >= last.start or begun.has_join_at(space)) {
+      furthest = max(furthest, last.end)
+    }
+  }
+
+  furthest
+}
+
+// The divisions of a line's letters, wherever its spaces are. Those only `begun` end with a join.
+data Attempts { whole: Set<Division> = Set(), begun: List<Division> = [] }
+
+fn Language.attempts(self, line: Str) -> Attempts {
+  var found = Attempts {}
   for (form, _) in @words {
-    @go_on(line, Division { words: [form], joins: [] }, "", "", form, edit found)
+    @go_on(line.replace(" ", ""), Division { words: [form], joins: [] }, "", "", form, edit found)
   }
 
   found
+}
+
+// How many letters come before each space.
+fn spaces_in(line: Str) -> List<Int> {
+  var spaces = List<Int>(), letters = 0
+  for letter in line.chars {
+    if letter == ' ' { spaces.push(letters) } else { letters += 1 }
+  }
+
+  spaces
+}
+
+// A join writes the line's letters from `start` to `end`, and takes `taken` from its second word.
+data PlacedJoin { start: Int, end: Int, taken: Int }
+
+// Works out where the joins stand from their printed changes.
+fn Division.placed_joins(self) -> List<PlacedJoin> {
+  var placed = List<PlacedJoin>(), last = PlacedJoin { start: 0, end: 0, taken: 0 }
+  for index, change in @joins {
+    sizes = change.replace("_", "").replace(">", "+").split('+').map(part => part.char_count())
+    start = last.end + @words[index].char_count() - last.taken - sizes[0]
+    last = PlacedJoin { start, end: start + sizes[2], taken: sizes[1] }
+    placed.push(last)
+  }
+
+  placed
+}
+
+fn Division.has_join_at(self, space: Int) -> Bool {
+  @placed_joins().any(join => {
+    if join.start < join.end {
+      join.start <= space <= join.end
+    } else {
+      space == join.start and join.taken == 0
+    }
+  })
 }
 
 // The last word so far follows `done`, of which the last join wrote `last_written`, and `kept` is
@@ -148,23 +217,23 @@ fn Language.go_on(
   done: Str,
   last_written: Str,
   kept: Str,
-  edit found: Set<Division>,
+  edit found: Attempts,
 ) {
   if not line.starts_with(done) { return }
-  if done + kept == line and last_written + kept != "" { _ = found.add(so_far) }
+  if done + kept == line and last_written + kept != "" { _ = found.whole.add(so_far) }
   last = so_far.words[so_far.words.size - 1]
   for rule in @rules {
     core = rule.core()
     middle = kept.strip_suffix(core.ending) else continue
     if not last.ends_with(rule.ending) or last_written + middle + core.written == "" { continue }
+    joins = so_far.joins + ["{shown(core.ending)}+{shown(core.beginning)}>{shown(core.written)}"]
+    if line.starts_with(done + middle + core.written) {
+      found.begun.push(Division { ..so_far, joins })
+    }
+
     for (next, _) in @words {
       if not next.starts_with(rule.beginning) { continue }
-      longer = Division {
-        words: so_far.words + [next],
-        joins: so_far.joins
-          + ["{shown(core.ending)}+{shown(core.beginning)}>{shown(core.written)}"],
-      }
-
+      longer = Division { words: so_far.words + [next], joins }
       @go_on(
         line,
         longer,

@@ -12,8 +12,16 @@ import ./promises
 part proofs/search
 
 // A place where a word may begin: its gate's join writes the line's letters from `start` to `end`.
-// Its arcs follow those of the boundary before it, and `next_in_slot` links it into a hash table.
-pub data Boundary { start: u32, end: u32, gate: u32, next_in_slot: u32 = 0, end_arc: u32 = 0 }
+// That join and those before it account for the line's first `spaces_met` spaces. Its arcs follow
+// those of the boundary before it, and `next_in_slot` links it into a hash table.
+pub data Boundary {
+  start: u32,
+  end: u32,
+  gate: u32,
+  spaces_met: u32 = 0,
+  next_in_slot: u32 = 0,
+  end_arc: u32 = 0,
+}
 
 // A walk from a boundary has spelled the line up to `at`, and may stop there at some of these
 // joins. If it's short, the join decides whether the word can follow that boundary.
@@ -24,6 +32,7 @@ pub const line_start: u32 = 0
 pub const line_end: u32 = 1
 
 pub type Search {
+  spaces: List<Int> = [],
   found: List<Boundary> = [],
   boundary_count: Int = 0,
   arcs: List<Arc> = [],  // these lead to boundaries
@@ -114,18 +123,32 @@ pub inline fn Search.leaving(self, boundary: Int) -> [Arc] {
 // Frees what's only needed while exploring.
 pub fn Search.free_tables(edit self) { (@slots, @joins_at) = ([], []) }
 
-// Finds each boundary that some division reaches, and the words that leave it.
-pub simd fn Search.explore(edit self, line: [u8], dictionary: Dictionary, allowed: Sites) {
+// Finds each boundary that some division reaches with a join at every space before it, and the
+// words that leave it.
+pub simd fn Search.explore(
+  edit self,
+  line: [u8],
+  spaces: [Int],
+  dictionary: Dictionary,
+  allowed: Sites,
+) {
   proved require is_padded(line) and allowed.changes == dictionary.changes
   claim @has_only_words(line, dictionary)
 
   size = line.size - margin
+  @spaces = spaces
   find_sites(edit @joins_at, line, dictionary, allowed)
   @slots.clear()
   @slots.grow_by(slot_of(size + 1, 0) + gate_slots, line_start)
   @make_room(2)
   @found[line_start] = Boundary { start: 0, end: 0, gate: gates.edge }
-  @found[line_end] = Boundary { start: u32(size), end: u32(size), gate: gates.edge }
+  @found[line_end] = Boundary {
+    start: u32(size),
+    end: u32(size),
+    gate: gates.edge,
+    spaces_met: u32(spaces.size),
+  }
+
   @slots[slot_of(size, gates.edge)] = line_end
   (@boundary_count, @arc_count) = (2, 0)
   @owners = proof_only([])
@@ -136,7 +159,7 @@ pub simd fn Search.explore(edit self, line: [u8], dictionary: Dictionary, allowe
     invariant @is_sound(line, dictionary) and @has_arcs_before(walked)
 
     known = @found[..@boundary_count]
-    stop_count = walk_from(known, walked, line, @joins_at, dictionary, edit @stops)
+    stop_count = walk_from(known, walked, line, spaces, @joins_at, dictionary, edit @stops)
     first = replace(edit walked, @boundary_count)
     @add_stops(first, stop_count, line, dictionary, allowed)
   }
@@ -180,12 +203,13 @@ inline fn close_gaps(edit boundaries: [Boundary], owners: ProofOnly<List<Int>>) 
   }
 }
 
-// Spells the line from each boundary from `first` on, for as long as some word does. Returns how
-// many stops that finds.
+// Spells the line from each boundary from `first` on, for as long as some word does, but not past a
+// space that still needs a join. Returns how many stops that finds.
 simd fn walk_from(
   boundaries: [Boundary],
   first: Int,
   line: [u8],
+  spaces: [Int],
   joins_at: [u64],
   dictionary: Dictionary,
   edit stops: List<Stop>,
@@ -202,11 +226,9 @@ simd fn walk_from(
     var state = entrance.state else continue
     var opening = entrance.opening, at: Int = from.end
     short_end = at + max(dictionary.gates.read_on(edit opening, line[at..]), 1)
-    end = if dictionary.gates.admits(from.gate, opening) {
-      joins_at.size
-    } else {
-      min(short_end, joins_at.size)
-    }
+    var end = joins_at.size
+    if not dictionary.gates.admits(from.gate, opening) { end = min(end, short_end) }
+    if spaces.get(from.spaces_met) is some(space) { end = min(end, space + 1) }
 
     if stops.size <= stop_count + dictionary.longest_word {
       stops.grow_by(dictionary.longest_word + 1, Stop {})
@@ -407,16 +429,29 @@ inline fn Search.add_arc(
   stop: Stop,
   exit: Exit,
   line: ProofOnly<List<u8>>,
-  _dictionary: Dictionary,
+  dictionary: Dictionary,
 ) {
-  proved require @is_adding(stop, line, _dictionary)
-  proved require can_take(@found[stop.from], stop.at, exit, line, _dictionary)
-  claim @is_adding(stop, line, _dictionary) and @goes_on_from(old self)
+  proved require @is_adding(stop, line, dictionary)
+  proved require can_take(@found[stop.from], stop.at, exit, line, dictionary)
+  claim @is_adding(stop, line, dictionary) and @goes_on_from(old self)
 
-  to = @boundary(stop.at, stop.at + exit.written_size, exit.gate)
+  spaces_met = @spaces_met_after(stop, exit.join, dictionary)
+  to = @boundary(stop.at, stop.at + exit.written_size, exit.gate, spaces_met)
   @arcs[@arc_count] = Arc { to, join: exit.join, categories: exit.categories, kept_end: stop.at }
   @arc_count += 1
   @owners = proof_only(@owners + [Int(stop.from)])
+}
+
+// How many of the line's spaces have a join, once a stop's word has ended with this one.
+inline fn Search.spaces_met_after(self, stop: Stop, join: Int, dictionary: Dictionary) -> u32 {
+  if @spaces.is_empty() { return 0 }
+
+  var met = @found[stop.from].spaces_met
+  while @spaces.get(met) is some(space) and dictionary.changes[join].accounts_for(space, stop.at) {
+    met += 1
+  }
+
+  met
 }
 
 // Makes room for this many more arcs, and as many boundaries.
@@ -439,7 +474,10 @@ fn slot_of(start: Int, gate: Int) -> Int { 4 * start + ((gate * 29) & (gate_slot
 
 // Returns the number of this boundary, adding it if it's new. No arc leads to the line's start,
 // so that number marks an empty slot.
-inline fn Search.boundary(edit self, start: u32, end: u32, gate: u32) -> u32 {
+//
+// A join that fuses two words at a space can make two boundaries: one where the join before it has
+// met that space, and one where the join after it has to.
+inline fn Search.boundary(edit self, start: u32, end: u32, gate: u32, spaces_met: u32) -> u32 {
   proved require @is_linked()
   claim @is_linked()
     and result < @boundary_count
@@ -456,12 +494,15 @@ inline fn Search.boundary(edit self, start: u32, end: u32, gate: u32) -> u32 {
 
   edit slot = @slots[slot_of(start, gate)]
   var known = slot
-  while (known != line_start) & ((@found[known].start != start) | (@found[known].gate != gate)) {
+  while (known != line_start)
+      & ((@found[known].start != start)
+        | (@found[known].gate != gate)
+        | (@found[known].spaces_met != spaces_met)) {
     known = @found[known].next_in_slot
   }
 
   (next, is_added) = (u32(@boundary_count), known == line_start)
-  @found[next] = Boundary { start, end, gate, next_in_slot: slot }
+  @found[next] = Boundary { start, end, gate, spaces_met, next_in_slot: slot }
   @boundary_count += Int(is_added)
   added = next & (0 -% u32(is_added))
   prove added == (if is_added { next } else { 0 })
