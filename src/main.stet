@@ -16,6 +16,7 @@ data Options {
   samples: Size?,     // how many readings of each line to show, in place of 3
   best: BestCount?,   // how many of each line's cheapest divisions to show, in place of samples
   threads: Threads?,  // how many threads to use, in place of one for each core
+  spaces: Bool,       // take each space in a line as a boundary between words
   stats: Bool,        // also print the size of each line's chart
   text: cli.File?,    // the lines to parse (default: standard input)
 }
@@ -70,7 +71,14 @@ fn run(options: Options) -> Bool {
   if not unused.is_empty() { warn("no rule of the grammar uses {unused}") }
 
   samples = options.best else options.samples else default_samples
-  settings = Settings { threads, samples, shows_stats: options.stats, shows_best }
+  settings = Settings {
+    threads,
+    samples,
+    shows_stats: options.stats,
+    shows_best,
+    keeps_spaces: options.spaces,
+  }
+
   var input = window.Reader(io.reader_or_stdin(options.text?.path())), progress = Progress {}
   while input.next(window_size) is some(bytes) {
     text = bytes.utf8() else {

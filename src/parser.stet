@@ -21,12 +21,14 @@ import ./tile { Tile }
 import ./window { Lines }
 
 // With `shows_best`, the samples are the cheapest divisions, and the language has to have its
-// costs. The fields after that change no answer, and tests make them small.
+// costs. With `keeps_spaces`, a reading has a join at each space of its line. The fields after that
+// change no answer, and tests make them small.
 pub data Settings {
   threads: Threads,
   samples: Size,
   shows_stats: Bool,
   shows_best: Bool = false,
+  keeps_spaces: Bool = false,
   block_size: BlockSize = 64,
   most_blocks_alone: Int = 4,    // a longer line is shared among the threads
   job_size: Int = 24 << 10,      // in bytes of text, times the samples that they get
@@ -275,11 +277,17 @@ fn Desk.answer_lines(edit self, lines: Lines, context: Context) -> Outcome {
 
 // Returns none if the line is blank, or if it can't be divided and `out` now says so.
 fn Desk.divide(edit self, edit out: List<u8>, span: Lines, context: Context) -> Line? {
-  letters = report.letters(context.text[span.start..span.end])
+  text = context.text[span.start..span.end]
+  (letters, spaces) = if context.settings.keeps_spaces {
+    report.letters_and_spaces(text)
+  } else {
+    (report.letters(text), [])
+  }
+
   if letters.is_empty() { return none }
 
-  lattice = context.language.divide(letters, edit @divider) catch Undividable { reached } {
-    report.add_undividable(edit out, span.number, letters, reached)
+  lattice = context.language.divide(letters, edit @divider, spaces) catch Undividable { reached } {
+    report.add_undividable(edit out, span.number, letters, spaces, reached)
     Work.note_no_reading()
     return none
   }

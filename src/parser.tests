@@ -175,13 +175,8 @@ fn costed_by(drawn: model.Costed, keeps_sequences: Bool) -> Language {
   )
 }
 
-test "each division has the model's place, cost and readings, and one of its cheapest trees" (
-  seed: u32,
-) {
-  (drawn, letters) = model.random_costed_case(seed)
-  settings = Settings { threads: 1, samples: 1000, shows_stats: false, shows_best: true }
-  found = answers(costed_by(drawn, false), letters, settings)
-  (lines, expected) = (found.lines(), drawn.ranked(letters))
+fn expect_ranked(found: Str, expected: [model.Ranked]) {
+  lines = found.lines()
   expect lines.size == 2 + 3 * expected.size
   expect lines[1] == "  {counted(expected.sum(each => each.readings))}"
   for index, division in expected {
@@ -189,6 +184,15 @@ test "each division has the model's place, cost and readings, and one of its che
     expect words == "  {index + 1}. {division.words}" and division.trees.has(tree.trim())
     expect cost.trim() == "cost {division.cost}, {counted(division.readings)}"
   }
+}
+
+test "each division has the model's place, cost and readings, and one of its cheapest trees" (
+  seed: u32,
+) {
+  (drawn, letters) = model.random_costed_case(seed)
+  settings = Settings { threads: 1, samples: 1000, shows_stats: false, shows_best: true }
+  found = answers(costed_by(drawn, false), letters, settings)
+  expect_ranked(found, drawn.ranked(letters))
 
   // The trees are the same with --stats, whose own line is what it is without --best or costs.
   stats = answers(supplied_by(drawn.language), letters, crowded(1)).lines()[2] + "\n"
@@ -214,5 +218,39 @@ test "the cheapest divisions are the same in any order of threads" {
     shows_best: true,
   })
 
+  expect simulate(only: [], () => answers(supplied, text, settings)) == alone
+}
+
+test "a line with spaces has the model's readings and cheapest divisions" (seed: u32) {
+  var rng = random.new(seed)
+  (drawn, letters) = model.random_costed_case(seed)
+  (supplied, text) = (costed_by(drawn, false), model.with_spaces(letters, edit rng))
+  readings = drawn.language.readings(text).map(((division, tree)) => "{division.printed()} {tree}")
+  settings = Settings { ..crowded(2, 2, 50), shows_stats: false, keeps_spaces: true }
+  lines = answers(supplied, text, settings).lines()
+  expect lines[0] == "line 1: {text}" and lines[1].starts_with("  {counted(readings.size)}")
+
+  shown = Set.of(lines[2..].chunks(2).map(pair => "{pair[0].split_text(". ")[1]} {pair[1].trim()}"))
+  expect shown.size == min(readings.size, 50) and shown.all(sample => readings.has(sample))
+  if not readings.is_empty() {
+    expect_ranked(
+      answers(supplied, text, Settings { ..settings, shows_best: true }),
+      drawn.ranked(text),
+    )
+  }
+}
+
+test "lines with spaces and without are answered alike in any order of threads" {
+  set_time_limit(120s)
+  supplied = language.read("a S\naa S", "_ + _ -> _", "S -> S S", keeps_sequences: true)
+  text = "aa aaa\naaa\na b\na a\naa"
+  alone = answers(supplied, text, Settings {
+    threads: 1,
+    samples: 2,
+    shows_stats: true,
+    keeps_spaces: true,
+  })
+
+  settings = Settings { ..crowded(3, 2, 2), most_blocks_alone: 2, keeps_spaces: true }
   expect simulate(only: [], () => answers(supplied, text, settings)) == alone
 }

@@ -13,8 +13,7 @@ import ./window { Lines }
 
 const blanks = ascii_set(" \t\n\r\u{b}\u{c}")
 
-// Returns the line's letters, spelled as in the scholar's other files. A space isn't a letter, and
-// says nothing about where words end.
+// Returns the line's letters, spelled as in the scholar's other files. A space isn't a letter.
 pub fn letters(line: Str) -> Text {
   trimmed = line.trim_end()
   if trimmed.find_in(blanks) is none and not source.may_have_wide_spaces(trimmed) {
@@ -22,6 +21,20 @@ pub fn letters(line: Str) -> Text {
   } else {
     source.normalized(unicode.words(line).join(""))
   }
+}
+
+// Returns the line's letters, and how many of their bytes come before each run of spaces that's
+// between two of them.
+pub fn letters_and_spaces(line: Str) -> (Text, List<Int>) {
+  var all = "", spaces = List<Int>()
+  for piece in unicode.words(line) {
+    spelled = source.normalized(piece)
+    if spelled.is_empty() { continue }  // it had only byte order marks
+    if not all.is_empty() { spaces.push(all.size) }
+    all.add(spelled)
+  }
+
+  (all, spaces)
 }
 
 // A line whose chart is full. It gets `samples` samples, which are the divisions of any `best`.
@@ -35,17 +48,30 @@ pub data Parsed {
   best: Best? = none,
 }
 
-fn add_heading(edit out: List<u8>, line_number: Int, letters: [u8]) {
+fn add_heading(edit out: List<u8>, line_number: Int, letters: [u8], spaces: [Int]) {
   out.extend("line ")
   out.extend_number(line_number, 10)
   out.extend(": ")
-  out.extend(letters)
+  var start = 0
+  for space in spaces {
+    out.extend(letters[start..space])
+    out.push(' ')
+    start = space
+  }
+
+  out.extend(letters[start..])
   out.extend("\n  ")
 }
 
 // No division gets further into the letters than `reached` bytes.
-pub fn add_undividable(edit out: List<u8>, line_number: Int, letters: Str, reached: Int) {
-  add_heading(edit out, line_number, letters)
+pub fn add_undividable(
+  edit out: List<u8>,
+  line_number: Int,
+  letters: Str,
+  spaces: [Int],
+  reached: Int,
+) {
+  add_heading(edit out, line_number, letters, spaces)
   stuck_at = letters[..reached].char_count() + 1
   out.extend("0 readings: the line can't be divided into words from letter {stuck_at} on\n")
 }
@@ -63,7 +89,8 @@ pub fn Parsed.add_answer(
   edit filler: Filler,
 ) {
   if first == 0 {
-    add_heading(edit out, @span.number, @line.lattice.line[..@line.lattice.line.size - margin])
+    divided = @line.lattice
+    add_heading(edit out, @span.number, divided.line[..divided.line.size - margin], divided.spaces)
     add_count(edit out, @readings)
   }
 
