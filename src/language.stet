@@ -78,5 +78,9 @@ pub fn Language.divide(self, line: Str, edit divider: Divider, spaces: [Int] = [
     result.obeys_rules(@dictionary) and result.line.starts_with(line.bytes)
   }
 
+  claim if succeeds {
+    result.has_joins_at(spaces, @dictionary) and result.spaces == spaces
+  }
+
   divider.divide(line, @dictionary, @promising_sites, @written_sites, spaces)
 }

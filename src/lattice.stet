@@ -1,10 +1,12 @@
 // Finds every way to divide a line into listed words. The answer is a graph whose vertices are word
 // boundaries and whose arcs are words, and each path through it is one division.
 import ./dictionary { Dictionary }
-import ./search { Boundary, Search, is_word, line_end, line_start, spelling, stands }
+import ./search {
+  Boundary, Search, is_at_join, is_word, line_end, line_start, meets, spelling, stands,
+}
 import ./sites { Sites, is_written }
 
-part proofs/lattice
+part proofs/lattice, proofs/spaces
 
 // A word that keeps the line's letters up to `kept_end`, and the join that follows it.
 pub data Arc { to: u32 = 0, join: u32 = 0, categories: u32 = 0, kept_end: u32 = 0 }
@@ -80,6 +82,26 @@ pub spec fn Lattice.obeys_rules(self, dictionary: Dictionary) -> Bool {
   }
 }
 
+// Whether every division has a join at each of these spaces.
+pub spec fn Lattice.has_joins_at(self, spaces: [Int], dictionary: Dictionary) -> Bool {
+  opaque
+  every path: List<Arc> {
+    if @leads_to_end(0, path) {
+      every space in spaces {
+        any arc in path { is_at_join(space, arc, dictionary) }
+      }
+    }
+  }
+}
+
+// Whether these arcs lead from a vertex to the last one.
+spec fn Lattice.leads_to_end(self, vertex: Int, path: [Arc]) -> Bool {
+  arc = path.first() else return vertex == @vertices.size - 1
+  @vertices.get(vertex) is some(from)
+    and (any at in from.first_arc..from.end_arc { @arcs.get(at) == arc })
+    and @leads_to_end(arc.to, path[1..])
+}
+
 spec fn word(line: [u8], dictionary: Dictionary, from: Vertex, arc: Arc) -> [u8] {
   spelling(line, dictionary, from.join, from.kept_start, arc.kept_end, arc.join)
 }
@@ -137,6 +159,10 @@ pub fn Divider.divide(
       and result.line.starts_with(letters.bytes)
   }
 
+  claim if succeeds {
+    result.has_joins_at(spaces, dictionary) and result.spaces == spaces
+  }
+
   var line = List<u8>()
   line.reserve_exact(letters.size + margin)
   line.extend(letters)
@@ -147,7 +173,7 @@ pub fn Divider.divide(
   if is_long { @search.free_tables() }
   @put_in_order(letters.size)
   if is_long { @tallies = [] }
-  var lattice = @compact(line, spaces, dictionary)
+  var lattice = @compact(line, dictionary)
   var reached: Int? = none
   if @vertex_of[line_start] == nothing {
     @search.explore(lattice.line, spaces, dictionary, written)
@@ -185,16 +211,14 @@ fn Divider.put_in_order(edit self, size: Int) {
 
 // Drops the boundaries that don't lead to the end of the line, merges those that go on in the same
 // ways, and numbers the rest in order. Parsing can take the cube of their number.
-fn Divider.compact(
-  edit self,
-  take line: List<u8>,
-  spaces: [Int],
-  dictionary: Dictionary,
-) -> Lattice {
-  proved require @search.has_only_words(line, dictionary)
-  claim result.obeys_rules(dictionary) and result.line == old line
+fn Divider.compact(edit self, take line: List<u8>, dictionary: Dictionary) -> Lattice {
+  proved require @search.has_only_words(line, dictionary) and @search.spans_spaces()
+  claim result.obeys_rules(dictionary)
+    and result.line == old line
+    and result.spaces == @search.spaces
+  claim @vertex_of.get(line_start) == nothing or result.has_joins_at(@search.spaces, dictionary)
 
-  var lattice = Lattice { line, spaces, vertices: [], arcs: [] }
+  var lattice = Lattice { line, spaces: @search.spaces, vertices: [], arcs: [] }
   lattice.vertices.reserve_exact(@search.boundaries().size)
   lattice.arcs.reserve_exact(@search.arc_count)
 
@@ -207,11 +231,14 @@ fn Divider.compact(
   lattice.vertices.push(Vertex { first_arc: 0, end_arc: 0, join: 0, kept_start: 0 })
   @made.push(Made { hash: 0, next_alike: nothing })
   var kept = 0
+  spec var met: [Int] = [@search.spaces.size]
   for index in reverse @order {
     invariant lattice.line == old line
       and lattice.is_packed(kept)
       and lattice.obeys_rules(dictionary)
     invariant lattice.stands_for(@search.boundaries(), @vertex_of, dictionary)
+    invariant lattice.meets_spaces(met, dictionary) and lattice.spaces == @search.spaces
+    invariant lattice.has_least(met, @search.boundaries(), @vertex_of)
 
     (boundary, leaving) = (@search.boundaries()[index], @search.leaving(index))
     spec before = lattice
@@ -221,6 +248,7 @@ fn Divider.compact(
 
     end_arc = kept + copy_live(leaving, @vertex_of, edit lattice.arcs[kept..])
     proof keeps_vertices(before, lattice, kept, @search.boundaries(), @vertex_of, dictionary)
+    proof keeps_spaces(before, lattice, kept, met, dictionary)
     if end_arc == kept { continue }
     vertex = Vertex {
       first_arc: u32(kept),
@@ -244,6 +272,21 @@ fn Divider.compact(
       )
     }
 
+    prove every at in kept..end_arc {
+      lattice.meets_from(boundary.spaces_met, lattice.arcs[at], met, dictionary)
+    } by {
+      live_arc_meets(
+        lattice,
+        boundary,
+        lattice.arcs[at],
+        leaving,
+        met,
+        @search.boundaries(),
+        @vertex_of,
+        dictionary,
+      )
+    }
+
     spec unmerged = lattice
     added = lattice.add_or_merge(vertex, edit @made, dictionary)
     proof takes_vertex(
@@ -256,11 +299,32 @@ fn Divider.compact(
       @vertex_of,
       dictionary,
     )
+    proof takes_spaces(
+      unmerged,
+      lattice,
+      vertex,
+      added,
+      index,
+      met,
+      @search.boundaries(),
+      @vertex_of,
+      dictionary,
+    )
+    spec met = lowered(met, added, boundary.spaces_met)
     @vertex_of[index] = added
     kept = lattice.vertices[lattice.last_vertex()].end_arc
   }
 
+  if @vertex_of[line_start] != nothing and @vertex_of[line_start] != lattice.last_vertex() {
+    panic("no boundary comes before the line's start, or is merged with it")
+  }
+
+  spec backward = lattice
   lattice.turn_around(kept, dictionary)
+  proof if @vertex_of[line_start] != nothing {
+    turned_has_joins(backward, lattice, met, dictionary)
+  }
+
   lattice
 }
 
@@ -285,6 +349,7 @@ inline fn copy_live(arcs: [Arc], vertex_of: [u32], edit into: [Arc]) -> Int {
 inline fn Lattice.turn_around(edit self, arc_count: Int, _dictionary: Dictionary) {
   proved require @is_packed(arc_count) and @obeys_rules(_dictionary)
   claim @obeys_rules(_dictionary) and @line == old @line
+  claim @is_reverse_of(old self) and @arcs.size == arc_count
 
   @arcs.truncate(arc_count)
   last = u32(@last_vertex())
@@ -338,8 +403,11 @@ fn Lattice.have_same_words(self, a: Vertex, b: Vertex, dictionary: Dictionary) -
   start_alike = a.kept_start == b.kept_start and a_lost == b_lost
   for index, a_arc in a_arcs {
     b_arc = b_arcs[index]
-    if a_arc.to != b_arc.to or a_arc.join != b_arc.join { return false }
-    if start_alike and a_arc.kept_end == b_arc.kept_end { continue }
+    if a_arc.to != b_arc.to or a_arc.join != b_arc.join or a_arc.kept_end != b_arc.kept_end {
+      return false
+    }
+
+    if start_alike { continue }
     if @form(a, a_arc, dictionary) != @form(b, b_arc, dictionary) { return false }
   }
 

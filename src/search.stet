@@ -32,7 +32,7 @@ pub const line_start: u32 = 0
 pub const line_end: u32 = 1
 
 pub type Search {
-  spaces: List<Int> = [],
+  pub readonly spaces: List<Int> = [],
   found: List<Boundary> = [],
   boundary_count: Int = 0,
   arcs: List<Arc> = [],  // these lead to boundaries
@@ -98,13 +98,45 @@ pub spec fn stands(
     and is_written(line, end, dictionary.changes, after.join)
 }
 
-// Whether each arc that leaves a boundary is such a word.
+// Whether a space is at the join after an arc: beside or among the letters that it writes, or if it
+// writes none, at its place, so long as it takes nothing from the second word.
+pub spec fn is_at_join(space: Int, arc: Arc, dictionary: Dictionary) -> Bool {
+  change = dictionary.changes.get(arc.join) else return false
+  if change.written.size > 0 {
+    arc.kept_end <= space <= arc.kept_end + change.written.size
+  } else {
+    space == arc.kept_end and change.lost_start.size == 0
+  }
+}
+
+// Whether the spaces from `first` up to `end` are all at the join after an arc.
+pub spec fn meets(arc: Arc, first: Int, end: Int, spaces: [Int], dictionary: Dictionary) -> Bool {
+  every index, space in spaces {
+    if first <= index < end { is_at_join(space, arc, dictionary) }
+  }
+}
+
+// Whether no space has been met at the line's start, and all have at its end.
+pub spec fn Search.spans_spaces(self) -> Bool {
+  2 <= @boundary_count <= @found.size
+    and @found[line_start].spaces_met == 0
+    and @found[line_end].spaces_met == @spaces.size
+}
+
+// Whether each arc that leaves a boundary is a word, whose join is at the spaces that it meets.
 pub spec fn Search.has_only_words(self, line: [u8], dictionary: Dictionary) -> Bool {
   2 <= @boundary_count <= @found.size and every index in 0..@boundary_count {
     spec first = if index == 0 { 0 } else { @found[index - 1].end_arc }
     @found[index].end_arc <= @arcs.size and every at in first..@found[index].end_arc {
       @arcs[at].to < @boundary_count
         and is_word(@found[index], @arcs[at], @found[@arcs[at].to], line, dictionary)
+        and meets(
+          @arcs[at],
+          @found[index].spaces_met,
+          @found[@arcs[at].to].spaces_met,
+          @spaces,
+          dictionary,
+        )
     }
   }
 }
@@ -133,7 +165,7 @@ pub simd fn Search.explore(
   allowed: Sites,
 ) {
   proved require is_padded(line) and allowed.changes == dictionary.changes
-  claim @has_only_words(line, dictionary)
+  claim @has_only_words(line, dictionary) and @spans_spaces() and @spaces == spaces
 
   size = line.size - margin
   @spaces = spaces
@@ -157,6 +189,7 @@ pub simd fn Search.explore(
   while walked < @boundary_count {
     // Boundaries are walked in order, so each one's arcs lie together.
     invariant @is_sound(line, dictionary) and @has_arcs_before(walked)
+    invariant @spans_spaces() and @spaces == spaces
 
     known = @found[..@boundary_count]
     stop_count = walk_from(known, walked, line, spaces, @joins_at, dictionary, edit @stops)
@@ -483,6 +516,7 @@ inline fn Search.boundary(edit self, start: u32, end: u32, gate: u32, spaces_met
     and result < @boundary_count
     and @found[result].start == start
     and @found[result].gate == gate
+    and @found[result].spaces_met == spaces_met
   claim @found.size == old @found.size and old @boundary_count <= @boundary_count
   claim every index in 0..@boundary_count {
     if index < old @boundary_count {

@@ -62,6 +62,7 @@ spec fn Lattice.has_words_of(self, a: Vertex, b: Vertex, dictionary: Dictionary)
       and @arcs.get(at - a.first_arc + b.first_arc) is some(b_arc)
       and a_arc.to == b_arc.to
       and a_arc.join == b_arc.join
+      and a_arc.kept_end == b_arc.kept_end
       and word(@line, dictionary, a, a_arc) == word(@line, dictionary, b, b_arc)
   }
 }

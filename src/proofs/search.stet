@@ -22,6 +22,13 @@ spec fn Search.is_sound(self, line: [u8], dictionary: Dictionary) -> Bool {
       0 <= owner < @boundary_count
         and @arcs[at].to < @boundary_count
         and is_word(@found[owner], @arcs[at], @found[@arcs[at].to], line, dictionary)
+        and meets(
+          @arcs[at],
+          @found[owner].spaces_met,
+          @found[@arcs[at].to].spaces_met,
+          @spaces,
+          dictionary,
+        )
     }
 }
 
@@ -44,6 +51,7 @@ spec fn Search.is_adding(self, stop: Stop, line: [u8], dictionary: Dictionary) -
 
 spec fn Search.goes_on_from(self, before: Search) -> Bool {
   @stops == before.stops
+    and @spaces == before.spaces
     and @joins_at == before.joins_at
     and before.boundary_count <= @boundary_count
     and @boundary_count <= @found.size
@@ -52,6 +60,7 @@ spec fn Search.goes_on_from(self, before: Search) -> Bool {
       @found[index].start == before.found[index].start
         and @found[index].end == before.found[index].end
         and @found[index].gate == before.found[index].gate
+        and @found[index].spaces_met == before.found[index].spaces_met
     }
 }
 
