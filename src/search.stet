@@ -189,7 +189,6 @@ pub simd fn Search.explore(
   while walked < @boundary_count {
     // Boundaries are walked in order, so each one's arcs lie together.
     invariant @is_sound(line, dictionary) and @has_arcs_before(walked)
-    invariant @spans_spaces() and @spaces == spaces
 
     known = @found[..@boundary_count]
     stop_count = walk_from(known, walked, line, spaces, @joins_at, dictionary, edit @stops)
@@ -271,13 +270,11 @@ simd fn walk_from(
     while at < end {
       invariant are_stops(stops, stop_count, first, boundaries, line, dictionary)
       invariant every each in 0..stop_count { stops[each].from <= index }
-      invariant from.end <= at <= line.size
       invariant dictionary.automaton.reach(kept_letters(line, dictionary, gate.join, from.end, at))
         == state
 
       spec kept = kept_letters(line, dictionary, gate.join, from.end, at)
       proof promises.is_kept(dictionary.automaton, dictionary.kept_endings, kept)
-      prove at < short_end or kept.starts_with(opening.read)
       proof gate.fits_longer(opening.read, kept, dictionary.gates.joins)
       joins = dictionary.exit_joins[state.tag] & joins_at[at]
       stops[stop_count] = Stop {

@@ -118,8 +118,6 @@ proof fn turned_has_joins(before: Lattice, after: Lattice, met: [Int], words: Di
     met[met.size - 1] <= 0
   claim after.has_joins_at(after.spaces, words)
 
-  unfold before.meets_spaces(met, words)
-  prove after.meets_spaces(met.reversed(), words)
   prove every path: List<Arc> {
     if after.leads_to_end(0, path) { has_joins_from(0, path, after.spaces, words) }
   } by {
@@ -140,6 +138,5 @@ proof fn path_meets(lattice: Lattice, vertex: Int, path: [Arc], met: [Int], word
     has_joins_from(count, path, lattice.spaces, words)
   }
 
-  unfold lattice.meets_spaces(met, words)
   if path.first() is some(arc) { path_meets(lattice, arc.to, path[1..], met, words) }
 }
