@@ -20,13 +20,15 @@ line 1: śvetodhāvati
 
 Between two words, `(ā+i>e)` says that the first lost `ā`, the second lost `i`, and `e` was written.
 
-It reads standard input, or a file that you name, such as `text.txt`. Spaces in a line are ignored.
+It reads standard input, or a file that you name, such as `text.txt`. Spaces in a line are ignored,
+unless you give `--spaces`.
 
 | Option | |
 |-|-|
 | `-s N`, `--samples N` | Show N readings of each line, spread evenly over all of them (3 by default) |
 | `-b N`, `--best N` | Show each line's N cheapest divisions in place of samples, from 1 to 1000. Not with `-s` |
 | `-t N`, `--threads N` | Use up to N threads, from 1 to 256 (one for each core by default) |
+| `--spaces` | Take each space in a line as a boundary between words |
 | `--stats` | Also print how many entries the chart has, and how many pairs were combined. This is slower |
 
 It exits with 0 if every line has a reading, 1 if some line has none, and 2 for a mistake in a file
@@ -100,6 +102,34 @@ fewer words come first, and then the printed line of words that's first by Unico
   a class's sound or a rule's result that's spelled `[3]` is no cost.
 - Costs never change a count, and without `--best` they change nothing that's printed.
 
+## Your edition's spaces
+With `--spaces`, a space says that one word ends there and the next begins, so only the readings with
+a join at every space are counted, sampled or ranked. Words may still meet where there's no space, as
+in a compound. From the project's top:
+
+    cd examples/sanskrit
+    echo sītā gacchati | ../../tmp/chart -w words.txt -j joins.txt -g grammar.txt --spaces
+
+```text
+line 1: sītā gacchati
+  1 reading
+  1. sītā gacchati
+     [Text [Clause [Subject [Nom sītā]] [Predicate [Verb gacchati]]]]
+```
+
+Without the option, that line can also be `sītā (_+ā>_) āgacchati`.
+
+- Words that meet at a space still need a joining rule, and their sounds still change. A space is at a
+  join if it stands just before, among or just after the letters that follow `>` in the printed change.
+  So `rāmo 'tra` and `rāmo' tra` can both be `rāmaḥ (aḥ+a>o') atra`.
+- A join that writes nothing stands between what's left of its two words, as in `rāma icchati` for
+  `rāmaḥ (ḥ+_>_) icchati`. But if it takes letters from its second word, as `(_+ā>_)` does, it has
+  fused the two, and accounts for no space.
+- Any white space is a space, and costs nothing. A run of it counts as one, and at either end of a line
+  it means nothing. The heading has one plain space for each run between letters.
+- In "can't be divided into words from letter N on", spaces aren't numbered. N is the letter after the
+  furthest join that can be reached with a join at every space before it, or 1 if there's none.
+
 ## Warnings
 Three kinds of line can't do what you meant, so each gets a warning on standard error that begins
 `chart: warning: FILE:LINE: `. Warnings come before any answer, and change no answer or exit code.
@@ -123,7 +153,7 @@ character from U+0300 to U+036F. Other marks, such as Devanagari vowel signs, ge
 ## How it works
 1. The words and joins are compiled into one small automaton (src/dictionary.stet). Walking it undoes
    the joins (src/search.stet), and gives a graph in which each path is a division of the line
-   (src/lattice.stet).
+   (src/lattice.stet). With `--spaces`, no walk goes past a space that still needs a join.
 2. The graph's boundaries are taken in blocks of 64. A tile of the chart has the entries that start
    in one block and end in another, or in the same one (src/tile.stet). One thread fills a tile from
    the narrower ones (src/filler.stet).
@@ -159,6 +189,8 @@ bench/corpus.py writes a corpus with 200,000 forms, 300 joining rules and 50 gra
 | The 20,000 verses with `--best 3` | 4.7 s | 1.4 s | 55 MB |
 | The chapter with `--best 3` | 1.3 s | 1 s | 280 MB |
 
+With a space at most of its joins, the corpus takes about as long with `--spaces` as it does unspaced.
+
 A word list whose forms share few endings is slower to read: 300,000 random ones take 0.6 s. A
 joining rule that keeps thousands of letters adds seconds to that. A long line's counts grow with it,
 so its memory grows faster than its length: 100,000 clauses with two readings each take 650 MB.
@@ -182,6 +214,20 @@ proof rests on that check, which is itself proved, and not on how they're built.
 - That the rules that were read are the ones in your file, with their classes written out.
 - That no division is missed or found twice, and that its words are listed, have the right categories
   and spell the whole line.
+
+### Spaces
+**Proved:** every division in a line's graph has a join at each space that was found in the line, and
+one that fuses its words doesn't count (`Lattice.has_joins_at`).
+
+**Checked on every run:** that the graph begins at the line's start.
+
+**Only tested,** against the slow model and on the corpus (test/spaces.py)
+- That `--spaces` finds the line's spaces, and that a join stands in the graph where its printed words
+  put it.
+- That the readings that are counted or shown are the graph's, and that none that agrees with the
+  spaces is lost.
+- The heading, and the letter from which a line can't be divided.
+- That a line with no space between its letters gets the same answer with the option as without.
 
 ### Pairs of entries
 **Proved**

@@ -840,3 +840,17 @@ test "--spaces changes no answer for lines with no space between their letters" 
       == run_command("{files} {options}", input: input)
   })
 }
+
+test "the README's example of spaces prints what it shows" with scenarios {
+  with_samples(() => {
+    expect run_command("{files} --spaces", input: "sītā gacchati\n") == CommandResult {
+      stdout: """
+        line 1: sītā gacchati
+          1 reading
+          1. sītā gacchati
+             [Text [Clause [Subject [Nom sītā]] [Predicate [Verb gacchati]]]]
+
+        """,
+    }
+  })
+}
