@@ -200,41 +200,45 @@ chapter prints over a gigabyte, in 18 s without costs and 150 s with random ones
 
 ## What's proved, and what isn't
 The proofs cover the parts below, for runs that don't panic. No proof joins them up to say that a
-line's count is its number of readings. That's tested.
+line's count is its number of readings. That's tested, against a slow model that lists every reading.
+If something that's "checked on every run" fails, the program panics.
+
+The proofs about boundaries and spaces are about a line's graph of divisions (see "How it works").
+It's only tested that the readings that are counted or shown are the graph's, that the printed words
+and joins are the ones in the graph, and that the graph misses no division and has none twice.
 
 ### Word boundaries
-**Proved:** wherever a division goes from one word to the next, one of the rules that were read fits
-the end of the first and the beginning of the second, and the line has the letters that it puts in
-for the change (`Lattice.obeys_rules`). Grouping those rules by their change makes up none.
+**Proved:** two words only meet where one of the rules that were read fits the end of the first and
+the beginning of the second, and the line has the letters that its change writes
+(`Lattice.obeys_rules`). Grouping those rules by their change makes up none.
 
 **Checked on every run:** that the automata and their tables allow no more than the rules do. The
 proof rests on that check, which is itself proved, and not on how they're built.
 
 **Only tested**
 - That the rules that were read are the ones in your file, with their classes written out.
-- That no division is missed or found twice, and that its words are listed, have the right categories
-  and spell the whole line.
+- That a division's words are listed, have the right categories and spell the whole line.
 
 ### Spaces
-**Proved:** every division in a line's graph has a join at each space that was found in the line, and
-one that fuses its words doesn't count (`Lattice.has_joins_at`).
+**Proved:** every division has a join at each space that the graph was built with, and a join that
+fuses its words doesn't count (`Lattice.has_joins_at`).
 
 **Checked on every run:** that the graph begins at the line's start.
 
 **Only tested,** against the slow model and on the corpus (test/spaces.py)
-- That `--spaces` finds the line's spaces, and that a join stands in the graph where its printed words
-  put it.
-- That the readings that are counted or shown are the graph's, and that none that agrees with the
-  spaces is lost.
+- That with `--spaces` the graph is built with just the spaces that your line has.
 - The heading, and the letter from which a line can't be divided.
 - That a line with no space between its letters gets the same answer with the option as without.
 
 ### Pairs of entries
+Each two entries that fit together are to be combined exactly once. These steps of that are proved,
+but not the whole.
+
 **Proved**
 - If an entry of one filled tile has a partner in another, the two tiles are marked as able to meet.
 - Two such tiles that are filed at a block meet there exactly once, in whichever order they come.
-  A filled tile that spans several blocks and has entries is filed once at each end, on short lines
-  too.
+- In the chart that gives a line's count, a filled tile that spans several blocks and has entries is
+  filed once at each end, whether the line is short or shared.
 - On a short line, a tile is given just the meetings so far that span it. On a shared line, each
   meeting that a job finds is in its outcome. Each that's handed in is kept for its tile, which goes
   on the agenda and is handed out with it. A job fills each of its tiles once.
@@ -249,6 +253,8 @@ left behind when a column ends, and that no tile is added to an agenda once its 
 - That filling a tile makes each of those combinations once, and only when its counts are final.
   This is the order of the work in src/filler.stet.
 - That each of a short line's tiles is filled, once, and after the narrower ones.
+- That no tile or meeting is lost or repeated in the further charts that `--best` fills, to rank the
+  divisions and to count each one's readings (`Chart.filled_by_agenda`).
 - Which entries can't stand where they are, which tiles have words, and the grammar's layout in a
   plan.
 - That a thread's loop passes each job and its outcome on unchanged.
@@ -268,25 +274,29 @@ left behind when a column ends, and that no tile is added to an agenda once its 
 - That the count that's printed is the chart's, in decimal.
 
 ### Costs and the cheapest divisions
+The costs and the order that `--best` prints are only tested. Three small steps are proved.
+
 **Proved**
-- Of the rules that are kept for a change, a join gets the least cost among those that fit its two
-  words.
-- Noting a cost for a word's category leaves it the lower of that and any it had, and changes no other
-  category's.
-- The tree that holds the divisions' beginnings gives each one's words back as they were added, and
-  the words that it says two begin with are the same in both (src/routes.stet).
+- Looking up a join's cost gives the least of the rules that make its change and fit its two words.
+- Giving a word's category a second cost keeps the lower, and changes no other category's.
+- While divisions are ranked, each one's words are read back as they were stored, and two are only
+  said to begin with the same words if they do (src/routes.stet).
 
 **Checked on every run:** that the cost by which a division was ranked is that of the cheapest tree
-that's found when it's parsed on its own.
+that's found when it's parsed on its own. Both use the same costs for its words and joins, so this
+wouldn't catch a wrong one.
 
 **Only tested,** mostly against the slow model
 - That costs are read from your files as written, and that a rule that's given twice keeps the lower.
+- That a reading's cost is the sum of those of its own words, joins and right sides.
 - That the divisions shown are the first N in order, none twice, and that the copies of the graph
   that they're read from have only the line's own boundaries.
 - That each has its exact number of readings, and a real tree at the printed cost, with none cheaper.
 - That costs change no count or sample, and that `--stats` and the threads change no division or tree.
 
 ### Threads
+The text is answered a window at a time: about 4 MB of a file, or what has come from a pipe.
+
 **Proved**
 - Every line and sample of a window that's still to be printed is in exactly one place: a queue, a
   thread's job, a shared chart or an answer that waits its turn. Answers are handed out for printing
@@ -303,9 +313,9 @@ held, that meetings are only handed in to a chart with tiles held, and that the 
 handed out for printing reach the end of the window.
 
 **Only tested:** that an answer's text is that of its lines and is written as it was handed out, that
-sleeping threads do wake, and that each job ends and there are only so many. So a stall for want of
-work is ruled out, but that a parse ends isn't proved. These are tried in simulated orders and on
-real threads, as is the rule that the number of threads changes nothing.
+sleeping threads do wake, and that each job ends and there are only so many. So it's proved that the
+threads aren't told to stop early, but not that a parse ends. These are tried in simulated orders and
+on real threads, as is the rule that the number of threads changes nothing.
 
 ### Line endings and warnings
 **Proved:** converting a text turns each of the three endings into one line feed and changes nothing
@@ -319,8 +329,7 @@ else, wherever the text is cut into chunks (src/endings.stet).
 
 ### The whole program
 All of this is only tested.
-- Divisions, counts and samples are compared with a slow model that lists every reading
-  (src/model.tests).
+- Divisions, counts and samples are compared with the slow model (src/model.tests).
 - Which samples are shown, and the chart's size, are compared with a plain version of the program
   (src/plain.tests), and with what it printed for the corpus before it was tuned.
 - The reading of your files and the reports of their mistakes have tests of their own. So do texts
