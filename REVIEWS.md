@@ -58,3 +58,60 @@ name other files.
    3.1 GB in place of 0.02 s. With 10,000 labels it takes 8 s.
 8. **One bad byte in your three files is reported with no line:** `chart: words.txt: it isn't UTF-8 text`.
    That's hard to find among 200,000 words. The text's own bad lines do get a number.
+
+## 2027-01-08, a second review, at 3aa6d3f
+I found one more bug, in time and memory, and no wrong count, sample or ranking. The code hasn't changed
+since the review above, so its bug still stands.
+
+### What I tried
+- A parser of my own on about 1,470 random grammars of up to 200 categories, with right sides of up to
+  7 parts. Lines had up to 330 letters, mostly near a multiple of 64, words had up to 260, and 1,100 counts
+  were above 2^63. I checked each count, sample, cost and tree, that `--best` begins with the cheapest and
+  is in order, and that `--stats`, the threads and a larger N change nothing. All agreed.
+- The heading's spelling against Python's NFC, for every assigned character but spaces and private ones,
+  and for 200,000 mixes of letters and accents. All agreed.
+- Odd options and costs, circles of rules, a terminal, pipes that don't block, a reader that stalls for 70 s,
+  signals, a closed or full standard error, and answers appended to the text's own file.
+- 900 runs of short and long lines, on 2 to 256 threads held to 1, 2 or 4 cores. None hung or differed.
+- 8 million forms, 50,000 grammar rules, a class of 20,000 words, rules for pairs of words, and `--best` on
+  a million letters, on 20 chapters and on 1,000 words where every bracketing is a reading.
+
+### Bug: joining rules for particular pairs of words take minutes and gigabytes
+README.md says that a rule for a special case can make a join cheaper. That's the way to favor the pairs
+of words that you've met before, and a corpus has hundreds of thousands of them.
+
+**Input.** The corpus's first verse, with 200,000 more rules (9 MB) that each let two words meet unchanged:
+
+    python3 bench/corpus.py tmp/corpus && cd tmp/corpus
+    awk 'NR > 1 { print w, "+", $1, "->", w $1 } { w = $1 }' words | cat joins - > pairs
+    head -1 text | ../chart -w words -j pairs -g grammar
+
+**The right answer** is 7602 readings, in a few seconds. README.md gives no limit on rules, and only warns
+of one that keeps thousands of letters. A rule whose two classes make a million rules is read in 0.6 s.
+
+**What it did.** It gave that answer after 286 s, with 4.9 GB. Without those rules it takes 0.02 s. Twice
+the rules take about four times as long: 25,000 take 3.5 s, 50,000 take 18 s, and 100,000 take 64 s.
+
+It's much the same with real pairs. I gave the 300 rules a cost of 3, and added a free rule for each of the
+270,000 pairs in the cheapest divisions of the 20,000 verses. One verse then took 87 s and 2 GB, and all
+of them with `--best 3` took 179 s in place of 1.7 s.
+
+### For the owner to decide
+None of these breaks a written rule. They go on from the list above.
+
+9. **With `--spaces`, a rule that drops a last letter fails before that same letter.** List `na`, `idha` and
+   `atthi`, with `<V> = a i u` and `a + <V> -> <V>`. Then `n idha` has a reading, but `n atthi` has none.
+   The `a` that's left is taken to be the first word's, though the class shows that it's the second's, so
+   the join counts as fused. `a + _ -> _` finds it, but drops the `a` before consonants too.
+10. **A Vedic accent on a long vowel can lose a join, with no warning.** With `a + ī -> e`, `ceśe` is `ca īśe`,
+    but `céśe` is never `ca ī́śe`, though the rule fits that word. `ī́` is two letters, and `é` is one.
+    It needs a rule of its own, `a + ī́ -> é`.
+11. **An invisible character in a word loses its readings, with no warning.** With a zero-width space (U+200B)
+    after `itaḥ`, or a soft hyphen (U+00AD) in it, `śvetodhāvati` has 1 reading in place of 2, and the exit
+    code is 0. Words that are copied from a web page can have these.
+12. **A category that only its own rule uses gets no warning.** Take `| Object Verb` out of grammar.txt, and
+    no line can have an `Object`, but nothing says so. Nor is there a warning if the `Text` rule is moved to
+    the end, after which a line of two clauses has no reading.
+13. **`--best` can need more than README.md's table suggests.** Its memory grows with the threads: 20 chapters
+    take 1 GB on 4 threads, and 3.3 GB on 16. With 15,000 more grammar rules, as a treebank might give,
+    200 verses take 5.6 s with `--best 3` and 0.4 s without.
