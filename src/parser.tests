@@ -60,6 +60,20 @@ test "a line of many clauses has only a few entries for each" {
   expect found.contains("\n  1 reading\n") and found.contains(" {6 * 50 - 1} entries")
 }
 
+// How many entries and pairs a line's chart has in all.
+fn chart_work(words: Str, rules: Str, letters: Str) -> Int {
+  supplied = language.read(words, "_ + _ -> _", rules, keeps_sequences: true)
+  found = answers(supplied, letters, Settings { threads: 1, samples: 0, shows_stats: true })
+  found.lines()[2].words().filter_map(field => field.to_int())[1..].sum()
+}
+
+test "a heading adds little to the chart of a long line" {
+  (words, letters) = ("n Nom\nv Verb Aux", "nv".repeat(500))
+  rules = "Text -> Clause | Text Clause\nClause -> Nom Verb | Nom Aux"
+  expect chart_work(words, "Chapter -> Clause Text\n{rules}", letters)
+    <= 2 * chart_work(words, rules, letters)
+}
+
 fn supplied_by(drawn: model.Language) -> Language {
   language.read(drawn.word_list(), drawn.joining_rules(), drawn.grammar_rules(), true)
 }
