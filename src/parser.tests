@@ -1,4 +1,4 @@
-import random
+import random { Rng }
 import ./model
 import ./plain
 
@@ -72,6 +72,65 @@ test "a heading adds little to the chart of a long line" {
   rules = "Text -> Clause | Text Clause\nClause -> Nom Verb | Nom Aux"
   expect chart_work(words, "Chapter -> Clause Text\n{rules}", letters)
     <= 2 * chart_work(words, rules, letters)
+}
+
+const framed_words = "n Nom Voc\nv Verb Aux\no Voc\nc And\nm Mark"
+
+// Returns the rules for a text of clauses that has this name.
+fn random_text_rules(name: Str, edit rng: Rng) -> Text {
+  ways = [
+    "@ -> Clause | @ Clause",
+    "@ -> Clause | Clause @",
+    "@ -> Clause | @' Clause\n@' -> @",
+    "@ -> Clause | Clause @'\n@' -> Clause | Clause @",
+    "@ -> Clause | Clause Clause | @ Clause Clause",
+  ]
+
+  ways[rng.below(ways.size)].replace("@", name)
+}
+
+fn random_clause_rules(edit rng: Rng) -> Text {
+  plain_ones = ["Nom Verb | Nom Aux", "Verb | Aux | Nom Clause"][rng.below(2)]
+  others = ["", "| Clause Clause And", "| And Text And"][rng.below(3)]
+  "Clause -> {plain_ones} {others}\nNames -> Voc | Voc Names"
+}
+
+// Puts a drawn phrase, or none, on each side of a category and of its letters.
+fn framed(category: Str, letters: Str, edit rng: Rng) -> (Text, Text) {
+  phrases = [("", ""), ("Clause", "nv"), ("Voc", "o"), ("Names", "ooo"), ("Voc Clause", "onv")]
+  (before, after) = (phrases[rng.below(phrases.size)], phrases[rng.below(phrases.size)])
+  bare = if rng.chance(0.5) { "| {category}" } else { "" }
+  ("{before.0} {category} {after.0} {bare}", "{before.1}{letters}{after.1}")
+}
+
+// Returns a grammar and a line for two texts with phrases around them, and then for the texts
+// alone.
+fn random_document(seed: u32, clauses: Size) -> ((Text, Text), (Text, Text)) {
+  var rng = random.new(seed)
+  (first, second) = (random_text_rules("Text", edit rng), random_text_rules("Gloss", edit rng))
+  (rules, text) = ("{first}\n{second}\n{random_clause_rules(edit rng)}", "nv".repeat(clauses))
+  (part, gloss) = (framed("Text", text, edit rng), framed("Gloss", text, edit rng))
+  (
+    ("Doc -> A Mark B\nA -> {part.0}\nB -> {gloss.0}\n{rules}", "{part.1}m{gloss.1}"),
+    ("Doc -> Text Mark Gloss\n{rules}", "{text}m{text}"),
+  )
+}
+
+test "whatever stands around a text, its chart is at most a few times the text's own" (seed: u32) {
+  set_time_limit(120s)
+  (whole, alone) = random_document(seed, 150)
+  expect chart_work(framed_words, whole.0, whole.1)
+    <= 4 * chart_work(framed_words, alone.0, alone.1)
+}
+
+test "whatever stands around a text, it gets the plain version's count and samples" (seed: u32) {
+  set_time_limit(120s)
+  (rules, letters) = random_document(seed, 70).0
+  expected = plain.read(framed_words, "_ + _ -> _", rules).answer(letters, 3, false)
+  supplied = language.read(framed_words, "_ + _ -> _", rules)
+  settings = Settings { ..crowded(1 + seed % 3, 16, 3), shows_stats: false }
+  expect answers(supplied, letters, settings) == "line 1: {letters}\n{expected}"
+  expect not expected.starts_with("  0")
 }
 
 fn supplied_by(drawn: model.Language) -> Language {
