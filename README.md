@@ -154,6 +154,9 @@ character from U+0300 to U+036F. Other marks, such as Devanagari vowel signs, ge
 1. The words and joins are compiled into one small automaton (src/dictionary.stet). Walking it undoes
    the joins (src/search.stet), and gives a graph in which each path is a division of the line
    (src/lattice.stet). With `--spaces`, no walk goes past a space that still needs a join.
+   An entry is left out of the chart if it can't stand beside the words there (src/neighbors.stet).
+   Where that may leave too many (src/repeats.stet), the line is first read from one edge or both, to
+   see where each category can really start and end (src/sweep.stet).
 2. The graph's boundaries are taken in blocks of 64. A tile of the chart has the entries that start
    in one block and end in another, or in the same one (src/tile.stet). One thread fills a tile from
    the narrower ones (src/filler.stet).
@@ -183,6 +186,7 @@ bench/corpus.py writes a corpus with 200,000 forms, 300 joining rules and 50 gra
 | Just its 20,000 verses | | 0.22 s | 19 MB |
 | Just its 200 paragraphs | | 0.09 s | 21 MB |
 | Just its chapter, of 200,000 letters | | 0.15 s | 53 MB |
+| The chapter under `Doc -> Sentence Text Sentence` | | 0.2 s | 50 MB |
 | Just reading its language | | 0.02 s | 17 MB |
 | 300 words, where every bracketing is a reading | 0.1 s | 0.1 s | 6 MB |
 | 1,000 such words | 17 s | 6 s | 58 MB |
@@ -197,6 +201,20 @@ so its memory grows faster than its length: 100,000 clauses with two readings ea
 
 Each division that `--best` shows can take another pass over its line's chart. `--best 1000` on the
 chapter prints over a gigabyte, in 18 s without costs and 150 s with random ones.
+
+### Which grammars are costly on a long line
+A category that can be as long as the line is cheap if it can only start in a few places, as with
+`Text -> Clause | Text Clause`, or only end in a few, as with `Text -> Clause | Clause Text`. You can
+put a heading, an invocation or a closing phrase around it. Its counts are then kept once for each
+place where the heading can end, or where the closing phrase can start.
+
+These still take time and memory that grow with at least the square of the line's length:
+- Two long parts that could meet almost anywhere, as in `Doc -> Text Text`, or in
+  `Doc -> Text Voc Text` if many words can be a `Voc`. A heading that can be any number of clauses
+  is such a part. A rare word between the two makes it cheap.
+- A long part inside a clause, as in `Clause -> Text Quote` or `Clause -> Verb Text`, unless rare
+  words mark both its ends.
+- Every bracketing, as in `Text -> Text Text`, whose time grows with at least the cube.
 
 ## What's proved, and what isn't
 The proofs cover the parts below, for runs that don't panic. No proof joins them up to say that a

@@ -35,6 +35,15 @@ pub inline fn lowest(page: u64) -> u64 { page & (0 -% page) }
 
 pub inline fn without_lowest(page: u64) -> u64 { page & (page -% 1) }
 
+// Visits the numbers on the page that has this index, in order.
+pub inline fn each_on(page: u64, index: Int, visit: fn(Int)) {
+  var rest = page
+  while rest != 0 {
+    visit(64 * index + rest.trailing_zeros())
+    rest = without_lowest(rest)
+  }
+}
+
 // Returns the least number in the set that's at least `n`.
 pub inline fn first_from(pages: [u64], n: Int) -> Int? {
   var wanted = 0 -% bit_of(n)

@@ -27,6 +27,10 @@ pub data Symbol {
 // One end of an entry, or of a tile.
 pub type Side = start | end
 
+pub fn Side.opposite(self) -> Side {
+  if self is :start { :end } else { :start }
+}
+
 pub type Grammar {
   pub readonly symbols: List<Symbol>,
   pub readonly start: Label,

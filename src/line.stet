@@ -1,13 +1,15 @@
 // A divided line, ready to be parsed. Its vertices are taken in blocks.
 import ./agenda { Stretch }
+import ./grammar { Side }
 import ./lattice { Lattice }
 import ./plan { Plan }
+import ./sweep
 
 // A set of a block's vertices fits in a u64. Tests use smaller blocks.
 pub type BlockSize = Int where 1 <= it <= 64
 
 // `may_start` and `may_end` have a set of labels for each vertex. An entry with any other label
-// can't stand beside the words there, so it's part of no reading.
+// there is part of no reading.
 pub type Line {
   pub readonly lattice: Lattice,
   pub readonly block_size: BlockSize,
@@ -32,6 +34,10 @@ pub fn Line.new(take lattice: Lattice, plan: Plan, block_size: BlockSize) -> Lin
 
   may_start[..pages].copy_from(plan.may_follow.last_items(pages))
   may_end.last_items(pages).copy_from(plan.may_precede.last_items(pages))
+
+  // Looking at the next word on each side is nearly always enough.
+  sides = Side.all.filter(side => plan.repeats.may_crowd(side, lattice))
+  sweep.narrow(edit may_start, edit may_end, sides, lattice, plan)
   Line { lattice, block_size, may_start, may_end }
 }
 

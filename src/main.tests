@@ -1,4 +1,5 @@
 // These tests run the real main on a simulated machine.
+import big { Nat }
 import sim
 import server/scenarios { CommandResult, becomes_true, run_command, start_command, write_file }
 
@@ -852,5 +853,15 @@ test "the README's example of spaces prints what it shows" with scenarios {
 
         """,
     }
+  })
+}
+
+test "a long line under a heading has an exact count" with scenarios {
+  with_samples(() => {
+    rules = "Chapter -> Clause Text\nText -> Clause | Text Clause\nClause -> Nom Verb | Nom Aux\n"
+    write_language("n Nom\nv Verb Aux\n", "_ + _ -> _\n", rules)
+    (long, count) = ("nv".repeat(8000), Nat.from_u64(2).pow(8000).decimal())
+    expect run_command(counts_only, input: "{long}\n")
+      == CommandResult { stdout: "line 1: {long}\n  {count} readings\n" }
   })
 }

@@ -7,8 +7,9 @@
 // of their parts straight to that category.
 import graph { Graph }
 import ./bits
-import ./grammar { Grammar, Label }
+import ./grammar { Grammar, Label, Side }
 import ./neighbors { Neighbors }
+import ./repeats { Repeats }
 import ./source { Cost }
 
 // An entry that has one labeled `partner` before it makes one labeled `result`. If that's a
@@ -31,6 +32,10 @@ pub data Role {
 // The right side of a rule, or the two parts of a sequence.
 pub data Body { first: u32?, last: u32, cost: Cost = 0 }
 
+pub fn Body.part_at(self, side: Side) -> Int {
+  if side is :start { @first else @last } else { @last }
+}
+
 // `label` is the grammar's own for it, and `name` is none for a sequence.
 pub data Node { label: Label, name: Text?, has_words: Bool, bodies: List<Body> }
 
@@ -42,6 +47,8 @@ pub type Plan {
   pub readonly roles: List<Role> = [],
   pub readonly right_labels: List<u64>,  // the set of those that can have a partner before them
   pub readonly nodes: List<Node> = [],
+  pairings_after: List<List<Pairing>>,  // like a role's, but with the partner after the label
+  pub readonly repeats: Repeats,
   pub readonly word_labels: List<u64> = [],
   pub readonly may_follow: List<u64> = [],  // the labels that can stand after such a word
   pub readonly may_precede: List<u64> = [],
@@ -62,6 +69,11 @@ pub spec fn Plan.is_right(self, label: Int) -> Bool { not @pairings_of(label).is
 
 pub spec fn Plan.pairings_of(self, label: Int) -> [Pairing] {
   if @roles.get(label) is some(role) { role.pairings } else { [] }
+}
+
+// The pairings in which a label has its partner at this side.
+pub inline fn Plan.pairings_at(self, label: Int, side: Side) -> [Pairing] {
+  if side is :start { @roles[label].pairings } else { @pairings_after[label] }
 }
 
 pub fn Plan.new(
@@ -87,10 +99,13 @@ pub fn Plan.new(
   }
 
   mark_left_labels(edit roles)
+  word_sets = category_sets.map(set => set.map(label => number_of(numbers, label)))
   var plan = Plan {
     start: number_of(numbers, grammar.start),
     pages: bits.pages_for(roles.size),
     right_labels: right_labels_of(roles),
+    pairings_after: pairings_after(nodes),
+    repeats: Repeats(nodes, word_sets),
     roles,
     nodes,
   }
@@ -98,13 +113,25 @@ pub fn Plan.new(
   neighbors = Neighbors(grammar, word_category_count)
   for set in category_sets { plan.add_set(set, kept, neighbors) }
   plan.add_set([word_category_count], kept, neighbors)
-  for index, set in category_sets {
+  for index, set in word_sets {
     for label in set {
-      bits.add(edit plan.word_labels.chunk(index, plan.pages), number_of(numbers, label))
+      bits.add(edit plan.word_labels.chunk(index, plan.pages), label)
     }
   }
 
   plan
+}
+
+fn pairings_after(nodes: [Node]) -> List<List<Pairing>> {
+  var by_first = List.filled(nodes.size, List<Pairing>())
+  for label, node in nodes {
+    for body in node.bodies {
+      first = body.first else continue
+      by_first[first].push(Pairing { partner: body.last, result: u32(label), cost: u32(body.cost) })
+    }
+  }
+
+  by_first
 }
 
 fn mark_left_labels(edit roles: [Role]) {
