@@ -5,7 +5,15 @@
 import unicode
 import ./source { Cost, Mistake, Warning }
 
-data Rule { ending: Text, beginning: Text, written: Text, cost: Cost = 0 }
+// The sounds are those that its classes stand for, if it was written with any.
+data Rule {
+  ending: Text,
+  beginning: Text,
+  written: Text,
+  cost: Cost = 0,
+  left_sound: Text = "",
+  right_sound: Text = "",
+}
 
 // What a join does to the letters: one word loses its end, the next loses its start, and `written`
 // stands in their place. Letters that a rule names and leaves alone are no part of its change.
@@ -172,6 +180,17 @@ spec fn is_given(change: Change, ending: Str, beginning: Str, rules: [Rule]) -> 
 fn Rule.change(self) -> Change {
   claim @makes(result)
 
+  // A join takes no letter of a sound that its rule repeats unchanged through a class.
+  claim if @beginning.ends_with(@right_sound) and @written.ends_with(@right_sound) {
+    result.lost_start.size + @right_sound.size <= @beginning.size
+  }
+
+  claim if @ending.starts_with(@left_sound)
+      and @written.starts_with(@left_sound)
+      and @left_sound.size + @right_sound.size <= @written.size {
+    @left_sound.size + result.lost_end.size <= @ending.size
+  }
+
   var lost_end = @ending[..], lost_start = @beginning[..], written = @written[..]
   for letter in @ending.chars {
     invariant lost_end == _rest and @ending.ends_with(lost_end)
@@ -289,6 +308,8 @@ fn Classes.expand(self, pattern: Pattern, cost: Cost) -> List<Rule> {
     beginning: unicode.nfc(pattern.beginning + last),
     written: unicode.nfc(first + pattern.written + last),
     cost,
+    left_sound: first,
+    right_sound: last,
   }))
 }
 

@@ -205,3 +205,19 @@ test "a line with spaces has the model's divisions or reach when rules are long"
 
   expect 100 < divided < 500
 }
+
+test "rules with classes give the model's divisions, with spaces or without" {
+  set_time_limit(120s)
+  var changed = 0
+  for seed in 0..400 {
+    var rng = random.new(u32(seed))
+    written_out = model.language_with_long_rules(edit rng)
+    language = written_out.with_classes(edit rng)
+    letters = language.nearly_joined_line(edit rng)
+    _ = expect_as_modeled(language, letters)
+    _ = expect_as_modeled(language, model.with_spaces(letters, edit rng))
+    changed += Int(language.divisions(letters) != written_out.divisions(letters))
+  }
+
+  expect changed > 20
+}

@@ -2,7 +2,10 @@
 // no code with the program.
 import random { Rng }
 
-pub data Rule { ending: Text, beginning: Text, written: Text }
+// `left` begins the ending and `right` ends the beginning. Each is written as a class, which the
+// result repeats.
+pub data Rule { ending: Text, beginning: Text, written: Text, left: Text = "", right: Text = "" }
+
 pub data Production { category: Text, parts: List<Text> }
 pub data Language { words: List<(Text, Text)>, rules: List<Rule>, productions: List<Production> }
 
@@ -76,6 +79,17 @@ pub fn language_with_long_rules(edit rng: Rng) -> Language {
   Language { words: Set.of(words).keys(), rules: Set.of(rules).keys(), productions: [] }
 }
 
+// Writes some of the letters that the rules repeat as classes.
+pub fn Language.with_classes(self, edit rng: Rng) -> Language {
+  rules = @rules.map(rule => {
+    right = last_letters(rule.beginning.common_suffix(rule.written), rng.below(3))
+    rest = rule.written[..rule.written.size - right.size]
+    Rule { ..rule, left: first_letters(rule.ending.common_prefix(rest), rng.below(3)), right }
+  })
+
+  Language { ..self, rules }
+}
+
 fn first_letters(letters: Str, count: Int) -> Text {
   letters.char_list().first_items(count).map(letter => "{letter}").join("")
 }
@@ -112,8 +126,28 @@ pub fn Language.word_list(self) -> Text {
   @words.map(((form, category)) => "{form} {category}").join("\n")
 }
 
-pub fn Language.joining_rules(self) -> Text {
-  @rules.map(r => "{shown(r.ending)} + {shown(r.beginning)} -> {shown(r.written)}").join("\n")
+pub fn Language.joining_rules(self) -> Text { @classes() + @rule_lines() }
+
+// Each class has one sound, which is also its name.
+fn Language.classes(self) -> Text {
+  sounds = Set.of(@rules.map(rule => copy rule.left) + @rules.map(rule => copy rule.right))
+  sounds.filter(sound => sound != "").map(sound => "<{sound}> = {sound}\n").join("")
+}
+
+fn Language.rule_lines(self) -> Text { @rules.map(rule => rule.line()).join("\n") }
+
+fn Rule.line(self) -> Text {
+  (left, right) = ("<{@left}>".replace("<>", ""), "<{@right}>".replace("<>", ""))
+  Rule { ending, beginning, written, .. } = @without_classes()
+  "{shown(left + ending)} + {shown(beginning + right)} -> {shown(left + written + right)}"
+}
+
+fn Rule.without_classes(self) -> Rule {
+  Rule {
+    ending: @ending[@left.size..],
+    beginning: @beginning[..@beginning.size - @right.size],
+    written: @written[@left.size..@written.size - @right.size],
+  }
 }
 
 pub fn Language.grammar_rules(self) -> Text {
@@ -122,6 +156,8 @@ pub fn Language.grammar_rules(self) -> Text {
 
 // The rule without the letters that it leaves alone.
 fn Rule.core(self) -> Rule {
+  if @left != "" or @right != "" { return @without_classes().core() }
+
   for letter in ["a", "ā"] {
     if @ending.strip_prefix(letter) is some(ending)
         and @written.strip_prefix(letter) is some(written) {
@@ -349,7 +385,9 @@ fn with_costs(file: Str, costs: [Int?]) -> Text {
 
 pub fn Costed.word_list(self) -> Text { with_costs(@language.word_list(), @words) }
 
-pub fn Costed.joining_rules(self) -> Text { with_costs(@language.joining_rules(), @rules) }
+pub fn Costed.joining_rules(self) -> Text {
+  @language.classes() + with_costs(@language.rule_lines(), @rules)
+}
 
 pub fn Costed.grammar_rules(self) -> Text { with_costs(@language.grammar_rules(), @productions) }
 
