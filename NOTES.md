@@ -26,6 +26,7 @@
 14. Without `--best`, costs change nothing that's printed.
 15. With `--spaces`, each reading that's counted or shown has a join at every space.
 16. A line with no space between its letters gets the same answer with `--spaces` as without.
+17. A join never takes a letter that its rule repeats unchanged through a class.
 
 ## Other rules
 - A reading is its words, the change at each join, and its tree. Two rules that make the same change
@@ -36,7 +37,8 @@
 - A word can't vanish: it isn't proposed if it keeps none of its letters and neither of its joins
   writes a new one.
 - A line's first word keeps its start, and its last word keeps its end: rules only act between words.
-- If a rule keeps a letter that could be either word's, as in `a + a -> a`, it's the first word's.
+- If an accent beside a class changes part of its sound, the rest of that sound is still repeated
+  unchanged, and belongs to the word on the class's side.
 - A letter is a Unicode character after NFC, and case matters. A rule about `a` also fits a word that
   begins with `ai`.
 - A byte order mark isn't a letter. It's ignored anywhere in any file, except that a carriage return

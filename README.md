@@ -53,6 +53,9 @@ Words meet only where a rule allows it, even if no sound changes.
     aḥ + <voiced> -> o<voiced>    # short for a rule for each sound
 
 A class can begin the ending or end the beginning, and the result repeats it in the same place.
+Letters that it repeats unchanged belong to the word on that class's side, so `a + <V> -> <V>` drops
+the first word's `a`, even before another `a`. Any other kept letter that could be either word's is
+the first's, so `a + a -> a` drops the second's. Those are two changes, and giving both counts twice.
 
 **The grammar** is context-free, and a whole line has to be its first rule's category. A right side
 can't be empty, and rules such as `A -> B` and `B -> A` can't go in a circle.

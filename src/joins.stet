@@ -175,8 +175,8 @@ spec fn is_given(change: Change, ending: Str, beginning: Str, rules: [Rule]) -> 
   }
 }
 
-// Leaves out the letters that the rule keeps. If a letter could be either word's, as in
-// `a + a -> a`, it's the first word's.
+// Leaves out the letters that the rule keeps. Those that it repeats through a class are the word's
+// on that side. Any other that could be either word's, as in `a + a -> a`, is the first word's.
 fn Rule.change(self) -> Change {
   claim @makes(result)
 
@@ -191,20 +191,19 @@ fn Rule.change(self) -> Change {
     @left_sound.size + result.lost_end.size <= @ending.size
   }
 
-  var lost_end = @ending[..], lost_start = @beginning[..], written = @written[..]
-  for letter in @ending.chars {
-    invariant lost_end == _rest and @ending.ends_with(lost_end)
+  // An accent beside a class may have changed part of its sound.
+  last = @right_sound.common_suffix(@beginning).common_suffix(@written).size
+  first = @left_sound.common_prefix(@ending).common_prefix(@written[..@written.size - last]).size
+  (ending, beginning) = (@ending[first..], @beginning[..@beginning.size - last])
+  middle = @written[first..@written.size - last]
 
-    written = written.strip_prefix("{letter}") else break
-    lost_end = lost_end[letter.utf8_size()..]
+  kept_end = ending.common_prefix(middle).size
+  kept_start = beginning.common_suffix(middle[kept_end..]).size
+  Change {
+    lost_end: ending[kept_end..],
+    lost_start: beginning[..beginning.size - kept_start],
+    written: middle[kept_end..middle.size - kept_start],
   }
-
-  for letter in reverse @beginning.char_list() {
-    written = written.strip_suffix("{letter}") else break
-    lost_start = lost_start.strip_suffix("{letter}") else panic("this is its last letter")
-  }
-
-  Change { lost_end, lost_start, written }
 }
 
 fn group_by_change(rules: [Rule]) -> List<Join> {

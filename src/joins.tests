@@ -15,6 +15,16 @@ test change_of {
   "ḥ + ṭ -> ṣṭ"   => "ḥ||ṣ"  // ḥ and ṣ begin with the same byte.
 }
 
+test change_of {
+  "<V> = a\na + <V> -> <V>"          => "a||"
+  "<V> = a\n<V> + a -> <V>"          => "|a|"
+  "<V> = a\n<V>a + <V> -> <V><V>"    => "a||"
+  "<V> = a\na + a<V> -> a<V>"        => "|a|"
+  "<V> = ai\na + <V> -> <V>"         => "a||"
+  "<V> = _\na + a<V> -> a<V>"        => "|a|"
+  "<V> = \u{304}t\nāt + <V> -> a<V>" => "t|\u{304}|"
+}
+
 test "rules that make the same change are one join" {
   expect read("m + k -> mk\nt + k -> tk\nm + p -> mp\nm + k -> mk").joins == [
     Join {
@@ -68,7 +78,24 @@ fn draw_letters(at_least: Int) -> Text {
   drawn
 }
 
-test "a rule with classes means what it would if it were written out, whatever its letters" (
+// Lists each rule's ending and beginning, and what's written for the two.
+fn rewritings(rules: Str) -> Set<(Text, Text, Text)> {
+  var found = Set<(Text, Text, Text)>()
+  for join in read(rules).joins {
+    for context in join.contexts {
+      for beginning in context.beginnings {
+        kept_end = context.ending.trim_suffix(join.change.lost_end)
+        kept_start = beginning.letters.trim_prefix(join.change.lost_start)
+        written = kept_end + join.change.written + kept_start
+        _ = found.add((context.ending, beginning.letters, written))
+      }
+    }
+  }
+
+  found
+}
+
+test "a rule with classes writes what it would if it were written out, whatever its letters" (
   seed: u32,
 ) {
   firsts = List.filled_by(1 + Sim.below(3), _ => draw_letters(1))
@@ -82,8 +109,15 @@ test "a rule with classes means what it would if it were written out, whatever i
   }
 
   classes = "<A> = {firsts.join(" ")}\n<B> = {lasts.join(" ")}"
-  expect read("{classes}\n<A>{ending} + {beginning}<B> -> <A>{written}<B>").joins
-    == read(written_out).joins
+  rule = "{classes}\n<A>{ending} + {beginning}<B> -> <A>{written}<B>"
+  expect rewritings(rule) == rewritings(written_out)
+
+  // Its changes are the same too, unless the first word could have kept the second class's letters.
+  is_apart = read(written_out).joins.all(join => {
+    unicode.nfc(beginning).starts_with(join.change.lost_start) or not join.change.written.is_empty()
+  })
+
+  if is_apart { expect read(rule).joins == read(written_out).joins }
 }
 
 fn warned_lines(text: Str) -> List<Int> { read(text).warnings.map(warning => warning.line_number) }
