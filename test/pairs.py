@@ -26,3 +26,36 @@ def run(rules, lines, *arguments):
 
 pairs = list(itertools.pairwise(words))
 assert run([(a, b, a + b) for a, b in pairs], verses[:1])[1] == "  7602 readings"
+
+# Rules of any shape, whose results have a mark that no verse has, change no count.
+counts = run([], verses, "-s", "0")
+shapes = {
+    "pairs": [(a, b, f"{a}~{b}") for a, b in pairs],
+    "many words on one side": [rule for a, b in pairs[::2] for rule in [(a, "_", f"{a}~"), ("_", b, f"~{b}")]],
+    "one sound on the other": [rule for a, b in pairs[::2] for rule in [(a, "t", f"{a}~"), ("ḥ", f"t{b}", f"ḥ~{b}")]],
+}
+for name, rules in shapes.items():
+    assert run(rules, verses, "-s", "0") == counts, name
+
+
+def pairs_in(division):
+    """Yields a free rule for each two words of a printed division, which makes their change."""
+    first, *fields = division.split()[1:]
+    change = "(_+_>_)"
+    for field in fields:
+        if field.startswith("("):
+            change = field
+            continue
+        lost_end, lost_start, written = change[1:-1].replace("_", "").replace(">", "+").split("+")
+        yield first, field, first.removesuffix(lost_end) + written + field.removeprefix(lost_start)
+        first, change = field, "(_+_>_)"
+
+
+# Favoring the pairs of each verse's first division makes its joins free, so it stays the first.
+before = run([], verses, "--best", "1")
+met = [rule for division in before[2::5] for rule in pairs_in(division)]
+assert len(set(met)) > 200_000
+after = run(met, verses, "--best", "1")
+assert after[1::5] == before[1::5] and after[2::5] == before[2::5]
+for division, cost in zip(after[2::5], after[3::5], strict=True):
+    assert cost.split()[1] == f"{len(list(pairs_in(division))) + 1},"
