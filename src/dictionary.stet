@@ -71,7 +71,7 @@ pub spec fn Exit.follows(self, kept: [u8], gates: Gates, changes: [Change]) -> B
     and gate.join == @join
     and changes.get(@join) is some(change)
     and @written_size == change.written.size
-    and gate.fits_previous(kept + change.lost_end.bytes, gates.joins)
+    and gate.fits_previous(kept + change.lost_end.bytes)
 }
 
 // Whether the page with this index has each join's exit at its rank, and they all follow `kept`.
@@ -153,7 +153,7 @@ fn part(lexicon: Lexicon, byte: u8, gates: Gates) -> Part? {
 }
 
 pub fn Dictionary.new(lexicon: Lexicon, joins: [Join]) -> Dictionary {
-  claim result.gates.joins == joins
+  claim identical(result.gates.joins, joins)
 
   gates = Gates(joins)
   var changes = joins.map(join => copy join.change)
@@ -182,7 +182,7 @@ pub fn Dictionary.new(lexicon: Lexicon, joins: [Join]) -> Dictionary {
   var lists = ExitLists { pages: bits.pages_for(changes.size) }
   for completions, _ in tags.lists { lists.add(completions, tails, gates, changes) }
 
-  kept_endings = lists.checked_endings(gates, joins, changes)
+  kept_endings = lists.checked_endings(gates, changes)
   if not promises.check(united, kept_endings) { panic("a word has the ending that its exits need") }
   Dictionary {
     entrances: entrances_of(gates, changes, united),
@@ -263,13 +263,7 @@ fn ExitLists.add(
 
 // Returns what a word has to end with for each tag's exits to fit it. Panics if an exit isn't where
 // the search will look for it.
-fn ExitLists.checked_endings(
-  self,
-  gates: Gates,
-  joins: [Join],
-  changes: [Change],
-) -> List<Promise> {
-  proved require gates.joins == joins
+fn ExitLists.checked_endings(self, gates: Gates, changes: [Change]) -> List<Promise> {
   claim @exit_pages.size == result.size * @pages and result.size == @exit_joins.size
   claim every tag in 0..result.size, page in 0..@pages {
     are_exits(@exit_pages[tag * @pages + page], page, @exits, result[tag].bytes, gates, changes)
@@ -279,7 +273,7 @@ fn ExitLists.checked_endings(
     every tag in 0..result.size { @exit_joins[tag] == @exit_pages[tag].joins }
   }
 
-  by_gate = kept_endings_of(gates, joins, changes)
+  by_gate = kept_endings_of(gates, changes)
   if @exit_pages.size != @exit_joins.size * @pages { panic("each tag has its pages") }
   var endings = List<Promise>()
   for tag, all_joins in @exit_joins {
@@ -361,21 +355,19 @@ fn check_page(
 spec fn are_kept_endings(by_gate: [List<u8>], gates: Gates, changes: [Change]) -> Bool {
   by_gate.size <= gates.list.size and every index, kept in by_gate {
     changes.get(gates.list[index].join) is some(change)
-      and gates.list[index].fits_previous(kept + change.lost_end.bytes, gates.joins)
+      and gates.list[index].fits_previous(kept + change.lost_end.bytes)
   }
 }
 
 // Returns the letters that a word has to keep at its end for each gate.
-fn kept_endings_of(gates: Gates, joins: [Join], changes: [Change]) -> List<List<u8>> {
-  proved require gates.joins == joins
+fn kept_endings_of(gates: Gates, changes: [Change]) -> List<List<u8>> {
   claim are_kept_endings(result, gates, changes)
 
   var by_gate = List<List<u8>>()
   for done, gate in gates.list {
     invariant by_gate.size == done and are_kept_endings(by_gate, gates, changes)
 
-    ending = gate.longest_ending(joins)
-    kept = ending.strip_suffix(changes[gate.join].lost_end)
+    kept = gate.ending.strip_suffix(changes[gate.join].lost_end)
       else panic("a join takes away part of its ending")
     by_gate.push(kept)
   }

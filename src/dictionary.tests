@@ -22,7 +22,8 @@ test "a state's exits are the joins that restore a word there" (seed: u32) {
         if drawn.words.has((copy form, copy name)) { categories.push(category) }
       }
 
-      fits = join == rules.size or not rules[join].contexts_after(form).is_empty()
+      fits =
+        join == rules.size or rules[join].contexts.any((ending, _) => form.bytes.ends_with(ending))
       if fits and not categories.is_empty() { expected.push((join, categories)) }
     }
 

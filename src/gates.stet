@@ -4,23 +4,29 @@
 // A word's ending is the longest of the rules' endings that it has, and likewise its beginning.
 // Those two numbers are all that any rule can tell about it.
 import ./automaton { Automaton, Draft, Listed, State }
-import ./bits
-import ./joins { Join }
+import ./joins { Context, Join }
 import ./promises { Promise }
 
-// A join, with those of its contexts that fit the word before it.
-pub data Gate { join: Int, contexts: List<Int> }
+// A join, with the longest of its rules' endings that the word before it has. The others that fit
+// that word are the ends of this one.
+pub data Gate { join: Int, ending: List<u8> }
 
 // The gate at both edges of the line. Its join is the one after the last real one.
 pub const edge = 0
 
+// Beginnings are numbered in sorted order, so those that start alike go from `first` up to `end`.
+data Span { first: u32, end: u32 }
+
+// The beginnings that can follow a gate: those of its own ending's rules, in order, and those that
+// can follow the gate for its join's next `shorter` ending.
+data Admitted { spans: List<Span>, shorter: u32? }
+
 pub type Gates {
   pub readonly list: List<Gate>,
-  pub readonly after: List<List<Int>>,  // the gates that can follow each ending, in order of join
+  pub readonly after: List<List<u32>>,  // the gates that can follow each ending, in order of join
   by_beginning: Automaton,
   by_reversed_ending: Automaton,
-  admitted: List<u64>,  // for each gate, the set of beginnings that can follow it
-  pages: Int,           // in each of those sets
+  admitted: List<Admitted>,  // for each gate
   beginnings: ProofOnly<List<Promise>>,
   pub readonly joins: ProofOnly<List<Join>>,
 }
@@ -28,54 +34,42 @@ pub type Gates {
     and @beginnings.get(0) is some(first)
     and first.bytes.is_empty()
   claim every index in 1..@beginnings.size { @beginnings[index].is_whole }
-  claim @beginnings.size <= 64 * @pages and @admitted.size == @list.size * @pages
   // A gate admits a beginning only if one of its rules does.
-  claim every gate in 0..@list.size, index in 0..@beginnings.size {
-    not bits.contains(@admitted, 64 * (gate * @pages) + index)
-      or @list[gate].fits_next(@beginnings[index].bytes, @joins)
-  }
+  claim @admitted.size == @list.size
+    and every index, own in @admitted { own.is_of(@list[index], @list, @beginnings, @joins) }
 
-// Whether all of the gate's contexts fit this word before it.
-pub spec fn Gate.fits_previous(self, form: [u8], joins: [Join]) -> Bool {
-  opaque
-  join = joins.get(@join) else return @join == joins.size
-  every index in @contexts {
-    join.contexts.get(index) is some(context) and form.ends_with(context.ending.bytes)
-  }
+spec fn Admitted.is_of(
+  self,
+  gate: Gate,
+  gates: [Gate],
+  beginnings: [Promise],
+  joins: [Join],
+) -> Bool {
+  (every span in @spans, index in span.first..span.end {
+    beginnings.get(index) is some(beginning) and gate.fits_next(beginning.bytes, joins)
+  }) and not (@shorter is some(other) and not gate.is_longer_than(other, gates))
 }
 
-// Whether one of the gate's contexts fits this word after it.
+spec fn Gate.is_longer_than(self, other: Int, gates: [Gate]) -> Bool {
+  gates.get(other) is some(gate) and gate.join == @join and @ending.ends_with(gate.ending)
+}
+
+// Whether this word before the gate has its ending.
+pub spec fn Gate.fits_previous(self, form: [u8]) -> Bool {
+  opaque
+  form.ends_with(@ending)
+}
+
+// Whether one of the rules that fit the gate's ending fits this word after it.
 pub spec fn Gate.fits_next(self, form: [u8], joins: [Join]) -> Bool {
   opaque
   join = joins.get(@join) else return @join == joins.size
-  any index in @contexts {
-    join.contexts.get(index) is some(context) and context.leads_to(form)
-  }
-}
-
-pub fn Gate.longest_ending(self, joins: [Join]) -> List<u8> {
-  claim @fits_previous(result, joins)
-
-  var longest = List<u8>()
-  if @join != joins.size {
-    contexts = joins[@join].contexts[..]
-    if @contexts.max_by(index => contexts[index].ending.size) is some(index) {
-      longest = contexts[index].ending.bytes
-    }
-
-    for index in @contexts {
-      if not longest.ends_with(contexts[index].ending) {
-        panic("a gate's contexts all fit one word")
-      }
-    }
-  }
-
-  longest
+  join.allows(@ending, form)
 }
 
 // Words that fit both sides of a gate fit one and the same rule.
 pub proof fn Gate.has_a_rule(self, first: [u8], second: [u8], joins: [Join]) {
-  require @fits_previous(first, joins), @fits_next(second, joins)
+  require @fits_previous(first), @fits_next(second, joins)
   claim if joins.get(@join) is some(join) {
     join.allows(first, second)
   } else {
@@ -84,50 +78,29 @@ pub proof fn Gate.has_a_rule(self, first: [u8], second: [u8], joins: [Join]) {
 }
 
 pub proof fn Gate.fits_longer(self, part: [u8], form: [u8], joins: [Join]) {
-  claim if @fits_previous(part, joins) and form.ends_with(part) { @fits_previous(form, joins) }
+  claim if @fits_previous(part) and form.ends_with(part) { @fits_previous(form) }
   claim if @fits_next(part, joins) and form.starts_with(part) { @fits_next(form, joins) }
 }
 
 pub fn Gates.new(joins: [Join]) -> Gates {
-  claim result.joins == joins
+  claim identical(result.joins, joins)
 
-  var joins_by_ending = Map<List<u8>, List<Int>>(), all_beginnings = Set<Text>.of([""])
-  joins_by_ending[[]] = []
+  var list: List<Gate> = [Gate { join: joins.size, ending: [] }]
+  var by_ending = Map<List<u8>, List<u32>>(), all_beginnings = Set<List<u8>>()
+  by_ending[[]] = [edge]
+  _ = all_beginnings.add([])
   for index, join in joins {
-    for context in join.contexts {
-      joins_by_ending.get_or_insert(context.ending.bytes.reversed(), []).push(index)
-      for beginning in context.beginnings { _ = all_beginnings.add(beginning.letters) }
+    for ending, context in join.contexts {
+      by_ending.get_or_insert(ending, []).push(u32(list.size))
+      list.push(Gate { join: index, ending })
+      for beginning, _ in context { _ = all_beginnings.add(beginning) }
     }
-  }
-
-  reversed_endings = joins_by_ending.keys().sorted()
-  var gates = Map<Gate, ()>(), after = List<List<Int>>()
-  gates[Gate { join: joins.size, contexts: [] }] = ()
-  for reversed in reversed_endings {
-    var fitting = List<Int>()
-    for size in 0..=reversed.size {
-      if joins_by_ending.get(reversed[..size]) is some(more) { fitting.extend(more) }
-    }
-
-    fitting.sort()
-    fitting.dedup()
-    ending = reversed.reversed().utf8_lossy()
-    var following = List<Int>()
-    for join in fitting {
-      gate = Gate { join, contexts: joins[join].contexts_after(ending) }
-      following.push(gates.position_or_insert(gate, ()))
-    }
-
-    following.push(edge)
-    after.push(following)
   }
 
   beginnings = all_beginnings.keys().sorted()
-  pages = bits.pages_for(beginnings.size)
-  list = gates.keys()
-  by_beginning = numbering(beginnings.map(beginning => beginning.bytes))
+  by_beginning = numbering(beginnings)
   promised = List.filled_by(beginnings.size, index => Promise {
-    bytes: beginnings[index].bytes,
+    bytes: beginnings[index],
     is_whole: index > 0,
   })
 
@@ -135,66 +108,101 @@ pub fn Gates.new(joins: [Join]) -> Gates {
     panic("a state's tag is the beginning that leads to it")
   }
 
+  spans = spans_of(promised)
+  reversed_endings = by_ending.map((ending, _) => ending.reversed()).sorted()
   Gates {
-    admitted: admitted_by_each(list, joins, beginnings),
+    admitted: List.filled_by(list.size, gate => admitted_by(gate, list, spans, promised, joins)),
+    after: reversed_endings.map(reversed => gates_after(reversed.reversed(), list, by_ending)),
     by_beginning,
     beginnings: proof_only(promised),
     joins: proof_only(joins),
-    by_reversed_ending: numbering(reversed_endings.map(reversed => reversed[..])),
+    by_reversed_ending: numbering(reversed_endings),
     list,
-    after,
-    pages,
   }
 }
 
-fn admitted_by_each(gates: [Gate], joins: [Join], beginnings: [Text]) -> List<u64> {
-  spec pages = bits.pages_for(beginnings.size)
-  claim result.size == gates.size * pages
-  claim every gate in 0..gates.size, index in 0..beginnings.size {
-    not bits.contains(result, 64 * (gate * pages) + index)
-      or gates[gate].fits_next(beginnings[index].bytes, joins)
+// Returns the gate of each join that fits a word with this ending. `by_ending` has each gate under
+// its own, in order of join.
+fn gates_after(ending: [u8], gates: [Gate], by_ending: Map<List<u8>, List<u32>>) -> List<u32> {
+  var fitting = List<u32>()
+  for start in 0..=ending.size {
+    if by_ending.get(ending[start..]) is some(more) { fitting.extend(more) }
   }
 
-  var admitted = List<u64>()
-  for done, next in gates {
-    invariant admitted.size == done * pages
-
-    admitted.append(admitted_by(next, joins, beginnings))
-  }
-
-  admitted
+  fitting.sort_by(gate => gates[gate].join)
+  fitting.dedup_by(gate => gates[gate].join)
+  fitting
 }
 
-fn admitted_by(gate: Gate, joins: [Join], beginnings: [Text]) -> List<u64> {
-  claim result.size == bits.pages_for(beginnings.size)
-    and admits_no_more(result, gate, joins, beginnings)
-
-  pages = bits.pages_for(beginnings.size)
-  if gate.join == joins.size { return List.filled(pages, u64.max_value()) }
-
-  var admitted = List<u64>.filled(pages, 0)
-  for context in gate.contexts {
-    for allowed in joins[gate.join].contexts[context].beginnings {
-      for index in beginnings.partition_point(other => other < allowed.letters)..beginnings.size {
-        if not beginnings[index].starts_with(allowed.letters) { break }
-
-        bits.add(edit admitted, index)
-      }
+spec fn are_spans(spans: Map<List<u8>, Span>, beginnings: [Promise]) -> Bool {
+  every start, span in spans {
+    every index in span.first..span.end {
+      beginnings.get(index) is some(beginning) and beginning.bytes.starts_with(start)
     }
   }
-
-  admitted
 }
 
-spec fn admits_no_more(admitted: [u64], gate: Gate, joins: [Join], beginnings: [Text]) -> Bool {
-  every index in 0..beginnings.size {
-    not bits.contains(admitted, index) or gate.fits_next(beginnings[index].bytes, joins)
+// Returns, for each beginning, those that start with it.
+fn spans_of(beginnings: [Promise]) -> Map<List<u8>, Span> {
+  claim are_spans(result, beginnings)
+
+  var spans = Map<List<u8>, Span>()
+  for first, start in beginnings {
+    var end = first
+    while end < beginnings.size and beginnings[end].bytes.starts_with(start.bytes) { end += 1 }
+    spans[start.bytes] = Span { first: u32(first), end: u32(end) }
   }
+
+  spans
+}
+
+fn admitted_by(
+  number: Int,
+  gates: [Gate],
+  spans: Map<List<u8>, Span>,
+  _beginnings: [Promise],
+  joins: [Join],
+) -> Admitted {
+  proved require are_spans(spans, _beginnings)
+  claim result.is_of(gates[number], gates, _beginnings, joins)
+
+  gate = gates[number]
+  if gate.join == joins.size { return Admitted { spans: [spans[[]]], shorter: none } }
+
+  // Two spans are apart, or else one is within the other.
+  contexts = joins[gate.join].contexts
+  var own = List<Span>()
+  for span in contexts[gate.ending]
+      .map((start, _) => copy spans[start])
+      .sorted_by(each => each.first) {
+    if span.first >= (own.last()?.end else 0) { own.push(span) }
+  }
+
+  Admitted { spans: own, shorter: shorter_gate(number, gates, contexts) }
+}
+
+// A join's gates are together, in the order of its contexts.
+fn shorter_gate(number: Int, gates: [Gate], contexts: Map<List<u8>, Context>) -> u32? {
+  claim if result is some(other) { gates[number].is_longer_than(other, gates) }
+
+  gate = gates[number]
+  first =
+    number - (contexts.position(gate.ending) else panic("a gate has one of its join's endings"))
+  for start in 1..=gate.ending.size {
+    other = first + (contexts.position(gate.ending[start..]) else continue)
+    if gates[other].join != gate.join or not gate.ending.ends_with(gates[other].ending) {
+      panic("a join's gates are in the order of its contexts")
+    }
+
+    return u32(other)
+  }
+
+  none
 }
 
 // A state's tag is the index of the key that ends there. The first key is empty, so 0 also does for
 // the states where none ends.
-fn numbering(keys: [[u8]]) -> Automaton {
+fn numbering(keys: [List<u8>]) -> Automaton {
   listed = List.filled_by(keys.size, index => Listed { form: keys[index], value: u32(index) })
   Automaton(Draft(listed), (value, _) => value else 0)
 }
@@ -262,7 +270,13 @@ pub inline fn Gates.admits(self, gate: Int, opening: Opening) -> Bool {
     @list.get(gate) is some(own) and own.fits_next(opening.read, @joins)
   }
 
-  page = @admitted[gate * @pages + bits.page_of(opening.beginning)]
+  var next = gate
+  loop {
+    invariant next == gate or (@list.get(gate) is some(own) and own.is_longer_than(next, @list))
 
-  (page & bits.bit_of(opening.beginning)) != 0
+    admitted = @admitted[next]
+    index = admitted.spans.partition_point(span => span.end <= opening.beginning)
+    if admitted.spans.get(index) is some(span) and span.first <= opening.beginning { return true }
+    next = admitted.shorter else return false
+  }
 }

@@ -3,7 +3,13 @@ import ./model
 
 test "two words can meet at a join just if one of its rules fits both" (seed: u32) {
   var rng = random.new(seed)
-  rules = joins.read(model.random_language(edit rng).joining_rules()).joins
+  drawn = if each(false, true) {
+    model.language_with_long_rules(edit rng)
+  } else {
+    model.random_language(edit rng)
+  }
+
+  rules = joins.read(drawn.joining_rules()).joins
   gates = Gates(rules)
   for _ in 0..20 {
     (first, second) = (model.random_line(edit rng), model.random_line(edit rng))
@@ -13,9 +19,9 @@ test "two words can meet at a join just if one of its rules fits both" (seed: u3
 
     var expected = List<Int>()
     for index, join in rules {
-      fits = join.contexts.any(context => {
-        first.ends_with(context.ending)
-          and context.beginnings.any(each => second.starts_with(each.letters))
+      fits = join.contexts.any((ending, context) => {
+        first.bytes.ends_with(ending)
+          and context.any((beginning, _) => second.bytes.starts_with(beginning))
       })
 
       if fits { expected.push(index) }
@@ -25,7 +31,7 @@ test "two words can meet at a join just if one of its rules fits both" (seed: u3
   }
 }
 
-test "a rule about a beginning fits every longer one, on any page of the set" {
+test "a rule about a beginning fits every longer one, among many" {
   text = List.filled_by(150, n => "m + a{n} -> ma{n}").join("\n")
   gates = Gates(joins.read("{text}\nt + a1 -> da1").joins)
   gate = gates.after[gates.ending_of("tat")][0]

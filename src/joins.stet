@@ -19,14 +19,33 @@ data Rule {
 // stands in their place. Letters that a rule names and leaves alone are no part of its change.
 pub data Change { lost_end: Text, lost_start: Text, written: Text }
 
-// A word with this ending may stand before a word with any of these beginnings.
-pub data Context { ending: Text, beginnings: List<Beginning> }
-
-pub data Beginning { letters: Text, cost: Cost = 0 }
+// The beginnings that may follow an ending, with their costs.
+pub type Context = Map<List<u8>, Cost>
 
 // All the rules that make one change. They're kept together so that a boundary which several of
-// them allow is proposed only once.
-pub data Join { change: Change, contexts: List<Context> }
+// them allow is proposed only once. There may be one for each of many pairs of words.
+pub type Join {
+  pub readonly change: Change,
+  pub readonly contexts: Map<List<u8>, Context>,  // by ending
+  longest_ending: Int,
+  longest_beginning: Int,
+}
+  claim every ending, context in @contexts {
+    ending.size <= @longest_ending
+      and every beginning, _ in context { beginning.size <= @longest_beginning }
+  }
+
+fn Join.new(take change: Change, take contexts: Map<List<u8>, Context>) -> Join {
+  claim result.change == old change and identical(result.contexts, old contexts)
+
+  var longest_ending = 0, longest_beginning = 0
+  for ending, context in contexts {
+    longest_ending = max(longest_ending, ending.size)
+    for beginning, _ in context { longest_beginning = max(longest_beginning, beginning.size) }
+  }
+
+  Join { change, contexts, longest_ending, longest_beginning }
+}
 
 pub data Joining { joins: List<Join>, warnings: List<Warning> }
 
@@ -84,37 +103,27 @@ fn stray_marks(line_number: Int, spelled: [Text], absent: AsciiSet) -> List<Warn
   warnings
 }
 
-// Returns the indexes of the contexts in which this word may come first.
-pub fn Join.contexts_after(self, form: Str) -> List<Int> {
-  claim every index: Int {
-    result.has(index) == (0 <= index < @contexts.size and form.ends_with(@contexts[index].ending))
-  }
-
-  var fitting = List<Int>()
-  for index, context in @contexts {
-    if form.ends_with(context.ending) { fitting.push(index) }
-  }
-
-  fitting
-}
-
 // Whether one of the join's rules lets these two words meet.
 pub spec fn Join.allows(self, first: [u8], second: [u8]) -> Bool {
-  any context in @contexts {
-    first.ends_with(context.ending.bytes) and context.leads_to(second)
+  any ending, context in @contexts {
+    first.ends_with(ending) and any beginning, _ in context { second.starts_with(beginning) }
   }
-}
-
-pub spec fn Context.leads_to(self, form: [u8]) -> Bool {
-  any beginning in @beginnings { form.starts_with(beginning.letters.bytes) }
 }
 
 // Whether one of the join's rules lets these two words meet at this cost.
 spec fn Join.offers(self, cost: Int, first: [u8], second: [u8]) -> Bool {
-  any context in @contexts, beginning in context.beginnings {
-    first.ends_with(context.ending.bytes)
-      and second.starts_with(beginning.letters.bytes)
-      and beginning.cost == cost
+  any ending, context in @contexts {
+    first.ends_with(ending)
+      and any beginning, own in context { second.starts_with(beginning) and own == cost }
+  }
+}
+
+// Whether no beginning of `form` that has fewer than `size` bytes is cheaper than `least`.
+spec fn is_least(least: Cost?, context: Context, form: [u8], size: Int) -> Bool {
+  every beginning, cost in context {
+    if beginning.size < size and form.starts_with(beginning) {
+      least is some(found) and found <= cost
+    }
   }
 }
 
@@ -128,11 +137,21 @@ pub fn Join.cost_between(self, first: [u8], second: [u8]) -> Cost? {
   claim if result is some(found) { @offers(found, first, second) }
 
   var least: Cost? = none
-  for context in @contexts {
-    if not first.ends_with(context.ending) { continue }
-    for beginning in context.beginnings {
-      if least is some(known) and known <= beginning.cost { continue }
-      if second.starts_with(beginning.letters) { least = beginning.cost }
+  for size in 0..min(first.size, @longest_ending) + 1 {
+    invariant every ending, known in @contexts {
+      ending.size >= size
+        or not first.ends_with(ending)
+        or is_least(least, known, second, second.size + 1)
+    }
+
+    context = @contexts.get(first[first.size - size..]) else continue
+    spec before = least
+    for end in 0..min(second.size, @longest_beginning) + 1 {
+      invariant is_least(least, context, second, end)
+      invariant if before is some(had) { least is some(found) and found <= had }
+
+      cost = context.get(second[..end]) else continue
+      least = min(least else cost, cost)
     }
   }
 
@@ -169,9 +188,9 @@ spec fn Rule.makes(self, change: Change) -> Bool {
         + @beginning.bytes[change.lost_start.size..]
 }
 
-spec fn is_given(change: Change, ending: Str, beginning: Str, rules: [Rule]) -> Bool {
+spec fn is_given(change: Change, ending: [u8], beginning: [u8], rules: [Rule]) -> Bool {
   any rule in rules {
-    rule.ending == ending and rule.beginning == beginning and rule.makes(change)
+    rule.ending.bytes == ending and rule.beginning.bytes == beginning and rule.makes(change)
   }
 }
 
@@ -208,32 +227,31 @@ fn Rule.change(self) -> Change {
 
 fn group_by_change(rules: [Rule]) -> List<Join> {
   // Grouping makes up no rule.
-  claim every join in result, context in join.contexts, beginning in context.beginnings {
-    is_given(join.change, context.ending, beginning.letters, rules)
+  claim every join in result {
+    every ending, context in join.contexts {
+      every beginning, _ in context { is_given(join.change, ending, beginning, rules) }
+    }
   }
 
-  var groups = Map<Change, Map<Text, Map<Text, Cost>>>()
+  var groups = Map<Change, Map<List<u8>, Context>>()
   for rule in rules {
-    invariant every change: Change, ending: Text, beginning: Text {
+    invariant every change: Change, ending: List<u8>, beginning: List<u8> {
       if groups.get(change) is some(known)
-          and known.get(ending) is some(beginnings)
-          and beginnings.has(beginning) {
+          and known.get(ending) is some(context)
+          and context.has(beginning) {
         is_given(change, ending, beginning, rules)
       }
     }
 
-    edit contexts = groups.get_or_insert(rule.change(), Map())
-    edit least = contexts.get_or_insert(rule.ending, Map()).get_or_insert(rule.beginning, rule.cost)
+    edit context =
+      groups.get_or_insert(rule.change(), Map()).get_or_insert(rule.ending.bytes, Map())
+    edit least = context.get_or_insert(rule.beginning.bytes, rule.cost)
     least = min(least, rule.cost)
   }
 
-  groups.map((change, contexts) => Join {
-    change,
-    contexts: contexts.map((ending, beginnings) => Context {
-      ending,
-      beginnings: beginnings.map((spelled, cost) => Beginning { letters: spelled, cost }),
-    }),
-  })
+  var grouped = List<Join>()
+  for (change, contexts) in take groups.into_list() { grouped.push(Join(change, contexts)) }
+  grouped
 }
 
 // A mistake whose line isn't known yet.

@@ -26,18 +26,12 @@ test change_of {
 }
 
 test "rules that make the same change are one join" {
-  expect read("m + k -> mk\nt + k -> tk\nm + p -> mp\nm + k -> mk").joins == [
-    Join {
-      change: Change { lost_end: "", lost_start: "", written: "" },
-      contexts: [
-        Context {
-          ending: "m",
-          beginnings: [Beginning { letters: "k" }, Beginning { letters: "p" }],
-        },
-        Context { ending: "t", beginnings: [Beginning { letters: "k" }] },
-      ],
-    },
-  ]
+  [join] =
+    read("m + k -> mk\nt + k -> tk\nm + p -> mp\nm + k -> mk").joins else panic("not one join")
+  expect join.change == Change { lost_end: "", lost_start: "", written: "" }
+  expect join.contexts.keys() == [['m'], ['t']]
+  expect join.contexts.values().map(context => context.into_list())
+    == [[(['k'], 0), (['p'], 0)], [(['k'], 0)]]
 }
 
 test "a rule with classes is short for a rule for each choice of sounds" {
@@ -79,15 +73,14 @@ fn draw_letters(at_least: Int) -> Text {
 }
 
 // Lists each rule's ending and beginning, and what's written for the two.
-fn rewritings(rules: Str) -> Set<(Text, Text, Text)> {
-  var found = Set<(Text, Text, Text)>()
+fn rewritings(rules: Str) -> Set<(List<u8>, List<u8>, List<u8>)> {
+  var found = Set<(List<u8>, List<u8>, List<u8>)>()
   for join in read(rules).joins {
-    for context in join.contexts {
-      for beginning in context.beginnings {
-        kept_end = context.ending.trim_suffix(join.change.lost_end)
-        kept_start = beginning.letters.trim_prefix(join.change.lost_start)
-        written = kept_end + join.change.written + kept_start
-        _ = found.add((context.ending, beginning.letters, written))
+    for ending, context in join.contexts {
+      for beginning, _ in context {
+        kept_end = ending[..ending.size - join.change.lost_end.size]
+        kept_start = beginning[join.change.lost_start.size..]
+        _ = found.add((ending, beginning, concat([kept_end, join.change.written, kept_start])))
       }
     }
   }

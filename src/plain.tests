@@ -36,7 +36,7 @@ pub fn read(word_list: Str, joining_rules: Str, grammar_rules: Str) -> Language 
 data Arc { form: Text, join: Int?, to: Int }
 
 // A join writes `line[start..end]`, and `contexts` are those that fit the word before it.
-data Boundary { start: Int, end: Int, join: Int? = none, contexts: List<Int> = [] }
+data Boundary { start: Int, end: Int, join: Int? = none, contexts: List<List<u8>> = [] }
 
 fn Language.words_from(self, line: [u8], from: Boundary) -> List<(Text, Boundary)> {
   lost_start = if from.join is some(join) { @joins[join].change.lost_start[..] } else { "" }
@@ -46,7 +46,7 @@ fn Language.words_from(self, line: [u8], from: Boundary) -> List<(Text, Boundary
     for index, join in @joins {
       if not line[at..].starts_with(join.change.written) { continue }
       form = lost_start + kept + join.change.lost_end
-      contexts = join.contexts_after(form)
+      contexts = join.contexts.keys().filter(ending => form.bytes.ends_with(ending))
       end = at + join.change.written.size
       if not contexts.is_empty() {
         found.push((form, Boundary { start: at, end, join: index, contexts }))
@@ -64,7 +64,7 @@ fn Language.words_from(self, line: [u8], from: Boundary) -> List<(Text, Boundary
 fn Language.admits(self, from: Boundary, form: Str) -> Bool {
   join = from.join else return true
   from.contexts.any(context => {
-    @joins[join].contexts[context].beginnings.any(beginning => form.starts_with(beginning.letters))
+    @joins[join].contexts[context].any((beginning, _) => form.bytes.starts_with(beginning))
   })
 }
 

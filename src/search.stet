@@ -94,7 +94,7 @@ pub spec fn stands(
   opaque
   form = spelling(line, dictionary, before.join, start, end, after.join)
   before.fits_next(form, dictionary.gates.joins)
-    and after.fits_previous(form, dictionary.gates.joins)
+    and after.fits_previous(form)
     and is_written(line, end, dictionary.changes, after.join)
 }
 

@@ -104,14 +104,13 @@ pub fn Sites.promising(dictionary: Dictionary, joins: [Join]) -> Sites {
   var sites = Sites.none(dictionary)
   for index, join in joins {
     (lost_start, written) = (join.change.lost_start.bytes, join.change.written.bytes)
-    beginnings =
-      Set.of(join.contexts.flat_map(context => context.beginnings.map(each => copy each.letters)))
+    var beginnings = Set<List<u8>>()
+    for _, context in join.contexts { beginnings.extend(context.keys()) }
     for beginning in beginnings {
       for size in lost_start.size..=beginning.size {
-        state =
-          dictionary.automaton.follow(dictionary.automaton.root, beginning.bytes[..size]) else break
-        shown = concat([written, beginning.bytes[lost_start.size..size]])
-        if size == beginning.size {
+        state = dictionary.automaton.follow(dictionary.automaton.root, beginning[..size]) else break
+        shown = concat([written, beginning[lost_start.size..size]])
+        if size == beginning.size or shown.size >= depth {
           sites.allow(index, shown)
           break
         }
@@ -119,7 +118,7 @@ pub fn Sites.promising(dictionary: Dictionary, joins: [Join]) -> Sites {
         // A short word can lose the rest of its beginning to the join after it.
         for exit in dictionary.exits_from(state) {
           next = dictionary.changes[exit.join]
-          if next.lost_end.bytes.starts_with(beginning.bytes[size..]) {
+          if next.lost_end.bytes.starts_with(beginning[size..]) {
             sites.allow(index, concat([shown, next.written]))
           }
         }
