@@ -195,12 +195,16 @@ bench/corpus.py writes a corpus with 200,000 forms, 300 joining rules and 50 gra
 | 1,000 such words | 17 s | 6 s | 58 MB |
 | The 20,000 verses with `--best 3` | 4.7 s | 1.4 s | 55 MB |
 | The chapter with `--best 3` | 1.3 s | 1 s | 280 MB |
+| One verse, with 200,000 more rules for pairs of words | | 1.2 s | 190 MB |
+| The 20,000 verses with those and `--best 3` | | 3.4 s | 200 MB |
 
 With a space at most of its joins, the corpus takes about as long with `--spaces` as it does unspaced.
 
 A word list whose forms share few endings is slower to read: 300,000 random ones take 0.6 s. A
-joining rule that keeps thousands of letters adds seconds to that. A long line's counts grow with it,
-so its memory grows faster than its length: 100,000 clauses with two readings each take 650 MB.
+joining rule that keeps thousands of letters adds seconds to that. Rules that replace all of their
+first word, each with a result of its own, are tried at every boundary: with 200,000 of them the
+verses take a minute. A long line's counts grow with it, so its memory grows faster than its length:
+100,000 clauses with two readings each take 650 MB.
 
 Each division that `--best` shows can take another pass over its line's chart. `--best 1000` on the
 chapter prints over a gigabyte, in 18 s without costs and 150 s with random ones.

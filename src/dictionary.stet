@@ -15,7 +15,7 @@ import ./promises { Promise }
 pub data Exit { categories: u32, join: u32, gate: u32, written_size: u32 }
 
 // A page of a state's set of joins. Their exits are in order from `first` on.
-pub data Exits { joins: u64, first: u32 }
+pub data Exits { joins: u64, first: u32, index: u32 }
 
 // What a walk from a gate needs to know. `state` spells the start that the join takes away, and is
 // none if no word begins so.
@@ -28,8 +28,9 @@ pub type Dictionary {
   pub readonly entrances: List<Entrance>,  // for each gate
   pub readonly automaton: Automaton,
   pub readonly longest_word: Int,
-  pub readonly pages: Int,               // in a set of joins
-  pub readonly exit_pages: List<Exits>,  // for each tag, that many
+  pub readonly pages: Int,  // in a set of joins
+  pub readonly exit_pages: List<Exits>,  // for each tag, its first and any others that have joins
+  pub readonly first_pages: List<u32>,  // where each tag's begin, and then where the last one's end
   pub readonly exits: List<Exit>,
   pub readonly exit_joins: List<u64>,  // for each tag, its joins with all pages in one
   pub readonly kept_endings: ProofOnly<List<Promise>>,  // for each tag, what its words end with
@@ -41,14 +42,14 @@ pub type Dictionary {
   // Whatever letters lead to a state, each of its exits has a gate whose rules fit that word's end.
   claim promises.are_kept(@automaton, @kept_endings)
   claim @pages >= 1
-    and @exit_pages.size == @kept_endings.size * @pages
+    and @first_pages.size == @kept_endings.size + 1
     and @exit_joins.size == @kept_endings.size
-  claim every tag in 0..@kept_endings.size, page in 0..@pages {
-    @exit_pages.get(tag * @pages + page) is some(own)
-      and are_exits(own, page, @exits, @kept_endings[tag].bytes, @gates, @changes)
+  claim every tag in 0..@kept_endings.size, place in @first_pages[tag]..@first_pages[tag + 1] {
+    @exit_pages.get(place) is some(own)
+      and are_exits(own, @exits, @kept_endings[tag].bytes, @gates, @changes)
   }
   claim if @pages == 1 {
-    every tag in 0..@kept_endings.size { @exit_joins[tag] == @exit_pages[tag].joins }
+    every tag in 0..@kept_endings.size { is_only_page(tag, @exit_pages, @first_pages, @exit_joins) }
   }
 
 pub spec fn Entrance.is_of(
@@ -74,10 +75,20 @@ pub spec fn Exit.follows(self, kept: [u8], gates: Gates, changes: [Change]) -> B
     and gate.fits_previous(kept + change.lost_end.bytes)
 }
 
-// Whether the page with this index has each join's exit at its rank, and they all follow `kept`.
+// Whether a tag has just one page, at its own number.
+spec fn is_only_page(tag: Int, pages: [Exits], first_pages: [u32], exit_joins: [u64]) -> Bool {
+  first_pages.get(tag) is some(first)
+    and first_pages.get(tag + 1) is some(end)
+    and first == tag
+    and end == tag + 1
+    and pages.get(tag) is some(own)
+    and own.index == 0
+    and exit_joins.get(tag) == own.joins
+}
+
+// Whether the page has each join's exit at its rank, and they all follow `kept`.
 pub spec fn are_exits(
   page: Exits,
-  index: Int,
   exits: [Exit],
   kept: [u8],
   gates: Gates,
@@ -86,7 +97,7 @@ pub spec fn are_exits(
   every k in 0..64 {
     not has_bit(page.joins, k)
       or (exits.get(page.first + bits.rank(page.joins, bits.bit_of(k))) is some(exit)
-        and exit.join == 64 * index + k
+        and exit.join == 64 * page.index + k
         and exit.follows(kept, gates, changes))
   }
 }
@@ -193,6 +204,7 @@ pub fn Dictionary.new(lexicon: Lexicon, joins: [Join]) -> Dictionary {
     longest_word,
     pages: lists.pages,
     exit_pages: lists.exit_pages,
+    first_pages: lists.first_pages,
     exits: lists.exits,
     exit_joins: lists.exit_joins,
     kept_endings: proof_only(kept_endings),
@@ -220,6 +232,7 @@ fn entrances_of(gates: Gates, changes: [Change], words: Automaton) -> List<Entra
 type ExitLists {
   pages: Int,
   exit_pages: List<Exits> = [],
+  first_pages: List<u32> = [0],
   exits: List<Exit> = [],
   exit_joins: List<u64> = [],
 }
@@ -232,7 +245,7 @@ fn ExitLists.add(
   gates: Gates,
   changes: [Change],
 ) {
-  var found = List<Exit>(), joins = List<u64>.filled(@pages, 0)
+  var found = List<Exit>()
   for completion in completions {
     kind = completion.kind
     for gate in gates.after[kind.ending] {
@@ -244,67 +257,69 @@ fn ExitLists.add(
         gate: u32(gate),
         written_size: u32(changes[join].written.size),
       })
-
-      bits.add(edit joins, join)
     }
   }
 
-  var first = @exits.size, all: u64 = 0
-  for page in joins {
-    all |= page
-    @exit_pages.push(Exits { joins: page, first: u32(first) })
-    first += page.count_ones()
+  var page = Exits { joins: 0, first: u32(@exits.size), index: 0 }, all: u64 = 0
+  found.sort_by(exit => exit.join)
+  for exit in found {
+    if bits.page_of(exit.join) != page.index {
+      @exit_pages.push(page)
+      page = Exits { joins: 0, first: u32(@exits.size), index: u32(bits.page_of(exit.join)) }
+    }
+
+    page.joins |= bits.bit_of(exit.join)
+    all |= bits.bit_of(exit.join)
+    @exits.push(exit)
   }
 
+  @exit_pages.push(page)
+  @first_pages.push(u32(@exit_pages.size))
   @exit_joins.push(all)
-  found.sort_by(exit => exit.join)
-  @exits.append(found)
 }
 
 // Returns what a word has to end with for each tag's exits to fit it. Panics if an exit isn't where
 // the search will look for it.
 fn ExitLists.checked_endings(self, gates: Gates, changes: [Change]) -> List<Promise> {
-  claim @exit_pages.size == result.size * @pages and result.size == @exit_joins.size
-  claim every tag in 0..result.size, page in 0..@pages {
-    are_exits(@exit_pages[tag * @pages + page], page, @exits, result[tag].bytes, gates, changes)
+  claim @first_pages.size == result.size + 1 and result.size == @exit_joins.size
+  claim every tag in 0..result.size, place in @first_pages[tag]..@first_pages[tag + 1] {
+    @exit_pages.get(place) is some(own)
+      and are_exits(own, @exits, result[tag].bytes, gates, changes)
   }
 
   claim if @pages == 1 {
-    every tag in 0..result.size { @exit_joins[tag] == @exit_pages[tag].joins }
+    every tag in 0..result.size { is_only_page(tag, @exit_pages, @first_pages, @exit_joins) }
   }
 
   by_gate = kept_endings_of(gates, changes)
-  if @exit_pages.size != @exit_joins.size * @pages { panic("each tag has its pages") }
+  if @first_pages.size != @exit_joins.size + 1 { panic("each tag has its pages") }
   var endings = List<Promise>()
   for tag, all_joins in @exit_joins {
     invariant endings.size == tag
-    invariant every earlier in 0..tag, page in 0..@pages {
-      are_exits(
-        @exit_pages[earlier * @pages + page],
-        page,
-        @exits,
-        endings[earlier].bytes,
-        gates,
-        changes,
-      )
+    invariant every earlier in 0..tag, place in @first_pages[earlier]..@first_pages[earlier + 1] {
+      @exit_pages.get(place) is some(page)
+        and are_exits(page, @exits, endings[earlier].bytes, gates, changes)
     }
 
-    pages = @exit_pages.chunk(tag, @pages)
-    last = pages[@pages - 1]
-    own = @exits[pages[0].first..last.first + last.joins.count_ones()]
+    (first, end) = (@first_pages[tag], @first_pages[tag + 1])
+    own = exits_on(@exit_pages[first..end], @exits)
     ending = if own.max_by(exit => by_gate[exit.gate].size) is some(exit) {
       copy by_gate[exit.gate]
     } else {
       []
     }
 
-    if @pages == 1 and all_joins != last.joins { panic("a tag's joins are those on its page") }
-    for page in 0..@pages {
-      invariant every earlier in 0..page {
-        are_exits(@exit_pages[tag * @pages + earlier], earlier, @exits, ending, gates, changes)
+    is_alone = first == tag and end == tag + 1 and @exit_pages[tag].index == 0
+    if @pages == 1 and not (is_alone and all_joins == @exit_pages[tag].joins) {
+      panic("a tag's joins are those on its page")
+    }
+
+    for place in first..end {
+      invariant every earlier in first..place {
+        are_exits(@exit_pages[earlier], @exits, ending, gates, changes)
       }
 
-      check_page(@exit_pages[tag * @pages + page], page, @exits, ending, by_gate, gates, changes)
+      check_page(@exit_pages[place], @exits, ending, by_gate, gates, changes)
     }
 
     endings.push(Promise { bytes: ending })
@@ -315,7 +330,6 @@ fn ExitLists.checked_endings(self, gates: Gates, changes: [Change]) -> List<Prom
 
 fn check_page(
   page: Exits,
-  index: Int,
   exits: [Exit],
   kept: [u8],
   by_gate: [List<u8>],
@@ -323,7 +337,7 @@ fn check_page(
   changes: [Change],
 ) {
   proved require are_kept_endings(by_gate, gates, changes)
-  claim are_exits(page, index, exits, kept, gates, changes)
+  claim are_exits(page, exits, kept, gates, changes)
 
   var rest = page.joins
   while rest != 0 {
@@ -331,13 +345,13 @@ fn check_page(
       not has_bit(page.joins, k)
         or has_bit(rest, k)
         or (exits.get(page.first + bits.rank(page.joins, bits.bit_of(k))) is some(exit)
-          and exit.join == 64 * index + k
+          and exit.join == 64 * page.index + k
           and exit.follows(kept, gates, changes))
     }
 
     proof bits.lowest_bit(rest)
     exit = exits[page.first + bits.rank(page.joins, bits.lowest(rest))]
-    is_right = exit.join == 64 * index + rest.trailing_zeros()
+    is_right = exit.join == 64 * page.index + rest.trailing_zeros()
       and exit.join == gates.list[exit.gate].join
       and exit.written_size == changes[exit.join].written.size
       and kept.ends_with(by_gate[exit.gate])
@@ -377,7 +391,18 @@ fn kept_endings_of(gates: Gates, changes: [Change]) -> List<List<u8>> {
 
 // Returns the state's exits in order of join.
 pub fn Dictionary.exits_from(self, state: State) -> [Exit] {
-  pages = @exit_pages.chunk(state.tag, @pages)
-  last = pages[@pages - 1]
-  @exits[pages[0].first..last.first + last.joins.count_ones()]
+  exits_on(@exit_pages[@first_pages[state.tag]..@first_pages[state.tag + 1]], @exits)
+}
+
+fn exits_on(pages: [Exits], exits: [Exit]) -> [Exit] {
+  last = pages[pages.size - 1]
+  exits[pages[0].first..last.first + last.joins.count_ones()]
+}
+
+// Whether one of this tag's pages is at `place`, and has this index.
+pub spec fn Dictionary.has_page(self, tag: Int, index: Int, place: Int) -> Bool {
+  0 <= tag < @kept_endings.size
+    and @first_pages[tag] <= place < @first_pages[tag + 1]
+    and @exit_pages.get(place) is some(page)
+    and page.index == index
 }

@@ -221,3 +221,18 @@ test "rules with classes give the model's divisions, with spaces or without" {
 
   expect changed > 20
 }
+
+test "the paths are the model's when its joins are scattered among many pages of others" (
+  seed: u32,
+) {
+  set_time_limit(120s)
+  (language, line) = model.random_case(seed)
+  var rules = ""
+  for index, rule in language.joining_rules().lines() {
+    for n in 0..seed % 200 { rules.add("{["a", "q"][index % 2]} + a -> {index}.{n}\n") }
+    rules.add("{rule}\n")
+  }
+
+  (found, expected) = (divisions(language.word_list(), rules, line), language.divisions(line))
+  expect found.size == expected.size and Set.of(found) == expected
+}

@@ -199,11 +199,19 @@ pub simd fn Search.explore(
   close_gaps(edit @found[..@boundary_count], @owners)
 }
 
+// With more pages of joins than this, putting them all in one takes longer than it saves.
+const most_hinted_pages = 8
+
 inline fn find_sites(edit joins_at: List<u64>, line: [u8], dictionary: Dictionary, allowed: Sites) {
   proved require is_padded(line) and allowed.changes == dictionary.changes
   claim are_sites(joins_at, line, dictionary)
 
   joins_at.clear()
+  if dictionary.pages > most_hinted_pages {
+    joins_at.grow_by(line.size - margin + 1, u64.max_value())
+    return
+  }
+
   joins_at.grow_by(line.size - margin + 1, 0)
   for page in 0..dictionary.pages {
     for at in 0..joins_at.size {
@@ -345,8 +353,8 @@ simd fn Search.add_with_care(
   proved require @is_adding(stop, line, dictionary)
   claim @is_adding(stop, line, dictionary) and @goes_on_from(old self)
 
-  for page in 0..dictionary.pages {
-    place = stop.tag * dictionary.pages + page
+  for place in dictionary.first_pages[stop.tag]..dictionary.first_pages[stop.tag + 1] {
+    page = dictionary.exit_pages[place].index
     joins = right_joins(stop, @found[stop.from], page, place, line, dictionary, allowed)
     @add_words(stop, joins, page, place, line, dictionary)
   }
@@ -364,7 +372,7 @@ inline fn right_joins(
 ) -> u64 {
   proved require is_padded(line) and allowed.changes == dictionary.changes
   proved require is_stop(stop, from.gate, from.end, line, dictionary) and from.start <= from.end
-  proved require 0 <= page < dictionary.pages and place == stop.tag * dictionary.pages + page
+  proved require dictionary.has_page(stop.tag, page, place)
   claim can_all_end(result, page, place, from, stop.at, line, dictionary)
 
   (exits, shown) = (dictionary.exit_pages[place].joins, allowed.at(line, stop.at, page))
@@ -375,7 +383,7 @@ inline fn right_joins(
       or has_bit(doubtful, k)
       or can_end(from.gate, from.start, from.end, stop.at, 64 * page + k, line, dictionary)
   } by {
-    sure_join_can_end(stop, from, page, k, line, dictionary, allowed)
+    sure_join_can_end(stop, from, page, place, k, line, dictionary, allowed)
   }
 
   while doubtful != 0 {
@@ -434,7 +442,7 @@ inline fn Search.add_words(
   dictionary: Dictionary,
 ) {
   proved require @is_adding(stop, _line, dictionary)
-  proved require 0 <= _page < dictionary.pages and place == stop.tag * dictionary.pages + _page
+  proved require dictionary.has_page(stop.tag, _page, place)
   proved require can_all_end(joins, _page, place, @found[stop.from], stop.at, _line, dictionary)
   claim @is_adding(stop, _line, dictionary) and @goes_on_from(old self)
 
@@ -448,7 +456,7 @@ inline fn Search.add_words(
 
     proof bits.lowest_bit(rest)
     exit = exits[page.first + bits.rank(page.joins, bits.lowest(rest))]
-    proof exit_stands(stop, from, _page, rest.trailing_zeros(), exit, _line, dictionary)
+    proof exit_stands(stop, from, _page, place, rest.trailing_zeros(), exit, _line, dictionary)
     @add_arc(stop, exit, proof_only(_line), dictionary)
     rest = bits.without_lowest(rest)
   }

@@ -31,6 +31,7 @@ assert run([(a, b, a + b) for a, b in pairs], verses[:1])[1] == "  7602 readings
 counts = run([], verses, "-s", "0")
 shapes = {
     "pairs": [(a, b, f"{a}~{b}") for a, b in pairs],
+    "a change for each pair": [(a, b, f"{a}~{n}{b}") for n, (a, b) in enumerate(pairs)],
     "many words on one side": [rule for a, b in pairs[::2] for rule in [(a, "_", f"{a}~"), ("_", b, f"~{b}")]],
     "one sound on the other": [rule for a, b in pairs[::2] for rule in [(a, "t", f"{a}~"), ("ḥ", f"t{b}", f"ḥ~{b}")]],
 }

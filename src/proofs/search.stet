@@ -165,17 +165,21 @@ proof fn sure_join_can_end(
   stop: Stop,
   from: Boundary,
   page: Int,
+  place: Int,
   k: Int,
   line: [u8],
   words: Dictionary,
   allowed: Sites,
 ) {
-  require is_padded(line), allowed.changes == words.changes, 0 <= page < words.pages, 0 <= k < 64
+  require is_padded(line),
+    allowed.changes == words.changes,
+    words.has_page(stop.tag, page, place),
+    0 <= k < 64
   require is_stop(stop, from.gate, from.end, line, words), from.start <= from.end
 
   spec join = 64 * page + k
   claim if not stop.is_short
-      and words.exit_pages.get(stop.tag * words.pages + page) is some(exits)
+      and words.exit_pages.get(place) is some(exits)
       and has_bit(exits.joins, k)
       and shows(line, stop.at, words.changes, join)
       and not bits.contains(allowed.unsure, join) {
@@ -206,7 +210,7 @@ proof fn plain_stop_can_end(
   prove every k in 0..64 {
     not has_bit(stop.joins, k) or can_end(from.gate, from.start, from.end, stop.at, k, line, words)
   } by {
-    sure_join_can_end(stop, from, 0, k, line, words, allowed)
+    sure_join_can_end(stop, from, 0, stop.tag, k, line, words, allowed)
   }
 }
 
@@ -215,13 +219,14 @@ proof fn exit_stands(
   stop: Stop,
   from: Boundary,
   page: Int,
+  place: Int,
   k: Int,
   exit: Exit,
   line: [u8],
   words: Dictionary,
 ) {
-  require is_stop(stop, from.gate, from.end, line, words), 0 <= page < words.pages
-  require words.exit_pages.get(stop.tag * words.pages + page) is some(exits)
+  require is_stop(stop, from.gate, from.end, line, words), words.has_page(stop.tag, page, place)
+  require words.exit_pages.get(place) is some(exits)
     and has_bit(exits.joins, k)
     and words.exits.get(exits.first + bits.rank(exits.joins, bits.bit_of(k))) == exit
   require can_end(from.gate, from.start, from.end, stop.at, 64 * page + k, line, words)
