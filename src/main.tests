@@ -910,3 +910,32 @@ test "a rule with a class and the same one written out can make two changes" wit
       """
   })
 }
+
+// Returns the warnings for a word and a rule that lose one of the two readings of `śvetodhāvati`.
+fn warnings_with(word: Str, rule: Str) -> Text {
+  write_language(
+    "śvā Nom\nśvetaḥ Nom\n{word} Adverb\ndhāvati Verb\n",
+    "aḥ + d -> od\n{rule}\n",
+    "S -> Nom Verb | Nom Adverb Verb\n",
+  )
+  done = run_command(files, input: "śvetodhāvati\n")
+  expect done.exit_code == 0
+  expect done.stdout == """
+    line 1: śvetodhāvati
+      1 reading
+      1. śvetaḥ (aḥ+_>o) dhāvati
+         [S [Nom śvetaḥ] [Verb dhāvati]]
+
+    """
+  done.stderr
+}
+
+test "a word or a result that ends in a comma or like a cost gets a warning" with scenarios {
+  with_samples(() => {
+    slip = each(",", "[2]")
+    expect warnings_with("itaḥ", "ā + i -> e{slip}")
+      == "chart: warning: joins:2: the result ends in `{slip}`, which is read as part of it\n"
+    expect warnings_with("itaḥ{slip}", "ā + i -> e")
+      == "chart: warning: words:3: the word ends in `{slip}`, which is read as part of it\n"
+  })
+}
