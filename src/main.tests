@@ -391,8 +391,9 @@ test "each slip is reported once at its line, and changes no answer or exit code
     plain = run_command(files, input: input)
     expect plain.stderr == ""
 
-    rules = ["<@> = a, i, u", "a. + i -> e", "a + -i -> e", "q + q -> \u{304}"]
-    places = write_with_slips("words", sample_words, ["\u{301}q Nom"])
+    words = ["\u{301}q Nom", "q[2] Nom"]
+    rules = ["<@> = a, i, u", "a. + i -> e", "a + -i -> e", "q + q -> \u{304}", "q + q -> q,"]
+    places = write_with_slips("words", sample_words, words)
       + write_with_slips("joins", sample_joins, rules)
       + write_with_slips("grammar", sample_grammar, ["@ -> @ Nom | Nom @"], after: 3)
     warned = run_command(files, input: input)
@@ -937,5 +938,59 @@ test "a word or a result that ends in a comma or like a cost gets a warning" wit
       == "chart: warning: joins:2: the result ends in `{slip}`, which is read as part of it\n"
     expect warnings_with("itaḥ{slip}", "ā + i -> e")
       == "chart: warning: words:3: the word ends in `{slip}`, which is read as part of it\n"
+  })
+}
+
+fn drawn_field(parts: [Str]) -> Text {
+  List.filled_by(1 + Sim.below(3), _ => sim.one_of(parts)).join("")
+}
+
+// Tries each way to cut a field in two.
+fn slip_ending(field: Str) -> Text? {
+  for at in 1..field.size {
+    end = field.bytes[at..].utf8() else continue
+    if end == "," { return end }
+    digits = end.strip_prefix("[")?.strip_suffix("]") else continue
+    if digits != "" and digits.bytes.all(byte => byte is '0'..='9') { return end }
+  }
+
+  none
+}
+
+// Lists the warnings for these lines that have these words.
+fn warnings_about(topic: Str, words: [Text], rules: [Text]) -> List<Text> {
+  write_language(words.join("\n"), rules.join("\n"), "S -> A")
+  done = run_command(files, input: "")
+  expect done.exit_code == 0
+  done.stderr.lines()
+    .filter(line => line.contains(topic))
+    .map(line => copy line.trim_prefix("chart: warning: "))
+}
+
+test "just the words and results that end in a slip are reported, whatever they're made of" (
+  seed: u32,
+) with scenarios {
+  with_samples(() => {
+    parts = ["ā", ",", ",", "[2]", "[2]", "[02]", "[99999999999999999999]", "[", "2]", "]", "[३]"]
+    var words = List<Text>(), rules: List<Text> = ["<V> = a, [2]"], expected = List<Text>()
+    reason = "which is read as part of it"
+    for _ in 0..20 {
+      word = drawn_field(parts)
+      words.push("{word} A{sim.one_of(["", " [2]", " B,", " # a,"])}")
+      if slip_ending(word) is some(slip) {
+        expected.push("words:{words.size}: the word ends in `{slip}`, {reason}")
+      }
+    }
+
+    for _ in 0..20 {
+      (left, right) = (sim.one_of(["", "<V>"]), sim.one_of(["", "", "<V>"]))
+      (beginning, written) = (drawn_field(parts) + right, left + drawn_field(parts) + right)
+      rules.push("{left}{drawn_field(parts)} + {beginning} -> {written}{sim.one_of(["", " [2]"])}")
+      if slip_ending(written) is some(slip) and slip_ending("x{beginning}") != slip {
+        expected.push("joins:{rules.size}: the result ends in `{slip}`, {reason}")
+      }
+    }
+
+    expect warnings_about(" ends in ", words, rules) == expected
   })
 }
