@@ -134,12 +134,17 @@ Without the option, that line can also be `sītā (_+ā>_) āgacchati`.
   furthest join that can be reached with a join at every space before it, or 1 if there's none.
 
 ## Warnings
-Three kinds of line can't do what you meant, so each gets a warning on standard error that begins
+Some lines are unlikely to do what you meant, so each gets a warning on standard error that begins
 `chart: warning: FILE:LINE: `. Warnings come before any answer, and change no answer or exit code.
 
 **Stray punctuation.** In `<V> = a, i` the first sound is `a,`. You're warned, at the line where it's
 written, if a class's sound or a rule's ending or beginning has an ASCII punctuation mark that no
-listed word has. A result may have any mark, and a rule that merely fits no word gets no warning.
+listed word has. A result may have other marks, and a rule that merely fits no word gets no warning.
+
+**A slip at the end of a word or a result.** In `ā + i -> e[2]` the result is `e[2]`, and in
+`itaḥ, Adverb` the word is `itaḥ,`. You're warned if a listed word or a rule's result, as you wrote
+it, has other characters and then ends in a comma, or in ASCII digits between square brackets. A
+result gets no warning if its rule's beginning ends in the same, as in `a + , -> a,`.
 
 **A category that can never be finished.** With `X -> X A` and no other way to make an `X`, no run of
 words is an `X`. Each such category is named at its first rule, whatever the joining rules are.

@@ -63,6 +63,10 @@ pub fn read(text: Str, absent: AsciiSet = ascii_set("")) -> Joining {
           warnings.push(source.accent_warning(line_number, "the result", accent))
         }
 
+        if source.stray_ending(written) is some(ending) and not right.bytes.ends_with(ending) {
+          warnings.push(source.ending_warning(line_number, "the result", ending))
+        }
+
         rules.append(written_out)
       }
       [name, "=", _, ..] => {

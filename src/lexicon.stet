@@ -27,8 +27,8 @@ data Piece {
   groups: List<Group>,             // for each byte
   remainders: Map<List<u8>, Int>,  // with the index of the first line that has each
   line_count: Int = 0,
-  bare_accents: List<(Int, Char)> = [],  // with the index of each one's line
-  category_sets: List<u32> = [],         // of each remainder
+  warnings: List<Warning> = [],   // with the piece's own line numbers
+  category_sets: List<u32> = [],  // of each remainder
 }
 
 pub fn read(text: Str, piece_size: Size = 128 << 10) -> Lexicon {
@@ -41,8 +41,8 @@ pub fn read(text: Str, piece_size: Size = 128 << 10) -> Lexicon {
       piece.category_sets.push(u32(sets.position_or_insert(set, ())))
     }
 
-    for (index, accent) in piece.bare_accents {
-      warnings.push(source.accent_warning(lines_before + index + 1, "the word", accent))
+    for warning in take piece.warnings.take() {
+      warnings.push(Warning { ..warning, line_number: lines_before + warning.line_number })
     }
 
     lines_before += piece.line_count
@@ -86,9 +86,7 @@ fn read_piece(lines: Str) -> Piece {
         cost: u32(cost),
       })
 
-      if source.bare_accent(text[start..form_end]) is some(accent) {
-        piece.bare_accents.push((piece.line_count, accent))
-      }
+      check_word(text[start..form_end], piece.line_count + 1, edit piece.warnings)
     }
 
     if text.get(at) == '#' { at += text[at..].find_or_end('\n') }
@@ -97,6 +95,16 @@ fn read_piece(lines: Str) -> Piece {
   }
 
   piece
+}
+
+inline fn check_word(form: [u8], line_number: Int, edit warnings: List<Warning>) {
+  if source.bare_accent(form) is some(accent) {
+    warnings.push(source.accent_warning(line_number, "the word", accent))
+  }
+
+  if source.stray_ending(form) is some(ending) {
+    warnings.push(source.ending_warning(line_number, "the word", ending))
+  }
 }
 
 // Takes any cost off the end of what follows a word. A bad one is left for `categories` to report.

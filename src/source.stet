@@ -40,6 +40,26 @@ pub fn accent_warning(line_number: Int, what: Str, accent: Char) -> Warning {
   }
 }
 
+// Returns the comma, or the ASCII digits between square brackets, that a field ends in, if it has
+// other characters before them.
+pub inline fn stray_ending(field: [u8]) -> [u8]? {
+  var start = field.size - 1
+  if field.last() == ']' {
+    while start > 0 and field[start - 1].is_digit() { start -= 1 }
+    if start == field.size - 1 or field.get(start - 1) != '[' { return none }
+    start -= 1
+  } else if field.last() != ',' {
+    return none
+  }
+
+  if start > 0 { field[start..] } else { none }
+}
+
+pub fn ending_warning(line_number: Int, what: Str, ending: [u8]) -> Warning {
+  message = "{what} ends in `{ending.utf8_lossy()}`, which is read as part of it"
+  Warning { line_number, message }
+}
+
 // Whether this can name a category or a class of sounds. The characters that it rules out have a
 // meaning in a rule or in a printed tree.
 pub fn is_name(field: Str) -> Bool { not field.is_empty() and field.find_in(punctuation) is none }
