@@ -994,3 +994,16 @@ test "just the words and results that end in a slip are reported, whatever they'
     expect warnings_about(" ends in ", words, rules) == expected
   })
 }
+
+fn invisible(place: Str, code: Str) -> Text {
+  "{place}: the invisible character U+{code} is read as a letter"
+}
+
+test "an invisible character in a word or a rule gets a warning" with scenarios {
+  with_samples(() => {
+    expect warnings_with("i\u{ad}taḥ", "ā + i -> e")
+      == "chart: warning: {invisible("words:3", "00AD")}\n"
+    expect warnings_with("itaḥ", "ā\u{200b} + i -> e")
+      == "chart: warning: {invisible("joins:2", "200B")}\n"
+  })
+}
