@@ -391,8 +391,15 @@ test "each slip is reported once at its line, and changes no answer or exit code
     plain = run_command(files, input: input)
     expect plain.stderr == ""
 
-    words = ["\u{301}q Nom", "q[2] Nom"]
-    rules = ["<@> = a, i, u", "a. + i -> e", "a + -i -> e", "q + q -> \u{304}", "q + q -> q,"]
+    words = ["\u{301}q Nom", "q[2] Nom", "q\u{ad} Nom"]
+    rules = [
+      "<@> = a, i, u",
+      "a. + i -> e",
+      "a + -i -> e",
+      "q + q -> \u{304}",
+      "q + q -> q,",
+      "<@> = \u{2060}",
+    ]
     places = write_with_slips("words", sample_words, words)
       + write_with_slips("joins", sample_joins, rules)
       + write_with_slips("grammar", sample_grammar, ["@ -> @ Nom | Nom @"], after: 3)
@@ -1005,5 +1012,67 @@ test "an invisible character in a word or a rule gets a warning" with scenarios 
       == "chart: warning: {invisible("words:3", "00AD")}\n"
     expect warnings_with("itaḥ", "ā\u{200b} + i -> e")
       == "chart: warning: {invisible("joins:2", "200B")}\n"
+  })
+}
+
+// Puts a drawn character, or none, at each `@` and `%` of a line. Returns it with the code of the
+// first at an `@` that calls for a warning.
+fn with_unseen(line: Str) -> (Text, Text?) {
+  reported = [
+    ("\u{ad}", "00AD"),
+    ("\u{200b}", "200B"),
+    ("\u{200e}", "200E"),
+    ("\u{200f}", "200F"),
+    ("\u{2060}", "2060"),
+  ]
+  others = ["", "", "\u{200c}", "\u{200d}", "\u{ac}", "\u{2061}", "í", "ṭ"]
+  var text = "", first: Text? = none
+  for letter in line.chars {
+    if letter != '@' and letter != '%' {
+      text.push_char(letter)
+    } else if Sim.below(4) == 0 {
+      (unseen, code) = sim.one_of(reported)
+      text.add(unseen)
+      if letter == '@' and first is none { first = code }
+    } else {
+      text.add(sim.one_of(others))
+    }
+  }
+
+  (text, first)
+}
+
+test "each line with invisible letters is reported once, by the first of them" (seed: u32)
+    with scenarios {
+  with_samples(() => {
+    var words: List<Text> = ["a A"], rules: List<Text> = ["<\u{ad}> = a\u{200e}"]
+    var expected: List<Text> = []
+    for _ in 0..10 {
+      (line, first) = with_unseen("@a@b@ B% #%")
+      words.push(line)
+      if first is some(code) { expected.push(invisible("words:{words.size}", code)) }
+    }
+
+    // A class's name isn't letters, and its sounds are only reported where they're spelled.
+    expected.push(invisible("joins:1", "200E"))
+    for n in 0..20 {
+      shapes = ["<C{n}> = @a V b@ #%", "@a@ + @b@ -> @c@ [1] #%", "Va@ + b@V -> Vc@V", "#%"]
+      (line, first) = with_unseen(sim.one_of(shapes).replace("V", "<\u{ad}>"))
+      rules.push(line)
+      if first is some(code) { expected.push(invisible("joins:{rules.size}", code)) }
+    }
+
+    expect warnings_about(" U+", words, rules) == expected
+  })
+}
+
+test "an invisible character is still a letter, and the text's gets no warning" with scenarios {
+  with_samples(() => {
+    write_language("a\u{200b}b A\n", "", "S -> A\n")
+    done = run_command("{counts_only} --spaces", input: "a\u{200b}b\n")
+    expect done == CommandResult {
+      stdout: "line 1: a\u{200b}b\n  1 reading\n",
+      stderr: "chart: warning: {invisible("words:1", "200B")}\n",
+    }
   })
 }
