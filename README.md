@@ -146,6 +146,11 @@ listed word has. A result may have other marks, and a rule that merely fits no w
 it, has other characters and then ends in a comma, or in ASCII digits between square brackets. A
 result gets no warning if its rule's beginning ends in the same, as in `a + , -> a,`.
 
+**An invisible character.** A soft hyphen that was copied with `itaḥ` is a letter of that word. You're
+warned if a listed word, a class's sound, or a rule's ending, beginning or result has U+00AD, U+200B,
+U+200E, U+200F or U+2060, and the line's first is named. Comments and the text get no warning, nor do
+the joiners U+200C and U+200D.
+
 **A category that can never be finished.** With `X -> X A` and no other way to make an `X`, no run of
 words is an `X`. Each such category is named at its first rule, whatever the joining rules are.
 

@@ -67,11 +67,14 @@ pub fn read(text: Str, absent: AsciiSet = ascii_set("")) -> Joining {
           warnings.push(source.ending_warning(line_number, "the result", ending))
         }
 
+        spelled = pattern.ending + pattern.beginning + pattern.written
+        source.check_visible(spelled, line_number, edit warnings)
         rules.append(written_out)
       }
       [name, "=", _, ..] => {
         spelled = classes.define(name, fields[2..])
         warnings.append(stray_marks(line_number, spelled, absent))
+        source.check_visible(spelled.join(""), line_number, edit warnings)
       }
       else => fail Problem { message: expected_forms }
     } catch problem {

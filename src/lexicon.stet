@@ -70,6 +70,7 @@ const remainder_ends = ascii_set("\n#")
 fn read_piece(lines: Str) -> Piece {
   normal = source.with_ascii_spaces(source.normalized(endings.with_line_feeds(lines)))
   text = normal.bytes
+  may_have_invisible = source.may_have_invisible(text)
   var piece = Piece { groups: List.filled(256, Group {}), remainders: Map() }, at = 0
   while at < text.size {
     start = text.skip(at, blanks)
@@ -87,6 +88,9 @@ fn read_piece(lines: Str) -> Piece {
       })
 
       check_word(text[start..form_end], piece.line_count + 1, edit piece.warnings)
+      if may_have_invisible {
+        source.check_visible(normal[start..form_end], piece.line_count + 1, edit piece.warnings)
+      }
     }
 
     if text.get(at) == '#' { at += text[at..].find_or_end('\n') }

@@ -33,12 +33,11 @@ pub fn bare_accent(letters: [u8]) -> Char? {
 
 // `what` is the word or the result that begins with the accent.
 pub fn accent_warning(line_number: Int, what: Str, accent: Char) -> Warning {
-  code = Int(accent).hex(4).upper_ascii()
-  Warning {
-    line_number,
-    message: "{what} begins with the bare accent U+{code}, but an accented letter is one letter",
-  }
+  reason = "but an accented letter is one letter"
+  Warning { line_number, message: "{what} begins with the bare accent {code_of(accent)}, {reason}" }
 }
+
+fn code_of(letter: Char) -> Text { "U+{Int(letter).hex(4).upper_ascii()}" }
 
 // Returns the comma, or the ASCII digits between square brackets, that a field ends in, if it has
 // other characters before them.
@@ -58,6 +57,21 @@ pub inline fn stray_ending(field: [u8]) -> [u8]? {
 pub fn ending_warning(line_number: Int, what: Str, ending: [u8]) -> Warning {
   message = "{what} ends in `{ending.utf8_lossy()}`, which is read as part of it"
   Warning { line_number, message }
+}
+
+// Whether the text may have an invisible character. Each of those begins with one of these.
+pub fn may_have_invisible(text: [u8]) -> Bool { text.has(0xc2) or text.has(0xe2) }
+
+// Warns of the first invisible character among the letters that a line spells. The joiners U+200C
+// and U+200D don't count, since some scripts need them.
+pub fn check_visible(letters: Str, line_number: Int, edit warnings: List<Warning>) {
+  for letter in letters.chars {
+    if letter is '\u{ad}' | '\u{200b}' | '\u{200e}' | '\u{200f}' | '\u{2060}' {
+      message = "the invisible character {code_of(letter)} is read as a letter"
+      warnings.push(Warning { line_number, message })
+      return
+    }
+  }
 }
 
 // Whether this can name a category or a class of sounds. The characters that it rules out have a
