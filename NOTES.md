@@ -1,13 +1,11 @@
 # Notes
 
 ## Open questions
-- With `--spaces`, may one join account for several spaces, as in `rām o' tra`? It does, since each of
-  them stands just before, among or just after what it writes.
-- For "from letter N on", is a join that fuses two words reached if it stands right at a space? It is,
-  since that space isn't before it. So with only `ā + ā -> ā`, `sītā gacchati` stops at letter 5, not 1.
+None.
 
 ## Rules that must always hold
-1. The count is exact: every reading of my line is counted once, however many there are.
+1. The count is exact: every reading of my line is counted once, however many there are, and whatever
+   work is saved.
 2. I get the same count, samples and cheapest divisions on any number of threads.
 3. Each pair of compatible entries is combined exactly once, even if both are added at one instant.
 4. A word boundary is proposed only where one of my rules allows it.
@@ -15,8 +13,8 @@
 6. Each sample is a real reading of my line, and none is shown twice.
 7. A line of my files that makes no sense is reported, and never quietly changes a count.
 8. No answer or line number depends on which of the three endings my lines have.
-9. Each stray mark, category that can never be finished and bare accent is reported at its line, and
-   files without one get no such warning.
+9. Each stray mark, slip at the end of a word or a result, invisible character, category that can never
+   be finished and bare accent is reported at its line, and files without one get no such warning.
 10. A warning never changes an answer or the exit code.
 11. `--best N` shows the first N divisions that have a reading, none twice: the cheapest first, then
     the one with fewer words, then the one whose printed words come first by code points.
@@ -45,6 +43,9 @@
   and a line feed with one between them are two endings.
 - With `--spaces`, an accent that follows a space is a letter of its own, and isn't put on the letter
   before the space. A byte order mark doesn't break a run of spaces.
+- With `--spaces`, one join may account for several spaces, as in `rām o' tra`.
+- For "from letter N on", a join that fuses two words is reached if it stands right at a space. So with
+  only `ā + ā -> ā`, `sītā gacchati` stops at letter 5, not 1.
 - Where a word keeps none of its letters, the joins on its two sides touch, and either may account for
   a space there, even if the other one fuses its words.
 - A word, a category of a word or a rule that's given twice counts once, at the lower cost. A line
@@ -61,6 +62,12 @@
   joining rules. Each gets a warning, even if it only needs another such category.
 - A bare accent is a character from U+0300 to U+036F that begins a listed word, or a rule's result with
   its classes written out, after NFC. Each such line gets one warning.
+- A result's slip is looked for with its classes as they're named, so `<V>,` has one, and `a<P>` never
+  does. A bracketed number there needn't be a valid cost, and `[02]` isn't the same one as `[2]`.
+- An invisible character in a class's sound is reported where the sound is spelled, and not where the
+  class is used. One in the name of a class or a category gets no warning.
+- A line with several kinds of slip gets a warning for each: stray marks, a bare accent, a slip at the
+  end, and then an invisible character.
 - Warnings come once, before any answer: the word list's, the joining rules' and then the grammar's,
   each in the order of their lines. The one about unused categories is last, and has no line. If one
   of those files has a mistake, only that is reported.

@@ -223,7 +223,8 @@ chapter prints over a gigabyte, in 18 s without costs and 150 s with random ones
 A category that can be as long as the line is cheap if it can only start in a few places, as with
 `Text -> Clause | Text Clause`, or only end in a few, as with `Text -> Clause | Clause Text`. You can
 put a heading, an invocation or a closing phrase around it. Its counts are then kept once for each
-place where the heading can end, or where the closing phrase can start.
+place where the heading can end, or where the closing phrase can start. Finding those places can add
+about half to a long line's time. So can a grammar whose phrases may hold whole clauses.
 
 These still take time and memory that grow with at least the square of the line's length:
 - Two long parts that could meet almost anywhere, as in `Doc -> Text Text`, or in
@@ -245,13 +246,15 @@ and joins are the ones in the graph, and that the graph misses no division and h
 ### Word boundaries
 **Proved:** two words only meet where one of the rules that were read fits the end of the first and
 the beginning of the second, and the line has the letters that its change writes
-(`Lattice.obeys_rules`). Grouping those rules by their change makes up none.
+(`Lattice.obeys_rules`). Grouping those rules by their change makes up none. A rule's change takes no
+letter of a class's sound that its result repeats, so long as no accent beside a class changes a sound.
 
 **Checked on every run:** that the automata and their tables allow no more than the rules do. The
 proof rests on that check, which is itself proved, and not on how they're built.
 
 **Only tested**
-- That the rules that were read are the ones in your file, with their classes written out.
+- That the rules that were read are the ones in your file, with their classes written out, that each
+  knows its classes' sounds, and that it's grouped under the change that leaves those alone.
 - That a division's words are listed, have the right categories and spell the whole line.
 
 ### Spaces
@@ -290,8 +293,8 @@ left behind when a column ends, and that no tile is added to an agenda once its 
 - That each of a short line's tiles is filled, once, and after the narrower ones.
 - That no tile or meeting is lost or repeated in the further charts that `--best` fills, to rank the
   divisions and to count each one's readings (`Chart.filled_by_agenda`).
-- Which entries can't stand where they are, which tiles have words, and the grammar's layout in a
-  plan.
+- Which entries can't stand where they are, whether by their neighbors or by a sweep of the line,
+  which tiles have words, and the grammar's layout in a plan.
 - That a thread's loop passes each job and its outcome on unchanged.
 - That the stripes keep each block's tiles apart, and the number of pairs that `--stats` prints.
 
@@ -368,4 +371,5 @@ All of this is only tested.
 - Which samples are shown, and the chart's size, are compared with a plain version of the program
   (src/plain.tests), and with what it printed for the corpus before it was tuned.
 - The reading of your files and the reports of their mistakes have tests of their own. So do texts
-  of several 4 MB windows (test/windows.py), and the speed on long lines.
+  of several 4 MB windows (test/windows.py), and the speed on long lines, under headings
+  (test/headings.py) and with many joining rules (test/pairs.py).
