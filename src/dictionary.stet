@@ -296,10 +296,6 @@ fn ExitLists.checked_endings(self, gates: Gates, changes: [Change]) -> List<Prom
   var endings = List<Promise>()
   for tag, all_joins in @exit_joins {
     invariant endings.size == tag
-    invariant every earlier in 0..tag, place in @first_pages[earlier]..@first_pages[earlier + 1] {
-      @exit_pages.get(place) is some(page)
-        and are_exits(page, @exits, endings[earlier].bytes, gates, changes)
-    }
 
     (first, end) = (@first_pages[tag], @first_pages[tag + 1])
     own = exits_on(@exit_pages[first..end], @exits)
@@ -378,9 +374,7 @@ fn kept_endings_of(gates: Gates, changes: [Change]) -> List<List<u8>> {
   claim are_kept_endings(result, gates, changes)
 
   var by_gate = List<List<u8>>()
-  for done, gate in gates.list {
-    invariant by_gate.size == done and are_kept_endings(by_gate, gates, changes)
-
+  for gate in gates.list {
     kept = gate.ending.strip_suffix(changes[gate.join].lost_end)
       else panic("a join takes away part of its ending")
     by_gate.push(kept)

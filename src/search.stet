@@ -418,10 +418,7 @@ fn can_stand(from: Boundary, at: Int, join: Int, line: [u8], dictionary: Diction
   change = dictionary.changes[join]
   var opening = copy dictionary.entrances[from.gate].opening
   _ = dictionary.gates.read_on(edit opening, line[from.end..at])
-  spec gate = dictionary.gates.list[from.gate]
   _ = dictionary.gates.read_on(edit opening, change.lost_end)
-  spec form = spelling(line, dictionary, gate.join, from.end, at, join)
-  proof gate.fits_longer(opening.read, form, dictionary.gates.joins)
   proof if line[at..].starts_with(change.written.bytes) {
     sites.shown_is_written(line, at, dictionary.changes, join)
   }

@@ -113,14 +113,6 @@ proof fn live_arc_goes_on(
   require words.gates.list.get(from.gate) is some(gate) and vertex.join == gate.join,
     vertex.kept_start == from.end
   claim lattice.goes_on(from, vertex, copied, words)
-
-  prove every arc in leaving {
-    if vertex_of[arc.to] == copied.to
-        and arc.join == copied.join
-        and arc.kept_end == copied.kept_end {
-      lattice.goes_on(from, vertex, copied, words)
-    }
-  }
 }
 
 // Boundary `index` gets vertex `added`, which is `vertex` or has its words.
