@@ -223,8 +223,8 @@ chapter prints over a gigabyte, in 18 s without costs and 150 s with random ones
 A category that can be as long as the line is cheap if it can only start in a few places, as with
 `Text -> Clause | Text Clause`, or only end in a few, as with `Text -> Clause | Clause Text`. You can
 put a heading, an invocation or a closing phrase around it. Its counts are then kept once for each
-place where the heading can end, or where the closing phrase can start. Finding those places can add
-about half to a long line's time. So can a grammar whose phrases may hold whole clauses.
+place where the heading can end, or where the closing phrase can start. Finding those places can
+about double a long line's time. So can a grammar whose phrases may hold whole clauses.
 
 These still take time and memory that grow with at least the square of the line's length:
 - Two long parts that could meet almost anywhere, as in `Doc -> Text Text`, or in
