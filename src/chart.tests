@@ -1,6 +1,5 @@
-import ./language
-import ./lattice { Divider }
 import ./model
+import ./setup { Counted }
 
 type Rows = Int where 0 <= it <= 3
 
@@ -53,10 +52,10 @@ test "only tiles that span the blocks together are tried, when some widths have 
 
 test "a chart that's filled by an agenda has the model's count, and every entry" (seed: u32) {
   (drawn, letters) = model.random_case(seed)
-  supplied = language.read(drawn.word_list(), drawn.joining_rules(), drawn.grammar_rules())
-  var divider = Divider(), filler = Filler(supplied.plan)
-  line = Line(supplied.divide(letters, edit divider), supplied.plan, 1 + seed % 3)
-  chart = Chart.filled_by_agenda(line, supplied.plan, edit filler)
-  expect chart.readings(line, supplied.plan).decimal() == "{drawn.readings(letters).size}"
-  expect chart.entry_count() == Chart.filled_alone(line, supplied.plan, edit filler).entry_count()
+  supplied = setup.read(drawn)
+  alone = Counted(supplied, letters, 1 + seed % 3)
+  var filler = Filler(supplied.plan)
+  chart = Chart.filled_by_agenda(alone.line, supplied.plan, edit filler)
+  expect chart.readings(alone.line, supplied.plan).decimal() == "{drawn.readings(letters).size}"
+  expect chart.entry_count() == alone.chart.entry_count()
 }

@@ -1,20 +1,18 @@
 import big { Nat }
 import ./chart { Chart }
 import ./language
-import ./lattice { Divider }
 import ./line { BlockSize }
 import ./model
+import ./setup { Counted }
 
 // Returns the count of the whole line and of the pairs.
 fn count(words: Str, joins: Str, rules: Str, letters: Str, block_size: BlockSize) -> (Nat, Int) {
   require not letters.is_empty()
 
   supplied = language.read(words, joins, rules, keeps_sequences: each(false, true))
-  var divider = Divider(), filler = Filler(supplied.plan)
-  line = Line(supplied.divide(letters, edit divider), supplied.plan, block_size)
-  chart = Chart.filled_alone(line, supplied.plan, edit filler)
-  expect chart.pair_count() == compatible_pairs(chart, line, supplied.plan)
-  (chart.readings(line, supplied.plan), chart.pair_count())
+  counted = Counted(supplied, letters, block_size)
+  expect counted.chart.pair_count() == compatible_pairs(counted.chart, counted.line, supplied.plan)
+  (counted.readings(), counted.chart.pair_count())
 }
 
 // Counts the pairs that a finished chart has, by trying every two stretches that touch.

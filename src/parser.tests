@@ -1,6 +1,7 @@
 import random { Rng }
 import ./model
 import ./plain
+import ./setup
 
 const verse_words: [u8] = embed "../examples/verses/words.txt"
 const verse_joins: [u8] = embed "../examples/verses/joins.txt"
@@ -133,9 +134,7 @@ test "whatever stands around a text, it gets the plain version's count and sampl
   expect not expected.starts_with("  0")
 }
 
-fn supplied_by(drawn: model.Language) -> Language {
-  language.read(drawn.word_list(), drawn.joining_rules(), drawn.grammar_rules(), true)
-}
+fn supplied_by(drawn: model.Language) -> Language { setup.read(drawn, keeps_sequences: true) }
 
 test "the count is the number of the model's readings" (seed: u32) {
   (drawn, letters) = model.random_case(seed)
@@ -238,16 +237,6 @@ fn counted(readings: Int) -> Text {
   if readings == 1 { "1 reading" } else { "{readings} readings" }
 }
 
-fn costed_by(drawn: model.Costed, keeps_sequences: Bool) -> Language {
-  language.read(
-    drawn.word_list(),
-    drawn.joining_rules(),
-    drawn.grammar_rules(),
-    keeps_sequences,
-    keeps_costs: true,
-  )
-}
-
 fn expect_ranked(found: Str, expected: [model.Ranked]) {
   lines = found.lines()
   expect lines.size == 2 + 3 * expected.size
@@ -264,18 +253,18 @@ test "each division has the model's place, cost and readings, and one of its che
 ) {
   (drawn, letters) = model.random_costed_case(seed)
   settings = Settings { threads: 1, samples: 1000, shows_stats: false, shows_best: true }
-  found = answers(costed_by(drawn, false), letters, settings)
+  found = answers(setup.read_with_costs(drawn, false), letters, settings)
   expect_ranked(found, drawn.ranked(letters))
 
   // The trees are the same with --stats, whose own line is what it is without --best or costs.
   stats = answers(supplied_by(drawn.language), letters, crowded(1)).lines()[2] + "\n"
   shared = Settings { ..crowded(2, 2, 1000), shows_best: true }
-  expect answers(costed_by(drawn, true), letters, shared) == found + stats
+  expect answers(setup.read_with_costs(drawn, true), letters, shared) == found + stats
 }
 
 test "costs change no count, sample or size of a chart" (seed: u32) {
   (drawn, letters) = model.random_costed_case(seed)
-  expect answers(costed_by(drawn, true), letters, crowded(1, 64, 5))
+  expect answers(setup.read_with_costs(drawn, true), letters, crowded(1, 64, 5))
     == answers(supplied_by(drawn.language), letters, crowded(1, 64, 5))
 }
 
@@ -297,7 +286,7 @@ test "the cheapest divisions are the same in any order of threads" {
 test "a line with spaces has the model's readings and cheapest divisions" (seed: u32) {
   var rng = random.new(seed)
   (drawn, letters) = model.random_costed_case(seed)
-  (supplied, text) = (costed_by(drawn, false), model.with_spaces(letters, edit rng))
+  (supplied, text) = (setup.read_with_costs(drawn, false), model.with_spaces(letters, edit rng))
   readings = drawn.language.readings(text).map(((division, tree)) => "{division.printed()} {tree}")
   settings = Settings { ..crowded(2, 2, 50), shows_stats: false, keeps_spaces: true }
   lines = answers(supplied, text, settings).lines()

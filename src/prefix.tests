@@ -1,11 +1,5 @@
-import ./chart { Chart }
-import ./filler { Filler }
-import ./language
-import ./lattice { Divider }
-import ./line { Line }
 import ./model { Ranked }
-import ./priced { Priced }
-import ./samples { Source }
+import ./setup { PricedChart }
 
 // Tries each way to go on from the words in `text`, and returns the least of the model's prices
 // for the divisions that begin with them.
@@ -31,13 +25,9 @@ fn Prefix.explore(edit self, text: Str, divisions: [Ranked]) -> Price? {
 
 test "each next word has the price of the model's best division that begins so" (seed: u32) {
   (costed, letters) = model.random_costed_case(seed)
-  (word_list, joins, rules) = (costed.word_list(), costed.joining_rules(), costed.grammar_rules())
-  supplied = language.read(word_list, joins, rules, seed % 2 == 0, keeps_costs: true)
-  var divider = Divider(), filler = Filler(supplied.plan)
-  Priced { lattice, words } = Priced(supplied.divide(letters, edit divider), supplied)
-  line = Line(lattice, supplied.plan, 3)
-  chart = Chart.filled_by_agenda(line, supplied.plan, edit filler)
-  whole = Forest(Source { chart, line, language: supplied }, words)
+  supplied = setup.read_with_costs(costed, keeps_sequences: seed % 2 == 0)
+  chart = PricedChart(supplied, letters, 3)
+  whole = chart.forest()
   var prefix = Prefix(whole)
   expect prefix.explore("", costed.ranked(letters)) is not none
 }

@@ -1,10 +1,9 @@
-import ./lattice { Divider }
 import ./model
+import ./setup
 
 fn priced(words: Str, joining_rules: Str, letters: Str) -> Priced {
   supplied = language.read(words, joining_rules, "S -> S S", keeps_costs: true)
-  var divider = Divider()
-  Priced(supplied.divide(letters, edit divider), supplied)
+  Priced(setup.divide(supplied, letters), supplied)
 }
 
 // Lists each path's line of words, with the sum of its tolls.

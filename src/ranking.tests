@@ -1,29 +1,20 @@
-import ./chart { Chart }
-import ./filler { Filler }
 import ./language { Language }
-import ./lattice { Divider }
-import ./line { Line }
 import ./model
-import ./priced { Priced }
-import ./samples { Source }
+import ./setup { PricedChart }
 
 // Returns the cost and the printed words of each of a line's first divisions.
 fn ranked(supplied: Language, letters: Str, wanted: Int) -> List<(Int, Text)> {
-  var divider = Divider(), filler = Filler(supplied.plan)
-  Priced { lattice, words } = Priced(supplied.divide(letters, edit divider), supplied)
-  line = Line(lattice, supplied.plan, 3)
-  chart = Chart.filled_by_agenda(line, supplied.plan, edit filler)
-  found = first_divisions(Forest(Source { chart, line, language: supplied }, words), wanted)
+  chart = PricedChart(supplied, letters, 3)
+  found = first_divisions(chart.forest(), wanted)
   found.divisions.map(division => {
-    text = found.routes.arcs(division.route).flat_map(arc => copy words.printed(arc))
+    text = found.routes.arcs(division.route).flat_map(arc => copy chart.words.printed(arc))
     (division.price.cost, text.utf8_lossy())
   })
 }
 
 test "the first divisions are the model's, however many are wanted" (seed: u32) {
   (costed, letters) = model.random_costed_case(seed)
-  (words, joins, rules) = (costed.word_list(), costed.joining_rules(), costed.grammar_rules())
-  supplied = language.read(words, joins, rules, seed % 2 == 0, keeps_costs: true)
+  supplied = setup.read_with_costs(costed, keeps_sequences: seed % 2 == 0)
   expected = costed.ranked(letters).map(each => (each.cost, copy each.words))
   for wanted in [1, 2, 3, 5, 1000] {
     expect ranked(supplied, letters, wanted) == expected.first_items(wanted)

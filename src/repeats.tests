@@ -1,11 +1,10 @@
 import ./language
-import ./lattice { Divider }
+import ./setup
 
 // Lists the sides from which a line of many clauses is swept.
 fn swept_sides(rules: Str) -> List<Side> {
   supplied = language.read("n N\nv V", "_ + _ -> _", "{rules}\nClause -> V | N Clause")
-  var divider = Divider()
-  divided = supplied.divide("nnv".repeat(step), edit divider)
+  divided = setup.divide(supplied, "nnv".repeat(step))
   Side.all.filter(side => supplied.plan.repeats.may_crowd(side, divided))
 }
 

@@ -1,7 +1,6 @@
-import ./filler { Filler }
-import ./lattice { Divider }
 import ./line { BlockSize }
 import ./model { Division }
+import ./setup { Counted }
 
 fn spread_out(count: u64, wanted: Size) -> List<Text> {
   parts = how_many(Nat.from_u64(count), wanted)
@@ -40,20 +39,13 @@ fn division(text: Str) -> Division {
 fn all_readings(supplied: Language, letters: Str, block_size: BlockSize) -> List<(Division, Text)> {
   require not letters.is_empty()
 
-  var divider = Divider(), filler = Filler(supplied.plan), sampler = Sampler()
-  line = Line(supplied.divide(letters, edit divider), supplied.plan, block_size)
-  chart = Chart.filled_alone(line, supplied.plan, edit filler)
-  count = chart.readings(line, supplied.plan)
+  counted = Counted(supplied, letters, block_size)
+  count = counted.readings()
   parts = how_many(count, 1 << 40)
-  var found = List<(Division, Text)>()
+  var sampler = Sampler(), found = List<(Division, Text)>()
   for index in 0..parts {
     var out = List<u8>()
-    sampler.add(
-      edit out,
-      Source { chart, line, language: supplied },
-      spread(count, index, parts),
-      1,
-    )
+    sampler.add(edit out, counted.source(), spread(count, index, parts), 1)
     text = out.utf8_lossy()
     [words, tree] = text.lines() else panic("a sample has two lines")
     found.push((division(words), tree[1..]))
@@ -64,8 +56,7 @@ fn all_readings(supplied: Language, letters: Str, block_size: BlockSize) -> List
 
 test "the numbers give just the model's readings, each once" (seed: u32) {
   (plain, line) = model.random_case(seed)
-  supplied = language.read(plain.word_list(), plain.joining_rules(), plain.grammar_rules())
-  found = all_readings(supplied, line, each(2, 64))
+  found = all_readings(setup.read(plain), line, each(2, 64))
   expected = plain.readings(line)
   expect found.size == expected.size and Set.of(found) == Set.of(expected)
 }
@@ -74,13 +65,11 @@ test "the numbers give just the model's readings, each once" (seed: u32) {
 test "a small number finds the same reading where a product of counts overflows a word" {
   supplied = language.read("a T\nb U\nb V", "_ + _ -> _", "S -> T U\nT -> T T\nU -> V")
   (letters, number) = ("{"a".repeat(each(37, 38))}b", each(u64(1), 1 << 62, (1 << 63) - 1))
-  var divider = Divider(), filler = Filler(supplied.plan), sampler = Sampler()
-  var found = List<List<u8>>()
+  var sampler = Sampler(), found = List<List<u8>>()
   for block_size in [1, 64] {
-    line = Line(supplied.divide(letters, edit divider), supplied.plan, block_size)
-    chart = Chart.filled_alone(line, supplied.plan, edit filler)
+    counted = Counted(supplied, letters, block_size)
     var out = List<u8>()
-    sampler.add(edit out, Source { chart, line, language: supplied }, [number], 1)
+    sampler.add(edit out, counted.source(), [number], 1)
     found.push(out)
   }
 

@@ -1,9 +1,6 @@
-import ./chart { Chart }
-import ./filler { Filler }
 import ./language
-import ./lattice { Divider }
-import ./line { Line }
 import ./report { Parsed }
+import ./setup { Counted }
 
 // Each byte of the text is a line, and its answer is that byte.
 fn answer_first(lines: Lines, count: Int) -> Outcome {
@@ -68,11 +65,9 @@ test "work is held back while too much output waits for an earlier line" {
 
 test "the line that's begun early is held back by a limit of its own" {
   supplied = language.read("a S", "_ + _ -> _", "S -> S S")
-  var divider = Divider(), filler = Filler(supplied.plan)
-  line = Line(supplied.divide("aaaa", edit divider), supplied.plan, 64)
-  chart = Chart.filled_alone(line, supplied.plan, edit filler)
+  counted = Counted(supplied, "aaaa", 64)
+  (line, chart, readings) = (counted.line, counted.chart, counted.readings())
   (first, long) = (Lines { start: 0, end: 1, number: 1 }, Lines { start: 1, end: 5, number: 2 })
-  readings = chart.readings(line, supplied.plan)
   parsed = Parsed { span: long, line, chart, readings, samples: 5, samples_per_job: 1 }
 
   var schedule = Schedule([first, long], 5, 1, 2, Limits { backlog: 100, ahead: 1 })

@@ -1,19 +1,13 @@
 import random
-import ./chart { Chart }
-import ./filler { Filler }
-import ./forest { Forest }
 import ./language
-import ./lattice { Divider, Undividable }
-import ./line { Line }
+import ./lattice { Undividable }
 import ./model
-import ./priced { Priced }
-import ./samples { Source }
+import ./setup { PricedChart }
 
 // Lists the vertices at which a Text may have this side, in a line of four clauses.
 fn places_of_text(rules: Str, side: Side) -> List<Int> {
   supplied = language.read("n N\nv V", "_ + _ -> _", "{rules}\nClause -> N V")
-  var divider = Divider()
-  (plan, lattice) = (supplied.plan, supplied.divide("nvnvnvnv", edit divider))
+  (plan, lattice) = (supplied.plan, setup.divide(supplied, "nvnvnvnv"))
   var may_start = List.filled(9, u64.max_value()), may_end = copy may_start
   narrow(edit may_start, edit may_end, [side], lattice, plan)
 
@@ -35,16 +29,10 @@ fn expect_readings_kept(drawn: model.Language, letters: Str) -> Bool {
   (words, joins, rules) = (drawn.word_list(), drawn.joining_rules(), drawn.grammar_rules())
   unused = List.filled_by(each(0, 62), n => "x X{n}\n").join("")
   supplied = language.read(unused + words, joins, rules, each(false, true), keeps_costs: true)
-  var divider = Divider(), filler = Filler(supplied.plan)
-  priced = Priced(supplied.divide(letters, edit divider), supplied) catch Undividable(_) {
-    return false
-  }
+  chart = PricedChart(supplied, letters, 64) catch Undividable(_) { return false }
+  if chart.counted.readings().is_zero() { return false }
 
-  whole = Line(priced.lattice, supplied.plan, 64)
-  chart = Chart.filled_alone(whole, supplied.plan, edit filler)
-  if chart.readings(whole, supplied.plan).is_zero() { return false }
-
-  used = Forest(Source { chart, line: whole, language: supplied }, priced.words).entries
+  (whole, used) = (chart.counted.line, chart.forest().entries)
   for sides in [Side.all[..1], Side.all[1..], Side.all[..]] {
     var may_start = copy whole.may_start, may_end = copy whole.may_end
     narrow(edit may_start, edit may_end, sides, whole.lattice, supplied.plan)
