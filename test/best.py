@@ -1,33 +1,10 @@
-#!/usr/bin/env python3
+#!/usr/bin/env -S python3 -B
 """Runs --best on a whole corpus, with costs and without, and on lines where everything ties."""
 import itertools
 import math
-import os
 import random
-import subprocess
-import sys
-from pathlib import Path
 
-sys.dont_write_bytecode = True
-sys.set_int_max_str_digits(0)
-sys.path.insert(0, str(Path(__file__).resolve().parent.parent / "bench"))
-import corpus
-
-
-def run(*arguments, text=""):
-    command = [os.environ["PROGRAM"], "-w", "words", "-j", "joins", "-g", "grammar", *arguments]
-    done = subprocess.run(command, input=text.encode(), capture_output=True, timeout=60)
-    assert done.returncode == 0 and not done.stderr, done.stderr
-    return done.stdout.decode()
-
-
-def write(**files):
-    for name, content in files.items():
-        Path(name).write_text(content, encoding="utf-8")
-
-
-def lines_of(name):
-    return Path(name).read_text(encoding="utf-8").splitlines()
+from program import corpus, lines_of, run, write
 
 
 def answers(output):
@@ -55,7 +32,7 @@ def check_corpus():
 
     # Where a verse's divisions have all its readings, none is missing, so the first are the best.
     complete = 0
-    for three, (count, divisions) in zip(found, answers(run("-b", "1000", text="\n".join(text[:40])))):
+    for three, (count, divisions) in zip(found, answers(run("-b", "1000", text=text[:40]))):
         check_order(divisions)
         assert divisions[:3] == three
         if len(divisions) < 1000:
@@ -63,7 +40,7 @@ def check_corpus():
             complete += 1
     assert complete > 8
 
-    some = "\n".join(text[:500] + text[-10:])
+    some = text[:500] + text[-10:]
     alone = run("-b", "3", "-t", "1", text=some)
     assert run("-b", "3", "-t", "16", text=some) == alone
     with_stats = run("-b", "3", "--stats", text=some).splitlines()

@@ -1,33 +1,23 @@
-#!/usr/bin/env python3
+#!/usr/bin/env -S python3 -B
 """Puts phrases around the corpus's chapter, and compares with other rules for the same readings."""
-import os
-import subprocess
-import sys
-from pathlib import Path
-
-sys.dont_write_bytecode = True
-sys.path.insert(0, str(Path(__file__).resolve().parent.parent / "bench"))
-import corpus
+from program import corpus, lines_of, run, write
 
 corpus.write(".")
-chapter = Path("text").read_bytes().splitlines()[-1]
+chapter = lines_of("text")[-1]
 
 
-def run(grammar, *arguments):
-    Path("grammar").write_text(grammar)
-    command = [os.environ["PROGRAM"], "-w", "words", "-j", "joins", "-g", "grammar", *arguments]
-    done = subprocess.run(command, input=chapter, capture_output=True, timeout=30)
-    assert done.returncode == 0, done.stderr
-    return done.stdout.decode().splitlines()
+def answer(grammar, *arguments):
+    write(grammar=grammar)
+    return run(*arguments, text=chapter, timeout=30).splitlines()
 
 
 def chart_size(grammar):
-    _, _, _, entries, _, pairs, _, _ = run(grammar, "--stats", "-s", "0")[-1].split()
+    _, _, _, entries, _, pairs, _, _ = answer(grammar, "--stats", "-s", "0")[-1].split()
     return int(entries) + int(pairs)
 
 
 def best_without_trees(grammar):
-    return [line for line in run(grammar, "--best", "2") if "[" not in line]
+    return [line for line in answer(grammar, "--best", "2") if "[" not in line]
 
 
 left = corpus.GRAMMAR
@@ -42,4 +32,4 @@ for text, top, same in [
     framed = f"{top}\n{text}"
     assert chart_size(framed) <= 2 * chart_size(text), top
     assert best_without_trees(framed) == best_without_trees(f"{same}\n{text}"), top
-    assert run(framed, "--stats", "-t", "1") == run(framed, "--stats", "-t", "16"), top
+    assert answer(framed, "--stats", "-t", "1") == answer(framed, "--stats", "-t", "16"), top

@@ -1,28 +1,14 @@
-#!/usr/bin/env python3
+#!/usr/bin/env -S python3 -B
 """Runs --spaces on a whole corpus, and finds each division's joins from its printed words."""
-import os
 import random
 import re
-import subprocess
-import sys
-from pathlib import Path
 
-sys.dont_write_bytecode = True
-sys.set_int_max_str_digits(0)
-sys.path.insert(0, str(Path(__file__).resolve().parent.parent / "bench"))
-import corpus
-
-
-def run(lines, *arguments):
-    command = [os.environ["PROGRAM"], "-w", "words", "-j", "joins", "-g", "grammar", *arguments]
-    done = subprocess.run(command, input="\n".join(lines).encode(), capture_output=True, timeout=60)
-    assert done.returncode == 0 and not done.stderr, done.stderr
-    return done.stdout.decode()
+from program import corpus, lines_of, run
 
 
 def answers(lines, *arguments):
     """Yields each line as its heading has it, its count, and the lines of each division that's shown."""
-    for answer in run(lines, *arguments).split("\nline "):
+    for answer in run(*arguments, text=lines).split("\nline "):
         top, *shown = re.split(r"\n  \d+\. ", answer)
         heading, count = top.splitlines()
         yield heading.split(": ")[1], int(count.split()[0]), [each.splitlines() for each in shown]
@@ -43,8 +29,8 @@ def agrees(words, spaces):
 
 
 corpus.write(".")
-text = Path("text").read_text(encoding="utf-8").splitlines()
-assert run(text, "--stats", "--spaces") == run(text, "--stats")
+text = lines_of("text")
+assert run("--stats", "--spaces", text=text) == run("--stats", text=text)
 
 # The edition has spaces at most of the joins of one of each line's readings.
 rng = random.Random(1)
@@ -54,7 +40,7 @@ for line, _, shown in answers(text, "-s", "2"):
     spaces = sorted(chosen - {0, len(line)})
     all_spaces.append(spaces)
     edition.append(" ".join(line[start:end] for start, end in zip([0, *spaces], [*spaces, None])))
-assert run(edition) == run(text)
+assert run(text=edition) == run(text=text)
 
 for options in [["-s", "3"], ["-b", "1"]]:
     found = answers(edition, "--spaces", *options)
@@ -73,4 +59,4 @@ for spaces, (_, _, every), (_, count, kept) in zip(all_spaces, before, after):
 assert complete > 12
 
 some = edition[:500] + edition[-10:]
-assert run(some, "--spaces", "-t", "16") == run(some, "--spaces", "-t", "1")
+assert run("--spaces", "-t", "16", text=some) == run("--spaces", "-t", "1", text=some)

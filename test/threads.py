@@ -1,20 +1,14 @@
-#!/usr/bin/env python3
+#!/usr/bin/env -S python3 -B
 """Runs the built program on real threads, and checks it against counts that are worked out here."""
 import math
-import os
 import random
-import subprocess
 from functools import cache
-from pathlib import Path
+
+from program import run, write
 
 
 def parse(line, threads):
-    command = [os.environ["PROGRAM"], "-w", "words", "-j", "joins", "-g", "grammar", "--stats"]
-    done = subprocess.run(
-        command + ["-t", str(threads)], input=line, capture_output=True, text=True, timeout=60
-    )
-    assert done.returncode == 0, done.stdout + done.stderr
-    return done.stdout.splitlines()
+    return run("--stats", "-t", str(threads), text=line).splitlines()
 
 
 def check(line, readings):
@@ -27,9 +21,11 @@ def check(line, readings):
 
 
 def write_language(words, rules):
-    Path("words").write_text("".join(f"{form} {category}\n" for form, category in words))
-    Path("joins").write_text("_ + _ -> _\n")
-    Path("grammar").write_text("".join(f"{name} -> {body}\n" for name, body in rules))
+    write(
+        words="".join(f"{form} {category}\n" for form, category in words),
+        joins="_ + _ -> _\n",
+        grammar="".join(f"{name} -> {body}\n" for name, body in rules),
+    )
 
 
 # Every bracketing is a reading, so there's one pair for every three boundaries. Threads only share

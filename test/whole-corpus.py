@@ -1,14 +1,9 @@
-#!/usr/bin/env python3
+#!/usr/bin/env -S python3 -B
 """Runs the built program on a whole corpus, and checks that it prints what it did before tuning."""
 import hashlib
-import os
-import subprocess
-import sys
 from pathlib import Path
 
-sys.dont_write_bytecode = True
-sys.path.insert(0, str(Path(__file__).resolve().parent.parent / "bench"))
-import corpus
+from program import corpus, run
 
 # The digests of the corpus's four files, and of what the untuned program printed for them.
 CORPUS = "2448892495f6a469"
@@ -20,11 +15,8 @@ def digest(data):
     return hashlib.sha256(data).hexdigest()[:16]
 
 
-def run(*arguments, text=b""):
-    command = [os.environ["PROGRAM"], "-w", "words", "-j", "joins", "-g", "grammar", *arguments]
-    done = subprocess.run(command, input=text, capture_output=True, timeout=30)
-    assert done.returncode == 0 and not done.stderr, done.stderr
-    return done.stdout
+def output(*arguments, text=""):
+    return run(*arguments, text=text, timeout=30).encode()
 
 
 corpus.write(".")
@@ -32,12 +24,12 @@ files = [Path(name).read_bytes() for name in ["words", "joins", "grammar", "text
 assert digest(b"".join(files)) == CORPUS, "the generator wrote another corpus, so the digests don't apply"
 
 for threads in ["1", "3", "16"]:
-    assert digest(run("-t", threads, "text")) == OUTPUT, f"{threads} threads gave another answer"
-assert digest(run("--stats", "text")) == OUTPUT_WITH_STATS
-assert digest(run(text=files[3])) == OUTPUT, "a pipe gave another answer"
+    assert digest(output("-t", threads, "text")) == OUTPUT, f"{threads} threads gave another answer"
+assert digest(output("--stats", "text")) == OUTPUT_WITH_STATS
+assert digest(output(text=files[3])) == OUTPUT, "a pipe gave another answer"
 
 # Twice the text is more than one window of a file.
 Path("twice").write_bytes(2 * files[3])
-lines = run("-s", "0", "twice").splitlines()
+lines = output("-s", "0", "twice").splitlines()
 headings = [b"line %d: %s" % each for each in enumerate(2 * files[3].splitlines(), 1)]
-assert lines[0::2] == headings and lines[1::2] == 2 * run("-s", "0", "text").splitlines()[1::2]
+assert lines[0::2] == headings and lines[1::2] == 2 * output("-s", "0", "text").splitlines()[1::2]

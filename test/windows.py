@@ -1,15 +1,13 @@
-#!/usr/bin/env python3
+#!/usr/bin/env -S python3 -B
 """Gives the built program files of several windows, and checks every line of what it prints."""
-import os
-import subprocess
 from pathlib import Path
+
+from program import run, write
 
 WINDOW = 4 << 20  # as in src/main.stet
 
 # Each "āb" is one word or two, so a line of n has 2^n readings. Spaces only make a line larger.
-Path("words").write_text("ā W\nb W\nāb W\n")
-Path("joins").write_text("_ + _ -> _\n")
-Path("grammar").write_text("S -> W | S W\n")
+write(words="ā W\nb W\nāb W\n", joins="_ + _ -> _\n", grammar="S -> W | S W\n")
 
 
 def line(pairs, size):
@@ -28,12 +26,10 @@ def answers(lines):
 
 def check(text, lines, code, message=""):
     Path("text").write_bytes(text)
-    expected = "".join(answers(lines)).encode()
+    expected = "".join(answers(lines))
     for arguments, piped in [(["-t", "1", "text"], b""), (["-t", "4", "text"], b""), ([], text)]:
-        command = [os.environ["PROGRAM"], "-w", "words", "-j", "joins", "-g", "grammar", "-s", "0"]
-        done = subprocess.run(command + arguments, input=piped, capture_output=True, timeout=60)
-        assert (done.returncode, done.stderr.decode()) == (code, message), (arguments, done.stderr)
-        assert done.stdout == expected, f"{arguments} gave another answer"
+        output = run("-s", "0", *arguments, text=piped, code=code, message=message)
+        assert output == expected, f"{arguments} gave another answer"
 
 
 # Some lines are blank, and some are long enough to be shared, in every window.
