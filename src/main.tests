@@ -51,6 +51,14 @@ test "a mistake is reported with its file and line" with scenarios {
   })
 }
 
+test "rules that go in a circle are a mistake" with scenarios {
+  with_samples(() => {
+    write_language("ca A\napi B\n", "a + a -> ā\n", "S -> A B\nA -> B\nB -> A\n")
+    expect run_command(files, input: "cāpi\n")
+      == refusal("grammar:2: `A -> B -> A` goes in a circle, which would give endless readings")
+  })
+}
+
 test "input that can't be read, or a wrong option, exits with 2" with scenarios {
   with_samples(() => {
     expect run_command("{files} missing") == refusal("missing: no such file or folder")

@@ -68,6 +68,24 @@ test "--stats gives the size of the chart" with scenarios {
   })
 }
 
+test "samples are spread over the readings, and the size of the chart follows them" with scenarios {
+  with_samples(() => {
+    write_language("a S\n", "_ + _ -> _\n", "S -> S S\n")
+    expect run_command("{files} --stats -s 2", input: "aaaa\n") == CommandResult {
+      stdout: """
+        line 1: aaaa
+          5 readings
+          1. a a a a
+             [S [S a] [S [S a] [S [S a] [S a]]]]
+          2. a a a a
+             [S [S [S a] [S a]] [S [S a] [S a]]]
+          chart: 5 boundaries, 16 entries, 10 pairs combined
+
+        """,
+    }
+  })
+}
+
 test "a long line under a heading has an exact count" with scenarios {
   with_samples(() => {
     rules = "Chapter -> Clause Text\nText -> Clause | Text Clause\nClause -> Nom Verb | Nom Aux\n"

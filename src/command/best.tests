@@ -210,6 +210,28 @@ test "a division's cost and its readings are exact when they're large" with scen
   })
 }
 
+test "a long line with a closing clause has an exact cost and its cheapest tree" with scenarios {
+  with_samples(() => {
+    write_language(
+      "n Nom\nv Verb Aux\n",
+      "_ + _ -> _\n",
+      "Chapter -> Text Clause [7]\nText -> Clause | Clause Text\nClause -> Nom Verb [1] | Nom Aux\n",
+    )
+    (long, clause) = ("nv".repeat(150), "[Clause [Nom n] [Aux v]]")
+    count = "1427247692705959881058285969449495136382746624"
+    expect run_command("{files} --best 2 -t 4", input: "{long}\n") == CommandResult {
+      stdout: """
+        line 1: {long}
+          {count} readings
+          1. n v{" n v".repeat(149)}
+             cost 307, {count} readings
+             [Chapter{" [Text {clause}".repeat(149)}{"]".repeat(149)} {clause}]
+
+        """,
+    }
+  })
+}
+
 test "a cost that's too large, a wrong N, or --samples with --best exits with 2" with scenarios {
   with_samples(() => {
     expect run_command("{files} -b 1000 text").exit_code == 0
@@ -217,6 +239,9 @@ test "a cost that's too large, a wrong N, or --samples with --best exits with 2"
       done = run_command("{files} {options} text")
       expect done.exit_code == 2 and done.stdout == ""
     }
+
+    both = run_command("{files} -s 2 -b 2", input: "cāpi\n")
+    expect both.exit_code == 2 and both.stdout == "" and both.stderr.contains("can't both be given")
 
     write_language("ca A\napi A\n", "a + i -> e [1000000]\na + a -> ā [1000001]\n", "S -> A A\n")
     expect run_command("{files} {each("--best", "--samples")} 1", input: "cāpi\n")

@@ -57,3 +57,49 @@ test "a rule with a class and the same one written out can make two changes" wit
       """
   })
 }
+
+test "a rule can have a class on each side, and a class can include another" with scenarios {
+  with_samples(() => {
+    write_language(
+      "\u{feff}agniḥ Nom\nguruḥ Nom\n\u{feff}gacchati Verb\nāgacchati Verb\n",
+      "<iu> = i u\n<V> = a ā\n<voiced> = <V> g\n<iu>ḥ + <voiced> -> <iu>r<voiced>\n",
+      "S -> Nom Verb\n",
+    )
+    expect run_command(files, input: "agnirgacchati\ngururāgacchati\n") == CommandResult {
+      stdout: """
+        line 1: agnirgacchati
+          1 reading
+          1. agniḥ (ḥ+_>r) gacchati
+             [S [Nom agniḥ] [Verb gacchati]]
+        line 2: gururāgacchati
+          1 reading
+          1. guruḥ (ḥ+_>r) āgacchati
+             [S [Nom guruḥ] [Verb āgacchati]]
+
+        """,
+    }
+  })
+}
+
+test "two joins can't change one letter, and a rule for i fits half of ai" with scenarios {
+  with_samples(() => {
+    write_language(
+      "sītā Nom\nā Adverb\ntasmai Adverb\nihi Verb\nasti Verb\n",
+      "ā + ā -> ā\nā + i -> e\ni + a -> ya\n",
+      "S -> Nom Verb | Nom Adverb Verb | Adverb Verb\n",
+    )
+    expect run_command(files, input: "sītehi\ntasmayasti\n") == CommandResult {
+      stdout: """
+        line 1: sītehi
+          1 reading
+          1. sītā (ā+i>e) ihi
+             [S [Nom sītā] [Verb ihi]]
+        line 2: tasmayasti
+          1 reading
+          1. tasmai (i+_>y) asti
+             [S [Adverb tasmai] [Verb asti]]
+
+        """,
+    }
+  })
+}

@@ -195,6 +195,28 @@ test "a line with spaces and no reading says why, and its spaces aren't numbered
   })
 }
 
+test "a join can be at two spaces, and one that fuses at a space is reached" with scenarios {
+  with_samples(() => {
+    write_language(
+      "rāmaḥ Nom\nsītā Nom\natra Adverb\ngacchati Verb\nāgacchati Verb\n",
+      "aḥ + a -> o'\nā + ā -> ā\n",
+      "S -> Nom Verb | Nom Adverb\n",
+    )
+    expect run_command("{files} --spaces", input: "rām o' tra\nsītā gacchati\n") == CommandResult {
+      exit_code: 1,
+      stdout: """
+        line 1: rām o' tra
+          1 reading
+          1. rāmaḥ (aḥ+a>o') atra
+             [S [Nom rāmaḥ] [Adverb atra]]
+        line 2: sītā gacchati
+          0 readings: the line can't be divided into words from letter 5 on
+
+        """,
+    }
+  })
+}
+
 test "a long line with spaces has an exact count" with scenarios {
   with_samples(() => {
     write_language("a A\naa A\n", "_ + _ -> _\n", "S -> A | S A\n")

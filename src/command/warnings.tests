@@ -262,6 +262,19 @@ test "a category that no rule uses may be misspelled, so it gets a warning" with
       stdout: "line 1: rāmaḥ\n  1 reading\n",
       stderr: "chart: warning: no rule of the grammar uses Nmo, Subjcet\n",
     }
+
+    write_language("ca A\napi A\niti Nmo\n", "a + a -> ā\n", "S -> A A\n")
+    expect run_command(files, input: "cāpi\n") == CommandResult {
+      stdout: capi_on_line(1),
+      stderr: "chart: warning: no rule of the grammar uses Nmo\n",
+    }
+  })
+}
+
+test "a category that the first rule can't reach gets no warning if a rule uses it" with scenarios {
+  with_samples(() => {
+    write_language("ca A\napi A\n", "a + a -> ā\n", "S -> A A\nX -> A | X A\n")
+    expect run_command(files, input: "cāpi\n") == CommandResult { stdout: capi_on_line(1) }
   })
 }
 
