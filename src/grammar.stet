@@ -4,7 +4,8 @@
 // A long rule is recognized a category at a time, so that entries always combine in pairs. Rules
 // that begin alike share that work.
 import graph
-import ./source { Cost, Mistake, Warning }
+import ./slips { Warning }
+import ./source { Cost, Mistake }
 
 // What an entry has recognized. The word list's categories keep their own numbers.
 pub type Label = Int

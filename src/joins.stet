@@ -3,7 +3,8 @@
 // are. `<voiced> = g d b` names a class of sounds, and `aḥ + <voiced> -> o<voiced>` is short for a
 // rule for each of them. A rule may end with a cost.
 import unicode
-import ./source { Cost, Mistake, Warning }
+import ./slips { Checker, Warning }
+import ./source { Cost, Mistake }
 
 // The sounds are those that its classes stand for, if it was written with any.
 data Rule {
@@ -51,30 +52,19 @@ pub data Joining { joins: List<Join>, warnings: List<Warning> }
 
 // `absent` has the punctuation marks that no listed word has.
 pub fn read(text: Str, absent: AsciiSet = ascii_set("")) -> Joining {
-  var classes = Classes(), rules = List<Rule>(), warnings = List<Warning>()
+  var classes = Classes(), rules = List<Rule>(), checker = Checker(text, absent)
   source.each_line(text, (line_number, fields) => {
     match fields {
       [left, "+", right, "->", written, ..] => {
         cost = rule_cost(fields[5..])
         pattern = Pattern(left, right, written)
         written_out = classes.expand(pattern, cost)
-        warnings.append(stray_marks(line_number, [pattern.ending, pattern.beginning], absent))
-        if written_out.filter_map(rule => source.bare_accent(rule.written)) is [accent, ..] {
-          warnings.push(source.accent_warning(line_number, "the result", accent))
-        }
-
-        if source.stray_ending(written) is some(ending) and not right.bytes.ends_with(ending) {
-          warnings.push(source.ending_warning(line_number, "the result", ending))
-        }
-
-        spelled = pattern.ending + pattern.beginning + pattern.written
-        source.check_visible(spelled, line_number, edit warnings)
+        checker.check_rule(line_number, pattern, written_out.map(rule => rule.written[..]))
         rules.append(written_out)
       }
       [name, "=", _, ..] => {
         spelled = classes.define(name, fields[2..])
-        warnings.append(stray_marks(line_number, spelled, absent))
-        source.check_visible(spelled.join(""), line_number, edit warnings)
+        checker.check_class(line_number, spelled.map(sound => sound[..]))
       }
       else => fail Problem { message: expected_forms }
     } catch problem {
@@ -82,7 +72,7 @@ pub fn read(text: Str, absent: AsciiSet = ascii_set("")) -> Joining {
     }
   })
 
-  Joining { joins: group_by_change(rules), warnings }
+  Joining { joins: group_by_change(rules), warnings: checker.warnings }
 }
 
 const expected_forms = "expected `ENDING + BEGINNING -> RESULT` or `<CLASS> = SOUNDS`"
@@ -93,21 +83,6 @@ fn rule_cost(fields: [Str]) -> Cost {
   if fields.size == 1 and source.cost_in(first) is some(cost) { return cost }
   if first.starts_with("[") { fail Problem { message: source.cost_problem(first) } }
   fail Problem { message: expected_forms }
-}
-
-// Warns once for each absent mark in the letters that a line spells, since they can fit no word.
-fn stray_marks(line_number: Int, spelled: [Text], absent: AsciiSet) -> List<Warning> {
-  var seen = Set<u8>(), warnings = List<Warning>()
-  for field in spelled {
-    for mark in field.bytes {
-      if absent.has(mark) and seen.add(mark) {
-        message = "no listed word has the `{Char(mark)}` in `{field}`"
-        warnings.push(Warning { line_number, message })
-      }
-    }
-  }
-
-  warnings
 }
 
 // Whether one of the join's rules lets these two words meet.
@@ -299,7 +274,13 @@ fn Classes.sounds_of(self, name: Str) -> List<Text> {
 }
 
 // A rule as its line has it. The letters are those beside the classes.
-data Pattern { left_class: Text, ending: Text, beginning: Text, right_class: Text, written: Text }
+pub data Pattern {
+  left_class: Text,
+  ending: Text,
+  beginning: Text,
+  right_class: Text,
+  written: Text,
+}
 
 fn Pattern.new(left: Str, right: Str, result: Str) -> Pattern {
   left_class = if left.starts_with("<") and left.find('>') is some(at) {

@@ -7,7 +7,8 @@ import ./lexicon { Sense }
 import ./phrases { Phrases }
 import ./plan { Plan }
 import ./sites { Sites }
-import ./source { Mistake, Warning }
+import ./slips { Warning }
+import ./source { Mistake }
 
 pub type Language {
   pub readonly dictionary: Dictionary,

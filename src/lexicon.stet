@@ -7,7 +7,8 @@ import parallel
 import unicode
 import ./automaton { Listed }
 import ./endings
-import ./source { Cost, Mistake, Warning }
+import ./slips { Checker, Warning }
+import ./source { Cost, Mistake }
 
 pub type Lexicon {
   pub readonly category_names: List<Text>,
@@ -70,7 +71,7 @@ const remainder_ends = ascii_set("\n#")
 fn read_piece(lines: Str) -> Piece {
   normal = source.with_ascii_spaces(source.normalized(endings.with_line_feeds(lines)))
   text = normal.bytes
-  may_have_invisible = source.may_have_invisible(text)
+  var checker = Checker(text)
   var piece = Piece { groups: List.filled(256, Group {}), remainders: Map() }, at = 0
   while at < text.size {
     start = text.skip(at, blanks)
@@ -87,10 +88,7 @@ fn read_piece(lines: Str) -> Piece {
         cost: u32(cost),
       })
 
-      check_word(text[start..form_end], piece.line_count + 1, edit piece.warnings)
-      if may_have_invisible {
-        source.check_visible(normal[start..form_end], piece.line_count + 1, edit piece.warnings)
-      }
+      checker.check_word(piece.line_count + 1, normal[start..form_end])
     }
 
     if text.get(at) == '#' { at += text[at..].find_or_end('\n') }
@@ -98,17 +96,8 @@ fn read_piece(lines: Str) -> Piece {
     piece.line_count += 1
   }
 
+  piece.warnings = checker.warnings
   piece
-}
-
-inline fn check_word(form: [u8], line_number: Int, edit warnings: List<Warning>) {
-  if source.bare_accent(form) is some(accent) {
-    warnings.push(source.accent_warning(line_number, "the word", accent))
-  }
-
-  if source.stray_ending(form) is some(ending) {
-    warnings.push(source.ending_warning(line_number, "the word", ending))
-  }
 }
 
 // Takes any cost off the end of what follows a word. A bad one is left for `categories` to report.

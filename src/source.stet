@@ -4,9 +4,6 @@ import ./endings
 
 pub data Mistake { line_number: Int, message: Text }
 
-// A line that's read as it's written, but can't do what was meant.
-pub data Warning { line_number: Int, message: Text }
-
 // Calls `handle` with the number and the fields of each line that has any. A comment runs from `#`
 // to the end of its line. Fields are `normalized`.
 pub fn each_line(text: Str, handle: fn(Int, [Str]) fails Mistake) {
@@ -22,56 +19,6 @@ pub fn each_line(text: Str, handle: fn(Int, [Str]) fails Mistake) {
 // are put together keep theirs.
 pub fn normalized(text: Str) -> Text {
   if text.bytes.has(0xef) { unicode.nfc(text.replace("\u{feff}", "")) } else { unicode.nfc(text) }
-}
-
-// Returns the accent, from U+0300 to U+036F, that these letters begin with. In a line it would be
-// part of the letter before it, wherever Unicode has one character for the two.
-pub fn bare_accent(letters: [u8]) -> Char? {
-  (first, _) = try letters.decode_char(0)
-  if first is '\u{300}'..='\u{36f}' { first } else { none }
-}
-
-// `what` is the word or the result that begins with the accent.
-pub fn accent_warning(line_number: Int, what: Str, accent: Char) -> Warning {
-  reason = "but an accented letter is one letter"
-  Warning { line_number, message: "{what} begins with the bare accent {code_of(accent)}, {reason}" }
-}
-
-fn code_of(letter: Char) -> Text { "U+{Int(letter).hex(4).upper_ascii()}" }
-
-// Returns the comma, or the ASCII digits between square brackets, that a field ends in, if it has
-// other characters before them.
-pub inline fn stray_ending(field: [u8]) -> [u8]? {
-  var start = field.size - 1
-  if field.last() == ']' {
-    while start > 0 and field[start - 1].is_digit() { start -= 1 }
-    if start == field.size - 1 or field.get(start - 1) != '[' { return none }
-    start -= 1
-  } else if field.last() != ',' {
-    return none
-  }
-
-  if start > 0 { field[start..] } else { none }
-}
-
-pub fn ending_warning(line_number: Int, what: Str, ending: [u8]) -> Warning {
-  message = "{what} ends in `{ending.utf8_lossy()}`, which is read as part of it"
-  Warning { line_number, message }
-}
-
-// Whether the text may have an invisible character. Each of those begins with one of these.
-pub fn may_have_invisible(text: [u8]) -> Bool { text.has(0xc2) or text.has(0xe2) }
-
-// Warns of the first invisible character among the letters that a line spells. The joiners U+200C
-// and U+200D don't count, since some scripts need them.
-pub fn check_visible(letters: Str, line_number: Int, edit warnings: List<Warning>) {
-  for letter in letters.chars {
-    if letter is '\u{ad}' | '\u{200b}' | '\u{200e}' | '\u{200f}' | '\u{2060}' {
-      message = "the invisible character {code_of(letter)} is read as a letter"
-      warnings.push(Warning { line_number, message })
-      return
-    }
-  }
 }
 
 // Whether this can name a category or a class of sounds. The characters that it rules out have a
