@@ -4,8 +4,9 @@
 // A long rule is recognized a category at a time, so that entries always combine in pairs. Rules
 // that begin alike share that work.
 import graph
+import ./costs { Cost }
 import ./slips { Warning }
-import ./source { Cost, Mistake }
+import ./source { Mistake }
 
 // What an entry has recognized. The word list's categories keep their own numbers.
 pub type Label = Int
@@ -57,7 +58,7 @@ pub fn read(text: Str, word_categories: [Text]) -> Grammar {
 
     category = builder.category(name, line_number)
     for side in fields[2..].split_where(field => field == "|") {
-      if side.last() is some(last) and source.cost_in(last) is some(cost) {
+      if side.last() is some(last) and costs.cost_in(last) is some(cost) {
         builder.add_rule(category, side[..side.size - 1], cost, line_number)
       } else {
         builder.add_rule(category, side, 0, line_number)

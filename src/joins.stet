@@ -3,8 +3,9 @@
 // are. `<voiced> = g d b` names a class of sounds, and `aḥ + <voiced> -> o<voiced>` is short for a
 // rule for each of them. A rule may end with a cost.
 import unicode
+import ./costs { Cost }
 import ./slips { Checker, Warning }
-import ./source { Cost, Mistake }
+import ./source { Mistake }
 
 // The sounds are those that its classes stand for, if it was written with any.
 data Rule {
@@ -80,8 +81,8 @@ const expected_forms = "expected `ENDING + BEGINNING -> RESULT` or `<CLASS> = SO
 // Reads the fields after a rule's result.
 fn rule_cost(fields: [Str]) -> Cost {
   first = fields.first() else return 0
-  if fields.size == 1 and source.cost_in(first) is some(cost) { return cost }
-  if first.starts_with("[") { fail Problem { message: source.cost_problem(first) } }
+  if fields.size == 1 and costs.cost_in(first) is some(cost) { return cost }
+  if first.starts_with("[") { fail Problem { message: costs.cost_problem(first) } }
   fail Problem { message: expected_forms }
 }
 

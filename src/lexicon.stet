@@ -6,9 +6,10 @@
 import parallel
 import unicode
 import ./automaton { Listed }
+import ./costs { Cost }
 import ./endings
 import ./slips { Checker, Warning }
-import ./source { Cost, Mistake }
+import ./source { Mistake }
 
 pub type Lexicon {
   pub readonly category_names: List<Text>,
@@ -108,7 +109,7 @@ inline fn cut_cost(fields: [u8]) -> ([u8], Cost) {
 
   var start = end
   while start > 0 and not blanks.has(fields[start - 1]) { start -= 1 }
-  cost = source.cost_in(fields[start..end]) else return (fields, default_cost)
+  cost = costs.cost_in(fields[start..end]) else return (fields, default_cost)
   (fields[..start], cost)
 }
 

@@ -7,10 +7,10 @@
 // of their parts straight to that category.
 import graph { Graph }
 import ./bits
+import ./costs { Cost }
 import ./grammar { Grammar, Label, Side }
 import ./neighbors { Neighbors }
 import ./repeats { Repeats }
-import ./source { Cost }
 
 // An entry that has one labeled `partner` before it makes one labeled `result`. If that's a
 // category, `cost` is its right side's.

@@ -1,5 +1,6 @@
 // What the scholar's three files have in common: lines of fields, with comments.
 import unicode
+import ./costs
 import ./endings
 
 pub data Mistake { line_number: Int, message: Text }
@@ -29,29 +30,12 @@ const punctuation = ascii_set("[]<>|")
 
 // Fails unless this field can name a category.
 pub fn check_category(field: Str, line_number: Int) {
-  if field.starts_with("[") { fail Mistake { line_number, message: cost_problem(field) } }
+  if field.starts_with("[") {
+    fail Mistake { line_number, message: costs.cost_problem(field) }
+  }
+
   if not is_name(field) {
     fail Mistake { line_number, message: "`{field}` can't be the name of a category" }
-  }
-}
-
-const highest_cost = 1_000_000
-
-// How unlikely a word, a joining rule or a right side is.
-pub type Cost = Int where 0 <= it <= highest_cost
-
-// Reads a field such as `[4]`.
-pub fn cost_in(field: [u8]) -> Cost? {
-  digits = try field.strip_prefix("[")?.strip_suffix("]")
-  Cost.of(try digits.parse_digits(10))
-}
-
-// Says why a field that begins like a cost wasn't taken for one.
-pub fn cost_problem(field: Str) -> Text {
-  if cost_in(field) is none {
-    "expected a cost from `[0]` to `[{highest_cost}]`, but found `{field}`"
-  } else {
-    "the cost `{field}` has to come last"
   }
 }
 

@@ -23,20 +23,3 @@ test "every space that isn't ASCII is noticed" {
     if letter.is_space() { expect with_ascii_spaces("ā{letter}\n") == "ā \n" }
   }
 }
-
-test cost_in {
-  "[0]"                           => 0
-  "[1000000]"                     => 1_000_000
-  "[000000000000000000000000007]" => 7
-  "[1000001]"                     => none
-  "[18446744073709551617]"        => none
-  "[]"                            => none
-  "[-0]"                          => none
-  "[+1]"                          => none
-  "[1_0]"                         => none
-  "[1.5]"                         => none
-  "[३]"                           => none
-  "[3"                            => none
-  "[3]]"                          => none
-  "3"                             => none
-}
