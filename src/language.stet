@@ -15,7 +15,8 @@ pub type Language {
   promising_sites: Sites,
   written_sites: Sites,
   pub readonly joins: List<Join>,
-  pub readonly senses: Map<List<u8>, List<Sense>>,  // of each word, if it was read with its costs
+  pub readonly has_costs: Bool,
+  pub readonly senses: Map<List<u8>, List<Sense>>,  // of each word, if it `has_costs`
   pub readonly grammar: Grammar,
   pub readonly plan: Plan,
   pub readonly phrases: Phrases,
@@ -42,6 +43,8 @@ pub fn read(
       and result.dictionary.gates.joins == given.joins
   }
 
+  claim if succeeds { result.has_costs == keeps_costs }
+
   words = lexicon.read(word_list) catch mistake { fail Rejected { part: :words, mistake } }
   joining = joins.read(joining_rules, words.absent_marks()) catch mistake {
     fail Rejected { part: :joins, mistake }
@@ -64,6 +67,7 @@ pub fn read(
     written_sites: Sites.written(dictionary),
     dictionary,
     joins: joining.joins,
+    has_costs: keeps_costs,
     senses: if keeps_costs { words.senses() } else { Map() },
     grammar: rules,
     plan,

@@ -6,6 +6,7 @@ import system
 import ./agenda { Threads }
 import ./language { Language, Part, Rejected }
 import ./parser { Progress, Settings }
+import ./report { BestCount, Wanted }
 import ./window
 
 // Counts the ways in which each line of a text can be divided into words and understood.
@@ -20,8 +21,6 @@ data Options {
   stats: Bool,        // also print the size of each line's chart
   text: cli.File?,    // the lines to parse (default: standard input)
 }
-
-type BestCount = Int where 1 <= it <= 1000
 
 const default_samples = 3
 
@@ -49,19 +48,28 @@ fn Options.file_of(self, part: Part) -> Path {
   }
 }
 
+fn Options.wanted(self) -> Wanted {
+  if @best is some(count) { :best(count) } else { :samples(@samples else default_samples) }
+}
+
 fn warn(message: Str) { Log.line("chart: warning: {system.unquoted_line(message)}") }
 
 // Returns whether every line has a reading.
 fn run(options: Options) -> Bool {
-  threads = options.threads else cores.count()
-  cores.at_most(threads)
-  shows_best = options.best is not none
+  settings = Settings {
+    threads: options.threads else cores.count(),
+    wanted: options.wanted(),
+    shows_stats: options.stats,
+    keeps_spaces: options.spaces,
+  }
+
+  cores.at_most(settings.threads)
   supplied = language.read(
     io.read_text(options.words.path()),
     io.read_text(options.joins.path()),
     io.read_text(options.grammar.path()),
-    keeps_sequences: options.stats,
-    keeps_costs: shows_best,
+    keeps_sequences: settings.shows_stats,
+    keeps_costs: settings.wanted.needs_costs(),
   )
   for (part, warning) in supplied.warnings {
     warn("{options.file_of(part)}:{warning.line_number}: {warning.message}")
@@ -69,15 +77,6 @@ fn run(options: Options) -> Bool {
 
   unused = supplied.grammar.unused_categories().join(", ")
   if not unused.is_empty() { warn("no rule of the grammar uses {unused}") }
-
-  samples = options.best else options.samples else default_samples
-  settings = Settings {
-    threads,
-    samples,
-    shows_stats: options.stats,
-    shows_best,
-    keeps_spaces: options.spaces,
-  }
 
   var input = window.Reader(io.reader_or_stdin(options.text?.path())), progress = Progress {}
   while input.next(window_size) is some(bytes) {

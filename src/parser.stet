@@ -13,25 +13,23 @@ import ./language { Language }
 import ./lattice { Divider, Undividable }
 import ./line { BlockSize, Line }
 import ./open_chart { LongLine, Order }
-import ./report { Parsed }
+import ./report { Items, Parsed, Wanted }
 import ./samples { Sampler, Source }
 import ./schedule { Job, Limits, Outcome, Schedule, Turn }
 import ./share { Piece, Share, Writing, span_of }
 import ./tile { Tile }
 import ./window { Lines }
 
-// With `shows_best`, the samples are the cheapest divisions, and the language has to have its
-// costs. With `keeps_spaces`, a reading has a join at each space of its line. The fields after that
-// change no answer, and tests make them small.
+// With `keeps_spaces`, a reading has a join at each space of its line. The fields after that change
+// no answer, and tests make them small.
 pub data Settings {
   threads: Threads,
-  samples: Size,
+  wanted: Wanted,
   shows_stats: Bool,
-  shows_best: Bool = false,
   keeps_spaces: Bool = false,
   block_size: BlockSize = 64,
   most_blocks_alone: Int = 4,    // a longer line is shared among the threads
-  job_size: Int = 24 << 10,      // in bytes of text, times the samples that they get
+  job_size: Int = 24 << 10,      // in bytes of text, times the items that they get
   bytes_per_thread: Size = 128,  // a shorter window starts fewer threads
   backlog_per_thread: Int = 1 << 20,
   most_ahead: Int = 16 << 20,
@@ -121,7 +119,9 @@ pub fn answer(
   edit progress: Progress,
   print: concurrent fn([u8]) fails io.Error,
 ) {
-  batch_size = settings.job_size / max(settings.samples, 1)
+  proved require language.has_costs or not settings.wanted.needs_costs()
+
+  batch_size = settings.job_size / max(settings.wanted.most_items(), 1)
   batches = window.batches(text, progress.next_line_number, batch_size)
   threads = text.size.ceil_div(settings.bytes_per_thread).clamp(1, settings.threads)
   limits = Limits { backlog: threads * settings.backlog_per_thread, ahead: settings.most_ahead }
@@ -170,11 +170,11 @@ fn Desk.work_on(
       :printed(pieces.sum(piece => piece.text.size))
     }
     :write(:lines(lines)) => @answer_lines(lines, context)
-    :write(:samples(parsed, first, end)) => {
+    :write(:items(parsed, first, end)) => {
       var text = List<u8>()
       text.reserve(output_per_byte * parsed.span.size() * (end - first))
       @add_answer(edit text, parsed.value, first, end, context)
-      :wrote([:done(Piece { span: Writing.samples(parsed, first, end).span(), text })])
+      :wrote([:done(Piece { span: Writing.items(parsed, first, end).span(), text })])
     }
     :fill(long_line, orders) => @fill_all(orders, long_line.value, context)
     :collect(long_line) => {
@@ -184,17 +184,17 @@ fn Desk.work_on(
         Stripes.remove(block.stripe(), block)
       })
 
-      :wrote([:later(all_samples(context.parsed(span, line, Chart { junctions }, edit @filler)))])
+      :wrote([:later(all_items(context.parsed(span, line, Chart { junctions }, edit @filler)))])
     }
   }
 }
 
-// About how many bytes a sample has for each byte of its line.
+// About how many bytes an item has for each byte of its line.
 const output_per_byte = 10
 
-fn all_samples(take parsed: Parsed) -> Writing {
-  end = parsed.samples
-  :samples(Frozen.of(parsed), 0, end)
+fn all_items(take parsed: Parsed) -> Writing {
+  end = parsed.items.size()
+  :items(Frozen.of(parsed), 0, end)
 }
 
 fn Context.parsed(
@@ -206,14 +206,14 @@ fn Context.parsed(
 ) -> Parsed {
   readings = chart.readings(line, @language.plan)
   if readings.is_zero() { Work.note_no_reading() }
-  var best: Best? = none
-  if @settings.shows_best and not readings.is_zero() {
-    best = Best(Source { chart, line, language: @language }, @settings.samples, edit filler)
+  items: Items = match @settings.wanted {
+    _ if readings.is_zero() => :no_reading
+    :samples(most) => :samples(samples.how_many(readings, most))
+    :best(most) => :divisions(Best(Source { chart, line, language: @language }, most, edit filler))
   }
 
-  samples = best?.size() else samples.how_many(readings, @settings.samples)
-  samples_per_job = max(@settings.job_size / span.size(), 1)
-  Parsed { span, line, chart, readings, samples, samples_per_job, best }
+  items_per_job = max(@settings.job_size / span.size(), 1)
+  Parsed { span, line, chart, readings, items, items_per_job }
 }
 
 fn Desk.add_answer(
@@ -252,16 +252,16 @@ fn Desk.answer_lines(edit self, lines: Lines, context: Context) -> Outcome {
 
       chart = Chart.filled_alone(line, language.plan, edit @filler)
       parsed = context.parsed(span, line, chart, edit @filler)
-      if parsed.samples > parsed.samples_per_job {
-        shares.push(:later(all_samples(parsed)))
+      if parsed.items.size() > parsed.items_per_job {
+        shares.push(:later(all_items(parsed)))
         break
       }
 
       if text.is_empty() {
-        text.reserve(output_per_byte * lines.size() * parsed.samples)
+        text.reserve(output_per_byte * lines.size() * parsed.items.size())
       }
 
-      @add_answer(edit text, parsed, 0, parsed.samples, context)
+      @add_answer(edit text, parsed, 0, parsed.items.size(), context)
     }
 
     done = span.end

@@ -30,10 +30,10 @@ fn answers(supplied: Language, text: Str, settings: Settings) -> Text {
 }
 
 // Tiny blocks and jobs give the threads the most chances to cross.
-fn crowded(threads: Threads, block_size: BlockSize = 1, samples: Size = 0) -> Settings {
+fn crowded(threads: Threads, block_size: BlockSize = 1, wanted: Wanted = :samples(0)) -> Settings {
   Settings {
     threads,
-    samples,
+    wanted,
     shows_stats: true,
     block_size,
     most_blocks_alone: 0,
@@ -64,7 +64,8 @@ test "a line of many clauses has only a few entries for each" {
 // How many entries and pairs a line's chart has in all.
 fn chart_work(words: Str, rules: Str, letters: Str) -> Int {
   supplied = language.read(words, "_ + _ -> _", rules, keeps_sequences: true)
-  found = answers(supplied, letters, Settings { threads: 1, samples: 0, shows_stats: true })
+  found =
+    answers(supplied, letters, Settings { threads: 1, wanted: :samples(0), shows_stats: true })
   found.lines()[2].words().filter_map(field => field.to_int())[1..].sum()
 }
 
@@ -129,7 +130,7 @@ test "whatever stands around a text, it gets the plain version's count and sampl
   (rules, letters) = random_document(seed, 70).0
   expected = plain.read(framed_words, "_ + _ -> _", rules).answer(letters, 3, false)
   supplied = language.read(framed_words, "_ + _ -> _", rules)
-  settings = Settings { ..crowded(1 + seed % 3, 16, 3), shows_stats: false }
+  settings = Settings { ..crowded(1 + seed % 3, 16, :samples(3)), shows_stats: false }
   expect answers(supplied, letters, settings) == "line 1: {letters}\n{expected}"
   expect not expected.starts_with("  0")
 }
@@ -159,8 +160,8 @@ test "any order of threads fills the chart as one thread does" (seed: u32) {
 test "lines of every kind are answered in order, in any order of threads" {
   set_time_limit(120s)
   (supplied, text) = (bracketings(), "aaaa\n\nb\naa\naaaaaa\naaa\na\naaaaa")
-  settings = Settings { ..crowded(3, 2, 2), most_blocks_alone: 2, job_size: each(1, 12) }
-  alone = answers(supplied, text, Settings { threads: 1, samples: 2, shows_stats: true })
+  settings = Settings { ..crowded(3, 2, :samples(2)), most_blocks_alone: 2, job_size: each(1, 12) }
+  alone = answers(supplied, text, Settings { threads: 1, wanted: :samples(2), shows_stats: true })
   expect simulate(only: [], () => answers(supplied, text, settings)) == alone
 }
 
@@ -184,7 +185,7 @@ fn expect_plain_answers(words: Str, joins: Str, rules: Str, text: Str, samples: 
 
     supplied = language.read(words, joins, rules, keeps_sequences: shows_stats)
     for block_size in [2, 7, 64] {
-      settings = Settings { threads: 2, samples, shows_stats, block_size }
+      settings = Settings { threads: 2, wanted: :samples(samples), shows_stats, block_size }
       expect answers(supplied, text, settings) == expected
     }
   }
@@ -252,34 +253,28 @@ test "each division has the model's place, cost and readings, and one of its che
   seed: u32,
 ) {
   (drawn, letters) = model.random_costed_case(seed)
-  settings = Settings { threads: 1, samples: 1000, shows_stats: false, shows_best: true }
+  settings = Settings { threads: 1, wanted: :best(1000), shows_stats: false }
   found = answers(setup.read_with_costs(drawn, false), letters, settings)
   expect_ranked(found, drawn.ranked(letters))
 
   // The trees are the same with --stats, whose own line is what it is without --best or costs.
   stats = answers(supplied_by(drawn.language), letters, crowded(1)).lines()[2] + "\n"
-  shared = Settings { ..crowded(2, 2, 1000), shows_best: true }
+  shared = crowded(2, 2, :best(1000))
   expect answers(setup.read_with_costs(drawn, true), letters, shared) == found + stats
 }
 
 test "costs change no count, sample or size of a chart" (seed: u32) {
   (drawn, letters) = model.random_costed_case(seed)
-  expect answers(setup.read_with_costs(drawn, true), letters, crowded(1, 64, 5))
-    == answers(supplied_by(drawn.language), letters, crowded(1, 64, 5))
+  expect answers(setup.read_with_costs(drawn, true), letters, crowded(1, 64, :samples(5)))
+    == answers(supplied_by(drawn.language), letters, crowded(1, 64, :samples(5)))
 }
 
 test "the cheapest divisions are the same in any order of threads" {
   set_time_limit(120s)
   joins = "_ + _ -> _ [2]\naa + aa -> aaaa"
   supplied = language.read("a S\naa S [2]", joins, "S -> S S", true, keeps_costs: true)
-  (text, settings) = ("aaaaa\nb\naa\naaaa", Settings { ..crowded(3, 2, 3), shows_best: true })
-  alone = answers(supplied, text, Settings {
-    threads: 1,
-    samples: 3,
-    shows_stats: true,
-    shows_best: true,
-  })
-
+  (text, settings) = ("aaaaa\nb\naa\naaaa", crowded(3, 2, :best(3)))
+  alone = answers(supplied, text, Settings { threads: 1, wanted: :best(3), shows_stats: true })
   expect simulate(only: [], () => answers(supplied, text, settings)) == alone
 }
 
@@ -288,7 +283,7 @@ test "a line with spaces has the model's readings and cheapest divisions" (seed:
   (drawn, letters) = model.random_costed_case(seed)
   (supplied, text) = (setup.read_with_costs(drawn, false), model.with_spaces(letters, edit rng))
   readings = drawn.language.readings(text).map(((division, tree)) => "{division.printed()} {tree}")
-  settings = Settings { ..crowded(2, 2, 50), shows_stats: false, keeps_spaces: true }
+  settings = Settings { ..crowded(2, 2, :samples(50)), shows_stats: false, keeps_spaces: true }
   lines = answers(supplied, text, settings).lines()
   expect lines[0] == "line 1: {text}" and lines[1].starts_with("  {counted(readings.size)}")
 
@@ -296,7 +291,7 @@ test "a line with spaces has the model's readings and cheapest divisions" (seed:
   expect shown.size == min(readings.size, 50) and shown.all(sample => readings.has(sample))
   if not readings.is_empty() {
     expect_ranked(
-      answers(supplied, text, Settings { ..settings, shows_best: true }),
+      answers(supplied, text, Settings { ..settings, wanted: :best(50) }),
       drawn.ranked(text),
     )
   }
@@ -308,11 +303,11 @@ test "lines with spaces and without are answered alike in any order of threads" 
   text = "aa aaa\naaa\na b\na a\naa"
   alone = answers(supplied, text, Settings {
     threads: 1,
-    samples: 2,
+    wanted: :samples(2),
     shows_stats: true,
     keeps_spaces: true,
   })
 
-  settings = Settings { ..crowded(3, 2, 2), most_blocks_alone: 2, keeps_spaces: true }
+  settings = Settings { ..crowded(3, 2, :samples(2)), most_blocks_alone: 2, keeps_spaces: true }
   expect simulate(only: [], () => answers(supplied, text, settings)) == alone
 }

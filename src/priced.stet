@@ -29,8 +29,9 @@ pub fn Words.cost(self, arc: Int, category: Int, language: Language) -> Int {
   sense.cost + word.toll
 }
 
-// The language has to have been read with its costs.
 pub fn Priced.new(lattice: Lattice, language: Language) -> Priced {
+  require language.has_costs
+
   var words = spelled_out(lattice, language)
 
   // The least that a join can cost is paid by the arc before it, and any surcharge by the one after

@@ -37,15 +37,39 @@ pub fn letters_and_spaces(line: Str) -> (Text, List<Int>) {
   (all, spaces)
 }
 
-// A line whose chart is full. It gets `samples` samples, which are the divisions of any `best`.
+pub type BestCount = Int where 1 <= it <= 1000
+
+// What to list under each line's count: up to so many samples, or so many cheapest divisions.
+pub type Wanted = samples(Size) | best(BestCount)
+
+pub fn Wanted.most_items(self) -> Int {
+  match self {
+    :samples(count) => count
+    :best(count) => count
+  }
+}
+
+pub fn Wanted.needs_costs(self) -> Bool { self is :best(_) }
+
+// The numbered list under one line's count.
+pub type Items = samples(count: Int) | divisions(Best) | no_reading
+
+pub fn Items.size(self) -> Int {
+  match self {
+    :samples(count) => count
+    :divisions(ranked) => ranked.size()
+    :no_reading => 0
+  }
+}
+
+// A line whose chart is full, and whose answer is ready to be written.
 pub data Parsed {
   span: Lines,
   line: Line,
   chart: Chart,
   readings: Nat,
-  samples: Int,
-  samples_per_job: Int,
-  best: Best? = none,
+  items: Items,
+  items_per_job: Int,
 }
 
 fn add_heading(edit out: List<u8>, line_number: Int, letters: [u8], spaces: [Int]) {
@@ -76,7 +100,7 @@ pub fn add_undividable(
   out.extend("0 readings: the line can't be divided into words from letter {stuck_at} on\n")
 }
 
-// Adds the samples from `first` up to `end`, with the count if they're the first, and any size of
+// Adds the items from `first` up to `end`, with the count if they're the first, and any size of
 // the chart if they're the last.
 pub fn Parsed.add_answer(
   self,
@@ -101,14 +125,16 @@ pub fn Parsed.add_answer(
     out.extend_number(index + 1, 10)
     out.extend(". ")
     indent = out.size - start
-    if @best is some(ranked) {
-      add_analysis(edit out, ranked.analysis(index, whole, edit filler), indent)
-    } else {
-      sampler.add(edit out, whole, samples.spread(@readings, index, @samples), indent)
+    match @items {
+      :samples(count) =>
+        sampler.add(edit out, whole, samples.spread(@readings, index, count), indent)
+      :divisions(ranked) =>
+        add_analysis(edit out, ranked.analysis(index, whole, edit filler), indent)
+      :no_reading => panic("a line with no reading has no items")
     }
   }
 
-  if shows_stats and end == @samples {
+  if shows_stats and end == @items.size() {
     size = "{@line.lattice.vertices.size} boundaries, {@chart.entry_count()} entries"
     out.extend("  chart: {size}, {@chart.pair_count()} pairs combined\n")
   }

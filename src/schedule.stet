@@ -1,7 +1,7 @@
 // Decides what each thread does next with a window of the text, and puts the answers back in order.
 //
 // Short lines are handed out several at a time. A thread that finds a line to be long hands it
-// back, and all threads then share that line's agenda of tiles, and after that its samples.
+// back, and all threads then share that line's agenda of tiles, and after that its items.
 import ./agenda { Threads }
 import ./filler { Meeting }
 import ./open_chart { LongLine, OpenChart, Order }
@@ -43,7 +43,7 @@ pub type Schedule {
   pub readonly end: Place,
   is_printing: Bool = false,
 }
-  // No line or sample is lost or doubled: all that's still to be printed is in exactly one place.
+  // No line or item is lost or doubled: all that's still to be printed is in exactly one place.
   claim every place: Place { @keepers(place) == Int(@printed <= place and place < @end) }
   claim @printed <= @end
   claim is_queue(@writing) and is_queue(@early_writing)
@@ -222,7 +222,7 @@ fn Schedule.take_tiles(edit self, index: Int) -> Job {
   :collect(long_line)
 }
 
-// A line's samples are handed out a few at a time, since there may be millions.
+// A line's items are handed out a few at a time, since there may be millions.
 fn take_writing(edit queue: List<Writing>, edit lent: List<Span>) -> Writing {
   proved require is_queue(queue)
   claim is_queue(queue) and result.is_sound() and lent == old lent + [result.span()]

@@ -68,12 +68,12 @@ test "the line that's begun early is held back by a limit of its own" {
   counted = Counted(supplied, "aaaa", 64)
   (line, chart, readings) = (counted.line, counted.chart, counted.readings())
   (first, long) = (Lines { start: 0, end: 1, number: 1 }, Lines { start: 1, end: 5, number: 2 })
-  parsed = Parsed { span: long, line, chart, readings, samples: 5, samples_per_job: 1 }
+  parsed = Parsed { span: long, line, chart, readings, items: :samples(5), items_per_job: 1 }
 
   var schedule = Schedule([first, long], 5, 1, 2, Limits { backlog: 100, ahead: 1 })
   expect schedule.next() is :work(:write(:lines(Lines { start: 1, .. })))
   expect schedule.next() is :work(:write(:lines(Lines { start: 0, .. })))
-  schedule.finish(:wrote([:later(:samples(Frozen.of(parsed), 0, 5))]))
+  schedule.finish(:wrote([:later(:items(Frozen.of(parsed), 0, 5))]))
   :work(:write(sample)) = schedule.next() else panic("no output waits yet")
   schedule.finish(:wrote([:done(Piece { span: sample.span(), text: ['s'] })]))
   expect schedule.next() is :wait
@@ -81,5 +81,5 @@ test "the line that's begun early is held back by a limit of its own" {
   // Once that's printed, it can run ahead again.
   schedule.finish(answer_first(first, 1))
   expect schedule.next() is :work(:print([_, _]))
-  expect schedule.next() is :work(:write(:samples(_, 1, 2)))
+  expect schedule.next() is :work(:write(:items(_, 1, 2)))
 }

@@ -1,11 +1,12 @@
-// The parts of a window's output, and the work that makes them.
+// The parts of a window's output, and the work that makes them. A line's items are the samples or
+// the cheapest divisions that are listed under its count.
 import ./open_chart { LongLine }
 import ./report { Parsed }
 import ./window { Lines }
 
-// A place in the output: before this sample of the line that starts at this byte. All that comes
-// before a line's first sample counts as part of it.
-pub data Place { at: Int, sample: Int = 0 }
+// A place in the output: before this item of the line that starts at this byte. All that comes
+// before a line's first item counts as part of it.
+pub data Place { at: Int, item: Int = 0 }
 
 Place is Ordered
 
@@ -19,21 +20,21 @@ pub fn span_of(lines: Lines) -> Span {
 
 pub data Piece { span: Span, text: List<u8> }
 
-// Work that makes output. `end` is 0 if the line has no samples.
-pub type Writing = lines(Lines) | samples(parsed: Frozen<Parsed>, first: Int, end: Int)
+// Work that makes output. `end` is 0 if the line has no items.
+pub type Writing = lines(Lines) | items(parsed: Frozen<Parsed>, first: Int, end: Int)
 
 pub fn Writing.span(self) -> Span {
   match self {
     :lines(lines) => span_of(lines)
-    :samples(parsed, first, end) => {
+    :items(parsed, first, end) => {
       at = parsed.span.start
-      to = if end == parsed.samples {
+      to = if end == parsed.items.size() {
         Place { at: parsed.span.end }
       } else {
-        Place { at, sample: end }
+        Place { at, item: end }
       }
 
-      Span { from: Place { at, sample: first }, to }
+      Span { from: Place { at, item: first }, to }
     }
   }
 }
@@ -44,9 +45,9 @@ pub fn Writing.is_sound(self) -> Bool {
 
   match self {
     :lines(lines) => lines.start < lines.end
-    :samples(parsed, first, end) => parsed.span.start < parsed.span.end
-      and parsed.samples_per_job > 0
-      and (end == parsed.samples or first < end < parsed.samples)
+    :items(parsed, first, end) => parsed.span.start < parsed.span.end
+      and parsed.items_per_job > 0
+      and (end == parsed.items.size() or first < end < parsed.items.size())
   }
 }
 
@@ -60,10 +61,10 @@ pub fn Writing.split(take self) -> (Writing, Writing?) {
     result.0.span() == (old self).span()
   }
 
-  :samples(parsed, first, end) = self else return (self, none)
-  cut = first + parsed.samples_per_job
+  :items(parsed, first, end) = self else return (self, none)
+  cut = first + parsed.items_per_job
   if cut >= end { return (self, none) }
-  (:samples(parsed, first, cut), :samples(parsed, cut, end))
+  (:items(parsed, first, cut), :items(parsed, cut, end))
 }
 
 // What became of a part of a job.
