@@ -6,6 +6,7 @@ import big { Nat }
 import ./agenda { Agenda, Stretch }
 import ./filler { Filler, Meeting, Sources }
 import ./grammar { Side }
+import ./language { Language }
 import ./line { Line }
 import ./plan { Plan }
 import ./tile { Tile }
@@ -99,6 +100,9 @@ pub fn Junction.file(edit self, side: Side, tile: Frozen<Tile>) -> List<Meeting>
 }
 
 pub data Chart { junctions: List<Junction> }
+
+// All that's needed to read trees out of a line's full chart.
+pub data ChartView { chart: read Chart, line: read Line, language: read Language }
 
 // A chart that one thread is filling. `found` has the meetings at all its junctions.
 type Unshared { junctions: List<Junction>, found: List<Meeting> = [] }
@@ -220,13 +224,19 @@ fn narrower(tiles: [Frozen<Tile>], width: Int) -> Int {
   tiles.partition_point(tile => tile.blocks.width < width)
 }
 
+// Tries each two tiles that can hold the halves of an entry of `own`, in order of where they meet,
+// until `found` returns true.
+pub inline fn Chart.any_halves(self, own: Tile, found: fn(Tile, Tile) -> Bool) -> Bool {
+  blocks = own.blocks
+  if blocks.width == 1 { return found(own, own) }
+  found(@within(blocks.start).value, own)
+    or @any_meeting(blocks, (left, right) => found(left.value, right.value))
+    or found(own, @within(blocks.last()).value)
+}
+
 // Tries each two tiles that together span these blocks and may meet inside them, in order of where
 // they meet, until `found` returns true.
-pub fn Chart.any_meeting(
-  self,
-  blocks: Stretch,
-  found: fn(Frozen<Tile>, Frozen<Tile>) -> Bool,
-) -> Bool {
+fn Chart.any_meeting(self, blocks: Stretch, found: fn(Frozen<Tile>, Frozen<Tile>) -> Bool) -> Bool {
   (starting, ending) = (@junctions[blocks.start].starting[..], @junctions[blocks.last()].ending[..])
   lefts = starting[..narrower(starting, blocks.width)]
   rights = ending[..narrower(ending, blocks.width)]

@@ -3,9 +3,9 @@
 // A tree can be as deep as its line is long, which is too deep for recursion.
 import ./agenda { Stretch }
 import ./bits
+import ./chart { ChartView }
 import ./phrases
 import ./priced { Words }
-import ./samples { Source }
 
 // What divisions are put in order by, before their letters are looked at.
 pub data Price { cost: Int, words: Int }
@@ -31,7 +31,7 @@ pub data Way { price: Price, parts: Parts }
 // `firsts` has the number of each tile's first entry. `entries` has those that are part of a
 // reading of the whole line, each after its parts. `least` has their prices, by their numbers.
 pub type Forest {
-  pub readonly source: Source,
+  pub readonly view: ChartView,
   pub readonly words: read Words,
   firsts: Map<Stretch, Int>,
   pub readonly entries: List<Entry> = [],
@@ -39,15 +39,15 @@ pub type Forest {
 }
 
 // The line has to have a reading, and `words` are those of its lattice.
-pub fn Forest.new(source: Source, words: Words) -> Forest {
+pub fn Forest.new(view: ChartView, words: Words) -> Forest {
   var firsts = Map<Stretch, Int>(), count = 0
-  source.chart.each_tile(tile => {
+  view.chart.each_tile(tile => {
     firsts[tile.blocks] = count
     count += tile.counts.size
   })
 
   var forest = Forest {
-    source,
+    view,
     words,
     firsts,
     least: List.filled(count, Price { cost: 0, words: 0 }),
@@ -59,33 +59,33 @@ pub fn Forest.new(source: Source, words: Words) -> Forest {
 
 // The entry for the whole line.
 pub fn Forest.root(self) -> Entry {
-  @entry(@source.language.plan.start, 0, @source.line.lattice.last_vertex())
+  @entry(@view.language.plan.start, 0, @view.line.lattice.last_vertex())
     else panic("the line has a reading")
 }
 
 fn Forest.blocks_of(self, start: Int, end: Int) -> Stretch {
-  first = @source.line.block_of(start)
-  Stretch { start: first, width: @source.line.block_of(end) - first + 1 }
+  first = @view.line.block_of(start)
+  Stretch { start: first, width: @view.line.block_of(end) - first + 1 }
 }
 
 pub inline fn Forest.entry(self, label: Int, start: Int, end: Int) -> Entry? {
-  (blocks, size) = (@blocks_of(start, end), @source.line.block_size)
-  own = try @source.chart.tile(blocks)
-  index = try own.find(label, start % size, end % size, @source.language.plan.pages)
+  (blocks, size) = (@blocks_of(start, end), @view.line.block_size)
+  own = try @view.chart.tile(blocks)
+  index = try own.find(label, start % size, end % size, @view.language.plan.pages)
   Entry { number: @firsts[blocks] + index, label, start, end }
 }
 
 // Visits an entry's words, and then its rules in order, each by where its last part starts. A
 // sequence that the plan keeps doesn't change which of a category's trees comes first.
 pub inline fn Forest.each_way(self, entry: Entry, visit: fn(Way)) {
-  (line, plan) = (@source.line, @source.language.plan)
+  (line, plan) = (@view.line, @view.language.plan)
   node = plan.nodes[entry.label]
   if node.has_words {
     from = line.lattice.vertices[entry.start]
     for index in from.first_arc..from.end_arc {
       arc = line.lattice.arcs[index]
       if arc.to == entry.end and plan.word_has(arc.categories, entry.label) {
-        cost = @words.cost(index, node.label, @source.language)
+        cost = @words.cost(index, node.label, @view.language)
         visit(Way { price: Price { cost, words: 1 }, parts: :word(index) })
       }
     }
@@ -95,7 +95,7 @@ pub inline fn Forest.each_way(self, entry: Entry, visit: fn(Way)) {
   blocks = @blocks_of(entry.start, entry.end)
   row = entry.start - line.first_vertex(blocks.start)
   column = entry.end - line.first_vertex(blocks.last())
-  own = @source.chart.tile(blocks) else panic("an entry is in the chart")
+  own = @view.chart.tile(blocks) else panic("an entry is in the chart")
   for body in node.bodies {
     price = Price { cost: body.cost, words: 0 }
     first = body.first else {
@@ -105,7 +105,7 @@ pub inline fn Forest.each_way(self, entry: Entry, visit: fn(Way)) {
       continue
     }
 
-    _ = samples.any_halves(@source.chart, blocks, own.value, (left, right) => {
+    _ = @view.chart.any_halves(own.value, (left, right) => {
       run = right.find_run(body.last, column, plan.pages)
       var middles = run.rows & left.columns[first]
       if middles == 0 { return false }
@@ -172,7 +172,7 @@ pub fn Forest.least_cost(self) -> Int { @least[@root().number].cost }
 
 // Adds a space, and then the first of the line's cheapest trees.
 pub fn Forest.add_tree(self, edit out: List<u8>) {
-  language = @source.language
+  language = @view.language
 
   // Each goal has the number of brackets to close after its last word.
   var goals: List<(Entry, Int)> = [(@root(), 0)]

@@ -6,7 +6,7 @@ import io
 import tasks
 import ./agenda { Threads }
 import ./best { Best }
-import ./chart { Chart, Junction }
+import ./chart { Chart, ChartView, Junction }
 import ./filler { Filler, Meeting, Sources }
 import ./grammar { Side }
 import ./language { Language }
@@ -14,7 +14,7 @@ import ./lattice { Divider, Undividable }
 import ./line { BlockSize, Line }
 import ./open_chart { LongLine, Order }
 import ./report { Items, Parsed, Wanted }
-import ./samples { Sampler, Source }
+import ./samples { Sampler }
 import ./schedule { Job, Limits, Outcome, Schedule, Turn }
 import ./share { Piece, Share, Writing, span_of }
 import ./tile { Tile }
@@ -209,7 +209,8 @@ fn Context.parsed(
   items: Items = match @settings.wanted {
     _ if readings.is_zero() => :no_reading
     :samples(most) => :samples(samples.how_many(readings, most))
-    :best(most) => :divisions(Best(Source { chart, line, language: @language }, most, edit filler))
+    :best(most) =>
+      :divisions(Best(ChartView { chart, line, language: @language }, most, edit filler))
   }
 
   items_per_job = max(@settings.job_size / span.size(), 1)

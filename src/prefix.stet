@@ -32,14 +32,14 @@ pub type Prefix {
 
 // Returns the prefix that has no words.
 pub fn Prefix.new(forest: Forest) -> Prefix {
-  lattice = forest.source.line.lattice
+  lattice = forest.view.line.lattice
   var starting = List.filled(lattice.vertices.size, List<Entry>()), ending = copy starting
   for entry in forest.entries {
     starting[entry.start].push(entry)
     ending[entry.end].push(entry)
   }
 
-  entry_count = forest.source.chart.entry_count()
+  entry_count = forest.view.chart.entry_count()
   var prefix = Prefix {
     forest,
     starting,
@@ -48,7 +48,7 @@ pub fn Prefix.new(forest: Forest) -> Prefix {
     inside: List.filled(entry_count, impossible),
     outside: List.filled(entry_count, impossible),
     onward: List.filled(lattice.arcs.size, impossible),
-    finished: List.filled(forest.source.language.plan.nodes.size, List<Entry>()),
+    finished: List.filled(forest.view.language.plan.nodes.size, List<Entry>()),
   }
 
   prefix.is_on[0] = true
@@ -72,7 +72,7 @@ pub fn Prefix.truncate(edit self, size: Int) {
 
 // Adds an arc that starts where the prefix ends.
 pub fn Prefix.push(edit self, arc: Int) {
-  vertex = @forest.source.line.lattice.arcs[arc].to
+  vertex = @forest.view.line.lattice.arcs[arc].to
   @vertices.push(vertex)
   @is_on[vertex] = true
   @look_back(vertex, arc)
@@ -104,7 +104,7 @@ simd fn Prefix.look_back(edit self, vertex: Int, last_arc: Int) {
 // before it.
 simd fn Prefix.outside_as_last_part(self, entry: Entry) -> Price {
   var least = impossible
-  for pairing in @forest.source.language.plan.roles[entry.label].pairings {
+  for pairing in @forest.view.language.plan.roles[entry.label].pairings {
     for partner in @finished[pairing.partner] {
       whole = @forest.entry(pairing.result, partner.start, entry.end) else continue
       rule = Price { cost: pairing.cost, words: 0 }
@@ -117,7 +117,7 @@ simd fn Prefix.outside_as_last_part(self, entry: Entry) -> Price {
 
 // Passes `outside` down from the entries that start here to their first parts, and so to the arcs.
 simd fn Prefix.look_ahead(edit self, vertex: Int) {
-  from = @forest.source.line.lattice.vertices[vertex]
+  from = @forest.view.line.lattice.vertices[vertex]
   @onward[from.first_arc..from.end_arc].fill(impossible)
   for entry in reverse @starting[vertex] {
     around = copy @outside[entry.number]

@@ -4,7 +4,7 @@ import ./setup { PricedChart }
 // Tries each way to go on from the words in `text`, and returns the least of the model's prices
 // for the divisions that begin with them.
 fn Prefix.explore(edit self, text: Str, divisions: [Ranked]) -> Price? {
-  (size, lattice) = (@size(), copy @forest.source.line.lattice)
+  (size, lattice) = (@size(), copy @forest.view.line.lattice)
   vertex = copy @vertices.last() else 0
   if vertex == lattice.last_vertex() {
     whole = try divisions.first_where(each => each.words == text)

@@ -19,7 +19,7 @@ data Candidate { price: Price, before: Route, arc: u32 }
 
 // Returns the first `wanted` divisions of the line that have a reading, or all if it has fewer.
 pub fn first_divisions(forest: Forest, wanted: Int) -> Ranking {
-  (lattice, words) = (forest.source.line.lattice, forest.words)
+  (lattice, words) = (forest.view.line.lattice, forest.words)
   var found = Ranking {}, queue = Queue { wanted }
   var prefix = Prefix(forest), followed = routes.empty
   queue.offer_each(lattice.vertices[0], prefix, followed, found.routes, words)

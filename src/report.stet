@@ -2,12 +2,12 @@
 import big { Nat }
 import unicode
 import ./best { Analysis, Best }
-import ./chart { Chart }
+import ./chart { Chart, ChartView }
 import ./filler { Filler }
 import ./language { Language }
 import ./lattice { margin }
 import ./line { Line }
-import ./samples { Sampler, Source }
+import ./samples { Sampler }
 import ./source
 import ./window { Lines }
 
@@ -118,7 +118,7 @@ pub fn Parsed.add_answer(
     add_count(edit out, @readings)
   }
 
-  whole = Source { chart: @chart, line: @line, language }
+  whole = ChartView { chart: @chart, line: @line, language }
   for index in first..end {
     start = out.size
     out.extend("  ")

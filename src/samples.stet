@@ -9,8 +9,7 @@
 import big { Nat, limbs_value }
 import ./agenda { Stretch }
 import ./bits
-import ./chart { Chart }
-import ./language { Language }
+import ./chart { ChartView }
 import ./lattice { Arc, Vertex }
 import ./limbs
 import ./line { Line }
@@ -65,15 +64,12 @@ pub type Sampler {
 
 pub fn Sampler.new() -> Sampler { Sampler {} }
 
-// What a sample is read from.
-pub data Source { chart: read Chart, line: read Line, language: read Language }
-
 // Adds two lines for the reading of the whole line that has this number: its words, and then its
 // tree, as in `[S [N rāmaḥ] [V gacchati]]`, after `indent` spaces.
 pub fn Sampler.add(
   edit self,
   edit out: List<u8>,
-  source: Source,
+  view: ChartView,
   take number: List<u64>,
   indent: Int,
 ) {
@@ -84,18 +80,18 @@ pub fn Sampler.add(
   start = out.size
   @words.clear()
   out.grow_by(indent - 1, ' ')
-  (label, end) = (source.language.plan.start, source.line.lattice.last_vertex())
+  (label, end) = (view.language.plan.start, view.line.lattice.last_vertex())
   @goals.push(Goal { label, start: 0, end, number, brackets: 0 })
   while @goals.pop() is some(goal) {
-    block = source.line.block_of(goal.start)
-    first = source.line.first_vertex(block)
+    block = view.line.block_of(goal.start)
+    first = view.line.first_vertex(block)
     small = goal.number.first() else 0
-    if goal.end < source.line.end_vertex(block) and goal.number.size <= 1 and small < tile.large {
+    if goal.end < view.line.end_vertex(block) and goal.number.size <= 1 and small < tile.large {
       (row, column) = (goal.start - first, goal.end - first)
       whole = SmallGoal { label: goal.label, row, column, number: small, brackets: goal.brackets }
-      @explain_within(edit out, whole, source.chart.within(block).value, first, source)
+      @explain_within(edit out, whole, view.chart.within(block).value, first, view)
     } else {
-      @explain(edit out, goal, source)
+      @explain(edit out, goal, view)
     }
   }
 
@@ -107,19 +103,19 @@ pub fn Sampler.add(
 }
 
 // Takes one step: writes the goal's label, and then its word, or else adds its parts to the goals.
-simd fn Sampler.explain(edit self, edit out: List<u8>, take goal: Goal, source: Source) {
-  (line, plan) = (source.line, source.language.plan)
+simd fn Sampler.explain(edit self, edit out: List<u8>, take goal: Goal, view: ChartView) {
+  (line, plan) = (view.line, view.language.plan)
   Goal { label, start, end, .. } = goal
   var number = take goal.number
   node = plan.nodes[label]
-  source.language.phrases.openings[label].add_to(edit out)
+  view.language.phrases.openings[label].add_to(edit out)
   brackets = goal.brackets + Int(node.name is not none)
   if node.has_words {
     for arc in line.lattice.leaving(start) {
       if arc.to == end
           and plan.word_has(arc.categories, label)
           and not limbs.subtract(edit number, [1]) {
-        @add_word(edit out, line.lattice.vertices[start], arc, brackets, source)
+        @add_word(edit out, line.lattice.vertices[start], arc, brackets, view)
         return
       }
     }
@@ -131,7 +127,7 @@ simd fn Sampler.explain(edit self, edit out: List<u8>, take goal: Goal, source: 
   }
 
   (row, column) = (start - line.first_vertex(blocks.start), end - line.first_vertex(blocks.last()))
-  own = source.chart.tile(blocks) else panic("a goal's entry is in the chart")
+  own = view.chart.tile(blocks) else panic("a goal's entry is in the chart")
   for body in node.bodies {
     first = body.first else {
       index = own.find(body.last, row, column, plan.pages) else continue
@@ -140,7 +136,7 @@ simd fn Sampler.explain(edit self, edit out: List<u8>, take goal: Goal, source: 
       return
     }
 
-    is_split = any_halves(source.chart, blocks, own.value, (left, right) => {
+    is_split = view.chart.any_halves(own.value, (left, right) => {
       run = right.find_run(body.last, column, plan.pages)
       var middles = run.rows & left.columns[first]
       while middles != 0 {
@@ -168,19 +164,6 @@ simd fn Sampler.explain(edit self, edit out: List<u8>, take goal: Goal, source: 
   panic("a count is the sum of its words' and its rules'")
 }
 
-// Tries each two tiles that can hold the halves of an entry of `own`, in order of where they meet.
-pub inline fn any_halves(
-  chart: Chart,
-  blocks: Stretch,
-  own: Tile,
-  found: fn(Tile, Tile) -> Bool,
-) -> Bool {
-  if blocks.width == 1 { return found(own, own) }
-  found(chart.within(blocks.start).value, own)
-    or chart.any_meeting(blocks, (left, right) => found(left.value, right.value))
-    or found(own, chart.within(blocks.last()).value)
-}
-
 // Writes all of a small goal's tree. The tile's block begins at vertex `first_vertex`.
 simd fn Sampler.explain_within(
   edit self,
@@ -188,16 +171,16 @@ simd fn Sampler.explain_within(
   whole: SmallGoal,
   own: Tile,
   first_vertex: Int,
-  source: Source,
+  view: ChartView,
 ) {
-  (lattice, plan) = (source.line.lattice, source.language.plan)
+  (lattice, plan) = (view.line.lattice, view.language.plan)
   var goal = whole
   loop {
     node = plan.nodes[goal.label]
-    source.language.phrases.openings[goal.label].add_to(edit out)
+    view.language.phrases.openings[goal.label].add_to(edit out)
     goal.brackets += Int(node.name is not none)
-    if node.has_words and goal.take_word(first_vertex, source) is some(arc) {
-      @add_word(edit out, lattice.vertices[first_vertex + goal.row], arc, goal.brackets, source)
+    if node.has_words and goal.take_word(first_vertex, view) is some(arc) {
+      @add_word(edit out, lattice.vertices[first_vertex + goal.row], arc, goal.brackets, view)
       goal = @small_goals.pop() else return
     } else {
       goal.take_body(node.bodies, own, plan.pages, edit @small_goals)
@@ -206,9 +189,9 @@ simd fn Sampler.explain_within(
 }
 
 // Returns the word that has the goal's number, or else takes the words' readings off it.
-inline fn SmallGoal.take_word(edit self, first_vertex: Int, source: Source) -> Arc? {
-  for arc in source.line.lattice.leaving(first_vertex + @row) {
-    if (arc.to == first_vertex + @column) & source.language.plan.word_has(arc.categories, @label) {
+inline fn SmallGoal.take_word(edit self, first_vertex: Int, view: ChartView) -> Arc? {
+  for arc in view.line.lattice.leaving(first_vertex + @row) {
+    if (arc.to == first_vertex + @column) & view.language.plan.word_has(arc.categories, @label) {
       if @number == 0 { return arc }
       @number -= 1
     }
@@ -273,11 +256,10 @@ inline fn Sampler.add_word(
   from: Vertex,
   arc: Arc,
   brackets: Int,
-  source: Source,
+  view: ChartView,
 ) {
-  (before, after) =
-    (source.language.phrases.joins[from.join], source.language.phrases.joins[arc.join])
-  (kept, kept_size) = (source.line.lattice.line[from.kept_start..], arc.kept_end - from.kept_start)
+  (before, after) = (view.language.phrases.joins[from.join], view.language.phrases.joins[arc.join])
+  (kept, kept_size) = (view.line.lattice.line[from.kept_start..], arc.kept_end - from.kept_start)
   before.lost_start.add_to(edit @words)
   phrases.add_start(edit @words, kept, kept_size)
   after.lost_end.add_to(edit @words)

@@ -1,3 +1,4 @@
+import ./language { Language }
 import ./line { BlockSize }
 import ./model { Division }
 import ./setup { Counted }
@@ -45,7 +46,7 @@ fn all_readings(supplied: Language, letters: Str, block_size: BlockSize) -> List
   var sampler = Sampler(), found = List<(Division, Text)>()
   for index in 0..parts {
     var out = List<u8>()
-    sampler.add(edit out, counted.source(), spread(count, index, parts), 1)
+    sampler.add(edit out, counted.view(), spread(count, index, parts), 1)
     text = out.utf8_lossy()
     [words, tree] = text.lines() else panic("a sample has two lines")
     found.push((division(words), tree[1..]))
@@ -69,7 +70,7 @@ test "a small number finds the same reading where a product of counts overflows 
   for block_size in [1, 64] {
     counted = Counted(supplied, letters, block_size)
     var out = List<u8>()
-    sampler.add(edit out, counted.source(), [number], 1)
+    sampler.add(edit out, counted.view(), [number], 1)
     found.push(out)
   }
 

@@ -1,6 +1,6 @@
 // The steps from a language to a line's full chart, for the tests of the modules along the way.
 import big { Nat }
-import ./chart { Chart }
+import ./chart { Chart, ChartView }
 import ./filler { Filler }
 import ./forest { Forest }
 import ./language { Language }
@@ -8,7 +8,6 @@ import ./lattice { Divider, Lattice }
 import ./line { BlockSize, Line }
 import ./model
 import ./priced { Priced, Words }
-import ./samples { Source }
 
 // Has the program read one of the model's languages.
 pub fn read(drawn: model.Language, keeps_sequences: Bool = false) -> Language {
@@ -34,7 +33,9 @@ pub fn Counted.new(supplied: Language, letters: Str, block_size: BlockSize) -> C
   Counted { language: supplied, chart: Chart.filled_alone(line, supplied.plan, edit filler), line }
 }
 
-pub fn Counted.source(self) -> Source { Source { chart: @chart, line: @line, language: @language } }
+pub fn Counted.view(self) -> ChartView {
+  ChartView { chart: @chart, line: @line, language: @language }
+}
 
 pub fn Counted.readings(self) -> Nat { @chart.readings(@line, @language.plan) }
 
@@ -50,4 +51,4 @@ pub fn PricedChart.new(supplied: Language, letters: Str, block_size: BlockSize) 
 }
 
 // The line has to have a reading.
-pub fn PricedChart.forest(self) -> Forest { Forest(@counted.source(), @words) }
+pub fn PricedChart.forest(self) -> Forest { Forest(@counted.view(), @words) }
