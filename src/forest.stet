@@ -2,10 +2,10 @@
 //
 // A tree can be as deep as its line is long, which is too deep for recursion.
 import ./agenda { Stretch }
-import ./bits
 import ./chart { ChartView }
 import ./phrases
 import ./priced { Words }
+import ./splits { Splits }
 
 // What divisions are put in order by, before their letters are looked at.
 pub data Price { cost: Int, words: Int }
@@ -63,16 +63,11 @@ pub fn Forest.root(self) -> Entry {
     else panic("the line has a reading")
 }
 
-fn Forest.blocks_of(self, start: Int, end: Int) -> Stretch {
-  first = @view.line.block_of(start)
-  Stretch { start: first, width: @view.line.block_of(end) - first + 1 }
-}
-
 pub inline fn Forest.entry(self, label: Int, start: Int, end: Int) -> Entry? {
-  (blocks, size) = (@blocks_of(start, end), @view.line.block_size)
-  own = try @view.chart.tile(blocks)
-  index = try own.find(label, start % size, end % size, @view.language.plan.pages)
-  Entry { number: @firsts[blocks] + index, label, start, end }
+  cell = @view.line.cell(start, end)
+  own = try @view.chart.tile(cell.blocks)
+  index = try own.find(label, cell.row, cell.column, @view.language.plan.pages)
+  Entry { number: @firsts[cell.blocks] + index, label, start, end }
 }
 
 // Visits an entry's words, and then its rules in order, each by where its last part starts. A
@@ -92,33 +87,27 @@ pub inline fn Forest.each_way(self, entry: Entry, visit: fn(Way)) {
   }
 
   if node.bodies.is_empty() { return }
-  blocks = @blocks_of(entry.start, entry.end)
-  row = entry.start - line.first_vertex(blocks.start)
-  column = entry.end - line.first_vertex(blocks.last())
-  own = @view.chart.tile(blocks) else panic("an entry is in the chart")
+  cell = line.cell(entry.start, entry.end)
+  own = @view.chart.tile(cell.blocks) else panic("an entry is in the chart")
   for body in node.bodies {
     price = Price { cost: body.cost, words: 0 }
     first = body.first else {
-      index = own.find(body.last, row, column, plan.pages) else continue
-      part = Entry { ..entry, number: @firsts[blocks] + index, label: body.last }
+      index = own.find(body.last, cell.row, cell.column, plan.pages) else continue
+      part = Entry { ..entry, number: @firsts[cell.blocks] + index, label: body.last }
       visit(Way { price, parts: :one(part) })
       continue
     }
 
     _ = @view.chart.any_halves(own.value, (left, right) => {
-      run = right.find_run(body.last, column, plan.pages)
-      var middles = run.rows & left.columns[first]
-      if middles == 0 { return false }
+      splits = Splits(cell, left, first, right, body.last, plan.pages)
+      if splits.is_exhausted() { return false }  // This saves looking the tiles up.
 
-      (left_first, right_first) = (@firsts[left.blocks], @firsts[right.blocks] + run.first)
-      while middles != 0 {
-        (middle, bit) = (middles.trailing_zeros(), bits.lowest(middles))
-        middles ^= bit
-        index = left.find(first, row, middle, plan.pages) else continue
-        vertex = line.first_vertex(right.blocks.start) + middle
-        before = Entry { ..entry, number: left_first + index, label: first, end: vertex }
-        number = right_first + bits.rank(run.rows, bit)
-        after = Entry { ..entry, number, label: body.last, start: vertex }
+      (left_first, right_first) = (@firsts[left.blocks], @firsts[right.blocks])
+      for split in splits {
+        middle = line.first_vertex(right.blocks.start) + split.middle
+        before = Entry { ..entry, number: left_first + split.left, label: first, end: middle }
+        number = right_first + split.right
+        after = Entry { ..entry, number, label: body.last, start: middle }
         visit(Way { price, parts: :two(before, after) })
       }
 

@@ -52,6 +52,19 @@ pub fn Line.end_vertex(self, block: Int) -> Int {
   min(@first_vertex(block + 1), @lattice.vertices.size)
 }
 
+// Where the chart has the entries from one vertex to another: their tile's blocks, and their row
+// and column in it.
+pub data Cell { blocks: Stretch, row: Int, column: Int }
+
+pub inline fn Line.cell(self, start: Int, end: Int) -> Cell {
+  (first, last) = (@block_of(start), @block_of(end))
+  Cell {
+    blocks: Stretch { start: first, width: last - first + 1 },
+    row: start - @first_vertex(first),
+    column: end - @first_vertex(last),
+  }
+}
+
 // Lists the blocks of each tile that may have a word. Every block's own tile is among them.
 pub fn Line.tiles_with_words(self) -> List<Stretch> {
   var found = List<Stretch>()

@@ -7,14 +7,13 @@
 //
 // A tree can be as deep as its line is long, which is too deep for recursion.
 import big { Nat, limbs_value }
-import ./agenda { Stretch }
-import ./bits
 import ./chart { ChartView }
 import ./lattice { Arc, Vertex }
 import ./limbs
-import ./line { Line }
+import ./line { Cell }
 import ./phrases
 import ./plan { Body }
+import ./splits { Splits }
 import ./tile { Tile }
 
 // How many samples a line gets.
@@ -121,34 +120,22 @@ simd fn Sampler.explain(edit self, edit out: List<u8>, take goal: Goal, view: Ch
     }
   }
 
-  blocks = Stretch {
-    start: line.block_of(start),
-    width: line.block_of(end) - line.block_of(start) + 1,
-  }
-
-  (row, column) = (start - line.first_vertex(blocks.start), end - line.first_vertex(blocks.last()))
-  own = view.chart.tile(blocks) else panic("a goal's entry is in the chart")
+  cell = line.cell(start, end)
+  own = view.chart.tile(cell.blocks) else panic("a goal's entry is in the chart")
   for body in node.bodies {
     first = body.first else {
-      index = own.find(body.last, row, column, plan.pages) else continue
+      index = own.find(body.last, cell.row, cell.column, plan.pages) else continue
       if limbs.subtract(edit number, own.number(index)) { continue }
       @goals.push(Goal { label: body.last, start, end, number, brackets })
       return
     }
 
     is_split = view.chart.any_halves(own.value, (left, right) => {
-      run = right.find_run(body.last, column, plan.pages)
-      var middles = run.rows & left.columns[first]
-      while middles != 0 {
-        (middle, bit) = (middles.trailing_zeros(), bits.lowest(middles))
-        middles ^= bit
-        index = left.find(first, row, middle, plan.pages) else continue
-        right_count = right.number(run.first + bits.rank(run.rows, bit))
-        if limbs.subtract_product(edit number, left.number(index), right_count, edit @product) {
-          continue
-        }
+      for split in Splits(cell, left, first, right, body.last, plan.pages) {
+        (left_count, right_count) = (left.number(split.left), right.number(split.right))
+        if limbs.subtract_product(edit number, left_count, right_count, edit @product) { continue }
 
-        vertex = line.first_vertex(right.blocks.start) + middle
+        vertex = line.first_vertex(right.blocks.start) + split.middle
         remainder = limbs.divide(edit number, right_count)
         @goals.push(Goal { label: body.last, start: vertex, end, number: remainder, brackets })
         @goals.push(Goal { label: first, start, end: vertex, number: number.take(), brackets: 0 })
@@ -209,6 +196,7 @@ inline fn SmallGoal.take_body(
   pages: Int,
   edit later: List<SmallGoal>,
 ) {
+  cell = Cell { blocks: own.blocks, row: @row, column: @column }
   for body in bodies {
     first = body.first else {
       count = own.counts[own.find(body.last, @row, @column, pages) else continue]
@@ -221,13 +209,8 @@ inline fn SmallGoal.take_body(
       continue
     }
 
-    run = own.find_run(body.last, @column, pages)
-    var middles = run.rows & own.columns[first] & (~u64(1) <<% @row)
-    while middles != 0 {
-      (middle, bit) = (middles.trailing_zeros(), bits.lowest(middles))
-      middles ^= bit
-      left = own.counts[own.find(first, @row, middle, pages) else continue]
-      right = own.counts[run.first + bits.rank(run.rows, bit)]
+    for split in Splits(cell, own, first, own, body.last, pages) {
+      (left, right, middle) = (own.counts[split.left], own.counts[split.right], split.middle)
       if left.checked_mul(right) is some(count) and count <= @number {
         @number -= count
         continue
