@@ -3,11 +3,12 @@
 // Entries of two tiles can combine if one tile ends in the block where the other starts. So the
 // chart has a junction for each block, and a tile is filed at the junctions of both its ends.
 import big { Nat }
-import ./agenda { Agenda, Stretch }
+import ./agenda { Stretch }
 import ./filler { Filler, Meeting, Sources }
 import ./grammar { Side }
 import ./language { Language }
 import ./line { Line }
+import ./open_chart { OpenChart }
 import ./plan { Plan }
 import ./tile { Tile }
 
@@ -112,6 +113,16 @@ spec fn times_met(junctions: [Junction], meeting: Meeting) -> Int {
   junctions.sum(junction => junction.met.count_of(meeting))
 }
 
+// Begins a chart with the tiles that lie within one block.
+fn Unshared.new(line: Line, plan: Plan, edit filler: Filler) -> Unshared {
+  var junctions = List<Junction>()
+  for start in 0..line.block_count() {
+    junctions.push(Junction(Frozen.of(filler.fill(line, plan, Stretch { start, width: 1 }, none))))
+  }
+
+  Unshared { junctions }
+}
+
 fn Unshared.file(edit self, tile: Frozen<Tile>) {
   // A tile is filed once at each of its ends, and nowhere else.
   claim @junctions.size == old @junctions.size
@@ -133,14 +144,19 @@ fn Unshared.sources(self, blocks: Stretch) -> Sources {
       == if meeting.spans(blocks) { times_met(@junctions, meeting) } else { 0 }
   }
 
+  @sources_with(blocks, @found.filter(meeting => meeting.blocks() == blocks))
+}
+
+fn Unshared.sources_with(self, blocks: Stretch, take meetings: List<Meeting>) -> Sources {
   Sources {
     first: @junctions[blocks.start].within,
     last: @junctions[blocks.last()].within,
-    meetings: @found.filter(meeting => meeting.blocks() == blocks),
+    meetings,
   }
 }
 
-// Fills the chart of a line that's too short to be worth sharing out.
+// Fills the chart of a line that's too short to be worth sharing out. It has so few tiles that
+// they can all be filled, with no agenda.
 pub fn Chart.filled_alone(line: Line, plan: Plan, edit filler: Filler) -> Chart {
   // A tile that spans several blocks is filled from its meetings, and filed once.
   claim before Filler.fill(_, _, _, stretch, given) {
@@ -154,12 +170,7 @@ pub fn Chart.filled_alone(line: Line, plan: Plan, edit filler: Filler) -> Chart 
   claim before Unshared.file(_, tile) { last Filler.fill returned filled and filled == tile.value }
   claim if succeeds { Unshared.file.calls.size == Unshared.sources.calls.size }
 
-  var junctions = List<Junction>()
-  for start in 0..line.block_count() {
-    junctions.push(Junction(Frozen.of(filler.fill(line, plan, Stretch { start, width: 1 }, none))))
-  }
-
-  var chart = Unshared { junctions }
+  var chart = Unshared(line, plan, edit filler)
   for width in 2..=line.block_count() {
     for start in 0..=line.block_count() - width {
       blocks = Stretch { start, width }
@@ -173,37 +184,20 @@ pub fn Chart.filled_alone(line: Line, plan: Plan, edit filler: Filler) -> Chart 
 // Fills the chart of a line of any length on one thread. Nearly all of a long line's tiles are
 // empty, so this only fills those that have a word or a meeting.
 pub fn Chart.filled_by_agenda(line: Line, plan: Plan, edit filler: Filler) -> Chart {
-  var junctions = List<Junction>()
-  for start in 0..line.block_count() {
-    junctions.push(Junction(Frozen.of(filler.fill(line, plan, Stretch { start, width: 1 }, none))))
-  }
-
-  var agenda = Agenda(1), waiting = Map<Stretch, List<Meeting>>()
-  for blocks in line.tiles_with_words() {
-    if blocks.width > 1 { agenda.add(blocks) }
-  }
-
-  while agenda.next() is :work(batch) {
-    var found = List<Meeting>()
-    for start in batch.starts {
-      blocks = Stretch { start, width: batch.width }
-      sources = Sources {
-        first: junctions[start].within,
-        last: junctions[blocks.last()].within,
-        meetings: waiting.swap_remove(blocks) else [],
-      }
-
-      tile = Frozen.of(filler.fill(line, plan, blocks, sources))
-      if tile.counts.is_empty() { continue }
-      found.append(junctions[blocks.last()].file(:end, tile))
-      found.append(junctions[start].file(:start, tile))
+  var chart = Unshared(line, plan, edit filler)
+  var open = OpenChart(line.tiles_with_words().filter(blocks => blocks.width > 1), threads: 1)
+  while open.next() is some(orders) {
+    handed_in = chart.found.size
+    for order in take orders {
+      blocks = order.blocks
+      tile = filler.fill(line, plan, blocks, chart.sources_with(blocks, take order.meetings))
+      if not tile.is_blank() { chart.file(Frozen.of(tile)) }
     }
 
-    agenda.finish(found.map(meeting => meeting.blocks()))
-    for meeting in take found { waiting.get_or_insert(meeting.blocks(), []).push(meeting) }
+    open.finish(chart.found[handed_in..])
   }
 
-  Chart { junctions }
+  Chart { junctions: chart.junctions }
 }
 
 pub fn Chart.within(self, block: Int) -> read Frozen<Tile> { @junctions[block].within }

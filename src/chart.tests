@@ -50,7 +50,9 @@ test "only tiles that span the blocks together are tried, when some widths have 
   expect chart.tile(Stretch { start: 4, width: 2 }) is none
 }
 
-test "a chart that's filled by an agenda has the model's count, and every entry" (seed: u32) {
+test "a chart that's filled by an agenda has the model's count, and every entry and pair" (
+  seed: u32,
+) {
   (drawn, letters) = model.random_case(seed)
   supplied = setup.read(drawn)
   alone = Counted(supplied, letters, 1 + seed % 3)
@@ -58,4 +60,5 @@ test "a chart that's filled by an agenda has the model's count, and every entry"
   chart = Chart.filled_by_agenda(alone.line, supplied.plan, edit filler)
   expect chart.readings(alone.line, supplied.plan).decimal() == "{drawn.readings(letters).size}"
   expect chart.entry_count() == alone.chart.entry_count()
+  expect chart.pair_count() == alone.chart.pair_count()
 }

@@ -1,20 +1,11 @@
-// The tiles of a long line that are still to be filled, and the meetings that each is made from.
+// The tiles of a chart that are still to be filled, and the meetings that each is made from.
 import ./agenda { Agenda, Stretch, Threads }
 import ./filler { Meeting }
-import ./line { Line }
-import ./window { Lines }
-
-// A line whose chart the threads fill together.
-pub data LongLine { span: Lines, line: Line, tiles_with_words: List<Stretch> }
 
 // A tile to fill, and the meetings of narrower tiles that make some of its entries.
 pub data Order { blocks: Stretch, meetings: List<Meeting> }
 
-pub type OpenChart {
-  pub readonly long_line: Frozen<LongLine>,
-  pub readonly agenda: Agenda,
-  meetings: Map<Stretch, List<Meeting>> = Map(),
-}
+pub type OpenChart { pub readonly agenda: Agenda, meetings: Map<Stretch, List<Meeting>> = Map() }
   // A meeting's tile is on the agenda, so the chart isn't full while a meeting waits.
   claim every blocks, _ in @meetings { @agenda.awaits(blocks.width, blocks.start) }
 
@@ -23,22 +14,21 @@ spec fn OpenChart.waiting_for(self, blocks: Stretch) -> [Meeting] {
   if @meetings.get(blocks) is some(found) { found } else { [] }
 }
 
-pub fn OpenChart.new(take long_line: Frozen<LongLine>, threads: Threads) -> OpenChart {
-  claim result.long_line == old long_line and result.agenda.held == 0
-  claim every blocks in result.long_line.tiles_with_words {
-    result.agenda.awaits(blocks.width, blocks.start)
-  }
+// Any other tile is only filled if a meeting calls for it.
+pub fn OpenChart.new(first_tiles: [Stretch], threads: Threads) -> OpenChart {
+  claim result.agenda.held == 0
+  claim every blocks in first_tiles { result.agenda.awaits(blocks.width, blocks.start) }
 
   var agenda = Agenda(threads)
-  for blocks in long_line.tiles_with_words { agenda.add(blocks) }
-  OpenChart { long_line, agenda }
+  for blocks in first_tiles { agenda.add(blocks) }
+  OpenChart { agenda }
 }
 
 // Returns some tiles to fill, or none if the chart is full.
 pub fn OpenChart.next(edit self) -> List<Order>? {
   require not @agenda.must_wait()
   claim (result is none) == (old @agenda).is_finished()
-  claim @agenda.held == old @agenda.held + Int(result is not none) and @long_line == old @long_line
+  claim @agenda.held == old @agenda.held + Int(result is not none)
   claim if result is none { (old @meetings).is_empty() }
 
   // A tile that leaves the agenda is in one order, with all its meetings. The others keep theirs.
@@ -91,7 +81,7 @@ pub fn OpenChart.next(edit self) -> List<Order>? {
 
 // Ends a batch of orders, whose tiles had these meetings when they were filed.
 pub fn OpenChart.finish(edit self, take found: List<Meeting>) {
-  claim @agenda.held == old @agenda.held - 1 and @long_line == old @long_line
+  claim @agenda.held == old @agenda.held - 1
 
   // Each meeting is kept once, for the tile that it spans.
   claim every blocks: Stretch {

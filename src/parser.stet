@@ -12,11 +12,11 @@ import ./grammar { Side }
 import ./language { Language }
 import ./lattice { Divider, Undividable }
 import ./line { BlockSize, Line }
-import ./open_chart { LongLine, Order }
+import ./open_chart { Order }
 import ./report { Items, Parsed, Wanted }
 import ./samples { Sampler }
 import ./schedule { Job, Limits, Outcome, Schedule, Turn }
-import ./share { Piece, Share, Writing, span_of }
+import ./share { LongLine, Piece, Share, Writing, span_of }
 import ./tile { Tile }
 import ./window { Lines }
 
@@ -363,7 +363,7 @@ fn Desk.fill(
   }
 
   tile = Frozen.of(@filler.fill(long_line.line, context.language.plan, blocks, sources))
-  if tile.counts.is_empty() and tile.pairs == 0 { return }
+  if tile.is_blank() { return }
   found.append(Stripes.file(last.stripe(), last, :end, tile))
   found.append(Stripes.file(first.stripe(), first, :start, tile))
 }

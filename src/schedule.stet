@@ -4,8 +4,8 @@
 // back, and all threads then share that line's agenda of tiles, and after that its items.
 import ./agenda { Threads }
 import ./filler { Meeting }
-import ./open_chart { LongLine, OpenChart, Order }
-import ./share { Piece, Place, Share, Span, Writing, span_of }
+import ./open_chart { OpenChart, Order }
+import ./share { LongLine, Piece, Place, Share, Span, Writing, span_of }
 import ./window { Lines }
 
 part proofs/schedule
@@ -26,6 +26,18 @@ pub type Outcome = printed(bytes: Int) | wrote(List<Share>) | filled(at: Int, fo
 // `ahead` is for the line that's begun early.
 pub data Limits { backlog: Int, ahead: Int }
 
+// A long line, and the tiles of its chart that the threads have yet to fill.
+data SharedChart { long_line: Frozen<LongLine>, open: OpenChart }
+
+fn SharedChart.new(take long_line: Frozen<LongLine>, threads: Threads) -> SharedChart {
+  claim result.long_line == old long_line and result.open.agenda.held == 0
+  claim every blocks in result.long_line.tiles_with_words {
+    result.open.agenda.awaits(blocks.width, blocks.start)
+  }
+
+  SharedChart { open: OpenChart(long_line.tiles_with_words, threads), long_line }
+}
+
 // A window's longest line may take longer than all those after it, so it's begun first. `early` is
 // where it starts, and `early_writing` has its work.
 pub type Schedule {
@@ -35,7 +47,7 @@ pub type Schedule {
   writing: List<Writing>,  // the latest first
   early_writing: List<Writing>,
   lent: List<Span> = [],  // of the jobs that are being written or collected
-  charts: List<OpenChart> = [],
+  charts: List<SharedChart> = [],
   parked: Map<Place, Piece> = Map(),  // by where they start
   backlog: Int = 0,                   // how many bytes are parked or being printed
   early_backlog: Int = 0,             // and how many of them are parked for the early line
@@ -72,7 +84,7 @@ spec fn is_queue(queue: [Writing]) -> Bool {
 
 // How many jobs have been taken and not finished.
 pub spec fn Schedule.held(self) -> Int {
-  @lent.size + Int(@is_printing) + @charts.sum(chart => chart.agenda.held)
+  @lent.size + Int(@is_printing) + @charts.sum(chart => chart.open.agenda.held)
 }
 
 spec fn Schedule.awaits_nothing(self) -> Bool {
@@ -123,7 +135,7 @@ fn Schedule.choose(self) -> Choice {
 
   proof something_is_next(self)
   if not @is_printing and @parked.has(@printed) { return :print }
-  if @charts.find_where(chart => not chart.agenda.must_wait()) is some(index) {
+  if @charts.find_where(chart => not chart.open.agenda.must_wait()) is some(index) {
     return :chart(index)
   }
 
@@ -216,7 +228,7 @@ fn Schedule.take_tiles(edit self, index: Int) -> Job {
     result is :fill(of, given) and of == (old @charts)[index].long_line and given == taken
   }
 
-  if @charts[index].next() is some(orders) { return :fill(@charts[index].long_line, orders) }
+  if @charts[index].open.next() is some(orders) { return :fill(@charts[index].long_line, orders) }
   long_line = @charts.remove(index).long_line
   @lent.push(span_of(long_line.span))
   :collect(long_line)
@@ -255,8 +267,12 @@ pub fn Schedule.finish(edit self, take outcome: Outcome) {
 
   // The meetings that a job found are all handed in to their line's chart.
   claim if old outcome is :filled(_, _) { OpenChart.finish.calls.size == 1 }
-  claim before OpenChart.finish(chart, given) {
-    old outcome is :filled(at, found) and chart.long_line.span.start == at and given == found
+  claim before OpenChart.finish(_, given) { old outcome is :filled(_, found) and given == found }
+  claim if old outcome is :filled(at, _) {
+    @charts.size == old @charts.size and every index, had in old @charts {
+      @charts[index].long_line == had.long_line
+        and (had.long_line.span.start == at or identical(@charts[index].open, had.open))
+    }
   }
 
   match take outcome {
@@ -279,7 +295,7 @@ pub fn Schedule.finish(edit self, take outcome: Outcome) {
       index = @charts.find_where(each => each.long_line.span.start == at)
         else panic("a chart stays open while some of its tiles are held")
 
-      @charts[index].finish(found)
+      @charts[index].open.finish(found)
     }
   }
 }
@@ -309,7 +325,7 @@ fn Schedule.take_back(edit self, take share: Share) -> Bool {
     } else {
       enqueue(edit @writing, writing)
     }
-    :shared(long_line) => @charts.push(OpenChart(long_line, @threads))
+    :shared(long_line) => @charts.push(SharedChart(long_line, @threads))
   }
 
   is_all

@@ -1,6 +1,7 @@
 // The parts of a window's output, and the work that makes them. A line's items are the samples or
 // the cheapest divisions that are listed under its count.
-import ./open_chart { LongLine }
+import ./agenda { Stretch }
+import ./line { Line }
 import ./report { Parsed }
 import ./window { Lines }
 
@@ -66,6 +67,9 @@ pub fn Writing.split(take self) -> (Writing, Writing?) {
   if cut >= end { return (self, none) }
   (:items(parsed, first, cut), :items(parsed, cut, end))
 }
+
+// A line whose chart the threads fill together.
+pub data LongLine { span: Lines, line: Line, tiles_with_words: List<Stretch> }
 
 // What became of a part of a job.
 pub type Share = done(Piece) | later(Writing) | shared(Frozen<LongLine>)

@@ -216,6 +216,10 @@ pub fn Tile.add_number(edit self, number: [u64]) -> u64 {
   count
 }
 
+// Whether a chart can do without this tile. One that has no entries may still have combined pairs,
+// which count toward the chart's size.
+pub fn Tile.is_blank(self) -> Bool { @counts.is_empty() and @pairs == 0 }
+
 // Whether an entry of this tile may end where a partner in `next` starts. `next` has to start in
 // the block where this one ends.
 pub fn Tile.may_meet(self, next: Tile) -> Bool { (@open_columns & next.open_rows) != 0 }
