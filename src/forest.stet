@@ -100,18 +100,17 @@ pub inline fn Forest.each_way(self, entry: Entry, visit: fn(Way)) {
 
     _ = @view.chart.any_halves(own.value, (left, right) => {
       splits = Splits(cell, left, first, right, body.last, plan.pages)
-      if splits.is_exhausted() { return false }  // This saves looking the tiles up.
+      if splits.are_ruled_out() { return false }  // This saves looking the tiles up.
 
       (left_first, right_first) = (@firsts[left.blocks], @firsts[right.blocks])
-      for split in splits {
+      splits.any(split => {
         middle = line.first_vertex(right.blocks.start) + split.middle
         before = Entry { ..entry, number: left_first + split.left, label: first, end: middle }
         number = right_first + split.right
         after = Entry { ..entry, number, label: body.last, start: middle }
         visit(Way { price, parts: :two(before, after) })
-      }
-
-      false
+        false
+      })
     })
   }
 }

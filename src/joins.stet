@@ -60,12 +60,12 @@ pub fn read(text: Str, absent: AsciiSet = ascii_set("")) -> Joining {
         cost = rule_cost(fields[5..])
         pattern = Pattern(left, right, written)
         written_out = classes.expand(pattern, cost)
-        checker.check_rule(line_number, pattern, written_out.map(rule => rule.written[..]))
+        checker.check_rule(line_number, pattern, written_out.map(rule => rule.written.bytes))
         rules.append(written_out)
       }
       [name, "=", _, ..] => {
         spelled = classes.define(name, fields[2..])
-        checker.check_class(line_number, spelled.map(sound => sound[..]))
+        checker.check_class(line_number, spelled.map(sound => sound.bytes))
       }
       else => fail Problem { message: expected_forms }
     } catch problem {

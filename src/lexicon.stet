@@ -89,7 +89,7 @@ fn read_piece(lines: Str) -> Piece {
         cost: u32(cost),
       })
 
-      checker.check_word(piece.line_count + 1, normal[start..form_end])
+      checker.check_word(piece.line_count + 1, text[start..form_end])
     }
 
     if text.get(at) == '#' { at += text[at..].find_or_end('\n') }

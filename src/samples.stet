@@ -7,6 +7,7 @@
 //
 // A tree can be as deep as its line is long, which is too deep for recursion.
 import big { Nat, limbs_value }
+import ./agenda { Stretch }
 import ./chart { ChartView }
 import ./lattice { Arc, Vertex }
 import ./limbs
@@ -131,18 +132,18 @@ simd fn Sampler.explain(edit self, edit out: List<u8>, take goal: Goal, view: Ch
     }
 
     is_split = view.chart.any_halves(own.value, (left, right) => {
-      for split in Splits(cell, left, first, right, body.last, plan.pages) {
+      Splits(cell, left, first, right, body.last, plan.pages).any(split => {
         (left_count, right_count) = (left.number(split.left), right.number(split.right))
-        if limbs.subtract_product(edit number, left_count, right_count, edit @product) { continue }
+        if limbs.subtract_product(edit number, left_count, right_count, edit @product) {
+          return false
+        }
 
         vertex = line.first_vertex(right.blocks.start) + split.middle
         remainder = limbs.divide(edit number, right_count)
         @goals.push(Goal { label: body.last, start: vertex, end, number: remainder, brackets })
         @goals.push(Goal { label: first, start, end: vertex, number: number.take(), brackets: 0 })
-        return true
-      }
-
-      false
+        true
+      })
     })
 
     if is_split { return }
@@ -196,7 +197,8 @@ inline fn SmallGoal.take_body(
   pages: Int,
   edit later: List<SmallGoal>,
 ) {
-  cell = Cell { blocks: own.blocks, row: @row, column: @column }
+  // With the width spelled out, the search doesn't have to test it.
+  cell = Cell { blocks: Stretch { start: own.blocks.start, width: 1 }, row: @row, column: @column }
   for body in bodies {
     first = body.first else {
       count = own.counts[own.find(body.last, @row, @column, pages) else continue]
@@ -209,11 +211,11 @@ inline fn SmallGoal.take_body(
       continue
     }
 
-    for split in Splits(cell, own, first, own, body.last, pages) {
+    is_split = Splits(cell, own, first, own, body.last, pages).any(split => {
       (left, right, middle) = (own.counts[split.left], own.counts[split.right], split.middle)
       if left.checked_mul(right) is some(count) and count <= @number {
         @number -= count
-        continue
+        return false
       }
 
       later.push(SmallGoal { ..self, label: body.last, row: middle, number: @number % right })
@@ -225,8 +227,10 @@ inline fn SmallGoal.take_body(
         brackets: 0,
       }
 
-      return
-    }
+      true
+    })
+
+    if is_split { return }
   }
 
   panic("a count is the sum of its words' and its rules'")

@@ -14,25 +14,24 @@ pub type Checker {
 
 // `absent_marks` has the punctuation marks that no listed word has.
 pub fn Checker.new(text: [u8], absent_marks: AsciiSet = ascii_set("")) -> Checker {
-  // Each invisible character begins with one of these bytes. Looking for them once is quicker than
-  // looking through each word.
-  Checker { absent_marks, may_have_invisible: text.has(0xc2) or text.has(0xe2) }
+  // Looking through the whole text once is quicker than looking through each word.
+  Checker { absent_marks, may_have_invisible: invisible_leads.any(byte => text.has(byte)) }
 }
 
-pub inline fn Checker.check_word(edit self, line_number: Int, form: Str) {
+pub inline fn Checker.check_word(edit self, line_number: Int, form: [u8]) {
   @check_accent(line_number, "the word", [form])
   @check_suffix(line_number, "the word", form)
   @check_visible(line_number, [form])
 }
 
 // `sounds` are those that the line spells, without those from other classes.
-pub fn Checker.check_class(edit self, line_number: Int, sounds: [Str]) {
+pub fn Checker.check_class(edit self, line_number: Int, sounds: [[u8]]) {
   @check_marks(line_number, sounds)
   @check_visible(line_number, sounds)
 }
 
 // `results` are those of the rules that the pattern is short for.
-pub fn Checker.check_rule(edit self, line_number: Int, pattern: Pattern, results: [Str]) {
+pub fn Checker.check_rule(edit self, line_number: Int, pattern: Pattern, results: [[u8]]) {
   @check_marks(line_number, [pattern.ending, pattern.beginning])
   @check_accent(line_number, "the result", results)
   result = pattern.left_class + pattern.written + pattern.right_class
@@ -45,19 +44,19 @@ fn Checker.warn(edit self, line_number: Int, take message: Text) {
 }
 
 // Warns once for each absent mark in the letters that a line spells, since they can fit no word.
-fn Checker.check_marks(edit self, line_number: Int, spelled: [Str]) {
+fn Checker.check_marks(edit self, line_number: Int, spelled: [[u8]]) {
   var seen = Set<u8>()
   for field in spelled {
-    for mark in field.bytes {
+    for mark in field {
       if @absent_marks.has(mark) and seen.add(mark) {
-        @warn(line_number, "no listed word has the `{Char(mark)}` in `{field}`")
+        @warn(line_number, "no listed word has the `{Char(mark)}` in `{field.utf8_lossy()}`")
       }
     }
   }
 }
 
 // Warns of the first spelling that begins with a bare accent.
-inline fn Checker.check_accent(edit self, line_number: Int, what: Str, spellings: [Str]) {
+inline fn Checker.check_accent(edit self, line_number: Int, what: Str, spellings: [[u8]]) {
   for letters in spellings {
     accent = bare_accent(letters) else continue
     reason = "but an accented letter is one letter"
@@ -71,16 +70,16 @@ inline fn Checker.check_suffix(
   edit self,
   line_number: Int,
   what: Str,
-  field: Str,
-  repeats: Str = "",
+  field: [u8],
+  repeats: [u8] = "",
 ) {
   suffix = stray_suffix(field) else return
-  if repeats.bytes.ends_with(suffix) { return }
+  if repeats.ends_with(suffix) { return }
   @warn(line_number, "{what} ends in `{suffix.utf8_lossy()}`, which is read as part of it")
 }
 
 // Warns of the first invisible character among the letters that a line spells.
-inline fn Checker.check_visible(edit self, line_number: Int, spelled: [Str]) {
+inline fn Checker.check_visible(edit self, line_number: Int, spelled: [[u8]]) {
   if not @may_have_invisible { return }
   letter = first_invisible(spelled) else return
   @warn(line_number, "the invisible character {code_of(letter)} is read as a letter")
@@ -110,10 +109,15 @@ inline fn stray_suffix(field: [u8]) -> [u8]? {
   if start > 0 { field[start..] } else { none }
 }
 
+// Each invisible character begins with one of these bytes.
+const invisible_leads: [u8; 2] = [0xc2, 0xe2]
+
 // The joiners U+200C and U+200D don't count, since some scripts need them.
-fn first_invisible(spelled: [Str]) -> Char? {
+fn first_invisible(spelled: [[u8]]) -> Char? {
   for field in spelled {
-    for letter in field.chars {
+    for at, byte in field {
+      if not invisible_leads.has(byte) { continue }
+      (letter, _) = field.decode_char(at) else panic("a field is UTF-8")
       if letter is '\u{ad}' | '\u{200b}' | '\u{200e}' | '\u{200f}' | '\u{2060}' { return letter }
     }
   }

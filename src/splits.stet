@@ -14,7 +14,7 @@ pub type Splits {
   row: Int,
   pages: Int,
   right_halves: Run,
-  middles: u64,  // those that are still to be tried
+  middles: u64,  // where the halves may meet
 }
 
 // The entry is in `cell`. It needs a half labeled `first` in the left tile, and one labeled `last`
@@ -33,18 +33,19 @@ pub inline fn Splits.new(
   Splits { left, first, row: cell.row, pages, right_halves, middles }
 }
 
-// Whether it's plain, without a search, that there are no more.
-pub inline fn Splits.is_exhausted(self) -> Bool { @middles == 0 }
+// Whether it's plain, without a search, that there are none.
+pub inline fn Splits.are_ruled_out(self) -> Bool { @middles == 0 }
 
-pub Splits is Iterator {
-  inline fn next(edit self) -> Split? {
-    while @middles != 0 {
-      (middle, bit) = (@middles.trailing_zeros(), bits.lowest(@middles))
-      @middles ^= bit
-      left = @left.find(@first, @row, middle, @pages) else continue
-      return Split { middle, left, right: @right_halves.first + bits.rank(@right_halves.rows, bit) }
-    }
-
-    none
+// Tries each split, until `found` returns true.
+pub inline fn Splits.any(self, found: fn(Split) -> Bool) -> Bool {
+  var rest = @middles
+  while rest != 0 {
+    (middle, bit) = (rest.trailing_zeros(), bits.lowest(rest))
+    rest ^= bit
+    left = @left.find(@first, @row, middle, @pages) else continue
+    right = @right_halves.first + bits.rank(@right_halves.rows, bit)
+    if found(Split { middle, left, right }) { return true }
   }
+
+  false
 }
