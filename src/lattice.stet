@@ -6,7 +6,7 @@ import ./search {
 }
 import ./sites { Sites, is_written }
 
-part proofs/lattice, proofs/spaces
+part proofs/compact, proofs/lattice, proofs/spaces
 
 // A word that keeps the line's letters up to `kept_end`, and the join that follows it.
 pub data Arc { to: u32 = 0, join: u32 = 0, categories: u32 = 0, kept_end: u32 = 0 }
@@ -134,6 +134,7 @@ pub type Divider {
   tallies: List<u32> = [],
   vertex_of: List<u32> = [],
   made: List<Made> = [],
+  met: ProofOnly<List<Int>> = proof_only([]),  // see proofs/spaces.stet
 }
 
 // The lists for a line of more bytes than this are freed as soon as they can be, for its chart.
@@ -218,101 +219,14 @@ fn Divider.compact(edit self, take line: List<u8>, dictionary: Dictionary) -> La
     and result.spaces == @search.spaces
   claim @vertex_of.get(line_start) == nothing or result.has_joins_at(@search.spaces, dictionary)
 
-  var lattice = Lattice { line, spaces: @search.spaces, vertices: [], arcs: [] }
-  lattice.vertices.reserve_exact(@search.boundaries().size)
-  lattice.arcs.reserve_exact(@search.arc_count)
-
-  @vertex_of.clear()
-  @vertex_of.grow_by(@search.boundaries().size, nothing)
-  @made.clear()
-
   // Vertices are first numbered from the end of the line.
-  @vertex_of[line_end] = 0
-  lattice.vertices.push(Vertex { first_arc: 0, end_arc: 0, join: 0, kept_start: 0 })
-  @made.push(Made { hash: 0, next_alike: nothing })
-  var kept = 0
-  spec var met: [Int] = [@search.spaces.size]
-  for index in reverse @order {
-    invariant lattice.line == old line
-      and lattice.is_packed(kept)
-      and lattice.obeys_rules(dictionary)
-    invariant lattice.stands_for(@search.boundaries(), @vertex_of, dictionary)
-    invariant lattice.meets_spaces(met, dictionary) and lattice.spaces == @search.spaces
-    invariant lattice.has_least(met, @search.boundaries(), @vertex_of)
+  var lattice = @begin_at_end(line, dictionary)
+  for place in reverse 0..@order.size {
+    invariant lattice.line == old line and @has_built(lattice, dictionary)
 
-    (boundary, leaving) = (@search.boundaries()[index], @search.leaving(index))
-    spec before = lattice
-    if lattice.arcs.size < kept + leaving.size {
-      lattice.arcs.grow_to(min(kept + leaving.size + 256, @search.arc_count), Arc {})
-    }
-
-    end_arc = kept + copy_live(leaving, @vertex_of, edit lattice.arcs[kept..])
-    proof keeps_vertices(before, lattice, kept, @search.boundaries(), @vertex_of, dictionary)
-    proof keeps_spaces(before, lattice, kept, met, dictionary)
-    if end_arc == kept { continue }
-    vertex = Vertex {
-      first_arc: u32(kept),
-      end_arc: u32(end_arc),
-      join: dictionary.entrances[boundary.gate].join,
-      kept_start: boundary.end,
-    }
-
-    prove every at in kept..end_arc {
-      lattice.goes_on(boundary, vertex, lattice.arcs[at], dictionary)
-    } by {
-      live_arc_goes_on(
-        lattice,
-        boundary,
-        vertex,
-        lattice.arcs[at],
-        leaving,
-        @search.boundaries(),
-        @vertex_of,
-        dictionary,
-      )
-    }
-
-    prove every at in kept..end_arc {
-      lattice.meets_from(boundary.spaces_met, lattice.arcs[at], met, dictionary)
-    } by {
-      live_arc_meets(
-        lattice,
-        boundary,
-        lattice.arcs[at],
-        leaving,
-        met,
-        @search.boundaries(),
-        @vertex_of,
-        dictionary,
-      )
-    }
-
-    spec unmerged = lattice
-    added = lattice.add_or_merge(vertex, edit @made, dictionary)
-    proof takes_vertex(
-      unmerged,
-      lattice,
-      vertex,
-      added,
-      index,
-      @search.boundaries(),
-      @vertex_of,
-      dictionary,
-    )
-    proof takes_spaces(
-      unmerged,
-      lattice,
-      vertex,
-      added,
-      index,
-      met,
-      @search.boundaries(),
-      @vertex_of,
-      dictionary,
-    )
-    spec met = lowered(met, added, boundary.spaces_met)
-    @vertex_of[index] = added
-    kept = lattice.vertices[lattice.last_vertex()].end_arc
+    index = copy @order[place]
+    vertex = @live_vertex(index, edit lattice, dictionary) else continue
+    @give_vertex(index, vertex, edit lattice, dictionary)
   }
 
   if @vertex_of[line_start] != nothing and @vertex_of[line_start] != lattice.last_vertex() {
@@ -320,13 +234,91 @@ fn Divider.compact(edit self, take line: List<u8>, dictionary: Dictionary) -> La
   }
 
   spec backward = lattice
-  lattice.turn_around(kept, dictionary)
+  lattice.turn_around(dictionary)
   proof if @vertex_of[line_start] != nothing {
-    turned_has_joins(backward, lattice, met, dictionary)
+    turned_has_joins(backward, lattice, @met, dictionary)
   }
 
   lattice
 }
+
+// Returns a lattice whose only vertex is the end of the line.
+inline fn Divider.begin_at_end(edit self, take line: List<u8>, _dictionary: Dictionary) -> Lattice {
+  proved require @search.spans_spaces()
+  claim result.line == old line and @has_built(result, _dictionary)
+
+  var lattice = Lattice { line, spaces: @search.spaces, vertices: [], arcs: [] }
+  lattice.vertices.reserve_exact(@search.boundaries().size)
+  lattice.arcs.reserve_exact(@search.arc_count)
+  lattice.vertices.push(Vertex { first_arc: 0, end_arc: 0, join: 0, kept_start: 0 })
+
+  @vertex_of.clear()
+  @vertex_of.grow_by(@search.boundaries().size, nothing)
+  @vertex_of[line_end] = 0
+  @made.clear()
+  @made.push(Made { hash: 0, next_alike: nothing })
+  @met = proof_only([@search.spaces.size])
+  lattice
+}
+
+// Returns a vertex for the boundary with this index, or none if that's a dead end. The vertex's
+// arcs are written over the lattice's spare ones.
+inline fn Divider.live_vertex(
+  self,
+  index: Int,
+  edit lattice: Lattice,
+  dictionary: Dictionary,
+) -> Vertex? {
+  proved require @has_built(lattice, dictionary)
+    and @search.has_only_words(lattice.line, dictionary)
+  claim lattice.line == old lattice.line and @has_built(lattice, dictionary)
+  claim if result is some(live) { @can_give(index, live, lattice, dictionary) }
+
+  (boundary, leaving) = (@search.boundaries()[index], @search.leaving(index))
+  first_arc = lattice.used_arcs()
+  if lattice.arcs.size < first_arc + leaving.size {
+    lattice.arcs.grow_to(min(first_arc + leaving.size + 256, @search.arc_count), Arc {})
+  }
+
+  end_arc = first_arc + copy_live(leaving, @vertex_of, edit lattice.arcs[first_arc..])
+  proof @ignores_spare_arcs(old lattice, lattice, dictionary)
+  if end_arc == first_arc { return none }
+
+  vertex = Vertex {
+    first_arc: u32(first_arc),
+    end_arc: u32(end_arc),
+    join: dictionary.entrances[boundary.gate].join,
+    kept_start: boundary.end,
+  }
+
+  prove every at in first_arc..end_arc {
+    lattice.goes_on(boundary, vertex, lattice.arcs[at], dictionary)
+      and lattice.meets_from(boundary.spaces_met, lattice.arcs[at], @met, dictionary)
+  } by {
+    @live_arc_is_right(boundary, vertex, lattice.arcs[at], leaving, lattice, dictionary)
+  }
+
+  vertex
+}
+
+// Gives the boundary with this index its vertex, or an earlier one that has the same words.
+inline fn Divider.give_vertex(
+  edit self,
+  index: Int,
+  vertex: Vertex,
+  edit lattice: Lattice,
+  dictionary: Dictionary,
+) {
+  proved require @has_built(lattice, dictionary) and @can_give(index, vertex, lattice, dictionary)
+  claim lattice.line == old lattice.line and @has_built(lattice, dictionary)
+
+  number = lattice.add_or_merge(vertex, edit @made, dictionary)
+  @vertex_of[index] = number
+  @met = proof_only(lowered(@met, number, @search.boundaries()[index].spaces_met))
+}
+
+// While a lattice is being built, the arcs after this many are spare.
+inline fn Lattice.used_arcs(self) -> Int { @vertices[@last_vertex()].end_arc }
 
 // Copies the arcs that don't lead to dead ends, and returns how many there are.
 inline fn copy_live(arcs: [Arc], vertex_of: [u32], edit into: [Arc]) -> Int {
@@ -346,12 +338,12 @@ inline fn copy_live(arcs: [Arc], vertex_of: [u32], edit into: [Arc]) -> Int {
 }
 
 // Numbers the vertices from the start of the line, and drops the spare arcs.
-inline fn Lattice.turn_around(edit self, arc_count: Int, _dictionary: Dictionary) {
-  proved require @is_packed(arc_count) and @obeys_rules(_dictionary)
+inline fn Lattice.turn_around(edit self, _dictionary: Dictionary) {
+  proved require @is_packed() and @obeys_rules(_dictionary)
   claim @obeys_rules(_dictionary) and @line == old @line
-  claim @is_reverse_of(old self) and @arcs.size == arc_count
+  claim @is_reverse_of(old self) and @arcs.size == (old self).used_arcs()
 
-  @arcs.truncate(arc_count)
+  @arcs.truncate(@used_arcs())
   last = u32(@last_vertex())
   @vertices.reverse()
   for edit arc in @arcs { arc.to = last - arc.to }

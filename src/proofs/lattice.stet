@@ -1,12 +1,11 @@
 // What's true of a lattice while it's being made from a search's boundaries.
 part of lattice
 
-// Whether the vertices use only the first `count` arcs.
-spec fn Lattice.is_packed(self, count: Int) -> Bool {
-  0 <= count <= @arcs.size
-    and @vertices.last() is some(last)
-    and last.end_arc == count
-    and every vertex in @vertices { vertex.end_arc <= count }
+// Whether no vertex uses an arc after the last vertex's. Those arcs are spare.
+spec fn Lattice.is_packed(self) -> Bool {
+  @vertices.last() is some(last)
+    and last.end_arc <= @arcs.size
+    and every vertex in @vertices { vertex.end_arc <= last.end_arc }
 }
 
 // Whether this word can follow a boundary, which is then not the line's end.
@@ -73,77 +72,4 @@ spec fn is_copy(copied: Arc, arcs: [Arc], vertex_of: [u32]) -> Bool {
       and arc.join == copied.join
       and arc.kept_end == copied.kept_end
   }
-}
-
-// The spare arcs don't matter.
-proof fn keeps_vertices(
-  before: Lattice,
-  after: Lattice,
-  count: Int,
-  boundaries: [Boundary],
-  vertex_of: [u32],
-  words: Dictionary,
-) {
-  require before.is_packed(count),
-    before.obeys_rules(words),
-    before.stands_for(boundaries, vertex_of, words)
-  require after.line == before.line, after.vertices == before.vertices, count <= after.arcs.size
-  require every at in 0..count { after.arcs[at] == before.arcs[at] }
-  claim after.is_packed(count)
-    and after.obeys_rules(words)
-    and after.stands_for(boundaries, vertex_of, words)
-}
-
-// A word and the next one fit both sides of the gate between them, so they fit one of its rules.
-proof fn live_arc_goes_on(
-  lattice: Lattice,
-  from: Boundary,
-  vertex: Vertex,
-  copied: Arc,
-  leaving: [Arc],
-  boundaries: [Boundary],
-  vertex_of: [u32],
-  words: Dictionary,
-) {
-  require lattice.stands_for(boundaries, vertex_of, words), is_copy(copied, leaving, vertex_of)
-  require every arc in leaving {
-    arc.to < boundaries.size and is_word(from, arc, boundaries[arc.to], lattice.line, words)
-  }
-
-  require words.gates.list.get(from.gate) is some(gate) and vertex.join == gate.join,
-    vertex.kept_start == from.end
-  claim lattice.goes_on(from, vertex, copied, words)
-}
-
-// Boundary `index` gets vertex `added`, which is `vertex` or has its words.
-proof fn takes_vertex(
-  before: Lattice,
-  after: Lattice,
-  vertex: Vertex,
-  added: u32,
-  index: Int,
-  boundaries: [Boundary],
-  vertex_of: [u32],
-  words: Dictionary,
-) {
-  require before.is_packed(vertex.first_arc),
-    before.obeys_rules(words),
-    before.stands_for(boundaries, vertex_of, words)
-  require 0 <= index < boundaries.size, vertex.first_arc <= vertex.end_arc <= before.arcs.size
-  require every at in vertex.first_arc..vertex.end_arc {
-    before.goes_on(boundaries[index], vertex, before.arcs[at], words)
-  }
-
-  require after.line == before.line, after.arcs == before.arcs
-  require if added == before.vertices.size {
-    after.vertices == before.vertices + [vertex]
-  } else {
-    after.vertices == before.vertices
-      and after.vertices.get(added) is some(same)
-      and after.has_words_of(same, vertex, words)
-  }
-
-  claim after.is_packed(after.vertices[after.vertices.size - 1].end_arc)
-  claim after.obeys_rules(words)
-  claim after.stands_for(boundaries, vertex_of.with_item_at(index, added), words)
 }

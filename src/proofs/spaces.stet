@@ -31,33 +31,6 @@ spec fn Lattice.has_least(self, met: [Int], boundaries: [Boundary], vertex_of: [
     }
 }
 
-// The spare arcs don't matter.
-proof fn keeps_spaces(before: Lattice, after: Lattice, count: Int, met: [Int], words: Dictionary) {
-  require before.is_packed(count), before.meets_spaces(met, words)
-  require after.spaces == before.spaces, after.vertices == before.vertices, count <= after.arcs.size
-  require every at in 0..count { after.arcs[at] == before.arcs[at] }
-  claim after.meets_spaces(met, words)
-}
-
-proof fn live_arc_meets(
-  lattice: Lattice,
-  from: Boundary,
-  copied: Arc,
-  leaving: [Arc],
-  met: [Int],
-  boundaries: [Boundary],
-  vertex_of: [u32],
-  words: Dictionary,
-) {
-  require lattice.has_least(met, boundaries, vertex_of), is_copy(copied, leaving, vertex_of)
-  require every arc in leaving {
-    arc.to < boundaries.size
-      and meets(arc, from.spaces_met, boundaries[arc.to].spaces_met, lattice.spaces, words)
-  }
-
-  claim lattice.meets_from(from.spaces_met, copied, met, words)
-}
-
 // A boundary that had met `count` spaces gets this vertex, which may be a new one.
 spec fn lowered(met: [Int], vertex: Int, count: Int) -> [Int] {
   if met.get(vertex) is some(had) {
@@ -65,38 +38,6 @@ spec fn lowered(met: [Int], vertex: Int, count: Int) -> [Int] {
   } else {
     met + [count]
   }
-}
-
-// Boundary `index` gets vertex `added`, which is `vertex` or has its words.
-proof fn takes_spaces(
-  before: Lattice,
-  after: Lattice,
-  vertex: Vertex,
-  added: u32,
-  index: Int,
-  met: [Int],
-  boundaries: [Boundary],
-  vertex_of: [u32],
-  words: Dictionary,
-) {
-  require before.meets_spaces(met, words), before.has_least(met, boundaries, vertex_of)
-  require 0 <= index < boundaries.size, vertex.first_arc < vertex.end_arc <= before.arcs.size
-  require every at in vertex.first_arc..vertex.end_arc {
-    before.meets_from(boundaries[index].spaces_met, before.arcs[at], met, words)
-  }
-
-  require after.spaces == before.spaces, after.arcs == before.arcs
-  require if added == before.vertices.size {
-    after.vertices == before.vertices + [vertex]
-  } else {
-    after.vertices == before.vertices
-      and after.vertices.get(added) is some(same)
-      and after.has_words_of(same, vertex, words)
-  }
-
-  spec now = lowered(met, added, boundaries[index].spaces_met)
-  claim after.meets_spaces(now, words)
-  claim after.has_least(now, boundaries, vertex_of.with_item_at(index, added))
 }
 
 // Whether this is the other lattice, with its vertices numbered from the other end.
@@ -111,7 +52,7 @@ spec fn Lattice.is_reverse_of(self, other: Lattice) -> Bool {
 }
 
 proof fn turned_has_joins(before: Lattice, after: Lattice, met: [Int], words: Dictionary) {
-  require after.is_reverse_of(before), before.is_packed(after.arcs.size)
+  require after.is_reverse_of(before), before.is_packed(), before.used_arcs() == after.arcs.size
   require before.meets_spaces(met, words),
     met.size > 0,
     met[0] == before.spaces.size,
