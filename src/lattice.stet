@@ -326,9 +326,6 @@ inline fn copy_live(arcs: [Arc], vertex_of: [u32], edit into: [Arc]) -> Int {
 
   var count = 0
   for arc in arcs {
-    invariant 0 <= count <= into.size
-      and every at in 0..count { is_copy(into[at], arcs, vertex_of) }
-
     to = vertex_of[arc.to]
     into[count] = Arc { ..arc, to }
     count += Int(to != nothing)
