@@ -6,6 +6,7 @@
 // plan's order, in which each comes after those that it can end with. Labels that can end with
 // themselves or each other are first settled from the last row to the first.
 import ./agenda { Stretch }
+import ./arrivals { Arrivals }
 import ./bits
 import ./line { Line }
 import ./pairs { combine_entry, combine_run, combine_tiles, from_tiles, has_grown }
@@ -32,18 +33,12 @@ pub spec fn Meeting.spans(self, blocks: Stretch) -> Bool {
 // within its first block and within its last.
 pub data Sources { first: Frozen<Tile>, last: Frozen<Tile>, meetings: List<Meeting> }
 
-// A word that starts at this row, linked to the one before it that ends at the same column.
-data Word { row: u32, categories: u32, next: u32 }
-
-const no_word = u32.max_value()
-
 // Holds the lists that filling needs, so that many tiles can use the same ones.
 pub type Filler {
   sums: Sums,
   tile: Tile = Tile {},  // its counts have room to spare, after the first `entry_count`
   entry_count: Int = 0,
-  words: List<Word> = [],
-  last_words: [u32; 64] = [no_word; 64],  // by column
+  words: Arrivals = Arrivals(64),  // from the rows to the columns
 }
 
 pub fn Filler.new(plan: Plan) -> Filler { Filler { sums: Sums(plan.roles.size) } }
@@ -94,14 +89,12 @@ simd fn Filler.begin(edit self, line: Line, plan: Plan, blocks: Stretch) {
   }
 
   @words.clear()
-  @last_words.fill(no_word)
   first_column = line.first_vertex(blocks.last())
   for vertex in first_row..end_row {
     for arc in line.lattice.leaving(vertex) {
       column = arc.to - first_column
       if not (0 <= column < line.block_size) { continue }
-      next = replace(edit @last_words[column], u32(@words.size))
-      @words.push(Word { row: u32(vertex - first_row), categories: arc.categories, next })
+      @words.add(u32(vertex - first_row), column, arc.categories)
     }
   }
 }
@@ -118,12 +111,10 @@ simd fn Filler.fill_columns(edit self, line: Line, plan: Plan, sources: Sources?
 
     may_end = line.may_end.chunk(first_column + column, plan.pages)
     for page, allowed in may_end {
-      var next = @last_words[column]
-      while next != no_word {
-        word = @words[next]
-        labels = plan.word_labels[word.categories * plan.pages + page]
-        @sums.add_word(word.row, page, labels & allowed & may_start[word.row * plan.pages + page])
-        next = word.next
+      var link = @words.at(column)
+      while @words.follow(edit link) is some(word) {
+        (row, labels) = (word.origin, plan.word_labels[word.categories * plan.pages + page])
+        @sums.add_word(row, page, labels & allowed & may_start[row * plan.pages + page])
       }
 
       spec before = @tile

@@ -4,6 +4,7 @@
 //
 // This is Earley's method, without counts. A sweep from the end is its mirror image, so the side of
 // an entry that a sweep comes to first is called near, and the other far.
+import ./arrivals { Arrivals }
 import ./bits
 import ./grammar { Side }
 import ./lattice { Lattice }
@@ -37,11 +38,6 @@ pub fn narrow(
 // The vertices at which some entries have their near sides: a page of that set, and its index.
 data Origins { block: Int, rows: u64 }
 
-// A word whose near side is at `origin`, linked to the others that have its far side.
-data Word { categories: u32, origin: u32, next: u32 }
-
-const no_word = u32.max_value()
-
 // The vertices of one block at which a label may have its near side, at which it has that for an
 // entry that reaches the vertex being read, and at which it has its far side.
 data Places { allowed: u64 = 0, found: u64 = 0, reached: u64 = 0 }
@@ -52,10 +48,9 @@ data Page { labels: u64 = 0, first: Int = 0 }
 type Sweep {
   side: Side,
   plan: read Plan,
-  vertex: Int,  // the next one to be read
-  words: List<Word>,
-  last_words: List<u32>,  // by vertex
-  places: List<Places>,   // by block and label
+  vertex: Int,           // the next one to be read
+  words: Arrivals,       // from their near sides to their far ones
+  places: List<Places>,  // by block and label
 
   // The entries so far. A run has the origins of one label at one vertex, up to the next run.
   pages: List<Page>,
@@ -73,12 +68,11 @@ type Sweep {
 
 fn Sweep.new(side: Side, lattice: Lattice, plan: Plan) -> Sweep {
   size = lattice.vertices.size
-  var words = List<Word>(), last_words = List.filled(size, no_word)
+  var words = Arrivals(size)
   for vertex in 0..size {
     for arc in lattice.leaving(vertex) {
       (origin, far) = if side is :start { (u32(vertex), arc.to) } else { (arc.to, u32(vertex)) }
-      next = replace(edit last_words[far], u32(words.size))
-      words.push(Word { categories: arc.categories, origin, next })
+      words.add(origin, far, arc.categories)
     }
   }
 
@@ -89,7 +83,6 @@ fn Sweep.new(side: Side, lattice: Lattice, plan: Plan) -> Sweep {
     plan,
     vertex: if side is :start { 0 } else { lattice.last_vertex() },
     words,
-    last_words,
     places: List.filled(bits.pages_for(size) * plan.nodes.size, Places {}),
     pages: List.filled(size * plan.pages, Page {}),
     blocks: List.filled(plan.nodes.size, List<Int>()),
@@ -124,15 +117,12 @@ simd fn Sweep.advance(edit self, edit near: [u64], far: [u64]) {
 // Finds the entries that reach this vertex, and have one of the `far` labels.
 inline fn Sweep.find_entries(edit self, far: [u64]) {
   plan = @plan
-  var next = @last_words[@vertex]
-  while next != no_word {
-    word = copy @words[next]
+  var link = @words.at(@vertex)
+  while @words.follow(edit link) is some(word) {
     origin = Origins { block: bits.page_of(word.origin), rows: bits.bit_of(word.origin) }
     for page, labels in plan.word_labels.chunk(word.categories, plan.pages) {
       bits.each_on(labels & far[page], page, label => @add(label, origin))
     }
-
-    next = word.next
   }
 
   while @waiting.pop() is some((label, found)) {
