@@ -7,7 +7,7 @@ import parallel
 import unicode
 import ./automaton { Listed }
 import ./costs { Cost }
-import ./endings
+import ./line_breaks
 import ./slips { Checker, Warning }
 import ./source { Mistake }
 
@@ -56,7 +56,7 @@ pub fn read(text: Str, piece_size: Size = 128 << 10) -> Lexicon {
 // Cuts the text at the first end of a line after each `size` bytes.
 fn cut_up(text: Str, size: Size) -> List<Str> {
   var pieces = List<Str>(), rest = text
-  while rest.size > size and endings.next_line(rest.bytes[size..]) is some(at) {
+  while rest.size > size and line_breaks.next_line(rest.bytes[size..]) is some(at) {
     pieces.push(rest[..size + at])
     rest = rest[size + at..]
   }
@@ -70,7 +70,7 @@ const form_ends = ascii_set(" \t\u{b}\u{c}\n#")
 const remainder_ends = ascii_set("\n#")
 
 fn read_piece(lines: Str) -> Piece {
-  normal = source.with_ascii_spaces(source.normalized(endings.with_line_feeds(lines)))
+  normal = source.with_ascii_spaces(source.normalized(line_breaks.with_line_feeds(lines)))
   text = normal.bytes
   var checker = Checker(text)
   var piece = Piece { groups: List.filled(256, Group {}), remainders: Map() }, at = 0

@@ -1,14 +1,14 @@
 // What the scholar's three files have in common: lines of fields, with comments.
 import unicode
 import ./costs
-import ./endings
+import ./line_breaks
 
 pub data Mistake { line_number: Int, message: Text }
 
 // Calls `handle` with the number and the fields of each line that has any. A comment runs from `#`
 // to the end of its line. Fields are `normalized`.
 pub fn each_line(text: Str, handle: fn(Int, [Str]) fails Mistake) {
-  for index, line in endings.with_line_feeds(text).lines() {
+  for index, line in line_breaks.with_line_feeds(text).lines() {
     content = normalized(line.cut('#').0)
     fields = unicode.words(content)
     if not fields.is_empty() { handle(index + 1, fields) }

@@ -1,6 +1,6 @@
 // Reads the text a window of whole lines at a time, and cuts a window into batches for the threads.
 import io
-import ./endings
+import ./line_breaks
 
 // The lines from byte `start` to byte `end` of a window. `number` is the first one's.
 pub data Lines { start: Int, end: Int, number: Int }
@@ -11,7 +11,7 @@ pub fn Reader.new(take input: io.Reader) -> Reader { Reader { input } }
 
 // Returns about `size` bytes of whole lines, or none at the end. From a pipe or a terminal it
 // returns the lines that have come, since whoever writes them may be waiting for their answers.
-// Every ending is a line feed, whatever it was in the text.
+// Every line break is a line feed, whatever it was in the text.
 pub fn Reader.next(edit self, size: Size) -> List<u8>? {
   var text = @unfinished.take(), whole_lines = 0
   wanted = if @input.size() is some(total) { min(size, total) } else { 0 }
@@ -26,7 +26,7 @@ pub fn Reader.next(edit self, size: Size) -> List<u8>? {
 
     chunk = read else break
     start = text.size
-    endings.add_with_line_feeds(edit text, chunk, @follows_return)
+    line_breaks.add_with_line_feeds(edit text, chunk, @follows_return)
     @follows_return = chunk.ends_with("\r")
     if text[start..].find_last('\n') is some(at) { whole_lines = start + at + 1 }
     if whole_lines > 0 and text.size >= wanted {

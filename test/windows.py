@@ -50,12 +50,12 @@ for size in range(WINDOW - 7, WINDOW - 1):
     lines = [line(1, size), line(2, 0), line(3, 1 << 17), line(4, 0).strip()]
     check(b"".join(lines), lines, 0)
 
-# The other endings give the same answers, even if a window's edge is between a pair's halves.
-for ending in [b"\r", b"\r\n"]:
-    check(b"".join(many).replace(b"\n", ending), many, 0)
+# The other line breaks give the same answers, even if a window's edge is between a pair's halves.
+for line_break in [b"\r", b"\r\n"]:
+    check(b"".join(many).replace(b"\n", line_break), many, 0)
     for size in [WINDOW - 100, WINDOW - 99]:
         lines = [line(1, size)] + [line(0, 0)] * 100_000 + [line(2, 0)]
-        check(b"".join(lines).replace(b"\n", ending), lines, 0)
+        check(b"".join(lines).replace(b"\n", line_break), lines, 0)
 
 # One line is larger than two windows, and has letters in each.
 lines = [line(1, 0), line(1, WINDOW)[:-1] + line(1, WINDOW)[:-1] + line(1, 0), line(2, 0)]

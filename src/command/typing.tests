@@ -13,9 +13,9 @@ fn with_marks(text: [u8]) -> Text {
   letters.map(letter => "{letter}").join("")
 }
 
-// Gives each line one of the three endings. A line feed can't end an empty line after a carriage
-// return, since the two would be one ending.
-pub fn with_any_endings(text: [u8]) -> List<u8> {
+// Gives each line one of the three line breaks. A line feed can't end an empty line after a
+// carriage return, since the two would be one break.
+pub fn with_any_line_breaks(text: [u8]) -> List<u8> {
   var mixed = List<u8>()
   for byte in text {
     if byte != '\n' {
@@ -90,7 +90,7 @@ test "a carriage return after a comment hides no rule" with scenarios {
   })
 }
 
-test "a file may mix line endings, and its lines are numbered by them all" with scenarios {
+test "a file may mix line breaks, and its lines are numbered by them all" with scenarios {
   with_samples(() => {
     write_language("# words\rca A\r\napi A\r", "a + a -> ā\n", "S -> A A # two words\rS -> A\r")
     ca = "line 3: ca\n  1 reading\n  1. ca\n     [S [A ca]]\n"
@@ -117,15 +117,14 @@ test "no answer, message or line number depends on how the lines of any file end
     for (name, content) in all { write_file(name, content) }
     expected = run_command("{files} text")
 
-    for (name, content) in all { write_file(name, with_any_endings(content)) }
+    for (name, content) in all { write_file(name, with_any_line_breaks(content)) }
     expect run_command("{files} text") == expected
-    expect run_command(files, input: with_any_endings(text)) == expected
+    expect run_command(files, input: with_any_line_breaks(text)) == expected
   })
 }
 
-test "a line from a pipe is answered at its ending's first byte, and a pair is one ending" (
-  seed: u32,
-) with scenarios {
+test "a line from a pipe is answered at its break's first byte, and a pair is one break" (seed: u32)
+    with scenarios {
   with_samples(() => {
     process = start_command(counts_only)
     var expected = "", late = ""
@@ -136,11 +135,11 @@ test "a line from a pipe is answered at its ending's first byte, and a pair is o
         scenarios.wait(1s)
       }
 
-      ending = sim.one_of(["\n", "\r", "\r\n"])
-      is_blank = ending != "\n" and Sim.below(3) == 0
-      sent = 1 + Sim.below(ending.size)
-      process.type_text(late + (if is_blank { "" } else { "rāmogacchati" }) + ending[..sent])
-      late = ending[sent..]
+      line_break = sim.one_of(["\n", "\r", "\r\n"])
+      is_blank = line_break != "\n" and Sim.below(3) == 0
+      sent = 1 + Sim.below(line_break.size)
+      process.type_text(late + (if is_blank { "" } else { "rāmogacchati" }) + line_break[..sent])
+      late = line_break[sent..]
       if not is_blank { expected.add("line {number}: rāmogacchati\n  1 reading\n") }
       expect becomes_true(1s, () => process.stdout() == expected)
     }

@@ -5,7 +5,7 @@ import ../main {
   capi_on_line, counts_only, files, refusal, sample_grammar, sample_joins, sample_text,
   sample_words, with_samples, write_language,
 }
-import ./typing { with_any_endings }
+import ./typing { with_any_line_breaks }
 
 fn never_finished(line_number: Int, name: Str) -> Text {
   reason = "can never be finished: no run of listed words is one"
@@ -53,7 +53,7 @@ fn drawn_field(parts: [Str]) -> Text {
 }
 
 // Tries each way to cut a field in two.
-fn slip_ending(field: Str) -> Text? {
+fn slip_suffix(field: Str) -> Text? {
   for at in 1..field.size {
     end = field.bytes[at..].utf8() else continue
     if end == "," { return end }
@@ -103,7 +103,7 @@ fn write_with_slips(name: Str, text: [u8], slips: [Str], after: Int = 0) -> List
     }
   }
 
-  write_file(name, with_any_endings(lines.join("\n")))
+  write_file(name, with_any_line_breaks(lines.join("\n")))
   places
 }
 
@@ -170,7 +170,7 @@ test "just the words and results that end in a slip are reported, whatever they'
     for _ in 0..20 {
       word = drawn_field(parts)
       words.push("{word} A{sim.one_of(["", " [2]", " B,", " # a,"])}")
-      if slip_ending(word) is some(slip) {
+      if slip_suffix(word) is some(slip) {
         expected.push("words:{words.size}: the word ends in `{slip}`, {reason}")
       }
     }
@@ -179,7 +179,7 @@ test "just the words and results that end in a slip are reported, whatever they'
       (left, right) = (sim.one_of(["", "<V>"]), sim.one_of(["", "", "<V>"]))
       (beginning, written) = (drawn_field(parts) + right, left + drawn_field(parts) + right)
       rules.push("{left}{drawn_field(parts)} + {beginning} -> {written}{sim.one_of(["", " [2]"])}")
-      if slip_ending(written) is some(slip) and slip_ending("x{beginning}") != slip {
+      if slip_suffix(written) is some(slip) and slip_suffix("x{beginning}") != slip {
         expected.push("joins:{rules.size}: the result ends in `{slip}`, {reason}")
       }
     }

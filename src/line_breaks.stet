@@ -1,5 +1,5 @@
-// A line ends at a line feed, at a carriage return, or at the two in that order. Each ending is
-// made one line feed as a file is read, so no other module has to know that.
+// A line ends at a line feed, at a carriage return, or at the two in that order. Each line break
+// is made one line feed as a file is read, so no other module has to know that.
 
 // The rule, a byte at a time.
 spec fn converted(bytes: [u8], follows_return: Bool) -> [u8] {
@@ -33,9 +33,9 @@ proof fn unchanged(bytes: [u8]) {
   if bytes.size > 0 { unchanged(bytes[1..]) }
 }
 
-// Adds the next chunk of a text to `out`, with a line feed for each ending. `follows_return` says
-// whether the byte before the chunk is a carriage return. That has ended its line already, so that
-// a pipe's line needn't wait for the next byte.
+// Adds the next chunk of a text to `out`, with a line feed for each line break. `follows_return`
+// says whether the byte before the chunk is a carriage return. That has ended its line already, so
+// that a pipe's line needn't wait for the next byte.
 pub fn add_with_line_feeds(edit out: List<u8>, chunk: [u8], follows_return: Bool) {
   claim out == old out + converted(chunk, follows_return)
 
@@ -71,7 +71,7 @@ pub fn with_line_feeds(text: Str) -> Text {
 
 const line_enders = ascii_set("\r\n")
 
-// Returns where the next line starts, if the text has an ending.
+// Returns where the next line starts, if the text has a line break.
 pub fn next_line(text: [u8]) -> Int? {
   at = try text.find_in(line_enders)
   at + if text[at..].starts_with("\r\n") { 2 } else { 1 }
