@@ -4,7 +4,7 @@
 // chart has a junction for each block, and a tile is filed at the junctions of both its ends.
 import big { Nat }
 import ./agenda { Stretch }
-import ./filler { Filler, Meeting, Sources }
+import ./filler { Filler, Inputs, Meeting }
 import ./grammar { Side }
 import ./language { Language }
 import ./line { Line }
@@ -137,18 +137,18 @@ fn Unshared.file(edit self, tile: Frozen<Tile>) {
   @found.append(@junctions[tile.blocks.start].file(:start, tile))
 }
 
-fn Unshared.sources(self, blocks: Stretch) -> Sources {
+fn Unshared.inputs(self, blocks: Stretch) -> Inputs {
   // A tile is made from just the meetings that span its blocks, each as often as it took place.
   claim every meeting: Meeting {
     result.meetings.count_of(meeting)
       == if meeting.spans(blocks) { times_met(@junctions, meeting) } else { 0 }
   }
 
-  @sources_with(blocks, @found.filter(meeting => meeting.blocks() == blocks))
+  @inputs_with(blocks, @found.filter(meeting => meeting.blocks() == blocks))
 }
 
-fn Unshared.sources_with(self, blocks: Stretch, take meetings: List<Meeting>) -> Sources {
-  Sources {
+fn Unshared.inputs_with(self, blocks: Stretch, take meetings: List<Meeting>) -> Inputs {
+  Inputs {
     first: @junctions[blocks.start].within,
     last: @junctions[blocks.last()].within,
     meetings,
@@ -161,20 +161,20 @@ pub fn Chart.filled_alone(line: Line, plan: Plan, edit filler: Filler) -> Chart 
   // A tile that spans several blocks is filled from its meetings, and filed once.
   claim before Filler.fill(_, _, _, stretch, given) {
     stretch.width == 1
-      or (last Unshared.sources(_, asked) returned found
+      or (last Unshared.inputs(_, asked) returned found
         and asked == stretch
         and given is some(all)
         and all.meetings == found.meetings)
   }
 
   claim before Unshared.file(_, tile) { last Filler.fill returned filled and filled == tile.value }
-  claim if succeeds { Unshared.file.calls.size == Unshared.sources.calls.size }
+  claim if succeeds { Unshared.file.calls.size == Unshared.inputs.calls.size }
 
   var chart = Unshared(line, plan, edit filler)
   for width in 2..=line.block_count() {
     for start in 0..=line.block_count() - width {
       blocks = Stretch { start, width }
-      chart.file(Frozen.of(filler.fill(line, plan, blocks, chart.sources(blocks))))
+      chart.file(Frozen.of(filler.fill(line, plan, blocks, chart.inputs(blocks))))
     }
   }
 
@@ -190,7 +190,7 @@ pub fn Chart.filled_by_agenda(line: Line, plan: Plan, edit filler: Filler) -> Ch
     handed_in = chart.found.size
     for order in take orders {
       blocks = order.blocks
-      tile = filler.fill(line, plan, blocks, chart.sources_with(blocks, take order.meetings))
+      tile = filler.fill(line, plan, blocks, chart.inputs_with(blocks, take order.meetings))
       if not tile.is_blank() { chart.file(Frozen.of(tile)) }
     }
 

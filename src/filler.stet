@@ -31,7 +31,7 @@ pub spec fn Meeting.spans(self, blocks: Stretch) -> Bool {
 
 // What a tile that spans several blocks is made from. `first` and `last` are the tiles that lie
 // within its first block and within its last.
-pub data Sources { first: Frozen<Tile>, last: Frozen<Tile>, meetings: List<Meeting> }
+pub data Inputs { first: Frozen<Tile>, last: Frozen<Tile>, meetings: List<Meeting> }
 
 // Holds the lists that filling needs, so that many tiles can use the same ones.
 pub type Filler {
@@ -43,13 +43,13 @@ pub type Filler {
 
 pub fn Filler.new(plan: Plan) -> Filler { Filler { sums: Sums(plan.roles.size) } }
 
-// `sources` is none just if the tile lies within one block.
-pub fn Filler.fill(edit self, line: Line, plan: Plan, blocks: Stretch, sources: Sources?) -> Tile {
-  require (sources is none) == (blocks.width == 1)
+// `inputs` is none just if the tile lies within one block.
+pub fn Filler.fill(edit self, line: Line, plan: Plan, blocks: Stretch, inputs: Inputs?) -> Tile {
+  require (inputs is none) == (blocks.width == 1)
   claim result.is_marked(plan) and result.blocks == blocks
 
   @begin(line, plan, blocks)
-  @fill_columns(line, plan, sources)
+  @fill_columns(line, plan, inputs)
   spec filled = @tile
   @tile.runs.push(Run { rows: 0, first: 0 })
   proof tile.keeps_runs(filled, @tile, plan)
@@ -99,7 +99,7 @@ simd fn Filler.begin(edit self, line: Line, plan: Plan, blocks: Stretch) {
   }
 }
 
-simd fn Filler.fill_columns(edit self, line: Line, plan: Plan, sources: Sources?) {
+simd fn Filler.fill_columns(edit self, line: Line, plan: Plan, inputs: Inputs?) {
   proved require @tile.is_marked(plan)
   claim @tile.is_marked(plan) and @tile.blocks == old @tile.blocks
 
@@ -122,7 +122,7 @@ simd fn Filler.fill_columns(edit self, line: Line, plan: Plan, sources: Sources?
       proof tile.keeps_runs(before, @tile, plan)
     }
 
-    if sources is some(known) {
+    if inputs is some(known) {
       @combine_finished(known, column, may_end, plan)
       @finish_column(column, known.first.value, may_end, plan)
     } else {
@@ -134,34 +134,34 @@ simd fn Filler.fill_columns(edit self, line: Line, plan: Plan, sources: Sources?
 // Combines the pairs whose right partners are in finished tiles.
 simd fn Filler.combine_finished(
   edit self,
-  sources: Sources,
+  inputs: Inputs,
   column: Int,
   may_end: [u64],
   plan: Plan,
 ) {
   spec labels = 64 * plan.pages
   proved require @tile.is_marked(plan)
-  claim if every meeting in sources.meetings { meeting.left.is_marked(plan) } {
+  claim if every meeting in inputs.meetings { meeting.left.is_marked(plan) } {
     has_grown(
       @sums,
       old @sums,
       may_end,
-      (label, row) => sources.meetings.sum(
+      (label, row) => inputs.meetings.sum(
         meeting => from_tiles(
           label, row, meeting.left.value, meeting.right.value, column, plan, labels,
         )
-      ) + from_tiles(label, row, old @tile, sources.last.value, column, plan, labels),
+      ) + from_tiles(label, row, old @tile, inputs.last.value, column, plan, labels),
     )
   }
 
   var pairs = 0
-  for done, meeting in sources.meetings {
-    invariant if every each in sources.meetings { each.left.is_marked(plan) } {
+  for done, meeting in inputs.meetings {
+    invariant if every each in inputs.meetings { each.left.is_marked(plan) } {
       has_grown(
         @sums,
         old @sums,
         may_end,
-        (label, row) => sources.meetings[..done].sum(
+        (label, row) => inputs.meetings[..done].sum(
           each => from_tiles(label, row, each.left.value, each.right.value, column, plan, labels)
         ),
       )
@@ -171,7 +171,7 @@ simd fn Filler.combine_finished(
     pairs += combine_tiles(edit @sums, left, right, column, may_end, plan)
   }
 
-  pairs += combine_tiles(edit @sums, @tile, sources.last.value, column, may_end, plan)
+  pairs += combine_tiles(edit @sums, @tile, inputs.last.value, column, may_end, plan)
   @tile.pairs += pairs
 }
 

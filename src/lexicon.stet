@@ -19,9 +19,11 @@ pub type Lexicon {
 }
 
 // The words of a piece that begin with one byte. Their forms lie end to end.
-data Group { forms: List<u8> = [], words: List<Word> = [] }
+data Group { forms: List<u8> = [], words: List<WordLine> = [] }
 
-data Word { end: u32, remainder: u32, cost: u32 }
+// A line of the list. Its form ends at `end` of its group's, and `remainder` is an index into its
+// piece's.
+data WordLine { end: u32, remainder: u32, cost: u32 }
 
 const default_cost = 1
 
@@ -83,7 +85,7 @@ fn read_piece(lines: Str) -> Piece {
       remainder = piece.remainders.position_or_insert(names, piece.line_count)
       edit group = piece.groups[text[start]]
       group.forms.extend(text[start..form_end])
-      group.words.push(Word {
+      group.words.push(WordLine {
         end: u32(group.forms.size),
         remainder: u32(remainder),
         cost: u32(cost),

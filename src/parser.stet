@@ -7,7 +7,7 @@ import tasks
 import ./agenda { Threads }
 import ./best { Best }
 import ./chart { Chart, ChartView, Junction }
-import ./filler { Filler, Meeting, Sources }
+import ./filler { Filler, Inputs, Meeting }
 import ./grammar { Side }
 import ./language { Language }
 import ./lattice { Divider, Undividable }
@@ -356,13 +356,13 @@ fn Desk.fill(
     return
   }
 
-  sources = Sources {
+  inputs = Inputs {
     first: Stripes.within(first.stripe(), first),
     last: Stripes.within(last.stripe(), last),
     meetings: take order.meetings,
   }
 
-  tile = Frozen.of(@filler.fill(long_line.line, context.language.plan, blocks, sources))
+  tile = Frozen.of(@filler.fill(long_line.line, context.language.plan, blocks, inputs))
   if tile.is_blank() { return }
   found.append(Stripes.file(last.stripe(), last, :end, tile))
   found.append(Stripes.file(first.stripe(), first, :start, tile))

@@ -8,13 +8,13 @@ import ./lattice { Arc, Lattice }
 
 // An arc's word, which leaves the vertex `from`. `senses` is its position among the language's.
 // It's printed as the text from `start` to `end`, which has any change after `form_end`.
-pub data Word { from: u32, senses: u32, toll: u32, start: Int, form_end: Int, end: Int }
+pub data PricedWord { from: u32, senses: u32, toll: u32, start: Int, form_end: Int, end: Int }
 
 // Arcs are numbered in the order of the vertices that they leave, so those on a path are in order.
 pub data Priced { lattice: Lattice, words: Words }
 
 // The word on each arc.
-pub type Words { pub readonly list: List<Word> = [], pub readonly text: List<u8> = [] }
+pub type Words { pub readonly list: List<PricedWord> = [], pub readonly text: List<u8> = [] }
 
 pub fn Words.form(self, arc: Int) -> [u8] { @text[@list[arc].start..@list[arc].form_end] }
 
@@ -62,7 +62,7 @@ pub fn Priced.new(lattice: Lattice, language: Language) -> Priced {
         index = vertex.first_arc + offset
         (arc, word) = (lattice.arcs[index], words.list[index])
         to = u32(first_copies[arc.to] + copy_after[index])
-        priced.add(Arc { ..arc, to }, Word { ..word, toll: word.toll + surcharge })
+        priced.add(Arc { ..arc, to }, PricedWord { ..word, toll: word.toll + surcharge })
       }
     }
   }
@@ -72,7 +72,7 @@ pub fn Priced.new(lattice: Lattice, language: Language) -> Priced {
 
 // Returns the lattice's words, without their tolls.
 fn spelled_out(lattice: Lattice, language: Language) -> Words {
-  blank = Word { from: 0, senses: 0, toll: 0, start: 0, form_end: 0, end: 0 }
+  blank = PricedWord { from: 0, senses: 0, toll: 0, start: 0, form_end: 0, end: 0 }
   var words = Words { list: List.filled(lattice.arcs.size, blank) }
   for vertex in lattice.vertices {
     for index in vertex.first_arc..vertex.end_arc {
@@ -85,7 +85,7 @@ fn spelled_out(lattice: Lattice, language: Language) -> Words {
       }
 
       (form_end, end) = (start + form.size, words.text.size)
-      words.list[index] = Word { ..blank, senses: u32(senses), start, form_end, end }
+      words.list[index] = PricedWord { ..blank, senses: u32(senses), start, form_end, end }
     }
   }
 
@@ -115,7 +115,7 @@ pub fn Priced.along(self, path: [Int]) -> Priced {
     alone.lattice.add_vertex(@lattice.vertices[word.from])
     alone.add(
       Arc { ..@lattice.arcs[arc], to: u32(done + 1) },
-      Word { ..word, start, form_end, end },
+      PricedWord { ..word, start, form_end, end },
     )
   }
 
@@ -124,7 +124,7 @@ pub fn Priced.along(self, path: [Int]) -> Priced {
 }
 
 // Adds an arc that leaves the latest vertex.
-fn Priced.add(edit self, arc: Arc, word: Word) {
+fn Priced.add(edit self, arc: Arc, word: PricedWord) {
   @lattice.add_arc(arc)
-  @words.list.push(Word { ..word, from: u32(@lattice.last_vertex()) })
+  @words.list.push(PricedWord { ..word, from: u32(@lattice.last_vertex()) })
 }
