@@ -1,7 +1,10 @@
-// A plain version of the program's whole answer for a line, down to the order of its samples and
-// the size of its chart. It shares only the readers of the joining rules and of the grammar.
+// A plain version of the program's answer for a line, down to the order of its samples. It shares
+// only the readers of the joining rules and of the grammar.
 //
 // model.tests says which readings there are. This is quicker, and also says how they're numbered.
+//
+// It leaves entries out by their neighbors alone, and never sweeps. So its chart is only sure to be
+// the size of the program's on a line that the program doesn't sweep either (see repeats.stet).
 import big { Nat }
 import ./grammar { Grammar, Label }
 import ./joins { Join }

@@ -12,8 +12,8 @@ import ./grammar { Grammar, Label, Side }
 import ./neighbors { Neighbors }
 import ./repeats { Repeats }
 
-// An entry that has one labeled `partner` before it makes one labeled `result`. If that's a
-// category, `cost` is its right side's.
+// An entry that meets one labeled `partner` makes one labeled `result`. If that's a category,
+// `cost` is its right side's. The list that has the pairing says which side the partner is on.
 pub data Pairing { partner: u32, result: u32, cost: u32 = 0 }
 
 // What to do with a new entry. `parents` are the categories that it completes. Both lists begin
@@ -21,7 +21,7 @@ pub data Pairing { partner: u32, result: u32, cost: u32 = 0 }
 pub data Role {
   parents: List<u32>,
   circular_parents: Size,
-  pairings: List<Pairing>,
+  pairings: List<Pairing>,  // with the partner before the entry
   circular_pairings: Size,
   is_left: Bool = false,   // whether it can have a partner after it
   ends_with_itself: Bool,  // and is in no circle with others

@@ -333,6 +333,8 @@ simd fn Search.add_stops(
     if stop.is_short or dictionary.pages > 1 or (stop.joins & allowed.unsure[0]) != 0 {
       @add_with_care(stop, line, dictionary, allowed)
     } else {
+      // The joins all fit on one page, so each tag has just one, whose place is the tag's own
+      // number. The Dictionary claims that, as `is_only_page`.
       proof plain_stop_can_end(stop, from, line, dictionary, allowed)
       @add_words(stop, stop.joins, 0, stop.tag, line, dictionary)
     }

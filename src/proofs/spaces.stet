@@ -1,8 +1,8 @@
 // Why every path through a lattice has a join at each space.
 //
-// `met` has a number for each vertex: the fewest spaces that any of its boundaries had met. That's
-// none at the line's start and all at its end, and it only rises along an arc by the spaces at the
-// arc's join.
+// A Divider's `met` has a number for each vertex: the fewest spaces that any of its boundaries had
+// met. That's none at the line's start and all at its end, and it only rises along an arc by the
+// spaces at the arc's join.
 part of lattice
 
 // Whether an arc's join is at each space from `first` up to those met at the vertex it leads to.
