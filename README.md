@@ -55,7 +55,7 @@ Words meet only where a rule allows it, even if no sound changes.
 A class can begin the ending or end the beginning, and the result repeats it in the same place.
 Letters that it repeats unchanged belong to the word on that class's side, so `a + <V> -> <V>` drops
 the first word's `a`, even before another `a`. Any other kept letter that could be either word's is
-the first's, so `a + a -> a` drops the second's. Those are two changes, and giving both counts twice.
+the first's, so `a + a -> a` drops the second's.
 
 **The grammar** is context-free, and a whole line has to be its first rule's category. A right side
 can't be empty, and rules such as `A -> B` and `B -> A` can't go in a circle.
@@ -154,6 +154,9 @@ the joiners U+200C and U+200D.
 **A category that can never be finished.** With `X -> X A` and no other way to make an `X`, no run of
 words is an `X`. Each such category is named at its first rule, whatever the joining rules are.
 
+**A category that no rule uses.** It may be misspelled, or your word list may serve several grammars.
+One warning names all such categories, and it has no file or line.
+
 **A bare accent.** A letter and its accent are one letter wherever Unicode has one character for
 them, so a word or a rule can't add just an accent to the word before. Write the whole letter:
 
@@ -162,6 +165,21 @@ them, so a word or a rule can't add just an accent to the word before. Write the
 
 You're warned if a listed word, or a rule's result with its classes written out, begins with a
 character from U+0300 to U+036F. Other marks, such as Devanagari vowel signs, get no warning.
+
+## Limits
+These can change a count without any warning.
+- A rule sees letters, and not sounds, so a rule for `i` also fits half of `ai`. With `i + a -> ya`,
+  `tasmayasti` is read as `tasmai asti`.
+- No letter is changed by two joins, so a one-letter word can't be changed by both of its own. Nor can
+  a word vanish. So `sītehi` is never `sītā ā ihi`, and `sītāgacchati` is never `sītā ā gacchati`.
+- Two rules that make the same change count once, but two changes that give the same letters count
+  twice. With `a + _ -> _` and `_ + a -> _`, `nasti` is `na asti` in two ways.
+- An accent on a fused vowel needs a rule of its own: to find `ca ī́śe` in `céśe`, add `a + ī́ -> é` to
+  `a + ī -> e`. So do two Tamil signs that make one letter, as when `கெ` and `ஆ` make `கொ`.
+- A category that the first rule can't reach gets no warning if some rule uses it, even its own.
+
+A byte that isn't UTF-8 in one of your three files is reported with the file's name, but with no line.
+The limits on time and memory are under "Speed".
 
 ## How it works
 1. The words and joins are compiled into one small automaton (src/dictionary.stet). Walking it undoes
@@ -216,8 +234,12 @@ first word, each with a result of its own, are tried at every boundary: with 200
 verses take a minute. A long line's counts grow with it, so its memory grows faster than its length:
 100,000 clauses with two readings each take 650 MB.
 
+Thousands of categories are slow to read, even if no rule uses them. With 10,000 in the corpus's word
+list, one verse takes about 8 s.
+
 Each division that `--best` shows can take another pass over its line's chart. `--best 1000` on the
-chapter prints over a gigabyte, in 18 s without costs and 150 s with random ones.
+chapter prints over a gigabyte, in 18 s without costs and 150 s with random ones. The memory for
+`--best` grows with the threads: 20 chapters take about 1 GB on 4 threads, and over 3 GB on 16.
 
 ### Which grammars are costly on a long line
 A category that can be as long as the line is cheap if it can only start in a few places, as with
