@@ -1,9 +1,12 @@
 # chart
 
-Counts every way in which an unspaced line can be divided into words and understood, and shows
-sample analyses or the likeliest divisions. You supply the word list, the rules by which words change
-where they join, and the grammar. Counts are exact at any size, and the output is the same on any
-number of threads.
+chart is for a scholar of a language such as Sanskrit, whose words run together and change sound where
+they join. You give it your own word list, joining rules and grammar, and it counts the readings of
+each line of a text. A reading is one way to divide the line into words, with the change of sound at
+each join and a tree that your grammar allows. chart then shows a few of those readings, or the
+likeliest divisions. Counts are exact at any size, and the output is the same on any number of threads.
+
+To build it and parse one line, run these commands from the project's top:
 
     stet build -o tmp/chart
     cd examples/sanskrit
@@ -18,13 +21,16 @@ line 1: śvetodhāvati
      [Text [Clause [Subject [Nom śvetaḥ]] [Predicate [Verb dhāvati]]]]
 ```
 
-Between two words, `(ā+i>e)` says that the first lost `ā`, the second lost `i`, and `e` was written.
+The line can mean that the dog runs from here, or that the white one runs. Each reading is shown as its
+words and then its tree. Between two words, `(ā+i>e)` says that the first lost `ā`, the second lost
+`i`, and `e` was written. `_` stands for no letters.
 
-It reads standard input, or a file that you name, such as `text.txt`. Spaces in a line are ignored,
+chart reads standard input, or a file that you name, such as `text.txt`. Spaces in a line are ignored,
 unless you give `--spaces`.
 
 | Option | |
 |-|-|
+| `-w FILE`, `-j FILE`, `-g FILE` | Read the word list, the joining rules and the grammar from these files |
 | `-s N`, `--samples N` | Show N readings of each line, spread evenly over all of them (3 by default) |
 | `-b N`, `--best N` | Show each line's N cheapest divisions in place of samples, from 1 to 1000. Not with `-s` |
 | `-t N`, `--threads N` | Use up to N threads, from 1 to 256 (one for each core by default) |
@@ -181,29 +187,41 @@ These can change a count without any warning.
 A byte that isn't UTF-8 in one of your three files is reported with the file's name, but with no line.
 The limits on time and memory are under "Speed".
 
-## How it works
-1. The words and joins are compiled into one small automaton (src/dictionary.stet). Walking it undoes
-   the joins (src/search.stet), and gives a graph in which each path is a division of the line
-   (src/lattice.stet). With `--spaces`, no walk goes past a space that still needs a join.
-   An entry is left out of the chart if it can't stand beside the words there (src/neighbors.stet).
-   Where that may leave too many (src/repeats.stet), the line is first read from one edge or both, to
-   see where each category can really start and end (src/sweep.stet).
-2. The graph's boundaries are taken in blocks of 64. A tile of the chart has the entries that start
-   in one block and end in another, or in the same one (src/tile.stet). One thread fills a tile from
-   the narrower ones (src/filler.stet).
-3. Threads take short lines several at a time, and each fills its own lines' charts. A line of more
-   than 256 boundaries is shared: they take its tiles from one agenda (src/agenda.stet), narrowest
-   first, so an entry's count is final before it's combined with anything.
-4. A shared chart is kept in locked stripes (src/parser.stet). Filing a tile there and seeing its
-   partners are one step (src/chart.stet), so of any two partners just the second puts their meeting
-   on the agenda. No counts are multiplied under a lock. A short line's tiles are filed in the same
-   way, without locks.
-5. src/samples.stet finds a reading from its number, without listing the others, and
-   src/schedule.stet puts the answers back in order.
-6. For `--best`, the graph's words and joins are given their costs (src/priced.stet), and each entry
-   its least cost (src/forest.stet). One thread then grows a line's divisions a word at a time
-   (src/ranking.stet), knowing the least that each beginning can lead to (src/prefix.stet). Any
-   thread can parse a division on its own, for its readings and its tree (src/best.stet).
+## What's proved, and what's only tested
+The compiler proves parts of the rules below for every input, so long as the program doesn't crash.
+The rest is tested, often against a slow version of the program that lists every reading. Some proofs
+rest on a check that the program makes on every run, and it stops if that check fails.
+
+- **The count is exact.** It's proved that counts of any size are added, multiplied and stored exactly.
+  It's only tested that the printed count is the number of your line's readings.
+- **Words meet only where a rule allows it.** In each division that's found, it's proved that one of
+  the rules that were read fits both words at each join, and that the line has the letters that the
+  join writes. This rests on a check of the program's tables. It's only tested that your files are read
+  as written, that the words are yours and spell the line, that every division is found once, and
+  that those are the ones that are counted and printed.
+- **A join takes no letter that its rule repeats through a class.** This is proved of the change that's
+  worked out for each rule, unless an accent beside a class alters its sound. That case is only tested,
+  and so is the way from your file's rule to the join that's used.
+- **With `--spaces`, there's a join at every space.** This is proved of each division that's found, with
+  a check that it begins where the line does. Reading the spaces from your line is only tested.
+- **Two partial readings that fit together are combined exactly once.** They're combined in batches.
+  It's proved that two batches that are put in the chart side by side, and have such a pair, meet once
+  in whichever order they come, and that each step of combining them counts each of its pairs once. It's
+  only tested that every step is taken, once and in order, and that what's skipped is in no reading.
+- **Parsing ends only when no thread holds or awaits work.** This is proved, and so is that answers are
+  handed out for printing in order, with none lost or repeated. Both rest on checks of the work that
+  threads hand back. It's only tested that parsing does end, that each answer is printed as it was
+  handed out, and that the number of threads changes no answer.
+- **Each sample is a real reading, and none is shown twice.** Readings are numbered, and it's proved
+  that the formula that picks samples gives different numbers below the count. Finding the reading
+  that has each number is only tested.
+- **`--best` shows the cheapest divisions in order.** It's proved that looking up a join's cost gives
+  the least of the rules that make its change and fit its words. The printed costs, order, counts and
+  trees are only tested, and so is the rule that costs change no count.
+- **The three kinds of line break are alike.** It's proved that converting a text makes each one a line
+  feed, and changes nothing else. It's only tested that every file is converted and numbered so.
+- **Mistakes and slips are reported, and a warning changes no answer.** This is only tested, as are
+  the figures of `--stats`, the letter from which a line can't be divided, and the speed.
 
 ## Speed
 bench/corpus.py writes a corpus with 200,000 forms, 300 joining rules and 50 grammar rules.
@@ -256,142 +274,35 @@ These still take time and memory that grow with at least the square of the line'
   words mark both its ends.
 - Every bracketing, as in `Text -> Text Text`, whose time grows with at least the cube.
 
-## What's proved, and what isn't
-The proofs cover the parts below, for runs that don't panic. No proof joins them up to say that a
-line's count is its number of readings. That's tested, against a slow model that lists every reading.
-If something that's "checked on every run" fails, the program panics.
+## How it works
+The program fills a *chart*, which is a table of what it has recognized over each stretch of a line.
+An *entry* there has the number of ways to read one stretch as one category, or as the first parts of
+a rule. Two neighboring entries that a rule puts together are *partners*, and make a wider entry.
 
-The proofs about boundaries and spaces are about a line's graph of divisions (see "How it works").
-It's only tested that the readings that are counted or shown are the graph's, that the printed words
-and joins are the ones in the graph, and that the graph misses no division and has none twice.
+1. The words and joins are compiled into one small automaton (src/dictionary.stet). Walking it undoes
+   the joins (src/search.stet), and gives a graph in which each path is a division of the line
+   (src/lattice.stet). With `--spaces`, no walk goes past a space that still needs a join.
+   An entry is left out of the chart if it can't stand beside the words there (src/neighbors.stet).
+   Where that may leave too many (src/repeats.stet), the line is first read from one edge or both, to
+   see where each category can really start and end (src/sweep.stet).
+2. The graph's boundaries are taken in blocks of 64. A tile of the chart has the entries that start
+   in one block and end in another, or in the same one (src/tile.stet). One thread fills a tile from
+   the narrower ones (src/filler.stet).
+3. Threads take short lines several at a time, and each fills its own lines' charts. A line of more
+   than 256 boundaries is shared: they take its tiles from one agenda (src/agenda.stet), narrowest
+   first, so an entry's count is final before it's combined with anything.
+4. A shared chart is kept in locked stripes (src/parser.stet). Filing a tile there and seeing its
+   partners are one step (src/chart.stet), so of any two partners just the second puts their meeting
+   on the agenda. No counts are multiplied under a lock. A short line's tiles are filed in the same
+   way, without locks.
+5. src/samples.stet finds a reading from its number, without listing the others, and
+   src/schedule.stet puts the answers back in order.
+6. For `--best`, the graph's words and joins are given their costs (src/priced.stet), and each entry
+   its least cost (src/forest.stet). One thread then grows a line's divisions a word at a time
+   (src/ranking.stet), knowing the least that each beginning can lead to (src/prefix.stet). Any
+   thread can parse a division on its own, for its readings and its tree (src/best.stet).
 
-### Word boundaries
-**Proved:** two words only meet where one of the rules that were read fits the end of the first and
-the beginning of the second, and the line has the letters that its change writes
-(`Lattice.obeys_rules`). Grouping those rules by their change makes up none. A rule's change takes no
-letter of a class's sound that its result repeats, so long as no accent beside a class changes a sound.
-
-**Checked on every run:** that the automata and their tables allow no more than the rules do. The
-proof rests on that check, which is itself proved, and not on how they're built.
-
-**Only tested**
-- That the rules that were read are the ones in your file, with their classes written out, that each
-  knows its classes' sounds, and that it's grouped under the change that leaves those alone.
-- That a division's words are listed, have the right categories and spell the whole line.
-
-### Spaces
-**Proved:** every division has a join at each space that the graph was built with, and a join that
-fuses its words doesn't count (`Lattice.has_joins_at`).
-
-**Checked on every run:** that the graph begins at the line's start.
-
-**Only tested,** against the slow model and on the corpus (test/spaces.py)
-- That with `--spaces` the graph is built with just the spaces that your line has.
-- The heading, and the letter from which a line can't be divided.
-- That a line with no space between its letters gets the same answer with the option as without.
-
-### Pairs of entries
-Each two entries that fit together are to be combined exactly once. These steps of that are proved,
-but not the whole.
-
-**Proved**
-- If an entry of one filled tile has a partner in another, the two tiles are marked as able to meet.
-- Two such tiles that are filed at a block meet there exactly once, in whichever order they come.
-- In the chart that gives a line's count, a filled tile that spans several blocks and has entries is
-  filed once at each end, whether the line is short or shared.
-- On a short line, a tile is given just the meetings so far that span it. On a shared line, each
-  meeting that a job finds is in its outcome. Each that's handed in is kept for its tile, which goes
-  on the agenda and is handed out with it. A job fills each of its tiles once.
-- Combining a column of one tile with another tile adds the product of each pair's counts exactly
-  once, and nothing else. So does combining an entry, or a run of them, with the tile that's being
-  filled. Products that can't stand where they are get left out.
-
-**Checked on every run:** that a column's labels are stored once each and in order, that no count is
-left behind when a column ends, and that no tile is added to an agenda once its width has begun.
-
-**Only tested**
-- That filling a tile makes each of those combinations once, and only when its counts are final.
-  This is the order of the work in src/filler.stet.
-- That each of a short line's tiles is filled, once, and after the narrower ones.
-- That no tile or meeting is lost or repeated in the further charts that `--best` fills, to rank the
-  divisions and to count each one's readings (`Chart.filled_by_agenda`).
-- Which entries can't stand where they are, whether by their neighbors or by a sweep of the line,
-  which tiles have words, and the grammar's layout in a plan.
-- That a thread's loop passes each job and its outcome on unchanged.
-- That the stripes keep each block's tiles apart, and the number of pairs that `--stats` prints.
-
-### Counts and samples
-**Proved**
-- Multiplying, adding, subtracting and dividing large numbers is exact, though subtracting is only
-  proved to tell which number is larger if neither has leading zeros.
-- Adding to an entry's count is exact and changes no other, whether the counts are small or large.
-  So is moving them to a tile, and reading them from it.
-- The formula that spreads a line's samples gives different numbers, all below its count.
-
-**Only tested**
-- That each sample is found from its own number, that a number leads to a real reading, and that
-  different numbers lead to different ones.
-- That the count that's printed is the chart's, in decimal.
-
-### Costs and the cheapest divisions
-The costs and the order that `--best` prints are only tested. Three small steps are proved.
-
-**Proved**
-- Looking up a join's cost gives the least of the rules that make its change and fit its two words.
-- Giving a word's category a second cost keeps the lower, and changes no other category's.
-- While divisions are ranked, each one's words are read back as they were stored, and two are only
-  said to begin with the same words if they do (src/routes.stet).
-
-**Checked on every run:** that the cost by which a division was ranked is that of the cheapest tree
-that's found when it's parsed on its own. Both use the same costs for its words and joins, so this
-wouldn't catch a wrong one.
-
-**Only tested,** mostly against the slow model
-- That costs are read from your files as written, and that a rule that's given twice keeps the lower.
-- That a reading's cost is the sum of those of its own words, joins and right sides.
-- That the divisions shown are the first N in order, none twice, and that the copies of the graph
-  that they're read from have only the line's own boundaries.
-- That each has its exact number of readings, and a real tree at the printed cost, with none cheaper.
-- That costs change no count or sample, and that `--stats` and the threads change no division or tree.
-
-### Threads
-The text is answered a window at a time: about 4 MB of a file, or what has come from a pipe.
-
-**Proved**
-- Every line and sample of a window that's still to be printed is in exactly one place: a queue, a
-  thread's job, a shared chart or an answer that waits its turn. Answers are handed out for printing
-  in order, with no gap, and to one thread at a time.
-- A thread is only told to wait while some job is held, however much work is held back.
-- The threads are told that they're done just when no job is held and none is waiting, and by then
-  the whole window has been handed out for printing.
-- A shared line's agenda says that its chart is full just when no tile is held and none is waiting.
-  It loses no tile, takes each one off as it hands it out, and hands out none while a narrower one
-  is held or waiting.
-
-**Checked on every run:** that the lines and samples that a thread hands back make up a job that was
-held, that meetings are only handed in to a chart with tiles held, and that the answers that were
-handed out for printing reach the end of the window.
-
-**Only tested:** that an answer's text is that of its lines and is written as it was handed out, that
-sleeping threads do wake, and that each job ends and there are only so many. So it's proved that the
-threads aren't told to stop early, but not that a parse ends. These are tried in simulated orders and
-on real threads, as is the rule that the number of threads changes nothing.
-
-### Line endings and warnings
-**Proved:** converting a text turns each of the three endings into one line feed and changes nothing
-else, wherever the text is cut into chunks (src/endings.stet).
-
-**Only tested**
-- That every file is converted so, with each chunk told how the last one ended, that lines are
-  numbered from that, and that a line from a pipe is answered at once.
-- Which lines get a warning, and that a warning changes no answer or exit code. The categories that
-  can never be finished are compared with the slow model's.
-
-### The whole program
-All of this is only tested.
-- Divisions, counts and samples are compared with the slow model (src/model.tests).
-- Which samples are shown, and the chart's size, are compared with a plain version of the program
-  (src/plain.tests), and with what it printed for the corpus before it was tuned.
-- The reading of your files and the reports of their mistakes have tests of their own. So do texts
-  of several 4 MB windows (test/windows.py), and the speed on long lines, under headings
-  (test/headings.py) and with many joining rules (test/pairs.py).
+Each module's tests are beside it, and src/setup.tests has the steps that they share. The tests in
+src/command/ run the whole command, and the scripts in test/ run the built program on large inputs.
+Many tests compare it with two slow versions, src/model.tests and src/plain.tests. `sh .ci/run` checks
+all the proofs and tests, and `stet prove --list-claims` lists exactly what's proved.
