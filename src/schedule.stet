@@ -228,6 +228,9 @@ fn Schedule.take_tiles(edit self, index: Int) -> Job {
     result is :fill(of, given) and of == (old @charts)[index].long_line and given == taken
   }
 
+  // A chart that stays open keeps its line.
+  claim if result is :fill(_, _) { @charts[index].long_line == (old @charts)[index].long_line }
+
   if @charts[index].open.next() is some(orders) { return :fill(@charts[index].long_line, orders) }
   long_line = @charts.remove(index).long_line
   @lent.push(span_of(long_line.span))
